@@ -2,7 +2,7 @@
 //
 // Floats only decide the proportions. Whole kilograms always come from `apportion`, so no rounding
 // error here can upset a balance.
-import ./mass { Kg, apportion }
+import ./mass { Kg, apportion, weight_of }
 
 // The variance is the square of the uncertainty in kilograms.
 pub data Estimate { kg: F64, variance: F64 }
@@ -84,9 +84,4 @@ fn find_level(total: F64, take estimates: List<Estimate>) -> Level {
   }
 
   Level { base, rise: left / variance }
-}
-
-// Scales a fraction to a whole number that keeps all of a float's precision.
-fn weight_of(fraction: F64) -> Size {
-  (fraction * F64(1 << 53)).to_int(0, 1 << 54) else panic("a share is a part of the total")
 }

@@ -25,6 +25,11 @@ pub fn apportion(total: Kg, weights: [Size]) -> List<Kg> {
   shares.map(share => share.units)
 }
 
+// Turns a fraction from 0 to 1 into a weight that keeps all of a float's precision.
+pub fn weight_of(fraction: F64) -> Size {
+  (fraction * F64(1 << 53)).to_int(0, 1 << 54) else panic("a fraction is from 0 to 1")
+}
+
 // Takes `amount` out of `holdings` in proportion to their sizes, and returns what each gave.
 pub fn draw(edit holdings: List<Kg>, amount: Kg) -> List<Kg> {
   require amount <= holdings.sum()
