@@ -5,7 +5,7 @@ import ./problem { Fault }
 
 pub type Name = Text where not it.is_blank(), "can't be blank"
 
-type Millionths = Decimal(6)
+pub type Millionths = Decimal(6)
 pub type Percent = Millionths where 0 <= it <= 100
 
 // In grams per mole.

@@ -1,10 +1,22 @@
 // The reasons why a period can't be allocated.
 import json
 
-pub type Fault = unknown_component(Text) | no_molar_mass(Text) | composition_total(percent: Text)
+pub type Fault =
+  | unknown_component(Text)
+  | no_molar_mass(Text)
+  | composition_total(percent: Text)
+  | repeated_name(Text)
+  | unnamed_owner
+  | owners_total(percent: Text)
+  | too_much
+  | untested
+  | no_composition
+  | no_flowing_well
 
 // `place` says where the fault is, as in `field "Alder", well "A1"`.
 pub data Problem { place: Text, fault: Fault }
+
+pub fn place(kind: Str, name: Str) -> Text { "{kind} {json.quote(name)}" }
 
 pub fn Problem.message(self) -> Text { "{@place}: {@fault.message()}" }
 
@@ -13,5 +25,12 @@ fn Fault.message(self) -> Text {
     :unknown_component(name) => "{json.quote(name)} isn't in the list of components"
     :no_molar_mass(name) => "a composition by moles needs the molar mass of {json.quote(name)}"
     :composition_total(percent) => "a composition adds up to {percent}%, which is too far from 100%"
+    :repeated_name(name) => "the name {json.quote(name)} is used twice"
+    :unnamed_owner => "an owner has no name"
+    :owners_total(percent) => "the owners' shares add up to {percent}%, and not to 100%"
+    :too_much => "the masses add up to more than a billion tonnes"
+    :untested => "the well was open, but has no test"
+    :no_composition => "the field has no meter, so the test needs a composition"
+    :no_flowing_well => "its meters show a flow, but every well was closed or tested dry"
   }
 }
