@@ -12,6 +12,8 @@ pub type Fault =
   | untested
   | no_composition
   | no_flowing_well
+  | unknown_destination(Text)
+  | never_ashore
 
 // `place` says where the fault is, as in `field "Alder", well "A1"`.
 pub data Problem { place: Text, fault: Fault }
@@ -32,5 +34,8 @@ fn Fault.message(self) -> Text {
     :untested => "the well was open, but has no test"
     :no_composition => "the field has no meter, so the test needs a composition"
     :no_flowing_well => "its meters show a flow, but every well was closed or tested dry"
+    :unknown_destination(name) =>
+      "it flows to {json.quote(name)}, which isn't a junction or the terminal"
+    :never_ashore => "its flow goes round a loop, and never reaches the terminal"
   }
 }

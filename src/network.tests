@@ -1,0 +1,33 @@
+import ./samples { day }
+
+fn refusal(change: fn(edit Period)) -> Text {
+  var period = day()
+  change(edit period)
+  _ = Network(period) catch problem { return problem.message() }
+  "accepted"
+}
+
+test "nodes are numbered outward from shore" {
+  nodes = Network(day()).nodes
+  expect nodes.map(node => "{node.site.name()} to {node.downstream}").join(", ")
+    == "Shore to 0, Tee to 0, North hub to 1, Cedar to 1, Alder to 2, Birch to 2"
+  expect nodes[2].first_inlet == 4 and nodes[2].end_inlet == 6
+}
+
+test "the terminal, the junctions and the fields all have different names" {
+  expect refusal(p => p.fields[1].name = "Alder") == `field "Alder": the name "Alder" is used twice`
+  expect refusal(p => p.fields[1].name = "Tee") == `field "Tee": the name "Tee" is used twice`
+  expect refusal(p => p.fields[1].name = "Shore") == `field "Shore": the name "Shore" is used twice`
+}
+
+test "a pipe leads to a junction or the terminal" {
+  expect refusal(p => p.fields[1].flows_to = "Shore") == "accepted"
+  to = each("Alder", "Nowhere")
+  expect refusal(p => p.fields[1].flows_to = to)
+    == "field \"Birch\": it flows to \"{to}\", which isn't a junction or the terminal"
+}
+
+test "a loop is refused" {
+  expect refusal(p => p.junctions[0].flows_to = each("Tee", "North hub"))
+    == `junction "Tee": its flow goes round a loop, and never reaches the terminal`
+}
