@@ -1,0 +1,55 @@
+// A stream, as an estimate for each component.
+import ./composition { Component, Composition }
+import ./estimate { Estimate, sum_of }
+import ./period { Uncertainty }
+
+// In the order of the period's components. One that the stream doesn't carry at all is none.
+pub type Stream = List<Estimate?>
+
+// A measurement that has its own analysis. Its uncertainty applies to each component alike.
+pub fn analyzed(
+  kg: F64,
+  uncertainty: Uncertainty,
+  composition: Composition,
+  components: [Component],
+) -> Stream {
+  claim result.size == components.size
+  claim every c, component in components { (result[c] is not none) == composition.shows(component) }
+
+  fractions = composition.mass_fractions(components)
+  List.filled_by(components.size, c => {
+    if not composition.shows(components[c]) { return none }
+    Estimate.measured(kg * fractions[c], F64(uncertainty))
+  })
+}
+
+// A measurement with no analysis, which is taken to have the given mass fractions.
+pub fn assumed(kg: F64, uncertainty: Uncertainty, fractions: [F64]) -> Stream {
+  claim result.size == fractions.size
+
+  fractions.map(fraction => {
+    if fraction > 0.0 { Estimate.measured(kg * fraction, F64(uncertainty)) } else { none }
+  })
+}
+
+pub fn nothing(component_count: Size) -> Stream { List.filled(component_count, none) }
+
+pub fn merge(streams: [Stream], component_count: Size) -> Stream {
+  claim result.size == component_count
+  claim every c in 0..component_count {
+    (result[c] is none) == streams.all(stream => stream.get(c) is some(part) and part is none)
+  }
+
+  List.filled_by(component_count, c => sum_of(streams.map(stream => stream[c])))
+}
+
+// Each component's part of the stream's mass. They're all 0 if the stream is empty.
+pub fn mass_fractions(stream: Stream) -> List<F64> {
+  claim result.size == stream.size
+
+  // An estimate is below zero if more fuel was burned than the readings upstream account for.
+  masses =
+    stream.map(part => if part is some(estimate) and estimate.kg > 0.0 { estimate.kg } else { 0.0 })
+  total = masses.sum()
+  masses.map(kg => if kg > 0.0 { kg / total } else { 0.0 })
+}

@@ -1,0 +1,96 @@
+// What a field's meters and well tests say that it put into the pipeline.
+import ./composition { Component }
+import ./estimate { Estimate }
+import ./period { Field, FieldMeter, Well, WellTest }
+import ./stream { Stream }
+
+// Whether the field's own measurements show any of the component.
+pub spec fn has_supplied(field: Field, component: Component) -> Bool {
+  if field.meters.is_empty() {
+    any well in field.wells { was_tested_with(well, component) }
+  } else {
+    any meter in field.meters { meter.kg > 0 and meter.composition.shows(component) }
+  }
+}
+
+spec fn was_tested_with(well: Well, component: Component) -> Bool {
+  well.hours_open > 0
+    and well.test is some(tested)
+    and tested.kg_per_hour > 0
+    and tested.composition is some(composition)
+    and composition.shows(component)
+}
+
+pub fn field_stream(field: Field, components: [Component]) -> Stream {
+  claim result.size == components.size
+  claim every c, component in components {
+    (result[c] is not none) == has_supplied(field, component)
+  }
+
+  if field.meters.is_empty() {
+    return stream.merge(field.wells.map(well => analyzed_well(well, components)), components.size)
+  }
+
+  stream.merge(field.meters.map(meter => metered(meter, components)), components.size)
+}
+
+// For each component, what each of the field's wells gave of it, by the well's test.
+pub fn well_estimates(field: Field, components: [Component]) -> List<List<Estimate?>> {
+  claim result.size == components.size
+  claim every estimates in result {
+    estimates.size == field.wells.size and every w, well in field.wells {
+      if well.hours_open == 0 { estimates[w] is none }
+    }
+  }
+
+  fractions = stream.mass_fractions(field_stream(field, components))
+  like_field = field.wells.map(well => assumed_well(well, fractions))
+  as_tested = field.wells.map(well => {
+    if well.test?.composition is none {
+      assumed_well(well, fractions)
+    } else {
+      analyzed_well(well, components)
+    }
+  })
+
+  List.filled_by(components.size, c => {
+    // The meters may show a component that no well's analysis does. It still came from these wells.
+    wells = if as_tested.any(well => well[c] is not none) { as_tested[..] } else { like_field[..] }
+    wells.map(well => well[c])
+  })
+}
+
+pub fn tested_kg(well: Well, tested: WellTest) -> F64 {
+  F64(tested.kg_per_hour) * F64(well.hours_open)
+}
+
+fn metered(meter: FieldMeter, components: [Component]) -> Stream {
+  claim result.size == components.size
+  claim every c, component in components {
+    (result[c] is not none) == (meter.kg > 0 and meter.composition.shows(component))
+  }
+
+  if meter.kg == 0 { return stream.nothing(components.size) }
+  stream.analyzed(F64(meter.kg), meter.uncertainty_percent, meter.composition, components)
+}
+
+fn analyzed_well(well: Well, components: [Component]) -> Stream {
+  claim result.size == components.size
+  claim every c, component in components {
+    (result[c] is not none) == was_tested_with(well, component)
+  }
+
+  tested = well.flowing_test() else return stream.nothing(components.size)
+  composition = tested.composition else return stream.nothing(components.size)
+  stream.analyzed(tested_kg(well, tested), tested.uncertainty_percent, composition, components)
+}
+
+fn assumed_well(well: Well, fractions: [F64]) -> Stream {
+  claim result.size == fractions.size
+  claim if well.hours_open == 0 {
+    every part in result { part is none }
+  }
+
+  tested = well.flowing_test() else return stream.nothing(fractions.size)
+  stream.assumed(tested_kg(well, tested), tested.uncertainty_percent, fractions)
+}

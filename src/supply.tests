@@ -1,0 +1,50 @@
+import ./samples { day, pure, show }
+
+test "a field's meters add up, component by component" {
+  period = day()
+  expect show(field_stream(period.fields[0], period.components))
+    == "2800000±28000 350000±3500 250000±2110 500000±2280 none"
+}
+
+test "a field with no meter is measured by its open wells" {
+  var period = day()
+  expect show(field_stream(period.fields[1], period.components))
+    == "756000±60480 108000±8640 86400±6912 129600±10368 none"
+  period.fields[1].wells[0].hours_open = 0
+  expect show(field_stream(period.fields[1], period.components)) == "none none none none none"
+}
+
+test "a meter that reads nothing shows no supply, whatever the wells say" {
+  var period = day()
+  period.fields[2].meters[0].kg = 0
+  expect show(field_stream(period.fields[2], period.components)) == "none none none none none"
+}
+
+test "a well with no analysis has the field's mixture, and a closed well has nothing" {
+  period = day()
+  estimates = well_estimates(period.fields[0], period.components)
+  expect show(estimates[0]) == "1895385±94769 969231±96923 none"
+  expect show(estimates[4]) == "none none none"
+}
+
+test "a well's own analysis is used, unless no well would account for a component" {
+  var period = day()
+  edit cedar = period.fields[2]
+  cedar.wells[0].test = WellTest {
+    kg_per_hour: 1000,
+    uncertainty_percent: 1,
+    composition: pure("methane"),
+  }
+
+  expect show(well_estimates(cedar, day().components)[4]) == "none 40320±2016"
+
+  cedar.wells[1].test = WellTest {
+    kg_per_hour: 500,
+    uncertainty_percent: 10,
+    composition: pure("ethane"),
+  }
+
+  estimates = well_estimates(cedar, day().components)
+  expect show(estimates[0]) == "24000±240 none"
+  expect show(estimates[4]) == "960±10 480±48"
+}
