@@ -14,6 +14,7 @@ pub type Fault =
   | no_flowing_well
   | unknown_destination(Text)
   | never_ashore
+  | no_gas_to_burn
 
 // `place` says where the fault is, as in `field "Alder", well "A1"`.
 pub data Problem { place: Text, fault: Fault }
@@ -37,5 +38,6 @@ fn Fault.message(self) -> Text {
     :unknown_destination(name) =>
       "it flows to {json.quote(name)}, which isn't a junction or the terminal"
     :never_ashore => "its flow goes round a loop, and never reaches the terminal"
+    :no_gas_to_burn => "it burned fuel, but the readings show no gas reaching it"
   }
 }

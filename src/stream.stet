@@ -44,7 +44,7 @@ pub fn merge(streams: [Stream], component_count: Size) -> Stream {
 }
 
 // Each component's part of the stream's mass. They're all 0 if the stream is empty.
-pub fn mass_fractions(stream: Stream) -> List<F64> {
+pub fn mass_fractions(stream: [Estimate?]) -> List<F64> {
   claim result.size == stream.size
 
   // An estimate is below zero if more fuel was burned than the readings upstream account for.

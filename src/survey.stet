@@ -1,0 +1,104 @@
+// Follows the readings toward shore, to estimate what flows out of each node.
+import ./composition { Component }
+import ./estimate { Estimate }
+import ./mass { Kg, apportion, weight_of }
+import ./network { Network, Site }
+import ./period { Fuel, Meter }
+import ./problem { Problem }
+import ./stream { Stream }
+import ./supply { field_stream, has_supplied }
+
+// What the readings at a node and upstream of it say. Both lists are by component.
+pub data Outlook { outflow: Stream, fuel: List<Kg> }
+
+pub spec fn fuel_reading(site: Site) -> Int {
+  if site is :junction(junction) and junction.fuel is some(fuel) { fuel.kg } else { 0 }
+}
+
+pub spec fn describes(outlook: Outlook, site: Site, components: [Component]) -> Bool {
+  outlook.outflow.size == outlook.fuel.size == components.size
+    and outlook.fuel.sum() == fuel_reading(site)
+    and if site is :field(field) {
+      every c, component in components {
+        (outlook.outflow[c] is not none) == has_supplied(field, component)
+      }
+    }
+}
+
+// Returns an outlook for each node.
+pub fn survey(network: Network, components: [Component]) -> List<Outlook> {
+  claim if succeeds {
+    result.size == network.nodes.size
+      and every at, node in network.nodes { describes(result[at], node.site, components) }
+  }
+
+  var outlooks = List.filled(network.nodes.size, Outlook { outflow: [], fuel: [] })
+  for at, node in reverse network.nodes {
+    invariant outlooks.size == network.nodes.size
+    invariant every done in at..outlooks.size {
+      describes(outlooks[done], network.nodes[done].site, components)
+    }
+
+    inflows = outlooks[node.first_inlet..node.end_inlet].map(inlet => inlet.outflow)
+    outlooks[at] = outlook_at(node.site, inflows, components)
+  }
+
+  outlooks
+}
+
+fn outlook_at(site: Site, inflows: [Stream], components: [Component]) -> Outlook {
+  claim if succeeds { describes(result, site, components) }
+
+  var outflow = stream.merge(inflows, components.size), fuel = List.filled(components.size, Kg(0))
+  match site {
+    :terminal(_) => {}
+    :field(field) => outflow = field_stream(field, components)
+    :junction(junction) => {
+      if junction.fuel is some(burned) {
+        fuel = split_fuel(burned, outflow, components)
+          else fail Problem { place: site.place(), fault: :no_gas_to_burn }
+        subtract(edit outflow, fuel)
+      }
+
+      if junction.meter is some(meter) { correct(edit outflow, meter, components) }
+    }
+  }
+
+  Outlook { outflow, fuel }
+}
+
+// Returns none if the fuel has no composition, and there's no inflow to take one from.
+fn split_fuel(fuel: Fuel, inflow: Stream, components: [Component]) -> List<Kg>? {
+  require inflow.size == components.size
+  claim if result is some(parts) { parts.size == components.size and parts.sum() == fuel.kg }
+
+  if fuel.composition is some(composition) { return composition.split(fuel.kg, components) }
+  weights = stream.mass_fractions(inflow).map(weight_of)
+  if fuel.kg > 0 and weights.all(weight => weight == 0) { return none }
+  apportion(fuel.kg, weights)
+}
+
+// Fuel is taken as exact, so it leaves the variances alone.
+fn subtract(edit outflow: [Estimate?], fuel: [Kg]) {
+  for c, edit part in outflow {
+    if edit part is some(estimate) { estimate.kg -= F64(fuel[c]) }
+  }
+}
+
+// Weighs a junction's meter against the readings upstream. It can't add a component that no field
+// supplied. Nor can it remove one: a zero would have no uncertainty, so a dead meter or a short
+// analysis would outweigh every field behind it.
+fn correct(edit outflow: [Estimate?], meter: Meter, components: [Component]) {
+  if meter.kg == 0 { return }
+  metered = if meter.composition is some(composition) {
+    stream.analyzed(F64(meter.kg), meter.uncertainty_percent, composition, components)
+  } else {
+    stream.assumed(F64(meter.kg), meter.uncertainty_percent, stream.mass_fractions(outflow))
+  }
+
+  for c, edit part in outflow {
+    if edit part is some(estimate) and metered[c] is some(reading) {
+      estimate = estimate.combine(reading)
+    }
+  }
+}

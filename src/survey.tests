@@ -1,0 +1,45 @@
+import ./period { Period }
+import ./samples { day, pure, show }
+
+// The outlook at North hub, after a change to the sample day with the hub's meter taken out.
+fn at_hub(change: fn(edit Period)) -> Outlook {
+  var period = day()
+  period.junctions[1].meter = none
+  change(edit period)
+  survey(Network(period), period.components)[2]
+}
+
+const unmetered = "3475000±66647 449000±9322 336400±7227 629600±10616 none"
+
+test "a compressor passes on what flows in, less its fuel" {
+  outlook = at_hub(_ => {})
+  expect outlook.fuel == [81_000, 9000, 0, 0, 0]
+  expect show(outlook.outflow) == unmetered
+}
+
+test "fuel with no composition is the gas that flows in" {
+  outlook = at_hub(p => p.junctions[1].fuel = Fuel { kg: 49_800 })
+  expect outlook.fuel == [35_560, 4580, 3364, 6296, 0]
+}
+
+test "fuel can't come from an empty pipe" {
+  expect at_hub(p => {
+    p.junctions[1].fuel = Fuel { kg: 1 }
+    for edit field in p.fields { field.flows_to = "Tee" }
+  }) fails Problem { fault: :no_gas_to_burn, .. }
+}
+
+test "a junction's meter counts for as much as it's certain" {
+  good = at_hub(p => p.junctions[1].meter = Meter { kg: 4_401_000, uncertainty_percent: 0.0001 })
+  expect show(good.outflow[..2]) == "3127500±3 404100±0"
+  poor = at_hub(p => p.junctions[1].meter = Meter { kg: 4_401_000, uncertainty_percent: 100 })
+  expect show(poor.outflow[..2]) == "3474842±66632 448976±9320"
+}
+
+test "a junction's meter neither adds a component nor removes one" {
+  meter = each(
+    Meter { kg: 4_830_000, uncertainty_percent: 1, composition: pure("CO2") },
+    Meter { kg: 0, uncertainty_percent: 1, composition: pure("methane") },
+  )
+  expect show(at_hub(p => p.junctions[1].meter = meter).outflow) == unmetered
+}
