@@ -42,6 +42,22 @@ pub spec fn Network.passes_through(self, source: Int, at: Int) -> Bool {
   0 < source < @nodes.size and @passes_through(@nodes[source].downstream, at)
 }
 
+// A flag for each node, which says whether its stream passes through node `at`.
+pub fn Network.upstream_of(self, at: Size) -> List<Bool> {
+  claim result.size == @nodes.size
+  claim every source, flag in result { flag == @passes_through(source, at) }
+
+  var flags = List<Bool>()
+  for source, node in @nodes {
+    invariant flags.size == source
+      and every done, flag in flags { flag == @passes_through(done, at) }
+
+    flags.push(source == at or (source > 0 and flags[node.downstream]))
+  }
+
+  flags
+}
+
 pub fn Network.new(period: Period) -> Network {
   var waiting = inlets_by_name(period)
   var nodes: List<Node> = [

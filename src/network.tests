@@ -31,3 +31,10 @@ test "a loop is refused" {
   expect refusal(p => p.junctions[0].flows_to = each("Tee", "North hub"))
     == `junction "Tee": its flow goes round a loop, and never reaches the terminal`
 }
+
+test "a node's upstream is itself and all that flows into it" {
+  network = Network(day())
+  expect network.upstream_of(0) == [true; 6]
+  expect network.upstream_of(2) == [false, false, true, false, true, true]
+  expect network.upstream_of(3) == [false, false, false, true, false, false]
+}
