@@ -26,7 +26,7 @@ pub data Node { site: Site, downstream: Size, first_inlet: Size, end_inlet: Size
 // The terminal is node 0, and the others are numbered outward from it, a level at a time. So a node
 // comes before its inlets, and each node's inlets directly follow those of the node before it.
 pub type Network { pub readonly nodes: List<Node> }
-  where nodes.size > 0 and every at, node in nodes {
+  where nodes.size > 0 and nodes[0].site is :terminal(_) and every at, node in nodes {
     at < node.first_inlet <= node.end_inlet <= nodes.size
       and node.first_inlet == (if at == 0 { 1 } else { nodes[at - 1].end_inlet })
       and (at == 0 or node.downstream < at)

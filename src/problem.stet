@@ -15,6 +15,7 @@ pub type Fault =
   | unknown_destination(Text)
   | never_ashore
   | no_gas_to_burn
+  | unsupplied(component: Text, kg: Int)
 
 // `place` says where the fault is, as in `field "Alder", well "A1"`.
 pub data Problem { place: Text, fault: Fault }
@@ -39,5 +40,6 @@ fn Fault.message(self) -> Text {
       "it flows to {json.quote(name)}, which isn't a junction or the terminal"
     :never_ashore => "its flow goes round a loop, and never reaches the terminal"
     :no_gas_to_burn => "it burned fuel, but the readings show no gas reaching it"
+    :unsupplied(name, kg) => "{kg.with_commas()} kg of {json.quote(name)} was measured here, but no field upstream supplied any"
   }
 }

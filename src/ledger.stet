@@ -1,0 +1,181 @@
+// Allocates each component from shore back to the wells. The spec's rules are claimed here.
+import ./account { Account }
+import ./balance { Unsupplied, is_balanced, work_backward }
+import ./composition { Component }
+import ./estimate { Estimate }
+import ./fuel { charge_fuel, charged_by, is_on_route }
+import ./mass { Kg, distribute }
+import ./network { Network }
+import ./period { Product }
+import ./problem { Problem }
+import ./supply { has_supplied, well_estimates }
+import ./survey { Outlook, describes, fuel_reading, survey }
+
+// One component's allocation. All but `products` are by node. Only a field's account isn't zero.
+pub data Ledger {
+  products: List<Kg>,
+  outflows: List<Kg>,
+  fuel: List<Kg>,
+  accounts: List<Account>,
+  wells: List<List<Account>>,
+}
+
+// Rule 1. The terminal's outflow is its products, and a field's is what it produced.
+pub spec fn Ledger.balances(self, network: Network) -> Bool {
+  @outflows.size == @fuel.size == @accounts.size == @wells.size == network.nodes.size
+    and @outflows[0] == @products.sum()
+    and every at, node in network.nodes {
+      is_balanced(node, @outflows, @outflows[at], @fuel[at])
+        and @accounts[at].produced == if node.site is :field(_) { @outflows[at] } else { 0 }
+    }
+}
+
+// Rules 2 and 3. An account is whole, so one that produced nothing has no fuel or product either.
+pub spec fn Ledger.credits_only_suppliers(self, network: Network, component: Component) -> Bool {
+  @accounts.size == @wells.size == network.nodes.size and every at, node in network.nodes {
+    if node.site is :field(field) {
+      (has_supplied(field, component) or @accounts[at].produced == 0)
+        and @wells[at].size == field.wells.size
+        and every w, well in field.wells { well.hours_open > 0 or @wells[at][w].produced == 0 }
+    }
+  }
+}
+
+// Rule 4.
+pub spec fn Ledger.charges_fuel_fairly(self, network: Network) -> Bool {
+  every at, account in @accounts { is_on_route(account.fuel, network, at) }
+    and every at, kg in @fuel { @accounts.sum(account => charged_by(account.fuel, at)) == kg }
+}
+
+// Each product is divided exactly among the fields, and each field's account among its wells.
+pub spec fn Ledger.is_traced(self) -> Bool {
+  @accounts.size == @wells.size
+    and every at, account in @accounts {
+      account.is_whole()
+        and account.products.size == @products.size
+        and account.is_made_of(@wells[at])
+    }
+    and every j, kg in @products { @accounts.sum(account => account.products[j]) == kg }
+}
+
+pub spec fn Ledger.keeps_rules(self, network: Network, component: Component) -> Bool {
+  @balances(network)
+    and @credits_only_suppliers(network, component)
+    and @charges_fuel_fairly(network)
+    and @is_traced()
+}
+
+// Returns a ledger for each component.
+pub fn settle(network: Network, components: [Component], products: [Product]) -> List<Ledger> {
+  claim if succeeds {
+    result.size == components.size and every c, ledger in result {
+      ledger.products.size == products.size and ledger.keeps_rules(network, components[c])
+    }
+  }
+
+  // The components add up to what the shore meters and the fuel meters read.
+  claim if succeeds {
+    every j, product in products { result.sum(ledger => ledger.products[j]) == product.kg }
+      and every at, node in network.nodes {
+        result.sum(ledger => ledger.fuel[at]) == fuel_reading(node.site)
+      }
+  }
+
+  outlooks = survey(network, components)
+  landed = products.map(product => product.composition.split(product.kg, components))
+  tests = network.nodes.map(node => {
+    :field(field) = node.site else return List.filled(components.size, List<Estimate?>())
+    well_estimates(field, components)
+  })
+
+  var ledgers = List<Ledger>()
+  for c, component in components {
+    invariant ledgers.size == c
+    invariant every done, ledger in ledgers {
+      ledger.products.size == products.size and ledger.keeps_rules(network, components[done])
+    }
+
+    invariant every j, parts in landed {
+      ledgers.sum(ledger => ledger.products[j]) == parts[..c].sum()
+    }
+
+    invariant every at, outlook in outlooks {
+      ledgers.sum(ledger => ledger.fuel[at]) == outlook.fuel[..c].sum()
+    }
+
+    evidence = Evidence {
+      products: landed.map(parts => parts[c]),
+      outflows: outlooks.map(outlook => outlook.outflow[c]),
+      fuel: outlooks.map(outlook => outlook.fuel[c]),
+      wells: tests.map(by_component => by_component[c]),
+    }
+
+    ledgers.push(settle_component(network, component, evidence))
+  }
+
+  ledgers
+}
+
+// What was measured of one component. It's laid out as a Ledger is.
+type Evidence {
+  products: List<Kg>,
+  outflows: List<Estimate?>,
+  fuel: List<Kg>,
+  wells: List<List<Estimate?>>,
+}
+
+spec fn Evidence.is_about(self, network: Network, component: Component) -> Bool {
+  @outflows.size == @fuel.size == @wells.size == network.nodes.size
+    and every at, node in network.nodes {
+      if node.site is :field(field) {
+        (has_supplied(field, component) or @outflows[at] is none)
+          and @wells[at].size == field.wells.size
+          and every w, well in field.wells { well.hours_open > 0 or @wells[at][w] is none }
+      }
+    }
+}
+
+fn settle_component(network: Network, component: Component, evidence: Evidence) -> Ledger {
+  proved require evidence.is_about(network, component)
+  claim if succeeds { result.keeps_rules(network, component) }
+  claim if succeeds {
+    result.products == evidence.products and result.fuel == evidence.fuel
+  }
+
+  outflows = work_backward(
+    network,
+    evidence.outflows,
+    evidence.fuel,
+    evidence.products.sum(),
+  ) catch Unsupplied { at, kg } {
+    fail Problem { place: network.nodes[at].site.place(), fault: :unsupplied(component.name, kg) }
+  }
+
+  produced: List<Kg> = List.filled_by(outflows.size, at => {
+    if network.nodes[at].site is :field(_) { outflows[at] } else { 0 }
+  })
+
+  accounts = follow_to_shore(network, produced, evidence.fuel, evidence.products)
+  wells = List.filled_by(accounts.size, at => accounts[at].trace_to_wells(evidence.wells[at]))
+  Ledger { products: evidence.products, outflows, fuel: evidence.fuel, accounts, wells }
+}
+
+// Takes the fuel out of what each node produced, and divides the products by what's left.
+fn follow_to_shore(network: Network, produced: [Kg], fuel: [Kg], products: [Kg]) -> List<Account> {
+  claim result.size == produced.size
+  claim every at, account in result {
+    account.produced == produced[at]
+      and account.is_whole()
+      and account.products.size == products.size
+      and is_on_route(account.fuel, network, at)
+  }
+
+  claim every at, kg in fuel { result.sum(account => charged_by(account.fuel, at)) == kg }
+  claim every j, kg in products { result.sum(account => account.products[j]) == kg }
+
+  parcels = charge_fuel(network, produced, fuel)
+  delivered = distribute(parcels.map(parcel => parcel.left), products)
+  List.filled_by(produced.size, at => {
+    Account { produced: produced[at], fuel: parcels[at].charges, products: delivered[at] }
+  })
+}
