@@ -9,6 +9,12 @@ pub const day_json: [u8] = embed "../examples/day.json"
 // Alder and Birch flow through the compressor at North hub, and join Cedar at Tee.
 pub fn day() -> Period { json.decode_strict<Period>(day_json) }
 
+pub const two_fields_json: [u8] = embed "../examples/two_fields.json"
+
+// Small enough to work by hand. East reads 1000 ± 10 kg and burns 100 kg, and West reads 1000 ± 20.
+// That leaves 1900 kg, but 1850 landed, so East loses 10 kg and West loses 40.
+pub fn two_fields() -> Period { json.decode_strict<Period>(two_fields_json) }
+
 pub fn pure(component: Str) -> Composition {
   var percents = Map<Text, Percent>()
   percents[component] = 100

@@ -1,0 +1,98 @@
+// The library's entry: `allocate` takes a period, and says by name who gets what.
+import json { Json }
+import ./account { Account }
+import ./composition { Component }
+import ./ledger { Ledger, settle }
+import ./mass { Kg }
+import ./network { Network }
+import ./period { Period }
+
+// Kilograms by component name. A component with none is left out.
+pub type Masses = Map<Text, Kg>
+
+// `junctions` starts with the terminal, whose outflow is its products.
+pub data Allocation is Json { junctions: Map<Text, Balance>, fields: Map<Text, FieldShare> }
+
+// `inflows` is by the name of the junction or field that each came from.
+pub data Balance is Json { inflows: Map<Text, Masses>, fuel: Masses, outflow: Masses }
+
+pub data FieldShare { total: Share, wells: Map<Text, Share> }
+
+// What a field or a well produced, and where that went. `fuel` is by compressor.
+pub data Share is Json { produced: Masses, fuel: Map<Text, Masses>, products: Map<Text, Masses> }
+
+pub fn total_kg(masses: Masses) -> Kg { masses.values().sum() }
+
+// Fails with a Problem if the period makes no sense, or can't be allocated within the rules.
+pub fn allocate(period: Period) -> Allocation {
+  period.check()
+  network = Network(period)
+  ledgers = settle(network, period.components, period.terminal.products)
+  books = Books { period, network, ledgers }
+
+  var junctions = Map<Text, Balance>(), fields = Map<Text, FieldShare>()
+  for at, node in network.nodes {
+    if node.site is :field(field) {
+      var wells = Map<Text, Share>()
+      for w, well in field.wells {
+        wells[well.name] = books.share(ledger => ledger.wells[at][w])
+      }
+
+      fields[field.name] = FieldShare { total: books.share(ledger => ledger.accounts[at]), wells }
+    } else {
+      junctions[node.site.name()] = books.balance(at)
+    }
+  }
+
+  Allocation { junctions, fields }
+}
+
+// The ledgers, with all that's needed to put names to their numbers.
+type Books { period: read Period, network: read Network, ledgers: [Ledger] }
+
+fn Books.name(self, at: Size) -> Str { @network.nodes[at].site.name() }
+
+fn Books.masses(self, kg_in: fn(Ledger) -> Kg) -> Masses {
+  var masses = Masses()
+  for c, component in @period.components { record(edit masses, component, kg_in(@ledgers[c])) }
+  masses
+}
+
+fn Books.balance(self, at: Size) -> Balance {
+  node = @network.nodes[at]
+  var inflows = Map<Text, Masses>()
+  for inlet in node.first_inlet..node.end_inlet {
+    inflows[@name(inlet)] = @masses(ledger => ledger.outflows[inlet])
+  }
+
+  Balance {
+    inflows,
+    fuel: @masses(ledger => ledger.fuel[at]),
+    outflow: @masses(ledger => ledger.outflows[at]),
+  }
+}
+
+fn Books.share(self, account_in: fn(Ledger) -> Account) -> Share {
+  products = @period.terminal.products
+  var share = Share { produced: Map(), fuel: Map(), products: Map() }
+  for product in products { share.products[product.name] = Map() }
+
+  for c, component in @period.components {
+    account = account_in(@ledgers[c])
+    record(edit share.produced, component, account.produced)
+    for j, kg in account.products {
+      record(edit share.products.get_or_insert(products[j].name, Map()), component, kg)
+    }
+
+    for charge in account.fuel {
+      if charge.kg == 0 { continue }
+      record(edit share.fuel.get_or_insert(@name(charge.compressor), Map()), component, charge.kg)
+    }
+  }
+
+  share
+}
+
+fn record(edit masses: Masses, component: Component, kg: Kg) {
+  if kg > 0 { masses.get_or_insert(component.name, 0) += kg }
+}

@@ -1,0 +1,29 @@
+import ./problem { Problem }
+import ./samples { day, two_fields }
+
+test "two fields, worked by hand" {
+  allocation = allocate(two_fields())
+  expect json.encode(allocation.junctions)
+    == `{"Shore":{"inflows":{"Booster":{"gas":890},"West":{"gas":960}},"fuel":{},"outflow":{"gas":1850}},`
+      + `"Booster":{"inflows":{"East":{"gas":990}},"fuel":{"gas":100},"outflow":{"gas":890}}}`
+
+  east = allocation.fields.get("East") else panic("East is a field")
+  expect json.encode(east.total)
+    == `{"produced":{"gas":990},"fuel":{"Booster":{"gas":100}},"products":{"sales":{"gas":890}}}`
+  expect east.wells.get("E1") == east.total
+  expect east.wells.get("E2").map(well => json.encode(well))
+    == `{"produced":{},"fuel":{},"products":{"sales":{}}}`
+}
+
+test "a metered field's well tests don't move any field's share" {
+  var period = day()
+  period.fields[0].wells[0].hours_open = 1
+  totals = allocate(period).fields.map((_, field) => field.total)
+  expect totals == allocate(day()).fields.map((_, field) => field.total)
+}
+
+test "a period is checked before it's allocated" {
+  var period = day()
+  period.fields[0].wells[0].test = none
+  expect allocate(period) fails Problem { fault: :untested, .. }
+}
