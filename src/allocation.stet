@@ -2,16 +2,21 @@
 import json { Json }
 import ./account { Account }
 import ./composition { Component }
+import ./equity { divide_among_owners }
 import ./ledger { Ledger, settle }
 import ./mass { Kg }
 import ./network { Network }
-import ./period { Period }
+import ./period { Field, Period }
 
 // Kilograms by component name. A component with none is left out.
 pub type Masses = Map<Text, Kg>
 
 // `junctions` starts with the terminal, whose outflow is its products.
-pub data Allocation is Json { junctions: Map<Text, Balance>, fields: Map<Text, FieldShare> }
+pub data Allocation is Json {
+  junctions: Map<Text, Balance>,
+  fields: Map<Text, FieldShare>,
+  owners: Map<Text, OwnerShare>,
+}
 
 // `inflows` is by the name of the junction or field that each came from.
 pub data Balance is Json { inflows: Map<Text, Masses>, fuel: Masses, outflow: Masses }
@@ -21,7 +26,15 @@ pub data FieldShare { total: Share, wells: Map<Text, Share> }
 // What a field or a well produced, and where that went. `fuel` is by compressor.
 pub data Share is Json { produced: Masses, fuel: Map<Text, Masses>, products: Map<Text, Masses> }
 
+// An owner's kilograms of each saleable product, in all and from each well of their fields.
+pub data OwnerShare is Json { products: Map<Text, Kg>, wells: List<Source> }
+pub data Source { field: Text, well: Text, products: Map<Text, Kg> }
+
 pub fn total_kg(masses: Masses) -> Kg { masses.values().sum() }
+
+pub fn Share.kg_of(self, product: Str) -> Kg {
+  total_kg(@products.get(product) else panic("a share lists each of the terminal's products"))
+}
 
 // Fails with a Problem if the period makes no sense, or can't be allocated within the rules.
 pub fn allocate(period: Period) -> Allocation {
@@ -44,7 +57,41 @@ pub fn allocate(period: Period) -> Allocation {
     }
   }
 
-  Allocation { junctions, fields }
+  var owners = Map<Text, OwnerShare>()
+  for field in period.fields {
+    share = fields.get(field.name) else panic("the network holds every field")
+    credit_owners(edit owners, field, share, period.saleable_products())
+  }
+
+  Allocation { junctions, fields, owners }
+}
+
+fn credit_owners(
+  edit owners: Map<Text, OwnerShare>,
+  field: Field,
+  share: FieldShare,
+  saleable: [Text],
+) {
+  tables = saleable.map(product => {
+    wells: List<Kg> = share.wells.map((_, well) => well.kg_of(product))
+    divide_among_owners(wells, field.owners.values())
+  })
+
+  for o, name in field.owners.keys() {
+    edit owner = owners.get_or_insert_by(name, () => {
+      OwnerShare { products: Map.of(saleable, product => (product, Kg(0))), wells: [] }
+    })
+
+    for w, well in field.wells {
+      var source = Source { field: field.name, well: well.name, products: Map() }
+      for j, product in saleable {
+        source.products[product] = tables[j][w][o]
+        owner.products.get_or_insert(product, 0) += tables[j][w][o]
+      }
+
+      owner.wells.push(source)
+    }
+  }
 }
 
 // The ledgers, with all that's needed to put names to their numbers.

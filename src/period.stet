@@ -66,6 +66,10 @@ pub fn Well.flowing_test(self) -> read WellTest? {
   if @hours_open > 0 and tested.kg_per_hour > 0 { tested } else { none }
 }
 
+pub fn Period.saleable_products(self) -> List<Text> {
+  @terminal.products.filter(product => product.saleable).map(product => Text(product.name))
+}
+
 // Fails if any part of the period makes no sense by itself. The network checks how they're joined.
 pub fn Period.check(self) {
   check_unique("components", @components.map(component => component.name))
