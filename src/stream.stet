@@ -47,9 +47,7 @@ pub fn merge(streams: [Stream], component_count: Size) -> Stream {
 pub fn mass_fractions(stream: [Estimate?]) -> List<F64> {
   claim result.size == stream.size
 
-  // An estimate is below zero if more fuel was burned than the readings upstream account for.
-  masses =
-    stream.map(part => if part is some(estimate) and estimate.kg > 0.0 { estimate.kg } else { 0.0 })
+  masses = stream.map(part => if part is some(estimate) { estimate.kg } else { 0.0 })
   total = masses.sum()
   masses.map(kg => if kg > 0.0 { kg / total } else { 0.0 })
 }

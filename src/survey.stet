@@ -78,10 +78,12 @@ fn split_fuel(fuel: Fuel, inflow: Stream, components: [Component]) -> List<Kg>? 
   apportion(fuel.kg, weights)
 }
 
-// Fuel is taken as exact, so it leaves the variances alone.
+// Fuel is taken as exact, so it leaves the variances alone. If the readings don't cover it, the
+// estimate is that nothing flows on, since a negative one would cancel other fields' gas
+// downstream.
 fn subtract(edit outflow: [Estimate?], fuel: [Kg]) {
   for c, edit part in outflow {
-    if edit part is some(estimate) { estimate.kg -= F64(fuel[c]) }
+    if edit part is some(estimate) { estimate.kg = max(estimate.kg - F64(fuel[c]), 0.0) }
   }
 }
 

@@ -43,3 +43,10 @@ test "a junction's meter neither adds a component nor removes one" {
   )
   expect show(at_hub(p => p.junctions[1].meter = meter).outflow) == unmetered
 }
+
+test "fuel that the readings don't cover doesn't cancel another field's gas" {
+  var period = day()
+  period.junctions[1].fuel = Fuel { kg: 100_000_000 }
+  period.junctions[0].fuel = Fuel { kg: 100 }
+  expect survey(Network(period), period.components)[1].fuel == [82, 7, 4, 3, 4]
+}
