@@ -1,4 +1,6 @@
+import ./audit { audit, route, supplies }
 import ./problem { Problem }
+import ./random_periods { random_period }
 import ./samples { day, two_fields }
 
 test "two fields, worked by hand" {
@@ -43,4 +45,49 @@ test "owners get only the saleable products" {
   for _, owner in allocate(day()).owners {
     expect owner.products.keys() == ["sales gas", "liquids"]
   }
+}
+
+test "the samples pass an audit" {
+  period = each(day(), two_fields())
+  audit(period, allocate(period))
+}
+
+// Returns whether the period was allocated. A refusal has to be one that the readings bear out.
+fn audit_or_explain(period: Period) -> Bool {
+  allocation = allocate(period) catch refusal {
+    upstream = period.fields.filter(field => {
+      route(period, field).any(name => refusal.place.ends_with("\"{name}\""))
+    })
+
+    match refusal.fault {
+      :unsupplied(component, _) => expect not upstream.any(field => supplies(field, component))
+
+      // Either nothing flows in, or a compressor further up has burned it all.
+      :no_gas_to_burn => expect upstream.all(field => {
+        not period.components.any(component => supplies(field, component.name))
+          or period.junctions.count(junction => {
+            junction.fuel is not none and route(period, field).has(junction.name)
+          }) >= 2
+      })
+      else => panic("{refusal.message()}")
+    }
+
+    return false
+  }
+
+  audit(period, allocation)
+  true
+}
+
+test "any readings at all either pass an audit or are refused for a true reason" (seed: u64) {
+  _ = audit_or_explain(random_period(seed))
+}
+
+test "most of those periods are allocated" {
+  var allocated = 0
+  for seed in 0..1000 {
+    if audit_or_explain(random_period(u64(seed))) { allocated += 1 }
+  }
+
+  expect allocated > 600
 }

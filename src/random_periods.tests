@@ -1,0 +1,100 @@
+// Makes periods whose readings have nothing to do with each other, from nothing to the very large.
+import random { Rng }
+import ./composition { Component, Composition, Millionths, Percent }
+import ./period { Field, FieldMeter, Fuel, Junction, Meter, Period, Product, Reading, Terminal }
+import ./period { Uncertainty, Well, WellTest }
+
+const components: List<Component> = [
+  Component { name: "methane", molar_mass: 16.043 },
+  Component { name: "propane", molar_mass: 44.097 },
+  Component { name: "CO2", molar_mass: 44.01 },
+]
+
+pub fn random_period(seed: u64) -> Period {
+  var rng = random.new(seed)
+  var places: List<Text> = ["Shore"], junctions = List<Junction>()
+  for j in 0..rng.below(5) {
+    junctions.push(random_junction(edit rng, "J{j}", places))
+    places.push("J{j}")
+  }
+
+  rng.shuffle(edit junctions)
+  fields = List.filled_by(rng.below(12), f => random_field(edit rng, "F{f}", places))
+  products = List.filled_by(rng.below(4), j => Product {
+    name: "P{j}",
+    kg: mass(edit rng),
+    composition: mixture(edit rng),
+    saleable: rng.below(4) > 0,
+  })
+
+  Period { components, terminal: Terminal { name: "Shore", products }, junctions, fields }
+}
+
+fn random_junction(edit rng: Rng, name: Str, places: [Text]) -> Junction {
+  var junction = Junction { name, flows_to: places[rng.below(places.size)] }
+  if rng.below(2) == 0 {
+    junction.fuel = Fuel { kg: mass(edit rng), composition: optional_mixture(edit rng) }
+  }
+
+  if rng.below(2) == 0 {
+    junction.meter = Meter {
+      kg: mass(edit rng),
+      uncertainty_percent: uncertainty(edit rng),
+      composition: optional_mixture(edit rng),
+    }
+  }
+
+  junction
+}
+
+fn random_field(edit rng: Rng, name: Str, places: [Text]) -> Field {
+  meters = List.filled_by(rng.below(3), _ => FieldMeter {
+    kg: mass(edit rng),
+    uncertainty_percent: uncertainty(edit rng),
+    composition: mixture(edit rng),
+  })
+
+  var wells = List.filled_by(1 + rng.below(4), w => Well {
+    name: "W{w}",
+    hours_open: Millionths(if w > 0 and rng.below(3) == 0 { 0 } else { 1 + rng.below(744) }),
+    test: WellTest {
+      kg_per_hour: Millionths.units(mass(edit rng) * 100 + if w == 0 { 1 } else { 0 }),
+      uncertainty_percent: uncertainty(edit rng),
+      composition: if meters.is_empty() { mixture(edit rng) } else { optional_mixture(edit rng) },
+    },
+  })
+
+  rng.shuffle(edit wells)
+  owners = percents(edit rng, ["Ann", "Bo", "Cy"])
+  Field { name, flows_to: places[rng.below(places.size)], meters, owners, wells }
+}
+
+fn mass(edit rng: Rng) -> Reading { rng.below(Int(10).pow(rng.below(12))) }
+
+fn uncertainty(edit rng: Rng) -> Uncertainty {
+  Millionths.units(1 + rng.below(Int(10).pow(rng.below(9))))
+}
+
+fn optional_mixture(edit rng: Rng) -> Composition? {
+  if rng.below(2) == 0 { none } else { mixture(edit rng) }
+}
+
+fn mixture(edit rng: Rng) -> Composition {
+  parts = percents(edit rng, components.map(component => Text(component.name)))
+  if rng.below(2) == 0 { :mass_percent(parts) } else { :mole_percent(parts) }
+}
+
+// They add up to 100. Some are zero, some are left out and some are a trace.
+fn percents(edit rng: Rng, take names: List<Text>) -> Map<Text, Percent> {
+  rng.shuffle(edit names)
+  var parts = Map<Text, Percent>(), left: Millionths = 100
+  for name in names[1..] {
+    if rng.below(4) == 0 { continue }
+    part = Millionths.units(rng.below(if rng.below(4) == 0 { 3 } else { left.units }))
+    parts[name] = min(part, left)
+    left -= min(part, left)
+  }
+
+  parts[names[0]] = left
+  parts
+}
