@@ -1,4 +1,5 @@
-import ./audit { audit, route, supplies }
+import ./audit { audit, entry, route, supplies }
+import ./least_squares { best_fit, noisy_period }
 import ./problem { Problem }
 import ./random_periods { random_period }
 import ./samples { day, two_fields }
@@ -90,4 +91,16 @@ test "most of those periods are allocated" {
   }
 
   expect allocated > 600
+}
+
+test "working backward finds the best fit to all the meters at once" (seed: u64) {
+  period = noisy_period(seed)
+  allocation = allocate(period)
+  for f, best in best_fit(period) {
+    field = period.fields[f]
+    kg = total_kg(entry(allocation.fields, field.name).total.produced)
+
+    // Each junction on the way rounds by less than a kilogram.
+    expect (F64(kg) - best).abs() < F64(route(period, field).size)
+  }
 }
