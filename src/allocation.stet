@@ -1,6 +1,7 @@
 // The library's entry: `allocate` takes a period, and says by name who gets what.
 import json { Json }
 import ./account { Account }
+import ./adjustment { Adjustment, adjustments }
 import ./composition { Component }
 import ./equity { divide_among_owners }
 import ./ledger { Ledger, settle }
@@ -16,6 +17,7 @@ pub data Allocation is Json {
   junctions: Map<Text, Balance>,
   fields: Map<Text, FieldShare>,
   owners: Map<Text, OwnerShare>,
+  adjustments: List<Adjustment>,
 }
 
 // `inflows` is by the name of the junction or field that each came from.
@@ -63,7 +65,7 @@ pub fn allocate(period: Period) -> Allocation {
     credit_owners(edit owners, field, share, period.saleable_products())
   }
 
-  Allocation { junctions, fields, owners }
+  Allocation { adjustments: adjustments(period, junctions, fields), junctions, fields, owners }
 }
 
 fn credit_owners(
