@@ -45,24 +45,21 @@ pub fn allocate(period: Period) -> Allocation {
   ledgers = settle(network, period.components, period.terminal.products)
   books = Books { period, network, ledgers }
 
-  var junctions = Map<Text, Balance>(), fields = Map<Text, FieldShare>()
+  var junctions = Map<Text, Balance>(), field_nodes = Map<Text, Size>()
   for at, node in network.nodes {
     if node.site is :field(field) {
-      var wells = Map<Text, Share>()
-      for w, well in field.wells {
-        wells[well.name] = books.share(ledger => ledger.wells[at][w])
-      }
-
-      fields[field.name] = FieldShare { total: books.share(ledger => ledger.accounts[at]), wells }
+      field_nodes[field.name] = at
     } else {
       junctions[node.site.name()] = books.balance(at)
     }
   }
 
-  var owners = Map<Text, OwnerShare>()
+  var fields = Map<Text, FieldShare>(), owners = Map<Text, OwnerShare>()
   for field in period.fields {
-    share = fields.get(field.name) else panic("the network holds every field")
+    at = field_nodes.get(field.name) else panic("the network holds every field")
+    share = books.field_share(field, at)
     credit_owners(edit owners, field, share, period.saleable_products())
+    fields[field.name] = share
   }
 
   Allocation { adjustments: adjustments(period, junctions, fields), junctions, fields, owners }
@@ -119,6 +116,12 @@ fn Books.balance(self, at: Size) -> Balance {
     fuel: @masses(ledger => ledger.fuel[at]),
     outflow: @masses(ledger => ledger.outflows[at]),
   }
+}
+
+fn Books.field_share(self, field: Field, at: Size) -> FieldShare {
+  var wells = Map<Text, Share>()
+  for w, well in field.wells { wells[well.name] = @share(ledger => ledger.wells[at][w]) }
+  FieldShare { total: @share(ledger => ledger.accounts[at]), wells }
 }
 
 fn Books.share(self, account_in: fn(Ledger) -> Account) -> Share {

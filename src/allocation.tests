@@ -104,3 +104,7 @@ test "working backward finds the best fit to all the meters at once" (seed: u64)
     expect (F64(kg) - best).abs() < F64(route(period, field).size)
   }
 }
+
+test "fields come in the period's order" {
+  expect allocate(day()).fields.keys() == ["Alder", "Birch", "Cedar"]
+}
