@@ -1,8 +1,9 @@
 import ./audit { audit, entry, route, supplies }
 import ./least_squares { best_fit, noisy_period }
+import ./period { FieldMeter, Junction, Meter }
 import ./problem { Problem }
 import ./random_periods { random_period }
-import ./samples { day, two_fields }
+import ./samples { day, pure, two_fields }
 
 test "two fields, worked by hand" {
   allocation = allocate(two_fields())
@@ -107,4 +108,21 @@ test "working backward finds the best fit to all the meters at once" (seed: u64)
 
 test "fields come in the period's order" {
   expect allocate(day()).fields.keys() == ["Alder", "Birch", "Cedar"]
+}
+
+// Each of these meters shrinks the estimate of the CO2, and its variance, by a factor of thousands.
+test "a long run of meters that read far too low doesn't make a trace infinitely certain" {
+  var period = day()
+  meter = Meter { kg: 1, uncertainty_percent: 100 }
+  for j in 0..60 {
+    flows_to = if j == 0 { "Tee" } else { "J{j - 1}" }
+    period.junctions.push(Junction { name: "J{j}", flows_to, meter })
+  }
+
+  period.fields[2].flows_to = "J59"
+  period.fields[2].meters = [
+    FieldMeter { kg: 1_000_000, uncertainty_percent: 0.000001, composition: pure("methane") },
+    FieldMeter { kg: 1000, uncertainty_percent: 100, composition: pure("CO2") },
+  ]
+  audit(period, allocate(period))
 }

@@ -7,8 +7,12 @@ import ./mass { Kg, apportion, weight_of }
 // The variance is the square of the uncertainty in kilograms.
 pub data Estimate { kg: F64, variance: F64 }
 
+// No measurement is taken to be surer than this, which is less than an atom's mass either way. It
+// keeps the product of two variances from rounding to zero, as a vanishing trace's would.
+const least_variance = 1e-60
+
 pub fn Estimate.measured(kg: F64, uncertainty_percent: F64) -> Estimate {
-  Estimate { kg, variance: (kg * uncertainty_percent / 100.0).powi(2) }
+  Estimate { kg, variance: max((kg * uncertainty_percent / 100.0).powi(2), least_variance) }
 }
 
 // The best estimate from two independent ones of the same mass. It's nearer to the more certain.
