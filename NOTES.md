@@ -22,3 +22,27 @@
 5. More of each discrepancy falls on the less certain measurements, and nobody's share is negative.
 6. Every saleable kilogram goes to exactly one owner, by their share of the field, and is traced to
    a well.
+
+## Other rules
+
+- A composition has to add up to between 98% and 102%, and is then scaled to 100%. A field's owners
+  have to add up to exactly 100%.
+- A meter's uncertainty applies to each of its components alike. It has to be above 0% and at most
+  100%. An analysis has no uncertainty of its own.
+- A junction meter's zero is ignored, whether it's the whole reading or one component, so that a
+  dead meter can't take a field's gas away. A field meter's zero is believed.
+- A field whose meters show a flow while every well was closed or tested dry is refused.
+- If a field's meters show a component that none of its wells' own analyses does, it's traced to all
+  the flowing wells.
+- A compressor that burned more than its readings show is still charged in full, and the fields
+  behind it are raised to cover that. But if no gas is left to give its fuel a composition, and none
+  was stated, the period is refused.
+- An odd kilogram goes to the largest remainder, and in a tie to whoever is listed first, with
+  junctions before fields. For fuel and products, a tie goes to the field with fewer junctions
+  between it and shore. So reordering the input can move a few kilograms.
+- Names are compared exactly. The terminal, junctions and fields all need different ones, while a
+  well's only has to differ within its field. An unknown JSON member is refused.
+- The products and fuel together, and each field's meters together, are limited to a billion tonnes.
+  A well test is limited to 10,000 tonnes an hour, and a well's time open to 100,000 hours.
+- In the JSON output, a component with no kilograms is left out, and so is a compressor that charged
+  nothing.
