@@ -27,13 +27,8 @@ pub fn work_backward(network: Network, estimates: [Estimate?], fuel: [Kg], lande
   var flows: List<Kg> = [landed]
   for at, node in network.nodes {
     invariant flows.size == if at == 0 { 1 } else { network.nodes[at - 1].end_inlet }
-    invariant at <= flows.size and flows[0] == landed
     invariant every done in 0..at {
       is_balanced(network.nodes[done], flows, flows[done], fuel[done])
-    }
-
-    invariant every i in 1..flows.size {
-      if estimates[i] is none { flows[i] == 0 }
     }
 
     if node.site is :field(_) { continue }

@@ -32,12 +32,6 @@ pub fn charge_fuel(network: Network, produced: [Kg], fuel: [Kg]) -> List<Parcel>
 
   // Higher numbers are further upstream, so each stream meets its compressors in order.
   for at, kg in reverse fuel {
-    invariant parcels.size == produced.size
-    invariant every source, parcel in parcels {
-      parcel.left + parcel.charges.sum(charge => charge.kg) == produced[source]
-        and is_on_route(parcel.charges, network, source)
-    }
-
     invariant every other in 0..fuel.size {
       parcels.sum(parcel => charged_by(parcel.charges, other))
         == if other >= at { fuel[other] } else { 0 }

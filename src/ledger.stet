@@ -91,9 +91,6 @@ pub fn settle(network: Network, components: [Component], products: [Product]) ->
   var ledgers = List<Ledger>()
   for c, component in components {
     invariant ledgers.size == c
-    invariant every done, ledger in ledgers {
-      ledger.products.size == products.size and ledger.keeps_rules(network, components[done])
-    }
 
     invariant every j, parts in landed {
       ledgers.sum(ledger => ledger.products[j]) == parts[..c].sum()

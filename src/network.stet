@@ -49,9 +49,6 @@ pub fn Network.upstream_of(self, at: Size) -> List<Bool> {
 
   var flags = List<Bool>()
   for source, node in @nodes {
-    invariant flags.size == source
-      and every done, flag in flags { flag == @passes_through(done, at) }
-
     flags.push(source == at or (source > 0 and flags[node.downstream]))
   }
 

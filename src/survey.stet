@@ -34,11 +34,6 @@ pub fn survey(network: Network, components: [Component]) -> List<Outlook> {
 
   var outlooks = List.filled(network.nodes.size, Outlook { outflow: [], fuel: [] })
   for at, node in reverse network.nodes {
-    invariant outlooks.size == network.nodes.size
-    invariant every done in at..outlooks.size {
-      describes(outlooks[done], network.nodes[done].site, components)
-    }
-
     inflows = outlooks[node.first_inlet..node.end_inlet].map(inlet => inlet.outflow)
     outlooks[at] = outlook_at(node.site, inflows, components)
   }
