@@ -95,7 +95,8 @@ field's to within a kilogram. The shape of the tree of pipes is also checked on 
 
 - That less certain measurements take more of a discrepancy. This uses floats, and is compared with
   a least-squares fit of all the meters at once.
-- That fuel and products are divided in proportion, and the arithmetic of compositions.
+- That fuel and products are divided in proportion.
+- Looking a component up in a composition, and turning percentages into kilograms.
 - Building the tree from the names, putting names on the ledgers, and adding up each owner's total.
   An independent audit checks the rules again by name, on random periods.
 - That a period is refused only for a true reason, and reading and printing.
