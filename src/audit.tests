@@ -1,7 +1,9 @@
 // Checks an allocation against the rules as an owner's auditor would: by name, from the period and
 // the result alone, with none of the library's own arithmetic.
-import ./allocation { Allocation, Masses, Share }
+import ./adjustment { Kind }
+import ./allocation { Allocation, FieldShare, Masses, Share }
 import ./period { Field, Period }
+import ./readings { stated_fractions, tested_flow }
 
 pub fn audit(period: Period, allocation: Allocation) {
   expect allocation.junctions.size == period.junctions.size + 1
@@ -9,10 +11,15 @@ pub fn audit(period: Period, allocation: Allocation) {
   for component in period.components {
     audit_junctions(period, allocation, component.name)
     for field in period.fields { audit_field(period, allocation, field, component.name) }
+    audit_fuel_proportions(period, allocation, component.name)
+    audit_product_proportions(period, allocation, component.name)
+    for _, field in allocation.fields { audit_well_proportions(field, component.name) }
   }
 
   audit_totals(period, allocation)
+  audit_compositions(period, allocation)
   audit_owners(period, allocation)
+  audit_adjustments(period, allocation)
 }
 
 fn audit_junctions(period: Period, allocation: Allocation, component: Str) {
@@ -62,6 +69,89 @@ fn audit_field(period: Period, allocation: Allocation, field: Field, component: 
   expect wells.sum(well => kg(well.produced, component)) == kg(share.total.produced, component)
 }
 
+// Each field pays a compressor by what it still has when it gets there.
+fn audit_fuel_proportions(period: Period, allocation: Allocation, component: Str) {
+  for name, balance in allocation.junctions {
+    inflow = balance.inflows.values().sum(masses => kg(masses, component))
+    for field in period.fields {
+      share = entry(allocation.fields, field.name).total
+      passed = route(period, field)
+      position = passed.find(name) else continue
+      reaching = kg(share.produced, component)
+        - passed[..position].sum(earlier => kg_under(share.fuel, earlier, component))
+      charged = kg_under(share.fuel, name, component)
+      expect is_in_proportion(charged, kg(balance.fuel, component), reaching, inflow, within_kg: 1)
+    }
+  }
+}
+
+// Each field gets a product by what it has left after fuel. The products are rounded in turn, and
+// each may inherit a kilogram from every one before it.
+fn audit_product_proportions(period: Period, allocation: Allocation, component: Str) {
+  shares = allocation.fields.map((_, field) => field.total)
+  landed = kg(entry(allocation.junctions, period.terminal.name).outflow, component)
+  for j, product in period.terminal.products {
+    total = shares.sum(share => kg_under(share.products, product.name, component))
+    for share in shares {
+      left =
+        kg(share.produced, component) - share.fuel.values().sum(masses => kg(masses, component))
+      received = kg_under(share.products, product.name, component)
+      expect is_in_proportion(received, total, left, landed, within_kg: j + 1)
+    }
+  }
+}
+
+// Each well has a part of each of its field's charges and products, by what it produced.
+fn audit_well_proportions(field: FieldShare, component: Str) {
+  total = field.total
+  lines = (total.fuel.values() + total.products.values()).count(masses => masses.has(component))
+  for _, well in field.wells {
+    parts = total.fuel.map((name, masses) => (kg_under(well.fuel, name, component), masses))
+      + total.products.map((name, masses) => (kg_under(well.products, name, component), masses))
+    for (part, masses) in parts {
+      expect is_in_proportion(
+        part,
+        kg(masses, component),
+        kg(well.produced, component),
+        kg(total.produced, component),
+        within_kg: lines,
+      )
+    }
+  }
+}
+
+// Whether `part` is to `total` as `weight` is to `all_weights`. A part of nothing is exactly zero.
+fn is_in_proportion(part: Int, total: Int, weight: Int, all_weights: Int, within_kg: Int) -> Bool {
+  if total == 0 or weight == 0 { return part == 0 }
+  (i128(part) * all_weights - i128(total) * weight).abs() < i128(within_kg) * all_weights
+}
+
+fn audit_compositions(period: Period, allocation: Allocation) {
+  for product in period.terminal.products {
+    parts = period.components.map(component => {
+      allocation.fields.values()
+        .sum(field => { kg_under(field.total.products, product.name, component.name) })
+    })
+
+    expect_mixture(parts, product.kg, stated_fractions(period, product.composition))
+  }
+
+  for junction in period.junctions {
+    fuel = junction.fuel else continue
+    composition = fuel.composition else continue
+    burned = entry(allocation.junctions, junction.name).fuel
+    parts = period.components.map(component => kg(burned, component.name))
+    expect_mixture(parts, fuel.kg, stated_fractions(period, composition))
+  }
+}
+
+pub fn expect_mixture(parts: [Int], total: Int, fractions: [F64]) {
+  for c, fraction in fractions {
+    expect (F64(parts[c]) - F64(total) * fraction).abs() < 1.001
+    if fraction == 0.0 { expect parts[c] == 0 }
+  }
+}
+
 fn audit_totals(period: Period, allocation: Allocation) {
   for junction in period.junctions {
     expect entry(allocation.junctions, junction.name).fuel.values().sum()
@@ -92,15 +182,87 @@ fn audit_owners(period: Period, allocation: Allocation) {
           == delivered(well, product.name)
       }
 
-      for name, percent in field.owners {
+      for o, name in field.owners.keys() {
+        percent = entry(field.owners, name)
         from_field =
           entry(allocation.owners, name).wells.filter(source => source.field == field.name)
         owned = from_field.sum(source => kg(source.products, product.name))
         due = F64(delivered(share.total, product.name)) * F64(percent) / 100.0
         expect (F64(owned) - due).abs() < 1.001
+
+        // It comes from all the wells alike. The owners are rounded in turn, as the products are.
+        expect from_field.map(source => source.well) == share.wells.keys()
+        for source in from_field {
+          expect is_in_proportion(
+            kg(source.products, product.name),
+            owned,
+            delivered(entry(share.wells, source.well), product.name),
+            delivered(share.total, product.name),
+            within_kg: o + 1,
+          )
+        }
       }
     }
   }
+}
+
+// What an adjustment should say, before its measurement is rounded.
+type Line { kind: Kind, site: Text, well: Text?, kg: F64, uncertainty_kg: F64, allocated: Masses }
+
+fn audit_adjustments(period: Period, allocation: Allocation) {
+  lines = junction_lines(period, allocation)
+    + period.fields.flat_map(field => field_lines(field, entry(allocation.fields, field.name)))
+  expect allocation.adjustments.size == lines.size
+  for i, line in lines {
+    shown = allocation.adjustments[i]
+    expect shown.kind == line.kind and shown.site == line.site and shown.well == line.well
+    expect shown.allocated_kg == line.allocated.values().sum()
+    expect (F64(shown.measured_kg) - line.kg).abs() < 0.501
+    expect (F64(shown.uncertainty_kg) - line.uncertainty_kg).abs() < 0.501
+  }
+}
+
+fn junction_lines(period: Period, allocation: Allocation) -> List<Line> {
+  period.junctions.filter_map(junction => {
+    meter = try junction.meter
+    Line {
+      kind: :junction_meter,
+      site: junction.name,
+      well: none,
+      kg: F64(meter.kg),
+      uncertainty_kg: F64(meter.kg) * F64(meter.uncertainty_percent) / 100.0,
+      allocated: entry(allocation.junctions, junction.name).outflow,
+    }
+  })
+}
+
+fn field_lines(field: Field, share: FieldShare) -> List<Line> {
+  var lines = List<Line>()
+  if not field.meters.is_empty() {
+    squares = field.meters.map(meter => (F64(meter.kg) * F64(meter.uncertainty_percent)).powi(2))
+    lines.push(Line {
+      kind: :field_meters,
+      site: field.name,
+      well: none,
+      kg: F64(field.meters.sum(meter => meter.kg)),
+      uncertainty_kg: squares.sum().sqrt() / 100.0,
+      allocated: share.total.produced,
+    })
+  }
+
+  for well in field.wells {
+    (tested, flow) = tested_flow(well) else continue
+    lines.push(Line {
+      kind: :well_test,
+      site: field.name,
+      well: well.name,
+      kg: flow,
+      uncertainty_kg: flow * F64(tested.uncertainty_percent) / 100.0,
+      allocated: entry(share.wells, well.name).produced,
+    })
+  }
+
+  lines
 }
 
 pub fn supplies(field: Field, component: Str) -> Bool {
