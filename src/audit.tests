@@ -3,7 +3,7 @@
 import ./adjustment { Kind }
 import ./allocation { Allocation, FieldShare, Masses, Share }
 import ./period { Field, Period }
-import ./readings { stated_fractions, tested_flow }
+import ./readings { expected_inflow, fractions_of, stated_fractions, tested_flow }
 
 pub fn audit(period: Period, allocation: Allocation) {
   expect allocation.junctions.size == period.junctions.size + 1
@@ -138,14 +138,15 @@ fn audit_compositions(period: Period, allocation: Allocation) {
 
   for junction in period.junctions {
     fuel = junction.fuel else continue
-    composition = fuel.composition else continue
+    fractions = fuel.composition.map(stated => stated_fractions(period, stated))
+      else fractions_of(expected_inflow(period, allocation, junction.name))
     burned = entry(allocation.junctions, junction.name).fuel
     parts = period.components.map(component => kg(burned, component.name))
-    expect_mixture(parts, fuel.kg, stated_fractions(period, composition))
+    expect_mixture(parts, fuel.kg, fractions)
   }
 }
 
-pub fn expect_mixture(parts: [Int], total: Int, fractions: [F64]) {
+fn expect_mixture(parts: [Int], total: Int, fractions: [F64]) {
   for c, fraction in fractions {
     expect (F64(parts[c]) - F64(total) * fraction).abs() < 1.001
     if fraction == 0.0 { expect parts[c] == 0 }

@@ -1,7 +1,16 @@
 // What a period's measurements say, worked out by name from README.md and NOTES.md. The audit and
 // the least-squares model use it, so it calls none of the library's own arithmetic.
+import ./allocation { Allocation }
+import ./audit { entry, kg }
 import ./composition { Composition }
-import ./period { Period, Well, WellTest }
+import ./period { Field, Junction, Period, Uncertainty, Well, WellTest }
+
+pub data Measured { kg: F64, variance: F64 }
+
+// By component. One that wasn't seen has no variance, as well as no mass.
+pub type Mixture = List<Measured>
+
+pub fn Measured.is_seen(self) -> Bool { @variance > 0.0 }
 
 // Each component's part of the mass, in the period's order.
 pub fn stated_fractions(period: Period, composition: Composition) -> List<F64> {
@@ -11,6 +20,8 @@ pub fn stated_fractions(period: Period, composition: Composition) -> List<F64> {
   }))
 }
 
+pub fn fractions_of(mixture: Mixture) -> List<F64> { scaled_to_one(mixture.map(part => part.kg)) }
+
 fn scaled_to_one(masses: [F64]) -> List<F64> {
   masses.map(kg => if kg == 0.0 { 0.0 } else { kg / masses.sum() })
 }
@@ -18,6 +29,89 @@ fn scaled_to_one(masses: [F64]) -> List<F64> {
 // A well's test, and the kilograms that it comes to. It's none if they're zero.
 pub fn tested_flow(well: Well) -> (WellTest, F64)? {
   tested = try well.test
-  kg = F64(tested.kg_per_hour) * F64(well.hours_open)
-  if kg > 0.0 { (tested, kg) } else { none }
+  flow = F64(tested.kg_per_hour) * F64(well.hours_open)
+  if flow > 0.0 { (tested, flow) } else { none }
+}
+
+fn measured(total: F64, percent: Uncertainty, fractions: [F64]) -> Mixture {
+  fractions.map(fraction => {
+    Measured { kg: total * fraction, variance: (total * fraction * F64(percent) / 100.0).powi(2) }
+  })
+}
+
+fn added(period: Period, mixtures: [Mixture]) -> Mixture {
+  List.filled_by(period.components.size, c => Measured {
+    kg: mixtures.sum(mixture => mixture[c].kg),
+    variance: mixtures.sum(mixture => mixture[c].variance),
+  })
+}
+
+pub fn field_reading(period: Period, field: Field) -> Mixture {
+  meters = field.meters.map(meter => {
+    measured(F64(meter.kg), meter.uncertainty_percent, stated_fractions(period, meter.composition))
+  })
+
+  tests = field.wells.filter_map(well => {
+    (tested, flow) = try tested_flow(well)
+    measured(flow, tested.uncertainty_percent, stated_fractions(period, try tested.composition))
+  })
+
+  added(period, if meters.is_empty() { tests } else { meters })
+}
+
+// What each of a field's wells gave of one component.
+pub fn well_readings(period: Period, field: Field, c: Int) -> List<Measured> {
+  of_field = fractions_of(field_reading(period, field))
+  analyzed = field.wells.map(well => well_reading(period, well, of_field, use_analysis: true)[c])
+  if analyzed.any(reading => reading.is_seen()) { return analyzed }
+  field.wells.map(well => well_reading(period, well, of_field, use_analysis: false)[c])
+}
+
+fn well_reading(period: Period, well: Well, of_field: [F64], use_analysis: Bool) -> Mixture {
+  (tested, flow) = tested_flow(well) else return added(period, [])
+  if use_analysis and tested.composition is some(own) {
+    return measured(flow, tested.uncertainty_percent, stated_fractions(period, own))
+  }
+
+  measured(flow, tested.uncertainty_percent, of_field)
+}
+
+// What the readings upstream say flows into a place. Only the fuel comes from the allocation.
+pub fn expected_inflow(period: Period, allocation: Allocation, name: Str) -> Mixture {
+  fields = period.fields.filter(field => field.flows_to == name)
+  feeders = period.junctions.filter(junction => junction.flows_to == name)
+  added(
+    period,
+    fields.map(field => field_reading(period, field))
+      + feeders.map(feeder => expected_outflow(period, allocation, feeder)),
+  )
+}
+
+fn expected_outflow(period: Period, allocation: Allocation, junction: Junction) -> Mixture {
+  upstream = after_fuel(period, allocation, junction)
+  meter = meter_reading(period, junction, upstream)
+  List.filled_by(upstream.size, c => {
+    if not upstream[c].is_seen() or not meter[c].is_seen() { return upstream[c] }
+    variance = 1.0 / (1.0 / upstream[c].variance + 1.0 / meter[c].variance)
+    weighted = upstream[c].kg / upstream[c].variance + meter[c].kg / meter[c].variance
+    Measured { kg: weighted * variance, variance }
+  })
+}
+
+pub fn after_fuel(period: Period, allocation: Allocation, junction: Junction) -> Mixture {
+  burned = entry(allocation.junctions, junction.name).fuel
+  var mixture = expected_inflow(period, allocation, junction.name)
+  for c, edit part in mixture {
+    part.kg = max(part.kg - F64(kg(burned, period.components[c].name)), 0.0)
+  }
+
+  mixture
+}
+
+// `upstream` gives its mixture to a meter that has no analysis.
+pub fn meter_reading(period: Period, junction: Junction, upstream: Mixture) -> Mixture {
+  meter = junction.meter else return added(period, [])
+  fractions =
+    meter.composition.map(own => stated_fractions(period, own)) else fractions_of(upstream)
+  measured(F64(meter.kg), meter.uncertainty_percent, fractions)
 }
