@@ -1,5 +1,6 @@
 import ./audit { audit, entry, route, supplies }
-import ./least_squares { best_fit, noisy_period }
+import ./least_squares { expect_best_fit }
+import ./noisy_periods { mixed_period, noisy_period }
 import ./period { FieldMeter, Junction, Meter }
 import ./problem { Problem }
 import ./random_periods { random_period }
@@ -49,9 +50,10 @@ test "owners get only the saleable products" {
   }
 }
 
-test "the samples pass an audit" {
+test "the samples pass an audit, and are the best fit" {
   period = each(day(), two_fields())
   audit(period, allocate(period))
+  expect_best_fit(period, allocate(period))
 }
 
 // Returns whether the period was allocated. A refusal has to be one that the readings bear out.
@@ -96,14 +98,14 @@ test "most of those periods are allocated" {
 
 test "working backward finds the best fit to all the meters at once" (seed: u64) {
   period = noisy_period(seed)
-  allocation = allocate(period)
-  for f, best in best_fit(period) {
-    field = period.fields[f]
-    kg = total_kg(entry(allocation.fields, field.name).total.produced)
+  expect_best_fit(period, allocate(period))
+}
 
-    // Each junction on the way rounds by less than a kilogram.
-    expect (F64(kg) - best).abs() < F64(route(period, field).size)
-  }
+test "it finds it for different mixtures, fields with no meter, and several wells" (seed: u64) {
+  period = mixed_period(seed)
+  allocation = allocate(period)
+  audit(period, allocation)
+  expect_best_fit(period, allocation)
 }
 
 test "fields come in the period's order" {

@@ -1,128 +1,127 @@
-// A slow model of rule 5. It knows nothing of working backward: it writes down every meter's
-// equation at once, and solves for the productions that fit them best and add up to what landed.
-import random { Rng }
-import ./audit { route }
-import ./composition { Component, Millionths }
-import ./period { Field, FieldMeter, Fuel, Junction, Meter, Period, Product, Terminal }
-import ./period { Uncertainty, Well, WellTest }
-import ./samples { pure }
+// A slow model of rule 5. It knows nothing of working backward: it writes down every measurement at
+// once, and moves gas from one source to another for as long as that makes them fit better.
+import ./allocation { Allocation }
+import ./audit { entry, kg, route }
+import ./period { Field, Period }
+import ./readings { Measured, after_fuel, field_reading, meter_reading, well_readings }
 
-// A meter says that the fields which it counts produced `kg` between them.
-type Equation { counts: List<Bool>, kg: F64, uncertainty_kg: F64 }
+// Some of the sources, with the least that they can have given between them, and what a measurement
+// says that they gave. A source is a field or a well.
+type Group { counts: List<Bool>, least: F64, measured: Measured }
 
-// Each field's production, for a period from `noisy_period`.
-pub fn best_fit(period: Period) -> List<F64> {
-  n = period.fields.size
+// Checks each field's and each well's kilograms of each component. The fuel and what landed come
+// from the allocation, since the audit checks those.
+pub fn expect_best_fit(period: Period, allocation: Allocation) {
+  for c, component in period.components {
+    for f, best in fit_fields(period, allocation, c) {
+      field = period.fields[f]
+      share = entry(allocation.fields, field.name)
+      produced = kg(share.total.produced, component.name)
 
-  // The normal equations, with a last row and column for the total, and then the right-hand side.
-  var matrix = List.filled(n + 1, List.filled(n + 2, 0.0))
-  for equation in equations(period) {
-    weight = 1.0 / equation.uncertainty_kg.powi(2)
-    for i in 0..n {
-      if not equation.counts[i] { continue }
-      for j in 0..n {
-        if equation.counts[j] { matrix[i][j] += weight }
-      }
+      // Each junction on the way rounds by less than a kilogram.
+      expect (F64(produced) - best).abs() < F64(route(period, field).size)
 
-      matrix[i][n + 1] += weight * equation.kg
-    }
-  }
-
-  for i in 0..n {
-    matrix[i][n] = 1.0
-    matrix[n][i] = 1.0
-  }
-
-  matrix[n][n + 1] = F64(period.terminal.products[0].kg + fuel_up_to(period, "Shore"))
-  for pivot in 0..=n {
-    row = copy matrix[pivot]
-    for i in 0..=n {
-      factor = matrix[i][pivot] / row[pivot]
-      if i != pivot {
-        for j in 0..n + 2 { matrix[i][j] -= factor * row[j] }
+      for w, best_of_well in fit_wells(period, field, c, produced) {
+        well = entry(share.wells, field.wells[w].name)
+        expect (F64(kg(well.produced, component.name)) - best_of_well).abs() < 1.0
       }
     }
   }
-
-  List.filled_by(n, i => matrix[i][n + 1] / matrix[i][i])
 }
 
-fn equations(period: Period) -> List<Equation> {
-  var all = period.fields.map(field => Equation {
-    counts: period.fields.map(other => other.name == field.name),
-    kg: F64(field.meters[0].kg),
-    uncertainty_kg: F64(field.meters[0].kg) * F64(field.meters[0].uncertainty_percent) / 100.0,
-  })
+fn fit_fields(period: Period, allocation: Allocation, c: Int) -> List<F64> {
+  component = period.components[c].name
+  readings = period.fields.map(field => field_reading(period, field)[c])
+  var groups = one_by_one(readings), start = List.filled(readings.size, 0.0)
+  landed = kg(entry(allocation.junctions, period.terminal.name).outflow, component)
+  give(edit start, readings, List.filled(readings.size, true), landed)
 
   for junction in period.junctions {
-    meter = junction.meter else continue
-    all.push(Equation {
-      counts: period.fields.map(field => route(period, field).has(junction.name)),
-      kg: F64(meter.kg + fuel_up_to(period, junction.name)),
-      uncertainty_kg: F64(meter.kg) * F64(meter.uncertainty_percent) / 100.0,
-    })
+    counts = period.fields.map(field => route(period, field).has(junction.name))
+    burned = kg(entry(allocation.junctions, junction.name).fuel, component)
+    give(edit start, readings, counts, burned)
+
+    // The fields behind a junction produced what left it, and all that was burned up to there.
+    least = F64(fuel_up_to(period, allocation, junction.name, component))
+    meter = meter_reading(period, junction, after_fuel(period, allocation, junction))[c]
+    groups.push(Group { counts, least, measured: Measured { ..meter, kg: meter.kg + least } })
   }
 
-  all
+  improve(start, readings, groups)
 }
 
-// All the fuel that's burned at a place or upstream of it.
-fn fuel_up_to(period: Period, name: Str) -> Int {
-  period.junctions.sum(junction => {
-    (junction.fuel?.kg else 0) * Int(junction.name == name)
-      + if junction.flows_to == name { fuel_up_to(period, junction.name) } else { 0 }
+fn fit_wells(period: Period, field: Field, c: Int, produced: Int) -> List<F64> {
+  readings = well_readings(period, field, c)
+  var start = List.filled(readings.size, 0.0)
+  give(edit start, readings, List.filled(readings.size, true), produced)
+  improve(start, readings, one_by_one(readings))
+}
+
+fn fuel_up_to(period: Period, allocation: Allocation, name: Str, component: Str) -> Int {
+  feeders = period.junctions.filter(junction => junction.flows_to == name)
+  kg(entry(allocation.junctions, name).fuel, component)
+    + feeders.sum(feeder => fuel_up_to(period, allocation, feeder.name, component))
+}
+
+fn one_by_one(readings: [Measured]) -> List<Group> {
+  List.filled_by(readings.size, i => {
+    Group { counts: List.filled_by(readings.size, j => i == j), least: 0.0, measured: readings[i] }
   })
 }
 
-// One component, with a field at every junction, and readings within 1% of a million kg a field.
-pub fn noisy_period(seed: u64) -> Period {
-  var rng = random.new(seed)
-  var places: List<Text> = ["Shore"]
-  var period = Period {
-    components: [Component { name: "gas" }],
-    terminal: Terminal { name: "Shore", products: [] },
-    fields: [],
+// Puts all of an amount on the first source that could have given it.
+fn give(edit amounts: List<F64>, readings: [Measured], counts: [Bool], amount: Int) {
+  if amount == 0 { return }
+  for i, reading in readings {
+    if not (counts[i] and reading.is_seen()) { continue }
+    amounts[i] += F64(amount)
+    return
   }
 
-  for j in 0..rng.below(7) {
-    fuel = Fuel { kg: rng.below(50_000) }
-    period.junctions.push(Junction { name: "J{j}", flows_to: places[rng.below(places.size)], fuel })
-    places.push("J{j}")
+  panic("{amount} kg has no source")
+}
+
+// Makes every move that helps, in ever smaller steps. They're powers of two, so sums stay exact.
+// The misfit is convex and the groups are nested, so where no move helps, it's the least there is.
+fn improve(take amounts: List<F64>, readings: [Measured], groups: [Group]) -> List<F64> {
+  sources = List.filled_by(readings.size, i => i).filter(i => readings[i].is_seen())
+  var totals = groups.map(group => sources.sum(i => if group.counts[i] { amounts[i] } else { 0.0 }))
+  var step = 1.0
+  while step < amounts.sum() { step *= 2.0 }
+
+  while step > 0.0005 {
+    var moved = false
+    for from in sources {
+      for to in sources {
+        if not helps(groups, totals, from, to, step) { continue }
+        amounts[from] -= step
+        amounts[to] += step
+        for g, group in groups { totals[g] += group.change(from, to, step) }
+        moved = true
+      }
+    }
+
+    if not moved { step /= 2.0 }
   }
 
-  for f in 0..places.size + rng.below(5) {
-    (kg, uncertainty_percent) = read_meter(edit rng, 1_000_000)
-    period.fields.push(Field {
-      name: "F{f}",
-      flows_to: places[f % places.size],
-      meters: [FieldMeter { kg, uncertainty_percent, composition: pure("gas") }],
-      owners: Map.of_pairs([("Ann", 100)]),
-      wells: [
-        Well { name: "W", hours_open: 1, test: WellTest { kg_per_hour: 1, uncertainty_percent } },
-      ],
-    })
-  }
+  amounts
+}
 
-  for j in 0..period.junctions.size {
-    (kg, uncertainty_percent) = read_meter(edit rng, true_outflow(period, "J{j}"))
-    if rng.below(3) > 0 {
-      period.junctions[j].meter = Meter { kg, uncertainty_percent }
+fn Group.change(self, from: Int, to: Int, step: F64) -> F64 {
+  F64(Int(@counts[to]) - Int(@counts[from])) * step
+}
+
+// Whether a move is allowed, and lowers the sum of each error's square over its variance.
+fn helps(groups: [Group], totals: [F64], from: Int, to: Int, step: F64) -> Bool {
+  var growth = 0.0
+  for g, group in groups {
+    if group.counts[from] == group.counts[to] { continue }
+    change = group.change(from, to, step)
+    if totals[g] + change < group.least { return false }
+    if group.measured.is_seen() {
+      growth += change * (totals[g] + change / 2.0 - group.measured.kg) / group.measured.variance
     }
   }
 
-  landed = true_outflow(period, "Shore")
-  period.terminal.products.push(Product { name: "sales", kg: landed, composition: pure("gas") })
-  period
-}
-
-fn true_outflow(period: Period, name: Str) -> Int {
-  1_000_000 * period.fields.count(field => route(period, field).has(name))
-    - fuel_up_to(period, name)
-}
-
-fn read_meter(edit rng: Rng, true_kg: Int) -> (Int, Uncertainty) {
-  (
-    true_kg - true_kg / 100 + rng.below(true_kg / 50),
-    Millionths.units(100_000 + rng.below(10_000_000)),
-  )
+  growth < 0.0
 }

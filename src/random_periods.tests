@@ -4,7 +4,7 @@ import ./composition { Component, Composition, Millionths, Percent }
 import ./period { Field, FieldMeter, Fuel, Junction, Meter, Period, Product, Reading, Terminal }
 import ./period { Uncertainty, Well, WellTest }
 
-const components: List<Component> = [
+pub const components: List<Component> = [
   Component { name: "methane", molar_mass: 16.043 },
   Component { name: "propane", molar_mass: 44.097 },
   Component { name: "CO2", molar_mass: 44.01 },
