@@ -1,7 +1,7 @@
 import ./audit { audit, entry, route, supplies }
 import ./least_squares { expect_best_fit }
 import ./noisy_periods { mixed_period, noisy_period }
-import ./period { FieldMeter, Junction, Meter }
+import ./period { FieldMeter, Fuel, Junction, Meter, Reading, Uncertainty }
 import ./problem { Problem }
 import ./random_periods { random_period }
 import ./samples { day, pure, two_fields }
@@ -80,6 +80,7 @@ fn audit_or_explain(period: Period) -> Bool {
   }
 
   audit(period, allocation)
+  expect_best_fit(period, allocation)
   true
 }
 
@@ -106,6 +107,39 @@ test "it finds it for different mixtures, fields with no meter, and several well
   allocation = allocate(period)
   audit(period, allocation)
   expect_best_fit(period, allocation)
+}
+
+fn metered(name: Str, flows_to: Str, kg: Reading, uncertainty_percent: Uncertainty) -> Field {
+  meter = FieldMeter { kg, uncertainty_percent, composition: pure("gas") }
+  Field { ..two_fields().fields[0], name, flows_to, meters: [meter] }
+}
+
+fn produced(period: Period) -> List<Kg> {
+  allocate(period).fields.map((_, field) => total_kg(field.total.produced))
+}
+
+// Once Vague has nothing, the other 500 kg fall on Sure and Fair as 1 to 4, wherever the pipes
+// meet.
+test "a sure field doesn't take the loss that its vague neighbor had no gas to cover" {
+  var period = two_fields()
+  period.junctions = [Junction { name: "Tee", flows_to: "Shore" }]
+  period.terminal.products[0].kg = 1500
+  joins_at = each("Tee", "Shore")
+  period.fields = [
+    metered("Sure", joins_at, 1000, 1),
+    metered("Vague", joins_at, 100, 100),
+    metered("Fair", "Shore", 1000, 2),
+  ]
+  expect produced(period) == [900, 0, 600]
+}
+
+// Raising Sure by 100 kg to cover the fuel is already more than its part of the surplus.
+test "a field that was raised to cover its fuel isn't raised again for a small surplus" {
+  var period = two_fields()
+  period.junctions[0].fuel = Fuel { kg: 200 }
+  period.terminal.products[0].kg = 1050
+  period.fields = [metered("Sure", "Booster", 100, 10), metered("Fair", "Shore", 1000, 2)]
+  expect produced(period) == [200, 1050]
 }
 
 test "fields come in the period's order" {

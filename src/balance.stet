@@ -1,7 +1,8 @@
 // Works backward from shore, to find how much of one component flowed out of each node.
-import ./estimate { Estimate, divide }
+import ./estimate { Estimate }
 import ./mass { Kg }
 import ./network { Network, Node }
+import ./response { Response, share_out }
 
 // This much had to flow into a node, and nothing upstream supplied any.
 pub data Unsupplied { at: Size, kg: Kg }
@@ -12,18 +13,19 @@ pub spec fn is_balanced(node: Node, flows: [Kg], outflow: Int, fuel: Int) -> Boo
       and flows[node.first_inlet..node.end_inlet].sum() == outflow + fuel
 }
 
-// `estimates`, `fuel` and the result are by node. `landed` is what left the terminal.
-pub fn work_backward(network: Network, estimates: [Estimate?], fuel: [Kg], landed: Kg) -> List<Kg> {
-  require estimates.size == fuel.size == network.nodes.size
+// `readings`, `fuel` and the result are by node. `landed` is what left the terminal.
+pub fn work_backward(network: Network, readings: [Estimate?], fuel: [Kg], landed: Kg) -> List<Kg> {
+  require readings.size == fuel.size == network.nodes.size
   claim if succeeds {
     result.size == network.nodes.size
       and result[0] == landed
       and every at, node in network.nodes { is_balanced(node, result, result[at], fuel[at]) }
-      and every at in 1..result.size {
-        if estimates[at] is none { result[at] == 0 }
+      and every at, node in network.nodes {
+        if node.site is :field(_) and readings[at] is none { result[at] == 0 }
       }
   }
 
+  responses = respond(network, readings, fuel)
   var flows: List<Kg> = [landed]
   for at, node in network.nodes {
     invariant flows.size == if at == 0 { 1 } else { network.nodes[at - 1].end_inlet }
@@ -33,10 +35,32 @@ pub fn work_backward(network: Network, estimates: [Estimate?], fuel: [Kg], lande
 
     if node.site is :field(_) { continue }
     inflow = flows[at] + fuel[at]
-    inlets = estimates[node.first_inlet..node.end_inlet]
-    if inflow > 0 and inlets.all(inlet => inlet is none) { fail Unsupplied { at, kg: inflow } }
-    flows.append(divide(inflow, inlets))
+    inlets = responses[node.first_inlet..node.end_inlet]
+    if inflow > 0 and inlets.all(inlet => inlet.is_empty()) { fail Unsupplied { at, kg: inflow } }
+    flows.append(share_out(inflow, inlets))
   }
 
   flows
+}
+
+// Each node's outflow, as a response to the level where it arrives.
+fn respond(network: Network, readings: [Estimate?], fuel: [Kg]) -> List<Response> {
+  require readings.size == fuel.size == network.nodes.size
+  claim result.size == network.nodes.size
+  claim every at, node in network.nodes {
+    if node.site is :field(_) { result[at].is_empty() == (readings[at] is none) }
+  }
+
+  var responses = List.filled(network.nodes.size, Response())
+  for at, node in reverse network.nodes {
+    responses[at] = if node.site is :field(_) {
+      response.of(readings[at])
+    } else {
+      inflow = response.merge(responses[node.first_inlet..node.end_inlet])
+      outflow = response.less_fuel(inflow, fuel[at])
+      if readings[at] is some(meter) { response.metered(outflow, meter) } else { outflow }
+    }
+  }
+
+  responses
 }

@@ -1,8 +1,6 @@
-// Uncertain masses, and the weighted least-squares rule that shares a discrepancy among them.
-//
-// Floats only decide the proportions. Whole kilograms always come from `apportion`, so no rounding
-// error here can upset a balance.
-import ./mass { Kg, apportion, weight_of }
+// Uncertain masses, and how they're added, combined and adjusted to a known total.
+import ./mass { Kg }
+import ./response
 
 // The variance is the square of the uncertainty in kilograms.
 pub data Estimate { kg: F64, variance: F64 }
@@ -49,43 +47,5 @@ pub fn divide(total: Kg, streams: [Estimate?]) -> List<Kg> {
     if stream is none { result[i] == 0 }
   }
 
-  if total == 0 { return List.filled(streams.size, 0) }
-  level = find_level(F64(total), streams.filter_map(stream => stream))
-  weights: List<Size> = streams.map(stream => {
-    estimate = stream else return 0
-    weight_of(level.share(estimate) / F64(total))
-  })
-
-  apportion(total, weights)
-}
-
-// Every stream is adjusted by the same multiple of its variance, which is called the level. This is
-// the level below which the stream would get nothing.
-fn Estimate.threshold(self) -> F64 { -@kg / @variance }
-
-// The level is `base + rise`, where `base` is the highest threshold that it reaches. They're kept
-// apart because the rise can be too small to change the base, when huge readings share a few
-// kilograms.
-type Level { base: F64, rise: F64 }
-
-fn Level.share(self, estimate: Estimate) -> F64 {
-  depth = @base - estimate.threshold()
-  if depth < 0.0 { 0.0 } else { estimate.variance * (depth + @rise) }
-}
-
-// Raises the level past one threshold at a time, until the shares add up to `total`.
-fn find_level(total: F64, take estimates: List<Estimate>) -> Level {
-  require not estimates.is_empty()
-
-  estimates.sort_by(estimate => estimate.threshold())
-  var base = estimates[0].threshold(), left = total, variance = 0.0
-  for estimate in estimates {
-    needed = variance * (estimate.threshold() - base)
-    if needed >= left { break }
-    left -= needed
-    base = estimate.threshold()
-    variance += estimate.variance
-  }
-
-  Level { base, rise: left / variance }
+  response.share_out(total, streams.map(response.of))
 }

@@ -102,7 +102,7 @@ pub fn settle(network: Network, components: [Component], products: [Product]) ->
 
     evidence = Evidence {
       products: landed.map(parts => parts[c]),
-      outflows: outlooks.map(outlook => outlook.outflow[c]),
+      readings: outlooks.map(outlook => outlook.reading[c]),
       fuel: outlooks.map(outlook => outlook.fuel[c]),
       wells: tests.map(by_component => by_component[c]),
     }
@@ -116,16 +116,16 @@ pub fn settle(network: Network, components: [Component], products: [Product]) ->
 // What was measured of one component. It's laid out as a Ledger is.
 type Evidence {
   products: List<Kg>,
-  outflows: List<Estimate?>,
+  readings: List<Estimate?>,
   fuel: List<Kg>,
   wells: List<List<Estimate?>>,
 }
 
 spec fn Evidence.is_about(self, network: Network, component: Component) -> Bool {
-  @outflows.size == @fuel.size == @wells.size == network.nodes.size
+  @readings.size == @fuel.size == @wells.size == network.nodes.size
     and every at, node in network.nodes {
       if node.site is :field(field) {
-        (has_supplied(field, component) or @outflows[at] is none)
+        (has_supplied(field, component) or @readings[at] is none)
           and @wells[at].size == field.wells.size
           and every w, well in field.wells { well.hours_open > 0 or @wells[at][w] is none }
       }
@@ -141,7 +141,7 @@ fn settle_component(network: Network, component: Component, evidence: Evidence) 
 
   outflows = work_backward(
     network,
-    evidence.outflows,
+    evidence.readings,
     evidence.fuel,
     evidence.products.sum(),
   ) catch Unsupplied { at, kg } {

@@ -8,19 +8,21 @@ import ./problem { Problem }
 import ./stream { Stream }
 import ./supply { field_stream, has_supplied }
 
-// What the readings at a node and upstream of it say. Both lists are by component.
-pub data Outlook { outflow: Stream, fuel: List<Kg> }
+// Each list is by component. `reading` is the node's own measurement of its outflow. `outflow` also
+// weighs those upstream, and gives a mixture to any fuel or meter further down that has no
+// analysis.
+pub data Outlook { reading: Stream, outflow: Stream, fuel: List<Kg> }
 
 pub spec fn fuel_reading(site: Site) -> Int {
   if site is :junction(junction) and junction.fuel is some(fuel) { fuel.kg } else { 0 }
 }
 
 pub spec fn describes(outlook: Outlook, site: Site, components: [Component]) -> Bool {
-  outlook.outflow.size == outlook.fuel.size == components.size
+  outlook.reading.size == outlook.outflow.size == outlook.fuel.size == components.size
     and outlook.fuel.sum() == fuel_reading(site)
     and if site is :field(field) {
       every c, component in components {
-        (outlook.outflow[c] is not none) == has_supplied(field, component)
+        (outlook.reading[c] is not none) == has_supplied(field, component)
       }
     }
 }
@@ -32,7 +34,7 @@ pub fn survey(network: Network, components: [Component]) -> List<Outlook> {
       and every at, node in network.nodes { describes(result[at], node.site, components) }
   }
 
-  var outlooks = List.filled(network.nodes.size, Outlook { outflow: [], fuel: [] })
+  var outlooks = List.filled(network.nodes.size, Outlook { reading: [], outflow: [], fuel: [] })
   for at, node in reverse network.nodes {
     inflows = outlooks[node.first_inlet..node.end_inlet].map(inlet => inlet.outflow)
     outlooks[at] = outlook_at(node.site, inflows, components)
@@ -45,9 +47,13 @@ fn outlook_at(site: Site, inflows: [Stream], components: [Component]) -> Outlook
   claim if succeeds { describes(result, site, components) }
 
   var outflow = stream.merge(inflows, components.size), fuel = List.filled(components.size, Kg(0))
+  var reading = stream.nothing(components.size)
   match site {
     :terminal(_) => {}
-    :field(field) => outflow = field_stream(field, components)
+    :field(field) => {
+      reading = field_stream(field, components)
+      outflow = reading
+    }
     :junction(junction) => {
       if junction.fuel is some(burned) {
         fuel = split_fuel(burned, outflow, components)
@@ -55,11 +61,14 @@ fn outlook_at(site: Site, inflows: [Stream], components: [Component]) -> Outlook
         subtract(edit outflow, fuel)
       }
 
-      if junction.meter is some(meter) { correct(edit outflow, meter, components) }
+      if junction.meter is some(meter) {
+        reading = meter_reading(meter, outflow, components)
+        correct(edit outflow, reading)
+      }
     }
   }
 
-  Outlook { outflow, fuel }
+  Outlook { reading, outflow, fuel }
 }
 
 // Returns none if the fuel has no composition, and there's no inflow to take one from.
@@ -82,17 +91,20 @@ fn subtract(edit outflow: [Estimate?], fuel: [Kg]) {
   }
 }
 
-// Weighs a junction's meter against the readings upstream. It can't add a component that no field
-// supplied. Nor can it remove one: a zero would have no uncertainty, so a dead meter or a short
-// analysis would outweigh every field behind it.
-fn correct(edit outflow: [Estimate?], meter: Meter, components: [Component]) {
-  if meter.kg == 0 { return }
-  metered = if meter.composition is some(composition) {
+// A zero counts as no reading. It would have no uncertainty, so a dead meter or a short analysis
+// would outweigh every field behind it.
+fn meter_reading(meter: Meter, upstream: Stream, components: [Component]) -> Stream {
+  if meter.kg == 0 { return stream.nothing(components.size) }
+  if meter.composition is some(composition) {
     stream.analyzed(F64(meter.kg), meter.uncertainty_percent, composition, components)
   } else {
-    stream.assumed(F64(meter.kg), meter.uncertainty_percent, stream.mass_fractions(outflow))
+    stream.assumed(F64(meter.kg), meter.uncertainty_percent, stream.mass_fractions(upstream))
   }
+}
 
+// Weighs a junction's meter against the readings upstream. It can't add a component that no field
+// supplied.
+fn correct(edit outflow: [Estimate?], metered: Stream) {
   for c, edit part in outflow {
     if edit part is some(estimate) and metered[c] is some(reading) {
       estimate = estimate.combine(reading)
