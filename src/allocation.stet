@@ -45,19 +45,14 @@ pub fn allocate(period: Period) -> Allocation {
   ledgers = settle(network, period.components, period.terminal.products)
   books = Books { period, network, ledgers }
 
-  var junctions = Map<Text, Balance>(), field_nodes = Map<Text, Size>()
+  var junctions = Map<Text, Balance>()
   for at, node in network.nodes {
-    if node.site is :field(field) {
-      field_nodes[field.name] = at
-    } else {
-      junctions[node.site.name()] = books.balance(at)
-    }
+    if node.site is not :field(_) { junctions[node.site.name()] = books.balance(at) }
   }
 
   var fields = Map<Text, FieldShare>(), owners = Map<Text, OwnerShare>()
-  for field in period.fields {
-    at = field_nodes.get(field.name) else panic("the network holds every field")
-    share = books.field_share(field, at)
+  for f, field in period.fields {
+    share = books.field_share(field, network.field_nodes[f])
     credit_owners(edit owners, field, share, period.saleable_products())
     fields[field.name] = share
   }

@@ -1,6 +1,7 @@
 // The pipe network as a tree, with the terminal at its root and the fields at its leaves.
 import ./period { Field, Junction, Period }
 import ./problem { Problem, place }
+import ./walk { walk_outward }
 
 pub type Site = terminal(name: Text) | junction(Junction) | field(Field)
 
@@ -9,6 +10,15 @@ pub fn Site.name(self) -> Str {
     :terminal(name) => name
     :junction(junction) => junction.name
     :field(field) => field.name
+  }
+}
+
+// The terminal counts as flowing to itself.
+pub fn Site.flows_to(self) -> Str {
+  match self {
+    :terminal(name) => name
+    :junction(junction) => junction.flows_to
+    :field(field) => field.flows_to
   }
 }
 
@@ -25,14 +35,40 @@ pub data Node { site: Site, downstream: Size, first_inlet: Size, end_inlet: Size
 
 // The terminal is node 0, and the others are numbered outward from it, a level at a time. So a node
 // comes before its inlets, and each node's inlets directly follow those of the node before it.
-pub type Network { pub readonly nodes: List<Node> }
-  where nodes.size > 0 and nodes[0].site is :terminal(_) and every at, node in nodes {
-    at < node.first_inlet <= node.end_inlet <= nodes.size
-      and node.first_inlet == (if at == 0 { 1 } else { nodes[at - 1].end_inlet })
+// The other two lists have the node of each of the period's junctions and fields.
+pub type Network {
+  pub readonly nodes: List<Node>,
+  pub readonly junction_nodes: List<Size>,
+  pub readonly field_nodes: List<Size>,
+}
+  claim @nodes.size > 0 and @nodes[0].site is :terminal(_) and every at, node in @nodes {
+    at < node.first_inlet <= node.end_inlet <= @nodes.size
+      and node.first_inlet == (if at == 0 { 1 } else { @nodes[at - 1].end_inlet })
       and (at == 0 or node.downstream < at)
       and (node.site is not :field(_) or node.first_inlet == node.end_inlet)
-      and every inlet in node.first_inlet..node.end_inlet { nodes[inlet].downstream == at }
+      and every inlet in node.first_inlet..node.end_inlet { @nodes[inlet].downstream == at }
   }
+
+// The nodes are the period's terminal, junctions and fields, once each, and joined as it says.
+pub spec fn Network.follows(self, period: Period) -> Bool {
+  @nodes[0].site.name() == period.terminal.name
+    and @nodes.all_distinct(node => node.site.name())
+    and @junction_nodes.size == period.junctions.size
+    and @field_nodes.size == period.fields.size
+    and @field_nodes.all_distinct(at => at)
+    and every j, at in @junction_nodes {
+      at < @nodes.size and identical(@nodes[at].site, :junction(period.junctions[j]))
+    }
+    and every f, at in @field_nodes {
+      at < @nodes.size and identical(@nodes[at].site, :field(period.fields[f]))
+    }
+    and every at in 1..@nodes.size {
+      next = @nodes[@nodes[at].downstream]
+      (@junction_nodes.has(at) or @field_nodes.has(at))
+        and next.site.name() == @nodes[at].site.flows_to()
+        and next.first_inlet <= at < next.end_inlet
+    }
+}
 
 // Whether the stream that starts at node `source` reaches node `at` on its way to shore.
 pub spec fn Network.passes_through(self, source: Int, at: Int) -> Bool {
@@ -56,47 +92,90 @@ pub fn Network.upstream_of(self, at: Size) -> List<Bool> {
 }
 
 pub fn Network.new(period: Period) -> Network {
-  var waiting = inlets_by_name(period)
-  var nodes: List<Node> = [
-    Node { site: :terminal(period.terminal.name), downstream: 0, first_inlet: 0, end_inlet: 0 },
-  ]
-  var at = 0
-  while at < nodes.size {
-    nodes[at].first_inlet = nodes.size
-    for site in waiting.swap_remove(nodes[at].site.name()) else [] {
-      nodes.push(Node { site, downstream: at, first_inlet: 0, end_inlet: 0 })
+  claim if succeeds { result.follows(period) }
+
+  sites = sites_of(period)
+  outlets = find_outlets(sites)
+  walked = walk_outward(outlets)
+  for s in 1..sites.size {
+    if walked.positions[s] == 0 {
+      fail Problem { place: sites[s].place(), fault: :never_ashore }
     }
-
-    nodes[at].end_inlet = nodes.size
-    at += 1
   }
 
-  if period.junctions.first_where(junction => waiting.has(junction.name)) is some(cut_off) {
-    fail Problem { place: place("junction", cut_off.name), fault: :never_ashore }
+  nodes = List.filled_by(walked.order.size, at => Node {
+    site: sites[walked.order[at]],
+    downstream: walked.positions[outlets[walked.order[at]]],
+    first_inlet: if at == 0 { 1 } else { walked.ends[at - 1] },
+    end_inlet: walked.ends[at],
+  })
+
+  prove every at, node in nodes {
+    if node.first_inlet < node.end_inlet {
+      outlets[walked.order[node.first_inlet]] == walked.order[at] and node.site is not :field(_)
+    }
   }
 
-  Network { nodes }
+  first_field = 1 + period.junctions.size
+  Network {
+    nodes,
+    junction_nodes: copy walked.positions[1..first_field],
+    field_nodes: copy walked.positions[first_field..],
+  }
 }
 
-// Lists what flows into the terminal and into each junction: first junctions, and then fields.
-fn inlets_by_name(period: Period) -> Map<Text, List<Site>> {
-  var inlets = Map<Text, List<Site>>(), names = Set<Text>()
-  inlets[period.terminal.name] = []
-  names.add(period.terminal.name)
-  for junction in period.junctions { inlets[junction.name] = [] }
+fn sites_of(period: Period) -> List<Site> {
+  claim result.size == 1 + period.junctions.size + period.fields.size
+  claim result[0] is :terminal(name) and name == period.terminal.name
+  claim every j, junction in period.junctions { identical(result[1 + j], :junction(junction)) }
+  claim every f, field in period.fields {
+    identical(result[1 + period.junctions.size + f], :field(field))
+  }
 
-  pipes = period.junctions.map(junction => (Site.junction(junction), junction.flows_to))
-    + period.fields.map(field => (Site.field(field), field.flows_to))
-  for (site, flows_to) in take pipes {
+  terminal: List<Site> = [:terminal(period.terminal.name)]
+  terminal
+    + period.junctions.map(junction => Site.junction(junction))
+    + period.fields.map(field => Site.field(field))
+}
+
+// For each site, the position of the one that it flows to.
+fn find_outlets(sites: [Site]) -> List<Size> {
+  claim if succeeds {
+    sites.all_distinct(site => site.name())
+      and result.size == sites.size
+      and every s, outlet in result {
+        outlet < sites.size
+          and sites[outlet].name() == sites[s].flows_to()
+          and sites[outlet] is not :field(_)
+      }
+  }
+
+  var destinations = Map<Text, Size>()
+  for s, site in sites {
+    invariant every name, known in destinations {
+      known < sites.size and sites[known].name() == name and sites[known] is not :field(_)
+    }
+
+    if site is not :field(_) { destinations[site.name()] = s }
+  }
+
+  var outlets = List<Size>(), names = Set<Text>()
+  for done, site in sites {
+    invariant outlets.size == done and every s, outlet in outlets {
+      outlet < sites.size
+        and sites[outlet].name() == sites[s].flows_to()
+        and sites[outlet] is not :field(_)
+    }
+
     if names.has(site.name()) {
       fail Problem { place: site.place(), fault: :repeated_name(site.name()) }
     }
 
     names.add(site.name())
-    edit sites = inlets.get(flows_to)
-      else fail Problem { place: site.place(), fault: :unknown_destination(flows_to) }
-    sites.push(site)
+    outlet = destinations.get(site.flows_to())
+      else fail Problem { place: site.place(), fault: :unknown_destination(site.flows_to()) }
+    outlets.push(outlet)
   }
 
-  inlets
+  outlets
 }
