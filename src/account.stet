@@ -27,6 +27,7 @@ pub spec fn Account.is_made_of(self, parts: [Account]) -> Bool {
 // Divides a field's account among its wells, by what their tests say that they gave.
 pub fn Account.trace_to_wells(self, wells: [Estimate?]) -> List<Account> {
   proved require @is_whole()
+  proved require @produced == 0 or wells.any(well => well is not none)
   claim result.size == wells.size and @is_made_of(result)
   claim every w, well in wells {
     if well is none { result[w].produced == 0 }

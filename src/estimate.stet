@@ -41,7 +41,7 @@ pub fn sum_of(streams: [Estimate?]) -> Estimate? {
 // discrepancy that's in proportion to its variance. If that would be negative, it gets nothing and
 // the others share the rest in the same way.
 pub fn divide(total: Kg, streams: [Estimate?]) -> List<Kg> {
-  require total == 0 or streams.any(stream => stream is not none)
+  proved require total == 0 or streams.any(stream => stream is not none)
   claim result.size == streams.size and result.sum() == total
   claim every i, stream in streams {
     if stream is none { result[i] == 0 }

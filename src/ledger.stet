@@ -67,6 +67,10 @@ pub spec fn Ledger.keeps_rules(self, network: Network, component: Component) -> 
 
 // Returns a ledger for each component.
 pub fn settle(network: Network, components: [Component], products: [Product]) -> List<Ledger> {
+  proved require every node in network.nodes {
+    if node.site is :field(field) { field.has_source() }
+  }
+
   claim if succeeds {
     result.size == components.size and every c, ledger in result {
       ledger.products.size == products.size and ledger.keeps_rules(network, components[c])
@@ -126,6 +130,7 @@ spec fn Evidence.is_about(self, network: Network, component: Component) -> Bool 
     and every at, node in network.nodes {
       if node.site is :field(field) {
         (has_supplied(field, component) or @readings[at] is none)
+          and (@readings[at] is none or @wells[at].any(well => well is not none))
           and @wells[at].size == field.wells.size
           and every w, well in field.wells { well.hours_open > 0 or @wells[at][w] is none }
       }

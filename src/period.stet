@@ -70,8 +70,32 @@ pub fn Period.saleable_products(self) -> List<Text> {
   @terminal.products.filter(product => product.saleable).map(product => Text(product.name))
 }
 
+// Whatever the field's meters show has a well to come from.
+pub spec fn Field.has_source(self) -> Bool {
+  (every meter in @meters { meter.kg == 0 }) or any well in @wells { well.is_flowing() }
+}
+
+pub spec fn Well.is_flowing(self) -> Bool {
+  @hours_open > 0 and @test is some(tested) and tested.kg_per_hour > 0
+}
+
+// What the proofs rely on, of all that `check` looks at.
+pub spec fn Period.is_sound(self) -> Bool {
+  @components.all_distinct(component => component.name)
+    and @terminal.products.all_distinct(product => product.name)
+    and every field in @fields { field.is_sound() }
+}
+
+pub spec fn Field.is_sound(self) -> Bool {
+  @has_source()
+    and @wells.all_distinct(well => well.name)
+    and @owners.values().sum(percent => percent.units) == 100_000_000
+}
+
 // Fails if any part of the period makes no sense by itself. The network checks how they're joined.
 pub fn Period.check(self) {
+  claim if succeeds { @is_sound() }
+
   check_unique("components", @components.map(component => component.name))
   at_terminal = place("terminal", @terminal.name)
   check_unique(at_terminal, @terminal.products.map(product => product.name))
@@ -91,6 +115,8 @@ pub fn Period.check(self) {
 }
 
 fn Period.check_field(self, field: Field) {
+  claim if succeeds { field.is_sound() }
+
   at = place("field", field.name)
   check_owners(at, field.owners)
   check_total(at, field.meters.sum(meter => i128(meter.kg)))
@@ -125,6 +151,8 @@ fn Period.check_composition(self, at: Str, composition: Composition?) {
 }
 
 fn check_owners(at: Str, owners: Map<Text, Percent>) {
+  claim if succeeds { owners.values().sum(percent => percent.units) == 100_000_000 }
+
   var total: Millionths = 0
   for name, percent in owners {
     if name.is_blank() { fail Problem { place: at, fault: :unnamed_owner } }
@@ -141,6 +169,8 @@ fn check_total(at: Str, kg: i128) {
 }
 
 fn check_unique(at: Str, names: [Name]) {
+  claim if succeeds { names.all_distinct(name => name) }
+
   var seen = Set<Text>()
   for name in names {
     if seen.has(name) { fail Problem { place: at, fault: :repeated_name(name) } }

@@ -69,7 +69,7 @@ pub fn metered(upstream: Response, meter: Estimate) -> Response {
 
 // Divides `total` among the streams that made it up, at the one level where they add up to it.
 pub fn share_out(total: Kg, streams: [Response]) -> List<Kg> {
-  require total == 0 or streams.any(stream => not stream.is_empty())
+  proved require total == 0 or streams.any(stream => not stream.is_empty())
   claim result.size == streams.size and result.sum() == total
   claim every i, stream in streams {
     if stream.is_empty() { result[i] == 0 }

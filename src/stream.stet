@@ -32,6 +32,19 @@ pub fn assumed(kg: F64, uncertainty: Uncertainty, fractions: [F64]) -> Stream {
   })
 }
 
+// A measurement with no analysis, which is taken to have the mixture of another stream. It has all
+// of that stream's components, however faint.
+pub fn like(kg: F64, uncertainty: Uncertainty, model: [Estimate?]) -> Stream {
+  claim result.size == model.size
+  claim every c, part in model { (result[c] is none) == (part is none) }
+
+  fractions = mass_fractions(model)
+  List.filled_by(model.size, c => {
+    if model[c] is none { return none }
+    Estimate.measured(kg * fractions[c], F64(uncertainty))
+  })
+}
+
 pub fn nothing(component_count: Size) -> Stream { List.filled(component_count, none) }
 
 pub fn merge(streams: [Stream], component_count: Size) -> Stream {

@@ -43,11 +43,18 @@ pub fn well_estimates(field: Field, components: [Component]) -> List<List<Estima
     }
   }
 
-  fractions = stream.mass_fractions(field_stream(field, components))
-  like_field = field.wells.map(well => assumed_well(well, fractions))
+  // All that the field supplied has a well to be traced to.
+  claim every c, component in components {
+    if field.has_source() and has_supplied(field, component) {
+      result[c].any(well => well is not none)
+    }
+  }
+
+  supplied = field_stream(field, components)
+  like_field = field.wells.map(well => assumed_well(well, supplied))
   as_tested = field.wells.map(well => {
     if well.test?.composition is none {
-      assumed_well(well, fractions)
+      assumed_well(well, supplied)
     } else {
       analyzed_well(well, components)
     }
@@ -85,12 +92,12 @@ fn analyzed_well(well: Well, components: [Component]) -> Stream {
   stream.analyzed(tested_kg(well, tested), tested.uncertainty_percent, composition, components)
 }
 
-fn assumed_well(well: Well, fractions: [F64]) -> Stream {
-  claim result.size == fractions.size
-  claim if well.hours_open == 0 {
-    every part in result { part is none }
+fn assumed_well(well: Well, supplied: Stream) -> Stream {
+  claim result.size == supplied.size
+  claim every c, part in supplied {
+    (result[c] is not none) == (well.is_flowing() and part is not none)
   }
 
-  tested = well.flowing_test() else return stream.nothing(fractions.size)
-  stream.assumed(tested_kg(well, tested), tested.uncertainty_percent, fractions)
+  tested = well.flowing_test() else return stream.nothing(supplied.size)
+  stream.like(tested_kg(well, tested), tested.uncertainty_percent, supplied)
 }
