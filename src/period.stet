@@ -70,6 +70,11 @@ pub fn Period.saleable_products(self) -> List<Text> {
   @terminal.products.filter(product => product.saleable).map(product => Text(product.name))
 }
 
+pub spec fn Period.has_pipe(self, from: Str, to: Str) -> Bool {
+  (any junction in @junctions { junction.name == from and junction.flows_to == to })
+    or any field in @fields { field.name == from and field.flows_to == to }
+}
+
 // Whatever the field's meters show has a well to come from.
 pub spec fn Field.has_source(self) -> Bool {
   (every meter in @meters { meter.kg == 0 }) or any well in @wells { well.is_flowing() }

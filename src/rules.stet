@@ -1,0 +1,51 @@
+// The rules in NOTES.md, as `allocate` claims them: by name, from the period and the result alone.
+part of allocation
+
+pub spec fn kg_of(masses: Masses, name: Str) -> Int { masses.get(name) else 0 }
+
+pub spec fn kg_under(table: Map<Text, Masses>, name: Str, component: Str) -> Int {
+  if table.get(name) is some(masses) { kg_of(masses, component) } else { 0 }
+}
+
+// The rules are stated for the period's components, so nothing may be listed under another name.
+pub spec fn has_only(masses: Masses, components: [Component]) -> Bool {
+  every name, _ in masses {
+    any component in components { component.name == name }
+  }
+}
+
+// Rule 1, at the terminal and at each junction.
+pub spec fn all_balance(junctions: Map<Text, Balance>, period: Period) -> Bool {
+  opaque
+
+  junctions.get(period.terminal.name) is some(terminal)
+    and terminal.fuel.values().sum() == 0
+    and every name, balance in junctions {
+      balance.is_balanced(period.components)
+        and every inlet, _ in balance.inflows { period.has_pipe(inlet, name) }
+        and (name == period.terminal.name or period.junctions.any(known => known.name == name))
+    }
+    and every junction in period.junctions {
+      junctions.get(junction.name) is some(balance)
+        and balance.fuel.values().sum() == (junction.fuel?.kg else 0)
+        and junctions.get(junction.flows_to) is some(next)
+        and next.receives(balance.outflow, junction.name, period.components)
+    }
+}
+
+pub spec fn Balance.is_balanced(self, components: [Component]) -> Bool {
+  has_only(@fuel, components)
+    and has_only(@outflow, components)
+    and every _, masses in @inflows { has_only(masses, components) }
+    and every component in components {
+      @inflows.values().sum(masses => kg_of(masses, component.name))
+        == kg_of(@outflow, component.name) + kg_of(@fuel, component.name)
+    }
+}
+
+// What leaves one end of a pipe is among the inflows at its other end.
+pub spec fn Balance.receives(self, sent: Masses, from: Str, components: [Component]) -> Bool {
+  every component in components {
+    kg_under(@inflows, from, component.name) == kg_of(sent, component.name)
+  }
+}
