@@ -8,6 +8,7 @@ import ./composition { Component }
 import ./equity { divide_among_owners }
 import ./mass { Kg }
 import ./period { Field, Period }
+import ./supply { has_supplied }
 
 // Kilograms by component name. A component with none is left out.
 pub type Masses = Map<Text, Kg>
@@ -41,14 +42,18 @@ pub fn Share.kg_of(self, product: Str) -> Kg {
 // Fails with a Problem if the period makes no sense, or can't be allocated within the rules.
 pub fn allocate(period: Period) -> Allocation {
   claim if succeeds { all_balance(result.junctions, period) }
+  claim if succeeds {
+    result.fields.size == period.fields.size and every f, field in period.fields {
+      result.fields.key_at(f) == field.name and result.fields.value_at(f).is_fair(period, field)
+    }
+  }
 
   books = Books(period)
   junctions = books.balances()
-  var fields = Map<Text, FieldShare>(), owners = Map<Text, OwnerShare>()
+  fields = books.field_shares()
+  var owners = Map<Text, OwnerShare>()
   for f, field in period.fields {
-    share = books.field_share(f)
-    credit_owners(edit owners, field, share, period.saleable_products())
-    fields[field.name] = share
+    credit_owners(edit owners, field, fields.value_at(f), period.saleable_products())
   }
 
   Allocation { adjustments: adjustments(period, junctions, fields), junctions, fields, owners }

@@ -4,10 +4,11 @@ part proofs/books
 import ./account { Account }
 import ./allocation { Balance, FieldShare, Masses, Share, all_balance, has_only, kg_of, kg_under }
 import ./composition { Component }
+import ./fuel { Charge, charged_by }
 import ./ledger { Ledger, settle }
 import ./mass { Kg }
 import ./network { Network }
-import ./period { Period }
+import ./period { Field, Period }
 import ./survey { fuel_reading }
 
 // A sound period, its network, and a ledger for each of its components.
@@ -111,33 +112,246 @@ fn Books.balance(self, at: Size) -> Balance {
   }
 }
 
-pub fn Books.field_share(self, f: Size) -> FieldShare {
-  field = @period.fields[f]
-  at = @network.field_nodes[f]
-  var wells = Map<Text, Share>()
-  for w, well in field.wells { wells[well.name] = @share(ledger => ledger.wells[at][w]) }
-  FieldShare { total: @share(ledger => ledger.accounts[at]), wells }
-}
-
-fn Books.share(self, account_in: fn(Ledger) -> Account) -> Share {
-  products = @period.terminal.products
-  var share = Share { produced: Map(), fuel: Map(), products: Map() }
-  for product in products { share.products[product.name] = Map() }
-
-  for c, component in @period.components {
-    account = account_in(@ledgers[c])
-    record(edit share.produced, component, account.produced)
-    for j, kg in account.products {
-      record(edit share.products.get_or_insert(products[j].name, Map()), component, kg)
-    }
-
-    for charge in account.fuel {
-      if charge.kg == 0 { continue }
-      record(edit share.fuel.get_or_insert(@name(charge.compressor), Map()), component, charge.kg)
-    }
+pub fn Books.field_shares(self) -> Map<Text, FieldShare> {
+  claim result.size == @period.fields.size and every f, field in @period.fields {
+    result.key_at(f) == field.name and @is_share_of(result.value_at(f), f)
   }
 
-  share
+  var shares = Map<Text, FieldShare>()
+  for next, next_field in @period.fields {
+    invariant shares.size == next and every f in 0..next {
+      shares.key_at(f) == @period.fields[f].name and @is_share_of(shares.value_at(f), f)
+    }
+
+    proof field_names_differ(self)
+    shares[next_field.name] = @field_share(next)
+  }
+
+  shares
+}
+
+// The share says what the ledgers do of the period's field number `f`, and of each of its wells.
+pub spec fn Books.is_share_of(self, share: FieldShare, f: Size) -> Bool {
+  f < @period.fields.size
+    and share.is_fair(@period, @period.fields[f])
+    and @shows(share.total, @field_accounts(f))
+    and share.wells.size == @period.fields[f].wells.size
+    and every w in 0..share.wells.size { @shows(share.wells.value_at(w), @well_accounts(f, w)) }
+}
+
+fn Books.field_share(self, f: Size) -> FieldShare {
+  proved require f < @period.fields.size
+  claim @is_share_of(result, f)
+
+  field = @period.fields[f]
+  var wells = Map<Text, Share>()
+  for next, well in field.wells {
+    invariant wells.size == next and every w in 0..next {
+      wells.key_at(w) == field.wells[w].name
+        and wells.value_at(w).is_whole(@period, field)
+        and @shows(wells.value_at(w), @well_accounts(f, w))
+        and (field.wells[w].hours_open > 0 or wells.value_at(w).produced.values().sum() == 0)
+    }
+
+    proof well_accounts_fit(self, f, next)
+    wells[well.name] = @share(field, @well_accounts(f, next))
+  }
+
+  proof field_accounts_fit(self, f)
+  FieldShare { total: @share(field, @field_accounts(f)), wells }
+}
+
+// An account for each component.
+fn Books.field_accounts(self, f: Size) -> List<Account> {
+  require f < @period.fields.size
+
+  @ledgers.map(ledger => ledger.accounts[@network.field_nodes[f]])
+}
+
+fn Books.well_accounts(self, f: Size, w: Size) -> List<Account> {
+  require f < @period.fields.size and w < @period.fields[f].wells.size
+
+  @ledgers.map(ledger => ledger.wells[@network.field_nodes[f]][w])
+}
+
+// There's a whole account for each component, whose charges are all on the field's route.
+spec fn Books.can_name(self, field: Field, accounts: [Account]) -> Bool {
+  accounts.size == @period.components.size and every account in accounts {
+    account.is_whole()
+      and account.products.size == @period.terminal.products.size
+      and every charge in account.fuel { @can_charge(field, charge) }
+  }
+}
+
+spec fn Books.can_charge(self, field: Field, charge: Charge) -> Bool {
+  charge.kg == 0
+    or charge.compressor < @network.nodes.size
+      and @period.is_on_route(field, @name(charge.compressor))
+}
+
+// The share has each kilogram of the accounts, under the names of its component and of its product
+// or compressor.
+pub spec fn Books.shows(self, share: Share, accounts: [Account]) -> Bool {
+  opaque
+
+  accounts.size == @period.components.size
+    and share.produced.values().sum() == accounts.sum(account => account.produced)
+    and every c, component in @period.components {
+      kg_of(share.produced, component.name) == accounts[c].produced
+    }
+    and @shows_fuel(share.fuel, accounts)
+    and @shows_products(share.products, accounts, @period.terminal.products.size)
+}
+
+spec fn Books.shows_fuel(self, fuel: Map<Text, Masses>, accounts: [Account]) -> Bool {
+  accounts.size == @period.components.size and every c, component in @period.components {
+    every at in 0..@network.nodes.size {
+      kg_under(fuel, @name(at), component.name) == charged_by(accounts[c].fuel, at)
+    }
+  }
+}
+
+// It covers the first `count` products.
+spec fn Books.shows_products(
+  self,
+  products: Map<Text, Masses>,
+  accounts: [Account],
+  count: Int,
+) -> Bool {
+  accounts.size == @period.components.size
+    and count <= @period.terminal.products.size
+    and every account in accounts { count <= account.products.size }
+    and every j in 0..count {
+      products.get(@period.terminal.products[j].name) is some(masses)
+        and masses.values().sum() == accounts.sum(account => account.products[j])
+        and every c, component in @period.components {
+          kg_of(masses, component.name) == accounts[c].products[j]
+        }
+    }
+}
+
+fn Books.share(self, field: Field, accounts: [Account]) -> Share {
+  proved require @can_name(field, accounts)
+  claim result.is_whole(@period, field) and @shows(result, accounts)
+
+  Share {
+    produced: by_component(@period.components, accounts.map(account => account.produced)),
+    fuel: @by_compressor(field, accounts),
+    products: @by_product(accounts),
+  }
+}
+
+fn Books.by_product(self, accounts: [Account]) -> Map<Text, Masses> {
+  proved require accounts.size == @period.components.size
+  proved require every account in accounts {
+    account.products.size == @period.terminal.products.size
+  }
+
+  claim result.size == @period.terminal.products.size
+  claim @shows_products(result, accounts, result.size)
+  claim every _, masses in result { has_only(masses, @period.components) }
+  claim every c, component in @period.components {
+    result.values().sum(masses => kg_of(masses, component.name)) == accounts[c].products.sum()
+  }
+
+  var table = Map<Text, Masses>()
+  for j, product in @period.terminal.products {
+    invariant table.size == j and @shows_products(table, accounts, j)
+    invariant every later in @period.terminal.products[j..] { not table.has(later.name) }
+    invariant every _, masses in table { has_only(masses, @period.components) }
+    invariant every c, component in @period.components {
+      table.values().sum(masses => kg_of(masses, component.name)) == accounts[c].products[..j].sum()
+    }
+
+    table[product.name] =
+      by_component(@period.components, accounts.map(account => account.products[j]))
+  }
+
+  table
+}
+
+fn Books.by_compressor(self, field: Field, accounts: [Account]) -> Map<Text, Masses> {
+  proved require @can_name(field, accounts)
+  claim @is_on_route(result, field) and @shows_fuel(result, accounts)
+  claim every c, component in @period.components {
+    result.values().sum(masses => kg_of(masses, component.name))
+      == accounts[c].fuel.sum(charge => charge.kg)
+  }
+
+  var table = Map<Text, Masses>()
+  for next, account in accounts {
+    invariant @is_on_route(table, field)
+    invariant every c, component in @period.components {
+      table.values().sum(masses => kg_of(masses, component.name))
+        == if c < next { accounts[c].fuel.sum(charge => charge.kg) } else { 0 }
+    }
+
+    invariant every c, component in @period.components {
+      every at in 0..@network.nodes.size {
+        kg_under(table, @name(at), component.name)
+          == if c < next { charged_by(accounts[c].fuel, at) } else { 0 }
+      }
+    }
+
+    @add_charges(edit table, field, next, account.fuel)
+  }
+
+  table
+}
+
+spec fn Books.is_on_route(self, fuel: Map<Text, Masses>, field: Field) -> Bool {
+  every name, masses in fuel {
+    @period.is_on_route(field, name) and has_only(masses, @period.components)
+  }
+}
+
+// Adds the charges for component number `of`.
+fn Books.add_charges(
+  self,
+  edit fuel: Map<Text, Masses>,
+  field: Field,
+  of: Size,
+  charges: [Charge],
+) {
+  proved require of < @period.components.size and @is_on_route(fuel, field)
+  proved require every charge in charges { @can_charge(field, charge) }
+  claim @is_on_route(fuel, field) and @has_added(old fuel, fuel, of, charges)
+
+  for done, charge in charges {
+    invariant @is_on_route(fuel, field) and @has_added(old fuel, fuel, of, charges[..done])
+
+    if charge.kg == 0 { continue }
+    add_under(edit fuel, @name(charge.compressor), @period.components[of].name, charge.kg)
+  }
+}
+
+spec fn Books.has_added(
+  self,
+  before: Map<Text, Masses>,
+  after: Map<Text, Masses>,
+  of: Size,
+  charges: [Charge],
+) -> Bool {
+  every c, component in @period.components {
+    after.values().sum(masses => kg_of(masses, component.name))
+        == before.values().sum(masses => kg_of(masses, component.name))
+          + if c == of { charges.sum(charge => charge.kg) } else { 0 }
+      and every at in 0..@network.nodes.size {
+        kg_under(after, @name(at), component.name)
+          == kg_under(before, @name(at), component.name)
+            + if c == of { charged_by(charges, at) } else { 0 }
+      }
+  }
+}
+
+fn add_under(edit table: Map<Text, Masses>, name: Str, component: Str, kg: Kg) {
+  claim every other: Text {
+    table.values().sum(masses => kg_of(masses, other))
+      == (old table).values().sum(masses => kg_of(masses, other))
+        + if other == component { kg } else { 0 }
+  }
+
+  table.get_or_insert(name, Map()).get_or_insert(component, 0) += kg
 }
 
 fn by_component(components: [Component], amounts: [Kg]) -> Masses {
@@ -153,12 +367,8 @@ fn by_component(components: [Component], amounts: [Kg]) -> Masses {
       kg_of(masses, component.name) == if c < next { amounts[c] } else { 0 }
     }
 
-    record(edit masses, components[next], kg)
+    if kg > 0 { masses[components[next].name] = kg }
   }
 
   masses
-}
-
-fn record(edit masses: Masses, component: Component, kg: Kg) {
-  if kg > 0 { masses.get_or_insert(component.name, 0) += kg }
 }

@@ -75,6 +75,20 @@ pub spec fn Period.has_pipe(self, from: Str, to: Str) -> Bool {
     or any field in @fields { field.name == from and field.flows_to == to }
 }
 
+// Whether following `flows_to` from the field comes to the named place.
+pub spec fn Period.is_on_route(self, field: Field, name: Str) -> Bool {
+  any pipes: Size { @leads_to(field.flows_to, name, pipes) }
+}
+
+// It follows no more than so many pipes, since a period's may go round a loop.
+pub spec fn Period.leads_to(self, from: Str, to: Str, pipes: Int) -> Bool {
+  decreases max(pipes, 0)
+
+  if from == to { return true }
+  junction = @junctions.first_where(junction => junction.name == from) else return false
+  pipes > 0 and @leads_to(junction.flows_to, to, pipes - 1)
+}
+
 // Whatever the field's meters show has a well to come from.
 pub spec fn Field.has_source(self) -> Bool {
   (every meter in @meters { meter.kg == 0 }) or any well in @wells { well.is_flowing() }

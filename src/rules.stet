@@ -49,3 +49,38 @@ pub spec fn Balance.receives(self, sent: Masses, from: Str, components: [Compone
     kg_under(@inflows, from, component.name) == kg_of(sent, component.name)
   }
 }
+
+// Rules 2 and 3, and the part of rule 4 that says who may be charged.
+pub spec fn FieldShare.is_fair(self, period: Period, field: Field) -> Bool {
+  opaque
+
+  @total.is_whole(period, field)
+    and every component in period.components {
+      has_supplied(field, component) or kg_of(@total.produced, component.name) == 0
+    }
+    and @wells.size == field.wells.size
+    and every w, well in field.wells {
+      @wells.key_at(w) == well.name
+        and @wells.value_at(w).is_whole(period, field)
+        and (well.hours_open > 0 or @wells.value_at(w).produced.values().sum() == 0)
+    }
+}
+
+// All that was produced is a product, or was burned on the field's way to shore, and nothing else
+// is. So a share that produced nothing has no fuel or product either.
+pub spec fn Share.is_whole(self, period: Period, field: Field) -> Bool {
+  opaque
+
+  has_only(@produced, period.components)
+    and every name, masses in @fuel {
+      period.is_on_route(field, name) and has_only(masses, period.components)
+    }
+    and @products.size == period.terminal.products.size
+    and every product in period.terminal.products { @products.has(product.name) }
+    and every _, masses in @products { has_only(masses, period.components) }
+    and every component in period.components {
+      @fuel.values().sum(masses => kg_of(masses, component.name))
+          + @products.values().sum(masses => kg_of(masses, component.name))
+        == kg_of(@produced, component.name)
+    }
+}

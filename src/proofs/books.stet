@@ -49,3 +49,86 @@ proof fn outflow_arrives(books: Books, balances: Map<Text, Balance>, at: Size, s
   prove books.name(downstream) == books.network.nodes[at].site.flows_to()
   prove balances.get(books.name(downstream)) is some(next) and books.is_balance_at(next, downstream)
 }
+
+proof fn field_names_differ(books: Books) {
+  claim books.period.fields.all_distinct(field => field.name)
+
+  prove every f, field in books.period.fields {
+    books.name(books.network.field_nodes[f]) == field.name
+  }
+}
+
+proof fn field_accounts_fit(books: Books, f: Size) {
+  require f < books.period.fields.size
+  claim books.can_name(books.period.fields[f], books.field_accounts(f))
+
+  prove every c, account in books.field_accounts(f) {
+    every charge in account.fuel { books.can_charge(books.period.fields[f], charge) }
+  } by {
+    charges_are_on_route(books, f, c)
+  }
+}
+
+proof fn well_accounts_fit(books: Books, f: Size, w: Size) {
+  require f < books.period.fields.size and w < books.period.fields[f].wells.size
+  claim books.can_name(books.period.fields[f], books.well_accounts(f, w))
+
+  at = books.network.field_nodes[f]
+  prove every c, account in books.well_accounts(f, w) {
+    every charge in account.fuel { books.can_charge(books.period.fields[f], charge) }
+  } by {
+    charges_are_on_route(books, f, c)
+    of_field = books.ledgers[c].accounts[at]
+    prove of_field.is_made_of(books.ledgers[c].wells[at])
+    prove every j, part in account.fuel {
+      part.compressor == of_field.fuel[j].compressor and part.kg <= of_field.fuel[j].kg
+    }
+  }
+}
+
+proof fn charges_are_on_route(books: Books, f: Size, c: Size) {
+  require f < books.period.fields.size and c < books.ledgers.size
+  claim every charge in books.ledgers[c].accounts[books.network.field_nodes[f]].fuel {
+    books.can_charge(books.period.fields[f], charge)
+  } by {
+    charge_is_on_route(books, f, c, charge)
+  }
+}
+
+proof fn charge_is_on_route(books: Books, f: Size, c: Size, charge: Charge) {
+  require f < books.period.fields.size and c < books.ledgers.size
+  require books.ledgers[c].accounts[books.network.field_nodes[f]].fuel.has(charge)
+  claim books.can_charge(books.period.fields[f], charge)
+
+  at = books.network.field_nodes[f]
+  ledger = books.ledgers[c]
+  downstream = books.network.nodes[at].downstream
+  prove books.network.passes_through(at, charge.compressor)
+
+  // A field burns no fuel itself, so the compressor is further down.
+  prove ledger.fuel[at] == 0
+  prove charged_by(ledger.accounts[at].fuel, at) == 0
+  if charge.kg > 0 {
+    prove charge.compressor != at
+    prove books.network.passes_through(downstream, charge.compressor)
+    route_by_name(books, downstream, charge.compressor, downstream)
+  }
+}
+
+proof fn route_by_name(books: Books, source: Size, at: Size, pipes: Size) {
+  require source < books.network.nodes.size and books.network.nodes[source].site is not :field(_)
+  require books.network.passes_through(source, at) and source <= pipes
+  claim at <= source and books.period.leads_to(books.name(source), books.name(at), pipes)
+  decreases source
+
+  if source != at {
+    node = books.network.nodes[source]
+    prove every j, junction in books.period.junctions {
+      books.name(books.network.junction_nodes[j]) == junction.name
+        and (junction.name != books.name(source) or junction.flows_to == node.site.flows_to())
+    }
+
+    prove books.period.junctions.any(junction => junction.name == books.name(source))
+    route_by_name(books, node.downstream, at, pipes - 1)
+  }
+}
