@@ -3,7 +3,7 @@ part rules
 
 import json { Json }
 import ./adjustment { Adjustment, adjustments }
-import ./books { Books }
+import ./books { Books, shares_add_up }
 import ./composition { Component }
 import ./equity { divide_among_owners }
 import ./mass { Kg }
@@ -44,13 +44,24 @@ pub fn allocate(period: Period) -> Allocation {
   claim if succeeds { all_balance(result.junctions, period) }
   claim if succeeds {
     result.fields.size == period.fields.size and every f, field in period.fields {
-      result.fields.key_at(f) == field.name and result.fields.value_at(f).is_fair(period, field)
+      share = result.fields.value_at(f)
+      result.fields.key_at(f) == field.name
+        and share.is_fair(period, field)
+        and share.is_traced(period)
+        and result.junctions.get(field.flows_to) is some(next)
+        and next.receives(share.total.produced, field.name, period.components)
     }
+  }
+
+  claim if succeeds {
+    is_shared_in_full(result.junctions, result.fields.values(), period)
   }
 
   books = Books(period)
   junctions = books.balances()
   fields = books.field_shares()
+  proof shares_add_up(books, junctions, fields.values())
+
   var owners = Map<Text, OwnerShare>()
   for f, field in period.fields {
     credit_owners(edit owners, field, fields.value_at(f), period.saleable_products())

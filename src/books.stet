@@ -1,8 +1,9 @@
 // Puts names to the ledgers' numbers.
-part proofs/books
+part proofs/books, proofs/totals
 
 import ./account { Account }
-import ./allocation { Balance, FieldShare, Masses, Share, all_balance, has_only, kg_of, kg_under }
+import ./allocation { Balance, FieldShare, Masses, Share, all_balance, has_only, is_shared_in_full }
+import ./allocation { kg_of, kg_under }
 import ./composition { Component }
 import ./fuel { Charge, charged_by }
 import ./ledger { Ledger, settle }

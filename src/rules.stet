@@ -84,3 +84,56 @@ pub spec fn Share.is_whole(self, period: Period, field: Field) -> Bool {
         == kg_of(@produced, component.name)
     }
 }
+
+// All of one product in a share, whatever its components.
+pub spec fn Share.delivered(self, product: Str) -> Int {
+  if @products.get(product) is some(masses) { masses.values().sum() } else { 0 }
+}
+
+// A field's wells add up to it: in what they produced, at each compressor and in each product.
+pub spec fn FieldShare.is_traced(self, period: Period) -> Bool {
+  opaque
+
+  wells = @wells.values()
+  every component in period.components {
+    wells.sum(well => kg_of(well.produced, component.name))
+        == kg_of(@total.produced, component.name)
+      and every junction in period.junctions {
+        wells.sum(well => kg_under(well.fuel, junction.name, component.name))
+          == kg_under(@total.fuel, junction.name, component.name)
+      }
+      and every product in period.terminal.products {
+        wells.sum(well => kg_under(well.products, product.name, component.name))
+          == kg_under(@total.products, product.name, component.name)
+      }
+  }
+    and every product in period.terminal.products {
+      wells.sum(well => well.delivered(product.name)) == @total.delivered(product.name)
+    }
+}
+
+// The rest of rule 4, and the same for the products: the fields' shares add up to what was burned
+// and what landed.
+pub spec fn is_shared_in_full(
+  junctions: Map<Text, Balance>,
+  shares: [FieldShare],
+  period: Period,
+) -> Bool {
+  opaque
+
+  every name, balance in junctions {
+    every component in period.components {
+      shares.sum(share => kg_under(share.total.fuel, name, component.name))
+        == kg_of(balance.fuel, component.name)
+    }
+  }
+    and junctions.get(period.terminal.name) is some(terminal)
+    and every component in period.components {
+      period.terminal.products.sum(product => {
+        shares.sum(share => kg_under(share.total.products, product.name, component.name))
+      }) == kg_of(terminal.outflow, component.name)
+    }
+    and every product in period.terminal.products {
+      shares.sum(share => share.total.delivered(product.name)) == product.kg
+    }
+}
