@@ -3,10 +3,10 @@ part rules
 
 import json { Json }
 import ./adjustment { Adjustment, adjustments }
-import ./books { Books, shares_add_up }
-import ./composition { Component }
-import ./equity { divide_among_owners }
+import ./books { Books, field_names_differ, shares_add_up }
+import ./composition { Component, Percent }
 import ./mass { Kg }
+import ./owners { pay_owners }
 import ./period { Field, Period }
 import ./supply { has_supplied }
 
@@ -36,6 +36,8 @@ pub data Source { field: Text, well: Text, products: Map<Text, Kg> }
 pub fn total_kg(masses: Masses) -> Kg { masses.values().sum() }
 
 pub fn Share.kg_of(self, product: Str) -> Kg {
+  claim result == @delivered(product)
+
   total_kg(@products.get(product) else panic("a share lists each of the terminal's products"))
 }
 
@@ -57,43 +59,16 @@ pub fn allocate(period: Period) -> Allocation {
     is_shared_in_full(result.junctions, result.fields.values(), period)
   }
 
+  claim if succeeds {
+    are_paid(result.owners, result.fields, period, period.saleable_products())
+  }
+
   books = Books(period)
   junctions = books.balances()
   fields = books.field_shares()
+  proof field_names_differ(books)
   proof shares_add_up(books, junctions, fields.values())
 
-  var owners = Map<Text, OwnerShare>()
-  for f, field in period.fields {
-    credit_owners(edit owners, field, fields.value_at(f), period.saleable_products())
-  }
-
+  owners = pay_owners(period, fields)
   Allocation { adjustments: adjustments(period, junctions, fields), junctions, fields, owners }
-}
-
-fn credit_owners(
-  edit owners: Map<Text, OwnerShare>,
-  field: Field,
-  share: FieldShare,
-  saleable: [Text],
-) {
-  tables = saleable.map(product => {
-    wells: List<Kg> = share.wells.map((_, well) => well.kg_of(product))
-    divide_among_owners(wells, field.owners.values())
-  })
-
-  for o, name in field.owners.keys() {
-    edit owner = owners.get_or_insert_by(name, () => {
-      OwnerShare { products: Map.of(saleable, product => (product, Kg(0))), wells: [] }
-    })
-
-    for w, well in field.wells {
-      var source = Source { field: field.name, well: well.name, products: Map() }
-      for j, product in saleable {
-        source.products[product] = tables[j][w][o]
-        owner.products.get_or_insert(product, 0) += tables[j][w][o]
-      }
-
-      owner.wells.push(source)
-    }
-  }
 }

@@ -6,7 +6,7 @@ import ./mass { Kg, apportion, distribute }
 // column for each owner. An owner's part is rounded once for the whole field and then traced to the
 // wells, so that rounding doesn't favor the same owner at every well.
 pub fn divide_among_owners(wells: [Kg], equities: [Percent]) -> List<List<Kg>> {
-  require equities.sum(equity => equity.units) == whole
+  proved require equities.sum(equity => equity.units) == whole
   claim result.size == wells.size and every row in result { row.size == equities.size }
   claim every w, kg in wells { result[w].sum() == kg }
 

@@ -67,6 +67,13 @@ pub fn Well.flowing_test(self) -> read WellTest? {
 }
 
 pub fn Period.saleable_products(self) -> List<Text> {
+  claim every product in @terminal.products { not product.saleable or result.has(product.name) }
+  claim every name in result {
+    any product in @terminal.products { product.saleable and product.name == name }
+  }
+
+  claim if @is_sound() { result.all_distinct(name => name) }
+
   @terminal.products.filter(product => product.saleable).map(product => Text(product.name))
 }
 

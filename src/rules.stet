@@ -137,3 +137,81 @@ pub spec fn is_shared_in_full(
       shares.sum(share => share.total.delivered(product.name)) == product.kg
     }
 }
+
+// Rule 6.
+pub spec fn are_paid(
+  owners: Map<Text, OwnerShare>,
+  shares: Map<Text, FieldShare>,
+  period: Period,
+  saleable: [Text],
+) -> Bool {
+  opaque
+
+  every name, owner in owners {
+    owner.is_summed(saleable)
+      and every source in owner.wells { owns_source(name, source, period.fields) }
+  }
+    and shares.size == period.fields.size
+    and every f, field in period.fields { is_paid_out(owners, field, shares.value_at(f), saleable) }
+    and every product in period.terminal.products {
+      owners.values().sum(owner => kg_of(owner.products, product.name))
+        == if product.saleable { product.kg } else { 0 }
+    }
+}
+
+// An owner has just the saleable products, and each total is the sum of its sources.
+pub spec fn OwnerShare.is_summed(self, saleable: [Text]) -> Bool {
+  @products.keys() == saleable
+    and every source in @wells { source.products.keys() == saleable }
+    and every product in saleable {
+      kg_of(@products, product) == @wells.sum(source => kg_of(source.products, product))
+    }
+}
+
+pub spec fn owns_source(owner: Str, source: Source, fields: [Field]) -> Bool {
+  any field in fields { field.name == source.field and field.owners.has(owner) }
+}
+
+// Each of the field's owners has their percentage of it, with a source for each well, and between
+// them they have exactly what each well delivered.
+pub spec fn is_paid_out(
+  owners: Map<Text, OwnerShare>,
+  field: Field,
+  share: FieldShare,
+  saleable: [Text],
+) -> Bool {
+  opaque
+
+  every name, percent in field.owners {
+    sources = sources_from(owners, name, field.name)
+    sources.size == share.wells.size
+      and every w, source in sources { source.well == share.wells.key_at(w) }
+      and every product in saleable {
+        owned = sources.sum(source => kg_of(source.products, product))
+        is_near_equity(owned, share.total.delivered(product), percent)
+      }
+  }
+    and every product in saleable {
+      every w in 0..share.wells.size {
+        field.owners.keys().sum(name => kg_at(sources_from(owners, name, field.name), w, product))
+          == share.wells.value_at(w).delivered(product)
+      }
+    }
+}
+
+pub spec fn sources_from(owners: Map<Text, OwnerShare>, name: Str, field: Str) -> [Source] {
+  if owners.get(name) is some(owner) {
+    owner.wells.filter(source => source.field == field)
+  } else {
+    []
+  }
+}
+
+pub spec fn kg_at(sources: [Source], at: Int, product: Str) -> Int {
+  if sources.get(at) is some(source) { kg_of(source.products, product) } else { 0 }
+}
+
+// It's less than a kilogram from that percentage of the total. A Percent's unit is a millionth.
+pub spec fn is_near_equity(kg: Int, total: Int, percent: Percent) -> Bool {
+  (kg * 100_000_000 - total * percent.units).abs() < 100_000_000
+}

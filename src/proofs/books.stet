@@ -50,7 +50,7 @@ proof fn outflow_arrives(books: Books, balances: Map<Text, Balance>, at: Size, s
   prove balances.get(books.name(downstream)) is some(next) and books.is_balance_at(next, downstream)
 }
 
-proof fn field_names_differ(books: Books) {
+pub proof fn field_names_differ(books: Books) {
   claim books.period.fields.all_distinct(field => field.name)
 
   prove every f, field in books.period.fields {
