@@ -1,4 +1,6 @@
 // Charges one component of each compressor's fuel to the streams that passed through it.
+part proofs/fuel
+
 import ./mass { Kg, draw }
 import ./network { Network }
 
@@ -16,11 +18,29 @@ pub spec fn is_on_route(charges: [Charge], network: Network, source: Int) -> Boo
   every charge in charges { network.passes_through(source, charge.compressor) }
 }
 
+// The total of the amounts, which are by node, at node `at` and upstream of it.
+pub spec fn upstream_sum(network: Network, amounts: [Kg], at: Int) -> Int {
+  range_list(0, amounts.size).sum(source => {
+    if network.passes_through(source, at) { amounts[source] } else { 0 }
+  })
+}
+
+// No branch of the network burns more than it holds.
+pub spec fn covers(network: Network, held: [Kg], fuel: [Kg]) -> Bool {
+  every at in 0..fuel.size {
+    upstream_sum(network, fuel, at) <= upstream_sum(network, held, at)
+  }
+}
+
+spec fn held_by(parcels: [Parcel]) -> [Kg] { parcels.map(parcel => parcel.left) }
+
 // `produced`, `fuel` and the result are by node. A stream pays in proportion to what it has left
 // when it reaches the compressor.
 pub fn charge_fuel(network: Network, produced: [Kg], fuel: [Kg]) -> List<Parcel> {
   require produced.size == fuel.size == network.nodes.size
+  proved require covers(network, produced, fuel)
   claim result.size == produced.size
+  claim result.sum(parcel => parcel.left) == produced.sum() - fuel.sum()
   claim every source, parcel in result {
     parcel.left + parcel.charges.sum(charge => charge.kg) == produced[source]
       and is_on_route(parcel.charges, network, source)
@@ -37,7 +57,13 @@ pub fn charge_fuel(network: Network, produced: [Kg], fuel: [Kg]) -> List<Parcel>
         == if other >= at { fuel[other] } else { 0 }
     }
 
+    invariant parcels.size == produced.size and covers(network, held_by(parcels), fuel[..at])
+    invariant held_by(parcels).sum() == produced.sum() - fuel[at..].sum()
+
+    spec before = held_by(parcels)
+    prove kg <= upstream_sum(network, fuel[..at + 1], at) <= upstream_sum(network, before, at)
     if kg > 0 { burn(edit parcels, network.upstream_of(at), at, kg) }
+    proof stays_covered(network, before, held_by(parcels), fuel[..at + 1], at)
   }
 
   parcels
@@ -45,7 +71,11 @@ pub fn charge_fuel(network: Network, produced: [Kg], fuel: [Kg]) -> List<Parcel>
 
 fn burn(edit parcels: List<Parcel>, is_passing: [Bool], compressor: Size, kg: Kg) {
   require is_passing.size == parcels.size
+  proved require kg
+    <= range_list(0, parcels.size).sum(i => if is_passing[i] { parcels[i].left } else { 0 })
   claim parcels.size == (old parcels).size
+  claim held_by(parcels).sum() == held_by(old parcels).sum() - kg
+  claim every i, before in old parcels { is_passing[i] or parcels[i].left == before.left }
   claim every i, before in old parcels {
     parcels[i].left + parcels[i].charges.sum(charge => charge.kg)
         == before.left + before.charges.sum(charge => charge.kg)

@@ -3,7 +3,7 @@ import ./account { Account }
 import ./balance { Unsupplied, is_balanced, work_backward }
 import ./composition { Component }
 import ./estimate { Estimate }
-import ./fuel { charge_fuel, charged_by, is_on_route }
+import ./fuel { charge_fuel, charged_by, covers, fuel_is_covered, is_on_route }
 import ./mass { Kg, distribute }
 import ./network { Network }
 import ./period { Product }
@@ -130,6 +130,7 @@ spec fn Evidence.is_about(self, network: Network, component: Component) -> Bool 
     and every at, node in network.nodes {
       if node.site is :field(field) {
         (has_supplied(field, component) or @readings[at] is none)
+          and @fuel[at] == 0
           and (@readings[at] is none or @wells[at].any(well => well is not none))
           and @wells[at].size == field.wells.size
           and every w, well in field.wells { well.hours_open > 0 or @wells[at][w] is none }
@@ -157,6 +158,7 @@ fn settle_component(network: Network, component: Component, evidence: Evidence) 
     if network.nodes[at].site is :field(_) { outflows[at] } else { 0 }
   })
 
+  proof fuel_is_covered(network, outflows, produced, evidence.fuel)
   accounts = follow_to_shore(network, produced, evidence.fuel, evidence.products)
   wells = List.filled_by(accounts.size, at => accounts[at].trace_to_wells(evidence.wells[at]))
   Ledger { products: evidence.products, outflows, fuel: evidence.fuel, accounts, wells }
@@ -164,6 +166,7 @@ fn settle_component(network: Network, component: Component, evidence: Evidence) 
 
 // Takes the fuel out of what each node produced, and divides the products by what's left.
 fn follow_to_shore(network: Network, produced: [Kg], fuel: [Kg], products: [Kg]) -> List<Account> {
+  proved require covers(network, produced, fuel) and produced.sum() - fuel.sum() == products.sum()
   claim result.size == produced.size
   claim every at, account in result {
     account.produced == produced[at]

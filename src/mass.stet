@@ -32,7 +32,7 @@ pub fn weight_of(fraction: F64) -> Size {
 
 // Takes `amount` out of `holdings` in proportion to their sizes, and returns what each gave.
 pub fn draw(edit holdings: List<Kg>, amount: Kg) -> List<Kg> {
-  require amount <= holdings.sum()
+  proved require amount <= holdings.sum()
   claim result.size == holdings.size == (old holdings).size and result.sum() == amount
   claim holdings.sum() == (old holdings).sum() - amount
   claim every i, held in old holdings { holdings[i] + result[i] == held }
@@ -45,7 +45,7 @@ pub fn draw(edit holdings: List<Kg>, amount: Kg) -> List<Kg> {
 // Meets each demand in turn from all the holdings, in proportion to what's left of them. The result
 // has a row for each holding, which says what it gave to each demand.
 pub fn distribute(holdings: [Kg], demands: [Kg]) -> List<List<Kg>> {
-  require holdings.sum() == demands.sum()
+  proved require holdings.sum() == demands.sum()
   claim result.size == holdings.size and every row in result { row.size == demands.size }
   claim every i, held in holdings { result[i].sum() == held }
   claim every j, demand in demands { result.sum(row => row[j]) == demand }
