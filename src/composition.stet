@@ -29,6 +29,12 @@ fn Composition.percents(self) -> read Map<Text, Percent> {
 }
 
 pub fn Composition.shows(self, component: Component) -> Bool {
+  claim result == match self {
+    :mass_percent(parts) | :mole_percent(parts) => any name, percent in parts {
+      name == component.name and percent != 0
+    }
+  }
+
   @percents().get(component.name) is some(percent) and percent > 0
 }
 
