@@ -1,7 +1,7 @@
 import ./audit { audit, entry, route, supplies }
 import ./least_squares { expect_best_fit }
 import ./noisy_periods { mixed_period, noisy_period }
-import ./period { FieldMeter, Fuel, Junction, Meter, Reading, Uncertainty }
+import ./period { FieldMeter, Fuel, Junction, Meter, Reading, Uncertainty, WellTest }
 import ./problem { Problem }
 import ./random_periods { random_period }
 import ./samples { day, pure, two_fields }
@@ -95,6 +95,44 @@ test "most of those periods are allocated" {
   }
 
   expect allocated > 600
+}
+
+// Without these, the comparison with the best fit would never meet a share that stops at zero.
+test "many of those periods have a field that supplied a component and got none of it" {
+  var stopped = 0
+  for seed in 0..200 {
+    period = random_period(u64(seed))
+    allocation = allocate(period) catch _ { continue }
+    got_none = period.fields.any(field => {
+      got = entry(allocation.fields, field.name).total.produced
+      next = entry(allocation.junctions, field.flows_to)
+      next.outflow.any((component, _) => supplies(field, component) and not got.has(component))
+    })
+
+    if got_none { stopped += 1 }
+  }
+
+  expect stopped > 50
+}
+
+test "the faintest trace in a field's meter is traced to a well whose analysis missed it" {
+  var period = day()
+  period.components[4].molar_mass = 1
+  period.components[0].molar_mass = 100_000
+  faint: Map<Text, Percent> = Map.of_pairs([("methane", 100), ("CO2", 0.000001)])
+  edit cedar = period.fields[2]
+  cedar.meters = [FieldMeter { kg: 1, uncertainty_percent: 1, composition: :mole_percent(faint) }]
+  cedar.wells[0].hours_open = 0
+  cedar.wells[1].hours_open = 0.000001
+  cedar.wells[1].test = WellTest {
+    kg_per_hour: 0.000001,
+    uncertainty_percent: 0.000001,
+    composition: pure("methane"),
+  }
+
+  allocation = allocate(period)
+  audit(period, allocation)
+  expect entry(entry(allocation.fields, "Cedar").wells, "C2").produced.get("CO2") == 118_000
 }
 
 test "working backward finds the best fit to all the meters at once" (seed: u64) {

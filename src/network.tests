@@ -32,6 +32,14 @@ test "a loop is refused" {
     == `junction "Tee": its flow goes round a loop, and never reaches the terminal`
 }
 
+test "a branch that feeds a loop is refused too, though the rest reaches shore" {
+  expect refusal(p => {
+    p.junctions.push(Junction { name: "Spur", flows_to: "Ring" })
+    p.junctions.push(Junction { name: "Ring", flows_to: "Ring" })
+    p.fields[0].flows_to = "Spur"
+  }) == `junction "Spur": its flow goes round a loop, and never reaches the terminal`
+}
+
 test "a node's upstream is itself and all that flows into it" {
   network = Network(day())
   expect network.upstream_of(0) == [true; 6]
