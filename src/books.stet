@@ -155,7 +155,9 @@ fn Books.field_share(self, f: Size) -> FieldShare {
     }
 
     proof well_accounts_fit(self, f, next)
-    wells[well.name] = @share(field, @well_accounts(f, next))
+    share = @share(field, @well_accounts(f, next))
+    proof closed_well_is_empty(self, share, f, next)
+    wells[well.name] = share
   }
 
   proof field_accounts_fit(self, f)

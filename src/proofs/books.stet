@@ -86,6 +86,15 @@ proof fn well_accounts_fit(books: Books, f: Size, w: Size) {
   }
 }
 
+proof fn closed_well_is_empty(books: Books, share: Share, f: Size, w: Size) {
+  require f < books.period.fields.size and w < books.period.fields[f].wells.size
+  require books.shows(share, books.well_accounts(f, w))
+  claim books.period.fields[f].wells[w].hours_open > 0 or share.produced.values().sum() == 0
+
+  prove books.period.fields[f].wells[w].hours_open > 0
+    or every account in books.well_accounts(f, w) { account.produced == 0 }
+}
+
 proof fn charges_are_on_route(books: Books, f: Size, c: Size) {
   require f < books.period.fields.size and c < books.ledgers.size
   claim every charge in books.ledgers[c].accounts[books.network.field_nodes[f]].fuel {
