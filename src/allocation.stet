@@ -3,7 +3,7 @@ part rules
 
 import json { Json }
 import ./adjustment { Adjustment, adjustments }
-import ./books { Books, field_names_differ, shares_add_up }
+import ./books { Books, shares_add_up }
 import ./composition { Component, Percent }
 import ./mass { Kg }
 import ./owners { pay_owners }
@@ -43,6 +43,7 @@ pub fn Share.kg_of(self, product: Str) -> Kg {
 
 // Fails with a Problem if the period makes no sense, or can't be allocated within the rules.
 pub fn allocate(period: Period) -> Allocation {
+  // rules.stet spells these out.
   claim if succeeds { all_balance(result.junctions, period) }
   claim if succeeds {
     result.fields.size == period.fields.size and every f, field in period.fields {
@@ -66,7 +67,6 @@ pub fn allocate(period: Period) -> Allocation {
   books = Books(period)
   junctions = books.balances()
   fields = books.field_shares()
-  proof field_names_differ(books)
   proof shares_add_up(books, junctions, fields.values())
 
   owners = pay_owners(period, fields)

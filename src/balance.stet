@@ -29,6 +29,8 @@ pub fn work_backward(network: Network, readings: [Estimate?], fuel: [Kg], landed
   var flows: List<Kg> = [landed]
   for at, node in network.nodes {
     invariant flows.size == if at == 0 { 1 } else { network.nodes[at - 1].end_inlet }
+
+    // The nodes nearer to shore already balance.
     invariant every done in 0..at {
       is_balanced(network.nodes[done], flows, flows[done], fuel[done])
     }

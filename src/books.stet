@@ -261,7 +261,6 @@ fn Books.by_product(self, accounts: [Account]) -> Map<Text, Masses> {
   for j, product in @period.terminal.products {
     invariant table.size == j and @shows_products(table, accounts, j)
     invariant every later in @period.terminal.products[j..] { not table.has(later.name) }
-    invariant every _, masses in table { has_only(masses, @period.components) }
     invariant every c, component in @period.components {
       table.values().sum(masses => kg_of(masses, component.name)) == accounts[c].products[..j].sum()
     }
@@ -283,7 +282,6 @@ fn Books.by_compressor(self, field: Field, accounts: [Account]) -> Map<Text, Mas
 
   var table = Map<Text, Masses>()
   for next, account in accounts {
-    invariant @is_on_route(table, field)
     invariant every c, component in @period.components {
       table.values().sum(masses => kg_of(masses, component.name))
         == if c < next { accounts[c].fuel.sum(charge => charge.kg) } else { 0 }

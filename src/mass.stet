@@ -54,6 +54,8 @@ pub fn distribute(holdings: [Kg], demands: [Kg]) -> List<List<Kg>> {
   for done, demand in demands {
     invariant left.size == rows.size == holdings.size and left.sum() == demands[done..].sum()
     invariant every i, row in rows { row.size == done and row.sum() + left[i] == holdings[i] }
+
+    // The demands so far have been met exactly.
     invariant every j in 0..done { rows.sum(row => row[j]) == demands[j] }
 
     drawn = draw(edit left, demand)

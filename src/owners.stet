@@ -30,7 +30,6 @@ pub fn pay_owners(period: Period, shares: Map<Text, FieldShare>) -> Map<Text, Ow
   prove every product in period.terminal.products {
     credited(owners, product.name) == if product.saleable { product.kg } else { 0 }
   } by {
-    prove saleable.has(product.name) == product.saleable
     prove product.saleable
       or every owner in owners.values() { not owner.products.has(product.name) }
   }
@@ -55,11 +54,9 @@ fn credit_fields(
   var owners = Map<Text, OwnerShare>()
   for next, next_field in fields {
     invariant are_summed(owners, saleable) and are_owned(owners, fields[..next])
+
+    // The earlier fields stay paid out, since each source carries its field's name.
     invariant every f in 0..next { is_paid_out(owners, fields[f], shares.value_at(f), saleable) }
-    invariant every product in saleable {
-      credited(owners, product)
-        == shares.values()[..next].sum(share => share.total.delivered(product))
-    }
 
     rows = divide_field(next_field, shares.value_at(next), saleable)
     spec before = owners
@@ -206,10 +203,6 @@ fn credit_all(
 
   for o, name in names {
     invariant are_summed(owners, saleable) and has_added(old owners, owners, names[..o], rows[..o])
-    invariant every product in saleable {
-      credited(owners, product)
-        == credited(old owners, product) + rows[..o].sum(row => kg_in(row, product))
-    }
 
     credit(edit owners, name, rows[o], saleable)
   }
@@ -262,12 +255,7 @@ fn by_product(saleable: [Text], amounts: [Kg]) -> Map<Text, Kg> {
   claim every j, product in saleable { kg_of(result, product) == amounts[j] }
 
   var products = Map<Text, Kg>()
-  for next, name in saleable {
-    invariant products.keys() == saleable[..next]
-    invariant every j in 0..next { kg_of(products, saleable[j]) == amounts[j] }
-
-    products[name] = amounts[next]
-  }
+  for next, name in saleable { products[name] = amounts[next] }
 
   products
 }

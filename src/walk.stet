@@ -36,15 +36,9 @@ pub fn walk_outward(outlets: [Size]) -> Walk {
   inlets = inlets_of(outlets)
   var walk = Walk { order: [0], positions: List.filled(outlets.size, 0), ends: [] }
   while walk.ends.size < walk.order.size {
-    invariant walk.is_numbering(outlets.size) and walk.ends.size <= walk.order.size
     invariant first_inlet(walk.ends, walk.ends.size) == walk.order.size
-    invariant every at, end in walk.ends {
-      at < first_inlet(walk.ends, at) <= end <= walk.order.size
-        and every inlet in first_inlet(walk.ends, at)..end {
-          outlets[walk.order[inlet]] == walk.order[at]
-        }
-    }
 
+    // A site is only reached from where it flows to, so none is reached twice.
     invariant every at in 1..walk.order.size {
       downstream = walk.positions[outlets[walk.order[at]]]
       downstream < walk.ends.size
@@ -64,10 +58,7 @@ fn Walk.reach(edit self, sites: [Size]) {
   proved require every site in sites { 0 < site < @positions.size and @positions[site] == 0 }
   claim @is_numbering((old @positions).size) and @order == old @order + sites and @ends == old @ends
 
-  for i, site in sites {
-    invariant @is_numbering((old @positions).size) and @order == old @order + sites[..i]
-    invariant every later in i..sites.size { @positions[sites[later]] == 0 }
-
+  for site in sites {
     @positions[site] = @order.size
     @order.push(site)
   }
@@ -84,7 +75,6 @@ fn inlets_of(outlets: [Size]) -> List<List<Size>> {
 
   var inlets = List.filled(outlets.size, List<Size>())
   for next in 1..outlets.size {
-    invariant inlets.size == outlets.size
     invariant every outlet, sites in inlets {
       sites.all_distinct(site => site)
         and every site in sites { 0 < site < next and outlets[site] == outlet }

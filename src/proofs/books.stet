@@ -47,10 +47,9 @@ proof fn outflow_arrives(books: Books, balances: Map<Text, Balance>, at: Size, s
 
   downstream = books.network.nodes[at].downstream
   prove books.name(downstream) == books.network.nodes[at].site.flows_to()
-  prove balances.get(books.name(downstream)) is some(next) and books.is_balance_at(next, downstream)
 }
 
-pub proof fn field_names_differ(books: Books) {
+proof fn field_names_differ(books: Books) {
   claim books.period.fields.all_distinct(field => field.name)
 
   prove every f, field in books.period.fields {
@@ -80,9 +79,6 @@ proof fn well_accounts_fit(books: Books, f: Size, w: Size) {
     charges_are_on_route(books, f, c)
     of_field = books.ledgers[c].accounts[at]
     prove of_field.is_made_of(books.ledgers[c].wells[at])
-    prove every j, part in account.fuel {
-      part.compressor == of_field.fuel[j].compressor and part.kg <= of_field.fuel[j].kg
-    }
   }
 }
 
@@ -118,8 +114,6 @@ proof fn charge_is_on_route(books: Books, f: Size, c: Size, charge: Charge) {
   prove ledger.fuel[at] == 0
   prove charged_by(ledger.accounts[at].fuel, at) == 0
   if charge.kg > 0 {
-    prove charge.compressor != at
-    prove books.network.passes_through(downstream, charge.compressor)
     route_by_name(books, downstream, charge.compressor, downstream)
   }
 }

@@ -77,7 +77,6 @@ proof fn branch_is_conserved(
   }
 
   gains_reach_shore(network, flows, gains)
-  prove flows[0] == 0 and net.sum() == outflows[top]
   prove net.sum() == upstream_sum(network, produced, top) - upstream_sum(network, fuel, top)
 }
 
@@ -123,8 +122,6 @@ proof fn stays_covered(network: Network, before: [Kg], after: [Kg], fuel: [Kg], 
     }
 
     prove upstream_sum(network, before, at) - upstream_sum(network, after, at)
-      == if passes { fuel[burned] } else { 0 }
-    prove upstream_sum(network, fuel, at) - upstream_sum(network, fuel[..burned], at)
       == if passes { fuel[burned] } else { 0 }
   }
 }

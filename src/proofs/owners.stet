@@ -42,7 +42,6 @@ proof fn rows_match_table(
   claim divides(rows, field, share, product)
 
   prove every o, row in rows { kg_in(row, product) == table.sum(well => well[o]) }
-  prove every w, well in table { rows.sum(row => kg_at(row, w, product)) == well.sum() }
 }
 
 proof fn new_field_is_paid(
@@ -84,10 +83,6 @@ proof fn field_stays_paid(
   }
 
   claim is_paid_out(after, field, share, saleable)
-
-  prove every name in added.owners.keys() {
-    identical(sources_from(after, name, field.name), sources_from(before, name, field.name))
-  }
 
   prove every name in field.owners.keys() {
     identical(sources_from(after, name, field.name), sources_from(before, name, field.name))

@@ -180,8 +180,6 @@ proof fn fields_have_all(books: Books, c: Size, by_node: [Int], by_field: [Int])
   require every f, at in books.network.field_nodes { by_field[f] == by_node[at] }
   claim by_field.sum() == by_node.sum()
 
-  prove every at, kg in by_node { kg == 0 or books.network.field_nodes.has(at) }
-
   sum_of_picks(by_node, books.network.field_nodes, by_field)
 }
 
@@ -222,7 +220,6 @@ proof fn wells_add_up(books: Books, share: FieldShare, f: Size) {
   prove every j, product in period.terminal.products {
     wells.sum(well => well.delivered(product.name)) == share.total.delivered(product.name)
   } by {
-    delivered_by_component(books, share.total, books.field_accounts(f), j)
     prove every w, well in wells {
       well.delivered(product.name)
         == period.components.sum(known => kg_under(well.products, product.name, known.name))
