@@ -167,12 +167,16 @@ fn Books.field_share(self, f: Size) -> FieldShare {
 // An account for each component.
 fn Books.field_accounts(self, f: Size) -> List<Account> {
   require f < @period.fields.size
+  claim result.size == @ledgers.size
+  claim every c, account in result { account == @ledgers[c].accounts[@network.field_nodes[f]] }
 
   @ledgers.map(ledger => ledger.accounts[@network.field_nodes[f]])
 }
 
 fn Books.well_accounts(self, f: Size, w: Size) -> List<Account> {
   require f < @period.fields.size and w < @period.fields[f].wells.size
+  claim result.size == @ledgers.size
+  claim every c, account in result { account == @ledgers[c].wells[@network.field_nodes[f]][w] }
 
   @ledgers.map(ledger => ledger.wells[@network.field_nodes[f]][w])
 }

@@ -1,4 +1,5 @@
-// Allocates each component from shore back to the wells. The spec's rules are claimed here.
+// Allocates each component from shore back to the wells. The spec's rules are claimed here by
+// node, and in rules.stet by name.
 import ./account { Account }
 import ./balance { Unsupplied, is_balanced, work_backward }
 import ./composition { Component }

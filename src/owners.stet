@@ -1,11 +1,8 @@
 // Credits each field's saleable products to its owners, well by well.
 part proofs/owners
 
-import ./allocation {
-  FieldShare, OwnerShare, Source, is_paid_out, is_near_equity, kg_of, owns_source,
-}
-import ./allocation { kg_at, sources_from }
-import ./allocation { are_paid }
+import ./allocation { FieldShare, OwnerShare, Source, are_paid, is_near_equity, is_paid_out }
+import ./allocation { kg_at, kg_of, owns_source, sources_from }
 import ./equity { divide_among_owners }
 import ./mass { Kg }
 import ./period { Field, Period }
