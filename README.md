@@ -77,29 +77,47 @@ uncertainty at the same level of confidence.
 
 ## What's proved and what's tested
 
-**Proved** of each component's ledger (src/ledger.stet), for every period that isn't refused:
+**Proved** of what `allocate` returns, by name, whenever it returns (src/rules.stet):
 
-- At every junction and at the terminal, what flows in equals what flows out plus the fuel. No
-  amount is negative. The components add up to what the shore and fuel meters read.
+- At every junction and at the terminal, what flows in of each component equals what flows out plus
+  the fuel. No amount is negative.
+- What leaves a field or a junction arrives at the place that its `flows_to` names, and nothing else
+  arrives there.
 - A field gets none of a component that its meters don't show, or with no meters, that its open
   wells' tests don't show.
 - A closed well gets nothing.
-- A field or a well is charged only by compressors on its way to shore.
-- All that a field or a well produced is either fuel or product, and a field's wells add up to it.
+- Each compressor's fuel adds up to its reading, and is charged in full, only to fields and wells
+  whose way to shore passes it.
+- All that a field or a well produced is either fuel or product. Each product's reading is divided
+  exactly among the fields.
+- A field's wells add up to it: in what they produced, at each compressor and in each product.
+- What each well delivered of a saleable product is divided exactly among its field's owners, who
+  each get their percentage of the field's to within a kilogram. An owner's total is the sum of
+  those parts, and nobody is credited with another field's or with a product that isn't saleable.
 
-**Proved, given a check on every call** that the streams hold enough to cover what's taken from
-them: each compressor's fuel is charged in full, each product is divided exactly among the fields,
-and each well's product is divided exactly among its owners, who each get their percentage of the
-field's to within a kilogram. The shape of the tree of pipes is also checked on every call.
+It's also proved that each amount is listed under the junction, field, well, compressor, product and
+component that it was worked out for (src/books.stet), that every component which a field gets has
+a flowing well to be traced to, and that the streams always hold enough to cover the fuel and the
+products.
+
+**Checked on every call.** It isn't proved that `allocate` never panics. Floats give the weights for
+every division among inlets, among wells and into components, and the sums above rest on a check
+that those weights are in range and not all zero. Overflow, indexes, and the lookups of a molar mass
+and of a result by its name are checked too. If one of these failed, the call would panic, and give
+no answer.
 
 **Only tested:**
 
-- That less certain measurements take more of a discrepancy. This uses floats, and is compared with
-  a least-squares fit of all the meters at once.
-- That fuel and products are divided in proportion.
-- Looking a component up in a composition, and turning percentages into kilograms.
-- Building the tree from the names, putting names on the ledgers, and adding up each owner's total.
-  An independent audit checks the rules again by name, on random periods.
-- That a period is refused only for a true reason, and reading and printing.
+- That less certain measurements take more of a discrepancy. Each field's and well's kilograms of
+  each component are compared with a least-squares fit of all the measurements at once. The random
+  periods have different mixtures, fields with no meter, several wells and shares that stop at zero.
+- That fuel and products are divided in proportion among fields and wells, and that an owner's part
+  comes from all of a field's wells in proportion.
+- That each product and each compressor's fuel has the composition that was stated, or for fuel with
+  none, that of the gas which the readings put there.
+- The list of adjustments. An independent audit of random periods checks this and the two points
+  above, and checks the proved rules again.
+- That a sound period is accepted, and that one is refused only for a true reason.
+- Reading the input, and printing the tables and the JSON.
 
 A network of 1,000 fields, 10,000 wells, 200 compressors and 20 components takes about half a second.
