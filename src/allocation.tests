@@ -1,7 +1,7 @@
 import ./audit { audit, entry, route, supplies }
 import ./least_squares { expect_best_fit }
 import ./noisy_periods { mixed_period, noisy_period }
-import ./period { FieldMeter, Fuel, Junction, Meter, Reading, Uncertainty, WellTest }
+import ./period { FieldMeter, Fuel, Junction, Meter, Rate, Reading, Uncertainty, Well, WellTest }
 import ./problem { Problem }
 import ./random_periods { random_period }
 import ./samples { day, pure, two_fields }
@@ -152,6 +152,11 @@ fn metered(name: Str, flows_to: Str, kg: Reading, uncertainty_percent: Uncertain
   Field { ..two_fields().fields[0], name, flows_to, meters: [meter] }
 }
 
+fn tested_well(name: Str, kg_per_hour: Rate, uncertainty_percent: Uncertainty) -> Well {
+  tested = WellTest { kg_per_hour, uncertainty_percent, composition: pure("gas") }
+  Well { name, hours_open: 1, test: tested }
+}
+
 fn produced(period: Period) -> List<Kg> {
   allocate(period).fields.map((_, field) => total_kg(field.total.produced))
 }
@@ -169,6 +174,25 @@ test "a sure field doesn't take the loss that its vague neighbor had no gas to c
     metered("Fair", "Shore", 1000, 2),
   ]
   expect produced(period) == [900, 0, 600]
+}
+
+test "a sure well doesn't take the loss that a vague one in its field had no gas to cover" {
+  var period = two_fields()
+  period.junctions = []
+  period.terminal.products[0].kg = 1500
+  wells = [tested_well("Sure", 1000, 1), tested_well("Vague", 100, 100)]
+  period.fields = [Field { ..period.fields[1], wells }, metered("Fair", "Shore", 1000, 2)]
+  expect produced(period) == [900, 600]
+}
+
+test "nor does a sure meter that's beside a vague one" {
+  var period = two_fields()
+  period.junctions = []
+  period.terminal.products[0].kg = 1500
+  period.fields = [metered("Both", "Shore", 1000, 1), metered("Fair", "Shore", 1000, 2)]
+  vague = FieldMeter { kg: 100, uncertainty_percent: 100, composition: pure("gas") }
+  period.fields[0].meters.push(vague)
+  expect produced(period) == [900, 600]
 }
 
 // Raising Sure by 100 kg to cover the fuel is already more than its part of the surplus.
