@@ -3,10 +3,10 @@
 import ./allocation { Allocation }
 import ./audit { entry, kg, route }
 import ./period { Field, Period }
-import ./readings { Measured, after_fuel, field_reading, meter_reading, well_readings }
+import ./readings { Measured, after_fuel, field_measurements, meter_reading, well_readings }
 
 // Some of the sources, with the least that they can have given between them, and what a measurement
-// says that they gave. A source is a field or a well.
+// says that they gave. A source is the stream at one field meter, or a well.
 type Group { counts: List<Bool>, least: F64, measured: Measured }
 
 // Checks each field's and each well's kilograms of each component. The fuel and what landed come
@@ -31,13 +31,20 @@ pub fn expect_best_fit(period: Period, allocation: Allocation) {
 
 fn fit_fields(period: Period, allocation: Allocation, c: Int) -> List<F64> {
   component = period.components[c].name
-  readings = period.fields.map(field => field_reading(period, field)[c])
+  var readings = List<Measured>(), field_of = List<Int>()
+  for f, field in period.fields {
+    for measurement in field_measurements(period, field) {
+      readings.push(measurement[c])
+      field_of.push(f)
+    }
+  }
+
   var groups = one_by_one(readings), start = List.filled(readings.size, 0.0)
   landed = kg(entry(allocation.junctions, period.terminal.name).outflow, component)
   give(edit start, readings, List.filled(readings.size, true), landed)
 
   for junction in period.junctions {
-    counts = period.fields.map(field => route(period, field).has(junction.name))
+    counts = field_of.map(f => route(period, period.fields[f]).has(junction.name))
     burned = kg(entry(allocation.junctions, junction.name).fuel, component)
     give(edit start, readings, counts, burned)
 
@@ -47,7 +54,9 @@ fn fit_fields(period: Period, allocation: Allocation, c: Int) -> List<F64> {
     groups.push(Group { counts, least, measured: Measured { ..meter, kg: meter.kg + least } })
   }
 
-  improve(start, readings, groups)
+  var produced = List.filled(period.fields.size, 0.0)
+  for i, amount in improve(start, readings, groups) { produced[field_of[i]] += amount }
+  produced
 }
 
 fn fit_wells(period: Period, field: Field, c: Int, produced: Int) -> List<F64> {

@@ -46,7 +46,8 @@ fn added(period: Period, mixtures: [Mixture]) -> Mixture {
   })
 }
 
-pub fn field_reading(period: Period, field: Field) -> Mixture {
+// Each of a field's meters, or if it has none, each of its flowing wells' tests.
+pub fn field_measurements(period: Period, field: Field) -> List<Mixture> {
   meters = field.meters.map(meter => {
     measured(F64(meter.kg), meter.uncertainty_percent, stated_fractions(period, meter.composition))
   })
@@ -56,7 +57,11 @@ pub fn field_reading(period: Period, field: Field) -> Mixture {
     measured(flow, tested.uncertainty_percent, stated_fractions(period, try tested.composition))
   })
 
-  added(period, if meters.is_empty() { tests } else { meters })
+  if meters.is_empty() { tests } else { meters }
+}
+
+fn field_reading(period: Period, field: Field) -> Mixture {
+  added(period, field_measurements(period, field))
 }
 
 // What each of a field's wells gave of one component.
