@@ -11,9 +11,9 @@
   and there's one terminal.
 - **Does a well test count against a field's own meter?** No. If a field has meters, they alone
   speak for it in the pipeline, and its tests only divide its share among its wells.
-- **Who takes the rest of a loss, once a vague field has nothing left to give?** All the other
-  measurements, by how uncertain each is, and not just the fields that share its junction. So a tee
-  with no meter and no fuel changes nobody's share, apart from rounding.
+- **Who takes the rest of a loss, once a vague meter or well test has nothing left to give?** All
+  the other measurements, by how uncertain each is, and not just those in its field or at its
+  junction. So a tee with no meter and no fuel changes nobody's share, apart from rounding.
 
 ## Rules that must always hold
 

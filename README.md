@@ -33,9 +33,9 @@ src/period.stet has the input's types, and src/allocation.stet has the result's.
    less any fuel, and a junction's meter is weighed against them by how certain each is.
 2. **Work backward.** For each component, what left a junction, plus its fuel, is divided among its
    inlets. Each gets its estimate, and a part of the discrepancy in proportion to the square of its
-   uncertainty in kilograms. An inlet that would go below zero gets nothing, and the rest of the
-   discrepancy is shared by the other measurements, wherever they join the pipeline. A field's share
-   is divided among its wells in the same way.
+   uncertainty in kilograms. A meter or well test that would go below zero stops there, and the rest
+   of the discrepancy is shared by the other measurements, wherever they join the pipeline. A
+   field's share is divided among its wells in the same way.
 3. **Follow the gas.** A compressor's fuel is charged to the streams that reach it, in proportion to
    what each has of that component. The products are divided by what's left.
 4. **Pay the owners.** Each gets their percentage of the field's saleable products, well by well.

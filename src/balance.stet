@@ -13,15 +13,21 @@ pub spec fn is_balanced(node: Node, flows: [Kg], outflow: Int, fuel: Int) -> Boo
       and flows[node.first_inlet..node.end_inlet].sum() == outflow + fuel
 }
 
-// `readings`, `fuel` and the result are by node. `landed` is what left the terminal.
-pub fn work_backward(network: Network, readings: [Estimate?], fuel: [Kg], landed: Kg) -> List<Kg> {
+// `readings`, `fuel` and the result are by node. A field's readings add up, while a junction's is
+// of its whole outflow. `landed` is what left the terminal.
+pub fn work_backward(
+  network: Network,
+  readings: [List<Estimate>],
+  fuel: [Kg],
+  landed: Kg,
+) -> List<Kg> {
   require readings.size == fuel.size == network.nodes.size
   claim if succeeds {
     result.size == network.nodes.size
       and result[0] == landed
       and every at, node in network.nodes { is_balanced(node, result, result[at], fuel[at]) }
       and every at, node in network.nodes {
-        if node.site is :field(_) and readings[at] is none { result[at] == 0 }
+        if node.site is :field(_) and readings[at].is_empty() { result[at] == 0 }
       }
   }
 
@@ -46,21 +52,22 @@ pub fn work_backward(network: Network, readings: [Estimate?], fuel: [Kg], landed
 }
 
 // Each node's outflow, as a response to the level where it arrives.
-fn respond(network: Network, readings: [Estimate?], fuel: [Kg]) -> List<Response> {
+fn respond(network: Network, readings: [List<Estimate>], fuel: [Kg]) -> List<Response> {
   require readings.size == fuel.size == network.nodes.size
   claim result.size == network.nodes.size
   claim every at, node in network.nodes {
-    if node.site is :field(_) { result[at].is_empty() == (readings[at] is none) }
+    if node.site is :field(_) { result[at].is_empty() == readings[at].is_empty() }
   }
 
   var responses = List.filled(network.nodes.size, Response())
   for at, node in reverse network.nodes {
     responses[at] = if node.site is :field(_) {
-      response.of(readings[at])
+      response.merge(readings[at].map(reading => response.of(reading)))
     } else {
       inflow = response.merge(responses[node.first_inlet..node.end_inlet])
-      outflow = response.less_fuel(inflow, fuel[at])
-      if readings[at] is some(meter) { response.metered(outflow, meter) } else { outflow }
+      var outflow = response.less_fuel(inflow, fuel[at])
+      for meter in readings[at] { outflow = response.metered(outflow, meter) }
+      outflow
     }
   }
 

@@ -107,7 +107,7 @@ pub fn settle(network: Network, components: [Component], products: [Product]) ->
 
     evidence = Evidence {
       products: landed.map(parts => parts[c]),
-      readings: outlooks.map(outlook => outlook.reading[c]),
+      readings: outlooks.map(outlook => outlook.readings[c]),
       fuel: outlooks.map(outlook => outlook.fuel[c]),
       wells: tests.map(by_component => by_component[c]),
     }
@@ -121,7 +121,7 @@ pub fn settle(network: Network, components: [Component], products: [Product]) ->
 // What was measured of one component. It's laid out as a Ledger is.
 type Evidence {
   products: List<Kg>,
-  readings: List<Estimate?>,
+  readings: List<List<Estimate>>,
   fuel: List<Kg>,
   wells: List<List<Estimate?>>,
 }
@@ -130,9 +130,9 @@ spec fn Evidence.is_about(self, network: Network, component: Component) -> Bool 
   @readings.size == @fuel.size == @wells.size == network.nodes.size
     and every at, node in network.nodes {
       if node.site is :field(field) {
-        (has_supplied(field, component) or @readings[at] is none)
+        (has_supplied(field, component) or @readings[at].is_empty())
           and @fuel[at] == 0
-          and (@readings[at] is none or @wells[at].any(well => well is not none))
+          and (@readings[at].is_empty() or @wells[at].any(well => well is not none))
           and @wells[at].size == field.wells.size
           and every w, well in field.wells { well.hours_open > 0 or @wells[at][w] is none }
       }

@@ -27,6 +27,8 @@ pub fn of(measured: Estimate?) -> Response {
 
 // Streams that flow together.
 pub fn merge(streams: [Response]) -> Response {
+  claim result.is_empty() == streams.all(stream => stream.is_empty())
+
   var ramps = Response()
   for stream in streams { ramps.extend(stream) }
   ramps.sort_by(ramp => ramp.threshold)

@@ -56,6 +56,16 @@ pub fn merge(streams: [Stream], component_count: Size) -> Stream {
   List.filled_by(component_count, c => sum_of(streams.map(stream => stream[c])))
 }
 
+// For each component, its estimate in each of the streams that carry it.
+pub fn by_component(streams: [Stream], component_count: Size) -> List<List<Estimate>> {
+  claim result.size == component_count
+  claim every c in 0..component_count {
+    result[c].is_empty() == streams.all(stream => stream.get(c) is some(part) and part is none)
+  }
+
+  List.filled_by(component_count, c => streams.filter_map(stream => stream[c]))
+}
+
 // Each component's part of the stream's mass. They're all 0 if the stream is empty.
 pub fn mass_fractions(stream: [Estimate?]) -> List<F64> {
   claim result.size == stream.size

@@ -21,17 +21,36 @@ spec fn was_tested_with(well: Well, component: Component) -> Bool {
     and composition.shows(component)
 }
 
+// A stream for each of the field's meters, or if it has none, for each of its wells.
+fn measurements(field: Field, components: [Component]) -> List<Stream> {
+  claim every measured in result { measured.size == components.size }
+  claim every c, component in components {
+    result.any(measured => measured[c] is not none) == has_supplied(field, component)
+  }
+
+  if field.meters.is_empty() {
+    return field.wells.map(well => analyzed_well(well, components))
+  }
+
+  field.meters.map(meter => metered(meter, components))
+}
+
+// For each component, the measurements that show it. They're kept apart, since a vague one can run
+// out of gas to give while the field's surer ones still have some.
+pub fn field_readings(field: Field, components: [Component]) -> List<List<Estimate>> {
+  claim result.size == components.size
+  claim every c, component in components { result[c].is_empty() != has_supplied(field, component) }
+
+  stream.by_component(measurements(field, components), components.size)
+}
+
 pub fn field_stream(field: Field, components: [Component]) -> Stream {
   claim result.size == components.size
   claim every c, component in components {
     (result[c] is not none) == has_supplied(field, component)
   }
 
-  if field.meters.is_empty() {
-    return stream.merge(field.wells.map(well => analyzed_well(well, components)), components.size)
-  }
-
-  stream.merge(field.meters.map(meter => metered(meter, components)), components.size)
+  stream.merge(measurements(field, components), components.size)
 }
 
 // For each component, what each of the field's wells gave of it, by the well's test.

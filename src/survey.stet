@@ -6,23 +6,23 @@ import ./network { Network, Site }
 import ./period { Fuel, Meter }
 import ./problem { Problem }
 import ./stream { Stream }
-import ./supply { field_stream, has_supplied }
+import ./supply { field_readings, field_stream, has_supplied }
 
-// Each list is by component. `reading` is the node's own measurement of its outflow. `outflow` also
-// weighs those upstream, and gives a mixture to any fuel or meter further down that has no
+// Each list is by component. `readings` are the node's own measurements of its outflow. `outflow`
+// also weighs those upstream, and gives a mixture to any fuel or meter further down that has no
 // analysis.
-pub data Outlook { reading: Stream, outflow: Stream, fuel: List<Kg> }
+pub data Outlook { readings: List<List<Estimate>>, outflow: Stream, fuel: List<Kg> }
 
 pub spec fn fuel_reading(site: Site) -> Int {
   if site is :junction(junction) and junction.fuel is some(fuel) { fuel.kg } else { 0 }
 }
 
 pub spec fn describes(outlook: Outlook, site: Site, components: [Component]) -> Bool {
-  outlook.reading.size == outlook.outflow.size == outlook.fuel.size == components.size
+  outlook.readings.size == outlook.outflow.size == outlook.fuel.size == components.size
     and outlook.fuel.sum() == fuel_reading(site)
     and if site is :field(field) {
       every c, component in components {
-        (outlook.reading[c] is not none) == has_supplied(field, component)
+        outlook.readings[c].is_empty() != has_supplied(field, component)
       }
     }
 }
@@ -34,7 +34,7 @@ pub fn survey(network: Network, components: [Component]) -> List<Outlook> {
       and every at, node in network.nodes { describes(result[at], node.site, components) }
   }
 
-  var outlooks = List.filled(network.nodes.size, Outlook { reading: [], outflow: [], fuel: [] })
+  var outlooks = List.filled(network.nodes.size, Outlook { readings: [], outflow: [], fuel: [] })
   for at, node in reverse network.nodes {
     inflows = outlooks[node.first_inlet..node.end_inlet].map(inlet => inlet.outflow)
     outlooks[at] = outlook_at(node.site, inflows, components)
@@ -47,12 +47,12 @@ fn outlook_at(site: Site, inflows: [Stream], components: [Component]) -> Outlook
   claim if succeeds { describes(result, site, components) }
 
   var outflow = stream.merge(inflows, components.size), fuel = List.filled(components.size, Kg(0))
-  var reading = stream.nothing(components.size)
+  var readings = List.filled(components.size, List<Estimate>())
   match site {
     :terminal(_) => {}
     :field(field) => {
-      reading = field_stream(field, components)
-      outflow = reading
+      readings = field_readings(field, components)
+      outflow = field_stream(field, components)
     }
     :junction(junction) => {
       if junction.fuel is some(burned) {
@@ -64,11 +64,12 @@ fn outlook_at(site: Site, inflows: [Stream], components: [Component]) -> Outlook
       if junction.meter is some(meter) {
         reading = meter_reading(meter, outflow, components)
         correct(edit outflow, reading)
+        readings = stream.by_component([reading], components.size)
       }
     }
   }
 
-  Outlook { reading, outflow, fuel }
+  Outlook { readings, outflow, fuel }
 }
 
 // Returns none if the fuel has no composition, and there's no inflow to take one from.
