@@ -1,4 +1,5 @@
 import ./audit { audit, entry, route, supplies }
+import ./composition { Composition }
 import ./least_squares { expect_best_fit }
 import ./noisy_periods { mixed_period, noisy_period }
 import ./period { FieldMeter, Fuel, Junction, Meter, Rate, Reading, Uncertainty, Well, WellTest }
@@ -202,6 +203,38 @@ test "a field that was raised to cover its fuel isn't raised again for a small s
   period.terminal.products[0].kg = 1050
   period.fields = [metered("Sure", "Booster", 100, 10), metered("Fair", "Shore", 1000, 2)]
   expect produced(period) == [200, 1050]
+}
+
+// Low reads far too little, and the meter after its compressor says that 1000 kg came through.
+fn understated(fuel_kg: Reading) -> Period {
+  var period = two_fields()
+  period.junctions[0].fuel = Fuel { kg: fuel_kg }
+  period.junctions[0].meter = Meter { kg: 1000, uncertainty_percent: 0.01 }
+  period.terminal.products[0].kg = 2000
+  period.fields = [metered("Low", "Booster", 100, 50), metered("High", "Shore", 1500, 20)]
+  period
+}
+
+test "a junction's meter counts even if the fuel used up all that the fields behind it read" {
+  fuel_kg = each(99, 100, 101)
+  expect produced(understated(fuel_kg)) == [1000 + fuel_kg, 1000]
+}
+
+// The fuel is 90 kg and 10 kg of the two, which leaves 0.4 kg of just the first.
+test "that meter doesn't take its mixture from what's left by rounding the fuel" {
+  var period = understated(100)
+  period.components.push(Component { name: "oil" })
+  wet: Composition = :mass_percent(Map.of_pairs([("gas", 90.4), ("oil", 9.6)]))
+  period.terminal.products[0].composition = wet
+  for edit field in period.fields { field.meters[0].composition = wet }
+  expect entry(allocate(period).junctions, "Booster").outflow.values() == [904, 96]
+}
+
+test "a second compressor is charged even if the first used up all that was read" {
+  var period = understated(100)
+  period.junctions[0].flows_to = "Second"
+  period.junctions.push(Junction { name: "Second", flows_to: "Shore", fuel: Fuel { kg: 50 } })
+  expect produced(period) == [1100, 1050]
 }
 
 test "fields come in the period's order" {
