@@ -66,13 +66,8 @@ fn audit_or_explain(period: Period) -> Bool {
 
     match refusal.fault {
       :unsupplied(component, _) => expect not upstream.any(field => supplies(field, component))
-
-      // Either nothing flows in, or a compressor further up has burned it all.
-      :no_gas_to_burn => expect upstream.all(field => {
-        not period.components.any(component => supplies(field, component.name))
-          or period.junctions.count(junction => {
-            junction.fuel is not none and route(period, field).has(junction.name)
-          }) >= 2
+      :no_gas_to_burn => expect not upstream.any(field => {
+        period.components.any(component => supplies(field, component.name))
       })
       else => panic("{refusal.message()}")
     }
@@ -114,6 +109,34 @@ test "many of those periods have a field that supplied a component and got none 
   }
 
   expect stopped > 50
+}
+
+// Makes everything methane, and gives the junctions' meters and fuel the analysis.
+fn all_methane(take period: Period, analysis: Composition?) -> Period {
+  for edit product in period.terminal.products { product.composition = pure("methane") }
+  for edit junction in period.junctions {
+    if edit junction.meter is some(meter) { meter.composition = analysis }
+    if edit junction.fuel is some(fuel) { fuel.composition = analysis }
+  }
+
+  for edit field in period.fields {
+    for edit meter in field.meters { meter.composition = pure("methane") }
+    for edit well in field.wells {
+      if edit well.test is some(tested) { tested.composition = pure("methane") }
+    }
+  }
+
+  period
+}
+
+fn allocated_or_none(period: Period) -> Allocation? {
+  allocate(period) catch _ { none }
+}
+
+test "where there's only one gas, leaving out its analysis changes nothing" (seed: u64) {
+  period = random_period(seed)
+  expect allocated_or_none(all_methane(period, none))
+    == allocated_or_none(all_methane(period, pure("methane")))
 }
 
 test "the faintest trace in a field's meter is traced to a well whose analysis missed it" {
