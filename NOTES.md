@@ -38,8 +38,9 @@
 - If a field's meters show a component that none of its wells' own analyses does, it's traced to all
   the flowing wells.
 - A compressor that burned more than its readings show is still charged in full, and the fields
-  behind it are raised to cover that, which counts toward their part of any surplus. But if no gas
-  is left to give its fuel a composition, and none was stated, the period is refused.
+  behind it are raised to cover that, which counts toward their part of any surplus.
+- If fuel or a junction's meter has no analysis, and reads more than the readings behind it leave,
+  the excess has the mixture that the fields behind it supplied.
 - An odd kilogram goes to the largest remainder, and in a tie to whoever is listed first, with
   junctions before fields. For fuel and products, a tie goes to the field with fewer junctions
   between it and shore. So reordering the input can move a few kilograms.

@@ -1,7 +1,7 @@
 // What a period's measurements say, worked out by name from README.md and NOTES.md. The audit and
 // the least-squares model use it, so it calls none of the library's own arithmetic.
 import ./allocation { Allocation }
-import ./audit { entry, kg }
+import ./audit { entry, kg, route }
 import ./composition { Composition }
 import ./period { Field, Junction, Period, Uncertainty, Well, WellTest }
 
@@ -20,7 +20,7 @@ pub fn stated_fractions(period: Period, composition: Composition) -> List<F64> {
   }))
 }
 
-pub fn fractions_of(mixture: Mixture) -> List<F64> { scaled_to_one(mixture.map(part => part.kg)) }
+fn fractions_of(mixture: Mixture) -> List<F64> { scaled_to_one(mixture.map(part => part.kg)) }
 
 fn scaled_to_one(masses: [F64]) -> List<F64> {
   masses.map(kg => if kg == 0.0 { 0.0 } else { kg / masses.sum() })
@@ -116,7 +116,16 @@ pub fn after_fuel(period: Period, allocation: Allocation, junction: Junction) ->
 // `upstream` gives its mixture to a meter that has no analysis.
 pub fn meter_reading(period: Period, junction: Junction, upstream: Mixture) -> Mixture {
   meter = junction.meter else return added(period, [])
-  fractions =
-    meter.composition.map(own => stated_fractions(period, own)) else fractions_of(upstream)
+  fractions = meter.composition.map(own => stated_fractions(period, own))
+    else unstated_fractions(period, junction.name, meter.kg, upstream)
   measured(F64(meter.kg), meter.uncertainty_percent, fractions)
+}
+
+// A reading at a junction is the gas that's expected there, topped up from the fields behind it.
+pub fn unstated_fractions(period: Period, name: Str, total: Int, expected: Mixture) -> List<F64> {
+  lacking = F64(total) - expected.sum(part => part.kg)
+  if lacking <= 0.0 { return fractions_of(expected) }
+  behind = period.fields.filter(field => route(period, field).has(name))
+  top_up = fractions_of(added(period, behind.map(field => field_reading(period, field))))
+  scaled_to_one(List.filled_by(expected.size, c => expected[c].kg + lacking * top_up[c]))
 }

@@ -38,7 +38,7 @@ pub fn like(kg: F64, uncertainty: Uncertainty, model: [Estimate?]) -> Stream {
   claim result.size == model.size
   claim every c, part in model { (result[c] is none) == (part is none) }
 
-  fractions = mass_fractions(model)
+  fractions = fractions_of(masses_of(model))
   List.filled_by(model.size, c => {
     if model[c] is none { return none }
     Estimate.measured(kg * fractions[c], F64(uncertainty))
@@ -66,11 +66,16 @@ pub fn by_component(streams: [Stream], component_count: Size) -> List<List<Estim
   List.filled_by(component_count, c => streams.filter_map(stream => stream[c]))
 }
 
-// Each component's part of the stream's mass. They're all 0 if the stream is empty.
-pub fn mass_fractions(stream: [Estimate?]) -> List<F64> {
+pub fn masses_of(stream: [Estimate?]) -> List<F64> {
   claim result.size == stream.size
 
-  masses = stream.map(part => if part is some(estimate) { estimate.kg } else { 0.0 })
+  stream.map(part => if part is some(estimate) { estimate.kg } else { 0.0 })
+}
+
+// Each mass's part of the total. They're all 0 if the total is.
+pub fn fractions_of(masses: [F64]) -> List<F64> {
+  claim result.size == masses.size
+
   total = masses.sum()
   masses.map(kg => if kg > 0.0 { kg / total } else { 0.0 })
 }

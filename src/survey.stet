@@ -9,9 +9,14 @@ import ./stream { Stream }
 import ./supply { field_readings, field_stream, has_supplied }
 
 // Each list is by component. `readings` are the node's own measurements of its outflow. `outflow`
-// also weighs those upstream, and gives a mixture to any fuel or meter further down that has no
-// analysis.
-pub data Outlook { readings: List<List<Estimate>>, outflow: Stream, fuel: List<Kg> }
+// also weighs those upstream, and `supplied` is what the fields there read, before any fuel. Those
+// two give a mixture to any fuel or meter further down that has no analysis.
+pub data Outlook {
+  readings: List<List<Estimate>>,
+  outflow: Stream,
+  supplied: Stream,
+  fuel: List<Kg>,
+}
 
 pub spec fn fuel_reading(site: Site) -> Int {
   if site is :junction(junction) and junction.fuel is some(fuel) { fuel.kg } else { 0 }
@@ -34,51 +39,67 @@ pub fn survey(network: Network, components: [Component]) -> List<Outlook> {
       and every at, node in network.nodes { describes(result[at], node.site, components) }
   }
 
-  var outlooks = List.filled(network.nodes.size, Outlook { readings: [], outflow: [], fuel: [] })
+  blank = Outlook { readings: [], outflow: [], supplied: [], fuel: [] }
+  var outlooks = List.filled(network.nodes.size, blank)
   for at, node in reverse network.nodes {
-    inflows = outlooks[node.first_inlet..node.end_inlet].map(inlet => inlet.outflow)
-    outlooks[at] = outlook_at(node.site, inflows, components)
+    outlooks[at] = outlook_at(node.site, outlooks[node.first_inlet..node.end_inlet], components)
   }
 
   outlooks
 }
 
-fn outlook_at(site: Site, inflows: [Stream], components: [Component]) -> Outlook {
+fn outlook_at(site: Site, inlets: [Outlook], components: [Component]) -> Outlook {
   claim if succeeds { describes(result, site, components) }
 
-  var outflow = stream.merge(inflows, components.size), fuel = List.filled(components.size, Kg(0))
+  var outflow = stream.merge(inlets.map(inlet => inlet.outflow), components.size)
+  var supplied = stream.merge(inlets.map(inlet => inlet.supplied), components.size)
+  var fuel = List.filled(components.size, Kg(0))
   var readings = List.filled(components.size, List<Estimate>())
   match site {
     :terminal(_) => {}
     :field(field) => {
       readings = field_readings(field, components)
-      outflow = field_stream(field, components)
+      supplied = field_stream(field, components)
+      outflow = supplied
     }
     :junction(junction) => {
       if junction.fuel is some(burned) {
-        fuel = split_fuel(burned, outflow, components)
+        fuel = split_fuel(burned, outflow, supplied, components)
           else fail Problem { place: site.place(), fault: :no_gas_to_burn }
         subtract(edit outflow, fuel)
       }
 
       if junction.meter is some(meter) {
-        reading = meter_reading(meter, outflow, components)
+        reading = meter_reading(meter, outflow, supplied, components)
         correct(edit outflow, reading)
         readings = stream.by_component([reading], components.size)
       }
     }
   }
 
-  Outlook { readings, outflow, fuel }
+  Outlook { readings, outflow, supplied, fuel }
 }
 
-// Returns none if the fuel has no composition, and there's no inflow to take one from.
-fn split_fuel(fuel: Fuel, inflow: Stream, components: [Component]) -> List<Kg>? {
+// The mass fractions of `kg` that was measured with no analysis, where the readings upstream lead
+// to `expected`. Any more than that has the mixture that the fields supplied, since fuel may have
+// left nothing of their readings but a rounding error. They're all 0 if the fields supplied
+// nothing.
+fn assumed_mixture(kg: Kg, expected: Stream, supplied: Stream) -> List<F64> {
+  claim result.size == expected.size
+
+  masses = stream.masses_of(expected)
+  excess = max(F64(kg) - masses.sum(), 0.0)
+  of_excess = stream.fractions_of(stream.masses_of(supplied))
+  stream.fractions_of(List.filled_by(masses.size, c => masses[c] + excess * of_excess[c]))
+}
+
+// Returns none if the fuel has no composition, and no field supplied any gas to take one from.
+fn split_fuel(fuel: Fuel, inflow: Stream, supplied: Stream, components: [Component]) -> List<Kg>? {
   require inflow.size == components.size
   claim if result is some(parts) { parts.size == components.size and parts.sum() == fuel.kg }
 
   if fuel.composition is some(composition) { return composition.split(fuel.kg, components) }
-  weights = stream.mass_fractions(inflow).map(weight_of)
+  weights = assumed_mixture(fuel.kg, inflow, supplied).map(weight_of)
   if fuel.kg > 0 and weights.all(weight => weight == 0) { return none }
   apportion(fuel.kg, weights)
 }
@@ -94,12 +115,18 @@ fn subtract(edit outflow: [Estimate?], fuel: [Kg]) {
 
 // A zero counts as no reading. It would have no uncertainty, so a dead meter or a short analysis
 // would outweigh every field behind it.
-fn meter_reading(meter: Meter, upstream: Stream, components: [Component]) -> Stream {
+fn meter_reading(
+  meter: Meter,
+  upstream: Stream,
+  supplied: Stream,
+  components: [Component],
+) -> Stream {
   if meter.kg == 0 { return stream.nothing(components.size) }
   if meter.composition is some(composition) {
     stream.analyzed(F64(meter.kg), meter.uncertainty_percent, composition, components)
   } else {
-    stream.assumed(F64(meter.kg), meter.uncertainty_percent, stream.mass_fractions(upstream))
+    fractions = assumed_mixture(meter.kg, upstream, supplied)
+    stream.assumed(F64(meter.kg), meter.uncertainty_percent, fractions)
   }
 }
 

@@ -48,5 +48,9 @@ test "fuel that the readings don't cover doesn't cancel another field's gas" {
   var period = day()
   period.junctions[1].fuel = Fuel { kg: 100_000_000 }
   period.junctions[0].fuel = Fuel { kg: 100 }
+  expect survey(Network(period), period.components)[1].fuel == [77, 8, 6, 7, 2]
+
+  // Without the hub's meter, only Cedar's gas is expected at Tee.
+  period.junctions[1].meter = none
   expect survey(Network(period), period.components)[1].fuel == [82, 7, 4, 3, 4]
 }
