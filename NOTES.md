@@ -2,6 +2,28 @@
 
 ## Open questions about the spec
 
+- **Should a junction's meter be allowed to have no analysis?** It is, and it's then treated as if
+  it had measured each component of the mixture that's expected there. Where the fields behind it
+  have very different mixtures, that can go against rule 5. Say that a dry gas field reads 1,000 kg
+  ± 1% and a condensate field 1,000 kg ± 10%, and their junction's 0.1% meter and the shore both find
+  100 kg more, all of it condensate. The gas field gains 49 kg, and a 1% gas field elsewhere loses
+  it. Both are marked `suspect`, and stating the analysis or leaving the meter out avoids it. The
+  alternatives are to require the analysis, or to give a mixture an uncertainty of its own and fit
+  all the components together, and not one by one as the spec says.
+- **How should a failed meter be recognized?** Only a junction meter's zero is ignored, whether it's
+  the whole reading or one component. Uncertainty is a percentage of the reading, so a junction meter
+  that sticks at 1 kg counts as very sure, and the fields behind it lose their gas to the others. So
+  does a field whose meter reads zero while its wells flow. The measurements that were overruled are
+  marked `suspect`, but the failed meter isn't. The alternatives are to refuse such a period, or to
+  give each meter a least uncertainty in kilograms.
+- **Should `suspect` look at each component?** It looks only at the total. A meter that read 1,000 kg
+  each of gas and oil isn't marked when it's allocated 1,500 kg and 500 kg.
+- **What mixture has a well with no analysis, beside wells that have one?** Its field's, and not
+  what the others leave over. If a field gave 1,000 kg each of gas and oil, and one of its two equal
+  wells was analyzed as all gas, that well gets 600 kg and the other 1,400 kg. No field's or owner's
+  total depends on this.
+- **Who calls the library?** Only modules in this project can. To let another project add it, it
+  would have to become a package, and the command would move and get a new name.
 - **What if something arrives ashore, or is burned, that no field supplied?** It can't both balance
   and stay away from fields that didn't supply it. The period is refused, with the component and
   the place. Gas that's held in the pipe from one period to the next isn't modeled.
@@ -32,11 +54,11 @@
   have to add up to exactly 100%.
 - A meter's uncertainty applies to each of its components alike. It has to be above 0% and at most
   100%. An analysis has no uncertainty of its own.
-- A junction meter's zero is ignored, whether it's the whole reading or one component, so that a
-  dead meter can't take a field's gas away. A field meter's zero is believed.
+- If a junction meter's analysis shows a component that no field behind it supplied, that part of
+  its reading is ignored.
 - A field whose meters show a flow while every well was closed or tested dry is refused.
-- If a field's meters show a component that none of its wells' own analyses does, it's traced to all
-  the flowing wells.
+- If a field's meters show a component that none of its wells' own analyses does, it's traced to the
+  flowing wells that have no analysis, or if there are none, to all the flowing wells.
 - A compressor that burned more than its readings show is still charged in full, and the fields
   behind it are raised to cover that, which counts toward their part of any surplus.
 - If fuel or a junction's meter has no analysis, and reads more than the readings behind it leave,

@@ -51,7 +51,8 @@ to East's 10, and only East pays for the fuel:
     West        960     0    960
       W1        960     0    960
 
-The tables mark a measurement as `suspect` if it was moved by more than its uncertainty.
+The tables mark a measurement as `suspect` if its total, of all the components, was moved by more
+than its uncertainty.
 
 ## The input
 
@@ -71,9 +72,12 @@ One JSON object describes one period. A `?` marks what may be left out.
 | a test | `kg_per_hour`, `uncertainty_percent`, `composition` (optional if the field has a meter) |
 | a composition | `{"mass_percent": {"methane": 90, …}}` or `{"mole_percent": {…}}` |
 
-Where a composition is left out, it's that of the gas which the other readings put there. A `kg` is
-a whole number up to a billion tonnes, and other numbers have up to six decimal places. State every
-uncertainty at the same level of confidence.
+A well test with no composition has that of its field's meters. Fuel or a junction's meter with none
+has that of the gas which the readings upstream put there. Give a junction's meter one if the fields
+behind it have very different mixtures, or a sure field may take a vague one's error (see NOTES.md).
+
+A `kg` is a whole number up to a billion tonnes, and other numbers have up to six decimal places.
+State every uncertainty at the same level of confidence.
 
 ## What's proved and what's tested
 
@@ -111,6 +115,7 @@ no answer.
 - That less certain measurements take more of a discrepancy. Each field's and well's kilograms of
   each component are compared with a least-squares fit of all the measurements at once. The random
   periods have different mixtures, fields with no meter, several wells and shares that stop at zero.
+  The fit takes every composition as exact, even one that was left out and had to be assumed.
 - That fuel and products are divided in proportion among fields and wells, and that an owner's part
   comes from all of a field's wells in proportion.
 - That each product and each compressor's fuel has the composition that was stated, or for fuel with
