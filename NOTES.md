@@ -18,24 +18,8 @@
   give each meter a least uncertainty in kilograms.
 - **Should `suspect` look at each component?** It looks only at the total. A meter that read 1,000 kg
   each of gas and oil isn't marked when it's allocated 1,500 kg and 500 kg.
-- **What mixture has a well with no analysis, beside wells that have one?** Its field's, and not
-  what the others leave over. If a field gave 1,000 kg each of gas and oil, and one of its two equal
-  wells was analyzed as all gas, that well gets 600 kg and the other 1,400 kg. No field's or owner's
-  total depends on this.
-- **Who calls the library?** Only modules in this project can. To let another project add it, it
-  would have to become a package, and the command would move and get a new name.
-- **What if something arrives ashore, or is burned, that no field supplied?** It can't both balance
-  and stay away from fields that didn't supply it. The period is refused, with the component and
-  the place. Gas that's held in the pipe from one period to the next isn't modeled.
-- **Are the shore and fuel meters uncertain too?** They're taken as exact, since what was sold and
-  what was burned are the amounts that have to be divided.
-- **Can a stream split, as around a compressor?** No. Every field and junction flows to one place,
-  and there's one terminal.
-- **Does a well test count against a field's own meter?** No. If a field has meters, they alone
-  speak for it in the pipeline, and its tests only divide its share among its wells.
-- **Who takes the rest of a loss, once a vague meter or well test has nothing left to give?** All
-  the other measurements, by how uncertain each is, and not just those in its field or at its
-  junction. So a tee with no meter and no fuel changes nobody's share, apart from rounding.
+- **Should gas that's held in the pipe from one period to the next be modeled?** It isn't. All that
+  landed or was burned in a period is divided among the fields that flowed in that period.
 
 ## Rules that must always hold
 
@@ -50,6 +34,19 @@
 
 ## Other rules
 
+- Every field and junction flows to one place, and there's one terminal. No stream splits.
+- The shore and fuel meters are taken as exact, since what was sold and what was burned are the
+  amounts that have to be divided.
+- If something arrives ashore, or is burned, that no field upstream supplied, the period is refused,
+  with the component and the place.
+- If a field has meters, they alone speak for it in the pipeline, and its tests only divide its
+  share among its wells.
+- A well with no analysis has its field's mixture, and not what the analyzed wells leave over. If a
+  field gave 1,000 kg each of gas and oil, and one of its two equal wells was analyzed as all gas,
+  that well gets 600 kg and the other 1,400 kg. No field's or owner's total depends on this.
+- Once a vague meter or well test has nothing left to give, the rest of a loss falls on all the other
+  measurements, and not just those in its field or at its junction. So a tee with no meter and no
+  fuel changes nobody's share, apart from rounding.
 - A composition has to add up to between 98% and 102%, and is then scaled to 100%. A field's owners
   have to add up to exactly 100%.
 - A meter's uncertainty applies to each of its components alike. It has to be above 0% and at most
@@ -72,3 +69,4 @@
   A well test is limited to 10,000 tonnes an hour, and a well's time open to 100,000 hours.
 - In the JSON output, a component with no kilograms is left out, and so is a compressor that charged
   nothing.
+- Only modules in this project can call the library. It isn't a package that others can add.
