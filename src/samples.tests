@@ -1,8 +1,10 @@
 // Periods for the tests of every module.
 import json
-import ./composition { Composition, Percent }
+import ./allocation { allocate }
+import ./composition { Component, Composition, Millionths, Percent }
 import ./estimate { Estimate }
-import ./period { Period }
+import ./period { Field, FieldMeter, Junction, Period, Product, Reading, Terminal, Uncertainty }
+import ./period { Well, WellTest }
 
 pub const day_json: [u8] = embed "../examples/day.json"
 
@@ -29,4 +31,39 @@ pub fn show(estimates: [Estimate?]) -> Text {
       "{estimate.kg.round()}±{estimate.variance.sqrt().round()}"
     })
     .join(" ")
+}
+
+// A field with one owner and one meter, and a well whose 20% test agrees with the meter.
+pub fn simple_field(
+  name: Str,
+  flows_to: Str,
+  kg: Reading,
+  uncertainty_percent: Uncertainty = 1,
+  composition: Composition = pure("gas"),
+) -> Field {
+  tested = WellTest { kg_per_hour: Millionths.units(kg * 100_000), uncertainty_percent: 20 }
+  Field {
+    name,
+    flows_to,
+    meters: [FieldMeter { kg, uncertainty_percent, composition }],
+    owners: Map.of_pairs([("{name} Co", 100)]),
+    wells: [Well { name: "{name[..1]}1", hours_open: 10, test: tested }],
+  }
+}
+
+// A period of gas, oil and H2S, in which the fields landed so much sales gas.
+pub fn simple_period(sales_kg: Reading, fields: [Field], junctions: [Junction] = []) -> Period {
+  sales = Product { name: "sales", kg: sales_kg, composition: pure("gas") }
+  Period {
+    components: ["gas", "oil", "H2S"].map(name => Component { name }),
+    terminal: Terminal { name: "Shore", products: [sales] },
+    junctions,
+    fields,
+  }
+}
+
+// The message that a period is refused with, or "accepted".
+pub fn verdict(period: Period) -> Text {
+  _ = allocate(period) catch problem { return problem.message() }
+  "accepted"
 }

@@ -1,0 +1,59 @@
+import ./allocation { allocate }
+import ./period { Fuel, Junction, Meter, Period, Reading }
+import ./samples { simple_field, simple_period, verdict }
+import ./statement { statement }
+
+test "a field's meter that reads nothing while its wells flow is refused" {
+  var period =
+    simple_period(2000, [simple_field("East", "Shore", 1000), simple_field("West", "Shore", 1000)])
+  period.fields[0].meters[0].kg = 0
+  expect verdict(period)
+    == `field "East": its meters read 0 kg, less than a tenth of the 1,000 kg that its well tests show, so a meter may have failed`
+}
+
+// East reads 1000 kg, and flows through Hub. West's meter reads exactly a tenth of its well test.
+fn behind_hub(meter_kg: Reading, fuel_kg: Reading) -> Period {
+  meter = Meter { kg: meter_kg, uncertainty_percent: 1 }
+  hub = Junction { name: "Hub", flows_to: "Shore", meter, fuel: Fuel { kg: fuel_kg } }
+  var west = simple_field("West", "Shore", 1000)
+  west.meters[0].kg = 100
+  simple_period(160, [simple_field("East", "Hub", 1000), west], [hub])
+}
+
+test "a junction's meter that's stuck at 1 kg is refused" {
+  hub = Junction { name: "Hub", flows_to: "Shore", meter: Meter { kg: 1, uncertainty_percent: 2 } }
+  fields = [simple_field("East", "Hub", 1000), simple_field("West", "Shore", 1000)]
+  expect verdict(simple_period(2000, fields, [hub]))
+    == `junction "Hub": its meter and the fuel burned up to there come to 1 kg, less than a tenth of the 1,000 kg that the fields behind it read, so the meter may have failed`
+}
+
+test "a junction's meter is believed if it and the fuel come to exactly a tenth" {
+  expect verdict(behind_hub(59, 40)).contains("failed")
+  expect verdict(behind_hub(60, 39)).contains("failed")
+  period = behind_hub(60, 40)
+  expect statement(period, allocate(period)) == """
+    Owner        sales
+    East Co         62
+      East / E1     62
+    West Co         98
+      West / W1     98
+
+    Field  produced  fuel  sales
+    East        102    40     62
+      E1        102    40     62
+    West         98     0     98
+      W1         98     0     98
+
+    Junction   in  fuel  out
+    Shore     160     0  160
+    Hub       102    40   62
+
+    Measurement            measured  uncertainty  allocated  change
+    Hub (junction meter)         60            1         62       2  suspect
+    East (field meters)       1,000           10        102    -898  suspect
+    East / E1 (well test)     1,000          200        102    -898  suspect
+    West (field meters)         100            1         98      -2  suspect
+    West / W1 (well test)     1,000          200         98    -902  suspect
+
+    """
+}
