@@ -7,7 +7,7 @@ import ./books { Books, shares_add_up }
 import ./composition { Component, Percent }
 import ./mass { Kg }
 import ./owners { pay_owners }
-import ./period { Field, Period }
+import ./period { Field, Junction, Period }
 import ./supply { has_supplied }
 
 // Kilograms by component name. A component with none is left out.
@@ -62,6 +62,17 @@ pub fn allocate(period: Period) -> Allocation {
 
   claim if succeeds {
     are_paid(result.owners, result.fields, period, period.saleable_products())
+  }
+
+  claim if succeeds { has_no_failed_meter(period) }
+
+  // A field with a flowing well is never taken to have supplied nothing.
+  claim if succeeds {
+    every field in period.fields {
+      field.meters.is_empty()
+        or field.meters.any(meter => meter.kg > 0)
+        or every well in field.wells { not well.is_flowing() }
+    }
   }
 
   books = Books(period)

@@ -84,7 +84,11 @@ pub spec fn Period.has_pipe(self, from: Str, to: Str) -> Bool {
 
 // Whether following `flows_to` from the field comes to the named place.
 pub spec fn Period.is_on_route(self, field: Field, name: Str) -> Bool {
-  any pipes: Size { @leads_to(field.flows_to, name, pipes) }
+  @reaches(field.flows_to, name)
+}
+
+pub spec fn Period.reaches(self, from: Str, to: Str) -> Bool {
+  any pipes: Size { @leads_to(from, to, pipes) }
 }
 
 // It follows no more than so many pipes, since a period's may go round a loop.

@@ -215,3 +215,38 @@ pub spec fn kg_at(sources: [Source], at: Int, product: Str) -> Int {
 pub spec fn is_near_equity(kg: Int, total: Int, percent: Percent) -> Bool {
   (kg * 100_000_000 - total * percent.units).abs() < 100_000_000
 }
+
+// Rule 7.
+pub spec fn has_no_failed_meter(period: Period) -> Bool {
+  every field in period.fields {
+    field.meters.is_empty() or 10 * metered(field) >= tested(field)
+  } and every junction in period.junctions { is_believable(period, junction) }
+}
+
+pub spec fn is_believable(period: Period, junction: Junction) -> Bool {
+  meter = junction.meter else return true
+  burned = period.junctions.sum(other => {
+    if period.reaches(other.name, junction.name) { other.fuel?.kg else 0 } else { 0 }
+  })
+
+  behind = period.fields.sum(field => {
+    if period.is_on_route(field, junction.name) { field_reading(field) } else { 0 }
+  })
+
+  meter.kg == 0 or 10 * trillionths(meter.kg + burned) >= behind
+}
+
+pub spec fn field_reading(field: Field) -> Int {
+  if field.meters.is_empty() { tested(field) } else { metered(field) }
+}
+
+// A rate and the hours are each in millionths, so masses are compared in trillionths of a kilogram.
+pub spec fn trillionths(kg: Int) -> Int { kg * 1_000_000_000_000 }
+
+pub spec fn metered(field: Field) -> Int { trillionths(field.meters.sum(meter => meter.kg)) }
+
+pub spec fn tested(field: Field) -> Int {
+  field.wells.sum(well => {
+    if well.test is some(last) { last.kg_per_hour.units * well.hours_open.units } else { 0 }
+  })
+}
