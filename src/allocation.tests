@@ -4,7 +4,7 @@ import ./least_squares { expect_best_fit }
 import ./noisy_periods { mixed_period, noisy_period }
 import ./period { FieldMeter, Fuel, Junction, Meter, Rate, Reading, Uncertainty, Well, WellTest }
 import ./problem { Problem }
-import ./random_periods { random_period }
+import ./random_periods { random_period, wild_period }
 import ./samples { day, pure, two_fields }
 
 test "two fields, worked by hand" {
@@ -81,8 +81,10 @@ fn audit_or_explain(period: Period) -> Bool {
 }
 
 test "any readings at all either pass an audit or are refused for a true reason" (seed: u64) {
-  _ = audit_or_explain(random_period(seed))
+  _ = audit_or_explain(wild_period(seed))
 }
+
+test "so do those with no failed meter" (seed: u64) { _ = audit_or_explain(random_period(seed)) }
 
 test "most of those periods are allocated" {
   var allocated = 0

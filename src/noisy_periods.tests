@@ -5,6 +5,7 @@ import ./composition { Component, Composition, Millionths, Percent }
 import ./period { Field, FieldMeter, Fuel, Junction, Meter, Period, Product, Terminal }
 import ./period { Uncertainty, Well, WellTest }
 import ./random_periods { components }
+import ./readings { fuel_read_up_to }
 import ./samples { pure }
 
 // One component, with a field at every junction, and readings within 1% of a million kg a field.
@@ -50,7 +51,7 @@ pub fn noisy_period(seed: u64) -> Period {
 
 fn true_outflow(period: Period, name: Str) -> Int {
   1_000_000 * period.fields.count(field => route(period, field).has(name))
-    - fuel_up_to(period, name)
+    - fuel_read_up_to(period, name)
 }
 
 fn read_meter(edit rng: Rng, true_kg: Int) -> (Int, Uncertainty) {
@@ -58,14 +59,6 @@ fn read_meter(edit rng: Rng, true_kg: Int) -> (Int, Uncertainty) {
     true_kg - true_kg / 100 + rng.below(true_kg / 50),
     Millionths.units(100_000 + rng.below(10_000_000)),
   )
-}
-
-// All the fuel that's burned at a place or upstream of it.
-fn fuel_up_to(period: Period, name: Str) -> Int {
-  period.junctions.sum(junction => {
-    (junction.fuel?.kg else 0) * Int(junction.name == name)
-      + if junction.flows_to == name { fuel_up_to(period, junction.name) } else { 0 }
-  })
 }
 
 // The kilograms of each of `components` that really flowed.

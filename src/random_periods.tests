@@ -3,6 +3,7 @@ import random { Rng }
 import ./composition { Component, Composition, Millionths, Percent }
 import ./period { Field, FieldMeter, Fuel, Junction, Meter, Period, Product, Reading, Terminal }
 import ./period { Uncertainty, Well, WellTest }
+import ./readings { field_shortfall, junction_shortfall }
 
 pub const components: List<Component> = [
   Component { name: "methane", molar_mass: 16.043 },
@@ -10,7 +11,29 @@ pub const components: List<Component> = [
   Component { name: "CO2", molar_mass: 44.01 },
 ]
 
+// A wild period with no failed meter. One that read too little is raised just enough, except that a
+// field whose meters read nothing has its wells closed.
 pub fn random_period(seed: u64) -> Period {
+  var period = wild_period(seed)
+  for edit field in period.fields {
+    if field_shortfall(field) == 0 { continue }
+    if field.meters.any(meter => meter.kg > 0) {
+      field.meters[0].kg += field_shortfall(field)
+    } else {
+      for edit well in field.wells { well.hours_open = 0 }
+    }
+  }
+
+  for j in 0..period.junctions.size {
+    shortfall = junction_shortfall(period, period.junctions[j])
+    if edit period.junctions[j].meter is some(meter) { meter.kg += shortfall }
+  }
+
+  period
+}
+
+// Most of these have a failed meter.
+pub fn wild_period(seed: u64) -> Period {
   var rng = random.new(seed)
   var places: List<Text> = ["Shore"], junctions = List<Junction>()
   for j in 0..rng.below(5) {

@@ -129,3 +129,37 @@ pub fn unstated_fractions(period: Period, name: Str, total: Int, expected: Mixtu
   top_up = fractions_of(added(period, behind.map(field => field_reading(period, field))))
   scaled_to_one(List.filled_by(expected.size, c => expected[c].kg + lacking * top_up[c]))
 }
+
+// How many more kilograms a field's meters would have to read, to be believed.
+pub fn field_shortfall(field: Field) -> Int {
+  if field.meters.is_empty() { return 0 }
+  max(tenth_of(exact_tests(field)) - field.meters.sum(meter => meter.kg), 0)
+}
+
+// The same for a junction's meter.
+pub fn junction_shortfall(period: Period, junction: Junction) -> Int {
+  meter = junction.meter else return 0
+  if meter.kg == 0 { return 0 }
+  behind = period.fields.filter(field => route(period, field).has(junction.name)).sum(field => {
+    if field.meters.is_empty() { return exact_tests(field) }
+    field.meters.sum(own => i128(own.kg) * 1_000_000_000_000)
+  })
+
+  max(tenth_of(behind) - fuel_read_up_to(period, junction.name) - meter.kg, 0)
+}
+
+// In trillionths of a kilogram.
+fn exact_tests(field: Field) -> i128 {
+  field.wells.sum(well => i128((well.test?.kg_per_hour else 0).units) * well.hours_open.units)
+}
+
+// The fewest whole kilograms that aren't less than a tenth.
+fn tenth_of(trillionths: i128) -> Int { Int(-(-trillionths).floor_div(10_000_000_000_000)) }
+
+// All the fuel that's burned at a place or upstream of it.
+pub fn fuel_read_up_to(period: Period, name: Str) -> Int {
+  period.junctions.sum(junction => {
+    (junction.fuel?.kg else 0) * Int(junction.name == name)
+      + if junction.flows_to == name { fuel_read_up_to(period, junction.name) } else { 0 }
+  })
+}
