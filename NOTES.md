@@ -10,12 +10,6 @@
   it. Both are marked `suspect`, and stating the analysis or leaving the meter out avoids it. The
   alternatives are to require the analysis, or to give a mixture an uncertainty of its own and fit
   all the components together, and not one by one as the spec says.
-- **How should a failed meter be recognized?** Only a junction meter's zero is ignored, whether it's
-  the whole reading or one component. Uncertainty is a percentage of the reading, so a junction meter
-  that sticks at 1 kg counts as very sure, and the fields behind it lose their gas to the others. So
-  does a field whose meter reads zero while its wells flow. The measurements that were overruled are
-  marked `suspect`, but the failed meter isn't. The alternatives are to refuse such a period, or to
-  give each meter a least uncertainty in kilograms.
 - **Should `suspect` look at each component?** It looks only at the total. A meter that read 1,000 kg
   each of gas and oil isn't marked when it's allocated 1,500 kg and 500 kg.
 - **Should gas that's held in the pipe from one period to the next be modeled?** It isn't. All that
@@ -31,6 +25,7 @@
 5. More of each discrepancy falls on the less certain measurements, and nobody's share is negative.
 6. Every saleable kilogram goes to exactly one owner, by their share of the field, and is traced to
    a well.
+7. A period with a failed meter, as README.md defines it, is never allocated.
 
 ## Other rules
 
@@ -39,8 +34,11 @@
   amounts that have to be divided.
 - If something arrives ashore, or is burned, that no field upstream supplied, the period is refused,
   with the component and the place.
-- If a field has meters, they alone speak for it in the pipeline, and its tests only divide its
-  share among its wells.
+- If a field has meters, they alone speak for it in the pipeline. Its tests only divide its share
+  among its wells, and show whether the meters have failed.
+- The test for a failed meter is exact, and its message rounds well tests up to a whole kilogram. If
+  several have failed, it names the first field, or else the first junction.
+- A junction meter's zero is ignored, whether it's the whole reading or one component.
 - A well with no analysis has its field's mixture, and not what the analyzed wells leave over. If a
   field gave 1,000 kg each of gas and oil, and one of its two equal wells was analyzed as all gas,
   that well gets 600 kg and the other 1,400 kg. No field's or owner's total depends on this.

@@ -54,6 +54,24 @@ to East's 10, and only East pays for the fuel:
 The tables mark a measurement as `suspect` if its total, of all the components, was moved by more
 than its uncertainty.
 
+## Failed meters
+
+Uncertainty is a percentage of the reading, so a meter that reads far too little would count as very
+sure, and give its gas to the other fields. The period is refused, with the place and both figures, if:
+
+- a field's meters together read less than a tenth of its well tests (rate times hours open), or
+- a junction's meter reads above zero, and that reading plus all the fuel burned there and upstream
+  is less than a tenth of what the fields behind it read (by their meters, or else their tests).
+
+At a junction, leave the failed meter out, or give it a reading of 0, which is ignored. At a field,
+replace the reading with an estimate and a wide uncertainty, or leave out all its `meters` and give
+each flowing well's test a composition. If the meter is right and the wells were closed, correct
+their `hours_open`.
+
+That limit is the only test. A meter that reads a tenth or more is believed, and so is one that reads
+too much, or a dead one whose field's other meters make up the tenth. Then it may be the measurements
+it overruled that are marked `suspect`, and not the meter itself.
+
 ## The input
 
 One JSON object describes one period. A `?` marks what may be left out.

@@ -5,6 +5,7 @@ import ./noisy_periods { mixed_period, noisy_period }
 import ./period { FieldMeter, Fuel, Junction, Meter, Rate, Reading, Uncertainty, Well, WellTest }
 import ./problem { Problem }
 import ./random_periods { random_period, wild_period }
+import ./readings { field_shortfall, junction_shortfall }
 import ./samples { day, pure, two_fields }
 
 test "two fields, worked by hand" {
@@ -68,6 +69,12 @@ fn audit_or_explain(period: Period) -> Bool {
       :unsupplied(component, _) => expect not upstream.any(field => supplies(field, component))
       :no_gas_to_burn => expect not upstream.any(field => {
         period.components.any(component => supplies(field, component.name))
+      })
+      :failed_field_meter(_, _) => expect period.fields.any(field => {
+        refusal.place == "field \"{field.name}\"" and field_shortfall(field) > 0
+      })
+      :failed_junction_meter(_, _) => expect period.junctions.any(junction => {
+        refusal.place == "junction \"{junction.name}\"" and junction_shortfall(period, junction) > 0
       })
       else => panic("{refusal.message()}")
     }
@@ -275,6 +282,9 @@ test "a long run of meters that read far too low doesn't make a trace infinitely
     period.junctions.push(Junction { name: "J{j}", flows_to, meter })
   }
 
+  // With this much fuel behind them, the meters don't count as failed.
+  last = period.junctions.size - 1
+  period.junctions[last].fuel = Fuel { kg: 100_100, composition: pure("methane") }
   period.fields[2].flows_to = "J59"
   period.fields[2].meters = [
     FieldMeter { kg: 1_000_000, uncertainty_percent: 0.000001, composition: pure("methane") },

@@ -5,6 +5,7 @@ import ./account { Account }
 import ./allocation { Balance, FieldShare, Masses, Share, all_balance, has_only, is_shared_in_full }
 import ./allocation { kg_of, kg_under }
 import ./composition { Component }
+import ./failed_meter { check_meters }
 import ./fuel { Charge, charged_by }
 import ./ledger { Ledger, settle }
 import ./mass { Kg }
@@ -33,6 +34,7 @@ pub fn Books.new(period: Period) -> Books {
 
   period.check()
   network = Network(period)
+  check_meters(period, network)
   ledgers = settle(network, period.components, period.terminal.products)
   Books { period, network, ledgers }
 }

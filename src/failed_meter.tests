@@ -1,5 +1,5 @@
 import ./allocation { allocate }
-import ./period { Fuel, Junction, Meter, Period, Reading }
+import ./period { FieldMeter, Fuel, Junction, Meter, Reading, Well, WellTest }
 import ./samples { simple_field, simple_period, verdict }
 import ./statement { statement }
 
@@ -56,4 +56,34 @@ test "a junction's meter is believed if it and the fuel come to exactly a tenth"
     West / W1 (well test)     1,000          200         98    -902  suspect
 
     """
+}
+
+test "a junction's meter is set against all the fuel and fields upstream, and no others" {
+  var period = behind_hub(each(59, 60), 10)
+  period.junctions.push(Junction { name: "Far", flows_to: "Hub", fuel: Fuel { kg: 30 } })
+  period.junctions.push(Junction { name: "Side", flows_to: "Shore", fuel: Fuel { kg: 50 } })
+  period.fields[0].flows_to = "Far"
+  period.fields[1].flows_to = "Side"
+  expect (verdict(period) == "accepted") == (period.junctions[0].meter?.kg == 60)
+}
+
+test "a field's meters count together" {
+  var period = behind_hub(60, 40)
+  edit meters = period.fields[1].meters
+  meters.push(FieldMeter { ..meters[0], kg: 0 })
+  expect verdict(period) == "accepted"
+}
+
+// In floats, 0.07 times 10,000 is a little more than 700.
+test "well tests are added up exactly, and a closed well adds nothing" {
+  var period = simple_period(70, [simple_field("East", "Shore", 70)])
+  tested = WellTest { kg_per_hour: 0.07, uncertainty_percent: 20 }
+  period.fields[0].wells = [
+    Well { name: "Open", hours_open: 10_000, test: tested },
+    Well { name: "Closed", hours_open: 0, test: tested },
+  ]
+  expect verdict(period) == "accepted"
+
+  period.fields[0].wells[1].hours_open = 0.000001
+  expect verdict(period).contains("read 70 kg, less than a tenth of the 701 kg")
 }

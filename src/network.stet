@@ -91,6 +91,14 @@ pub fn Network.upstream_of(self, at: Size) -> List<Bool> {
   flags
 }
 
+// Each amount starts at its node in `sources`. Returns, by node, the total that passes through it.
+pub fn Network.totals_upstream(self, sources: [Size], amounts: [i128]) -> List<i128> {
+  var totals = List.filled(@nodes.size, i128(0))
+  for i, source in sources { totals[source] += amounts[i] }
+  for at in reverse 1..@nodes.size { totals[@nodes[at].downstream] += totals[at] }
+  totals
+}
+
 pub fn Network.new(period: Period) -> Network {
   claim if succeeds { result.follows(period) }
 

@@ -14,6 +14,8 @@ pub type Fault =
   | no_flowing_well
   | unknown_destination(Text)
   | never_ashore
+  | failed_field_meter(kg: Int, tested_kg: Int)
+  | failed_junction_meter(kg: Int, upstream_kg: Int)
   | no_gas_to_burn
   | unsupplied(component: Text, kg: Int)
 
@@ -39,6 +41,13 @@ fn Fault.message(self) -> Text {
     :unknown_destination(name) =>
       "it flows to {json.quote(name)}, which isn't a junction or the terminal"
     :never_ashore => "its flow goes round a loop, and never reaches the terminal"
+    :failed_field_meter(kg, tested_kg) => "its meters read {kg.with_commas()} kg, "
+      + "less than a tenth of the {tested_kg.with_commas()} kg that its well tests show, "
+      + "so a meter may have failed"
+    :failed_junction_meter(kg, upstream_kg) =>
+      "its meter and the fuel burned up to there come to {kg.with_commas()} kg, "
+        + "less than a tenth of the {upstream_kg.with_commas()} kg that the fields behind it read, "
+        + "so the meter may have failed"
     :no_gas_to_burn => "it burned fuel, but the readings show no gas reaching it"
     :unsupplied(name, kg) => "{kg.with_commas()} kg of {json.quote(name)} was measured here, but no field upstream supplied any"
   }

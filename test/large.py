@@ -19,6 +19,8 @@ def make_period(junction_count, field_count, wells_per_field, is_chain):
     places = ["Shore"] + [f"J{j}" for j in range(junction_count)]
     fuel_kg = MAX_KG // 100 // junction_count
     field_kg = MAX_KG // field_count
+    # Faster wells than this would show that a field's meter had failed.
+    top_rate = min(10**7, 10 * field_kg // (744 * wells_per_field))
     junctions = [
         {"name": f"J{j}", "flows_to": places[j if is_chain else rng.randint(0, j)], "fuel": {"kg": fuel_kg}}
         for j in range(junction_count)
@@ -33,7 +35,7 @@ def make_period(junction_count, field_count, wells_per_field, is_chain):
                 {
                     "name": f"W{w}",
                     "hours_open": 0 if w == 1 else 744,
-                    "test": {"kg_per_hour": rng.randint(1, 10**7), "uncertainty_percent": 10},
+                    "test": {"kg_per_hour": rng.randint(1, top_rate), "uncertainty_percent": 10},
                 }
                 for w in range(wells_per_field)
             ],
