@@ -6,7 +6,7 @@ import ./period { FieldMeter, Fuel, Junction, Meter, Rate, Reading, Uncertainty,
 import ./problem { Problem }
 import ./random_periods { random_period, wild_period }
 import ./readings { field_shortfall, junction_shortfall }
-import ./samples { day, pure, two_fields }
+import ./samples { day, liquids, pure, simple_field, simple_period, two_fields }
 
 test "two fields, worked by hand" {
   allocation = allocate(two_fields())
@@ -267,6 +267,21 @@ test "a second compressor is charged even if the first used up all that was read
   period.junctions[0].flows_to = "Second"
   period.junctions.push(Junction { name: "Second", flows_to: "Shore", fuel: Fuel { kg: 50 } })
   expect produced(period) == [1100, 1050]
+}
+
+// North's 10% meter is 100 kg out. Hub's has no analysis, and is right.
+test "a junction's meter with no analysis doesn't put a vague field's error on sure ones" {
+  (oil_kg, expected) = each((1100, [1001, 1100, 999]), (900, [999, 900, 1001]))
+  meter = Meter { kg: 1000 + oil_kg, uncertainty_percent: 0.1 }
+  fields = [
+    simple_field("East", "Hub", 1000),
+    simple_field("North", "Hub", 1000, 10, pure("oil")),
+    simple_field("West", "Shore", 1000),
+  ]
+  var period = simple_period(2000, fields, [Junction { name: "Hub", flows_to: "Shore", meter }])
+  period.terminal.products.push(liquids(oil_kg))
+  expect produced(period) == expected
+  expect not allocate(period).adjustments.any(line => line.is_suspect())
 }
 
 test "fields come in the period's order" {

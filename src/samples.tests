@@ -62,6 +62,8 @@ pub fn simple_period(sales_kg: Reading, fields: [Field], junctions: [Junction] =
   }
 }
 
+pub fn liquids(kg: Reading) -> Product { Product { name: "liquids", kg, composition: pure("oil") } }
+
 // The message that a period is refused with, or "accepted".
 pub fn verdict(period: Period) -> Text {
   _ = allocate(period) catch problem { return problem.message() }
