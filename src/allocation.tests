@@ -1,7 +1,7 @@
 import ./audit { audit, entry, route, supplies }
 import ./composition { Composition }
 import ./least_squares { expect_best_fit }
-import ./noisy_periods { mixed_period, noisy_period }
+import ./noisy_periods { mixed_period, noisy_period, one_vague_period }
 import ./period { FieldMeter, Fuel, Junction, Meter, Rate, Reading, Uncertainty, Well, WellTest }
 import ./problem { Problem }
 import ./random_periods { random_period, wild_period }
@@ -282,6 +282,16 @@ test "a junction's meter with no analysis doesn't put a vague field's error on s
   period.terminal.products.push(liquids(oil_kg))
   expect produced(period) == expected
   expect not allocate(period).adjustments.any(line => line.is_suspect())
+}
+
+test "whatever the mixtures, one vague field's error leaves the sure ones in their range" (
+  seed: u64,
+) {
+  period = one_vague_period(seed)
+  for f, kg in produced(period) {
+    meter = period.fields[f].meters[0]
+    expect F64((kg - meter.kg).abs()) <= F64(meter.kg) * F64(meter.uncertainty_percent) / 100.0
+  }
 }
 
 test "fields come in the period's order" {

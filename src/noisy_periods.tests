@@ -6,7 +6,7 @@ import ./period { Field, FieldMeter, Fuel, Junction, Meter, Period, Product, Ter
 import ./period { Uncertainty, Well, WellTest }
 import ./random_periods { components }
 import ./readings { fuel_read_up_to }
-import ./samples { pure }
+import ./samples { pure, simple_field }
 
 // One component, with a field at every junction, and readings within 1% of a million kg a field.
 pub fn noisy_period(seed: u64) -> Period {
@@ -141,6 +141,54 @@ fn mixed_field(edit rng: Rng, name: Str, flows_to: Str) -> (Field, Flow) {
 
   owners: Map<Text, Percent> = Map.of_pairs([("Ann", 62.5), ("Bo", 37.5)])
   (Field { name, flows_to, meters, owners, wells }, produced)
+}
+
+// Fields with very different mixtures, behind junction meters that have no analysis. Every reading
+// is right but the first field's, which is a 20% meter that's out by up to 10%.
+pub fn one_vague_period(seed: u64) -> Period {
+  var rng = random.new(seed)
+  var period = Period { components, terminal: Terminal { name: "Shore", products: [] }, fields: [] }
+  places = List.filled_by(2 + rng.below(4), j => if j == 0 { Text("Shore") } else { "J{j}" })
+  var arriving = List.filled(places.size, List<Flow>())
+  for f in 0..places.size + rng.below(4) {
+    var flow: Flow = List.filled_by(components.size, _ => rng.below(2) * rng.below(100_000))
+    flow[rng.below(flow.size)] += 1_000_000
+    at = (f + 1) % places.size
+    arriving[at].push(flow)
+    period.fields.push(
+      simple_field("F{f}", places[at], flow.sum(), sure(edit rng), exact_analysis(flow))
+    )
+  }
+
+  edit vague = period.fields[0].meters[0]
+  vague.kg += rng.below(vague.kg / 5) - vague.kg / 10
+  vague.uncertainty_percent = 20
+
+  for j in reverse 1..places.size {
+    to = rng.below(j)
+    outflow = joined(arriving[j])
+    arriving[to].push(outflow)
+    meter = Meter { kg: outflow.sum(), uncertainty_percent: sure(edit rng) }
+    period.junctions.push(Junction { name: places[j], flows_to: places[to], meter })
+  }
+
+  for c, kg in joined(arriving[0]) {
+    name = components[c].name
+    period.terminal.products.push(Product { name, kg, composition: pure(name) })
+  }
+
+  period
+}
+
+fn sure(edit rng: Rng) -> Uncertainty { Millionths.units(100_000 + rng.below(900_000)) }
+
+fn exact_analysis(flow: Flow) -> Composition {
+  var percents = Map<Text, Percent>()
+  for c, kg in flow {
+    percents[components[c].name] = Millionths.units(kg * 100_000_000 / flow.sum())
+  }
+
+  :mass_percent(percents)
 }
 
 fn joined(flows: [Flow]) -> Flow {
