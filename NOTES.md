@@ -2,14 +2,6 @@
 
 ## Open questions about the spec
 
-- **Should a junction's meter be allowed to have no analysis?** It is, and it's then treated as if
-  it had measured each component of the mixture that's expected there. Where the fields behind it
-  have very different mixtures, that can go against rule 5. Say that a dry gas field reads 1,000 kg
-  ± 1% and a condensate field 1,000 kg ± 10%, and their junction's 0.1% meter and the shore both find
-  100 kg more, all of it condensate. The gas field gains 49 kg, and a 1% gas field elsewhere loses
-  it. Both are marked `suspect`, and stating the analysis or leaving the meter out avoids it. The
-  alternatives are to require the analysis, or to give a mixture an uncertainty of its own and fit
-  all the components together, and not one by one as the spec says.
 - **Should `suspect` look at each component?** It looks only at the total. A meter that read 1,000 kg
   each of gas and oil isn't marked when it's allocated 1,500 kg and 500 kg.
 - **Should gas that's held in the pipe from one period to the next be modeled?** It isn't. All that
@@ -38,7 +30,8 @@
   among its wells, and show whether the meters have failed.
 - The test for a failed meter is exact, and its message rounds well tests up to a whole kilogram. If
   several have failed, it names the first field, or else the first junction.
-- A junction meter's zero is ignored, whether it's the whole reading or one component.
+- A junction meter's zero is ignored, whether it's the whole reading or one component. That includes
+  a component that stopped at zero in the mixture of a meter with no analysis.
 - A well with no analysis has its field's mixture, and not what the analyzed wells leave over. If a
   field gave 1,000 kg each of gas and oil, and one of its two equal wells was analyzed as all gas,
   that well gets 600 kg and the other 1,400 kg. No field's or owner's total depends on this.
@@ -56,8 +49,8 @@
   flowing wells that have no analysis, or if there are none, to all the flowing wells.
 - A compressor that burned more than its readings show is still charged in full, and the fields
   behind it are raised to cover that, which counts toward their part of any surplus.
-- If fuel or a junction's meter has no analysis, and reads more than the readings behind it leave,
-  the excess has the mixture that the fields behind it supplied.
+- If fuel has no analysis, and reads more than the readings behind it leave, the excess has the
+  mixture that the fields behind it supplied.
 - An odd kilogram goes to the largest remainder, and in a tie to whoever is listed first, with
   junctions before fields. For fuel and products, a tie goes to the field with fewer junctions
   between it and shore. So reordering the input can move a few kilograms.

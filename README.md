@@ -90,9 +90,18 @@ One JSON object describes one period. A `?` marks what may be left out.
 | a test | `kg_per_hour`, `uncertainty_percent`, `composition` (optional if the field has a meter) |
 | a composition | `{"mass_percent": {"methane": 90, …}}` or `{"mole_percent": {…}}` |
 
-A well test with no composition has that of its field's meters. Fuel or a junction's meter with none
-has that of the gas which the readings upstream put there. Give a junction's meter one if the fields
-behind it have very different mixtures, or a sure field may take a vague one's error (see NOTES.md).
+A well test with no composition has that of its field's meters. Fuel with none has that of the gas
+which the readings upstream put there.
+
+A junction's meter with none is taken to have read the gas that's expected there, plus or minus the
+difference. That difference has the mixture of the field measurements behind it, each weighted by the
+square of its uncertainty in kilograms. Passing an earlier junction meter that reads above zero
+multiplies the weights behind that meter by m / (m + w), where m is its own squared uncertainty and w
+is their sum. A component that would go below zero stops there, and the rest are scaled to the reading.
+
+That mixture is a guess, which is then trusted like an analysis. If the error is really in a surer
+measurement, or two vague fields with different mixtures are out by different amounts, sure fields can
+still be moved. So give the meter an analysis if the fields behind it have very different mixtures.
 
 A `kg` is a whole number up to a billion tonnes, and other numbers have up to six decimal places.
 State every uncertainty at the same level of confidence.

@@ -3,7 +3,7 @@
 import ./adjustment { Kind }
 import ./allocation { Allocation, FieldShare, Masses, Share }
 import ./period { Field, Period }
-import ./readings { expected_inflow, stated_fractions, tested_flow, unstated_fractions }
+import ./readings { expected_inflow, stated_fractions, tested_flow, unstated_fuel_fractions }
 
 pub fn audit(period: Period, allocation: Allocation) {
   expect allocation.junctions.size == period.junctions.size + 1
@@ -140,7 +140,7 @@ fn audit_compositions(period: Period, allocation: Allocation) {
     fuel = junction.fuel else continue
     inflow = expected_inflow(period, allocation, junction.name)
     fractions = fuel.composition.map(stated => stated_fractions(period, stated))
-      else unstated_fractions(period, junction.name, fuel.kg, inflow)
+      else unstated_fuel_fractions(period, junction.name, fuel.kg, inflow)
     burned = entry(allocation.junctions, junction.name).fuel
     parts = period.components.map(component => kg(burned, component.name))
     expect_mixture(parts, fuel.kg, fractions)

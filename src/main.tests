@@ -51,9 +51,9 @@ test "prints a statement from a file or from standard input" with scenarios {
 test "each product has its own column, and owners have only the saleable ones" with scenarios {
   with_tool(() => {
     lines = run_command("day.json").stdout.lines().map(line => line.words().list().join(" "))
-    expect lines[0] == "Owner sales gas liquids" and lines.has("Dunlin 1,938,811 140,477")
+    expect lines[0] == "Owner sales gas liquids" and lines.has("Dunlin 1,938,863 140,485")
     expect lines.has("Field produced fuel sales gas liquids vent")
-    expect lines.has("Cedar 2,890,384 0 2,585,081 187,303 118,000")
+    expect lines.has("Cedar 2,890,465 0 2,585,151 187,314 118,000")
   })
 }
 

@@ -34,7 +34,7 @@ pub data Product { name: Name, kg: Reading, composition: Composition, saleable: 
 // the fuel has been taken.
 pub data Junction { name: Name, flows_to: Name, meter: Meter? = none, fuel: Fuel? = none }
 
-// A meter or fuel with no composition has that of the gas which the readings upstream lead to.
+// A meter or fuel with no composition is given one from the readings upstream (see README.md).
 pub data Meter { kg: Reading, uncertainty_percent: Uncertainty, composition: Composition? = none }
 pub data Fuel { kg: Reading, composition: Composition? = none }
 

@@ -47,17 +47,20 @@ fn added(period: Period, mixtures: [Mixture]) -> Mixture {
 }
 
 // Each of a field's meters, or if it has none, each of its flowing wells' tests.
-pub fn field_measurements(period: Period, field: Field) -> List<Mixture> {
-  meters = field.meters.map(meter => {
-    measured(F64(meter.kg), meter.uncertainty_percent, stated_fractions(period, meter.composition))
-  })
-
+fn field_analyses(field: Field) -> List<(F64, Uncertainty, Composition)> {
+  meters = field.meters.map(meter => (F64(meter.kg), meter.uncertainty_percent, meter.composition))
   tests = field.wells.filter_map(well => {
     (tested, flow) = try tested_flow(well)
-    measured(flow, tested.uncertainty_percent, stated_fractions(period, try tested.composition))
+    (flow, tested.uncertainty_percent, try tested.composition)
   })
 
   if meters.is_empty() { tests } else { meters }
+}
+
+pub fn field_measurements(period: Period, field: Field) -> List<Mixture> {
+  field_analyses(field).map(((total, percent, composition)) => {
+    measured(total, percent, stated_fractions(period, composition))
+  })
 }
 
 fn field_reading(period: Period, field: Field) -> Mixture {
@@ -117,12 +120,56 @@ pub fn after_fuel(period: Period, allocation: Allocation, junction: Junction) ->
 pub fn meter_reading(period: Period, junction: Junction, upstream: Mixture) -> Mixture {
   meter = junction.meter else return added(period, [])
   fractions = meter.composition.map(own => stated_fractions(period, own))
-    else unstated_fractions(period, junction.name, meter.kg, upstream)
+    else unstated_meter_fractions(period, junction.name, meter.kg, upstream)
   measured(F64(meter.kg), meter.uncertainty_percent, fractions)
 }
 
-// A reading at a junction is the gas that's expected there, topped up from the fields behind it.
-pub fn unstated_fractions(period: Period, name: Str, total: Int, expected: Mixture) -> List<F64> {
+// A meter's reading is the gas that's expected there, and a difference with the suspects' mixture.
+fn unstated_meter_fractions(period: Period, name: Str, total: Int, expected: Mixture) -> List<F64> {
+  suspects = suspects_behind(period, name)
+  mixture = scaled_to_one(List.filled_by(expected.size, c => {
+    suspects.sum(suspect => suspect.weight * suspect.fractions[c])
+  }))
+
+  difference = F64(total) - expected.sum(part => part.kg)
+  scaled_to_one(
+    List.filled_by(expected.size, c => max(expected[c].kg + difference * mixture[c], 0.0))
+  )
+}
+
+// A field measurement, as a junction further down weighs it.
+type Suspect { weight: F64, fractions: List<F64> }
+
+fn suspects_behind(period: Period, name: Str) -> List<Suspect> {
+  var suspects = List<Suspect>()
+  for field in period.fields.filter(field => field.flows_to == name) {
+    for (total, percent, composition) in field_analyses(field) {
+      weight = (total * F64(percent) / 100.0).powi(2)
+      suspects.push(Suspect { weight, fractions: stated_fractions(period, composition) })
+    }
+  }
+
+  for feeder in period.junctions.filter(junction => junction.flows_to == name) {
+    var behind = suspects_behind(period, feeder.name)
+    if feeder.meter is some(meter) and meter.kg > 0 {
+      m = (F64(meter.kg) * F64(meter.uncertainty_percent) / 100.0).powi(2)
+      w = behind.sum(suspect => suspect.weight)
+      for edit suspect in behind { suspect.weight *= m / (m + w) }
+    }
+
+    suspects.append(behind)
+  }
+
+  suspects
+}
+
+// Fuel is the gas that's expected there, topped up from the fields behind it.
+pub fn unstated_fuel_fractions(
+  period: Period,
+  name: Str,
+  total: Int,
+  expected: Mixture,
+) -> List<F64> {
   lacking = F64(total) - expected.sum(part => part.kg)
   if lacking <= 0.0 { return fractions_of(expected) }
   behind = period.fields.filter(field => route(period, field).has(name))

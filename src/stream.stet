@@ -72,6 +72,18 @@ pub fn masses_of(stream: [Estimate?]) -> List<F64> {
   stream.map(part => if part is some(estimate) { estimate.kg } else { 0.0 })
 }
 
+// The square of one measurement's whole uncertainty in kilograms, divided as its mass is.
+pub fn doubt_of(measured: [Estimate?]) -> List<F64> {
+  uncertainties = measured.map(part => (part?.variance else 0.0).sqrt())
+  whole = uncertainties.sum()
+  uncertainties.map(uncertainty => uncertainty * whole)
+}
+
+// Adds up lists that are by component.
+pub fn add_up(lists: [List<F64>], component_count: Size) -> List<F64> {
+  List.filled_by(component_count, c => lists.sum(list => list[c]))
+}
+
 // Each mass's part of the total. They're all 0 if the total is.
 pub fn fractions_of(masses: [F64]) -> List<F64> {
   claim result.size == masses.size

@@ -53,6 +53,12 @@ pub fn field_stream(field: Field, components: [Component]) -> Stream {
   stream.merge(measurements(field, components), components.size)
 }
 
+// The mixtures of the field's measurements, each weighted by the square of its uncertainty.
+pub fn field_doubt(field: Field, components: [Component]) -> List<F64> {
+  doubts = measurements(field, components).map(measured => stream.doubt_of(measured))
+  stream.add_up(doubts, components.size)
+}
+
 // For each component, what each of the field's wells gave of it, by the well's test.
 pub fn well_estimates(field: Field, components: [Component]) -> List<List<Estimate?>> {
   claim result.size == components.size

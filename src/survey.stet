@@ -6,15 +6,18 @@ import ./network { Network, Site }
 import ./period { Fuel, Meter }
 import ./problem { Problem }
 import ./stream { Stream }
-import ./supply { field_readings, field_stream, has_supplied }
+import ./supply { field_doubt, field_readings, field_stream, has_supplied }
 
 // Each list is by component. `readings` are the node's own measurements of its outflow. `outflow`
-// also weighs those upstream, and `supplied` is what the fields there read, before any fuel. Those
-// two give a mixture to any fuel or meter further down that has no analysis.
+// also weighs those upstream, and `supplied` is what the fields there read, before any fuel.
+// `doubt` is in proportion to the mixture that an error in `outflow` is likely to have, and adds up
+// to the square of its uncertainty. Those three give a mixture to any fuel or meter with no
+// analysis.
 pub data Outlook {
   readings: List<List<Estimate>>,
   outflow: Stream,
   supplied: Stream,
+  doubt: List<F64>,
   fuel: List<Kg>,
 }
 
@@ -39,7 +42,7 @@ pub fn survey(network: Network, components: [Component]) -> List<Outlook> {
       and every at, node in network.nodes { describes(result[at], node.site, components) }
   }
 
-  blank = Outlook { readings: [], outflow: [], supplied: [], fuel: [] }
+  blank = Outlook { readings: [], outflow: [], supplied: [], doubt: [], fuel: [] }
   var outlooks = List.filled(network.nodes.size, blank)
   for at, node in reverse network.nodes {
     outlooks[at] = outlook_at(node.site, outlooks[node.first_inlet..node.end_inlet], components)
@@ -53,6 +56,7 @@ fn outlook_at(site: Site, inlets: [Outlook], components: [Component]) -> Outlook
 
   var outflow = stream.merge(inlets.map(inlet => inlet.outflow), components.size)
   var supplied = stream.merge(inlets.map(inlet => inlet.supplied), components.size)
+  var doubt = stream.add_up(inlets.map(inlet => inlet.doubt), components.size)
   var fuel = List.filled(components.size, Kg(0))
   var readings = List.filled(components.size, List<Estimate>())
   match site {
@@ -60,6 +64,7 @@ fn outlook_at(site: Site, inlets: [Outlook], components: [Component]) -> Outlook
     :field(field) => {
       readings = field_readings(field, components)
       supplied = field_stream(field, components)
+      doubt = field_doubt(field, components)
       outflow = supplied
     }
     :junction(junction) => {
@@ -70,21 +75,22 @@ fn outlook_at(site: Site, inlets: [Outlook], components: [Component]) -> Outlook
       }
 
       if junction.meter is some(meter) {
-        reading = meter_reading(meter, outflow, supplied, components)
+        reading = meter_reading(meter, outflow, doubt, components)
         correct(edit outflow, reading)
+        reduce_doubt(edit doubt, meter)
         readings = stream.by_component([reading], components.size)
       }
     }
   }
 
-  Outlook { readings, outflow, supplied, fuel }
+  Outlook { readings, outflow, supplied, doubt, fuel }
 }
 
-// The mass fractions of `kg` that was measured with no analysis, where the readings upstream lead
+// The mass fractions of `kg` of fuel with no analysis, where the readings upstream lead
 // to `expected`. Any more than that has the mixture that the fields supplied, since fuel may have
 // left nothing of their readings but a rounding error. They're all 0 if the fields supplied
 // nothing.
-fn assumed_mixture(kg: Kg, expected: Stream, supplied: Stream) -> List<F64> {
+fn fuel_mixture(kg: Kg, expected: Stream, supplied: Stream) -> List<F64> {
   claim result.size == expected.size
 
   masses = stream.masses_of(expected)
@@ -99,7 +105,7 @@ fn split_fuel(fuel: Fuel, inflow: Stream, supplied: Stream, components: [Compone
   claim if result is some(parts) { parts.size == components.size and parts.sum() == fuel.kg }
 
   if fuel.composition is some(composition) { return composition.split(fuel.kg, components) }
-  weights = assumed_mixture(fuel.kg, inflow, supplied).map(weight_of)
+  weights = fuel_mixture(fuel.kg, inflow, supplied).map(weight_of)
   if fuel.kg > 0 and weights.all(weight => weight == 0) { return none }
   apportion(fuel.kg, weights)
 }
@@ -115,19 +121,33 @@ fn subtract(edit outflow: [Estimate?], fuel: [Kg]) {
 
 // A zero counts as no reading. It would have no uncertainty, so a dead meter or a short analysis
 // would outweigh every field behind it.
-fn meter_reading(
-  meter: Meter,
-  upstream: Stream,
-  supplied: Stream,
-  components: [Component],
-) -> Stream {
+fn meter_reading(meter: Meter, upstream: Stream, doubt: [F64], components: [Component]) -> Stream {
   if meter.kg == 0 { return stream.nothing(components.size) }
   if meter.composition is some(composition) {
     stream.analyzed(F64(meter.kg), meter.uncertainty_percent, composition, components)
   } else {
-    fractions = assumed_mixture(meter.kg, upstream, supplied)
+    fractions = meter_mixture(meter.kg, upstream, doubt)
     stream.assumed(F64(meter.kg), meter.uncertainty_percent, fractions)
   }
+}
+
+// The mass fractions of a meter's `kg` with no analysis. Its difference from what's expected is
+// most likely the error of the vaguest measurements behind it, so it has their mixture.
+fn meter_mixture(kg: Kg, expected: Stream, doubt: [F64]) -> List<F64> {
+  masses = stream.masses_of(expected)
+  difference = F64(kg) - masses.sum()
+  of_difference = stream.fractions_of(doubt)
+  stream.fractions_of(List.filled_by(masses.size, c => {
+    max(masses[c] + difference * of_difference[c], 0.0)
+  }))
+}
+
+// A meter has already corrected much of the error behind it, so less is left for the next to find.
+fn reduce_doubt(edit doubt: [F64], meter: Meter) {
+  if meter.kg == 0 { return }
+  own = Estimate.measured(F64(meter.kg), F64(meter.uncertainty_percent)).variance
+  kept = own / (own + doubt.sum())
+  for edit part in doubt { part *= kept }
 }
 
 // Weighs a junction's meter against the readings upstream. It can't add a component that no field

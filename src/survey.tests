@@ -1,5 +1,5 @@
-import ./period { Period }
-import ./samples { day, pure, show }
+import ./period { Field, Junction, Period }
+import ./samples { day, pure, show, simple_field, simple_period }
 
 // The outlook at North hub, after a change to the sample day with the hub's meter taken out.
 fn at_hub(change: fn(edit Period)) -> Outlook {
@@ -31,9 +31,9 @@ test "fuel can't come from an empty pipe" {
 
 test "a junction's meter counts for as much as it's certain" {
   good = at_hub(p => p.junctions[1].meter = Meter { kg: 4_401_000, uncertainty_percent: 0.0001 })
-  expect show(good.outflow[..2]) == "3127500±3 404100±0"
+  expect show(good.outflow[..2]) == "3125967±3 400122±0"
   poor = at_hub(p => p.junctions[1].meter = Meter { kg: 4_401_000, uncertainty_percent: 100 })
-  expect show(poor.outflow[..2]) == "3474842±66632 448976±9320"
+  expect show(poor.outflow[..2]) == "3474841±66632 448973±9319"
 }
 
 test "a junction's meter neither adds a component nor removes one" {
@@ -48,9 +48,42 @@ test "fuel that the readings don't cover doesn't cancel another field's gas" {
   var period = day()
   period.junctions[1].fuel = Fuel { kg: 100_000_000 }
   period.junctions[0].fuel = Fuel { kg: 100 }
-  expect survey(Network(period), period.components)[1].fuel == [77, 8, 6, 7, 2]
+  expect survey(Network(period), period.components)[1].fuel == [76, 9, 6, 7, 2]
 
   // Without the hub's meter, only Cedar's gas is expected at Tee.
   period.junctions[1].meter = none
   expect survey(Network(period), period.components)[1].fuel == [82, 7, 4, 3, 4]
+}
+
+// What a meter with no analysis at Hub is taken to have read of gas, oil and H2S.
+fn read_at_hub(kg: Kg, fields: [Field], others: [Junction] = []) -> Text {
+  hub = Junction { name: "Hub", flows_to: "Shore", meter: Meter { kg, uncertainty_percent: 1 } }
+  period = simple_period(0, fields, [hub] + others)
+  show(survey(Network(period), period.components)[1].readings.map(of_one => of_one.first()))
+}
+
+// The oil's weight is 10,000 to the gas's 100. Passing a meter of 1000 ± 10 kg takes it down to 99.
+test "an earlier meter lowers the weights behind it, unless it reads zero" {
+  (kg, expected) = each((1000, "1100±11 1099±11 none"), (0, "1002±10 1197±12 none"))
+  inner = Junction { name: "Inner", flows_to: "Hub", meter: Meter { kg, uncertainty_percent: 1 } }
+  fields = [
+    simple_field("East", "Hub", 1000),
+    simple_field("North", "Inner", 1000, 10, pure("oil")),
+  ]
+  expect read_at_hub(2199, fields, [inner]) == expected
+}
+
+test "each of a field's meters has its own weight in that mixture" {
+  var field = simple_field("East", "Hub", 1000)
+  field.meters += simple_field("East", "Hub", 1000, 3, pure("oil")).meters
+  expect read_at_hub(2100, [field]) == "1010±10 1090±11 none"
+}
+
+test "a component of that mixture stops at zero, and the rest are scaled to the reading" {
+  fields = [
+    simple_field("East", "Hub", 1000),
+    simple_field("North", "Hub", 100, 100, pure("oil")),
+    simple_field("South", "Hub", 1000, 1, pure("H2S")),
+  ]
+  expect read_at_hub(1800, fields) == "900±9 none 900±9"
 }
