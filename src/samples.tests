@@ -23,6 +23,8 @@ pub fn pure(component: Str) -> Composition {
   :mass_percent(percents)
 }
 
+pub fn by_mass(percents: [(Text, Percent)]) -> Composition { :mass_percent(Map.of_pairs(percents)) }
+
 // Shows estimates to the nearest kilogram, as in "100±3 none".
 pub fn show(estimates: [Estimate?]) -> Text {
   estimates
