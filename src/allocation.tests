@@ -1,11 +1,11 @@
 import ./audit { audit, entry, route, supplies }
 import ./composition { Composition }
 import ./least_squares { expect_best_fit }
-import ./noisy_periods { mixed_period, noisy_period, one_vague_period }
+import ./noisy_periods { mixed_period, noisy_period, one_vague_period, with_traces }
 import ./period { FieldMeter, Fuel, Junction, Meter, Rate, Reading, Uncertainty, Well, WellTest }
 import ./problem { Problem }
 import ./random_periods { random_period, wild_period }
-import ./readings { field_shortfall, junction_shortfall }
+import ./readings { analyzed_readings, field_shortfall, junction_shortfall }
 import ./samples { day, liquids, pure, simple_field, simple_period, two_fields }
 
 test "two fields, worked by hand" {
@@ -66,7 +66,12 @@ fn audit_or_explain(period: Period) -> Bool {
     })
 
     match refusal.fault {
-      :unsupplied(component, _) => expect not upstream.any(field => supplies(field, component))
+      :unsupplied(component, _) => {
+        expect not upstream.any(field => supplies(field, component))
+        expect analyzed_readings(period).any(reading => {
+          refusal.place.ends_with("\"{reading.site}\"") and reading.may_exceed_trace(period)
+        })
+      }
       :no_gas_to_burn => expect not upstream.any(field => {
         period.components.any(component => supplies(field, component.name))
       })
@@ -178,6 +183,11 @@ test "it finds it for different mixtures, fields with no meter, and several well
   allocation = allocate(period)
   audit(period, allocation)
   expect_best_fit(period, allocation)
+}
+
+test "traces that no field supplied change nobody's share" (seed: u64, trace_seed: u64) {
+  period = mixed_period(seed)
+  expect allocate(with_traces(period, trace_seed)).fields == allocate(period).fields
 }
 
 fn metered(name: Str, flows_to: Str, kg: Reading, uncertainty_percent: Uncertainty) -> Field {

@@ -143,6 +143,32 @@ fn mixed_field(edit rng: Rng, name: Str, flows_to: Str) -> (Field, Flow) {
   (Field { name, flows_to, meters, owners, wells }, produced)
 }
 
+// Adds two components that no field supplied to most of a mixed period's analyses of products and
+// fuel. They come to at least a kilogram of each, and to less than a thousandth.
+pub fn with_traces(take period: Period, seed: u64) -> Period {
+  var rng = random.new(seed)
+  period.components.insert(0, Component { name: "H2S", molar_mass: 34.08 })
+  period.components.push(Component { name: "helium", molar_mass: 4.003 })
+  for edit product in period.terminal.products { add_traces(edit rng, edit product.composition) }
+  for edit junction in period.junctions {
+    if edit junction.fuel is some(fuel) and edit fuel.composition is some(stated) {
+      add_traces(edit rng, edit stated)
+    }
+  }
+
+  period
+}
+
+fn add_traces(edit rng: Rng, edit composition: Composition) {
+  if rng.below(4) == 0 { return }
+  match edit composition {
+    :mass_percent(parts) | :mole_percent(parts) => {
+      parts["H2S"] = Millionths.units(25_000 + rng.below(10_000))
+      parts["helium"] = Millionths.units(rng.below(Int(10).pow(rng.below(5))))
+    }
+  }
+}
+
 // Fields with very different mixtures, behind junction meters that have no analysis. Every reading
 // is right but the first field's, which is a 20% meter that's out by up to 10%.
 pub fn one_vague_period(seed: u64) -> Period {

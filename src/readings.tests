@@ -1,7 +1,7 @@
 // What a period's measurements say, worked out by name from README.md and NOTES.md. The audit and
 // the least-squares model use it, so it calls none of the library's own arithmetic.
 import ./allocation { Allocation }
-import ./audit { entry, kg, route }
+import ./audit { entry, kg, route, supplies }
 import ./composition { Composition }
 import ./period { Field, Junction, Period, Uncertainty, Well, WellTest }
 
@@ -18,6 +18,41 @@ pub fn stated_fractions(period: Period, composition: Composition) -> List<F64> {
     :mass_percent(parts) => F64(parts.get(component.name) else 0)
     :mole_percent(parts) => F64(parts.get(component.name) else 0) * F64(component.molar_mass else 1)
   }))
+}
+
+// For each component, whether a field upstream of the place supplied it.
+pub fn supplied_at(period: Period, name: Str) -> List<Bool> {
+  behind = period.fields.filter(field => route(period, field).has(name))
+  period.components.map(component => behind.any(field => supplies(field, component.name)))
+}
+
+// A product, or fuel that has an analysis.
+pub data Analyzed { site: Text, product: Text?, kg: Int, fractions: List<F64> }
+
+// The products first, and then the fuel.
+pub fn analyzed_readings(period: Period) -> List<Analyzed> {
+  products = period.terminal.products.map(product => Analyzed {
+    site: period.terminal.name,
+    product: product.name,
+    kg: product.kg,
+    fractions: stated_fractions(period, product.composition),
+  })
+
+  products + period.junctions.filter_map(junction => {
+    fuel = try junction.fuel
+    fractions = stated_fractions(period, try fuel.composition)
+    Analyzed { site: junction.name, product: none, kg: fuel.kg, fractions }
+  })
+}
+
+// Whether the components that no field supplied could round to more than a thousandth of it.
+pub fn Analyzed.may_exceed_trace(self, period: Period) -> Bool {
+  var most = 0.0
+  for c, is_supplied in supplied_at(period, @site) {
+    if not is_supplied { most += (F64(@kg) * @fractions[c]).ceil() }
+  }
+
+  most * 1000.0 > F64(@kg)
 }
 
 fn fractions_of(mixture: Mixture) -> List<F64> { scaled_to_one(mixture.map(part => part.kg)) }
