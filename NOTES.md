@@ -18,14 +18,16 @@
 6. Every saleable kilogram goes to exactly one owner, by their share of the field, and is traced to
    a well.
 7. A period with a failed meter, as README.md defines it, is never allocated.
+8. Leaving out a trace loses no kilogram of any reading, gives no field a component that it didn't
+   supply, and is always reported.
 
 ## Other rules
 
 - Every field and junction flows to one place, and there's one terminal. No stream splits.
 - The shore and fuel meters are taken as exact, since what was sold and what was burned are the
   amounts that have to be divided.
-- If something arrives ashore, or is burned, that no field upstream supplied, the period is refused,
-  with the component and the place.
+- When more than a trace that no field supplied has a period refused, the message gives the first such
+  component, the place and its kilograms, without any that were left out of other readings as a trace.
 - If a field has meters, they alone speak for it in the pipeline. Its tests only divide its share
   among its wells, and show whether the meters have failed.
 - The test for a failed meter is exact, and its message rounds well tests up to a whole kilogram. If

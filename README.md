@@ -72,6 +72,22 @@ That limit is the only test. A meter that reads a tenth or more is believed, and
 too much, or a dead one whose field's other meters make up the tenth. Then it may be the measurements
 it overruled that are marked `suspect`, and not the meter itself.
 
+## Traces
+
+Each product, and each fuel with an analysis, is split into whole kilograms. If the components that no
+field upstream supplied come to at least 1 kg, and together to at most a thousandth of that reading,
+they're left out of its analysis, and the rest is scaled to 100%. The whole reading is still
+allocated. With more than a thousandth, the period is refused.
+
+Each component that lost a kilogram or more is reported after the tables: products first, then fuel,
+each in the input's order, and then in the order of the components.
+
+    Left out of "sales": 2 kg of "H2S"
+    Left out of the fuel at "Hub": 1 kg of "H2S"
+
+The library's result and the JSON always end with this list, as `left_out`. Each item has `site`,
+`product` (absent for fuel), `component` and `kg`.
+
 ## The input
 
 One JSON object describes one period. A `?` marks what may be left out.

@@ -5,6 +5,7 @@ import json { Json }
 import ./adjustment { Adjustment, adjustments }
 import ./books { Books, shares_add_up }
 import ./composition { Component, Percent }
+import ./left_out { LeftOut }
 import ./mass { Kg }
 import ./owners { pay_owners }
 import ./period { Field, Junction, Period }
@@ -19,6 +20,7 @@ pub data Allocation is Json {
   fields: Map<Text, FieldShare>,
   owners: Map<Text, OwnerShare>,
   adjustments: List<Adjustment>,
+  left_out: List<LeftOut>,
 }
 
 // `inflows` is by the name of the junction or field that each came from.
@@ -81,5 +83,11 @@ pub fn allocate(period: Period) -> Allocation {
   proof shares_add_up(books, junctions, fields.values())
 
   owners = pay_owners(period, fields)
-  Allocation { adjustments: adjustments(period, junctions, fields), junctions, fields, owners }
+  Allocation {
+    adjustments: adjustments(period, junctions, fields),
+    junctions,
+    fields,
+    owners,
+    left_out: books.left_out(),
+  }
 }

@@ -187,7 +187,9 @@ test "it finds it for different mixtures, fields with no meter, and several well
 
 test "traces that no field supplied change nobody's share" (seed: u64, trace_seed: u64) {
   period = mixed_period(seed)
-  expect allocate(with_traces(period, trace_seed)).fields == allocate(period).fields
+  traced = with_traces(period, trace_seed)
+  audit(traced, allocate(traced))
+  expect allocate(traced).fields == allocate(period).fields
 }
 
 fn metered(name: Str, flows_to: Str, kg: Reading, uncertainty_percent: Uncertainty) -> Field {

@@ -2,8 +2,10 @@
 // the result alone, with none of the library's own arithmetic.
 import ./adjustment { Kind }
 import ./allocation { Allocation, FieldShare, Masses, Share }
+import ./left_out { LeftOut }
 import ./period { Field, Period }
-import ./readings { expected_inflow, stated_fractions, tested_flow, unstated_fuel_fractions }
+import ./readings { Analyzed, analyzed_readings, expected_inflow, supplied_at, tested_flow }
+import ./readings { unstated_fuel_fractions }
 
 pub fn audit(period: Period, allocation: Allocation) {
   expect allocation.junctions.size == period.junctions.size + 1
@@ -127,24 +129,59 @@ fn is_in_proportion(part: Int, total: Int, weight: Int, all_weights: Int, within
 }
 
 fn audit_compositions(period: Period, allocation: Allocation) {
-  for product in period.terminal.products {
+  var in_order = List<LeftOut>()
+  for reading in analyzed_readings(period) {
     parts = period.components.map(component => {
+      product = reading.product
+        else return kg(entry(allocation.junctions, reading.site).fuel, component.name)
       allocation.fields.values()
-        .sum(field => { kg_under(field.total.products, product.name, component.name) })
+        .sum(field => kg_under(field.total.products, product, component.name))
     })
 
-    expect_mixture(parts, product.kg, stated_fractions(period, product.composition))
+    lines = period.components.map(component => {
+      allocation.left_out
+        .filter(line => {
+          line.site == reading.site
+            and line.product == reading.product
+            and line.component == component.name
+        })
+        .first()
+    })
+
+    audit_analyzed(reading, supplied_at(period, reading.site), parts, lines)
+    in_order.append(lines.filter_map(line => line))
   }
+
+  expect allocation.left_out == in_order
 
   for junction in period.junctions {
     fuel = junction.fuel else continue
+    if fuel.composition is not none { continue }
     inflow = expected_inflow(period, allocation, junction.name)
-    fractions = fuel.composition.map(stated => stated_fractions(period, stated))
-      else unstated_fuel_fractions(period, junction.name, fuel.kg, inflow)
     burned = entry(allocation.junctions, junction.name).fuel
     parts = period.components.map(component => kg(burned, component.name))
-    expect_mixture(parts, fuel.kg, fractions)
+    expect_mixture(parts, fuel.kg, unstated_fuel_fractions(period, junction.name, fuel.kg, inflow))
   }
+}
+
+// A reading has its stated composition, or else a trace was reported and the rest scaled up. The
+// lists are by component.
+fn audit_analyzed(reading: Analyzed, is_supplied: [Bool], parts: [Int], lines: [LeftOut?]) {
+  if lines.all(line => line is none) {
+    expect_mixture(parts, reading.kg, reading.fractions)
+    return
+  }
+
+  expect lines.sum(line => line?.kg else 0) * 1000 <= reading.kg
+  for c, line in lines {
+    if line is some(reported) { expect reported.kg > 0 and not is_supplied[c] }
+    if not is_supplied[c] {
+      expect (F64(line?.kg else 0) - F64(reading.kg) * reading.fractions[c]).abs() < 1.001
+    }
+  }
+
+  kept = List.filled_by(parts.size, c => if is_supplied[c] { reading.fractions[c] } else { 0.0 })
+  expect_mixture(parts, reading.kg, kept.map(fraction => fraction / kept.sum()))
 }
 
 fn expect_mixture(parts: [Int], total: Int, fractions: [F64]) {

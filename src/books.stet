@@ -8,6 +8,7 @@ import ./composition { Component }
 import ./failed_meter { check_meters }
 import ./fuel { Charge, charged_by }
 import ./ledger { Ledger, settle }
+import ./left_out { LeftOut, list_left_out }
 import ./mass { Kg }
 import ./network { Network }
 import ./period { Field, Period }
@@ -40,6 +41,8 @@ pub fn Books.new(period: Period) -> Books {
 }
 
 fn Books.name(self, at: Size) -> Str { @network.nodes[at].site.name() }
+
+pub fn Books.left_out(self) -> List<LeftOut> { list_left_out(@period, @network, @ledgers) }
 
 pub fn Books.balances(self) -> Map<Text, Balance> {
   claim @shows_balances(result, @network.nodes.size)

@@ -77,3 +77,22 @@ pub fn Composition.split(self, kg: Kg, components: [Component]) -> List<Kg> {
 
   apportion(kg, @mass_fractions(components).map(weight_of))
 }
+
+// The same, unless the components that weren't supplied come to a trace: from 1 kg to a thousandth
+// of the stream. Then they're all left out of the composition, and the rest is scaled to 100%.
+pub fn Composition.split_without_trace(
+  self,
+  kg: Kg,
+  components: [Component],
+  is_supplied: [Bool],
+) -> List<Kg> {
+  claim result.size == components.size and result.sum() == kg
+
+  stated = @split(kg, components)
+  unsupplied = List.filled_by(stated.size, c => if is_supplied[c] { 0 } else { stated[c] }).sum()
+  if unsupplied == 0 or unsupplied > kg / 1000 { return stated }
+  weights =
+    List.filled_by(stated.size, c => if is_supplied[c] { @weight(components[c]) } else { 0.0 })
+  total = weights.sum()
+  apportion(kg, weights.map(weight => weight_of(weight / total)))
+}

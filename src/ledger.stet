@@ -9,12 +9,15 @@ import ./mass { Kg, distribute }
 import ./network { Network }
 import ./period { Product }
 import ./problem { Problem }
+import ./stream
 import ./supply { has_supplied, well_estimates }
 import ./survey { Outlook, describes, fuel_reading, survey }
 
 // One component's allocation. All but `products` are by node. Only a field's account isn't zero.
+// `is_supplied` says whether a field at the node or upstream of it supplied the component.
 pub data Ledger {
   products: List<Kg>,
+  is_supplied: List<Bool>,
   outflows: List<Kg>,
   fuel: List<Kg>,
   accounts: List<Account>,
@@ -87,7 +90,14 @@ pub fn settle(network: Network, components: [Component], products: [Product]) ->
   }
 
   outlooks = survey(network, components)
-  landed = products.map(product => product.composition.split(product.kg, components))
+  landed = products.map(product => {
+    product.composition.split_without_trace(
+      product.kg,
+      components,
+      stream.carried(outlooks[0].supplied),
+    )
+  })
+
   tests = network.nodes.map(node => {
     :field(field) = node.site else return List.filled(components.size, List<Estimate?>())
     well_estimates(field, components)
@@ -107,6 +117,7 @@ pub fn settle(network: Network, components: [Component], products: [Product]) ->
 
     evidence = Evidence {
       products: landed.map(parts => parts[c]),
+      is_supplied: outlooks.map(outlook => outlook.supplied[c] is not none),
       readings: outlooks.map(outlook => outlook.readings[c]),
       fuel: outlooks.map(outlook => outlook.fuel[c]),
       wells: tests.map(by_component => by_component[c]),
@@ -121,6 +132,7 @@ pub fn settle(network: Network, components: [Component], products: [Product]) ->
 // What was measured of one component. It's laid out as a Ledger is.
 type Evidence {
   products: List<Kg>,
+  is_supplied: List<Bool>,
   readings: List<List<Estimate>>,
   fuel: List<Kg>,
   wells: List<List<Estimate?>>,
@@ -162,7 +174,14 @@ fn settle_component(network: Network, component: Component, evidence: Evidence) 
   proof fuel_is_covered(network, outflows, produced, evidence.fuel)
   accounts = follow_to_shore(network, produced, evidence.fuel, evidence.products)
   wells = List.filled_by(accounts.size, at => accounts[at].trace_to_wells(evidence.wells[at]))
-  Ledger { products: evidence.products, outflows, fuel: evidence.fuel, accounts, wells }
+  Ledger {
+    products: evidence.products,
+    is_supplied: evidence.is_supplied,
+    outflows,
+    fuel: evidence.fuel,
+    accounts,
+    wells,
+  }
 }
 
 // Takes the fuel out of what each node produced, and divides the products by what's left.

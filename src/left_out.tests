@@ -1,7 +1,7 @@
 import ./allocation { allocate }
 import ./composition { Percent }
 import ./period { Fuel, Junction, Period }
-import ./samples { by_mass, simple_field, simple_period, verdict }
+import ./samples { by_mass, pure, simple_field, simple_period, verdict }
 import ./statement { statement }
 
 test "a trace in a product or in fuel is left out, and the statement ends by saying so" {
@@ -54,4 +54,46 @@ test "a thousandth of the reading is left out, and a kilogram more is refused" {
   expect verdict(sour_sales(0.11))
     == `terminal "Shore": 11 kg of "H2S" was measured here, but no field upstream supplied any`
   expect allocate(sour_sales(0.1)).fields.values()[0].total.produced.values() == [8000, 2000]
+}
+
+test "the JSON ends with what was left out, even if that's nothing" {
+  expect json.encode(allocate(sour_sales(0.1)))
+    .ends_with(`,"left_out":[{"site":"Shore","product":"sales","component":"H2S","kg":10}]}`)
+  expect json.encode(allocate(sour_sales(0))).ends_with(`,"left_out":[]}`)
+}
+
+test "the components that no field supplied count together" {
+  var period = simple_period(10_000, [simple_field("East", "Shore", 10_000)])
+  period.terminal.products[0].composition = by_mass([("gas", 99.9), ("H2S", 0.06), ("oil", 0.04)])
+  expect allocate(period).left_out.map(line => "{line.component} {line.kg}") == ["oil 4", "H2S 6"]
+  period.terminal.products[0].composition = by_mass([("gas", 99.89), ("H2S", 0.06), ("oil", 0.05)])
+  expect verdict(period).contains("no field upstream supplied any")
+}
+
+test "a component that rounds to no kilograms isn't reported" {
+  expect allocate(sour_sales(0.001)).left_out.is_empty()
+}
+
+test "fuel loses a trace that only joins further down, and is listed in the input's order" {
+  fuel = Fuel { kg: 2000, composition: by_mass([("gas", 99.9), ("H2S", 0.1)]) }
+  var period = simple_period(
+    6100,
+    [simple_field("East", "Far", 10_000), simple_field("Sour", "Shore", 100, 1, pure("H2S"))],
+    [
+      Junction { name: "Far", flows_to: "Near", fuel },
+      Junction { name: "Near", flows_to: "Shore", fuel },
+    ],
+  )
+  period.terminal.products[0].composition = by_mass([("gas", 99.95), ("H2S", 0.05)])
+  allocation = allocate(period)
+  expect json.encode(allocation.left_out)
+    == `[{"site":"Far","component":"H2S","kg":2},{"site":"Near","component":"H2S","kg":2}]`
+  expect allocation.fields.values()[1].total.produced.get("H2S") == 3
+}
+
+test "a name can't put control characters in those lines" {
+  var period = sour_sales(0.1)
+  period.terminal.products[0].name = "a\n\u{9b}\u{202e}"
+  expect statement(period, allocate(period))
+    .ends_with("\n\nLeft out of \"a\\n\u{fffd}\u{fffd}\": 10 kg of \"H2S\"\n")
 }

@@ -1,4 +1,5 @@
 // An allocation as tables for people to read. The components are added together.
+import json
 import unicode { Align }
 import ./allocation { Allocation, Share, total_kg }
 import ./period { Period }
@@ -6,12 +7,14 @@ import ./period { Period }
 type Row = List<Text>
 
 pub fn statement(period: Period, allocation: Allocation) -> Text {
-  [
+  var tables: List<Text> = [
     owner_table(period, allocation),
     field_table(period, allocation),
     junction_table(allocation),
     adjustment_table(allocation),
-  ].join("\n")
+  ]
+  if not allocation.left_out.is_empty() { tables.push(left_out_lines(allocation)) }
+  tables.join("\n")
 }
 
 fn owner_table(period: Period, allocation: Allocation) -> Text {
@@ -65,6 +68,14 @@ fn adjustment_table(allocation: Allocation) -> Text {
   }
 
   lay_out(rows)
+}
+
+// They're laid out as a table, which keeps a name's control characters from the terminal.
+fn left_out_lines(allocation: Allocation) -> Text {
+  lay_out(allocation.left_out.map(line => {
+    reading = line.product.map(json.quote) else "the fuel at {json.quote(line.site)}"
+    row(["Left out of {reading}: {line.kg.with_commas()} kg of {json.quote(line.component)}"])
+  }))
 }
 
 fn row(cells: [Str]) -> Row { cells.map(cell => Text(cell)) }

@@ -66,6 +66,9 @@ pub fn by_component(streams: [Stream], component_count: Size) -> List<List<Estim
   List.filled_by(component_count, c => streams.filter_map(stream => stream[c]))
 }
 
+// For each component, whether the stream carries it.
+pub fn carried(stream: [Estimate?]) -> List<Bool> { stream.map(part => part is not none) }
+
 pub fn masses_of(stream: [Estimate?]) -> List<F64> {
   claim result.size == stream.size
 

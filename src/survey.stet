@@ -104,7 +104,10 @@ fn split_fuel(fuel: Fuel, inflow: Stream, supplied: Stream, components: [Compone
   require inflow.size == components.size
   claim if result is some(parts) { parts.size == components.size and parts.sum() == fuel.kg }
 
-  if fuel.composition is some(composition) { return composition.split(fuel.kg, components) }
+  if fuel.composition is some(composition) {
+    return composition.split_without_trace(fuel.kg, components, stream.carried(supplied))
+  }
+
   weights = fuel_mixture(fuel.kg, inflow, supplied).map(weight_of)
   if fuel.kg > 0 and weights.all(weight => weight == 0) { return none }
   apportion(fuel.kg, weights)
