@@ -1,6 +1,6 @@
 import ./allocation { allocate }
 import ./period { Meter }
-import ./samples { day, two_fields }
+import ./samples { by_mass, day, liquids, simple_field, simple_period, two_fields }
 
 fn lines(period: Period) -> List<Text> {
   allocate(period).adjustments.map(a => {
@@ -25,4 +25,12 @@ test "a dead junction meter is shown as suspect" {
 
 test "a field's meters are shown together" {
   expect lines(day())[1].starts_with("field meters Alder/ 3900000±35057 ")
+}
+
+test "meters that got the total right and the mixture wrong are suspect" {
+  east = simple_field("East", "Shore", 2000, 1, by_mass([("gas", 50), ("oil", 50)]))
+  var period = simple_period(1500, [east])
+  period.terminal.products.push(liquids(500))
+  expect lines(period)
+    == ["field meters East/ 2000±20 0 true", "well test East/E1 2000±400 0 false"]
 }
