@@ -2,10 +2,11 @@
 // the result alone, with none of the library's own arithmetic.
 import ./adjustment { Kind }
 import ./allocation { Allocation, FieldShare, Masses, Share }
+import ./composition { Composition }
 import ./left_out { LeftOut }
 import ./period { Field, Period }
 import ./readings { Analyzed, analyzed_readings, expected_inflow, supplied_at, tested_flow }
-import ./readings { unstated_fuel_fractions }
+import ./readings { stated_fractions, unstated_fuel_fractions }
 
 pub fn audit(period: Period, allocation: Allocation) {
   expect allocation.junctions.size == period.junctions.size + 1
@@ -245,12 +246,22 @@ fn audit_owners(period: Period, allocation: Allocation) {
   }
 }
 
-// What an adjustment should say, before its measurement is rounded.
-type Line { kind: Kind, site: Text, well: Text?, kg: F64, uncertainty_kg: F64, allocated: Masses }
+// What an adjustment should say, before its measurement is rounded. `parts` has the kilograms of
+// each component, or nothing if the measurement has no analysis of its own.
+type Line {
+  kind: Kind,
+  site: Text,
+  well: Text?,
+  kg: F64,
+  parts: List<F64>,
+  uncertainty_kg: F64,
+  allocated: Masses,
+}
 
 fn audit_adjustments(period: Period, allocation: Allocation) {
-  lines = junction_lines(period, allocation)
-    + period.fields.flat_map(field => field_lines(field, entry(allocation.fields, field.name)))
+  lines = junction_lines(period, allocation) + period.fields.flat_map(
+    field => field_lines(period, field, entry(allocation.fields, field.name))
+  )
   expect allocation.adjustments.size == lines.size
   for i, line in lines {
     shown = allocation.adjustments[i]
@@ -258,7 +269,20 @@ fn audit_adjustments(period: Period, allocation: Allocation) {
     expect shown.allocated_kg == line.allocated.values().sum()
     expect (F64(shown.measured_kg) - line.kg).abs() < 0.501
     expect (F64(shown.uncertainty_kg) - line.uncertainty_kg).abs() < 0.501
+
+    // A part that's half a kilogram past the uncertainty may be rounded either way.
+    var moved = F64((shown.allocated_kg - shown.measured_kg).abs())
+    for c, part in line.parts {
+      moved = max(moved, (F64(kg(line.allocated, period.components[c].name)) - part).abs())
+    }
+
+    excess = moved - F64(shown.uncertainty_kg)
+    expect if shown.is_suspect() { excess > 0.499 } else { excess < 0.501 }
   }
+}
+
+fn stated_parts(period: Period, total: F64, composition: Composition?) -> List<F64> {
+  stated_fractions(period, composition else return []).map(fraction => total * fraction)
 }
 
 fn junction_lines(period: Period, allocation: Allocation) -> List<Line> {
@@ -269,13 +293,14 @@ fn junction_lines(period: Period, allocation: Allocation) -> List<Line> {
       site: junction.name,
       well: none,
       kg: F64(meter.kg),
+      parts: stated_parts(period, F64(meter.kg), meter.composition),
       uncertainty_kg: F64(meter.kg) * F64(meter.uncertainty_percent) / 100.0,
       allocated: entry(allocation.junctions, junction.name).outflow,
     }
   })
 }
 
-fn field_lines(field: Field, share: FieldShare) -> List<Line> {
+fn field_lines(period: Period, field: Field, share: FieldShare) -> List<Line> {
   var lines = List<Line>()
   if not field.meters.is_empty() {
     squares = field.meters.map(meter => (F64(meter.kg) * F64(meter.uncertainty_percent)).powi(2))
@@ -284,6 +309,9 @@ fn field_lines(field: Field, share: FieldShare) -> List<Line> {
       site: field.name,
       well: none,
       kg: F64(field.meters.sum(meter => meter.kg)),
+      parts: List.filled_by(period.components.size, c => {
+        field.meters.sum(meter => stated_parts(period, F64(meter.kg), meter.composition)[c])
+      }),
       uncertainty_kg: squares.sum().sqrt() / 100.0,
       allocated: share.total.produced,
     })
@@ -296,6 +324,7 @@ fn field_lines(field: Field, share: FieldShare) -> List<Line> {
       site: field.name,
       well: well.name,
       kg: flow,
+      parts: stated_parts(period, flow, tested.composition),
       uncertainty_kg: flow * F64(tested.uncertainty_percent) / 100.0,
       allocated: entry(share.wells, well.name).produced,
     })
