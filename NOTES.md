@@ -2,8 +2,6 @@
 
 ## Open questions about the spec
 
-- **Should `suspect` look at each component?** It looks only at the total. A meter that read 1,000 kg
-  each of gas and oil isn't marked when it's allocated 1,500 kg and 500 kg.
 - **Should gas that's held in the pipe from one period to the next be modeled?** It isn't. All that
   landed or was burned in a period is divided among the fields that flowed in that period.
 
@@ -45,7 +43,7 @@
 - A meter's uncertainty applies to each of its components alike. It has to be above 0% and at most
   100%. An analysis has no uncertainty of its own.
 - If a junction meter's analysis shows a component that no field behind it supplied, that part of
-  its reading is ignored.
+  its reading is ignored, though it can still make the meter `suspect`.
 - A field whose meters show a flow while every well was closed or tested dry is refused.
 - If a field's meters show a component that none of its wells' own analyses does, it's traced to the
   flowing wells that have no analysis, or if there are none, to all the flowing wells.

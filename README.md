@@ -51,8 +51,9 @@ to East's 10, and only East pays for the fuel:
     West        960     0    960
       W1        960     0    960
 
-The tables mark a measurement as `suspect` if its total, of all the components, was moved by more
-than its uncertainty.
+The tables and the JSON mark a measurement as `suspect` if its total was moved by more than its
+uncertainty. One that has its own analysis is also marked if any one component, to the nearest
+kilogram, was moved by more than that whole uncertainty. A field's meters count together.
 
 ## Failed meters
 

@@ -1,11 +1,11 @@
 import ./allocation { allocate }
-import ./period { Meter }
+import ./period { Junction, Meter }
 import ./samples { by_mass, day, liquids, simple_field, simple_period, two_fields }
 
 fn lines(period: Period) -> List<Text> {
   allocate(period).adjustments.map(a => {
     name = "{a.kind.title} {a.site}/{a.well else ""}"
-    "{name} {a.measured_kg}±{a.uncertainty_kg} {a.change_kg()} {a.is_suspect()}"
+    "{name} {a.measured_kg}±{a.uncertainty_kg} {a.change_kg()} {a.suspect}"
   })
 }
 
@@ -33,4 +33,34 @@ test "meters that got the total right and the mixture wrong are suspect" {
   period.terminal.products.push(liquids(500))
   expect lines(period)
     == ["field meters East/ 2000±20 0 true", "well test East/E1 2000±400 0 false"]
+}
+
+// The meters read 1000.6 kg of gas and 999.4 kg of oil, and the row's uncertainty is 20 kg.
+test "a component is rounded, and has to move by more than the whole row's uncertainty" {
+  (gas_kg, is_suspect) = each((1021, false), (1022, true), (981, false), (980, true))
+  east = simple_field("East", "Shore", 2000, 1, by_mass([("gas", 50.03), ("oil", 49.97)]))
+  var period = simple_period(gas_kg, [east])
+  period.terminal.products.push(liquids(2000 - gas_kg))
+  expect allocate(period).adjustments[0].suspect == is_suspect
+}
+
+test "a junction's meter or a well test is judged by component only if it has its own analysis" {
+  even = by_mass([("gas", 50), ("oil", 50)])
+  composition: Composition? = if each(true, false) { even } else { none }
+  meter = Meter { kg: 2000, uncertainty_percent: 1, composition }
+  var period = simple_period(
+    1500,
+    [simple_field("East", "Hub", 2000, 1, even)],
+    [Junction { name: "Hub", flows_to: "Shore", meter }],
+  )
+  period.terminal.products.push(liquids(500))
+  if edit period.fields[0].wells[0].test is some(tested) { tested.composition = composition }
+  is_analyzed = composition is not none
+  expect allocate(period).adjustments.map(line => line.suspect) == [is_analyzed, true, is_analyzed]
+}
+
+test "each adjustment's JSON ends with whether it's suspect" {
+  shown = allocate(two_fields()).adjustments.map(line => json.encode(line))
+  expect shown[0].ends_with(`"allocated_kg":990,"suspect":false}`)
+  expect shown[1].ends_with(`"allocated_kg":990,"suspect":true}`)
 }

@@ -293,7 +293,7 @@ test "a junction's meter with no analysis doesn't put a vague field's error on s
   var period = simple_period(2000, fields, [Junction { name: "Hub", flows_to: "Shore", meter }])
   period.terminal.products.push(liquids(oil_kg))
   expect produced(period) == expected
-  expect not allocate(period).adjustments.any(line => line.is_suspect())
+  expect not allocate(period).adjustments.any(line => line.suspect)
 }
 
 test "whatever the mixtures, one vague field's error leaves the sure ones in their range" (

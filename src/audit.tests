@@ -277,7 +277,7 @@ fn audit_adjustments(period: Period, allocation: Allocation) {
     }
 
     excess = moved - F64(shown.uncertainty_kg)
-    expect if shown.is_suspect() { excess > 0.499 } else { excess < 0.501 }
+    expect if shown.suspect { excess > 0.499 } else { excess < 0.501 }
   }
 }
 

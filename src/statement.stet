@@ -63,7 +63,7 @@ fn adjustment_table(allocation: Allocation) -> Text {
     var cells = row(["{name} ({line.kind.title})"])
       + numbers([line.measured_kg, line.uncertainty_kg, line.allocated_kg])
     cells.push(line.change_kg().with_commas())
-    if line.is_suspect() { cells.push("suspect") }
+    if line.suspect { cells.push("suspect") }
     rows.push(cells)
   }
 
