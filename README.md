@@ -142,6 +142,8 @@ State every uncertainty at the same level of confidence.
 - What each well delivered of a saleable product is divided exactly among its field's owners, who
   each get their percentage of the field's to within a kilogram. An owner's total is the sum of
   those parts, and nobody is credited with another field's or with a product that isn't saleable.
+- No meter in the period has failed, by the limit above. The check for failed meters is also proved
+  to refuse no other period.
 
 It's also proved that each amount is listed under the junction, field, well, compressor, product and
 component that it was worked out for (src/books.stet), that every component which a field gets has

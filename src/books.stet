@@ -3,14 +3,14 @@ part proofs/books, proofs/totals
 
 import ./account { Account }
 import ./allocation { Balance, FieldShare, Masses, Share, all_balance, has_only, is_shared_in_full }
-import ./allocation { kg_of, kg_under }
+import ./allocation { has_no_failed_meter, kg_of, kg_under }
 import ./composition { Component }
 import ./failed_meter { check_meters }
 import ./fuel { Charge, charged_by }
 import ./ledger { Ledger, settle }
 import ./left_out { LeftOut, list_left_out }
 import ./mass { Kg }
-import ./network { Network }
+import ./network { Network, route_by_name }
 import ./period { Field, Period }
 import ./survey { fuel_reading }
 
@@ -31,7 +31,9 @@ pub type Books { period: read Period, network: Network, ledgers: List<Ledger> }
   }
 
 pub fn Books.new(period: Period) -> Books {
-  claim if succeeds { identical(result.period, period) }
+  claim if succeeds {
+    identical(result.period, period) and has_no_failed_meter(period)
+  }
 
   period.check()
   network = Network(period)

@@ -1,6 +1,7 @@
 // Refuses a period in which a meter reads too little to be believed. Its uncertainty is a
 // percentage of its reading, so it would count as very sure, and give its gas to the other fields.
-import ./network { Network }
+import ./allocation { has_no_failed_meter, is_believable }
+import ./network { Network, upstream_by_name }
 import ./period { Field, Period }
 import ./problem { Problem, place }
 
@@ -10,6 +11,9 @@ type Trillionths = i128
 const per_kg: Trillionths = 1_000_000_000_000
 
 pub fn check_meters(period: Period, network: Network) {
+  proved require network.follows(period)
+  claim succeeds == has_no_failed_meter(period)
+
   for field in period.fields {
     if not field.meters.is_empty() and is_too_low(metered(field), tested(field)) {
       fail Problem {
@@ -26,8 +30,13 @@ pub fn check_meters(period: Period, network: Network) {
   )
 
   for j, junction in period.junctions {
+    invariant every earlier in period.junctions[..j] { is_believable(period, earlier) }
+
     meter = junction.meter else continue
     at = network.junction_nodes[j]
+    proof upstream_by_name(network, period, at)
+    prove burned[at] == allocation.burned_up_to(period, junction.name)
+    prove supplied[at] == allocation.read_behind(period, junction.name)
     accounted = (meter.kg + burned[at]) * per_kg
     if meter.kg > 0 and is_too_low(accounted, supplied[at]) {
       fail Problem {
@@ -41,12 +50,20 @@ pub fn check_meters(period: Period, network: Network) {
 fn is_too_low(mass: Trillionths, expected: Trillionths) -> Bool { 10 * mass < expected }
 
 fn reading(field: Field) -> Trillionths {
+  claim result == allocation.field_reading(field)
+
   if field.meters.is_empty() { tested(field) } else { metered(field) }
 }
 
-fn metered(field: Field) -> Trillionths { field.meters.sum(meter => i128(meter.kg)) * per_kg }
+fn metered(field: Field) -> Trillionths {
+  claim result == allocation.metered(field)
+
+  field.meters.sum(meter => i128(meter.kg)) * per_kg
+}
 
 fn tested(field: Field) -> Trillionths {
+  claim result == allocation.tested(field)
+
   field.wells.sum(well => {
     last = well.test else return 0
     i128(last.kg_per_hour.units) * well.hours_open.units

@@ -1,4 +1,6 @@
 // The pipe network as a tree, with the terminal at its root and the fields at its leaves.
+part proofs/network
+
 import ./period { Field, Junction, Period }
 import ./problem { Problem, place }
 import ./walk { walk_outward }
@@ -70,6 +72,10 @@ pub spec fn Network.follows(self, period: Period) -> Bool {
     }
 }
 
+pub spec fn Network.name(self, at: Int) -> Str {
+  if @nodes.get(at) is some(node) { node.site.name() } else { "" }
+}
+
 // Whether the stream that starts at node `source` reaches node `at` on its way to shore.
 pub spec fn Network.passes_through(self, source: Int, at: Int) -> Bool {
   decreases max(source, 0)
@@ -93,9 +99,30 @@ pub fn Network.upstream_of(self, at: Size) -> List<Bool> {
 
 // Each amount starts at its node in `sources`. Returns, by node, the total that passes through it.
 pub fn Network.totals_upstream(self, sources: [Size], amounts: [i128]) -> List<i128> {
+  require sources.size == amounts.size
+  claim result.size == @nodes.size and every at, total in result {
+    total == range_list(0, sources.size)
+      .sum(i => if @passes_through(sources[i], at) { amounts[i] } else { 0 })
+  }
+
   var totals = List.filled(@nodes.size, i128(0))
-  for i, source in sources { totals[source] += amounts[i] }
-  for at in reverse 1..@nodes.size { totals[@nodes[at].downstream] += totals[at] }
+  for done, source in sources {
+    invariant totals.size == @nodes.size and every at, total in totals {
+      total == range_list(0, done).sum(i => if sources[i] == at { amounts[i] } else { 0 })
+    }
+
+    totals[source] += amounts[done]
+  }
+
+  for next in reverse 1..@nodes.size {
+    invariant totals.size == @nodes.size
+      and every at, total in totals { total == @total_reached(sources, amounts, at, next) }
+
+    proof totals_pass_on(self, sources, amounts, next)
+    totals[@nodes[next].downstream] += totals[next]
+  }
+
+  proof all_have_reached(self)
   totals
 }
 

@@ -225,15 +225,20 @@ pub spec fn has_no_failed_meter(period: Period) -> Bool {
 
 pub spec fn is_believable(period: Period, junction: Junction) -> Bool {
   meter = junction.meter else return true
-  burned = period.junctions.sum(other => {
-    if period.reaches(other.name, junction.name) { other.fuel?.kg else 0 } else { 0 }
-  })
+  accounted = trillionths(meter.kg + burned_up_to(period, junction.name))
+  meter.kg == 0 or 10 * accounted >= read_behind(period, junction.name)
+}
 
-  behind = period.fields.sum(field => {
-    if period.is_on_route(field, junction.name) { field_reading(field) } else { 0 }
+pub spec fn burned_up_to(period: Period, name: Str) -> Int {
+  period.junctions.sum(junction => if period.reaches(junction.name, name) {
+    junction.fuel?.kg else 0
+  } else {
+    0
   })
+}
 
-  meter.kg == 0 or 10 * trillionths(meter.kg + burned) >= behind
+pub spec fn read_behind(period: Period, name: Str) -> Int {
+  period.fields.sum(field => if period.is_on_route(field, name) { field_reading(field) } else { 0 })
 }
 
 pub spec fn field_reading(field: Field) -> Int {

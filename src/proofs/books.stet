@@ -114,24 +114,6 @@ proof fn charge_is_on_route(books: Books, f: Size, c: Size, charge: Charge) {
   prove ledger.fuel[at] == 0
   prove charged_by(ledger.accounts[at].fuel, at) == 0
   if charge.kg > 0 {
-    route_by_name(books, downstream, charge.compressor, downstream)
-  }
-}
-
-proof fn route_by_name(books: Books, source: Size, at: Size, pipes: Size) {
-  require source < books.network.nodes.size and books.network.nodes[source].site is not :field(_)
-  require books.network.passes_through(source, at) and source <= pipes
-  claim at <= source and books.period.leads_to(books.name(source), books.name(at), pipes)
-  decreases source
-
-  if source != at {
-    node = books.network.nodes[source]
-    prove every j, junction in books.period.junctions {
-      books.name(books.network.junction_nodes[j]) == junction.name
-        and (junction.name != books.name(source) or junction.flows_to == node.site.flows_to())
-    }
-
-    prove books.period.junctions.any(junction => junction.name == books.name(source))
-    route_by_name(books, node.downstream, at, pipes - 1)
+    route_by_name(books.network, books.period, downstream, charge.compressor, downstream)
   }
 }
