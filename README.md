@@ -144,6 +144,9 @@ State every uncertainty at the same level of confidence.
   those parts, and nobody is credited with another field's or with a product that isn't saleable.
 - No meter in the period has failed, by the limit above. The check for failed meters is also proved
   to refuse no other period.
+- If the analysis of a product or of fuel comes to a kilogram or more of a component that no field
+  upstream supplied, `left_out` lists it, with those kilograms. The rules above hold for such a period
+  too, so the whole reading is allocated, and no field gets any of that component there.
 
 It's also proved that each amount is listed under the junction, field, well, compressor, product and
 component that it was worked out for (src/books.stet), that every component which a field gets has
@@ -164,10 +167,13 @@ no answer.
   The fit takes every composition as exact, even one that was left out and had to be assumed.
 - That fuel and products are divided in proportion among fields and wells, and that an owner's part
   comes from all of a field's wells in proportion.
-- That each product and each compressor's fuel has the composition that was stated, or for fuel with
-  none, that of the gas which the readings put there.
-- The list of adjustments. An independent audit of random periods checks this and the two points
-  above, and checks the proved rules again.
+- That each product and each compressor's fuel has the composition that was stated, less any trace,
+  or for fuel with none, that of the gas which the readings put there.
+- That no more than a thousandth is left out, and that `left_out` is in order and lists nothing else.
+- The list of adjustments, and which are `suspect`. An independent audit of random periods checks this
+  and the three points above, and checks the proved rules again, apart from that on failed meters.
+- The mixture of a junction's meter with no analysis, and that behind such meters one vague field's
+  error leaves the sure fields within their uncertainty.
 - That a sound period is accepted, and that one is refused only for a true reason.
 - Reading the input, and printing the tables and the JSON.
 

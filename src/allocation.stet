@@ -67,6 +67,7 @@ pub fn allocate(period: Period) -> Allocation {
   }
 
   claim if succeeds { has_no_failed_meter(period) }
+  claim if succeeds { reports_traces(result.left_out, period) }
 
   // A field with a flowing well is never taken to have supplied nothing.
   claim if succeeds {

@@ -3,12 +3,12 @@ part proofs/books, proofs/totals
 
 import ./account { Account }
 import ./allocation { Balance, FieldShare, Masses, Share, all_balance, has_only, is_shared_in_full }
-import ./allocation { has_no_failed_meter, kg_of, kg_under }
+import ./allocation { has_no_failed_meter, kg_of, kg_under, reports_traces }
 import ./composition { Component }
 import ./failed_meter { check_meters }
 import ./fuel { Charge, charged_by }
 import ./ledger { Ledger, settle }
-import ./left_out { LeftOut, list_left_out }
+import ./left_out { LeftOut, knows_suppliers, list_left_out }
 import ./mass { Kg }
 import ./network { Network, route_by_name }
 import ./period { Field, Period }
@@ -30,6 +30,8 @@ pub type Books { period: read Period, network: Network, ledgers: List<Ledger> }
     @ledgers.sum(ledger => ledger.fuel[at]) == fuel_reading(node.site)
   }
 
+  claim knows_suppliers(@ledgers, @network, @period)
+
 pub fn Books.new(period: Period) -> Books {
   claim if succeeds {
     identical(result.period, period) and has_no_failed_meter(period)
@@ -44,7 +46,11 @@ pub fn Books.new(period: Period) -> Books {
 
 fn Books.name(self, at: Size) -> Str { @network.nodes[at].site.name() }
 
-pub fn Books.left_out(self) -> List<LeftOut> { list_left_out(@period, @network, @ledgers) }
+pub fn Books.left_out(self) -> List<LeftOut> {
+  claim reports_traces(result, @period)
+
+  list_left_out(@period, @network, @ledgers)
+}
 
 pub fn Books.balances(self) -> Map<Text, Balance> {
   claim @shows_balances(result, @network.nodes.size)

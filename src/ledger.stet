@@ -45,6 +45,15 @@ pub spec fn Ledger.credits_only_suppliers(self, network: Network, component: Com
   }
 }
 
+// A node only counts as supplied if the field that's there supplied the component, or an inlet is.
+pub spec fn has_suppliers(is_supplied: [Bool], network: Network, component: Component) -> Bool {
+  is_supplied.size == network.nodes.size and every at, node in network.nodes {
+    not is_supplied[at]
+      or node.site is :field(field) and has_supplied(field, component)
+      or any inlet in node.first_inlet..node.end_inlet { is_supplied[inlet] }
+  }
+}
+
 // Rule 4.
 pub spec fn Ledger.charges_fuel_fairly(self, network: Network) -> Bool {
   every at, account in @accounts { is_on_route(account.fuel, network, at) }
@@ -81,6 +90,10 @@ pub fn settle(network: Network, components: [Component], products: [Product]) ->
     }
   }
 
+  claim if succeeds {
+    every c, ledger in result { has_suppliers(ledger.is_supplied, network, components[c]) }
+  }
+
   // The components add up to what the shore meters and the fuel meters read.
   claim if succeeds {
     every j, product in products { result.sum(ledger => ledger.products[j]) == product.kg }
@@ -106,6 +119,9 @@ pub fn settle(network: Network, components: [Component], products: [Product]) ->
   var ledgers = List<Ledger>()
   for c, component in components {
     invariant ledgers.size == c
+    invariant every done, ledger in ledgers {
+      has_suppliers(ledger.is_supplied, network, components[done])
+    }
 
     invariant every j, parts in landed {
       ledgers.sum(ledger => ledger.products[j]) == parts[..c].sum()
@@ -123,6 +139,7 @@ pub fn settle(network: Network, components: [Component], products: [Product]) ->
       wells: tests.map(by_component => by_component[c]),
     }
 
+    prove has_suppliers(evidence.is_supplied, network, component)
     ledgers.push(settle_component(network, component, evidence))
   }
 
@@ -155,7 +172,9 @@ fn settle_component(network: Network, component: Component, evidence: Evidence) 
   proved require evidence.is_about(network, component)
   claim if succeeds { result.keeps_rules(network, component) }
   claim if succeeds {
-    result.products == evidence.products and result.fuel == evidence.fuel
+    result.products == evidence.products
+      and result.fuel == evidence.fuel
+      and result.is_supplied == evidence.is_supplied
   }
 
   outflows = work_backward(

@@ -255,3 +255,46 @@ pub spec fn tested(field: Field) -> Int {
     if well.test is some(last) { last.kg_per_hour.units * well.hours_open.units } else { 0 }
   })
 }
+
+// The last part of rule 8. `stated` is a reading, split by its whole analysis. Each component of it
+// was supplied upstream, or is listed with its kilograms.
+pub spec fn is_reported(
+  left_out: [LeftOut],
+  period: Period,
+  site: Str,
+  product: Str?,
+  stated: [Kg],
+) -> Bool {
+  stated.size == period.components.size and every c, component in period.components {
+    stated[c] == 0 or was_supplied(period, site, component) or any line in left_out {
+      line.site == site
+        and line.product == product
+        and line.component == component.name
+        and line.kg == stated[c]
+    }
+  }
+}
+
+pub spec fn was_supplied(period: Period, site: Str, component: Component) -> Bool {
+  any field in period.fields {
+    period.is_on_route(field, site) and has_supplied(field, component)
+  }
+}
+
+pub spec fn reports_traces(left_out: [LeftOut], period: Period) -> Bool {
+  every product in period.terminal.products {
+    stated = product.composition.split(product.kg, period.components)
+    is_reported(left_out, period, period.terminal.name, product.name, stated)
+  }
+    and every junction in period.junctions {
+      if junction.fuel is some(fuel) and fuel.composition is some(composition) {
+        is_reported(
+          left_out,
+          period,
+          junction.name,
+          none,
+          composition.split(fuel.kg, period.components),
+        )
+      }
+    }
+}

@@ -35,11 +35,31 @@ pub spec fn describes(outlook: Outlook, site: Site, components: [Component]) -> 
     }
 }
 
+// Whatever counts as supplied at a site comes from the field that's there, or from an inlet.
+pub spec fn has_sources(
+  outlook: Outlook,
+  site: Site,
+  inlets: [Outlook],
+  components: [Component],
+) -> Bool {
+  outlook.supplied.size == components.size and every c, component in components {
+    outlook.supplied[c] is none
+      or site is :field(field) and has_supplied(field, component)
+      or any inlet in inlets { inlet.supplied.get(c) is some(part) and part is not none }
+  }
+}
+
 // Returns an outlook for each node.
 pub fn survey(network: Network, components: [Component]) -> List<Outlook> {
   claim if succeeds {
     result.size == network.nodes.size
       and every at, node in network.nodes { describes(result[at], node.site, components) }
+  }
+
+  claim if succeeds {
+    every at, node in network.nodes {
+      has_sources(result[at], node.site, result[node.first_inlet..node.end_inlet], components)
+    }
   }
 
   blank = Outlook { readings: [], outflow: [], supplied: [], doubt: [], fuel: [] }
@@ -53,6 +73,7 @@ pub fn survey(network: Network, components: [Component]) -> List<Outlook> {
 
 fn outlook_at(site: Site, inlets: [Outlook], components: [Component]) -> Outlook {
   claim if succeeds { describes(result, site, components) }
+  claim if succeeds { has_sources(result, site, inlets, components) }
 
   var outflow = stream.merge(inlets.map(inlet => inlet.outflow), components.size)
   var supplied = stream.merge(inlets.map(inlet => inlet.supplied), components.size)
