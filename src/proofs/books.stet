@@ -112,8 +112,18 @@ proof fn charge_is_on_route(books: Books, f: Size, c: Size, charge: Charge) {
 
   // A field burns no fuel itself, so the compressor is further down.
   prove ledger.fuel[at] == 0
-  prove charged_by(ledger.accounts[at].fuel, at) == 0
+  nobody_is_charged(ledger.accounts, at)
   if charge.kg > 0 {
     route_by_name(books.network, books.period, downstream, charge.compressor, downstream)
   }
+}
+
+proof fn nobody_is_charged(accounts: [Account], at: Size) {
+  require accounts.sum(account => charged_by(account.fuel, at)) == 0
+  claim every account in accounts {
+    every charge in account.fuel { charge.compressor != at or charge.kg == 0 }
+  }
+
+  prove every account in accounts { charged_by(account.fuel, at) >= 0 }
+  prove every account in accounts { charged_by(account.fuel, at) == 0 }
 }
