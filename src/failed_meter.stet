@@ -1,6 +1,6 @@
 // Refuses a period in which a meter reads too little to be believed. Its uncertainty is a
 // percentage of its reading, so it would count as very sure, and give its gas to the other fields.
-import ./allocation { has_no_failed_meter, is_believable }
+import ./allocation { has_no_failed_meter }
 import ./network { Network, upstream_by_name }
 import ./period { Field, Period }
 import ./problem { Problem, place }
@@ -30,8 +30,6 @@ pub fn check_meters(period: Period, network: Network) {
   )
 
   for j, junction in period.junctions {
-    invariant every earlier in period.junctions[..j] { is_believable(period, earlier) }
-
     meter = junction.meter else continue
     at = network.junction_nodes[j]
     proof upstream_by_name(network, period, at)

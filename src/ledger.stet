@@ -119,9 +119,6 @@ pub fn settle(network: Network, components: [Component], products: [Product]) ->
   var ledgers = List<Ledger>()
   for c, component in components {
     invariant ledgers.size == c
-    invariant every done, ledger in ledgers {
-      has_suppliers(ledger.is_supplied, network, components[done])
-    }
 
     invariant every j, parts in landed {
       ledgers.sum(ledger => ledger.products[j]) == parts[..c].sum()

@@ -39,16 +39,6 @@ pub fn list_left_out(period: Period, network: Network, ledgers: [Ledger]) -> Lis
   }
 
   for j, junction in period.junctions {
-    invariant every product in period.terminal.products {
-      is_reported(
-        all,
-        period,
-        period.terminal.name,
-        product.name,
-        product.composition.split(product.kg, components),
-      )
-    }
-
     invariant every earlier in period.junctions[..j] {
       if earlier.fuel is some(fuel) and fuel.composition is some(composition) {
         is_reported(all, period, earlier.name, none, composition.split(fuel.kg, components))

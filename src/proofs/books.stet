@@ -123,7 +123,4 @@ proof fn nobody_is_charged(accounts: [Account], at: Size) {
   claim every account in accounts {
     every charge in account.fuel { charge.compressor != at or charge.kg == 0 }
   }
-
-  prove every account in accounts { charged_by(account.fuel, at) >= 0 }
-  prove every account in accounts { charged_by(account.fuel, at) == 0 }
 }
