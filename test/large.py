@@ -52,6 +52,22 @@ def make_period(junction_count, field_count, wells_per_field, is_chain):
     }
 
 
+def with_meters_and_trace(period):
+    """Gives each junction a meter with no analysis, and each product 0.01% of what no field supplied."""
+    junctions = {junction["name"]: junction for junction in period["junctions"]}
+    for junction in junctions.values():
+        junction["meter"] = {"kg": 0, "uncertainty_percent": 1}
+    for field in period["fields"]:
+        place = field["flows_to"]
+        while place in junctions:
+            junctions[place]["meter"]["kg"] += field["meters"][0]["kg"] * 99 // 100
+            place = junctions[place]["flows_to"]
+    period["components"].append({"name": "trace"})
+    for product in period["terminal"]["products"]:
+        product["composition"]["mass_percent"]["trace"] = 0.01
+    return period
+
+
 def run(period, *options):
     command = [os.environ["PROGRAM"], *options]
     return subprocess.run(command, input=json.dumps(period).encode(), stdout=subprocess.PIPE, check=True).stdout
@@ -69,9 +85,15 @@ def check(period):
     burned = sum(sum(masses.values()) for well in wells for masses in well["fuel"].values())
     assert burned == sum(junction["fuel"]["kg"] for junction in period["junctions"])
     assert all(field["wells"]["W1"]["produced"] == {} for field in result["fields"].values())
+    traced = [p["name"] for p in period["terminal"]["products"] if "trace" in p["composition"]["mass_percent"]]
+    assert [line["product"] for line in result["left_out"]] == traced
     assert run(period).startswith(b"Owner")
 
 
 if __name__ == "__main__":
-    check(make_period(junction_count=200, field_count=1000, wells_per_field=10, is_chain=False))
-    check(make_period(junction_count=1000, field_count=10, wells_per_field=3, is_chain=True))
+    for period in [
+        make_period(junction_count=200, field_count=1000, wells_per_field=10, is_chain=False),
+        make_period(junction_count=1000, field_count=10, wells_per_field=3, is_chain=True),
+    ]:
+        check(period)
+        check(with_meters_and_trace(period))
