@@ -24,8 +24,8 @@
 - Every field and junction flows to one place, and there's one terminal. No stream splits.
 - The shore and fuel meters are taken as exact, since what was sold and what was burned are the
   amounts that have to be divided.
-- When more than a trace that no field supplied has a period refused, the message gives the first such
-  component, the place and its kilograms, without any that were left out of other readings as a trace.
+- If more than a trace arrives ashore, or is burned, that no field upstream supplied, the refusal
+  gives the component, the place and the kilograms. Those don't count a trace in another reading.
 - If a field has meters, they alone speak for it in the pipeline. Its tests only divide its share
   among its wells, and show whether the meters have failed.
 - The test for a failed meter is exact, and its message rounds well tests up to a whole kilogram. If

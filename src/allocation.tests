@@ -310,7 +310,7 @@ test "fields come in the period's order" {
   expect allocate(day()).fields.keys() == ["Alder", "Birch", "Cedar"]
 }
 
-// Each of these meters shrinks the estimate of the CO2, and its variance, by a factor of thousands.
+// Each of these meters finds nearly all the gas missing, and puts that on the vague CO2.
 test "a long run of meters that read far too low doesn't make a trace infinitely certain" {
   var period = day()
   meter = Meter { kg: 1, uncertainty_percent: 100 }

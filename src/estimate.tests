@@ -35,6 +35,11 @@ test "two estimates of one mass combine nearer to the more certain" {
   expect combined == Estimate { kg: 1020.0, variance: 80.0 }
 }
 
+test "a vanishing trace isn't infinitely certain" {
+  faint = Estimate.measured(1e-200, 1.0)
+  expect faint.combine(faint).variance > 0.0
+}
+
 test "streams that flow together add their masses and their variances" {
   expect sum_of([meter(300, 1.0), none, meter(400, 1.0)]) == Estimate { kg: 700.0, variance: 25.0 }
   expect sum_of([none]) is none
