@@ -146,7 +146,8 @@ State every uncertainty at the same level of confidence.
   to refuse no other period.
 - If the analysis of a product or of fuel comes to a kilogram or more of a component that no field
   upstream supplied, `left_out` lists it, with those kilograms. The rules above hold for such a period
-  too, so the whole reading is allocated, and no field gets any of that component there.
+  too, so the whole reading is allocated, and no field gets any of that component there. That the
+  analysis is turned into the right kilograms is only tested.
 
 It's also proved that each amount is listed under the junction, field, well, compressor, product and
 component that it was worked out for (src/books.stet), that every component which a field gets has
