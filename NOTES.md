@@ -2,22 +2,30 @@
 
 ## Open questions about the spec
 
-- **Should gas that's held in the pipe from one period to the next be modeled?** It isn't. All that
-  landed or was burned in a period is divided among the fields that flowed in that period.
+- **What if leaving out a trace scales another component up past the opening stock?** Say no field
+  supplied CO2, the opening stock holds just the 5,000 kg that the products show, and leaving out
+  some H2S makes that 5,001 kg. Nobody has the extra kilogram, so the period is refused, with both
+  figures.
 
 ## Rules that must always hold
 
 1. At every junction, what's allocated in equals what's allocated out plus the fuel burned there,
-   in whole kilograms of each component.
-2. A field never receives a component that it didn't supply.
-3. A closed well receives nothing.
-4. A compressor's fuel is charged in full, and only to streams that passed through it.
+   in whole kilograms of each component. At the terminal, opening stock plus what arrives equals the
+   products plus closing stock.
+2. A field never receives a component that it didn't supply, in this period or as opening stock.
+3. A closed well produces nothing. It receives only its opening stock, which never grows.
+4. A compressor's fuel is charged in full, and only to streams that passed through it. Opening stock
+   pays none.
 5. More of each discrepancy falls on the less certain measurements, and nobody's share is negative.
 6. Every saleable kilogram goes to exactly one owner, by their share of the field, and is traced to
    a well.
 7. A period with a failed meter, as README.md defines it, is never allocated.
 8. Leaving out a trace loses no kilogram of any reading, gives no field a component that it didn't
    supply, and is always reported.
+9. For every well and component, opening stock plus production equals fuel plus products plus
+   closing stock, exactly, with nothing negative. So from period to period no kilogram is lost, paid
+   twice or moved to another well.
+10. A period without stock has nothing about stock in its output.
 
 ## Other rules
 
@@ -26,6 +34,7 @@
   amounts that have to be divided.
 - If more than a trace arrives ashore, or is burned, that no field upstream supplied, the refusal
   gives the component, the place and the kilograms. Those don't count a trace in another reading.
+  Ashore, it also gives what the opening stock holds, if that's some but too little.
 - If a field has meters, they alone speak for it in the pipeline. Its tests only divide its share
   among its wells, and show whether the meters have failed.
 - The test for a failed meter is exact, and its message rounds well tests up to a whole kilogram. If
@@ -51,11 +60,24 @@
   behind it are raised to cover that, which counts toward their part of any surplus.
 - If fuel has no analysis, and reads more than the readings behind it leave, the excess has the
   mixture that the fields behind it supplied.
+- If the stock reading has no analysis, there's no opening stock, and fuel used up all the readings,
+  it has the mixture that the fields supplied.
+- If the stock's analysis shows a component that no field supplied, just the opening stock that
+  didn't land stays, though the difference can make the reading `suspect`.
+- Each component's closing stock is rounded to the nearest kilogram before what arrived is divided.
+- The opening stock that lands is rounded among all the wells at once. This period's gas is rounded
+  among the fields, and then among each field's wells.
 - An odd kilogram goes to the largest remainder, and in a tie to whoever is listed first, with
-  junctions before fields. For fuel and products, a tie goes to the field with fewer junctions
-  between it and shore. So reordering the input can move a few kilograms.
+  junctions before fields. For fuel, products and stock that lands, a tie goes to the field with
+  fewer junctions between it and shore. So reordering the period can move a few kilograms, though
+  reordering the opening stock can't.
 - Names are compared exactly. The terminal, junctions and fields all need different ones, while a
-  well's only has to differ within its field. An unknown JSON member is refused.
+  well's only has to differ within its field. An unknown JSON member is refused, even in an entry
+  of the opening stock. Only those beside `closing_stock` are ignored.
+- An opening file that can be read, but isn't JSON or has no `closing_stock`, is refused with exit
+  code 1. An entry of 0 kg is allowed, and is checked like any other.
+- The billion-tonne limit is on the opening stock, on the reading, and on the closing stock as it's
+  allocated, which the next period has to accept.
 - The products and fuel together, and each field's meters together, are limited to a billion tonnes.
   A well test is limited to 10,000 tonnes an hour, and a well's time open to 100,000 hours.
 - In the JSON output, a component with no kilograms is left out, and so is a compressor that charged
