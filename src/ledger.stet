@@ -1,11 +1,11 @@
 // Allocates each component from shore back to the wells. The spec's rules are claimed here by
 // node, and in rules.stet by name.
-import ./account { Account }
+import ./account { Account, Drawdown, deliver, draw_down, total_of }
 import ./balance { Unsupplied, is_balanced, work_backward }
 import ./composition { Component }
 import ./estimate { Estimate }
 import ./fuel { charge_fuel, charged_by, covers, fuel_is_covered, is_on_route }
-import ./mass { Kg, distribute }
+import ./mass { Kg }
 import ./network { Network }
 import ./period { Product }
 import ./problem { Problem }
@@ -134,6 +134,7 @@ pub fn settle(network: Network, components: [Component], products: [Product]) ->
       readings: outlooks.map(outlook => outlook.readings[c]),
       fuel: outlooks.map(outlook => outlook.fuel[c]),
       wells: tests.map(by_component => by_component[c]),
+      opening: tests.map(by_component => List.filled(by_component[c].size, 0)),
     }
 
     prove has_suppliers(evidence.is_supplied, network, component)
@@ -150,10 +151,12 @@ type Evidence {
   readings: List<List<Estimate>>,
   fuel: List<Kg>,
   wells: List<List<Estimate?>>,
+  opening: List<List<Kg>>,
 }
 
 spec fn Evidence.is_about(self, network: Network, component: Component) -> Bool {
-  @readings.size == @fuel.size == @wells.size == network.nodes.size
+  @readings.size == @fuel.size == @wells.size == @opening.size == network.nodes.size
+    and every at, held in @opening { held.size == @wells[at].size }
     and every at, node in network.nodes {
       if node.site is :field(field) {
         (has_supplied(field, component) or @readings[at].is_empty())
@@ -188,8 +191,10 @@ fn settle_component(network: Network, component: Component, evidence: Evidence) 
   })
 
   proof fuel_is_covered(network, outflows, produced, evidence.fuel)
-  accounts = follow_to_shore(network, produced, evidence.fuel, evidence.products)
-  wells = List.filled_by(accounts.size, at => accounts[at].trace_to_wells(evidence.wells[at]))
+  stock = draw_down(evidence.opening, evidence.products.sum())
+  accounts = follow_to_shore(network, produced, evidence.fuel, stock, evidence.products)
+  wells =
+    List.filled_by(accounts.size, at => accounts[at].trace_to_wells(evidence.wells[at], stock[at]))
   Ledger {
     products: evidence.products,
     is_supplied: evidence.is_supplied,
@@ -200,23 +205,32 @@ fn settle_component(network: Network, component: Component, evidence: Evidence) 
   }
 }
 
-// Takes the fuel out of what each node produced, and divides the products by what's left.
-fn follow_to_shore(network: Network, produced: [Kg], fuel: [Kg], products: [Kg]) -> List<Account> {
-  proved require covers(network, produced, fuel) and produced.sum() - fuel.sum() == products.sum()
+// Takes the fuel out of what each node produced, and makes up the products from its wells' opening
+// stock and from what's left.
+fn follow_to_shore(
+  network: Network,
+  produced: [Kg],
+  fuel: [Kg],
+  stock: [List<Drawdown>],
+  products: [Kg],
+) -> List<Account> {
+  proved require covers(network, produced, fuel) and stock.size == produced.size
+  proved require 0
+    <= products.sum() - stock.sum(row => row.sum(well => well.landed))
+    <= produced.sum() - fuel.sum()
   claim result.size == produced.size
   claim every at, account in result {
     account.produced == produced[at]
       and account.is_whole()
+      and account.draws_on(stock[at])
       and account.products.size == products.size
       and is_on_route(account.fuel, network, at)
   }
 
   claim every at, kg in fuel { result.sum(account => charged_by(account.fuel, at)) == kg }
   claim every j, kg in products { result.sum(account => account.products[j]) == kg }
+  claim result.sum(account => account.closing) + products.sum()
+    == result.sum(account => account.opening) + produced.sum() - fuel.sum()
 
-  parcels = charge_fuel(network, produced, fuel)
-  delivered = distribute(parcels.map(parcel => parcel.left), products)
-  List.filled_by(produced.size, at => {
-    Account { produced: produced[at], fuel: parcels[at].charges, products: delivered[at] }
-  })
+  deliver(charge_fuel(network, produced, fuel), stock.map(row => total_of(row)), products)
 }

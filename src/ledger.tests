@@ -8,7 +8,8 @@ fn settled(period: Period) -> List<Ledger> {
 test "the only sour field gets all the CO2, and it goes to the vent" {
   co2 = settled(day())[4]
   expect co2.outflows == [118_000, 118_000, 0, 118_000, 0, 0]
-  expect co2.accounts[3] == Account { produced: 118_000, fuel: [], products: [0, 0, 118_000] }
+  expect co2.accounts[3]
+    == Account { opening: 0, produced: 118_000, fuel: [], products: [0, 0, 118_000], closing: 0 }
 }
 
 test "a component that landed but wasn't supplied is refused" {

@@ -42,6 +42,27 @@ pub fn draw(edit holdings: List<Kg>, amount: Kg) -> List<Kg> {
   drawn
 }
 
+// What each holding gives when `amount` is drawn from all the rows at once.
+pub fn draw_from_rows(rows: [List<Kg>], amount: Kg) -> List<List<Kg>> {
+  proved require amount <= rows.sum(row => row.sum())
+  claim result.size == rows.size and result.sum(row => row.sum()) == amount
+  claim every i, row in rows {
+    result[i].size == row.size and every j, held in row { result[i][j] <= held }
+  }
+
+  var holdings = List<Kg>()
+  for row in rows { holdings.extend(row) }
+  drawn = draw(edit holdings, amount)
+
+  var given = List<List<Kg>>(), start = 0
+  for row in rows {
+    given.push(copy drawn[start..start + row.size])
+    start += row.size
+  }
+
+  given
+}
+
 // Meets each demand in turn from all the holdings, in proportion to what's left of them. The result
 // has a row for each holding, which says what it gave to each demand.
 pub fn distribute(holdings: [Kg], demands: [Kg]) -> List<List<Kg>> {
