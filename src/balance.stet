@@ -2,7 +2,7 @@
 import ./estimate { Estimate }
 import ./mass { Kg }
 import ./network { Network, Node }
-import ./response { Response, share_out }
+import ./response { Response, max_flow_kg, share_out }
 
 // This much had to flow into a node, and nothing upstream supplied any.
 pub data Unsupplied { at: Size, kg: Kg }
@@ -14,17 +14,17 @@ pub spec fn is_balanced(node: Node, flows: [Kg], outflow: Int, fuel: Int) -> Boo
 }
 
 // `readings`, `fuel` and the result are by node. A field's readings add up, while a junction's is
-// of its whole outflow. `landed` is what left the terminal.
+// of its whole outflow. `arrived` is what flowed into the terminal.
 pub fn work_backward(
   network: Network,
   readings: [List<Estimate>],
   fuel: [Kg],
-  landed: Kg,
+  arrived: Kg,
 ) -> List<Kg> {
   require readings.size == fuel.size == network.nodes.size
   claim if succeeds {
     result.size == network.nodes.size
-      and result[0] == landed
+      and result[0] == arrived
       and every at, node in network.nodes { is_balanced(node, result, result[at], fuel[at]) }
       and every at, node in network.nodes {
         if node.site is :field(_) and readings[at].is_empty() { result[at] == 0 }
@@ -32,7 +32,7 @@ pub fn work_backward(
   }
 
   responses = respond(network, readings, fuel)
-  var flows: List<Kg> = [landed]
+  var flows: List<Kg> = [arrived]
   for at, node in network.nodes {
     invariant flows.size == if at == 0 { 1 } else { network.nodes[at - 1].end_inlet }
 
@@ -49,6 +49,27 @@ pub fn work_backward(
   }
 
   flows
+}
+
+// One component's opening stock, its products, and the reading of its closing stock. A reading of
+// zero, or a period with no stock, has none.
+pub data Line { opening: Kg, landed: Kg, reading: Estimate? }
+
+// How much flowed into the terminal, by the best fit of the stock reading and all the others. It's
+// none if that's more than a period can hold.
+pub fn find_arrived(network: Network, readings: [List<Estimate>], fuel: [Kg], line: Line) -> Kg? {
+  require readings.size == fuel.size == network.nodes.size
+  claim if result is some(arrived) { line.opening + arrived >= line.landed }
+  claim if line.reading is none { result == max(line.landed - line.opening, 0) }
+
+  // If the line ended empty, this much had to arrive.
+  shortfall = line.landed - line.opening
+  stock = line.reading else return max(shortfall, 0)
+
+  // The opening stock and the products are exact, so the reading is a meter on what arrived.
+  meter = Estimate { kg: stock.kg + F64(shortfall), variance: stock.variance }
+  best = response.at_rest(response.metered(respond(network, readings, fuel)[0], meter))
+  max(shortfall, try best.round().to_int(0, max_flow_kg))
 }
 
 // Each node's outflow, as a response to the level where it arrives.

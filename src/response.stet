@@ -11,6 +11,9 @@ import ./estimate { Estimate }
 import ./mass { Kg, apportion, weight_of }
 import ./period { max_kg }
 
+// A pipe can carry the most that may land or be burned, and the most that may stay in the line.
+pub const max_flow_kg = 2 * max_kg
+
 // Nothing up to the threshold, and then `variance` kilograms for each unit that the level rises.
 pub type Ramp { threshold: F64, variance: F64 }
 
@@ -56,7 +59,7 @@ pub fn metered(upstream: Response, meter: Estimate) -> Response {
     }
 
     // No period gets this far, and a long run of meters could take such a threshold to infinity.
-    if kg > F64(max_kg) { break }
+    if kg > F64(max_flow_kg) { break }
     before = meter.variance / (meter.variance + variance)
     variance += ramp.variance
     after = meter.variance / (meter.variance + variance)
@@ -67,6 +70,11 @@ pub fn metered(upstream: Response, meter: Estimate) -> Response {
   }
 
   ramps
+}
+
+// What a stream carries if nothing further down moves it.
+pub fn at_rest(stream: Response) -> F64 {
+  stream.sum(ramp => Level { base: 0.0, rise: 0.0 }.share(ramp))
 }
 
 // Divides `total` among the streams that made it up, at the one level where they add up to it.
