@@ -9,6 +9,7 @@ import ./left_out { LeftOut }
 import ./mass { Kg }
 import ./owners { pay_owners }
 import ./period { Field, Junction, Period }
+import ./stock { Holding }
 import ./supply { has_supplied }
 
 // Kilograms by component name. A component with none is left out.

@@ -194,7 +194,7 @@ fn check_owners(at: Str, owners: Map<Text, Percent>) {
   }
 }
 
-fn check_total(at: Str, kg: i128) {
+pub fn check_total(at: Str, kg: i128) {
   if kg > max_kg { fail Problem { place: at, fault: :too_much } }
 }
 

@@ -16,6 +16,8 @@ pub type Fault =
   | never_ashore
   | failed_field_meter(kg: Int, tested_kg: Int)
   | failed_junction_meter(kg: Int, upstream_kg: Int)
+  | not_in_period(kind: Text)
+  | repeated_holding
   | no_gas_to_burn
   | unsupplied(component: Text, kg: Int)
 
@@ -48,6 +50,8 @@ fn Fault.message(self) -> Text {
       "its meter and the fuel burned up to there come to {kg.with_commas()} kg, "
         + "less than a tenth of the {upstream_kg.with_commas()} kg that the fields behind it read, "
         + "so the meter may have failed"
+    :not_in_period(kind) => "the period has no such {kind}"
+    :repeated_holding => "the entry is repeated"
     :no_gas_to_burn => "it burned fuel, but the readings show no gas reaching it"
     :unsupplied(name, kg) => "{kg.with_commas()} kg of {json.quote(name)} was measured here, but no field upstream supplied any"
   }

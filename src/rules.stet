@@ -298,3 +298,28 @@ pub spec fn reports_traces(left_out: [LeftOut], period: Period) -> Bool {
       }
     }
 }
+
+// What a list of stock gives one well of one component.
+pub spec fn held_by(holdings: [Holding], field: Str, well: Str, component: Str) -> Int {
+  holdings.sum(holding => {
+    if holding.field == field and holding.well == well and holding.component == component {
+      holding.kg
+    } else {
+      0
+    }
+  })
+}
+
+pub spec fn held_in_all(holdings: [Holding], component: Str) -> Int {
+  holdings.sum(holding => if holding.component == component { holding.kg } else { 0 })
+}
+
+// Rule 9 is stated for the period's wells and components, so no stock may be under another name.
+pub spec fn names_are_known(holdings: [Holding], period: Period) -> Bool {
+  every holding in holdings {
+    (any component in period.components { component.name == holding.component })
+      and any field in period.fields {
+        field.name == holding.field and any well in field.wells { well.name == holding.well }
+      }
+  }
+}

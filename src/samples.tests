@@ -3,8 +3,10 @@ import json
 import ./allocation { allocate }
 import ./composition { Component, Composition, Millionths, Percent }
 import ./estimate { Estimate }
+import ./mass { Kg }
 import ./period { Field, FieldMeter, Junction, Period, Product, Reading, Terminal, Uncertainty }
 import ./period { Well, WellTest }
+import ./stock { Holding }
 
 pub const day_json: [u8] = embed "../examples/day.json"
 
@@ -51,6 +53,11 @@ pub fn simple_field(
     owners: Map.of_pairs([("{name} Co", 100)]),
     wells: [Well { name: "{name[..1]}1", hours_open: 10, test: tested }],
   }
+}
+
+// What the well of a `simple_field` has in the line.
+pub fn holding(field: Str, kg: Kg, component: Str = "gas") -> Holding {
+  Holding { field, well: "{field[..1]}1", component, kg }
 }
 
 // A period of gas, oil and H2S, in which the fields landed so much sales gas.
