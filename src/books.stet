@@ -12,6 +12,8 @@ import ./left_out { LeftOut, knows_suppliers, list_left_out }
 import ./mass { Kg }
 import ./network { Network, route_by_name }
 import ./period { Field, Period }
+import ./problem { Problem, place }
+import ./stock { Opening }
 import ./survey { fuel_reading }
 
 // A sound period, its network, and a ledger for each of its components.
@@ -40,7 +42,11 @@ pub fn Books.new(period: Period) -> Books {
   period.check()
   network = Network(period)
   check_meters(period, network)
-  ledgers = settle(network, period.components, period.terminal.products)
+  if period.terminal.stock is not none {
+    fail Problem { place: place("terminal", period.terminal.name), fault: :no_opening }
+  }
+
+  ledgers = settle(network, period, Opening(period, []))
   Books { period, network, ledgers }
 }
 

@@ -1,21 +1,23 @@
 // Allocates each component from shore back to the wells. The spec's rules are claimed here by
 // node, and in rules.stet by name.
 import ./account { Account, Drawdown, deliver, draw_down, total_of }
-import ./balance { Unsupplied, is_balanced, work_backward }
+import ./balance { Line, Unsupplied, find_arrived, is_balanced, work_backward }
 import ./composition { Component }
 import ./estimate { Estimate }
 import ./fuel { charge_fuel, charged_by, covers, fuel_is_covered, is_on_route }
 import ./mass { Kg }
-import ./network { Network }
-import ./period { Product }
+import ./network { Network, Site }
+import ./period { Period, check_total }
 import ./problem { Problem }
-import ./stream
+import ./stock { Opening }
 import ./supply { has_supplied, well_estimates }
-import ./survey { Outlook, describes, fuel_reading, survey }
+import ./survey { Outlook, describes, fuel_reading, stock_reading, survey }
 
-// One component's allocation. All but `products` are by node. Only a field's account isn't zero.
-// `is_supplied` says whether a field at the node or upstream of it supplied the component.
+// One component's allocation. The lists after `products` are by node. Only a field's account isn't
+// zero. `is_supplied` says whether a field at the node or upstream of it supplied the component.
 pub data Ledger {
+  opening: Kg,
+  closing: Kg,
   products: List<Kg>,
   is_supplied: List<Bool>,
   outflows: List<Kg>,
@@ -24,17 +26,17 @@ pub data Ledger {
   wells: List<List<Account>>,
 }
 
-// Rule 1. The terminal's outflow is its products, and a field's is what it produced.
+// Rule 1. The terminal's outflow is what joins the stock, and a field's is what it produced.
 pub spec fn Ledger.balances(self, network: Network) -> Bool {
   @outflows.size == @fuel.size == @accounts.size == @wells.size == network.nodes.size
-    and @outflows[0] == @products.sum()
+    and @opening + @outflows[0] == @products.sum() + @closing
     and every at, node in network.nodes {
       is_balanced(node, @outflows, @outflows[at], @fuel[at])
         and @accounts[at].produced == if node.site is :field(_) { @outflows[at] } else { 0 }
     }
 }
 
-// Rules 2 and 3. An account is whole, so one that produced nothing has no fuel or product either.
+// Rules 2 and 3. An account is whole, so one that produced nothing has only its opening stock.
 pub spec fn Ledger.credits_only_suppliers(self, network: Network, component: Component) -> Bool {
   @accounts.size == @wells.size == network.nodes.size and every at, node in network.nodes {
     if node.site is :field(field) {
@@ -60,7 +62,21 @@ pub spec fn Ledger.charges_fuel_fairly(self, network: Network) -> Bool {
     and every at, kg in @fuel { @accounts.sum(account => charged_by(account.fuel, at)) == kg }
 }
 
-// Each product is divided exactly among the fields, and each field's account among its wells.
+// Each well starts with its own part of the opening stock, and only a field has any.
+pub spec fn Ledger.opens_with(self, network: Network, component: Str, opening: Opening) -> Bool {
+  @wells.size == network.nodes.size and every at, node in network.nodes {
+    is_opening_at(node.site, component, opening, @wells[at].map(well => well.opening))
+  }
+}
+
+pub spec fn is_opening_at(site: Site, component: Str, opening: Opening, wells: [Kg]) -> Bool {
+  :field(field) = site else return wells.size == 0
+  wells.size == field.wells.size
+    and every w, well in field.wells { wells[w] == opening.kg(field.name, well.name, component) }
+}
+
+// Each product and each stock is divided exactly among the fields, and each field's account among
+// its wells.
 pub spec fn Ledger.is_traced(self) -> Bool {
   @accounts.size == @wells.size
     and every at, account in @accounts {
@@ -69,6 +85,8 @@ pub spec fn Ledger.is_traced(self) -> Bool {
         and account.is_made_of(@wells[at])
     }
     and every j, kg in @products { @accounts.sum(account => account.products[j]) == kg }
+    and @accounts.sum(account => account.opening) == @opening
+    and @accounts.sum(account => account.closing) == @closing
 }
 
 pub spec fn Ledger.keeps_rules(self, network: Network, component: Component) -> Bool {
@@ -79,37 +97,51 @@ pub spec fn Ledger.keeps_rules(self, network: Network, component: Component) -> 
 }
 
 // Returns a ledger for each component.
-pub fn settle(network: Network, components: [Component], products: [Product]) -> List<Ledger> {
+pub fn settle(network: Network, period: Period, opening: Opening) -> List<Ledger> {
   proved require every node in network.nodes {
     if node.site is :field(field) { field.has_source() }
   }
 
   claim if succeeds {
-    result.size == components.size and every c, ledger in result {
-      ledger.products.size == products.size and ledger.keeps_rules(network, components[c])
+    result.size == period.components.size and every c, ledger in result {
+      ledger.products.size == period.terminal.products.size
+        and ledger.keeps_rules(network, period.components[c])
+        and ledger.opens_with(network, period.components[c].name, opening)
     }
   }
 
   claim if succeeds {
-    every c, ledger in result { has_suppliers(ledger.is_supplied, network, components[c]) }
+    every c, ledger in result {
+      has_suppliers(ledger.is_supplied, network, period.components[c])
+    }
+  }
+
+  // With no reading, only opening stock can stay in the line.
+  claim if succeeds and period.terminal.stock is none {
+    every ledger in result { ledger.closing <= ledger.opening }
   }
 
   // The components add up to what the shore meters and the fuel meters read.
   claim if succeeds {
-    every j, product in products { result.sum(ledger => ledger.products[j]) == product.kg }
+    every j, product in period.terminal.products {
+      result.sum(ledger => ledger.products[j]) == product.kg
+    }
       and every at, node in network.nodes {
         result.sum(ledger => ledger.fuel[at]) == fuel_reading(node.site)
       }
   }
 
+  components = period.components
   outlooks = survey(network, components)
-  landed = products.map(product => {
-    product.composition.split_without_trace(
-      product.kg,
-      components,
-      stream.carried(outlooks[0].supplied),
-    )
+  is_in_stock = opening.covers_products(period)
+  can_land =
+    List.filled_by(components.size, c => outlooks[0].supplied[c] is not none or is_in_stock[c])
+  landed = period.terminal.products.map(product => {
+    product.composition.split_without_trace(product.kg, components, can_land)
   })
+
+  held = components.map(component => opening.total_kg(component.name))
+  stock = stock_reading(period.terminal.stock, outlooks[0], held, components)
 
   tests = network.nodes.map(node => {
     :field(field) = node.site else return List.filled(components.size, List<Estimate?>())
@@ -134,17 +166,31 @@ pub fn settle(network: Network, components: [Component], products: [Product]) ->
       readings: outlooks.map(outlook => outlook.readings[c]),
       fuel: outlooks.map(outlook => outlook.fuel[c]),
       wells: tests.map(by_component => by_component[c]),
-      opening: tests.map(by_component => List.filled(by_component[c].size, 0)),
+      opening: network.nodes.map(node => opening_at(node.site, component.name, opening)),
+      is_in_stock: is_in_stock[c],
+      stock: stock[c],
     }
 
     prove has_suppliers(evidence.is_supplied, network, component)
     ledgers.push(settle_component(network, component, evidence))
   }
 
+  // The next period has to be able to open with it.
+  check_total(closing_place, ledgers.sum(ledger => i128(ledger.closing)))
   ledgers
 }
 
-// What was measured of one component. It's laid out as a Ledger is.
+const closing_place = "closing stock"
+
+fn opening_at(site: Site, component: Str, opening: Opening) -> List<Kg> {
+  claim is_opening_at(site, component, opening, result)
+
+  :field(field) = site else return []
+  field.wells.map(well => opening.kg(field.name, well.name, component))
+}
+
+// What was measured of one component. It's laid out as a Ledger is, with `opening` like `wells`.
+// `is_in_stock` says whether that covers the products, and `stock` is the closing reading.
 type Evidence {
   products: List<Kg>,
   is_supplied: List<Bool>,
@@ -152,6 +198,8 @@ type Evidence {
   fuel: List<Kg>,
   wells: List<List<Estimate?>>,
   opening: List<List<Kg>>,
+  is_in_stock: Bool,
+  stock: Estimate?,
 }
 
 spec fn Evidence.is_about(self, network: Network, component: Component) -> Bool {
@@ -175,13 +223,29 @@ fn settle_component(network: Network, component: Component, evidence: Evidence) 
     result.products == evidence.products
       and result.fuel == evidence.fuel
       and result.is_supplied == evidence.is_supplied
+      and every at, held in evidence.opening { result.wells[at].map(well => well.opening) == held }
+      and (evidence.stock is not none or result.closing <= result.opening)
   }
 
+  line = Line {
+    opening: evidence.opening.sum(held => held.sum()),
+    landed: evidence.products.sum(),
+    reading: evidence.stock,
+  }
+
+  // Too small a stock doesn't count at all, even for the products that it could have covered.
+  usable = if evidence.is_in_stock { line.opening } else { 0 }
+  if not evidence.is_supplied[0] and line.opening > 0 and line.landed > usable {
+    fail Problem {
+      place: network.nodes[0].site.place(),
+      fault: :short_stock(component.name, line.landed, line.opening),
+    }
+  }
+
+  arrived = find_arrived(network, evidence.readings, evidence.fuel, line)
+    else fail Problem { place: closing_place, fault: :too_much }
   outflows = work_backward(
-    network,
-    evidence.readings,
-    evidence.fuel,
-    evidence.products.sum(),
+    network, evidence.readings, evidence.fuel, arrived,
   ) catch Unsupplied { at, kg } {
     fail Problem { place: network.nodes[at].site.place(), fault: :unsupplied(component.name, kg) }
   }
@@ -191,11 +255,13 @@ fn settle_component(network: Network, component: Component, evidence: Evidence) 
   })
 
   proof fuel_is_covered(network, outflows, produced, evidence.fuel)
-  stock = draw_down(evidence.opening, evidence.products.sum())
+  stock = draw_down(evidence.opening, line.landed)
   accounts = follow_to_shore(network, produced, evidence.fuel, stock, evidence.products)
   wells =
     List.filled_by(accounts.size, at => accounts[at].trace_to_wells(evidence.wells[at], stock[at]))
   Ledger {
+    opening: line.opening,
+    closing: line.opening + arrived - line.landed,
     products: evidence.products,
     is_supplied: evidence.is_supplied,
     outflows,

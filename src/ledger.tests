@@ -1,8 +1,9 @@
-import ./period { Fuel, Period }
-import ./samples { day, pure }
+import ./period { Fuel, Meter, max_kg }
+import ./samples { by_mass, day, holding, pure, simple_field, simple_period }
+import ./stock { Holding }
 
-fn settled(period: Period) -> List<Ledger> {
-  settle(Network(period), period.components, period.terminal.products)
+fn settled(period: Period, opening: [Holding] = []) -> List<Ledger> {
+  settle(Network(period), period, Opening(period, opening))
 }
 
 test "the only sour field gets all the CO2, and it goes to the vent" {
@@ -28,4 +29,51 @@ test "fuel can't hold a component that only joins further down" {
     place: `junction "North hub"`,
     fault: :unsupplied("CO2", 5),
   }
+}
+
+// East supplies 10,000 kg of gas, and West is shut in.
+fn with_stock(kg: Kg) -> Period {
+  var period =
+    simple_period(10_000, [simple_field("East", "Shore", 10_000), simple_field("West", "Shore", 0)])
+  period.terminal.stock = Meter { kg, uncertainty_percent: 1 }
+  period
+}
+
+test "the opening stock lands first, so it's this period's gas that stays" {
+  gas = settled(with_stock(200), [holding("West", 200)])[0]
+  expect gas.opening == 200 and gas.closing == 200
+  expect gas.accounts[1..] == [
+    Account { opening: 0, produced: 10_000, fuel: [], products: [9800], closing: 200 },
+    Account { opening: 200, produced: 0, fuel: [], products: [200], closing: 0 },
+  ]
+}
+
+test "a component that no field supplied lands only if the opening stock covers it" {
+  var period = with_stock(0)
+  period.terminal.products[0].composition = by_mass([("gas", 99), ("oil", 1)])
+  expect settled(period, [holding("West", 100, "oil")])[1].accounts[2].products == [100]
+  expect settled(period, [holding("West", 99, "oil")]) fails Problem {
+    place: `terminal "Shore"`,
+    fault: :short_stock("oil", 100, 99),
+  }
+}
+
+test "the closing stock is limited, in one component or in all of them together" {
+  second = each("gas", "oil")
+  fields = [simple_field("East", "Shore", 1000, 1, pure(second)), simple_field("West", "Shore", 0)]
+  var period = simple_period(0, fields)
+  period.terminal.stock = Meter { kg: max_kg, uncertainty_percent: 100 }
+  period.fields[0].meters[0].uncertainty_percent = 0.000001
+  expect settled(period, [holding("West", max_kg - 1000)]).sum(ledger => ledger.closing) == max_kg
+  expect settled(period, [holding("West", max_kg - 999)]) fails Problem {
+    place: "closing stock",
+    fault: :too_much,
+  }
+}
+
+test "so is one that's far more than any pipe can carry" {
+  var period = simple_period(0, ["A", "B", "C"].map(name => simple_field(name, "Shore", 1000)))
+  period.terminal.stock = Meter { kg: max_kg, uncertainty_percent: 100 }
+  for edit field in period.fields { field.meters[0].kg = max_kg }
+  expect settled(period) fails Problem { place: "closing stock", fault: :too_much }
 }

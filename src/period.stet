@@ -25,7 +25,8 @@ pub data Period {
 
 pub Period is Json
 
-pub data Terminal { name: Name, products: List<Product> }
+// `stock` is what the line holds at the period's end, past every junction.
+pub data Terminal { name: Name, products: List<Product>, stock: Meter? = none }
 
 // A stream that leaves the terminal. One that isn't saleable, such as a flare, is still allocated.
 pub data Product { name: Name, kg: Reading, composition: Composition, saleable: Bool = true }
@@ -131,6 +132,10 @@ pub fn Period.check(self) {
   check_unique(at_terminal, @terminal.products.map(product => product.name))
   for product in @terminal.products {
     @check_composition(place("product", product.name), product.composition)
+  }
+
+  if @terminal.stock is some(stock) {
+    @check_composition("{at_terminal}, stock", stock.composition)
   }
 
   for junction in @junctions {

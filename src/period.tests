@@ -37,6 +37,7 @@ test "every composition is checked" {
     == "junction \"Tee\", fuel: {unknown}"
   meter = Meter { kg: 1, uncertainty_percent: 1, composition: pure("argon") }
   expect refusal(p => p.junctions[0].meter = meter) == "junction \"Tee\", meter: {unknown}"
+  expect refusal(p => p.terminal.stock = meter) == "terminal \"Shore\", stock: {unknown}"
   expect refusal(p => p.fields[0].meters[1].composition = pure("argon"))
     == "field \"Alder\", meter: {unknown}"
   tested = WellTest { kg_per_hour: 1, uncertainty_percent: 1, composition: pure("argon") }

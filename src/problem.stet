@@ -16,10 +16,12 @@ pub type Fault =
   | never_ashore
   | failed_field_meter(kg: Int, tested_kg: Int)
   | failed_junction_meter(kg: Int, upstream_kg: Int)
+  | no_opening
   | not_in_period(kind: Text)
   | repeated_holding
   | no_gas_to_burn
   | unsupplied(component: Text, kg: Int)
+  | short_stock(component: Text, kg: Int, opening_kg: Int)
 
 // `place` says where the fault is, as in `field "Alder", well "A1"`.
 pub data Problem { place: Text, fault: Fault }
@@ -50,9 +52,16 @@ fn Fault.message(self) -> Text {
       "its meter and the fuel burned up to there come to {kg.with_commas()} kg, "
         + "less than a tenth of the {upstream_kg.with_commas()} kg that the fields behind it read, "
         + "so the meter may have failed"
+    :no_opening => "it has a `stock` reading, but no opening stock was given"
     :not_in_period(kind) => "the period has no such {kind}"
     :repeated_holding => "the entry is repeated"
     :no_gas_to_burn => "it burned fuel, but the readings show no gas reaching it"
-    :unsupplied(name, kg) => "{kg.with_commas()} kg of {json.quote(name)} was measured here, but no field upstream supplied any"
+    :unsupplied(name, kg) => unsupplied(name, kg)
+    :short_stock(name, kg, opening_kg) => "{unsupplied(name, kg)}, "
+      + "and the {opening_kg.with_commas()} kg in the opening stock doesn't cover the products"
   }
+}
+
+fn unsupplied(component: Str, kg: Int) -> Text {
+  "{kg.with_commas()} kg of {json.quote(component)} was measured here, but no field upstream supplied any"
 }

@@ -323,3 +323,11 @@ pub spec fn names_are_known(holdings: [Holding], period: Period) -> Bool {
       }
   }
 }
+
+// Whether an opening stock of `held` is enough for component number `c` to count as supplied.
+pub spec fn is_in_stock(period: Period, c: Int, held: Int) -> Bool {
+  held > 0
+    and held >= period.terminal.products.sum(product => {
+      product.composition.split(product.kg, period.components).get(c) else 0
+    })
+}

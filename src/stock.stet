@@ -1,6 +1,6 @@
 // The stock in the line, which one period hands on to the next as a list of names.
 import json { Json }
-import ./allocation { Masses, held_by, held_in_all, kg_of, kg_under, names_are_known }
+import ./allocation { Masses, held_by, held_in_all, is_in_stock, names_are_known }
 import ./mass { Kg }
 import ./period { Period, check_total }
 import ./problem { Fault, Problem, place }
@@ -55,6 +55,24 @@ fn Opening.add(edit self, holding: Holding) {
   if masses.has(holding.component) { fail holding.problem(:repeated_holding) }
   masses[holding.component] = holding.kg
   @totals.get_or_insert(holding.component, 0) += holding.kg
+}
+
+// For each component, whether there's some, and at least what the products' analyses show. Then it
+// counts as supplied ashore, even if no field supplied it in this period.
+pub fn Opening.covers_products(self, period: Period) -> List<Bool> {
+  claim result.size == period.components.size
+  claim every c, component in period.components {
+    result[c] == is_in_stock(period, c, @total_kg(component.name))
+  }
+
+  stated = period.terminal.products.map(product => {
+    product.composition.split(product.kg, period.components)
+  })
+
+  List.filled_by(period.components.size, c => {
+    held = @total_kg(period.components[c].name)
+    held > 0 and held >= stated.sum(parts => parts[c])
+  })
 }
 
 fn Holding.problem(self, fault: Fault) -> Problem {

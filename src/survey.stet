@@ -107,16 +107,14 @@ fn outlook_at(site: Site, inlets: [Outlook], components: [Component]) -> Outlook
   Outlook { readings, outflow, supplied, doubt, fuel }
 }
 
-// The mass fractions of `kg` of fuel with no analysis, where the readings upstream lead
-// to `expected`. Any more than that has the mixture that the fields supplied, since fuel may have
-// left nothing of their readings but a rounding error. They're all 0 if the fields supplied
-// nothing.
-fn fuel_mixture(kg: Kg, expected: Stream, supplied: Stream) -> List<F64> {
+// The mass fractions of `kg` with no analysis, where the readings upstream lead to `expected`. Any
+// more than that has the mixture of `extra`. They're all 0 if both are empty.
+fn topped_up(kg: Kg, expected: Stream, extra: [F64]) -> List<F64> {
   claim result.size == expected.size
 
   masses = stream.masses_of(expected)
   excess = max(F64(kg) - masses.sum(), 0.0)
-  of_excess = stream.fractions_of(stream.masses_of(supplied))
+  of_excess = stream.fractions_of(extra)
   stream.fractions_of(List.filled_by(masses.size, c => masses[c] + excess * of_excess[c]))
 }
 
@@ -129,7 +127,8 @@ fn split_fuel(fuel: Fuel, inflow: Stream, supplied: Stream, components: [Compone
     return composition.split_without_trace(fuel.kg, components, stream.carried(supplied))
   }
 
-  weights = fuel_mixture(fuel.kg, inflow, supplied).map(weight_of)
+  // Earlier fuel may have left nothing of the fields' readings but a rounding error.
+  weights = topped_up(fuel.kg, inflow, stream.masses_of(supplied)).map(weight_of)
   if fuel.kg > 0 and weights.all(weight => weight == 0) { return none }
   apportion(fuel.kg, weights)
 }
@@ -164,6 +163,33 @@ fn meter_mixture(kg: Kg, expected: Stream, doubt: [F64]) -> List<F64> {
   stream.fractions_of(List.filled_by(masses.size, c => {
     max(masses[c] + difference * of_difference[c], 0.0)
   }))
+}
+
+// What the stock reading says of each component. `ashore` is the terminal's outlook, and `opening`
+// is by component. A zero has no estimate, since it's believed outright.
+pub fn stock_reading(
+  stock: Meter?,
+  ashore: Outlook,
+  opening: [Kg],
+  components: [Component],
+) -> Stream {
+  meter = stock else return stream.nothing(components.size)
+  if meter.kg == 0 { return stream.nothing(components.size) }
+  if meter.composition is some(composition) {
+    return stream.analyzed(F64(meter.kg), meter.uncertainty_percent, composition, components)
+  }
+
+  expected = stream.masses_of(ashore.outflow)
+  extra = if opening.sum() > 0 {
+    opening.map(kg => F64(kg))
+  } else if expected.sum() > 0.0 {
+    expected
+  } else {
+    stream.masses_of(ashore.supplied)
+  }
+
+  fractions = topped_up(meter.kg, ashore.outflow, extra)
+  stream.assumed(F64(meter.kg), meter.uncertainty_percent, fractions)
 }
 
 // A meter has already corrected much of the error behind it, so less is left for the next to find.

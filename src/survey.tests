@@ -87,3 +87,24 @@ test "a component of that mixture stops at zero, and the rest are scaled to the 
   ]
   expect read_at_hub(1800, fields) == "900±9 none 900±9"
 }
+
+// East's 1000 kg of gas and North's 1000 kg of oil meet at Hub, which burns some of them.
+fn read_in_line(kg: Kg, fuel: Fuel, opening: [Kg]) -> Text {
+  fields = [simple_field("East", "Hub", 1000), simple_field("North", "Hub", 1000, 1, pure("oil"))]
+  period = simple_period(0, fields, [Junction { name: "Hub", flows_to: "Shore", fuel }])
+  ashore = survey(Network(period), period.components)[0]
+  show(stock_reading(Meter { kg, uncertainty_percent: 1 }, ashore, opening, period.components))
+}
+
+test "stock with no analysis is what arrives after fuel, and then like the opening stock" {
+  fuel = Fuel { kg: 500, composition: pure("gas") }
+  expect read_in_line(900, fuel, [30, 0, 10]) == "300±3 600±6 none"
+  expect read_in_line(1900, fuel, [30, 0, 10]) == "800±8 1000±10 100±1"
+  expect read_in_line(0, fuel, [30, 0, 10]) == "none none none"
+}
+
+test "with no opening stock, it's all like what arrives, or else like what was supplied" {
+  expect read_in_line(3000, Fuel { kg: 500, composition: pure("gas") }, [0; 3])
+    == "1000±10 2000±20 none"
+  expect read_in_line(3000, Fuel { kg: 2000 }, [0; 3]) == "1500±15 1500±15 none"
+}
