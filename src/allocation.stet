@@ -9,28 +9,43 @@ import ./left_out { LeftOut }
 import ./mass { Kg }
 import ./owners { pay_owners }
 import ./period { Field, Junction, Period }
-import ./stock { Holding }
+import ./stock { Holding, list_closing }
 import ./supply { has_supplied }
 
 // Kilograms by component name. A component with none is left out.
 pub type Masses = Map<Text, Kg>
 
-// `junctions` starts with the terminal, whose outflow is its products.
+// `junctions` starts with the terminal, whose outflow is its products. `closing_stock` is the next
+// period's opening. In a period with no stock it's none, and so is every `opening` and `closing`.
 pub data Allocation is Json {
   junctions: Map<Text, Balance>,
   fields: Map<Text, FieldShare>,
   owners: Map<Text, OwnerShare>,
   adjustments: List<Adjustment>,
+  closing_stock: List<Holding>?,
   left_out: List<LeftOut>,
 }
 
-// `inflows` is by the name of the junction or field that each came from.
-pub data Balance is Json { inflows: Map<Text, Masses>, fuel: Masses, outflow: Masses }
+// `inflows` is by the name of the junction or field that each came from. Only the terminal
+// holds any stock.
+pub data Balance is Json {
+  inflows: Map<Text, Masses>,
+  fuel: Masses,
+  outflow: Masses,
+  opening: Masses?,
+  closing: Masses?,
+}
 
 pub data FieldShare { total: Share, wells: Map<Text, Share> }
 
-// What a field or a well produced, and where that went. `fuel` is by compressor.
-pub data Share is Json { produced: Masses, fuel: Map<Text, Masses>, products: Map<Text, Masses> }
+// What a field or a well produced or had in the line, and where that went. `fuel` is by compressor.
+pub data Share is Json {
+  produced: Masses,
+  fuel: Map<Text, Masses>,
+  products: Map<Text, Masses>,
+  opening: Masses?,
+  closing: Masses?,
+}
 
 // An owner's kilograms of each saleable product, in all and from each well of their fields.
 pub data OwnerShare is Json { products: Map<Text, Kg>, wells: List<Source> }
@@ -45,7 +60,8 @@ pub fn Share.kg_of(self, product: Str) -> Kg {
 }
 
 // Fails with a Problem if the period makes no sense, or can't be allocated within the rules.
-pub fn allocate(period: Period) -> Allocation {
+// `opening` is what the line held at the start, and is given just when the terminal has a `stock`.
+pub fn allocate(period: Period, opening: [Holding]? = none) -> Allocation {
   // rules.stet spells these out.
   claim if succeeds { all_balance(result.junctions, period) }
   claim if succeeds {
@@ -68,7 +84,12 @@ pub fn allocate(period: Period) -> Allocation {
   }
 
   claim if succeeds { has_no_failed_meter(period) }
-  claim if succeeds { reports_traces(result.left_out, period) }
+  claim if succeeds { reports_traces(result.left_out, period, opening else []) }
+  claim if succeeds {
+    (opening is none) == (period.terminal.stock is none)
+      and (result.closing_stock is none) == (opening is none)
+      and carries_stock(opening else [], result.closing_stock else [], result.fields, period)
+  }
 
   // A field with a flowing well is never taken to have supplied nothing.
   claim if succeeds {
@@ -79,7 +100,7 @@ pub fn allocate(period: Period) -> Allocation {
     }
   }
 
-  books = Books(period)
+  books = Books(period, opening)
   junctions = books.balances()
   fields = books.field_shares()
   proof shares_add_up(books, junctions, fields.values())
@@ -87,6 +108,7 @@ pub fn allocate(period: Period) -> Allocation {
   owners = pay_owners(period, fields)
   Allocation {
     adjustments: adjustments(period, junctions, fields),
+    closing_stock: if opening is none { none } else { list_closing(fields) },
     junctions,
     fields,
     owners,

@@ -3,7 +3,8 @@ part proofs/books, proofs/totals
 
 import ./account { Account }
 import ./allocation { Balance, FieldShare, Masses, Share, all_balance, has_only, is_shared_in_full }
-import ./allocation { has_no_failed_meter, kg_of, kg_under, reports_traces }
+import ./allocation { has_no_failed_meter, is_stock_of, kg_held, kg_of, kg_under, names_are_known }
+import ./allocation { reports_traces }
 import ./composition { Component }
 import ./failed_meter { check_meters }
 import ./fuel { Charge, charged_by }
@@ -12,17 +13,20 @@ import ./left_out { LeftOut, knows_suppliers, list_left_out }
 import ./mass { Kg }
 import ./network { Network, route_by_name }
 import ./period { Field, Period }
-import ./problem { Problem, place }
-import ./stock { Opening }
+import ./stock { Holding, Opening }
 import ./survey { fuel_reading }
 
-// A sound period, its network, and a ledger for each of its components.
-pub type Books { period: read Period, network: Network, ledgers: List<Ledger> }
+// A sound period, its opening stock, its network, and a ledger for each of its components.
+pub type Books { period: read Period, opening: Opening, network: Network, ledgers: List<Ledger> }
   claim @period.is_sound() and @network.follows(@period)
   claim @ledgers.size == @period.components.size and every c, ledger in @ledgers {
     ledger.products.size == @period.terminal.products.size
       and ledger.keeps_rules(@network, @period.components[c])
+      and ledger.opens_with(@network, @period.components[c].name, @opening)
   }
+
+  claim @period.terminal.stock is not none
+    or every ledger in @ledgers { ledger.opening == 0 and ledger.closing == 0 }
 
   claim every j, product in @period.terminal.products {
     @ledgers.sum(ledger => ledger.products[j]) == product.kg
@@ -34,28 +38,31 @@ pub type Books { period: read Period, network: Network, ledgers: List<Ledger> }
 
   claim knows_suppliers(@ledgers, @network, @period)
 
-pub fn Books.new(period: Period) -> Books {
+pub fn Books.new(period: Period, holdings: [Holding]?) -> Books {
   claim if succeeds {
     identical(result.period, period) and has_no_failed_meter(period)
+  }
+
+  claim if succeeds {
+    (holdings is none) == (period.terminal.stock is none)
+      and result.opening.holdings == (holdings else [])
+      and names_are_known(result.opening.holdings, period)
   }
 
   period.check()
   network = Network(period)
   check_meters(period, network)
-  if period.terminal.stock is not none {
-    fail Problem { place: place("terminal", period.terminal.name), fault: :no_opening }
-  }
-
-  ledgers = settle(network, period, Opening(period, []))
-  Books { period, network, ledgers }
+  opening = Opening(period, holdings)
+  ledgers = settle(network, period, opening)
+  Books { period, opening, network, ledgers }
 }
 
 fn Books.name(self, at: Size) -> Str { @network.nodes[at].site.name() }
 
 pub fn Books.left_out(self) -> List<LeftOut> {
-  claim reports_traces(result, @period)
+  claim reports_traces(result, @period, @opening.holdings)
 
-  list_left_out(@period, @network, @ledgers)
+  list_left_out(@period, @opening, @network, @ledgers)
 }
 
 pub fn Books.balances(self) -> Map<Text, Balance> {
@@ -89,12 +96,16 @@ pub spec fn Books.shows_balances(self, balances: Map<Text, Balance>, end: Size) 
 // The balance says what the ledgers do of node `at`.
 pub spec fn Books.is_balance_at(self, balance: Balance, at: Size) -> Bool {
   at < @network.nodes.size
-    and balance.is_balanced(@period.components)
+    and balance.is_balanced(@period)
     and balance.fuel.values().sum() == fuel_reading(@network.nodes[at].site)
     and every name, _ in balance.inflows { @period.has_pipe(name, @name(at)) }
     and every c, component in @period.components {
       kg_of(balance.fuel, component.name) == @ledgers[c].fuel[at]
-        and kg_of(balance.outflow, component.name) == @ledgers[c].outflows[at]
+        and kg_of(balance.outflow, component.name) == @ledgers[c].sent_from(at)
+        and kg_held(balance.opening, component.name)
+          == (if at == 0 { @ledgers[c].opening } else { 0 })
+        and kg_held(balance.closing, component.name)
+          == (if at == 0 { @ledgers[c].closing } else { 0 })
         and every inlet in @network.nodes[at].first_inlet..@network.nodes[at].end_inlet {
           kg_under(balance.inflows, @name(inlet), component.name) == @ledgers[c].outflows[inlet]
         }
@@ -128,8 +139,19 @@ fn Books.balance(self, at: Size) -> Balance {
   Balance {
     inflows,
     fuel: by_component(components, @ledgers.map(ledger => ledger.fuel[at])),
-    outflow: by_component(components, @ledgers.map(ledger => ledger.outflows[at])),
+    outflow: by_component(components, @ledgers.map(ledger => ledger.sent_from(at))),
+    opening: @stock(@ledgers.map(ledger => if at == 0 { ledger.opening } else { 0 })),
+    closing: @stock(@ledgers.map(ledger => if at == 0 { ledger.closing } else { 0 })),
   }
+}
+
+fn Books.stock(self, amounts: [Kg]) -> Masses? {
+  proved require amounts.size == @period.components.size
+  proved require @period.terminal.stock is not none or every kg in amounts { kg == 0 }
+  claim is_stock_of(result, @period)
+  claim every c, component in @period.components { kg_held(result, component.name) == amounts[c] }
+
+  if @period.terminal.stock is none { none } else { by_component(@period.components, amounts) }
 }
 
 pub fn Books.field_shares(self) -> Map<Text, FieldShare> {
@@ -205,6 +227,7 @@ spec fn Books.can_name(self, field: Field, accounts: [Account]) -> Bool {
   accounts.size == @period.components.size and every account in accounts {
     account.is_whole()
       and account.products.size == @period.terminal.products.size
+      and (@period.terminal.stock is not none or account.opening == 0 and account.closing == 0)
       and every charge in account.fuel { @can_charge(field, charge) }
   }
 }
@@ -224,6 +247,8 @@ pub spec fn Books.shows(self, share: Share, accounts: [Account]) -> Bool {
     and share.produced.values().sum() == accounts.sum(account => account.produced)
     and every c, component in @period.components {
       kg_of(share.produced, component.name) == accounts[c].produced
+        and kg_held(share.opening, component.name) == accounts[c].opening
+        and kg_held(share.closing, component.name) == accounts[c].closing
     }
     and @shows_fuel(share.fuel, accounts)
     and @shows_products(share.products, accounts, @period.terminal.products.size)
@@ -264,6 +289,8 @@ fn Books.share(self, field: Field, accounts: [Account]) -> Share {
     produced: by_component(@period.components, accounts.map(account => account.produced)),
     fuel: @by_compressor(field, accounts),
     products: @by_product(accounts),
+    opening: @stock(accounts.map(account => account.opening)),
+    closing: @stock(accounts.map(account => account.closing)),
   }
 }
 

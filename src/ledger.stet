@@ -1,6 +1,7 @@
 // Allocates each component from shore back to the wells. The spec's rules are claimed here by
 // node, and in rules.stet by name.
 import ./account { Account, Drawdown, deliver, draw_down, total_of }
+import ./allocation { held_by }
 import ./balance { Line, Unsupplied, find_arrived, is_balanced, work_backward }
 import ./composition { Component }
 import ./estimate { Estimate }
@@ -24,6 +25,11 @@ pub data Ledger {
   fuel: List<Kg>,
   accounts: List<Account>,
   wells: List<List<Account>>,
+}
+
+// What left a node. From the terminal that's the products, and not what arrived there.
+pub fn Ledger.sent_from(self, at: Size) -> Kg {
+  if at == 0 { @products.sum() } else { @outflows[at] }
 }
 
 // Rule 1. The terminal's outflow is what joins the stock, and a field's is what it produced.
@@ -71,8 +77,9 @@ pub spec fn Ledger.opens_with(self, network: Network, component: Str, opening: O
 
 pub spec fn is_opening_at(site: Site, component: Str, opening: Opening, wells: [Kg]) -> Bool {
   :field(field) = site else return wells.size == 0
-  wells.size == field.wells.size
-    and every w, well in field.wells { wells[w] == opening.kg(field.name, well.name, component) }
+  wells.size == field.wells.size and every w, well in field.wells {
+    wells[w] == held_by(opening.holdings, field.name, well.name, component)
+  }
 }
 
 // Each product and each stock is divided exactly among the fields, and each field's account among

@@ -1,8 +1,8 @@
-import ./period { Fuel, Meter, max_kg }
-import ./samples { by_mass, day, holding, pure, simple_field, simple_period }
+import ./period { Fuel, max_kg }
+import ./samples { by_mass, day, holding, pure, simple_field, simple_period, with_stock }
 import ./stock { Holding }
 
-fn settled(period: Period, opening: [Holding] = []) -> List<Ledger> {
+fn settled(period: Period, opening: [Holding]? = none) -> List<Ledger> {
   settle(Network(period), period, Opening(period, opening))
 }
 
@@ -32,15 +32,12 @@ test "fuel can't hold a component that only joins further down" {
 }
 
 // East supplies 10,000 kg of gas, and West is shut in.
-fn with_stock(kg: Kg) -> Period {
-  var period =
-    simple_period(10_000, [simple_field("East", "Shore", 10_000), simple_field("West", "Shore", 0)])
-  period.terminal.stock = Meter { kg, uncertainty_percent: 1 }
-  period
+fn shut_in() -> Period {
+  simple_period(10_000, [simple_field("East", "Shore", 10_000), simple_field("West", "Shore", 0)])
 }
 
 test "the opening stock lands first, so it's this period's gas that stays" {
-  gas = settled(with_stock(200), [holding("West", 200)])[0]
+  gas = settled(with_stock(shut_in(), 200), [holding("West", 200)])[0]
   expect gas.opening == 200 and gas.closing == 200
   expect gas.accounts[1..] == [
     Account { opening: 0, produced: 10_000, fuel: [], products: [9800], closing: 200 },
@@ -49,7 +46,7 @@ test "the opening stock lands first, so it's this period's gas that stays" {
 }
 
 test "a component that no field supplied lands only if the opening stock covers it" {
-  var period = with_stock(0)
+  var period = with_stock(shut_in(), 0)
   period.terminal.products[0].composition = by_mass([("gas", 99), ("oil", 1)])
   expect settled(period, [holding("West", 100, "oil")])[1].accounts[2].products == [100]
   expect settled(period, [holding("West", 99, "oil")]) fails Problem {
@@ -61,8 +58,7 @@ test "a component that no field supplied lands only if the opening stock covers 
 test "the closing stock is limited, in one component or in all of them together" {
   second = each("gas", "oil")
   fields = [simple_field("East", "Shore", 1000, 1, pure(second)), simple_field("West", "Shore", 0)]
-  var period = simple_period(0, fields)
-  period.terminal.stock = Meter { kg: max_kg, uncertainty_percent: 100 }
+  var period = with_stock(simple_period(0, fields), max_kg, 100)
   period.fields[0].meters[0].uncertainty_percent = 0.000001
   expect settled(period, [holding("West", max_kg - 1000)]).sum(ledger => ledger.closing) == max_kg
   expect settled(period, [holding("West", max_kg - 999)]) fails Problem {
@@ -72,8 +68,8 @@ test "the closing stock is limited, in one component or in all of them together"
 }
 
 test "so is one that's far more than any pipe can carry" {
-  var period = simple_period(0, ["A", "B", "C"].map(name => simple_field(name, "Shore", 1000)))
-  period.terminal.stock = Meter { kg: max_kg, uncertainty_percent: 100 }
+  fields = ["A", "B", "C"].map(name => simple_field(name, "Shore", 1000))
+  var period = with_stock(simple_period(0, fields), max_kg, 100)
   for edit field in period.fields { field.meters[0].kg = max_kg }
-  expect settled(period) fails Problem { place: "closing stock", fault: :too_much }
+  expect settled(period, []) fails Problem { place: "closing stock", fault: :too_much }
 }

@@ -2,30 +2,39 @@
 part proofs/left_out
 
 import json { Json }
-import ./allocation { is_reported, reports_traces, was_supplied }
+import ./allocation { counts_as_supplied, is_reported, reports_traces, was_supplied }
 import ./composition { Component }
 import ./ledger { Ledger, has_suppliers }
 import ./mass { Kg }
 import ./network { Network, upstream_by_name }
 import ./period { Period }
+import ./stock { Opening }
 import ./supply { has_supplied }
 
 // `site` names the terminal, or for fuel, which has no `product`, the junction that burned it.
 pub data LeftOut is Json { site: Text, product: Text?, component: Text, kg: Kg }
 
-// The ledgers give a component only to the fields that supplied it. So if an analysis shows one
-// that no field upstream did, and the period was still settled, it was left out.
-pub fn list_left_out(period: Period, network: Network, ledgers: [Ledger]) -> List<LeftOut> {
+// The ledgers give a component only to the fields that supplied it or had it in stock. So if an
+// analysis shows one that doesn't count as supplied, and the period was still settled, it was left
+// out.
+pub fn list_left_out(
+  period: Period,
+  opening: Opening,
+  network: Network,
+  ledgers: [Ledger],
+) -> List<LeftOut> {
   proved require network.follows(period) and knows_suppliers(ledgers, network, period)
-  claim reports_traces(result, period)
+  claim reports_traces(result, period, opening.holdings)
 
   components = period.components
+  is_in_stock = opening.covers_products(period)
   var all = List<LeftOut>()
   for done, product in period.terminal.products {
     invariant every earlier in period.terminal.products[..done] {
       is_reported(
         all,
         period,
+        opening.holdings,
         period.terminal.name,
         earlier.name,
         earlier.composition.split(earlier.kg, components),
@@ -34,14 +43,21 @@ pub fn list_left_out(period: Period, network: Network, ledgers: [Ledger]) -> Lis
 
     stated = product.composition.split(product.kg, components)
     proof suppliers_by_name(ledgers, network, period, 0)
-    is_supplied = ledgers.map(ledger => ledger.is_supplied[0])
-    all.append(unsupplied(period, period.terminal.name, product.name, stated, is_supplied))
+    is_supplied = List.filled_by(ledgers.size, c => ledgers[c].is_supplied[0] or is_in_stock[c])
+    all.append(unsupplied(period, opening, period.terminal.name, product.name, stated, is_supplied))
   }
 
   for j, junction in period.junctions {
     invariant every earlier in period.junctions[..j] {
       if earlier.fuel is some(fuel) and fuel.composition is some(composition) {
-        is_reported(all, period, earlier.name, none, composition.split(fuel.kg, components))
+        is_reported(
+          all,
+          period,
+          opening.holdings,
+          earlier.name,
+          none,
+          composition.split(fuel.kg, components),
+        )
       }
     }
 
@@ -51,7 +67,7 @@ pub fn list_left_out(period: Period, network: Network, ledgers: [Ledger]) -> Lis
     at = network.junction_nodes[j]
     proof suppliers_by_name(ledgers, network, period, at)
     is_supplied = ledgers.map(ledger => ledger.is_supplied[at])
-    all.append(unsupplied(period, junction.name, none, stated, is_supplied))
+    all.append(unsupplied(period, opening, junction.name, none, stated, is_supplied))
   }
 
   all
@@ -59,17 +75,18 @@ pub fn list_left_out(period: Period, network: Network, ledgers: [Ledger]) -> Lis
 
 fn unsupplied(
   period: Period,
+  opening: Opening,
   site: Str,
   product: Str?,
   stated: [Kg],
   is_supplied: [Bool],
 ) -> List<LeftOut> {
   proved require stated.size == is_supplied.size == period.components.size
-  proved require every c, component in period.components {
-    not is_supplied[c] or was_supplied(period, site, component)
+  proved require every c, counts in is_supplied {
+    not counts or counts_as_supplied(period, opening.holdings, site, c)
   }
 
-  claim is_reported(result, period, site, product, stated)
+  claim is_reported(result, period, opening.holdings, site, product, stated)
 
   var lines = List<LeftOut>()
   for c, kg in stated {

@@ -17,6 +17,7 @@ pub type Fault =
   | failed_field_meter(kg: Int, tested_kg: Int)
   | failed_junction_meter(kg: Int, upstream_kg: Int)
   | no_opening
+  | no_stock_reading
   | not_in_period(kind: Text)
   | repeated_holding
   | no_gas_to_burn
@@ -53,6 +54,7 @@ fn Fault.message(self) -> Text {
         + "less than a tenth of the {upstream_kg.with_commas()} kg that the fields behind it read, "
         + "so the meter may have failed"
     :no_opening => "it has a `stock` reading, but no opening stock was given"
+    :no_stock_reading => "an opening stock was given, but it has no `stock` reading"
     :not_in_period(kind) => "the period has no such {kind}"
     :repeated_holding => "the entry is repeated"
     :no_gas_to_burn => "it burned fuel, but the readings show no gas reaching it"

@@ -7,10 +7,23 @@ pub spec fn kg_under(table: Map<Text, Masses>, name: Str, component: Str) -> Int
   if table.get(name) is some(masses) { kg_of(masses, component) } else { 0 }
 }
 
+pub spec fn kg_held(stock: Masses?, component: Str) -> Int {
+  if stock is some(masses) { kg_of(masses, component) } else { 0 }
+}
+
 // The rules are stated for the period's components, so nothing may be listed under another name.
 pub spec fn has_only(masses: Masses, components: [Component]) -> Bool {
   every name, _ in masses {
     any component in components { component.name == name }
+  }
+}
+
+// Rule 10. A stock is shown just when the period has one.
+pub spec fn is_stock_of(stock: Masses?, period: Period) -> Bool {
+  if stock is some(masses) {
+    period.terminal.stock is not none and has_only(masses, period.components)
+  } else {
+    period.terminal.stock is none
   }
 }
 
@@ -21,26 +34,36 @@ pub spec fn all_balance(junctions: Map<Text, Balance>, period: Period) -> Bool {
   junctions.get(period.terminal.name) is some(terminal)
     and terminal.fuel.values().sum() == 0
     and every name, balance in junctions {
-      balance.is_balanced(period.components)
+      balance.is_balanced(period)
         and every inlet, _ in balance.inflows { period.has_pipe(inlet, name) }
         and (name == period.terminal.name or period.junctions.any(known => known.name == name))
     }
     and every junction in period.junctions {
       junctions.get(junction.name) is some(balance)
         and balance.fuel.values().sum() == (junction.fuel?.kg else 0)
+        and balance.has_no_stock(period.components)
         and junctions.get(junction.flows_to) is some(next)
         and next.receives(balance.outflow, junction.name, period.components)
     }
 }
 
-pub spec fn Balance.is_balanced(self, components: [Component]) -> Bool {
-  has_only(@fuel, components)
-    and has_only(@outflow, components)
-    and every _, masses in @inflows { has_only(masses, components) }
-    and every component in components {
-      @inflows.values().sum(masses => kg_of(masses, component.name))
-        == kg_of(@outflow, component.name) + kg_of(@fuel, component.name)
+pub spec fn Balance.is_balanced(self, period: Period) -> Bool {
+  has_only(@fuel, period.components)
+    and has_only(@outflow, period.components)
+    and is_stock_of(@opening, period)
+    and is_stock_of(@closing, period)
+    and every _, masses in @inflows { has_only(masses, period.components) }
+    and every component in period.components {
+      name = component.name
+      kg_held(@opening, name) + @inflows.values().sum(masses => kg_of(masses, name))
+        == kg_of(@outflow, name) + kg_of(@fuel, name) + kg_held(@closing, name)
     }
+}
+
+pub spec fn Balance.has_no_stock(self, components: [Component]) -> Bool {
+  every component in components {
+    kg_held(@opening, component.name) == 0 and kg_held(@closing, component.name) == 0
+  }
 }
 
 // What leaves one end of a pipe is among the inflows at its other end.
@@ -66,12 +89,15 @@ pub spec fn FieldShare.is_fair(self, period: Period, field: Field) -> Bool {
     }
 }
 
-// All that was produced is a product, or was burned on the field's way to shore, and nothing else
-// is. So a share that produced nothing has no fuel or product either.
+// All that was in stock or was produced is a product, is still in stock, or was burned on the
+// field's way to shore, and nothing else is. Only what was produced is burned. So a share that
+// produced nothing has no fuel, and no more product or stock than it opened with.
 pub spec fn Share.is_whole(self, period: Period, field: Field) -> Bool {
   opaque
 
   has_only(@produced, period.components)
+    and is_stock_of(@opening, period)
+    and is_stock_of(@closing, period)
     and every name, masses in @fuel {
       period.is_on_route(field, name) and has_only(masses, period.components)
     }
@@ -79,10 +105,20 @@ pub spec fn Share.is_whole(self, period: Period, field: Field) -> Bool {
     and every product in period.terminal.products { @products.has(product.name) }
     and every _, masses in @products { has_only(masses, period.components) }
     and every component in period.components {
-      @fuel.values().sum(masses => kg_of(masses, component.name))
-          + @products.values().sum(masses => kg_of(masses, component.name))
-        == kg_of(@produced, component.name)
+      name = component.name
+      @burned(name) + @landed(name) + kg_held(@closing, name)
+          == kg_held(@opening, name) + kg_of(@produced, name)
+        and @burned(name) <= kg_of(@produced, name)
     }
+}
+
+// All of one component in a share's fuel, and in its products.
+pub spec fn Share.burned(self, component: Str) -> Int {
+  @fuel.values().sum(masses => kg_of(masses, component))
+}
+
+pub spec fn Share.landed(self, component: Str) -> Int {
+  @products.values().sum(masses => kg_of(masses, component))
 }
 
 // All of one product in a share, whatever its components.
@@ -90,7 +126,8 @@ pub spec fn Share.delivered(self, product: Str) -> Int {
   if @products.get(product) is some(masses) { masses.values().sum() } else { 0 }
 }
 
-// A field's wells add up to it: in what they produced, at each compressor and in each product.
+// A field's wells add up to it: in what they produced, in each stock, at each compressor and in
+// each product.
 pub spec fn FieldShare.is_traced(self, period: Period) -> Bool {
   opaque
 
@@ -98,6 +135,7 @@ pub spec fn FieldShare.is_traced(self, period: Period) -> Bool {
   every component in period.components {
     wells.sum(well => kg_of(well.produced, component.name))
         == kg_of(@total.produced, component.name)
+      and add_up_to(wells, @total.opening, @total.closing, component.name)
       and every junction in period.junctions {
         wells.sum(well => kg_under(well.fuel, junction.name, component.name))
           == kg_under(@total.fuel, junction.name, component.name)
@@ -112,8 +150,13 @@ pub spec fn FieldShare.is_traced(self, period: Period) -> Bool {
     }
 }
 
-// The rest of rule 4, and the same for the products: the fields' shares add up to what was burned
-// and what landed.
+pub spec fn add_up_to(shares: [Share], opening: Masses?, closing: Masses?, component: Str) -> Bool {
+  shares.sum(share => kg_held(share.opening, component)) == kg_held(opening, component)
+    and shares.sum(share => kg_held(share.closing, component)) == kg_held(closing, component)
+}
+
+// The rest of rule 4, and the same for the products and the stock: the fields' shares add up to
+// what was burned, what landed and what the line held.
 pub spec fn is_shared_in_full(
   junctions: Map<Text, Balance>,
   shares: [FieldShare],
@@ -132,6 +175,10 @@ pub spec fn is_shared_in_full(
       period.terminal.products.sum(product => {
         shares.sum(share => kg_under(share.total.products, product.name, component.name))
       }) == kg_of(terminal.outflow, component.name)
+    }
+    and every component in period.components {
+      totals = shares.map(share => share.total)
+      add_up_to(totals, terminal.opening, terminal.closing, component.name)
     }
     and every product in period.terminal.products {
       shares.sum(share => share.total.delivered(product.name)) == product.kg
@@ -257,16 +304,17 @@ pub spec fn tested(field: Field) -> Int {
 }
 
 // The last part of rule 8. `stated` is a reading, split by its whole analysis. Each component of it
-// was supplied upstream, or is listed with its kilograms.
+// counts as supplied, or is listed with its kilograms.
 pub spec fn is_reported(
   left_out: [LeftOut],
   period: Period,
+  opening: [Holding],
   site: Str,
   product: Str?,
   stated: [Kg],
 ) -> Bool {
   stated.size == period.components.size and every c, component in period.components {
-    stated[c] == 0 or was_supplied(period, site, component) or any line in left_out {
+    stated[c] == 0 or counts_as_supplied(period, opening, site, c) or any line in left_out {
       line.site == site
         and line.product == product
         and line.component == component.name
@@ -275,28 +323,63 @@ pub spec fn is_reported(
   }
 }
 
+pub spec fn counts_as_supplied(period: Period, opening: [Holding], site: Str, c: Int) -> Bool {
+  component = period.components.get(c) else return false
+  was_supplied(period, site, component)
+    or site == period.terminal.name and is_in_stock(period, c, held_in_all(opening, component.name))
+}
+
 pub spec fn was_supplied(period: Period, site: Str, component: Component) -> Bool {
   any field in period.fields {
     period.is_on_route(field, site) and has_supplied(field, component)
   }
 }
 
-pub spec fn reports_traces(left_out: [LeftOut], period: Period) -> Bool {
+pub spec fn reports_traces(left_out: [LeftOut], period: Period, opening: [Holding]) -> Bool {
   every product in period.terminal.products {
     stated = product.composition.split(product.kg, period.components)
-    is_reported(left_out, period, period.terminal.name, product.name, stated)
+    is_reported(left_out, period, opening, period.terminal.name, product.name, stated)
   }
     and every junction in period.junctions {
       if junction.fuel is some(fuel) and fuel.composition is some(composition) {
         is_reported(
           left_out,
           period,
+          opening,
           junction.name,
           none,
           composition.split(fuel.kg, period.components),
         )
       }
     }
+}
+
+// Rule 9, from one period's list to the next one's.
+pub spec fn carries_stock(
+  opening: [Holding],
+  closing: [Holding],
+  shares: Map<Text, FieldShare>,
+  period: Period,
+) -> Bool {
+  names_are_known(opening, period)
+    and names_are_known(closing, period)
+    and shares.size == period.fields.size
+    and every f, field in period.fields {
+      shares.value_at(f).wells.size == field.wells.size and every w, well in field.wells {
+        every component in period.components {
+          before = held_by(opening, field.name, well.name, component.name)
+          after = held_by(closing, field.name, well.name, component.name)
+          shares.value_at(f).wells.value_at(w).carries(component.name, before, after)
+            and (well.hours_open > 0 or after <= before)
+        }
+      }
+    }
+}
+
+pub spec fn Share.carries(self, component: Str, before: Int, after: Int) -> Bool {
+  kg_held(@opening, component) == before
+    and kg_held(@closing, component) == after
+    and before + kg_of(@produced, component) == @burned(component) + @landed(component) + after
 }
 
 // What a list of stock gives one well of one component.

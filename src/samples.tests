@@ -5,7 +5,7 @@ import ./composition { Component, Composition, Millionths, Percent }
 import ./estimate { Estimate }
 import ./mass { Kg }
 import ./period { Field, FieldMeter, Junction, Period, Product, Reading, Terminal, Uncertainty }
-import ./period { Well, WellTest }
+import ./period { Meter, Well, WellTest }
 import ./stock { Holding }
 
 pub const day_json: [u8] = embed "../examples/day.json"
@@ -71,10 +71,19 @@ pub fn simple_period(sales_kg: Reading, fields: [Field], junctions: [Junction] =
   }
 }
 
+pub fn with_stock(
+  take period: Period,
+  kg: Reading,
+  uncertainty_percent: Uncertainty = 1,
+) -> Period {
+  period.terminal.stock = Meter { kg, uncertainty_percent }
+  period
+}
+
 pub fn liquids(kg: Reading) -> Product { Product { name: "liquids", kg, composition: pure("oil") } }
 
 // The message that a period is refused with, or "accepted".
-pub fn verdict(period: Period) -> Text {
-  _ = allocate(period) catch problem { return problem.message() }
+pub fn verdict(period: Period, opening: [Holding]? = none) -> Text {
+  _ = allocate(period, opening) catch problem { return problem.message() }
   "accepted"
 }

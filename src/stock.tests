@@ -1,18 +1,18 @@
+import ./allocation { allocate }
 import ./period { max_kg }
-import ./samples { holding, simple_field, simple_period }
+import ./samples { by_mass, holding, liquids, simple_field, simple_period, verdict, with_stock }
 
-fn opened(holdings: [Holding]) -> Opening {
-  fields = [simple_field("East", "Shore", 1000), simple_field("West", "Shore", 1000)]
-  Opening(simple_period(2000, fields), holdings)
+fn east_and_west(sales_kg: Kg, east_kg: Kg, west_kg: Kg) -> Period {
+  fields = [simple_field("East", "Shore", east_kg), simple_field("West", "Shore", west_kg)]
+  simple_period(sales_kg, fields)
 }
 
-fn refusal(holdings: [Holding]) -> Text {
-  _ = opened(holdings) catch problem { return problem.message() }
-  "accepted"
-}
+fn refusal(holdings: [Holding]) -> Text { verdict(with_stock(east_and_west(0, 0, 0), 0), holdings) }
 
 test "the opening stock is looked up by name, in whatever order it came" {
-  opening = opened([holding("West", 5, "oil"), holding("East", 300), holding("West", 400)])
+  holdings = [holding("West", 5, "oil"), holding("East", 300), holding("West", 400)]
+  period = with_stock(east_and_west(0, 0, 0), 0)
+  opening = Opening(period, holdings)
   expect opening.kg("West", "W1", "gas") == 400 and opening.kg("West", "W1", "oil") == 5
   expect opening.kg("East", "E1", "oil") == 0
   expect opening.total_kg("gas") == 700 and opening.total_kg("H2S") == 0
@@ -37,4 +37,65 @@ test "the opening stock is limited to a billion tonnes" {
   expect refusal([holding("East", max_kg - 1), holding("West", 1, "oil")]) == "accepted"
   expect refusal([holding("East", each(max_kg, 1 << 56)), holding("West", 1, "oil")])
     == "opening stock: the masses add up to more than a billion tonnes"
+}
+
+test "a stock reading and an opening stock have to come together" {
+  period = east_and_west(2000, 1000, 1000)
+  expect verdict(with_stock(period, 0))
+    == "terminal \"Shore\": it has a `stock` reading, but no opening stock was given"
+  expect verdict(period, [])
+    == "terminal \"Shore\": an opening stock was given, but it has no `stock` reading"
+}
+
+test "gas that stays in the line is paid to its own field when it lands, though that's shut in" {
+  today = allocate(with_stock(east_and_west(1600, 1000, 1000), 400), [])
+  carried = today.closing_stock else panic("the period has stock")
+  expect carried == [holding("East", 200), holding("West", 200)]
+
+  tomorrow = allocate(with_stock(east_and_west(1300, 1000, 0), 100), carried)
+  expect tomorrow.owners.map((_, owner) => owner.products.values()) == [[1100], [200]]
+  expect tomorrow.closing_stock == [holding("East", 100)]
+}
+
+test "the closing stock is in the period's order, with no zeros" {
+  opening = [
+    holding("West", 4, "oil"),
+    holding("West", 3),
+    holding("East", 0, "oil"),
+    holding("East", 2, "H2S"),
+    holding("East", 1),
+  ]
+  expect allocate(with_stock(east_and_west(0, 0, 0), 0), opening).closing_stock
+    == [opening[4], opening[3], opening[1], opening[0]]
+}
+
+// East supplies 10,000 kg of gas, and the sales show 5 kg of oil.
+fn wet_sales() -> Period {
+  var period = with_stock(east_and_west(10_000, 10_000, 0), 0)
+  period.terminal.products[0].composition = by_mass([("gas", 99.95), ("oil", 0.05)])
+  period
+}
+
+test "a trace lands from a stock that covers it, and is left out if there's any less" {
+  covered = allocate(wet_sales(), [holding("West", 5, "oil")])
+  expect covered.left_out.is_empty() and covered.closing_stock == []
+  short = allocate(wet_sales(), [holding("West", 4, "oil")])
+  expect short.left_out.map(line => line.kg) == [5]
+  expect short.closing_stock == [holding("West", 4, "oil")]
+}
+
+test "the stock has to cover all the products together" {
+  var period = wet_sales()
+  period.terminal.products.push(liquids(100))
+  expect verdict(period, [holding("West", 105, "oil")]) == "accepted"
+  expect verdict(period, [holding("West", 104, "oil")])
+    == `terminal "Shore": 100 kg of "oil" was measured here, but no field upstream supplied any, `
+      + "and the 104 kg in the opening stock doesn't cover the products"
+}
+
+test "leaving out a trace can't scale a component up past the stock that there is" {
+  var period = wet_sales()
+  period.terminal.products[0].composition = by_mass([("gas", 49.98), ("oil", 50), ("H2S", 0.02)])
+  expect verdict(period, [holding("West", 5001, "oil")]) == "accepted"
+  expect verdict(period, [holding("West", 5000, "oil")]).contains(`5,001 kg of "oil"`)
 }

@@ -15,7 +15,7 @@ proof fn balances_keep_rule(books: Books, balances: Map<Text, Balance>) {
   }
 
   prove every name, balance in balances {
-    balance.is_balanced(period.components)
+    balance.is_balanced(period)
       and every inlet, _ in balance.inflows { period.has_pipe(inlet, name) }
       and (name == period.terminal.name or period.junctions.any(known => known.name == name))
   }
@@ -23,6 +23,7 @@ proof fn balances_keep_rule(books: Books, balances: Map<Text, Balance>) {
   prove every j, junction in period.junctions {
     balances.get(junction.name) is some(balance)
       and balance.fuel.values().sum() == (junction.fuel?.kg else 0)
+      and balance.has_no_stock(period.components)
       and balances.get(junction.flows_to) is some(next)
       and next.receives(balance.outflow, junction.name, period.components)
   } by {

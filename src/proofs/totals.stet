@@ -33,7 +33,7 @@ pub proof fn shares_add_up(books: Books, balances: Map<Text, Balance>, shares: [
   prove every c, component in period.components {
     period.terminal.products.sum(product => {
       shares.sum(share => kg_under(share.total.products, product.name, component.name))
-    }) == books.ledgers[c].outflows[0]
+    }) == books.ledgers[c].products.sum()
   } by {
     component_is_shared(books, shares, c)
   }
@@ -106,7 +106,7 @@ proof fn component_is_shared(books: Books, shares: [FieldShare], c: Size) {
     shares.sum(share => {
       kg_under(share.total.products, product.name, books.period.components[c].name)
     })
-  }) == books.ledgers[c].outflows[0]
+  }) == books.ledgers[c].products.sum()
 
   name = books.period.components[c].name
   prove every j, product in books.period.terminal.products {
