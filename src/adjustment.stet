@@ -12,10 +12,11 @@ pub table Kind   | title: Str {
   junction_meter | "junction meter"
   field_meters   | "field meters"
   well_test      | "well test"
+  line_stock     | "line stock"
 }
 
-// The masses are of all the components together. `site` names a junction or a field. A measurement
-// is suspect if its total, or a component of its own analysis, was moved by more than
+// The masses are of all the components together. `site` names a junction, a field or the terminal.
+// A measurement is suspect if its total, or a component of its own analysis, was moved by more than
 // `uncertainty_kg`, which suggests a fault somewhere.
 pub data Adjustment is Json {
   kind: Kind,
@@ -63,6 +64,13 @@ pub fn adjustments(
         compare(:well_test, field.name, well.name, measured, well_share.produced, components)
       )
     }
+  }
+
+  if period.terminal.stock is some(stock) {
+    site = period.terminal.name
+    measured = measurement(F64(stock.kg), stock.uncertainty_percent, stock.composition, components)
+    closing = junctions.get(site)?.closing else panic("the terminal has a closing stock")
+    all.push(compare(:line_stock, site, none, measured, closing, components))
   }
 
   all

@@ -1,6 +1,6 @@
 import ./allocation { allocate }
 import ./period { Junction, Meter }
-import ./samples { by_mass, day, liquids, simple_field, simple_period, two_fields }
+import ./samples { by_mass, day, holding, liquids, simple_field, simple_period, two_fields }
 
 fn lines(period: Period) -> List<Text> {
   allocate(period).adjustments.map(a => {
@@ -63,4 +63,25 @@ test "each adjustment's JSON ends with whether it's suspect" {
   shown = allocate(two_fields()).adjustments.map(line => json.encode(line))
   expect shown[0].ends_with(`"allocated_kg":990,"suspect":false}`)
   expect shown[1].ends_with(`"allocated_kg":990,"suspect":true}`)
+}
+
+test "the line's stock comes last, and is judged by component only if it has its own analysis" {
+  composition: Composition? = if each(true, false) {
+    by_mass([("gas", 50), ("oil", 50)])
+  } else {
+    none
+  }
+
+  var period = simple_period(0, [simple_field("East", "Shore", 0)])
+  period.terminal.stock = Meter { kg: 2000, uncertainty_percent: 1, composition }
+  opening = [holding("East", 1500), holding("East", 500, "oil")]
+  expect allocate(period, opening).adjustments.last() == Adjustment {
+    kind: :line_stock,
+    site: "Shore",
+    well: none,
+    measured_kg: 2000,
+    uncertainty_kg: 20,
+    allocated_kg: 2000,
+    suspect: composition is not none,
+  }
 }

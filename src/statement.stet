@@ -1,7 +1,7 @@
 // An allocation as tables for people to read. The components are added together.
 import json
 import unicode { Align }
-import ./allocation { Allocation, Share, total_kg }
+import ./allocation { Allocation, Masses, Share, total_kg }
 import ./period { Period }
 
 type Row = List<Text>
@@ -10,7 +10,7 @@ pub fn statement(period: Period, allocation: Allocation) -> Text {
   var tables: List<Text> = [
     owner_table(period, allocation),
     field_table(period, allocation),
-    junction_table(allocation),
+    junction_table(period, allocation),
     adjustment_table(allocation),
   ]
   if not allocation.left_out.is_empty() { tables.push(left_out_lines(allocation)) }
@@ -31,7 +31,7 @@ fn owner_table(period: Period, allocation: Allocation) -> Text {
 
 fn field_table(period: Period, allocation: Allocation) -> Text {
   products = period.terminal.products.map(product => Text(product.name))
-  var rows: List<Row> = [row(["Field", "produced", "fuel"]) + products]
+  var rows: List<Row> = [row(["Field", "produced", "fuel"]) + products + stock_titles(period)]
   for name, field in allocation.fields {
     rows.push(share_row(name, field.total))
     for well, share in field.wells { rows.push(share_row("  {well}", share)) }
@@ -44,13 +44,23 @@ fn share_row(name: Str, share: Share) -> Row {
   row([name])
     + numbers([total_kg(share.produced), share.fuel.values().sum(total_kg)])
     + numbers(share.products.values().map(total_kg))
+    + stock_cells(share.opening, share.closing)
 }
 
-fn junction_table(allocation: Allocation) -> Text {
-  var rows: List<Row> = [row(["Junction", "in", "fuel", "out"])]
+fn stock_titles(period: Period) -> Row {
+  if period.terminal.stock is none { [] } else { row(["opening", "closing"]) }
+}
+
+fn stock_cells(opening: Masses?, closing: Masses?) -> Row {
+  numbers([total_kg(opening else return []), total_kg(closing else return [])])
+}
+
+fn junction_table(period: Period, allocation: Allocation) -> Text {
+  var rows: List<Row> = [row(["Junction", "in", "fuel", "out"]) + stock_titles(period)]
   for name, balance in allocation.junctions {
     inflow = balance.inflows.values().sum(total_kg)
-    rows.push(row([name]) + numbers([inflow, total_kg(balance.fuel), total_kg(balance.outflow)]))
+    flows = numbers([inflow, total_kg(balance.fuel), total_kg(balance.outflow)])
+    rows.push(row([name]) + flows + stock_cells(balance.opening, balance.closing))
   }
 
   lay_out(rows)
