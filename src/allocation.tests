@@ -4,9 +4,9 @@ import ./least_squares { expect_best_fit }
 import ./noisy_periods { mixed_period, noisy_period, one_vague_period, with_traces }
 import ./period { FieldMeter, Fuel, Junction, Meter, Rate, Reading, Uncertainty, Well, WellTest }
 import ./problem { Problem }
-import ./random_periods { random_period, wild_period }
+import ./random_periods { add_wild_stock, random_period, shut_in, wild_period }
 import ./readings { analyzed_readings, field_shortfall, junction_shortfall }
-import ./samples { day, liquids, pure, simple_field, simple_period, two_fields }
+import ./samples { day, liquids, pure, simple_field, simple_period, two_fields, with_stock }
 
 test "two fields, worked by hand" {
   allocation = allocate(two_fields())
@@ -59,8 +59,8 @@ test "the samples pass an audit, and are the best fit" {
 }
 
 // Returns whether the period was allocated. A refusal has to be one that the readings bear out.
-fn audit_or_explain(period: Period) -> Bool {
-  allocation = allocate(period) catch refusal {
+fn audit_or_explain(period: Period, opening: [Holding]? = none) -> Bool {
+  allocation = allocate(period, opening) catch refusal {
     upstream = period.fields.filter(field => {
       route(period, field).any(name => refusal.place.ends_with("\"{name}\""))
     })
@@ -71,6 +71,16 @@ fn audit_or_explain(period: Period) -> Bool {
         expect analyzed_readings(period).any(reading => {
           refusal.place.ends_with("\"{reading.site}\"") and reading.may_exceed_trace(period)
         })
+      }
+      :short_stock(component, _, opening_kg) => {
+        expect not upstream.any(field => supplies(field, component))
+        expect opening_kg
+          == (opening else []).filter(held => held.component == component).sum(held => held.kg)
+        c = period.components.find_where(known => known.name == component) else panic("it's known")
+        shown = analyzed_readings(period)
+          .filter(reading => reading.product is not none)
+          .sum(product => (F64(product.kg) * product.fractions[c] * 1.002).ceil())
+        expect F64(opening_kg) < shown
       }
       :no_gas_to_burn => expect not upstream.any(field => {
         period.components.any(component => supplies(field, component.name))
@@ -87,7 +97,7 @@ fn audit_or_explain(period: Period) -> Bool {
     return false
   }
 
-  audit(period, allocation)
+  audit(period, allocation, opening else [])
   expect_best_fit(period, allocation)
   true
 }
@@ -105,6 +115,66 @@ test "most of those periods are allocated" {
   }
 
   expect allocated > 600
+}
+
+test "any stock at all either passes an audit or is refused for a true reason" (
+  seed: u64,
+  stock_seed: u64,
+) {
+  var period = random_period(seed)
+  opening = add_wild_stock(edit period, stock_seed)
+  _ = audit_or_explain(period, opening)
+}
+
+test "about half of those periods with stock are allocated" {
+  var allocated = 0
+  for seed in 0..600 {
+    var period = random_period(u64(seed))
+    opening = add_wild_stock(edit period, u64(seed + 1000))
+    if audit_or_explain(period, opening) { allocated += 1 }
+  }
+
+  expect allocated > 270
+}
+
+// The line holds up to a few days' flow. Each day has the same readings, except that some of the
+// fields that flow straight to shore are shut in.
+test "over a run of periods, each well's production is all burned, sold or still in the line" (
+  seed: u64,
+  days: [(u8, u8); 4],
+) {
+  usual = mixed_period(seed)
+  var opening = List<Holding>(), unaccounted = Map<(Text, Text, Text), Int>()
+  for (closures, fullness) in days {
+    var period = with_stock(usual, Int(fullness) * 40_000, 2)
+    if not opening.is_empty() {
+      for f, edit field in period.fields {
+        if field.flows_to == "Shore" and (closures >> f) & 1 == 1 { shut_in(edit field) }
+      }
+    }
+
+    if not audit_or_explain(period, opening) { continue }
+    allocation = allocate(period, opening)
+    for field, share in allocation.fields {
+      for well, own in share.wells {
+        for name, kg in own.produced { unaccounted.get_or_insert((field, well, name), 0) += kg }
+        for masses in own.fuel.values() + own.products.values() {
+          for name, kg in masses { unaccounted.get_or_insert((field, well, name), 0) -= kg }
+        }
+      }
+    }
+
+    opening = allocation.closing_stock else panic("the period has stock")
+  }
+
+  unaccounted.retain((_, kg) => kg != 0)
+  expect unaccounted
+    == Map.of(opening, held => ((held.field, held.well, held.component), Int(held.kg)))
+}
+
+test "an empty line that stays empty changes nobody's share" (seed: u64) {
+  period = mixed_period(seed)
+  expect allocate(with_stock(period, 0), []).owners == allocate(period).owners
 }
 
 // Without these, the comparison with the best fit would never meet a share that stops at zero.

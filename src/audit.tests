@@ -7,8 +7,9 @@ import ./left_out { LeftOut }
 import ./period { Field, Period }
 import ./readings { Analyzed, analyzed_readings, expected_inflow, supplied_at, tested_flow }
 import ./readings { stated_fractions, unstated_fuel_fractions }
+import ./stock { Holding }
 
-pub fn audit(period: Period, allocation: Allocation) {
+pub fn audit(period: Period, allocation: Allocation, opening: [Holding] = []) {
   expect allocation.junctions.size == period.junctions.size + 1
   expect allocation.fields.size == period.fields.size
   for component in period.components {
@@ -17,8 +18,10 @@ pub fn audit(period: Period, allocation: Allocation) {
     audit_fuel_proportions(period, allocation, component.name)
     audit_product_proportions(period, allocation, component.name)
     for _, field in allocation.fields { audit_well_proportions(field, component.name) }
+    audit_landing(period, allocation, component.name)
   }
 
+  audit_stock(period, allocation, opening)
   audit_totals(period, allocation)
   audit_compositions(period, allocation)
   audit_owners(period, allocation)
@@ -29,7 +32,13 @@ fn audit_junctions(period: Period, allocation: Allocation, component: Str) {
   shares = allocation.fields.map((_, field) => field.total)
   for name, balance in allocation.junctions {
     inflow = balance.inflows.values().sum(masses => kg(masses, component))
-    expect inflow == kg(balance.outflow, component) + kg(balance.fuel, component)
+    expect held(balance.opening, component) + inflow
+      == kg(balance.outflow, component)
+        + kg(balance.fuel, component)
+        + held(balance.closing, component)
+    here = if name == period.terminal.name { shares[..] } else { [] }
+    expect here.sum(share => held(share.opening, component)) == held(balance.opening, component)
+    expect here.sum(share => held(share.closing, component)) == held(balance.closing, component)
     expect shares.sum(share => kg_under(share.fuel, name, component)) == kg(balance.fuel, component)
 
     feeders = period.junctions.filter(junction => junction.flows_to == name)
@@ -57,7 +66,9 @@ fn audit_field(period: Period, allocation: Allocation, field: Field, component: 
   for each_share in wells + [share.total] {
     used =
       (each_share.fuel.values() + each_share.products.values()).sum(masses => kg(masses, component))
-    expect used == kg(each_share.produced, component)
+    expect used + held(each_share.closing, component)
+      == kg(each_share.produced, component) + held(each_share.opening, component)
+    expect after_fuel(each_share, component) >= 0
     for compressor, _ in each_share.fuel { expect route(period, field).has(compressor) }
   }
 
@@ -70,6 +81,61 @@ fn audit_field(period: Period, allocation: Allocation, field: Field, component: 
   }
 
   expect wells.sum(well => kg(well.produced, component)) == kg(share.total.produced, component)
+  expect wells.sum(well => held(well.opening, component)) == held(share.total.opening, component)
+  expect wells.sum(well => held(well.closing, component)) == held(share.total.closing, component)
+}
+
+// Each well opens with its own entries, and the closing list is the wells' closing stock.
+fn audit_stock(period: Period, allocation: Allocation, opening: [Holding]) {
+  var opened = List<Holding>(), closed = List<Holding>()
+  var stocks = allocation.junctions.values().flat_map(balance => [balance.opening, balance.closing])
+  for field in period.fields {
+    share = entry(allocation.fields, field.name)
+    stocks += [share.total.opening, share.total.closing]
+    for well in field.wells {
+      own = entry(share.wells, well.name)
+      stocks += [own.opening, own.closing]
+      for component in period.components {
+        name = Holding { field: field.name, well: well.name, component: component.name, kg: 0 }
+        (before, after) = (held(own.opening, component.name), held(own.closing, component.name))
+        if before > 0 { opened.push(Holding { ..name, kg: before }) }
+        if after > 0 { closed.push(Holding { ..name, kg: after }) }
+        if well.hours_open == 0 { expect after <= before }
+      }
+    }
+  }
+
+  has_stock = period.terminal.stock is not none
+  expect stocks.all(stock => (stock is not none) == has_stock)
+  expect allocation.closing_stock == if has_stock { closed } else { none }
+  given = opening.filter(holding => holding.kg > 0)
+  expect given.size == opened.size and given.all(holding => opened.has(holding))
+}
+
+// The opening stock lands first, by what each well holds. The rest lands by what each field has
+// left after fuel, and then by what each of its wells has.
+fn audit_landing(period: Period, allocation: Allocation, component: Str) {
+  terminal = entry(allocation.junctions, period.terminal.name)
+  (opening, products) = (held(terminal.opening, component), kg(terminal.outflow, component))
+  arrived = terminal.inflows.values().sum(masses => kg(masses, component))
+  for _, field in allocation.fields {
+    if products <= opening {
+      for _, well in field.wells {
+        own = held(well.opening, component)
+        expect is_in_proportion(landed(well, component), products, own, opening, within_kg: 1)
+      }
+
+      continue
+    }
+
+    fresh = landed(field.total, component) - held(field.total.opening, component)
+    left = after_fuel(field.total, component)
+    expect is_in_proportion(fresh, products - opening, left, arrived, within_kg: 1)
+    for _, well in field.wells {
+      own = landed(well, component) - held(well.opening, component)
+      expect is_in_proportion(own, fresh, after_fuel(well, component), left, within_kg: 1)
+    }
+  }
 }
 
 // Each field pays a compressor by what it still has when it gets there.
@@ -88,37 +154,44 @@ fn audit_fuel_proportions(period: Period, allocation: Allocation, component: Str
   }
 }
 
-// Each field gets a product by what it has left after fuel. The products are rounded in turn, and
+// Each field gets a product by what it delivered. The products are rounded in turn, and
 // each may inherit a kilogram from every one before it.
 fn audit_product_proportions(period: Period, allocation: Allocation, component: Str) {
   shares = allocation.fields.map((_, field) => field.total)
-  landed = kg(entry(allocation.junctions, period.terminal.name).outflow, component)
+  all = kg(entry(allocation.junctions, period.terminal.name).outflow, component)
   for j, product in period.terminal.products {
     total = shares.sum(share => kg_under(share.products, product.name, component))
     for share in shares {
-      left =
-        kg(share.produced, component) - share.fuel.values().sum(masses => kg(masses, component))
+      own = after_fuel(share, component)
+        + held(share.opening, component)
+        - held(share.closing, component)
       received = kg_under(share.products, product.name, component)
-      expect is_in_proportion(received, total, left, landed, within_kg: j + 1)
+      expect is_in_proportion(received, total, own, all, within_kg: j + 1)
     }
   }
 }
 
-// Each well has a part of each of its field's charges and products, by what it produced.
+// Each well has a part of each of its field's charges and products, by what it produced. If there's
+// stock, its part of a product is by what it delivered.
 fn audit_well_proportions(field: FieldShare, component: Str) {
   total = field.total
   lines = (total.fuel.values() + total.products.values()).count(masses => masses.has(component))
   for _, well in field.wells {
-    parts = total.fuel.map((name, masses) => (kg_under(well.fuel, name, component), masses))
-      + total.products.map((name, masses) => (kg_under(well.products, name, component), masses))
-    for (part, masses) in parts {
-      expect is_in_proportion(
-        part,
-        kg(masses, component),
-        kg(well.produced, component),
-        kg(total.produced, component),
-        within_kg: lines,
+    produced = (kg(well.produced, component), kg(total.produced, component))
+    sent = if total.opening is none {
+      produced
+    } else {
+      (landed(well, component), landed(total, component))
+    }
+
+    parts = total.fuel.map(
+      (name, masses) => (kg_under(well.fuel, name, component), masses, produced)
+    )
+      + total.products.map(
+        (name, masses) => (kg_under(well.products, name, component), masses, sent)
       )
+    for (part, masses, (own, all)) in parts {
+      expect is_in_proportion(part, kg(masses, component), own, all, within_kg: lines)
     }
   }
 }
@@ -149,7 +222,13 @@ fn audit_compositions(period: Period, allocation: Allocation) {
         .first()
     })
 
-    audit_analyzed(reading, supplied_at(period, reading.site), parts, lines)
+    is_supplied = if reading.product is none {
+      supplied_at(period, reading.site)
+    } else {
+      supplied_ashore(period, allocation)
+    }
+
+    audit_analyzed(reading, is_supplied, parts, lines)
     in_order.append(lines.filter_map(line => line))
   }
 
@@ -163,6 +242,26 @@ fn audit_compositions(period: Period, allocation: Allocation) {
     parts = period.components.map(component => kg(burned, component.name))
     expect_mixture(parts, fuel.kg, unstated_fuel_fractions(period, junction.name, fuel.kg, inflow))
   }
+}
+
+// The opening stock counts unless the products show more of the component. That's checked here, as
+// `audit_analyzed` checks what they're said to show.
+fn supplied_ashore(period: Period, allocation: Allocation) -> List<Bool> {
+  terminal = entry(allocation.junctions, period.terminal.name)
+  products = analyzed_readings(period).filter(reading => reading.product is not none)
+  var is_supplied = supplied_at(period, period.terminal.name)
+  for c, component in period.components {
+    opening = held(terminal.opening, component.name)
+    if is_supplied[c] or opening == 0 { continue }
+    left_out = allocation.left_out
+      .filter(line => line.product is not none and line.component == component.name)
+      .sum(line => line.kg)
+    is_supplied[c] = left_out == 0
+    least = products.sum(product => (F64(product.kg) * product.fractions[c] - 0.001).floor())
+    expect if is_supplied[c] { F64(opening) >= least } else { opening < left_out }
+  }
+
+  is_supplied
 }
 
 // A reading has its stated composition, or else a trace was reported and the rest scaled up. The
@@ -259,9 +358,11 @@ type Line {
 }
 
 fn audit_adjustments(period: Period, allocation: Allocation) {
-  lines = junction_lines(period, allocation) + period.fields.flat_map(
-    field => field_lines(period, field, entry(allocation.fields, field.name))
-  )
+  lines = junction_lines(period, allocation)
+    + period.fields.flat_map(
+      field => field_lines(period, field, entry(allocation.fields, field.name))
+    )
+    + stock_lines(period, allocation)
   expect allocation.adjustments.size == lines.size
   for i, line in lines {
     shown = allocation.adjustments[i]
@@ -298,6 +399,21 @@ fn junction_lines(period: Period, allocation: Allocation) -> List<Line> {
       allocated: entry(allocation.junctions, junction.name).outflow,
     }
   })
+}
+
+fn stock_lines(period: Period, allocation: Allocation) -> List<Line> {
+  stock = period.terminal.stock else return []
+  [
+    Line {
+      kind: :line_stock,
+      site: period.terminal.name,
+      well: none,
+      kg: F64(stock.kg),
+      parts: stated_parts(period, F64(stock.kg), stock.composition),
+      uncertainty_kg: F64(stock.kg) * F64(stock.uncertainty_percent) / 100.0,
+      allocated: entry(allocation.junctions, period.terminal.name).closing else Map(),
+    },
+  ]
 }
 
 fn field_lines(period: Period, field: Field, share: FieldShare) -> List<Line> {
@@ -365,6 +481,16 @@ pub fn entry<T>(map: Map<Text, T>, name: Str) -> read T {
 }
 
 pub fn kg(masses: Masses, name: Str) -> Int { masses.get(name) else 0 }
+
+pub fn held(stock: Masses?, component: Str) -> Int { kg(stock else return 0, component) }
+
+fn landed(share: Share, component: Str) -> Int {
+  share.products.values().sum(masses => kg(masses, component))
+}
+
+fn after_fuel(share: Share, component: Str) -> Int {
+  kg(share.produced, component) - share.fuel.values().sum(masses => kg(masses, component))
+}
 
 fn kg_under(table: Map<Text, Masses>, name: Str, component: Str) -> Int {
   kg(table.get(name) else return 0, component)

@@ -1,18 +1,23 @@
 // A slow model of rule 5. It knows nothing of working backward: it writes down every measurement at
 // once, and moves gas from one source to another for as long as that makes them fit better.
 import ./allocation { Allocation }
-import ./audit { entry, kg, route }
+import ./audit { entry, held, kg, route }
 import ./period { Field, Period }
-import ./readings { Measured, after_fuel, field_measurements, meter_reading, well_readings }
+import ./readings { Measured, after_fuel, field_measurements, meter_reading, stock_reading }
+import ./readings { well_readings }
 
 // Some of the sources, with the least that they can have given between them, and what a measurement
 // says that they gave. A source is the stream at one field meter, or a well.
 type Group { counts: List<Bool>, least: F64, measured: Measured }
 
 // Checks each field's and each well's kilograms of each component. The fuel and what landed come
-// from the allocation, since the audit checks those.
+// from the allocation, since the audit checks those. So does what arrived, once the closing stock
+// has been checked.
 pub fn expect_best_fit(period: Period, allocation: Allocation) {
   for c, component in period.components {
+    closing = held(entry(allocation.junctions, period.terminal.name).closing, component.name)
+    expect (F64(closing) - fit_closing(period, allocation, c)).abs() < 0.51
+
     for f, best in fit_fields(period, allocation, c) {
       field = period.fields[f]
       share = entry(allocation.fields, field.name)
@@ -29,7 +34,15 @@ pub fn expect_best_fit(period: Period, allocation: Allocation) {
   }
 }
 
-fn fit_fields(period: Period, allocation: Allocation, c: Int) -> List<F64> {
+// Every source of one component, with its field, and amounts for them that give what arrived.
+type Sources {
+  readings: List<Measured>,
+  field_of: List<Int>,
+  groups: List<Group>,
+  start: List<F64>,
+}
+
+fn write_down(period: Period, allocation: Allocation, c: Int) -> Sources {
   component = period.components[c].name
   var readings = List<Measured>(), field_of = List<Int>()
   for f, field in period.fields {
@@ -40,8 +53,9 @@ fn fit_fields(period: Period, allocation: Allocation, c: Int) -> List<F64> {
   }
 
   var groups = one_by_one(readings), start = List.filled(readings.size, 0.0)
-  landed = kg(entry(allocation.junctions, period.terminal.name).outflow, component)
-  give(edit start, readings, List.filled(readings.size, true), landed)
+  inflows = entry(allocation.junctions, period.terminal.name).inflows
+  arrived = inflows.values().sum(masses => kg(masses, component))
+  give(edit start, readings, List.filled(readings.size, true), arrived)
 
   for junction in period.junctions {
     counts = field_of.map(f => route(period, period.fields[f]).has(junction.name))
@@ -54,9 +68,38 @@ fn fit_fields(period: Period, allocation: Allocation, c: Int) -> List<F64> {
     groups.push(Group { counts, least, measured: Measured { ..meter, kg: meter.kg + least } })
   }
 
+  Sources { readings, field_of, groups, start }
+}
+
+fn fit_fields(period: Period, allocation: Allocation, c: Int) -> List<F64> {
+  Sources { readings, field_of, groups, start } = write_down(period, allocation, c)
   var produced = List.filled(period.fields.size, 0.0)
   for i, amount in improve(start, readings, groups) { produced[field_of[i]] += amount }
   produced
+}
+
+// The line keeps all that the sources gave, beyond the fuel and what the products need of them. So
+// their total can change, which is modeled by one more source that nothing measures.
+fn fit_closing(period: Period, allocation: Allocation, c: Int) -> F64 {
+  component = period.components[c].name
+  terminal = entry(allocation.junctions, period.terminal.name)
+  unlanded = held(terminal.opening, component) - kg(terminal.outflow, component)
+  stock = stock_reading(period, allocation)[c]
+  if not stock.is_seen() { return F64(max(unlanded, 0)) }
+
+  var sources = write_down(period, allocation, c)
+  count = sources.readings.size
+  needed = F64(fuel_up_to(period, allocation, period.terminal.name, component) - unlanded)
+  sources.groups.push(Group {
+    counts: List.filled(count, true),
+    least: needed,
+    measured: Measured { ..stock, kg: stock.kg + needed },
+  })
+
+  for edit group in sources.groups { group.counts.push(false) }
+  sources.readings.push(Measured { kg: 0.0, variance: F64.infinity() })
+  sources.start.push(0.0)
+  improve(sources.start, sources.readings, sources.groups)[..count].sum() - needed
 }
 
 fn fit_wells(period: Period, field: Field, c: Int, produced: Int) -> List<F64> {

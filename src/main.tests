@@ -1,14 +1,24 @@
 // These tests run the real main on a simulated machine.
 import tasks
-import server/scenarios { CommandResult, run_command, start_command }
+import server/scenarios { CommandResult, run_command, start_command, write_file }
 import ./allocation { Allocation }
 import ./samples { day, day_json, two_fields_json }
+
+const monday_json: [u8] = embed "../examples/monday.json"
+const tuesday_json: [u8] = embed "../examples/tuesday.json"
+const empty_line_json: [u8] = embed "../examples/empty_line.json"
 
 fn with_tool(scene: fn()) {
   scenarios.run(
     main,
     autostart: false,
-    files: [("day.json", day_json), ("two.json", two_fields_json)],
+    files: [
+      ("day.json", day_json),
+      ("two.json", two_fields_json),
+      ("monday.json", monday_json),
+      ("tuesday.json", tuesday_json),
+      ("empty.json", empty_line_json),
+    ],
     scene,
   )
 }
@@ -82,8 +92,116 @@ test "a period that's refused prints only the reason" with scenarios {
 
 test "a file that can't be read" with scenarios {
   with_tool(() => {
-    expect run_command("x")
+    expect run_command(each("x", "--opening x monday.json"))
       == CommandResult { exit_code: 2, stderr: "pipeshare: \"x\": no such file or folder\n" }
+  })
+}
+
+const monday_output = """
+  \{
+    "junctions": \{"Shore": \{
+      "inflows": \{"East": \{"gas": 1000}, "West": \{"gas": 1000}},
+      "fuel": \{}, "outflow": \{"gas": 1600}, "opening": \{}, "closing": \{"gas": 400}
+    }},
+    "fields": \{
+      "East": \{"total": SHARE, "wells": \{"E1": SHARE}},
+      "West": \{"total": SHARE, "wells": \{"W1": SHARE}}
+    },
+    "owners": \{
+      "Ann": \{"products": \{"sales": 1000}, "wells": [
+        \{"field": "East", "well": "E1", "products": \{"sales": 800}},
+        \{"field": "West", "well": "W1", "products": \{"sales": 200}}
+      ]},
+      "Bo": \{"products": \{"sales": 600}, "wells": [
+        \{"field": "West", "well": "W1", "products": \{"sales": 600}}
+      ]}
+    },
+    "adjustments": [
+      \{"kind": "field_meters", "site": "East",
+       "measured_kg": 1000, "uncertainty_kg": 10, "allocated_kg": 1000, "suspect": false},
+      \{"kind": "well_test", "site": "East", "well": "E1",
+       "measured_kg": 1000, "uncertainty_kg": 100, "allocated_kg": 1000, "suspect": false},
+      \{"kind": "field_meters", "site": "West",
+       "measured_kg": 1000, "uncertainty_kg": 50, "allocated_kg": 1000, "suspect": false},
+      \{"kind": "well_test", "site": "West", "well": "W1",
+       "measured_kg": 1000, "uncertainty_kg": 100, "allocated_kg": 1000, "suspect": false},
+      \{"kind": "line_stock", "site": "Shore",
+       "measured_kg": 400, "uncertainty_kg": 4, "allocated_kg": 400, "suspect": false}
+    ],
+    "closing_stock": [
+      \{"field": "East", "well": "E1", "component": "gas", "kg": 200},
+      \{"field": "West", "well": "W1", "component": "gas", "kg": 200}
+    ],
+    "left_out": []
+  }
+  """
+
+const monday_share = `{"produced": {"gas": 1000}, "fuel": {}, "products": {"sales": {"gas": 800}}, `
+  + `"opening": {}, "closing": {"gas": 200}}`
+
+const tuesday_statement = """
+  Owner        sales
+  Ann          1,150
+    East / E1  1,100
+    West / W1     50
+  Bo             150
+    West / W1    150
+
+  Field  produced  fuel  sales  opening  closing
+  East      1,000     0  1,100      200      100
+    E1      1,000     0  1,100      200      100
+  West          0     0    200      200        0
+    W1          0     0    200      200        0
+
+  Junction     in  fuel    out  opening  closing
+  Shore     1,000     0  1,300      400      100
+
+  Measurement            measured  uncertainty  allocated  change
+  East (field meters)       1,000           10      1,000       0
+  East / E1 (well test)     1,000          100      1,000       0
+  West (field meters)           0            0          0       0
+  Shore (line stock)          100            1        100       0
+
+  """
+
+test "one period's JSON opens the next" with scenarios {
+  with_tool(() => {
+    monday = run_command("--json --opening empty.json monday.json")
+    expected = json.pretty(monday_output.replace("SHARE", monday_share)) + "\n"
+    expect monday == CommandResult { stdout: expected }
+    write_file("last.json", monday.stdout)
+    expect run_command("--opening last.json", input: tuesday_json.utf8_lossy())
+      == CommandResult { stdout: tuesday_statement }
+  })
+}
+
+test "a stock reading and --opening have to come together" with scenarios {
+  (args, reason) = each(
+    ("monday.json", "it has a `stock` reading, but no opening stock was given"),
+    ("--opening empty.json two.json", "an opening stock was given, but it has no `stock` reading"),
+  )
+  with_tool(() => {
+    expect run_command(args)
+      == CommandResult { exit_code: 1, stderr: "pipeshare: terminal \"Shore\": {reason}\n" }
+  })
+}
+
+test "an opening file that makes no sense is refused" with scenarios {
+  (good, bad, reason) = each(
+    (`"E1"`, `"E9"`, `well "E9", component "gas": the period has no such well`),
+    (`closing_stock`, `left_out`, "closing_stock"),
+    (`100`, `-1`, "closing_stock[0].kg"),
+    (`100`, `1000000000001`, "more than a billion tonnes"),
+    (`100`, `100, "unit": "t"`, "the name at column 83 isn't allowed here"),
+    (`]}`, `], "closing_stock": []}`, "closing_stock"),
+    (`]}`, "", "must be JSON, but ends too soon"),
+  )
+  opening = `{"closing_stock": [{"field": "East", "well": "E1", "component": "gas", "kg": 100}]}`
+  with_tool(() => {
+    write_file("last.json", opening.replace(good, bad))
+    run = run_command("--opening last.json monday.json")
+    expect run.exit_code == 1 and run.stdout == ""
+    expect run.stderr.starts_with("pipeshare: opening stock") and run.stderr.contains(reason)
   })
 }
 

@@ -4,6 +4,7 @@ import ./composition { Component, Composition, Millionths, Percent }
 import ./period { Field, FieldMeter, Fuel, Junction, Meter, Period, Product, Reading, Terminal }
 import ./period { Uncertainty, Well, WellTest }
 import ./readings { field_shortfall, junction_shortfall }
+import ./stock { Holding }
 
 pub const components: List<Component> = [
   Component { name: "methane", molar_mass: 16.043 },
@@ -51,6 +52,37 @@ pub fn wild_period(seed: u64) -> Period {
   })
 
   Period { components, terminal: Terminal { name: "Shore", products }, junctions, fields }
+}
+
+// Gives a period a stock reading, and returns an opening stock, that are as wild as the rest. Some
+// fields are shut in, so that only the stock has what they supplied.
+pub fn add_wild_stock(edit period: Period, seed: u64) -> List<Holding> {
+  var rng = random.new(seed), opening = List<Holding>()
+  period.terminal.stock = Meter {
+    kg: mass(edit rng),
+    uncertainty_percent: uncertainty(edit rng),
+    composition: optional_mixture(edit rng),
+  }
+
+  (sparseness, closures) = (1 + rng.below(20), rng.below(4))
+  for edit field in period.fields {
+    if rng.below(4) < closures { shut_in(edit field) }
+    for well in field.wells {
+      for component in period.components {
+        if rng.below(sparseness) > 0 { continue }
+        kg = mass(edit rng) / 10
+        opening.push(Holding { field: field.name, well: well.name, component: component.name, kg })
+      }
+    }
+  }
+
+  rng.shuffle(edit opening)
+  opening
+}
+
+pub fn shut_in(edit field: Field) {
+  for edit meter in field.meters { meter.kg = 0 }
+  for edit well in field.wells { well.hours_open = 0 }
 }
 
 fn random_junction(edit rng: Rng, name: Str, places: [Text]) -> Junction {

@@ -1,7 +1,7 @@
 // What a period's measurements say, worked out by name from README.md and NOTES.md. The audit and
 // the least-squares model use it, so it calls none of the library's own arithmetic.
 import ./allocation { Allocation }
-import ./audit { entry, kg, route, supplies }
+import ./audit { entry, held, kg, route, supplies }
 import ./composition { Composition }
 import ./period { Field, Junction, Period, Uncertainty, Well, WellTest }
 
@@ -210,6 +210,30 @@ pub fn unstated_fuel_fractions(
   behind = period.fields.filter(field => route(period, field).has(name))
   top_up = fractions_of(added(period, behind.map(field => field_reading(period, field))))
   scaled_to_one(List.filled_by(expected.size, c => expected[c].kg + lacking * top_up[c]))
+}
+
+// Stock with no analysis is the gas that's expected ashore, topped up from the opening stock.
+pub fn stock_reading(period: Period, allocation: Allocation) -> Mixture {
+  stock = period.terminal.stock else return added(period, [])
+  fractions = stock.composition.map(own => stated_fractions(period, own))
+    else unstated_stock_fractions(period, allocation, stock.kg)
+  measured(F64(stock.kg), stock.uncertainty_percent, fractions)
+}
+
+fn unstated_stock_fractions(period: Period, allocation: Allocation, total: Int) -> List<F64> {
+  name = period.terminal.name
+  expected = expected_inflow(period, allocation, name)
+  terminal = entry(allocation.junctions, name)
+  opening = period.components.map(component => F64(held(terminal.opening, component.name)))
+  lacking = F64(total) - expected.sum(part => part.kg)
+  if lacking > 0.0 and opening.sum() > 0.0 {
+    return scaled_to_one(
+      List.filled_by(expected.size, c => expected[c].kg + lacking * opening[c] / opening.sum())
+    )
+  }
+
+  if expected.any(part => part.kg > 0.0) { return fractions_of(expected) }
+  fractions_of(added(period, period.fields.map(field => field_reading(period, field))))
 }
 
 // How many more kilograms a field's meters would have to read, to be believed.

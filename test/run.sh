@@ -27,6 +27,11 @@ sed 's/"C4+": 3, "CO2": 4/"C4+": 7/' "$examples/day.json" > sweet.json
 expect_exit 1 "$PROGRAM" sweet.json
 expect_text err 'terminal "Shore": 118,000 kg of "CO2" was measured here, but no field upstream supplied any'
 
+expect_exit 0 "$PROGRAM" --json --opening "$examples/empty_line.json" "$examples/monday.json"
+mv out last.json
+expect_exit 0 "$PROGRAM" --opening last.json "$examples/tuesday.json"
+expect_text out 'West          0     0    200      200        0'
+
 expect_exit 2 "$PROGRAM" missing
 expect_text err 'no such file or folder'
 
