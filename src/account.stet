@@ -100,11 +100,17 @@ pub fn Account.trace_to_wells(self, wells: [Estimate?], stock: [Drawdown]) -> Li
   }
 
   burned: List<Kg> = @fuel.map(charge => charge.kg)
-  rows = distribute(divide(@produced, wells), burned + [@produced - burned.sum()])
+  produced = divide(@produced, wells)
+  rows = distribute(produced, burned + [@produced - burned.sum()])
   parcels = rows.map(row => Parcel {
     charges: List.filled_by(@fuel.size, j => Charge { ..@fuel[j], kg: row[j] }),
     left: row[@fuel.size],
   })
 
-  deliver(parcels, stock, @products)
+  parts = deliver(parcels, stock, @products)
+  prove every w, part in parts { part.produced == produced[w] } by {
+    prove part.burned() == rows[w][..@fuel.size].sum()
+  }
+
+  parts
 }

@@ -3,7 +3,7 @@ part rules
 
 import json { Json }
 import ./adjustment { Adjustment, adjustments }
-import ./books { Books, shares_add_up }
+import ./books { Books, shares_add_up, stock_is_carried }
 import ./composition { Component, Percent }
 import ./left_out { LeftOut }
 import ./mass { Kg }
@@ -88,7 +88,9 @@ pub fn allocate(period: Period, opening: [Holding]? = none) -> Allocation {
   claim if succeeds {
     (opening is none) == (period.terminal.stock is none)
       and (result.closing_stock is none) == (opening is none)
-      and carries_stock(opening else [], result.closing_stock else [], result.fields, period)
+      and if opening is some(before) and result.closing_stock is some(after) {
+        carries_stock(before, after, result.fields, period)
+      }
   }
 
   // A field with a flowing well is never taken to have supplied nothing.
@@ -105,10 +107,13 @@ pub fn allocate(period: Period, opening: [Holding]? = none) -> Allocation {
   fields = books.field_shares()
   proof shares_add_up(books, junctions, fields.values())
 
+  closing = list_closing(fields)
+  proof stock_is_carried(books, fields, closing)
+
   owners = pay_owners(period, fields)
   Allocation {
     adjustments: adjustments(period, junctions, fields),
-    closing_stock: if opening is none { none } else { list_closing(fields) },
+    closing_stock: if opening is none { none } else { closing },
     junctions,
     fields,
     owners,

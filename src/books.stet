@@ -1,10 +1,10 @@
 // Puts names to the ledgers' numbers.
-part proofs/books, proofs/totals
+part proofs/books, proofs/stock, proofs/totals
 
 import ./account { Account }
 import ./allocation { Balance, FieldShare, Masses, Share, all_balance, has_only, is_shared_in_full }
 import ./allocation { has_no_failed_meter, is_stock_of, kg_held, kg_of, kg_under, names_are_known }
-import ./allocation { reports_traces }
+import ./allocation { add_up_to, carries_stock, held_by, is_known, reports_traces }
 import ./composition { Component }
 import ./failed_meter { check_meters }
 import ./fuel { Charge, charged_by }
@@ -13,7 +13,7 @@ import ./left_out { LeftOut, knows_suppliers, list_left_out }
 import ./mass { Kg }
 import ./network { Network, route_by_name }
 import ./period { Field, Period }
-import ./stock { Holding, Opening }
+import ./stock { Holding, Opening, is_from, is_list_of }
 import ./survey { fuel_reading }
 
 // A sound period, its opening stock, its network, and a ledger for each of its components.
@@ -101,7 +101,8 @@ pub spec fn Books.is_balance_at(self, balance: Balance, at: Size) -> Bool {
     and every name, _ in balance.inflows { @period.has_pipe(name, @name(at)) }
     and every c, component in @period.components {
       kg_of(balance.fuel, component.name) == @ledgers[c].fuel[at]
-        and kg_of(balance.outflow, component.name) == @ledgers[c].sent_from(at)
+        and kg_of(balance.outflow, component.name)
+          == (if at == 0 { @ledgers[c].products.sum() } else { @ledgers[c].outflows[at] })
         and kg_held(balance.opening, component.name)
           == (if at == 0 { @ledgers[c].opening } else { 0 })
         and kg_held(balance.closing, component.name)
@@ -136,10 +137,13 @@ fn Books.balance(self, at: Size) -> Balance {
     inflows[@name(next)] = by_component(components, @ledgers.map(ledger => ledger.outflows[next]))
   }
 
+  // What leaves the terminal is the products, and not what arrived there.
+  outflow: List<Kg> =
+    @ledgers.map(ledger => if at == 0 { ledger.products.sum() } else { ledger.outflows[at] })
   Balance {
     inflows,
     fuel: by_component(components, @ledgers.map(ledger => ledger.fuel[at])),
-    outflow: by_component(components, @ledgers.map(ledger => ledger.sent_from(at))),
+    outflow: by_component(components, outflow),
     opening: @stock(@ledgers.map(ledger => if at == 0 { ledger.opening } else { 0 })),
     closing: @stock(@ledgers.map(ledger => if at == 0 { ledger.closing } else { 0 })),
   }

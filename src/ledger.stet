@@ -27,11 +27,6 @@ pub data Ledger {
   wells: List<List<Account>>,
 }
 
-// What left a node. From the terminal that's the products, and not what arrived there.
-pub fn Ledger.sent_from(self, at: Size) -> Kg {
-  if at == 0 { @products.sum() } else { @outflows[at] }
-}
-
 // Rule 1. The terminal's outflow is what joins the stock, and a field's is what it produced.
 pub spec fn Ledger.balances(self, network: Network) -> Bool {
   @outflows.size == @fuel.size == @accounts.size == @wells.size == network.nodes.size
@@ -123,9 +118,9 @@ pub fn settle(network: Network, period: Period, opening: Opening) -> List<Ledger
     }
   }
 
-  // With no reading, only opening stock can stay in the line.
-  claim if succeeds and period.terminal.stock is none {
-    every ledger in result { ledger.closing <= ledger.opening }
+  // A line that opens empty and has no reading stays empty.
+  claim if succeeds and opening.holdings.is_empty() and period.terminal.stock is none {
+    every ledger in result { ledger.opening == 0 and ledger.closing == 0 }
   }
 
   // The components add up to what the shore meters and the fuel meters read.
@@ -158,6 +153,9 @@ pub fn settle(network: Network, period: Period, opening: Opening) -> List<Ledger
   var ledgers = List<Ledger>()
   for c, component in components {
     invariant ledgers.size == c
+    invariant if opening.holdings.is_empty() and period.terminal.stock is none {
+      every ledger in ledgers { ledger.opening == 0 and ledger.closing == 0 }
+    }
 
     invariant every j, parts in landed {
       ledgers.sum(ledger => ledger.products[j]) == parts[..c].sum()
@@ -179,6 +177,10 @@ pub fn settle(network: Network, period: Period, opening: Opening) -> List<Ledger
     }
 
     prove has_suppliers(evidence.is_supplied, network, component)
+    prove if opening.holdings.is_empty() {
+      every wells in evidence.opening { wells.sum() == 0 }
+    }
+
     ledgers.push(settle_component(network, component, evidence))
   }
 
@@ -231,6 +233,7 @@ fn settle_component(network: Network, component: Component, evidence: Evidence) 
       and result.fuel == evidence.fuel
       and result.is_supplied == evidence.is_supplied
       and every at, held in evidence.opening { result.wells[at].map(well => well.opening) == held }
+      and result.opening == evidence.opening.sum(held => held.sum())
       and (evidence.stock is not none or result.closing <= result.opening)
   }
 
@@ -264,6 +267,7 @@ fn settle_component(network: Network, component: Component, evidence: Evidence) 
   proof fuel_is_covered(network, outflows, produced, evidence.fuel)
   stock = draw_down(evidence.opening, line.landed)
   accounts = follow_to_shore(network, produced, evidence.fuel, stock, evidence.products)
+  prove every at, account in accounts { account.opening == evidence.opening[at].sum() }
   wells =
     List.filled_by(accounts.size, at => accounts[at].trace_to_wells(evidence.wells[at], stock[at]))
   Ledger {

@@ -51,16 +51,33 @@ pub fn draw_from_rows(rows: [List<Kg>], amount: Kg) -> List<List<Kg>> {
   }
 
   var holdings = List<Kg>()
-  for row in rows { holdings.extend(row) }
+  for done, row in rows {
+    invariant holdings.size == start_of(rows, done)
+    invariant holdings.sum() == rows[..done].sum(earlier => earlier.sum())
+    invariant every i in 0..done {
+      start_of(rows, i + 1) <= holdings.size
+        and every j, held in rows[i] { holdings[start_of(rows, i) + j] == held }
+    }
+
+    holdings.extend(row)
+  }
+
   drawn = draw(edit holdings, amount)
 
   var given = List<List<Kg>>(), start = 0
-  for row in rows {
+  for done, row in rows {
+    invariant given.size == done and start == start_of(rows, done)
+    invariant given.sum(earlier => earlier.sum()) == drawn[..start].sum()
+
     given.push(copy drawn[start..start + row.size])
     start += row.size
   }
 
   given
+}
+
+spec fn start_of(rows: [List<Kg>], row: Int) -> Int {
+  rows.first_items(max(row, 0)).sum(earlier => earlier.size)
 }
 
 // Meets each demand in turn from all the holdings, in proportion to what's left of them. The result

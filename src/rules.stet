@@ -365,15 +365,27 @@ pub spec fn carries_stock(
     and names_are_known(closing, period)
     and shares.size == period.fields.size
     and every f, field in period.fields {
-      shares.value_at(f).wells.size == field.wells.size and every w, well in field.wells {
-        every component in period.components {
-          before = held_by(opening, field.name, well.name, component.name)
-          after = held_by(closing, field.name, well.name, component.name)
-          shares.value_at(f).wells.value_at(w).carries(component.name, before, after)
-            and (well.hours_open > 0 or after <= before)
-        }
-      }
+      shares.value_at(f).carries(opening, closing, field, period.components)
     }
+}
+
+pub spec fn FieldShare.carries(
+  self,
+  opening: [Holding],
+  closing: [Holding],
+  field: Field,
+  components: [Component],
+) -> Bool {
+  opaque
+
+  @wells.size == field.wells.size and every w, well in field.wells {
+    every component in components {
+      before = held_by(opening, field.name, well.name, component.name)
+      after = held_by(closing, field.name, well.name, component.name)
+      @wells.value_at(w).carries(component.name, before, after)
+        and (well.hours_open > 0 or after <= before)
+    }
+  }
 }
 
 pub spec fn Share.carries(self, component: Str, before: Int, after: Int) -> Bool {
@@ -399,12 +411,14 @@ pub spec fn held_in_all(holdings: [Holding], component: Str) -> Int {
 
 // Rule 9 is stated for the period's wells and components, so no stock may be under another name.
 pub spec fn names_are_known(holdings: [Holding], period: Period) -> Bool {
-  every holding in holdings {
-    (any component in period.components { component.name == holding.component })
-      and any field in period.fields {
-        field.name == holding.field and any well in field.wells { well.name == holding.well }
-      }
-  }
+  every holding in holdings { is_known(holding, period) }
+}
+
+pub spec fn is_known(holding: Holding, period: Period) -> Bool {
+  (any component in period.components { component.name == holding.component })
+    and any field in period.fields {
+      field.name == holding.field and any well in field.wells { well.name == holding.well }
+    }
 }
 
 // Whether an opening stock of `held` is enough for component number `c` to count as supplied.

@@ -1,9 +1,9 @@
 // The stock in the line, which one period hands on to the next as a list of names.
 import json { Json }
 import ./allocation { FieldShare, Masses, held_by, held_in_all, is_in_stock, kg_of, kg_under }
-import ./allocation { names_are_known }
+import ./allocation { Share, kg_held, names_are_known }
 import ./mass { Kg }
-import ./period { Period, check_total }
+import ./period { Field, Period, check_total }
 import ./problem { Fault, Problem, place }
 
 // What one well has in the line of one component.
@@ -62,9 +62,7 @@ pub fn Opening.new(period: Period, given: [Holding]?) -> Opening {
   if holdings.is_empty() { return Opening { holdings, fields: Map(), totals: Map() } }
 
   components = Set.of(period.components.map(component => Text(component.name)))
-  wells = Map.of(period.fields, field => {
-    (Text(field.name), Set.of(field.wells.map(well => Text(well.name))))
-  })
+  wells = well_names(period.fields)
 
   var fields = Map<Text, Map<Text, Masses>>(), totals = Masses()
   for done, holding in holdings {
@@ -82,6 +80,26 @@ pub fn Opening.new(period: Period, given: [Holding]?) -> Opening {
   }
 
   Opening { holdings, fields, totals }
+}
+
+// By the name of the field.
+fn well_names(fields: [Field]) -> Map<Text, Set<Text>> {
+  claim every name, wells in result {
+    any field in fields { field.name == name and are_wells_of(wells, field) }
+  }
+
+  var names = Map<Text, Set<Text>>()
+  for field in fields {
+    names[field.name] = Set.of(field.wells.map(well => Text(well.name)))
+  }
+
+  names
+}
+
+spec fn are_wells_of(names: Set<Text>, field: Field) -> Bool {
+  every name in names {
+    any well in field.wells { well.name == name }
+  }
 }
 
 // For each component, whether there's some, and at least what the products' analyses show. Then it
@@ -104,15 +122,97 @@ pub fn Opening.covers_products(self, period: Period) -> List<Bool> {
 
 // The wells' closing stock, in the shares' order.
 pub fn list_closing(shares: Map<Text, FieldShare>) -> List<Holding> {
+  claim is_list_of(result, shares)
+
   var holdings = List<Holding>()
-  for field, share in shares {
-    for well, of_well in share.wells {
-      closing = of_well.closing else continue
-      for component, kg in closing { holdings.push(Holding { field, well, component, kg }) }
+  for name, share in shares {
+    invariant every holding in holdings { is_from(holding, shares) }
+    invariant every field: Text, well: Text, component: Text {
+      held_by(holdings, field, well, component)
+        == if _rest.has(field) { 0 } else { closing_at(shares, field, well, component) }
     }
+
+    holdings.append(list_field(name, share.wells))
   }
 
   holdings
+}
+
+fn list_field(field: Str, wells: Map<Text, Share>) -> List<Holding> {
+  claim every holding in result { holding.field == field and is_from_wells(holding, wells) }
+  claim every other: Text, well: Text, component: Text {
+    held_by(result, other, well, component)
+      == if other == field { closing_of(wells, well, component) } else { 0 }
+  }
+
+  var holdings = List<Holding>()
+  for name, share in wells {
+    invariant every other: Text, well: Text, component: Text {
+      held_by(holdings, other, well, component)
+        == if other == field and not _rest.has(well) {
+          closing_of(wells, well, component)
+        } else {
+          0
+        }
+    }
+
+    if share.closing is some(masses) { holdings.append(list_well(field, name, masses)) }
+  }
+
+  holdings
+}
+
+fn list_well(field: Str, well: Str, masses: Masses) -> List<Holding> {
+  claim every holding in result {
+    holding.field == field and holding.well == well and masses.has(holding.component)
+  }
+
+  claim every other_field: Text, other_well: Text, component: Text {
+    held_by(result, other_field, other_well, component)
+      == if other_field == field and other_well == well { kg_of(masses, component) } else { 0 }
+  }
+
+  var holdings = List<Holding>()
+  for name, kg in masses {
+    invariant every other_field: Text, other_well: Text, component: Text {
+      held_by(holdings, other_field, other_well, component)
+        == if other_field == field and other_well == well and not _rest.has(component) {
+          kg_of(masses, component)
+        } else {
+          0
+        }
+    }
+
+    holdings.push(Holding { field, well, component: name, kg })
+  }
+
+  holdings
+}
+
+// The list has each well's closing stock under its own names, and nothing else.
+pub spec fn is_list_of(holdings: [Holding], shares: Map<Text, FieldShare>) -> Bool {
+  every holding in holdings { is_from(holding, shares) }
+    and every field: Text, well: Text, component: Text {
+      held_by(holdings, field, well, component) == closing_at(shares, field, well, component)
+    }
+}
+
+pub spec fn is_from(holding: Holding, shares: Map<Text, FieldShare>) -> Bool {
+  shares.get(holding.field) is some(share) and is_from_wells(holding, share.wells)
+}
+
+spec fn is_from_wells(holding: Holding, wells: Map<Text, Share>) -> Bool {
+  wells.get(holding.well) is some(share)
+    and share.closing is some(masses)
+    and masses.has(holding.component)
+}
+
+spec fn closing_at(shares: Map<Text, FieldShare>, field: Str, well: Str, component: Str) -> Int {
+  if shares.get(field) is some(share) { closing_of(share.wells, well, component) } else { 0 }
+}
+
+spec fn closing_of(wells: Map<Text, Share>, well: Str, component: Str) -> Int {
+  if wells.get(well) is some(share) { kg_held(share.closing, component) } else { 0 }
 }
 
 fn Holding.problem(self, fault: Fault) -> Problem {

@@ -39,6 +39,23 @@ pub proof fn shares_add_up(books: Books, balances: Map<Text, Balance>, shares: [
   }
 
   prove balances.get(period.terminal.name) is some(terminal) and books.is_balance_at(terminal, 0)
+  if balances.get(period.terminal.name) is some(terminal) {
+    prove every c, component in period.components {
+      kg_of(terminal.outflow, component.name) == books.ledgers[c].products.sum()
+    }
+
+    prove every c, component in period.components {
+      add_up_to(
+        shares.map(share => share.total),
+        terminal.opening,
+        terminal.closing,
+        component.name,
+      )
+    } by {
+      stock_is_shared(books, shares, c)
+    }
+  }
+
   prove every j, product in period.terminal.products {
     shares.sum(share => share.total.delivered(product.name)) == product.kg
   } by {
@@ -100,6 +117,41 @@ proof fn product_is_shared(books: Books, shares: [FieldShare], j: Size, c: Size)
   )
 }
 
+proof fn stock_is_shared(books: Books, shares: [FieldShare], c: Size) {
+  require books.are_shares(shares) and c < books.ledgers.size
+
+  spec name = books.period.components[c].name
+  spec totals = shares.map(share => share.total)
+  claim totals.sum(share => kg_held(share.opening, name)) == books.ledgers[c].opening
+  claim totals.sum(share => kg_held(share.closing, name)) == books.ledgers[c].closing
+
+  accounts = books.ledgers[c].accounts
+  prove every account in accounts { account.closing <= account.opening + account.produced } by {
+    prove account.is_whole() and account.burned() >= 0 and account.products.sum() >= 0
+  }
+
+  prove every f, share in totals {
+    account = accounts[books.network.field_nodes[f]]
+    kg_held(share.opening, name) == account.opening
+      and kg_held(share.closing, name) == account.closing
+  } by {
+    stock_is_shown(books, share, books.field_accounts(f), c)
+  }
+
+  fields_have_all(
+    books,
+    c,
+    accounts.map(account => Int(account.opening)),
+    totals.map(share => kg_held(share.opening, name)),
+  )
+  fields_have_all(
+    books,
+    c,
+    accounts.map(account => Int(account.closing)),
+    totals.map(share => kg_held(share.closing, name)),
+  )
+}
+
 proof fn component_is_shared(books: Books, shares: [FieldShare], c: Size) {
   require books.are_shares(shares) and c < books.ledgers.size
   claim books.period.terminal.products.sum(product => {
@@ -152,6 +204,12 @@ proof fn charge_is_shown(books: Books, share: Share, accounts: [Account], at: Si
     == charged_by(accounts[c].fuel, at)
 }
 
+proof fn stock_is_shown(books: Books, share: Share, accounts: [Account], c: Size) {
+  require books.shows(share, accounts) and c < accounts.size
+  claim kg_held(share.opening, books.period.components[c].name) == accounts[c].opening
+  claim kg_held(share.closing, books.period.components[c].name) == accounts[c].closing
+}
+
 proof fn product_is_shown(books: Books, share: Share, accounts: [Account], j: Size, c: Size) {
   require books.shows(share, accounts) and j < books.period.terminal.products.size
   require c < accounts.size
@@ -173,12 +231,16 @@ proof fn delivered_by_component(books: Books, share: Share, accounts: [Account],
 proof fn fields_have_all(books: Books, c: Size, by_node: [Int], by_field: [Int]) {
   require c < books.ledgers.size and by_node.size == books.network.nodes.size
   require every at, account in books.ledgers[c].accounts {
-    account.produced > 0 or by_node[at] == 0
+    account.opening + account.produced > 0 or by_node[at] == 0
   }
 
   require by_field.size == books.network.field_nodes.size
   require every f, at in books.network.field_nodes { by_field[f] == by_node[at] }
   claim by_field.sum() == by_node.sum()
+
+  prove every at, node in books.network.nodes { node.site is :field(_) or by_node[at] == 0 } by {
+    prove node.site is :field(_) or books.ledgers[c].wells[at].size == 0
+  }
 
   sum_of_picks(by_node, books.network.field_nodes, by_field)
 }
@@ -215,6 +277,12 @@ proof fn wells_add_up(books: Books, share: FieldShare, f: Size) {
       }
   } by {
     component_is_traced(books, share, f, c)
+  }
+
+  prove every c, component in period.components {
+    add_up_to(wells, share.total.opening, share.total.closing, component.name)
+  } by {
+    stock_is_traced(books, share, f, c)
   }
 
   prove every j, product in period.terminal.products {
@@ -276,6 +344,26 @@ proof fn component_is_traced(books: Books, share: FieldShare, f: Size, c: Size) 
 
   prove account.is_made_of(parts) and wells.size == parts.size
   prove every w, well in wells { kg_of(well.produced, name) == parts[w].produced }
+}
+
+proof fn stock_is_traced(books: Books, share: FieldShare, f: Size, c: Size) {
+  require books.is_share_of(share, f) and c < books.ledgers.size
+
+  spec name = books.period.components[c].name
+  spec wells = share.wells.values()
+  claim add_up_to(wells, share.total.opening, share.total.closing, name)
+
+  parts = books.ledgers[c].wells[books.network.field_nodes[f]]
+  prove books.ledgers[c].accounts[books.network.field_nodes[f]].is_made_of(parts)
+  prove wells.size == parts.size
+  prove every w, well in wells {
+    kg_held(well.opening, name) == parts[w].opening
+      and kg_held(well.closing, name) == parts[w].closing
+  } by {
+    stock_is_shown(books, well, books.well_accounts(f, w), c)
+  }
+
+  stock_is_shown(books, share.total, books.field_accounts(f), c)
 }
 
 proof fn charges_add_up(account: Account, parts: [Account], compressor: Size) {
