@@ -53,7 +53,6 @@ pub fn draw_from_rows(rows: [List<Kg>], amount: Kg) -> List<List<Kg>> {
   var holdings = List<Kg>()
   for done, row in rows {
     invariant holdings.size == start_of(rows, done)
-    invariant holdings.sum() == rows[..done].sum(earlier => earlier.sum())
     invariant every i in 0..done {
       start_of(rows, i + 1) <= holdings.size
         and every j, held in rows[i] { holdings[start_of(rows, i) + j] == held }

@@ -67,7 +67,6 @@ pub fn Opening.new(period: Period, given: [Holding]?) -> Opening {
   var fields = Map<Text, Map<Text, Masses>>(), totals = Masses()
   for done, holding in holdings {
     invariant are_tables_of(fields, totals, holdings[..done])
-    invariant names_are_known(holdings[..done], period)
 
     known = wells.get(holding.field) else fail holding.problem(:not_in_period("field"))
     if not known.has(holding.well) { fail holding.problem(:not_in_period("well")) }

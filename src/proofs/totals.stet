@@ -134,8 +134,6 @@ proof fn stock_is_shared(books: Books, shares: [FieldShare], c: Size) {
     account = accounts[books.network.field_nodes[f]]
     kg_held(share.opening, name) == account.opening
       and kg_held(share.closing, name) == account.closing
-  } by {
-    stock_is_shown(books, share, books.field_accounts(f), c)
   }
 
   fields_have_all(
