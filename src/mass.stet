@@ -37,7 +37,8 @@ pub fn draw(edit holdings: List<Kg>, amount: Kg) -> List<Kg> {
   claim holdings.sum() == (old holdings).sum() - amount
   claim every i, held in old holdings { holdings[i] + result[i] == held }
 
-  drawn = apportion(amount, holdings)
+  // Taking everything is common, and needs no division.
+  drawn = if amount == holdings.sum() { copy holdings } else { apportion(amount, holdings) }
   for i, kg in drawn { holdings[i] -= kg }
   drawn
 }

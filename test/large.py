@@ -73,12 +73,14 @@ def run(period, *options):
     return subprocess.run(command, input=json.dumps(period).encode(), stdout=subprocess.PIPE, check=True).stdout
 
 
-def check(period):
-    result = json.loads(run(period, "--json"))
+def check(period, *options):
+    output = run(period, "--json", *options)
+    result = json.loads(output)
     for balance in result["junctions"].values():
         for c in COMPONENTS:
             inflow = sum(masses.get(c, 0) for masses in balance["inflows"].values())
-            assert inflow == balance["outflow"].get(c, 0) + balance["fuel"].get(c, 0)
+            kept = balance.get("closing", {}).get(c, 0) - balance.get("opening", {}).get(c, 0)
+            assert inflow == balance["outflow"].get(c, 0) + balance["fuel"].get(c, 0) + kept
     for product in period["terminal"]["products"]:
         assert sum(owner["products"][product["name"]] for owner in result["owners"].values()) == product["kg"]
     wells = [well for field in result["fields"].values() for well in field["wells"].values()]
@@ -87,7 +89,34 @@ def check(period):
     assert all(field["wells"]["W1"]["produced"] == {} for field in result["fields"].values())
     traced = [p["name"] for p in period["terminal"]["products"] if "trace" in p["composition"]["mass_percent"]]
     assert [line["product"] for line in result["left_out"]] == traced
-    assert run(period).startswith(b"Owner")
+    assert run(period, *options).startswith(b"Owner")
+    return output
+
+
+def check_two_periods(period):
+    """Half of the first one's gas stays in the line, and the second opens with its whole output."""
+    products = period["terminal"]["products"]
+    period["terminal"]["stock"] = {"kg": MAX_KG // 2, "uncertainty_percent": 2}
+    output = b'{"closing_stock": []}'
+    for divisor in [2, 1]:
+        period["terminal"]["products"] = [{**product, "kg": product["kg"] // divisor} for product in products]
+        with open("last.json", "wb") as file:
+            file.write(output)
+        opening = by_name(json.loads(output)["closing_stock"])
+        output = check(period, "--opening", "last.json")
+        result = json.loads(output)
+        closing = by_name(result["closing_stock"])
+        assert sum(closing.values()) > MAX_KG // 4
+        for field, share in result["fields"].items():
+            for well, own in share["wells"].items():
+                uses = [*own["fuel"].values(), *own["products"].values()]
+                for c in COMPONENTS:
+                    gained = own["produced"].get(c, 0) - sum(masses.get(c, 0) for masses in uses)
+                    assert opening.get((field, well, c), 0) + gained == closing.get((field, well, c), 0)
+
+
+def by_name(stock):
+    return {(entry["field"], entry["well"], entry["component"]): entry["kg"] for entry in stock}
 
 
 if __name__ == "__main__":
@@ -97,3 +126,4 @@ if __name__ == "__main__":
     ]:
         check(period)
         check(with_meters_and_trace(period))
+        check_two_periods(period)
