@@ -6,6 +6,7 @@ fields that fed one pipeline, and among their wells and owners, in whole kilogra
     stet build
     tmp/main examples/day.json           # tables of owners, fields, junctions and measurements
     tmp/main --json examples/day.json    # everything, component by component
+    tmp/main --opening last.json FILE    # a period with stock in the line
 
 With no file, it reads standard input. It exits with 1 if the period is refused, 2 for a wrong
 option or a file that can't be read, and 3 if the output was lost.
@@ -24,7 +25,9 @@ pub fn sales_for(owner: Str, period_json: [u8]) -> Int? {
 }
 ```
 
-src/period.stet has the input's types, and src/allocation.stet has the result's.
+src/period.stet has the input's types, and src/allocation.stet has the result's. For a period with
+stock, call `allocate(period, opening)` with a list of src/stock.stet's `Holding`, such as the last
+result's `closing_stock`.
 
 ## How it allocates
 
@@ -37,7 +40,8 @@ src/period.stet has the input's types, and src/allocation.stet has the result's.
    of the discrepancy is shared by the other measurements, wherever they join the pipeline. A
    field's share is divided among its wells in the same way.
 3. **Follow the gas.** A compressor's fuel is charged to the streams that reach it, in proportion to
-   what each has of that component. The products are divided by what's left.
+   what each has of that component. The products are divided by what's left, after any
+   opening stock has landed.
 4. **Pay the owners.** Each gets their percentage of the field's saleable products, well by well.
 
 In examples/two_fields.json, East reads 1,000 ± 10 kg and burns 100 kg on the way, and West reads
@@ -54,6 +58,63 @@ to East's 10, and only East pays for the fuel:
 The tables and the JSON mark a measurement as `suspect` if its total was moved by more than its
 uncertainty. One that has its own analysis is also marked if any one component, to the nearest
 kilogram, was moved by more than that whole uncertainty. A field's meters count together.
+
+## Stock in the line
+
+Gas that stays in the line belongs to the well that produced it, and is paid for when it lands. Give
+the terminal a `stock`, written like a junction's meter, which is what the line holds at the period's
+end. Give `--opening` a file with what it held at the start. The last period's JSON serves unchanged:
+
+    tmp/main --json --opening examples/empty_line.json examples/monday.json > last.json
+    tmp/main --opening last.json examples/tuesday.json
+
+On Monday East and West each produce 1,000 kg. Only 1,600 kg lands, so each leaves 200 kg in the line.
+On Tuesday West is shut in, and its owners are still paid for its 200 kg:
+
+    Field  produced  fuel  sales  opening  closing
+    East      1,000     0  1,100      200      100
+      E1      1,000     0  1,100      200      100
+    West          0     0    200      200        0
+      W1          0     0    200      200        0
+
+**To start with a line that's already full,** have the owners agree whose gas it is, and write the
+first opening by hand. It's taken as exact. An empty list would say that the fields filled the whole
+line in that period, and raise their production to match.
+
+    {"closing_stock": [
+      {"field": "East", "well": "E1", "component": "gas", "kg": 120000},
+      {"field": "West", "well": "W1", "component": "gas", "kg": 80000}
+    ]}
+
+The period is refused if it has only one of `stock` and an opening, if an entry is repeated or has a
+name that the period lacks, or if either stock is over a billion tonnes. So keep listing a field, well
+or component for as long as it has stock, with `hours_open` of 0 for a well that's closed.
+
+**How much stays.** For each component, opening stock plus what arrives equals the products plus
+closing stock. The reading is one more measurement in the fit, and takes its part of the discrepancy by
+the square of its uncertainty. Neither closing stock nor what arrives goes below zero. With no analysis,
+the reading has the mixture that the readings upstream put at the terminal, after fuel and junction
+meters. Any more than that amount has the opening stock's mixture, if there is any.
+
+**Whose it is.** For each component, opening stock lands first, from its wells in proportion to what
+they hold, and pays no fuel. The rest of the products comes from this period's gas, in proportion to
+what each field and well has left after fuel. What doesn't land is that well's closing stock. Each
+product is divided by what each delivered, and owners are paid at this period's percentages.
+
+The Field and Junction tables, and every balance and share in the JSON, then end with `opening` and
+`closing`. The reading is the last of the measurements, of kind `line_stock`, and the JSON has
+`closing_stock` just before `left_out`. A period without stock has none of these.
+
+**Limits:**
+
+- There's one stock, past every junction. Gas that's held in a branch counts as having passed the
+  meters and compressors below it.
+- The reading is believed. It isn't tested as a failed meter, and one that's far too low counts as very
+  sure. A zero, for the whole reading or one component, is exact: only opening stock that didn't land
+  then stays. So a dead gauge needs an estimate and a wide uncertainty, and not a 0.
+- The mixture of a reading with no analysis is a guess, which is then trusted like an analysis. If the
+  fields' mixture has changed since the line was filled, the guess can move what they're taken to have
+  produced, so give the reading an analysis.
 
 ## Failed meters
 
@@ -80,6 +141,9 @@ field upstream supplied come to at least 1 kg, and together to at most a thousan
 they're left out of its analysis, and the rest is scaled to 100%. The whole reading is still
 allocated. With more than a thousandth, the period is refused.
 
+Ashore, a component that no field supplied in this period still counts as supplied if the opening stock
+holds some, and at least what all the products show. Otherwise none of that stock lands.
+
 Each component that lost a kilogram or more is reported after the tables: products first, then fuel,
 each in the input's order, and then in the order of the components.
 
@@ -97,10 +161,10 @@ One JSON object describes one period. A `?` marks what may be left out.
 |-|-|
 | the period | `components`, `terminal`, `junctions`?, `fields` |
 | a component | `name`, `molar_mass`? (g/mol, for compositions by moles) |
-| the terminal | `name`, `products` |
+| the terminal | `name`, `products`, `stock`? (a meter) |
 | a product | `name`, `kg`, `composition`, `saleable`? (false for a flare or a vent) |
 | a junction | `name`, `flows_to`, `meter`? (at its outlet), `fuel`? (which makes it a compressor) |
-| a meter | `kg`, `uncertainty_percent`, `composition` (optional at a junction) |
+| a meter | `kg`, `uncertainty_percent`, `composition` (optional at a junction, and for stock) |
 | fuel | `kg`, `composition`? |
 | a field | `name`, `flows_to`, `meters`? (which add up), `owners` (name to percent), `wells` |
 | a well | `name`, `hours_open` (0 if it's closed), `test` (optional if it's closed) |
@@ -128,26 +192,35 @@ State every uncertainty at the same level of confidence.
 **Proved** of what `allocate` returns, by name, whenever it returns (src/rules.stet):
 
 - At every junction and at the terminal, what flows in of each component equals what flows out plus
-  the fuel. No amount is negative.
+  the fuel. At the terminal, opening stock counts as flowing in and closing stock as flowing out, and
+  no junction has any. No amount is negative.
 - What leaves a field or a junction arrives at the place that its `flows_to` names, and nothing else
   arrives there.
-- A field gets none of a component that its meters don't show, or with no meters, that its open
-  wells' tests don't show.
-- A closed well gets nothing.
+- A field produces none of a component that its meters don't show, or with no meters, that its open
+  wells' tests don't show. A closed well produces nothing. So they get no more than their opening
+  stock, and a closed well's stock never grows.
 - Each compressor's fuel adds up to its reading, and is charged in full, only to fields and wells
   whose way to shore passes it.
-- All that a field or a well produced is either fuel or product. Each product's reading is divided
-  exactly among the fields.
-- A field's wells add up to it: in what they produced, at each compressor and in each product.
+- For every field, well and component, opening stock plus production equals fuel plus products plus
+  closing stock, and the fuel is no more than the production. Each product's reading, and each of the
+  terminal's two stocks, is divided exactly among the fields.
+- Each well opens with just what the opening list gives it, and `closing_stock` gives it just what it
+  closed with. Neither list has a name that the period lacks. So if one period's list opens the next,
+  no kilogram is lost, paid twice or moved to another well.
+- The result has stocks exactly when the period has a `stock` and was given an opening, and no period
+  is allocated with just one of those.
+- A field's wells add up to it: in what they produced, in each stock, at each compressor and in each
+  product.
 - What each well delivered of a saleable product is divided exactly among its field's owners, who
   each get their percentage of the field's to within a kilogram. An owner's total is the sum of
   those parts, and nobody is credited with another field's or with a product that isn't saleable.
 - No meter in the period has failed, by the limit above. The check for failed meters is also proved
   to refuse no other period.
 - If the analysis of a product or of fuel comes to a kilogram or more of a component that no field
-  upstream supplied, `left_out` lists it, with those kilograms. The rules above hold for such a period
-  too, so the whole reading is allocated, and no field gets any of that component there. That the
-  analysis is turned into the right kilograms is only tested.
+  upstream supplied, `left_out` lists it, with those kilograms, unless it's ashore and the opening
+  stock covers it. The rules above hold for such a period too, so the whole reading is allocated, and
+  no field produces any of that component there. That the analysis is turned into the right kilograms
+  is only tested, and so is that too small a stock doesn't land.
 
 It's also proved that each amount is listed under the junction, field, well, compressor, product and
 component that it was worked out for (src/books.stet), that every component which a field gets has
@@ -166,16 +239,22 @@ no answer.
   each component are compared with a least-squares fit of all the measurements at once. The random
   periods have different mixtures, fields with no meter, several wells and shares that stop at zero.
   The fit takes every composition as exact, even one that was left out and had to be assumed.
+- How much stays in the line, which is compared with the same fit, and the mixture of a stock reading
+  with no analysis.
+- That opening stock lands first, that it and this period's gas land in proportion, and that
+  `closing_stock` is in order, with no zeros or repeats.
 - That fuel and products are divided in proportion among fields and wells, and that an owner's part
   comes from all of a field's wells in proportion.
 - That each product and each compressor's fuel has the composition that was stated, less any trace,
   or for fuel with none, that of the gas which the readings put there.
 - That no more than a thousandth is left out, and that `left_out` is in order and lists nothing else.
 - The list of adjustments, and which are `suspect`. An independent audit of random periods checks this
-  and the three points above, and checks the proved rules again, apart from that on failed meters.
+  and the four points above, and checks the proved rules again, apart from that on failed meters.
 - The mixture of a junction's meter with no analysis, and that behind such meters one vague field's
   error leaves the sure fields within their uncertainty.
+- That a repeated entry and a stock over the limit are refused.
 - That a sound period is accepted, and that one is refused only for a true reason.
 - Reading the input, and printing the tables and the JSON.
 
-A network of 1,000 fields, 10,000 wells, 200 compressors and 20 components takes about half a second.
+A network of 1,000 fields, 10,000 wells, 200 compressors and 20 components takes about half a second,
+or one second with stock.
