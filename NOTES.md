@@ -2,10 +2,11 @@
 
 ## Open questions about the spec
 
-- **What if leaving out a trace scales another component up past the opening stock?** Say no field
-  supplied CO2, the opening stock holds just the 5,000 kg that the products show, and leaving out
-  some H2S makes that 5,001 kg. Nobody has the extra kilogram, so the period is refused, with both
-  figures.
+- **Who pays when the paying fields can't cover a compressor's fuel?** Every field behind it may be
+  exempt, or the fuel may hold CO2 that only an exempt field supplied. The gas was still burned, and
+  rules 1, 4 and 9 leave nobody else to charge. So the paying fields give all they have left of that
+  component, and the exempt fields there pay just the rest, in proportion to what they have left. It
+  shows as their fuel. The other choice is to refuse the period, which would leave every owner unpaid.
 
 ## Rules that must always hold
 
@@ -26,6 +27,10 @@
    closing stock, exactly, with nothing negative. So from period to period no kilogram is lost, paid
    twice or moved to another well.
 10. A period without stock has nothing about stock in its output.
+11. An exempt field pays none of a component at a compressor, unless the paying fields have none of
+    it left there.
+12. An exemption never changes what any field or well produced, any junction's figures, the list
+    of measurements, or whether the period is refused.
 
 ## Other rules
 
@@ -35,6 +40,8 @@
 - If more than a trace arrives ashore, or is burned, that no field upstream supplied, the refusal
   gives the component, the place and the kilograms. Those don't count a trace in another reading.
   Ashore, it also gives what the opening stock holds, if that's some but too little.
+- If leaving out a trace scales another component, which no field supplied, up past the opening
+  stock, the period is refused, with both figures.
 - If a field has meters, they alone speak for it in the pipeline. Its tests only divide its share
   among its wells, and show whether the meters have failed.
 - The test for a failed meter is exact, and its message rounds well tests up to a whole kilogram. If
