@@ -34,8 +34,8 @@ pub spec fn covers(network: Network, held: [Kg], fuel: [Kg]) -> Bool {
 
 spec fn held_by(parcels: [Parcel]) -> [Kg] { parcels.map(parcel => parcel.left) }
 
-// `produced`, `fuel` and the result are by node. A stream pays in proportion to what it has left
-// when it reaches the compressor.
+// `produced`, `fuel` and the result are by node. A stream that isn't exempt pays in proportion to
+// what it has left when it reaches the compressor.
 pub fn charge_fuel(network: Network, produced: [Kg], fuel: [Kg]) -> List<Parcel> {
   require produced.size == fuel.size == network.nodes.size
   proved require covers(network, produced, fuel)
@@ -48,6 +48,7 @@ pub fn charge_fuel(network: Network, produced: [Kg], fuel: [Kg]) -> List<Parcel>
 
   claim every at, kg in fuel { result.sum(parcel => charged_by(parcel.charges, at)) == kg }
 
+  is_exempt = network.nodes.map(node => node.site.is_fuel_exempt())
   var parcels = produced.map(kg => Parcel { charges: [], left: kg })
 
   // Higher numbers are further upstream, so each stream meets its compressors in order.
@@ -62,15 +63,24 @@ pub fn charge_fuel(network: Network, produced: [Kg], fuel: [Kg]) -> List<Parcel>
 
     spec before = held_by(parcels)
     prove kg <= upstream_sum(network, fuel[..at + 1], at) <= upstream_sum(network, before, at)
-    if kg > 0 { burn(edit parcels, network.upstream_of(at), at, kg) }
+    if kg > 0 {
+      burn(edit parcels, network.upstream_of(at), is_exempt, at, kg)
+    }
+
     proof stays_covered(network, before, held_by(parcels), fuel[..at + 1], at)
   }
 
   parcels
 }
 
-fn burn(edit parcels: List<Parcel>, is_passing: [Bool], compressor: Size, kg: Kg) {
-  require is_passing.size == parcels.size
+fn burn(
+  edit parcels: List<Parcel>,
+  is_passing: [Bool],
+  is_exempt: [Bool],
+  compressor: Size,
+  kg: Kg,
+) {
+  require is_passing.size == is_exempt.size == parcels.size
   proved require kg
     <= range_list(0, parcels.size).sum(i => if is_passing[i] { parcels[i].left } else { 0 })
   claim parcels.size == (old parcels).size
@@ -90,11 +100,26 @@ fn burn(edit parcels: List<Parcel>, is_passing: [Bool], compressor: Size, kg: Kg
         + if other == compressor { kg } else { 0 }
   }
 
-  var passing: List<Kg> =
+  passing: List<Kg> =
     List.filled_by(parcels.size, i => if is_passing[i] { parcels[i].left } else { 0 })
-  for i, share in draw(edit passing, kg) {
+  for i, share in divide_fuel(kg, passing, is_exempt) {
     if share == 0 { continue }
     parcels[i].left -= share
     parcels[i].charges.push(Charge { compressor, kg: share })
   }
+}
+
+// What each stream pays of `kg`, out of what it holds. Fuel is always charged in full, so the
+// exempt streams pay whatever the others can't cover.
+fn divide_fuel(kg: Kg, held: [Kg], is_exempt: [Bool]) -> List<Kg> {
+  proved require is_exempt.size == held.size and kg <= held.sum()
+  claim result.size == held.size and result.sum() == kg
+  claim every i, share in result { share <= held[i] }
+
+  var paying: List<Kg> = List.filled_by(held.size, i => if is_exempt[i] { 0 } else { held[i] })
+  if kg <= paying.sum() { return draw(edit paying, kg) }
+
+  var exempt: List<Kg> = List.filled_by(held.size, i => held[i] - paying[i])
+  rest = draw(edit exempt, kg - paying.sum())
+  List.filled_by(held.size, i => paying[i] + rest[i])
 }

@@ -90,6 +90,27 @@ test "a period that's refused prints only the reason" with scenarios {
   })
 }
 
+fn with_exemption(value: Str) -> Text {
+  two_fields_json.utf8_lossy()
+    .replace(`"name": "West",`, "\"name\": \"West\", \"fuel_exempt\": {value},")
+}
+
+test "fuel_exempt is true or false, and changes nothing for a field that passes no compressor"
+    with scenarios {
+  with_tool(() => {
+    expect run_command("", input: with_exemption(each("true", "false")))
+      == CommandResult { stdout: two_fields_statement }
+  })
+}
+
+test "any other fuel_exempt is refused by name" with scenarios {
+  value = each(`"yes"`, `"true"`, "1", "0", "null", "[]", `{}`)
+  with_tool(() => {
+    run = run_command("", input: with_exemption(value))
+    expect run.exit_code == 1 and run.stdout == "" and run.stderr.contains("fields[1].fuel_exempt")
+  })
+}
+
 test "a file that can't be read" with scenarios {
   with_tool(() => {
     expect run_command(each("x", "--opening x monday.json"))

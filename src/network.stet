@@ -24,6 +24,8 @@ pub fn Site.flows_to(self) -> Str {
   }
 }
 
+pub fn Site.is_fuel_exempt(self) -> Bool { self is :field(field) and field.fuel_exempt }
+
 pub fn Site.place(self) -> Text {
   match self {
     :terminal(name) => place("terminal", name)

@@ -40,10 +40,11 @@ pub data Meter { kg: Reading, uncertainty_percent: Uncertainty, composition: Com
 pub data Fuel { kg: Reading, composition: Composition? = none }
 
 // The meters are side by side, such as one for gas and one for condensate, so they add up. A field
-// that has none is measured by its well tests.
+// that has none is measured by its well tests. If it's `fuel_exempt`, the others pay its fuel.
 pub data Field {
   name: Name,
   flows_to: Name,
+  fuel_exempt: Bool = false,
   meters: List<FieldMeter> = [],
   owners: Map<Text, Percent>,
   wells: List<Well>,
