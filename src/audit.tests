@@ -138,20 +138,41 @@ fn audit_landing(period: Period, allocation: Allocation, component: Str) {
   }
 }
 
-// Each field pays a compressor by what it still has when it gets there.
+// Each paying field pays a compressor by what it still has when it gets there. The exempt ones pay
+// only what's more than all of that, in the same way.
 fn audit_fuel_proportions(period: Period, allocation: Allocation, component: Str) {
   for name, balance in allocation.junctions {
     inflow = balance.inflows.values().sum(masses => kg(masses, component))
+    exempt_inflow = period.fields
+      .filter(field => field.fuel_exempt)
+      .sum(field => reaching(period, allocation, field, name, component))
+    burned = kg(balance.fuel, component)
+    uncovered = max(burned - (inflow - exempt_inflow), 0)
     for field in period.fields {
-      share = entry(allocation.fields, field.name).total
-      passed = route(period, field)
-      position = passed.find(name) else continue
-      reaching = kg(share.produced, component)
-        - passed[..position].sum(earlier => kg_under(share.fuel, earlier, component))
-      charged = kg_under(share.fuel, name, component)
-      expect is_in_proportion(charged, kg(balance.fuel, component), reaching, inflow, within_kg: 1)
+      charged = kg_under(entry(allocation.fields, field.name).total.fuel, name, component)
+      own = reaching(period, allocation, field, name, component)
+      expect if field.fuel_exempt {
+        is_in_proportion(charged, uncovered, own, exempt_inflow, within_kg: 1)
+      } else {
+        is_in_proportion(charged, burned - uncovered, own, inflow - exempt_inflow, within_kg: 1)
+      }
     }
   }
+}
+
+// What a field has left when it gets to the named place, or 0 if it never does.
+fn reaching(
+  period: Period,
+  allocation: Allocation,
+  field: Field,
+  name: Str,
+  component: Str,
+) -> Int {
+  share = entry(allocation.fields, field.name).total
+  passed = route(period, field)
+  position = passed.find(name) else return 0
+  kg(share.produced, component)
+    - passed[..position].sum(earlier => kg_under(share.fuel, earlier, component))
 }
 
 // Each field gets a product by what it delivered. The products are rounded in turn, and

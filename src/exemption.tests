@@ -1,10 +1,14 @@
 // Periods with fields that are exempt from fuel.
 import json
-import ./allocation { allocate }
+import ./allocation { Allocation, Masses, allocate }
+import ./audit { audit, entry }
 import ./composition { Millionths }
-import ./period { Field, Fuel, Junction, Well, WellTest }
-import ./samples { by_mass, holding, liquids, simple_field, simple_period, with_stock }
+import ./noisy_periods { mixed_period }
+import ./period { Field, Fuel, Junction, Period, Well, WellTest }
+import ./random_periods { add_wild_stock, random_period, with_exemptions }
+import ./samples { by_mass, holding, liquids, simple_field, simple_period, verdict, with_stock }
 import ./statement { statement }
+import ./stock { Holding }
 
 // A field with one owner, whose 10% well test agrees with its meter.
 fn paying(name: Str, owner: Str, flows_to: Str, kg: Size) -> Field {
@@ -337,4 +341,66 @@ test "an exempt field pays for a component of the fuel that no paying field has"
   period.terminal.products.push(liquids(95))
   expect allocate(period).fields.map((_, field) => json.encode(field.total.fuel))
     == [`{"Hub":{"oil":5}}`, `{"Hub":{"gas":95}}`]
+}
+
+// What each well produced, and then its field.
+fn produced(allocation: Allocation) -> List<Masses> {
+  allocation.fields.values()
+    .flat_map(field => field.wells.values() + [field.total])
+    .map(share => share.produced)
+}
+
+// Allocates a period with and without some exemptions, and audits the result.
+fn expect_only_payers_change(plain: Period, seed: u64, opening: [Holding]? = none) {
+  period = with_exemptions(plain, seed)
+  before = allocate(plain, opening) catch refusal {
+    expect verdict(period, opening) == refusal.message()
+    return
+  }
+
+  after = allocate(period, opening)
+  audit(period, after, opening else [])
+  expect produced(after) == produced(before)
+  expect after.junctions == before.junctions
+  expect after.adjustments == before.adjustments and after.left_out == before.left_out
+}
+
+test "exemptions change only who pays, whatever the readings" (seed: u64, exempt_seed: u64) {
+  expect_only_payers_change(mixed_period(seed), exempt_seed)
+  expect_only_payers_change(random_period(seed), exempt_seed)
+}
+
+test "and whatever the stock" (seed: u64, stock_seed: u64, exempt_seed: u64) {
+  var period = random_period(seed)
+  opening = add_wild_stock(edit period, stock_seed)
+  expect_only_payers_change(period, exempt_seed, opening)
+}
+
+// Without these, the audit would meet only one side of the rule. A wild period's fuel has nothing
+// to do with its readings, so its paying fields seldom cover every component.
+test "many of those periods have an exempt field that's let off, and many have one that pays" {
+  var let_off = 0, charged = 0
+  for seed in 0..300 {
+    for plain in [mixed_period(u64(seed)), random_period(u64(seed))] {
+      period = with_exemptions(plain, u64(seed + 1000))
+      before = allocate(plain) catch _ { continue }
+      after = allocate(period)
+      owing = period.fields.filter(field => field.fuel_exempt and pays_fuel(before, field))
+      if owing.any(field => not pays_fuel(after, field)) { let_off += 1 }
+      if owing.any(field => pays_fuel(after, field)) { charged += 1 }
+    }
+  }
+
+  expect let_off > 30 and charged > 30
+}
+
+fn pays_fuel(allocation: Allocation, field: Field) -> Bool {
+  not entry(allocation.fields, field.name).total.fuel.is_empty()
+}
+
+test "if every field is exempt, they pay as if none were" (seed: u64) {
+  plain = mixed_period(seed)
+  var period = copy plain
+  for edit field in period.fields { field.fuel_exempt = true }
+  expect allocate(period) == allocate(plain)
 }

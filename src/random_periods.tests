@@ -80,6 +80,14 @@ pub fn add_wild_stock(edit period: Period, seed: u64) -> List<Holding> {
   opening
 }
 
+// Makes about a quarter, a half or three quarters of the fields exempt from fuel.
+pub fn with_exemptions(take period: Period, seed: u64) -> Period {
+  var rng = random.new(seed)
+  quarters = 1 + rng.below(3)
+  for edit field in period.fields { field.fuel_exempt = rng.below(4) < quarters }
+  period
+}
+
 pub fn shut_in(edit field: Field) {
   for edit meter in field.meters { meter.kg = 0 }
   for edit well in field.wells { well.hours_open = 0 }
