@@ -3,7 +3,7 @@ part rules
 
 import json { Json }
 import ./adjustment { Adjustment, adjustments }
-import ./books { Books, shares_add_up, stock_is_carried }
+import ./books { Books, exemptions_are_kept, shares_add_up, stock_is_carried }
 import ./composition { Component, Percent }
 import ./left_out { LeftOut }
 import ./mass { Kg }
@@ -83,6 +83,7 @@ pub fn allocate(period: Period, opening: [Holding]? = none) -> Allocation {
     are_paid(result.owners, result.fields, period, period.saleable_products())
   }
 
+  claim if succeeds { exempt_pay_last(result.fields.values(), period) }
   claim if succeeds { has_no_failed_meter(period) }
   claim if succeeds { reports_traces(result.left_out, period, opening else []) }
   claim if succeeds {
@@ -106,6 +107,7 @@ pub fn allocate(period: Period, opening: [Holding]? = none) -> Allocation {
   junctions = books.balances()
   fields = books.field_shares()
   proof shares_add_up(books, junctions, fields.values())
+  proof exemptions_are_kept(books, fields.values())
 
   closing = list_closing(fields)
   proof stock_is_carried(books, fields, closing)

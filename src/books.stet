@@ -1,17 +1,18 @@
 // Puts names to the ledgers' numbers.
-part proofs/books, proofs/stock, proofs/totals
+part proofs/books, proofs/exemption, proofs/stock, proofs/totals
 
 import ./account { Account }
 import ./allocation { Balance, FieldShare, Masses, Share, all_balance, has_only, is_shared_in_full }
 import ./allocation { has_no_failed_meter, is_stock_of, kg_held, kg_of, kg_under, names_are_known }
 import ./allocation { add_up_to, carries_stock, held_by, is_known, reports_traces }
+import ./allocation { exempt_pay_last, payers_are_used_up }
 import ./composition { Component }
 import ./failed_meter { check_meters }
-import ./fuel { Charge, charged_by }
-import ./ledger { Ledger, settle }
+import ./fuel { Charge, charged_by, is_burned_by, shares_route }
+import ./ledger { Ledger, honors_exemptions, settle }
 import ./left_out { LeftOut, knows_suppliers, list_left_out }
 import ./mass { Kg }
-import ./network { Network, route_by_name }
+import ./network { Network, route_by_name, upstream_by_name }
 import ./period { Field, Period }
 import ./stock { Holding, Opening, is_from, is_list_of }
 import ./survey { fuel_reading }
@@ -251,6 +252,7 @@ pub spec fn Books.shows(self, share: Share, accounts: [Account]) -> Bool {
     and share.produced.values().sum() == accounts.sum(account => account.produced)
     and every c, component in @period.components {
       kg_of(share.produced, component.name) == accounts[c].produced
+        and share.burned(component.name) == accounts[c].burned()
         and kg_held(share.opening, component.name) == accounts[c].opening
         and kg_held(share.closing, component.name) == accounts[c].closing
     }

@@ -18,6 +18,26 @@ pub spec fn is_on_route(charges: [Charge], network: Network, source: Int) -> Boo
   every charge in charges { network.passes_through(source, charge.compressor) }
 }
 
+// The charges took all that was produced, and none was made nearer to shore than node `at`.
+pub spec fn is_burned_by(charges: [Charge], produced: Int, at: Int) -> Bool {
+  charges.sum(charge => charge.kg) == produced
+    and every charge in charges { charge.compressor >= at }
+}
+
+// An exempt stream is only charged where every paying one that passes is used up. The lists are by
+// node.
+pub spec fn spares_exempt(network: Network, produced: [Kg], charges: [List<Charge>]) -> Bool {
+  produced.size == charges.size == network.nodes.size and every source, node in network.nodes {
+    not node.site.is_fuel_exempt() or every charge in charges[source] {
+      every payer, other in network.nodes {
+        other.site.is_fuel_exempt()
+          or not network.passes_through(payer, charge.compressor)
+          or is_burned_by(charges[payer], produced[payer], charge.compressor)
+      }
+    }
+  }
+}
+
 // The total of the amounts, which are by node, at node `at` and upstream of it.
 pub spec fn upstream_sum(network: Network, amounts: [Kg], at: Int) -> Int {
   range_list(0, amounts.size).sum(source => {
@@ -47,6 +67,7 @@ pub fn charge_fuel(network: Network, produced: [Kg], fuel: [Kg]) -> List<Parcel>
   }
 
   claim every at, kg in fuel { result.sum(parcel => charged_by(parcel.charges, at)) == kg }
+  claim spares_exempt(network, produced, result.map(parcel => parcel.charges))
 
   is_exempt = network.nodes.map(node => node.site.is_fuel_exempt())
   var parcels = produced.map(kg => Parcel { charges: [], left: kg })
@@ -60,6 +81,12 @@ pub fn charge_fuel(network: Network, produced: [Kg], fuel: [Kg]) -> List<Parcel>
 
     invariant parcels.size == produced.size and covers(network, held_by(parcels), fuel[..at])
     invariant held_by(parcels).sum() == produced.sum() - fuel[at..].sum()
+    invariant every source, parcel in parcels {
+      parcel.left + parcel.charges.sum(charge => charge.kg) == produced[source]
+        and every charge in parcel.charges { charge.compressor >= at }
+    }
+
+    invariant spares_exempt(network, produced, parcels.map(parcel => parcel.charges))
 
     spec before = held_by(parcels)
     prove kg <= upstream_sum(network, fuel[..at + 1], at) <= upstream_sum(network, before, at)
@@ -94,6 +121,10 @@ fn burn(
       }
   }
 
+  claim every i, before in old parcels { before.left > 0 or parcels[i] == before }
+  claim (every i, before in old parcels { not is_exempt[i] or parcels[i] == before })
+    or every i, parcel in parcels { is_exempt[i] or not is_passing[i] or parcel.left == 0 }
+
   claim every other: Int {
     parcels.sum(parcel => charged_by(parcel.charges, other))
       == (old parcels).sum(parcel => charged_by(parcel.charges, other))
@@ -102,7 +133,14 @@ fn burn(
 
   passing: List<Kg> =
     List.filled_by(parcels.size, i => if is_passing[i] { parcels[i].left } else { 0 })
-  for i, share in divide_fuel(kg, passing, is_exempt) {
+  shares = divide_fuel(kg, passing, is_exempt)
+  for i, share in shares {
+    invariant every other: Int {
+      parcels.sum(parcel => charged_by(parcel.charges, other))
+        == (old parcels).sum(parcel => charged_by(parcel.charges, other))
+          + if other == compressor { shares[..i].sum() } else { 0 }
+    }
+
     if share == 0 { continue }
     parcels[i].left -= share
     parcels[i].charges.push(Charge { compressor, kg: share })
@@ -115,6 +153,8 @@ fn divide_fuel(kg: Kg, held: [Kg], is_exempt: [Bool]) -> List<Kg> {
   proved require is_exempt.size == held.size and kg <= held.sum()
   claim result.size == held.size and result.sum() == kg
   claim every i, share in result { share <= held[i] }
+  claim (every i, share in result { not is_exempt[i] or share == 0 })
+    or every i, share in result { is_exempt[i] or share == held[i] }
 
   var paying: List<Kg> = List.filled_by(held.size, i => if is_exempt[i] { 0 } else { held[i] })
   if kg <= paying.sum() { return draw(edit paying, kg) }

@@ -5,7 +5,7 @@ import ./allocation { held_by }
 import ./balance { Line, Unsupplied, find_arrived, is_balanced, work_backward }
 import ./composition { Component }
 import ./estimate { Estimate }
-import ./fuel { charge_fuel, charged_by, covers, fuel_is_covered, is_on_route }
+import ./fuel { charge_fuel, charged_by, covers, fuel_is_covered, is_on_route, spares_exempt }
 import ./mass { Kg }
 import ./network { Network, Site }
 import ./period { Period, check_total }
@@ -63,6 +63,17 @@ pub spec fn Ledger.charges_fuel_fairly(self, network: Network) -> Bool {
     and every at, kg in @fuel { @accounts.sum(account => charged_by(account.fuel, at)) == kg }
 }
 
+// Rule 11.
+pub spec fn honors_exemptions(accounts: [Account], network: Network) -> Bool {
+  opaque
+
+  spares_exempt(
+    network,
+    accounts.map(account => account.produced),
+    accounts.map(account => account.fuel),
+  )
+}
+
 // Each well starts with its own part of the opening stock, and only a field has any.
 pub spec fn Ledger.opens_with(self, network: Network, component: Str, opening: Opening) -> Bool {
   @wells.size == network.nodes.size and every at, node in network.nodes {
@@ -95,6 +106,7 @@ pub spec fn Ledger.keeps_rules(self, network: Network, component: Component) -> 
   @balances(network)
     and @credits_only_suppliers(network, component)
     and @charges_fuel_fairly(network)
+    and honors_exemptions(@accounts, network)
     and @is_traced()
 }
 
@@ -305,6 +317,7 @@ fn follow_to_shore(
   }
 
   claim every at, kg in fuel { result.sum(account => charged_by(account.fuel, at)) == kg }
+  claim honors_exemptions(result, network)
   claim every j, kg in products { result.sum(account => account.products[j]) == kg }
   claim result.sum(account => account.closing) + products.sum()
     == result.sum(account => account.opening) + produced.sum() - fuel.sum()

@@ -185,6 +185,40 @@ pub spec fn is_shared_in_full(
     }
 }
 
+// Rule 11. A field's wells add up to it, so this covers them too.
+pub spec fn exempt_pay_last(shares: [FieldShare], period: Period) -> Bool {
+  opaque
+
+  shares.size == period.fields.size and every f, field in period.fields {
+    not field.fuel_exempt or every junction in period.junctions {
+      every component in period.components {
+        kg_under(shares[f].total.fuel, junction.name, component.name) == 0
+          or payers_are_used_up(shares, period, junction.name, component.name)
+      }
+    }
+  }
+}
+
+pub spec fn payers_are_used_up(
+  shares: [FieldShare],
+  period: Period,
+  compressor: Str,
+  component: Str,
+) -> Bool {
+  shares.size == period.fields.size and every f, field in period.fields {
+    field.fuel_exempt
+      or not period.is_on_route(field, compressor)
+      or shares[f].total.is_used_up(period, compressor, component)
+  }
+}
+
+// All that was produced of the component was burned, at this compressor or upstream of it.
+pub spec fn Share.is_used_up(self, period: Period, compressor: Str, component: Str) -> Bool {
+  @burned(component) == kg_of(@produced, component) and every junction in period.junctions {
+    kg_under(@fuel, junction.name, component) == 0 or period.reaches(junction.name, compressor)
+  }
+}
+
 // Rule 6.
 pub spec fn are_paid(
   owners: Map<Text, OwnerShare>,

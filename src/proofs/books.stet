@@ -112,6 +112,7 @@ proof fn charge_is_on_route(books: Books, f: Size, c: Size, charge: Charge) {
   prove books.network.passes_through(at, charge.compressor)
 
   // A field burns no fuel itself, so the compressor is further down.
+  prove books.ledgers.sum(other => other.fuel[at]) == 0
   prove ledger.fuel[at] == 0
   nobody_is_charged(ledger.accounts, at)
   if charge.kg > 0 {

@@ -85,7 +85,7 @@ proof fn only_downstream(network: Network, source: Int, at: Int) {
 }
 
 // Two streams that have met go the same way from there.
-proof fn shares_route(network: Network, source: Int, met: Int, at: Int) {
+pub proof fn shares_route(network: Network, source: Int, met: Int, at: Int) {
   require network.passes_through(source, met) and at <= met
   claim network.passes_through(source, at) == network.passes_through(met, at)
   decreases max(source, 0)
