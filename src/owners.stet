@@ -50,6 +50,7 @@ fn credit_fields(
 
   var owners = Map<Text, OwnerShare>()
   for next, next_field in fields {
+    // Each total is the sum of its sources, which are all from the owner's fields so far.
     invariant are_summed(owners, saleable) and are_owned(owners, fields[..next])
 
     // The earlier fields stay paid out, since each source carries its field's name.

@@ -108,6 +108,15 @@ proof fn product_is_shared(books: Books, shares: [FieldShare], j: Size, c: Size)
     )
   }) == books.ledgers[c].products[j]
 
+  // An empty account has no product. Saying so keeps this proof quick.
+  prove every account in books.ledgers[c].accounts {
+    account.products[j] <= account.opening + account.produced
+  } by {
+    prove account.is_whole()
+      and account.burned() >= 0
+      and account.products[j] <= account.products.sum()
+  }
+
   product = books.period.terminal.products[j].name
   fields_have_all(
     books,
