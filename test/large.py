@@ -93,6 +93,28 @@ def check(period, *options):
     return output
 
 
+def check_exemptions(period, plain_output):
+    """Exempts every other field. None of those may pay where a paying field still has that component."""
+    fields = [{**field, "fuel_exempt": f % 2 == 0} for f, field in enumerate(period["fields"])]
+    before, after = json.loads(plain_output), json.loads(check({**period, "fields": fields}))
+    assert after["junctions"] == before["junctions"] and after["adjustments"] == before["adjustments"]
+    assert after["fields"] != before["fields"]
+    flows_to = {junction["name"]: junction["flows_to"] for junction in period["junctions"]}
+    exempt_paid, payer_had_more = set(), set()
+    for field in fields:
+        share = after["fields"][field["name"]]["total"]
+        assert share["produced"] == before["fields"][field["name"]]["total"]["produced"]
+        if field["fuel_exempt"]:
+            exempt_paid.update((place, c) for place, masses in share["fuel"].items() for c in masses)
+            continue
+        left, place = share["produced"], field["flows_to"]
+        while place in flows_to:
+            left = {c: kg - share["fuel"].get(place, {}).get(c, 0) for c, kg in left.items()}
+            payer_had_more.update((place, c) for c, kg in left.items() if kg > 0)
+            place = flows_to[place]
+    assert exempt_paid.isdisjoint(payer_had_more)
+
+
 def check_two_periods(period):
     """Half of the first one's gas stays in the line, and the second opens with its whole output."""
     products = period["terminal"]["products"]
@@ -124,6 +146,6 @@ if __name__ == "__main__":
         make_period(junction_count=200, field_count=1000, wells_per_field=10, is_chain=False),
         make_period(junction_count=1000, field_count=10, wells_per_field=3, is_chain=True),
     ]:
-        check(period)
+        check_exemptions(period, check(period))
         check(with_meters_and_trace(period))
         check_two_periods(period)
