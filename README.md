@@ -40,8 +40,8 @@ result's `closing_stock`.
    of the discrepancy is shared by the other measurements, wherever they join the pipeline. A
    field's share is divided among its wells in the same way.
 3. **Follow the gas.** A compressor's fuel is charged to the streams that reach it, in proportion to
-   what each has of that component. The products are divided by what's left, after any
-   opening stock has landed.
+   what each has of that component, unless a field is exempt. The products are divided by what's
+   left, after any opening stock has landed.
 4. **Pay the owners.** Each gets their percentage of the field's saleable products, well by well.
 
 In examples/two_fields.json, East reads 1,000 ± 10 kg and burns 100 kg on the way, and West reads
@@ -58,6 +58,32 @@ to East's 10, and only East pays for the fuel:
 The tables and the JSON mark a measurement as `suspect` if its total was moved by more than its
 uncertainty. One that has its own analysis is also marked if any one component, to the nearest
 kilogram, was moved by more than that whole uncertainty. A field's meters count together.
+
+## Fields that are exempt from fuel
+
+Give a field `"fuel_exempt": true` if its contract gives it free compression. It's `false` if left out,
+and any other value is refused. At every compressor on its way to shore, each component of the fuel is
+then divided among the paying fields, in proportion to what each has left of it there. What the exempt
+field keeps lands or stays in the line, like the rest of its gas. Here East is exempt, and all three
+fields pass a compressor that burns 90 kg:
+
+    Field  produced  fuel  sales
+    East      1,000     0  1,000
+      E1      1,000     0  1,000
+    West      1,000    30    970
+      W1      1,000    30    970
+    North     2,000    60  1,940
+      N1      2,000    60  1,940
+
+An exemption only changes who pays. Production, the junctions' figures and the measurements stay the
+same, and fuel with no analysis still has a mixture that counts the exempt field's gas. Any number of
+fields may be exempt, whether or not they pass a compressor.
+
+**An exempt field still pays what the paying fields can't.** Fuel is always charged in full, and only to
+gas that passed the compressor. So if it burned more of a component than the paying fields have left
+there, they give all of theirs, and the exempt fields divide the rest by what they have left. That
+shows as their fuel. It happens if every field behind a compressor is exempt, or if the fuel has a
+component that only an exempt field supplied, as fuel with no analysis then will.
 
 ## Stock in the line
 
@@ -166,7 +192,7 @@ One JSON object describes one period. A `?` marks what may be left out.
 | a junction | `name`, `flows_to`, `meter`? (at its outlet), `fuel`? (which makes it a compressor) |
 | a meter | `kg`, `uncertainty_percent`, `composition` (optional at a junction, and for stock) |
 | fuel | `kg`, `composition`? |
-| a field | `name`, `flows_to`, `meters`? (which add up), `owners` (name to percent), `wells` |
+| a field | `name`, `flows_to`, `fuel_exempt`? (true or false), `meters`? (which add up), `owners` (name to percent), `wells` |
 | a well | `name`, `hours_open` (0 if it's closed), `test` (optional if it's closed) |
 | a test | `kg_per_hour`, `uncertainty_percent`, `composition` (optional if the field has a meter) |
 | a composition | `{"mass_percent": {"methane": 90, …}}` or `{"mole_percent": {…}}` |
@@ -201,6 +227,8 @@ State every uncertainty at the same level of confidence.
   stock, and a closed well's stock never grows.
 - Each compressor's fuel adds up to its reading, and is charged in full, only to fields and wells
   whose way to shore passes it.
+- An exempt field pays none of a component at a compressor, unless every paying field that passes it
+  has had all that it produced of that component burned, there or upstream.
 - For every field, well and component, opening stock plus production equals fuel plus products plus
   closing stock, and the fuel is no more than the production. Each product's reading, and each of the
   terminal's two stocks, is divided exactly among the fields.
@@ -243,8 +271,8 @@ no answer.
   with no analysis.
 - That opening stock lands first, that it and this period's gas land in proportion, and that
   `closing_stock` is in order, with no zeros or repeats.
-- That fuel and products are divided in proportion among fields and wells, and that an owner's part
-  comes from all of a field's wells in proportion.
+- That fuel and products are divided in proportion among fields and wells, as is any fuel that exempt
+  fields have to pay, and that an owner's part comes from all of a field's wells in proportion.
 - That each product and each compressor's fuel has the composition that was stated, less any trace,
   or for fuel with none, that of the gas which the readings put there.
 - That no more than a thousandth is left out, and that `left_out` is in order and lists nothing else.
@@ -252,6 +280,8 @@ no answer.
   and the four points above, and checks the proved rules again, apart from that on failed meters.
 - The mixture of a junction's meter with no analysis, and that behind such meters one vague field's
   error leaves the sure fields within their uncertainty.
+- That an exemption changes no production, junction, measurement or refusal. Random periods are
+  allocated with and without exemptions, and compared.
 - That a repeated entry and a stock over the limit are refused.
 - That a sound period is accepted, and that one is refused only for a true reason.
 - Reading the input, and printing the tables and the JSON.
