@@ -215,51 +215,52 @@ State every uncertainty at the same level of confidence.
 
 ## What's proved and what's tested
 
-**Proved** of what `allocate` returns, by name, whenever it returns (src/rules.stet):
+The proofs show that every kilogram is accounted for, and goes only where it may. They don't show that
+a field's or a well's share is the right size, or that a sound period is accepted. Those are only tested.
 
-- At every junction and at the terminal, what flows in of each component equals what flows out plus
-  the fuel. At the terminal, opening stock counts as flowing in and closing stock as flowing out, and
-  no junction has any. No amount is negative.
+**Proved** of every result that `allocate` returns (src/rules.stet):
+
+- At every junction, what flows in of each component equals what flows out plus the fuel. At the
+  terminal, opening stock plus what arrives equals the products plus closing stock. No amount is
+  negative.
 - What leaves a field or a junction arrives at the place that its `flows_to` names, and nothing else
   arrives there.
-- A field produces none of a component that its meters don't show, or with no meters, that its open
-  wells' tests don't show. A closed well produces nothing. So they get no more than their opening
-  stock, and a closed well's stock never grows.
-- Each compressor's fuel adds up to its reading, and is charged in full, only to fields and wells
-  whose way to shore passes it.
-- An exempt field pays none of a component at a compressor, unless every paying field that passes it
-  has had all that it produced of that component burned, there or upstream.
+- A field produces only components that its meters show, or with no meters, that its open wells' tests
+  show. Of any other component, it gets no more than its opening stock. Which of its open wells gets a
+  component is only tested.
+- A closed well produces nothing. It gets no more than its opening stock, which never grows.
+- Each compressor's whole fuel reading is charged, and only to fields and wells whose way to shore
+  passes it.
+- An exempt field pays none of a component at a compressor, unless the paying fields behind it have had
+  all their production of that component burned, there or upstream.
 - For every field, well and component, opening stock plus production equals fuel plus products plus
-  closing stock, and the fuel is no more than the production. Each product's reading, and each of the
-  terminal's two stocks, is divided exactly among the fields.
-- Each well opens with just what the opening list gives it, and `closing_stock` gives it just what it
-  closed with. Neither list has a name that the period lacks. So if one period's list opens the next,
-  no kilogram is lost, paid twice or moved to another well.
-- The result has stocks exactly when the period has a `stock` and was given an opening, and no period
-  is allocated with just one of those.
+  closing stock, and the fuel is no more than the production.
+- The fields add up exactly to each product's reading, and to the terminal's opening and closing stock.
 - A field's wells add up to it: in what they produced, in each stock, at each compressor and in each
   product.
-- What each well delivered of a saleable product is divided exactly among its field's owners, who
-  each get their percentage of the field's to within a kilogram. An owner's total is the sum of
-  those parts, and nobody is credited with another field's or with a product that isn't saleable.
-- No meter in the period has failed, by the limit above. The check for failed meters is also proved
-  to refuse no other period.
-- If the analysis of a product or of fuel comes to a kilogram or more of a component that no field
-  upstream supplied, `left_out` lists it, with those kilograms, unless it's ashore and the opening
-  stock covers it. The rules above hold for such a period too, so the whole reading is allocated, and
-  no field produces any of that component there. That the analysis is turned into the right kilograms
-  is only tested, and so is that too small a stock doesn't land.
+- Each well opens with just what the opening list gives it, and `closing_stock` lists just what it
+  closed with. So if one period's list opens the next, no kilogram is lost, paid twice or moved to
+  another well. Nothing checks that you gave it the right period's list.
+- A period is allocated only if it has both a `stock` and an opening, or neither. The result shows
+  stock only if it has both, and only the terminal's balance holds any.
+- Each owner gets their percentage of each of a field's saleable products, to within a kilogram, and
+  every one of those kilograms is traced to a well. An owner's total is the sum of those parts. Nobody
+  is credited with a field that they don't own, or a product that isn't saleable.
+- No field's or junction's meter has failed, by the limit under "Failed meters", and that check refuses
+  no other period. It doesn't cover the meters for products, fuel or stock.
+- If a product or fuel is analyzed as having a kilogram or more of a component that no field upstream
+  supplied, `left_out` lists it with its kilograms, unless it's ashore and the opening stock covers it.
+  The rules above still hold, so the whole reading is allocated. Turning the analysis into kilograms is
+  only tested, and so is the rule that too small a stock doesn't land.
 
 It's also proved that each amount is listed under the junction, field, well, compressor, product and
-component that it was worked out for (src/books.stet), that every component which a field gets has
-a flowing well to be traced to, and that the streams always hold enough to cover the fuel and the
-products.
+component that it was worked out for (src/books.stet), that whatever a field produced has an open well
+to be traced to, and that the streams always hold enough to cover the fuel and the products.
 
-**Checked on every call.** It isn't proved that `allocate` never panics. Floats give the weights for
-every division among inlets, among wells and into components, and the sums above rest on a check
-that those weights are in range and not all zero. Overflow, indexes, and the lookups of a molar mass
-and of a result by its name are checked too. If one of these failed, the call would panic, and give
-no answer.
+**Checked on every call.** It isn't proved that `allocate` never panics. The proportions for inlets,
+wells and components are worked out in floating point, and the sums above rest on a check that they're
+in range and not all zero. Overflow, indexes and lookups by name are checked too. If one of these
+failed, the call would panic, and give no answer.
 
 **Only tested:**
 
