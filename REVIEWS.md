@@ -75,3 +75,58 @@ The first five can happen with nothing marked `suspect`.
 8. **A meter that reads a tenth is believed.** A's meter reads 100 kg against well tests of 1,000 kg, B is
    tested at 1,000 kg, and 2,000 kg lands. A gets 100 kg and B 1,900. Both well tests are marked
    `suspect`, and the meter isn't. One dead meter of a field's two has the same kind of effect.
+
+## 2027-01-09, second review, at db08e5e
+
+No new bug. The bug in ties, above, is still there.
+
+### What was tried
+
+The first review stopped at production and at fields' shares, so this one followed the gas further.
+
+- 12,000 random periods, with mixtures by mass or by moles, exemptions, stock and traces. Each well's
+  fuel, products and closing stock, each owner's part of each well, and `left_out` were all within 3 kg
+  of a model. Every `suspect` mark matched it, and the owner, field and junction tables matched the
+  JSON. The 86 that were refused had a field meter at 0, or a trace as in case 14 below.
+- A third of those were built from a known answer with no errors, and gave it back within 3 kg.
+  Shuffling the lists moved no production, and at most 4 kg of an owner's product. Adding empty tees, or
+  junction meters and fuel of 0, moved nothing.
+- Six years of daily periods with shut-ins, each opened by the last one's output. No kilogram was lost,
+  no day was refused, and each field's year was within about 0.1% of the truth.
+- 2,000 periods with no exempt field gave the same bytes as the build from before the ticket.
+- Files through links and pipes, a byte-order mark, UTF-16, closed input and output, members repeated by
+  an escape, deep nesting, and names with quotes, control characters or other scripts.
+- 5,000 owners of 200 wells, 50,000 meters in a field, and a trunk line of 5,000 metered fields, each
+  under a second. README.md's largest network, with stock and its 200 compressors in a row, takes 4
+  seconds and 3 GB, where README.md says one second. Its 500 MB of JSON still opens the next period.
+
+### For the owner to decide
+
+These go on from the list above, and also follow README.md or NOTES.md. Cases 9 to 13 happen with nothing
+marked `suspect`.
+
+9. **A fuel meter that reads 0 is believed.** A reads 100,000 kg and B 1,000,000 kg, both ± 1%. Only A
+   passes the compressor, which burns 3,000 kg, and 1,097,000 kg lands. With the fuel meter dead at 0, B
+   loses 2,970 kg and A only 30. So B pays for a compressor that it never passed.
+10. **Nothing checks the tests of a field with no meter.** A's meter reads 1,000,000 kg ± 1%, B's one well
+    gives 500 kg an hour for 10 hours, and 1,005,000 kg lands. If B's rate is entered in tonnes, as 0.5,
+    B gets 5 kg and A the rest. If it's 0, B gets nothing, and its open well isn't among the measurements.
+11. **A faint component in a junction's analysis overrules the fields.** A and B each read 100,000 kg ± 1%
+    with 0.5% oil, and 199,000 kg of gas and 1,000 kg of oil land. A passes a meter of 100,000 kg ± 1%. If
+    its analysis shows no oil, each gets 500 kg of oil. If it shows 0.01%, A gets 10 kg and B 990.
+12. **The faintest supply lets a field take any amount.** A reads 10,000,000 kg ± 1% of gas. That lands,
+    with 50,000 kg of oil from a field that was wrongly entered as closed. The period is rightly refused.
+    But if A's analysis shows 0.0001% oil, which is 10 kg, A is paid for all 50,000 kg.
+13. **Stock goes with the field when it's sold.** A closes with 5,000 kg in the line, and changes hands.
+    In the next period the buyer is paid for all of it, and the seller, who produced it, gets none.
+14. **A trace in a small reading refuses the whole period.** No field shows H2S, and the gas ashore has
+    0.06%. That's left out of 10,000,000 kg of sales. But in a 900 kg flare it rounds to 1 kg, which is
+    over a thousandth. No reading under 1,000 kg can have a trace left out.
+15. **Fuel can hide a dead junction meter.** A and B each read 100,000 kg ± 1%, and 190,000 kg lands. A's
+    compressor burns 10,000 kg, and its outlet meter reads 1 kg ± 1%. The fuel alone makes up the tenth,
+    so the meter is believed: A's owners get 1 kg, and B's get 189,999. Both fields are marked `suspect`,
+    and the meter isn't. With 9,000 kg of fuel, the period is refused.
+16. **A compressor can't idle on the line's gas.** A is shut in with 5,000 kg of stock, and its compressor
+    still burns 50 kg. The period is refused, so B, which flowed as usual, isn't paid either.
+17. **No one component may read over 100%.** A total of up to 102% is scaled, so 100% gas with 0.5% N2 is
+    accepted. But 100.2% with 0.3% is refused, and so is a pure stream that reads 100.4%.
