@@ -55,6 +55,12 @@ pub fn simple_field(
   }
 }
 
+// The same with a 10% test.
+pub fn well_tested(take field: Field) -> Field {
+  if edit field.wells[0].test is some(tested) { tested.uncertainty_percent = 10 }
+  field
+}
+
 // What the well of a `simple_field` has in the line.
 pub fn holding(field: Str, kg: Kg, component: Str = "gas") -> Holding {
   Holding { field, well: "{field[..1]}1", component, kg }

@@ -1,5 +1,8 @@
+import ./allocation { allocate }
+import ./composition { Composition }
 import ./period { Field, Junction, Period }
-import ./samples { day, pure, show, simple_field, simple_period }
+import ./samples { by_mass, day, pure, show, simple_field, simple_period, well_tested }
+import ./statement { statement }
 
 // The outlook at North hub, after a change to the sample day with the hub's meter taken out.
 fn at_hub(change: fn(edit Period)) -> Outlook {
@@ -42,6 +45,80 @@ test "a junction's meter neither adds a component nor removes one" {
     Meter { kg: 0, uncertainty_percent: 1, composition: pure("methane") },
   )
   expect show(at_hub(p => p.junctions[1].meter = meter).outflow) == unmetered
+}
+
+// A and B each read 100,000 kg, and only A's passes Hub.
+fn beside_hub(sales_kg: Kg, mixture: Composition, meter: Meter, fuel: Fuel? = none) -> Period {
+  fields = [
+    well_tested(simple_field("A", "Hub", 100_000, 1, mixture)),
+    well_tested(simple_field("B", "Shore", 100_000, 1, mixture)),
+  ]
+  hub = Junction { name: "Hub", flows_to: "Shore", meter, fuel }
+  var period = simple_period(sales_kg, fields, [hub])
+  period.terminal.products[0].composition = mixture
+  period
+}
+
+test "a faint component in a junction's analysis doesn't give a field's oil away" {
+  faint = by_mass([("gas", 99.99), ("oil", 0.01)])
+  meter = Meter { kg: 100_000, uncertainty_percent: 1, composition: faint }
+  period = beside_hub(200_000, by_mass([("gas", 99.5), ("oil", 0.5)]), meter)
+  expect allocate(period).fields.map((_, field) => field.total.produced["oil"]) == [500, 500]
+  expect statement(period, allocate(period)) == """
+    Owner       sales
+    A Co      100,162
+      A / A1  100,162
+    B Co       99,838
+      B / B1   99,838
+
+    Field  produced  fuel    sales
+    A       100,162     0  100,162
+      A1    100,162     0  100,162
+    B        99,838     0   99,838
+      B1     99,838     0   99,838
+
+    Junction       in  fuel      out
+    Shore     200,000     0  200,000
+    Hub       100,162     0  100,162
+
+    Measurement           measured  uncertainty  allocated  change
+    Hub (junction meter)   100,000        1,000    100,162     162
+    A (field meters)       100,000        1,000    100,162     162
+    A / A1 (well test)     100,000       10,000    100,162     162
+    B (field meters)       100,000        1,000     99,838    -162
+    B / B1 (well test)     100,000       10,000     99,838    -162
+
+    """
+}
+
+test "a meter that's stuck at 1 kg behind enough fuel is ignored, and marked" {
+  meter = Meter { kg: 1, uncertainty_percent: 1 }
+  period = beside_hub(190_000, pure("gas"), meter, Fuel { kg: 10_000 })
+  expect statement(period, allocate(period)) == """
+    Owner       sales
+    A Co       90,000
+      A / A1   90,000
+    B Co      100,000
+      B / B1  100,000
+
+    Field  produced    fuel    sales
+    A       100,000  10,000   90,000
+      A1    100,000  10,000   90,000
+    B       100,000       0  100,000
+      B1    100,000       0  100,000
+
+    Junction       in    fuel      out
+    Shore     190,000       0  190,000
+    Hub       100,000  10,000   90,000
+
+    Measurement           measured  uncertainty  allocated  change
+    Hub (junction meter)         1            0     90,000  89,999  suspect
+    A (field meters)       100,000        1,000    100,000       0
+    A / A1 (well test)     100,000       10,000    100,000       0
+    B (field meters)       100,000        1,000    100,000       0
+    B / B1 (well test)     100,000       10,000    100,000       0
+
+    """
 }
 
 test "fuel that the readings don't cover doesn't cancel another field's gas" {
