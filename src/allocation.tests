@@ -5,7 +5,8 @@ import ./noisy_periods { mixed_period, noisy_period, one_vague_period, with_trac
 import ./period { FieldMeter, Fuel, Junction, Meter, Rate, Reading, Uncertainty, Well, WellTest }
 import ./problem { Problem }
 import ./random_periods { add_wild_stock, random_period, shut_in, wild_period }
-import ./readings { analyzed_readings, field_shortfall, junction_shortfall }
+import ./readings { after_fuel, analyzed_readings, field_shortfall, junction_shortfall }
+import ./readings { meter_reading, meter_shows }
 import ./samples { day, liquids, pure, simple_field, simple_period, two_fields, with_stock }
 
 test "two fields, worked by hand" {
@@ -193,6 +194,24 @@ test "many of those periods have a field that supplied a component and got none 
   }
 
   expect stopped > 50
+}
+
+// Without these, it would never meet a meter that's believed in one component and not in another.
+test "many have a junction's meter that shows too little of just some components" {
+  var partly = 0
+  for seed in 0..400 {
+    period = random_period(u64(seed))
+    allocation = allocate(period) catch _ { continue }
+    is_partly_believed = period.junctions.any(junction => {
+      upstream = after_fuel(period, allocation, junction)
+      believed = meter_reading(period, junction, upstream).count(part => part.is_seen())
+      0 < believed < meter_shows(period, junction, upstream).count(part => part.is_seen())
+    })
+
+    if is_partly_believed { partly += 1 }
+  }
+
+  expect partly > 30
 }
 
 // Makes everything methane, and gives the junctions' meters and fuel the analysis.

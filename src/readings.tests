@@ -151,8 +151,19 @@ pub fn after_fuel(period: Period, allocation: Allocation, junction: Junction) ->
   mixture
 }
 
-// `upstream` gives its mixture to a meter that has no analysis.
+// What's believed of a junction's meter, given what the readings upstream put there.
 pub fn meter_reading(period: Period, junction: Junction, upstream: Mixture) -> Mixture {
+  var shown = meter_shows(period, junction, upstream)
+  for c, edit part in shown {
+    // Exactly a tenth is believed, whichever way the floats fall.
+    if part.kg < upstream[c].kg * 0.099_999_999_999_9 { part = Measured { kg: 0.0, variance: 0.0 } }
+  }
+
+  shown
+}
+
+// `upstream` gives its mixture to a meter that has no analysis.
+pub fn meter_shows(period: Period, junction: Junction, upstream: Mixture) -> Mixture {
   meter = junction.meter else return added(period, [])
   fractions = meter.composition.map(own => stated_fractions(period, own))
     else unstated_meter_fractions(period, junction.name, meter.kg, upstream)

@@ -1,5 +1,5 @@
 import ./allocation { allocate }
-import ./composition { Composition }
+import ./composition { Composition, Millionths }
 import ./period { Field, Junction, Period }
 import ./samples { by_mass, day, pure, show, simple_field, simple_period, well_tested }
 import ./statement { statement }
@@ -119,6 +119,25 @@ test "a meter that's stuck at 1 kg behind enough fuel is ignored, and marked" {
     B / B1 (well test)     100,000       10,000    100,000       0
 
     """
+}
+
+type Tenth = Int where 2 <= it <= 10_000_000_000
+type OilPercent = Int where 1 <= it <= 99
+
+test "a meter is believed down to exactly a tenth of each component, and no further" (
+  tenth: Tenth,
+  oil_percent: OilPercent,
+  is_analyzed: Bool,
+) {
+  mixture = by_mass([("gas", Millionths(100 - oil_percent)), ("oil", Millionths(oil_percent))])
+  for (kg, believed) in [(tenth, [1, 1, 0]), (tenth - 1, [0, 0, 0])] {
+    composition = if is_analyzed { mixture } else { none }
+    meter = Meter { kg, uncertainty_percent: 1, composition }
+    hub = Junction { name: "Hub", flows_to: "Shore", meter }
+    var period = simple_period(0, [simple_field("East", "Hub", 1000, 1, mixture)], [hub])
+    period.fields[0].meters[0].kg = 10 * tenth
+    expect survey(Network(period), period.components)[1].readings.map(all => all.size) == believed
+  }
 }
 
 test "fuel that the readings don't cover doesn't cancel another field's gas" {
