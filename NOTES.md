@@ -48,6 +48,8 @@
   several have failed, it names the first field, or else the first junction.
 - A junction meter's zero is ignored, whether it's the whole reading or one component. That includes
   a component that stopped at zero in the mixture of a meter with no analysis.
+- A meter with no analysis is given its mixture first, and then its faint components are ignored. The
+  rest aren't scaled again. A component that's within a part in a trillion of a tenth is believed.
 - A well with no analysis has its field's mixture, and not what the analyzed wells leave over. If a
   field gave 1,000 kg each of gas and oil, and one of its two equal wells was analyzed as all gas,
   that well gets 600 kg and the other 1,400 kg. No field's or owner's total depends on this.

@@ -156,9 +156,16 @@ replace the reading with an estimate and a wide uncertainty, or leave out all it
 each flowing well's test a composition. If the meter is right and the wells were closed, correct
 their `hours_open`.
 
-That limit is the only test. A meter that reads a tenth or more is believed, and so is one that reads
-too much, or a dead one whose field's other meters make up the tenth. Then it may be the measurements
-it overruled that are marked `suspect`, and not the meter itself.
+That limit is the only test for a failed meter. A meter that reads a tenth or more is believed, and so
+is one that reads too much, or a dead one whose field's other meters make up the tenth. Then it may be
+the measurements it overruled that are marked `suspect`, and not the meter itself.
+
+## Faint readings
+
+**At a junction,** a meter may show less than a tenth of the kilograms of a component that the readings
+upstream put there, after fuel and earlier meters. That part of its reading is ignored, like a zero,
+whether or not it has an analysis. Exactly a tenth is believed. The whole reading still counts in the
+test for a failed meter, for `suspect`, and in the weights for later meters.
 
 ## Traces
 

@@ -9,6 +9,10 @@ pub data Estimate { kg: F64, variance: F64 }
 // keeps the product of two variances from rounding to zero, as a vanishing trace's would.
 const least_variance = 1e-60
 
+// As a part of an estimate, this is more than floats lose in working it out. A test against a limit
+// allows for it, so that a mass that's exactly at the limit always falls on the same side.
+pub const float_error = 1e-12
+
 pub fn Estimate.measured(kg: F64, uncertainty_percent: F64) -> Estimate {
   Estimate { kg, variance: max((kg * uncertainty_percent / 100.0).powi(2), least_variance) }
 }

@@ -27,33 +27,34 @@ test "a junction's meter that's stuck at 1 kg is refused" {
     == `junction "Hub": its meter and the fuel burned up to there come to 1 kg, less than a tenth of the 1,000 kg that the fields behind it read, so the meter may have failed`
 }
 
-test "a junction's meter is believed if it and the fuel come to exactly a tenth" {
+// Its 60 kg is under a tenth of the 960 kg that's expected after fuel, so it moves nobody's share.
+test "a junction's meter hasn't failed if it and the fuel come to exactly a tenth" {
   expect verdict(behind_hub(59, 40)).contains("failed")
   expect verdict(behind_hub(60, 39)).contains("failed")
   period = behind_hub(60, 40)
   expect statement(period, allocate(period)) == """
     Owner        sales
-    East Co         62
-      East / E1     62
-    West Co         98
-      West / W1     98
+    East Co         69
+      East / E1     69
+    West Co         91
+      West / W1     91
 
     Field  produced  fuel  sales
-    East        102    40     62
-      E1        102    40     62
-    West         98     0     98
-      W1         98     0     98
+    East        109    40     69
+      E1        109    40     69
+    West         91     0     91
+      W1         91     0     91
 
     Junction   in  fuel  out
     Shore     160     0  160
-    Hub       102    40   62
+    Hub       109    40   69
 
     Measurement            measured  uncertainty  allocated  change
-    Hub (junction meter)         60            1         62       2  suspect
-    East (field meters)       1,000           10        102    -898  suspect
-    East / E1 (well test)     1,000          200        102    -898  suspect
-    West (field meters)         100            1         98      -2  suspect
-    West / W1 (well test)     1,000          200         98    -902  suspect
+    Hub (junction meter)         60            1         69       9  suspect
+    East (field meters)       1,000           10        109    -891  suspect
+    East / E1 (well test)     1,000          200        109    -891  suspect
+    West (field meters)         100            1         91      -9  suspect
+    West / W1 (well test)     1,000          200         91    -909  suspect
 
     """
 }

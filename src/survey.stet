@@ -1,6 +1,6 @@
 // Follows the readings toward shore, to estimate what flows out of each node.
 import ./composition { Component }
-import ./estimate { Estimate }
+import ./estimate { Estimate, float_error }
 import ./mass { Kg, apportion, weight_of }
 import ./network { Network, Site }
 import ./period { Fuel, Meter }
@@ -96,7 +96,7 @@ fn outlook_at(site: Site, inlets: [Outlook], components: [Component]) -> Outlook
       }
 
       if junction.meter is some(meter) {
-        reading = meter_reading(meter, outflow, doubt, components)
+        reading = without_faint(meter_reading(meter, outflow, doubt, components), outflow)
         correct(edit outflow, reading)
         reduce_doubt(edit doubt, meter)
         readings = stream.by_component([reading], components.size)
@@ -152,6 +152,16 @@ fn meter_reading(meter: Meter, upstream: Stream, doubt: [F64], components: [Comp
     fractions = meter_mixture(meter.kg, upstream, doubt)
     stream.assumed(F64(meter.kg), meter.uncertainty_percent, fractions)
   }
+}
+
+// Less than a tenth of what's expected of a component is ignored too, since it would count as very
+// sure.
+fn without_faint(take reading: Stream, expected: Stream) -> Stream {
+  for c, kg in stream.masses_of(expected) {
+    if reading[c] is some(part) and 10.0 * part.kg < kg * (1.0 - float_error) { reading[c] = none }
+  }
+
+  reading
 }
 
 // The mass fractions of a meter's `kg` with no analysis. Its difference from what's expected is

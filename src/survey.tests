@@ -169,6 +169,21 @@ test "an earlier meter lowers the weights behind it, unless it reads zero" {
   expect read_at_hub(2199, fields, [inner]) == expected
 }
 
+// Inner's 99 kg leaves North's estimate alone, but takes the oil's weight down to 0.98.
+test "one that's too faint to be believed still lowers them" {
+  inner = Junction {
+    name: "Inner",
+    flows_to: "Hub",
+    meter: Meter { kg: 99, uncertainty_percent: 1 },
+  }
+
+  fields = [
+    simple_field("East", "Hub", 1000),
+    simple_field("North", "Inner", 1000, 10, pure("oil")),
+  ]
+  expect read_at_hub(2101, fields, [inner]) == "1100±11 1001±10 none"
+}
+
 test "each of a field's meters has its own weight in that mixture" {
   var field = simple_field("East", "Hub", 1000)
   field.meters += simple_field("East", "Hub", 1000, 3, pure("oil")).meters
