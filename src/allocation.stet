@@ -10,7 +10,7 @@ import ./mass { Kg }
 import ./owners { pay_owners }
 import ./period { Field, Junction, Period }
 import ./stock { Holding, list_closing }
-import ./supply { has_supplied }
+import ./supply { has_supplied, total_read }
 
 // Kilograms by component name. A component with none is left out.
 pub type Masses = Map<Text, Kg>
@@ -85,6 +85,10 @@ pub fn allocate(period: Period, opening: [Holding]? = none) -> Allocation {
 
   claim if succeeds { exempt_pay_last(result.fields.values(), period) }
   claim if succeeds { has_no_failed_meter(period) }
+  claim if succeeds {
+    lands_within_allowance(result.junctions, period, opening else [])
+  }
+
   claim if succeeds { reports_traces(result.left_out, period, opening else []) }
   claim if succeeds {
     (opening is none) == (period.terminal.stock is none)

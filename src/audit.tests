@@ -6,7 +6,7 @@ import ./composition { Composition }
 import ./left_out { LeftOut }
 import ./period { Field, Period }
 import ./readings { Analyzed, analyzed_readings, expected_inflow, supplied_at, tested_flow }
-import ./readings { stated_fractions, unstated_fuel_fractions }
+import ./readings { most_allowed, read_in_all, stated_fractions, unstated_fuel_fractions }
 import ./stock { Holding }
 
 pub fn audit(period: Period, allocation: Allocation, opening: [Holding] = []) {
@@ -22,6 +22,7 @@ pub fn audit(period: Period, allocation: Allocation, opening: [Holding] = []) {
   }
 
   audit_stock(period, allocation, opening)
+  audit_allowances(period, allocation)
   audit_totals(period, allocation)
   audit_compositions(period, allocation)
   audit_owners(period, allocation)
@@ -309,6 +310,14 @@ fn expect_mixture(parts: [Int], total: Int, fractions: [F64]) {
   for c, fraction in fractions {
     expect (F64(parts[c]) - F64(total) * fraction).abs() < 1.001
     if fraction == 0.0 { expect parts[c] == 0 }
+  }
+}
+
+fn audit_allowances(period: Period, allocation: Allocation) {
+  terminal = entry(allocation.junctions, period.terminal.name)
+  for c, component in period.components {
+    expect kg(terminal.outflow, component.name)
+      <= most_allowed(period, held(terminal.opening, component.name), read_in_all(period, c))
   }
 }
 

@@ -102,6 +102,17 @@ fn field_reading(period: Period, field: Field) -> Mixture {
   added(period, field_measurements(period, field))
 }
 
+// The most of a component that may land, if the fields together read `read_kg` of it.
+pub fn most_allowed(period: Period, opening_kg: Int, read_kg: Int) -> Int {
+  opening_kg + 10 * read_kg + period.terminal.products.sum(product => product.kg) / 1000
+}
+
+// What the fields together read of a component, to the nearest kilogram.
+pub fn read_in_all(period: Period, c: Int) -> Int {
+  total = period.fields.sum(field => field_reading(period, field)[c].kg)
+  (total * 1.000_000_000_001).round().to_int() else panic("the readings are limited")
+}
+
 // What each of a field's wells gave of one component.
 pub fn well_readings(period: Period, field: Field, c: Int) -> List<Measured> {
   of_field = fractions_of(field_reading(period, field))

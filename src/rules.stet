@@ -337,6 +337,24 @@ pub spec fn tested(field: Field) -> Int {
   })
 }
 
+// Rule 13. The terminal's outflow is its products.
+pub spec fn lands_within_allowance(
+  junctions: Map<Text, Balance>,
+  period: Period,
+  opening: [Holding],
+) -> Bool {
+  junctions.get(period.terminal.name) is some(terminal)
+    and every c, component in period.components {
+      is_allowed(period, opening, c, kg_of(terminal.outflow, component.name))
+    }
+}
+
+pub spec fn is_allowed(period: Period, opening: [Holding], c: Int, landed: Int) -> Bool {
+  component = period.components.get(c) else return false
+  allowance = held_in_all(opening, component.name) + 10 * (total_read(period).get(c) else 0)
+  1000 * (landed - allowance) <= period.terminal.products.sum(product => product.kg)
+}
+
 // The last part of rule 8. `stated` is a reading, split by its whole analysis. Each component of it
 // counts as supplied, or is listed with its kilograms.
 pub spec fn is_reported(

@@ -1,7 +1,8 @@
 // What a field's meters and well tests say that it put into the pipeline.
 import ./composition { Component }
-import ./estimate { Estimate }
-import ./period { Field, FieldMeter, Well, WellTest }
+import ./estimate { Estimate, float_error }
+import ./mass { Kg }
+import ./period { Field, FieldMeter, Period, Well, WellTest, max_kg }
 import ./stream { Stream }
 
 // Whether the field's own measurements show any of the component.
@@ -51,6 +52,16 @@ pub fn field_stream(field: Field, components: [Component]) -> Stream {
   }
 
   stream.merge(measurements(field, components), components.size)
+}
+
+// What the fields together read of each component, to the nearest kilogram, with a half rounded up.
+// It stops at the most that a period can land.
+pub fn total_read(period: Period) -> List<Kg> {
+  claim result.size == period.components.size
+
+  masses = period.fields.map(field => stream.masses_of(field_stream(field, period.components)))
+  stream.add_up(masses, period.components.size)
+    .map(kg => { (kg * (1.0 + float_error)).round().to_int_clamped(0, max_kg) })
 }
 
 // The mixtures of the field's measurements, each weighted by the square of its uncertainty.
