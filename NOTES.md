@@ -31,6 +31,8 @@
     it left there.
 12. An exemption never changes what any field or well produced, any junction's figures, the list
     of measurements, or whether the period is refused.
+13. A period whose products exceed a component's allowance, as README.md defines it, is never
+    allocated.
 
 ## Other rules
 
@@ -42,6 +44,8 @@
   Ashore, it also gives what the opening stock holds, if that's some but too little.
 - If leaving out a trace scales another component, which no field supplied, up past the opening
   stock, the period is refused, with both figures.
+- For the allowance, what the fields read is added up and then rounded, with a half going up. Its
+  refusal also gives the opening stock, if there's any of that component.
 - If a field has meters, they alone speak for it in the pipeline. Its tests only divide its share
   among its wells, and show whether the meters have failed.
 - The test for a failed meter is exact, and its message rounds well tests up to a whole kilogram. If

@@ -167,6 +167,16 @@ upstream put there, after fuel and earlier meters. That part of its reading is i
 whether or not it has an analysis. Exactly a tenth is believed. The whole reading still counts in the
 test for a failed meter, for `suspect`, and in the weights for later meters.
 
+**Ashore,** each component that a field supplied has an allowance: its opening stock, plus ten times
+what the fields together read of it (by their meters, or else their tests, to the nearest kilogram).
+The period is refused if the products, after traces are left out, exceed that by more than a thousandth
+of all the products' mass. Look for a field that was entered as closed, or an analysis that's wrong.
+
+    terminal "Shore": 50,000 kg of "oil" landed, more than ten times the 10 kg that the fields read
+
+Any other refusal comes first, and this one names the first such component. Up to that limit, the
+fields that showed a component are still paid for all of it. Fuel and closing stock have no such limit.
+
 ## Traces
 
 Each product, and each fuel with an analysis, is split into whole kilograms. If the components that no
@@ -255,6 +265,8 @@ a field's or a well's share is the right size, or that a sound period is accepte
   is credited with a field that they don't own, or a product that isn't saleable.
 - No field's or junction's meter has failed, by the limit under "Failed meters", and that check refuses
   no other period. It doesn't cover the meters for products, fuel or stock.
+- No component's products exceed its allowance by more than the limit under "Faint readings", and that
+  check refuses no other period. Adding up what the fields read is only tested.
 - If a product or fuel is analyzed as having a kilogram or more of a component that no field upstream
   supplied, `left_out` lists it with its kilograms, unless it's ashore and the opening stock covers it.
   The rules above still hold, so the whole reading is allocated. Turning the analysis into kilograms is

@@ -4,9 +4,11 @@ import ./least_squares { expect_best_fit }
 import ./noisy_periods { mixed_period, noisy_period, one_vague_period, with_traces }
 import ./period { FieldMeter, Fuel, Junction, Meter, Rate, Reading, Uncertainty, Well, WellTest }
 import ./problem { Problem }
-import ./random_periods { add_wild_stock, random_period, shut_in, wild_period }
+import ./random_periods { add_wild_stock, random_period, shut_in, trim_products }
+import ./random_periods { well_metered_period, wild_period }
 import ./readings { after_fuel, analyzed_readings, field_shortfall, junction_shortfall }
-import ./readings { meter_reading, meter_shows }
+import ./readings { held_of, meter_reading, meter_shows, most_allowed, read_in_all }
+import ./readings { shown_in_products }
 import ./samples { day, liquids, pure, simple_field, simple_period, two_fields, with_stock }
 
 test "two fields, worked by hand" {
@@ -59,6 +61,15 @@ test "the samples pass an audit, and are the best fit" {
   expect_best_fit(period, allocate(period))
 }
 
+fn position_of(period: Period, component: Str) -> Int {
+  period.components.find_where(known => known.name == component) else panic("it's known")
+}
+
+// What the products show of a component, with room for rounding and for making up a trace.
+fn most_landed(period: Period, component: Str) -> F64 {
+  shown_in_products(period, position_of(period, component)).sum(kg => (kg * 1.002).ceil())
+}
+
 // Returns whether the period was allocated. A refusal has to be one that the readings bear out.
 fn audit_or_explain(period: Period, opening: [Holding]? = none) -> Bool {
   allocation = allocate(period, opening) catch refusal {
@@ -75,13 +86,14 @@ fn audit_or_explain(period: Period, opening: [Holding]? = none) -> Bool {
       }
       :short_stock(component, _, opening_kg) => {
         expect not upstream.any(field => supplies(field, component))
-        expect opening_kg
-          == (opening else []).filter(held => held.component == component).sum(held => held.kg)
-        c = period.components.find_where(known => known.name == component) else panic("it's known")
-        shown = analyzed_readings(period)
-          .filter(reading => reading.product is not none)
-          .sum(product => (F64(product.kg) * product.fractions[c] * 1.002).ceil())
-        expect F64(opening_kg) < shown
+        expect opening_kg == held_of(opening else [], component)
+        expect F64(opening_kg) < most_landed(period, component)
+      }
+      :over_allowance(component, kg, read_kg, opening_kg) => {
+        expect opening_kg == held_of(opening else [], component)
+        expect read_kg == read_in_all(period, position_of(period, component))
+        expect kg > most_allowed(period, opening_kg, read_kg)
+        expect F64(kg) <= most_landed(period, component)
       }
       :no_gas_to_burn => expect not upstream.any(field => {
         period.components.any(component => supplies(field, component.name))
@@ -107,7 +119,13 @@ test "any readings at all either pass an audit or are refused for a true reason"
   _ = audit_or_explain(wild_period(seed))
 }
 
-test "so do those with no failed meter" (seed: u64) { _ = audit_or_explain(random_period(seed)) }
+test "so do those with no failed meter" (seed: u64) {
+  _ = audit_or_explain(well_metered_period(seed))
+}
+
+test "and those whose products are also within the allowance" (seed: u64) {
+  _ = audit_or_explain(random_period(seed))
+}
 
 test "most of those periods are allocated" {
   var allocated = 0
@@ -122,17 +140,18 @@ test "any stock at all either passes an audit or is refused for a true reason" (
   seed: u64,
   stock_seed: u64,
 ) {
-  var period = random_period(seed)
+  var period = well_metered_period(seed)
   opening = add_wild_stock(edit period, stock_seed)
   _ = audit_or_explain(period, opening)
+  _ = audit_or_explain(trim_products(period, opening), opening)
 }
 
 test "about half of those periods with stock are allocated" {
   var allocated = 0
   for seed in 0..600 {
-    var period = random_period(u64(seed))
+    var period = well_metered_period(u64(seed))
     opening = add_wild_stock(edit period, u64(seed + 1000))
-    if audit_or_explain(period, opening) { allocated += 1 }
+    if audit_or_explain(trim_products(period, opening), opening) { allocated += 1 }
   }
 
   expect allocated > 270
@@ -257,9 +276,11 @@ test "the faintest trace in a field's meter is traced to a well whose analysis m
     composition: pure("methane"),
   }
 
+  // Any more would be over the allowance.
+  period.terminal.products[2].kg = 7000
   allocation = allocate(period)
   audit(period, allocation)
-  expect entry(entry(allocation.fields, "Cedar").wells, "C2").produced.get("CO2") == 118_000
+  expect entry(entry(allocation.fields, "Cedar").wells, "C2").produced.get("CO2") == 7000
 }
 
 test "working backward finds the best fit to all the meters at once" (seed: u64) {
@@ -416,5 +437,6 @@ test "a long run of meters that read far too low doesn't make a trace infinitely
     FieldMeter { kg: 1_000_000, uncertainty_percent: 0.000001, composition: pure("methane") },
     FieldMeter { kg: 1000, uncertainty_percent: 100, composition: pure("CO2") },
   ]
+  period.terminal.products[2].kg = 10_000
   audit(period, allocate(period))
 }

@@ -5,7 +5,8 @@ import ./account { Account }
 import ./allocation { Balance, FieldShare, Masses, Share, all_balance, has_only, is_shared_in_full }
 import ./allocation { has_no_failed_meter, is_stock_of, kg_held, kg_of, kg_under, names_are_known }
 import ./allocation { add_up_to, carries_stock, held_by, is_known, reports_traces }
-import ./allocation { exempt_pay_last, payers_are_used_up }
+import ./allocation { exempt_pay_last, is_allowed, payers_are_used_up }
+import ./allowance { check_allowances }
 import ./composition { Component }
 import ./failed_meter { check_meters }
 import ./fuel { Charge, charged_by, is_burned_by, shares_route }
@@ -38,6 +39,9 @@ pub type Books { period: read Period, opening: Opening, network: Network, ledger
   }
 
   claim knows_suppliers(@ledgers, @network, @period)
+  claim every c, ledger in @ledgers {
+    is_allowed(@period, @opening.holdings, c, ledger.products.sum())
+  }
 
 pub fn Books.new(period: Period, holdings: [Holding]?) -> Books {
   claim if succeeds {
@@ -55,6 +59,7 @@ pub fn Books.new(period: Period, holdings: [Holding]?) -> Books {
   check_meters(period, network)
   opening = Opening(period, holdings)
   ledgers = settle(network, period, opening)
+  check_allowances(period, opening, ledgers.map(ledger => ledger.products.sum()))
   Books { period, opening, network, ledgers }
 }
 

@@ -5,7 +5,7 @@ import ./audit { audit, entry }
 import ./composition { Millionths }
 import ./noisy_periods { mixed_period }
 import ./period { Field, Fuel, Junction, Period, Well, WellTest }
-import ./random_periods { add_wild_stock, random_period, with_exemptions }
+import ./random_periods { add_wild_stock, random_period, trim_products, with_exemptions }
 import ./samples { by_mass, holding, liquids, simple_field, simple_period, verdict, with_stock }
 import ./statement { statement }
 import ./stock { Holding }
@@ -373,7 +373,7 @@ test "exemptions change only who pays, whatever the readings" (seed: u64, exempt
 test "and whatever the stock" (seed: u64, stock_seed: u64, exempt_seed: u64) {
   var period = random_period(seed)
   opening = add_wild_stock(edit period, stock_seed)
-  expect_only_payers_change(period, exempt_seed, opening)
+  expect_only_payers_change(trim_products(period, opening), exempt_seed, opening)
 }
 
 // Without these, the audit would meet only one side of the rule. A wild period's fuel has nothing

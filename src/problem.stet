@@ -23,6 +23,7 @@ pub type Fault =
   | no_gas_to_burn
   | unsupplied(component: Text, kg: Int)
   | short_stock(component: Text, kg: Int, opening_kg: Int)
+  | over_allowance(component: Text, kg: Int, read_kg: Int, opening_kg: Int)
 
 // `place` says where the fault is, as in `field "Alder", well "A1"`.
 pub data Problem { place: Text, fault: Fault }
@@ -61,6 +62,16 @@ fn Fault.message(self) -> Text {
     :unsupplied(name, kg) => unsupplied(name, kg)
     :short_stock(name, kg, opening_kg) => "{unsupplied(name, kg)}, "
       + "and the {opening_kg.with_commas()} kg in the opening stock doesn't cover the products"
+    :over_allowance(name, kg, read_kg, opening_kg) => {
+      stock = if opening_kg == 0 {
+        ""
+      } else {
+        ", plus the {opening_kg.with_commas()} kg in the opening stock"
+      }
+
+      "{kg.with_commas()} kg of {json.quote(name)} landed, "
+        + "more than ten times the {read_kg.with_commas()} kg that the fields read{stock}"
+    }
   }
 }
 

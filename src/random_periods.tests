@@ -3,7 +3,8 @@ import random { Rng }
 import ./composition { Component, Composition, Millionths, Percent }
 import ./period { Field, FieldMeter, Fuel, Junction, Meter, Period, Product, Reading, Terminal }
 import ./period { Uncertainty, Well, WellTest }
-import ./readings { field_shortfall, junction_shortfall }
+import ./readings { field_shortfall, held_of, junction_shortfall, most_allowed, read_in_all }
+import ./readings { shown_in_products, supplied_at }
 import ./stock { Holding }
 
 pub const components: List<Component> = [
@@ -12,9 +13,29 @@ pub const components: List<Component> = [
   Component { name: "CO2", molar_mass: 44.01 },
 ]
 
+// A wild period with no failed meter, and no more products than the fields' readings allow.
+pub fn random_period(seed: u64) -> Period { trim_products(well_metered_period(seed), []) }
+
+// While too much lands of a component that a field supplied, halves the product that has the most.
+pub fn trim_products(take period: Period, opening: [Holding]) -> Period {
+  is_supplied = supplied_at(period, period.terminal.name)
+  loop {
+    before = period.terminal.products.sum(product => product.kg)
+    for c, component in period.components {
+      shown = shown_in_products(period, c)
+      allowed = most_allowed(period, held_of(opening, component.name), read_in_all(period, c))
+      if is_supplied[c] and shown.sum() > F64(allowed) and shown.find_max_by(kg => kg) is some(j) {
+        period.terminal.products[j].kg /= 2
+      }
+    }
+
+    if period.terminal.products.sum(product => product.kg) == before { return period }
+  }
+}
+
 // A wild period with no failed meter. One that read too little is raised just enough, except that a
 // field whose meters read nothing has its wells closed.
-pub fn random_period(seed: u64) -> Period {
+pub fn well_metered_period(seed: u64) -> Period {
   var period = wild_period(seed)
   for edit field in period.fields {
     if field_shortfall(field) == 0 { continue }

@@ -4,6 +4,7 @@ import ./allocation { Allocation }
 import ./audit { entry, held, kg, route, supplies }
 import ./composition { Composition }
 import ./period { Field, Junction, Period, Uncertainty, Well, WellTest }
+import ./stock { Holding }
 
 pub data Measured { kg: F64, variance: F64 }
 
@@ -53,6 +54,17 @@ pub fn Analyzed.may_exceed_trace(self, period: Period) -> Bool {
   }
 
   most * 1000.0 > F64(@kg)
+}
+
+// What each product's analysis shows of a component, before it's rounded.
+pub fn shown_in_products(period: Period, c: Int) -> List<F64> {
+  period.terminal.products.map(product => {
+    F64(product.kg) * stated_fractions(period, product.composition)[c]
+  })
+}
+
+pub fn held_of(opening: [Holding], component: Str) -> Int {
+  opening.filter(holding => holding.component == component).sum(holding => holding.kg)
 }
 
 fn fractions_of(mixture: Mixture) -> List<F64> { scaled_to_one(mixture.map(part => part.kg)) }
