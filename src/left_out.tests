@@ -1,7 +1,7 @@
 import ./allocation { allocate }
 import ./composition { Percent }
-import ./period { Fuel, Junction, Period }
-import ./samples { by_mass, pure, simple_field, simple_period, verdict }
+import ./period { Fuel, Junction, Period, Product }
+import ./samples { by_mass, pure, simple_field, simple_period, verdict, well_tested }
 import ./statement { statement }
 
 test "a trace in a product or in fuel is left out, and the statement ends by saying so" {
@@ -54,6 +54,39 @@ test "a thousandth of the reading is left out, and a kilogram more is refused" {
   expect verdict(sour_sales(0.11))
     == `terminal "Shore": 11 kg of "H2S" was measured here, but no field upstream supplied any`
   expect allocate(sour_sales(0.1)).fields.values()[0].total.produced.values() == [8000, 2000]
+}
+
+test "a trace that's left out of the sales is left out of a small flare too" {
+  sour = by_mass([("gas", 99.94), ("H2S", 0.06)])
+  var period = simple_period(10_000_000, [well_tested(simple_field("A", "Shore", 10_000_000))])
+  period.terminal.products[0].composition = sour
+  period.terminal.products.push(Product {
+    name: "flare",
+    kg: 900,
+    composition: sour,
+    saleable: false,
+  })
+
+  expect statement(period, allocate(period)) == """
+    Owner          sales
+    A Co      10,000,000
+      A / A1  10,000,000
+
+    Field    produced  fuel       sales  flare
+    A      10,000,900     0  10,000,000    900
+      A1   10,000,900     0  10,000,000    900
+
+    Junction          in  fuel         out
+    Shore     10,000,900     0  10,000,900
+
+    Measurement           measured  uncertainty   allocated  change
+    A (field meters)    10,000,000      100,000  10,000,900     900
+    A / A1 (well test)  10,000,000    1,000,000  10,000,900     900
+
+    Left out of "sales": 6,000 kg of "H2S"
+    Left out of "flare": 1 kg of "H2S"
+
+    """
 }
 
 test "the JSON ends with what was left out, even if that's nothing" {
