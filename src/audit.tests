@@ -294,7 +294,7 @@ fn audit_analyzed(reading: Analyzed, is_supplied: [Bool], parts: [Int], lines: [
     return
   }
 
-  expect lines.sum(line => line?.kg else 0) * 1000 <= reading.kg
+  expect lines.sum(line => line?.kg else 0) <= reading.trace_limit()
   for c, line in lines {
     if line is some(reported) { expect reported.kg > 0 and not is_supplied[c] }
     if not is_supplied[c] {

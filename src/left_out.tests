@@ -1,6 +1,7 @@
 import ./allocation { allocate }
-import ./composition { Percent }
-import ./period { Fuel, Junction, Period, Product }
+import ./audit { audit }
+import ./composition { Composition, Millionths, Percent }
+import ./period { Fuel, Junction, Period, Product, Reading }
 import ./samples { by_mass, pure, simple_field, simple_period, verdict, well_tested }
 import ./statement { statement }
 
@@ -57,13 +58,12 @@ test "a thousandth of the reading is left out, and a kilogram more is refused" {
 }
 
 test "a trace that's left out of the sales is left out of a small flare too" {
-  sour = by_mass([("gas", 99.94), ("H2S", 0.06)])
   var period = simple_period(10_000_000, [well_tested(simple_field("A", "Shore", 10_000_000))])
-  period.terminal.products[0].composition = sour
+  period.terminal.products[0].composition = sour(0.06)
   period.terminal.products.push(Product {
     name: "flare",
     kg: 900,
-    composition: sour,
+    composition: sour(0.06),
     saleable: false,
   })
 
@@ -87,6 +87,50 @@ test "a trace that's left out of the sales is left out of a small flare too" {
     Left out of "flare": 1 kg of "H2S"
 
     """
+}
+
+// East supplies only gas. The reading is a flare, or else Hub's fuel.
+fn with_reading(kg: Reading, composition: Composition, is_fuel: Bool) -> Period {
+  hub = Junction { name: "Hub", flows_to: "Shore" }
+  var period = simple_period(100_000, [simple_field("East", "Hub", 100_000)], [hub])
+  if is_fuel {
+    period.junctions[0].fuel = Fuel { kg, composition }
+  } else {
+    period.terminal.products.push(Product { name: "flare", kg, composition, saleable: false })
+  }
+
+  period
+}
+
+fn sour(h2s: Percent) -> Composition { by_mass([("gas", 100 - h2s), ("H2S", h2s)]) }
+
+test "a component of up to 0.1% is a trace, whatever the size of the reading" (
+  kg: u16,
+  less: u16,
+  is_fuel: Bool,
+) {
+  period = with_reading(Int(kg), sour(Millionths.units(100_000 - Int(less))), is_fuel)
+  audit(period, allocate(period))
+}
+
+test "the limit is rounded up to a whole kilogram, and no further" {
+  (kg, h2s, left_out) = each(
+    (2, Percent(50), 1),
+    (1000, Percent(0.2), 0),
+    (1001, Percent(0.2), 2),
+    (1001, Percent(0.3), 0),
+  )
+  period = with_reading(kg, sour(h2s), each(false, true))
+  if left_out == 0 {
+    expect verdict(period).contains("no field upstream supplied any")
+  } else {
+    expect allocate(period).left_out.map(line => line.kg) == [left_out]
+  }
+}
+
+test "a reading with nothing to make up its trace is refused" {
+  expect verdict(with_reading(1, pure("H2S"), each(false, true)))
+    .ends_with(`1 kg of "H2S" was measured here, but no field upstream supplied any`)
 }
 
 test "the JSON ends with what was left out, even if that's nothing" {

@@ -46,14 +46,17 @@ pub fn analyzed_readings(period: Period) -> List<Analyzed> {
   })
 }
 
-// Whether the components that no field supplied could round to more than a thousandth of it.
+// A thousandth of the reading, rounded up.
+pub fn Analyzed.trace_limit(self) -> Int { (@kg + 999) / 1000 }
+
+// Whether the components that no field supplied could round to more than a trace, or are all of it.
 pub fn Analyzed.may_exceed_trace(self, period: Period) -> Bool {
-  var most = 0.0
+  var most = 0.0, rest = 0.0
   for c, is_supplied in supplied_at(period, @site) {
-    if not is_supplied { most += (F64(@kg) * @fractions[c]).ceil() }
+    if is_supplied { rest += @fractions[c] } else { most += (F64(@kg) * @fractions[c]).ceil() }
   }
 
-  most * 1000.0 > F64(@kg)
+  most > F64(@trace_limit()) or most > 0.0 and rest == 0.0
 }
 
 // What each product's analysis shows of a component, before it's rounded.
