@@ -181,8 +181,9 @@ fields that showed a component are still paid for all of it. Fuel and closing st
 
 Each product, and each fuel with an analysis, is split into whole kilograms. If the components that no
 field upstream supplied come to at least 1 kg, and together to at most a thousandth of that reading,
-they're left out of its analysis, and the rest is scaled to 100%. The whole reading is still
-allocated. With more than a thousandth, the period is refused.
+rounded up to a whole kilogram, they're left out of its analysis, and the rest is scaled to 100%. The
+whole reading is still allocated. With more than that, or if the analysis shows no supplied component to
+make it up, the period is refused.
 
 Ashore, a component that no field supplied in this period still counts as supplied if the opening stock
 holds some, and at least what all the products show. Otherwise none of that stock lands.
@@ -295,7 +296,7 @@ failed, the call would panic, and give no answer.
   fields have to pay, and that an owner's part comes from all of a field's wells in proportion.
 - That each product and each compressor's fuel has the composition that was stated, less any trace,
   or for fuel with none, that of the gas which the readings put there.
-- That no more than a thousandth is left out, and that `left_out` is in order and lists nothing else.
+- That no more than a trace is left out, and that `left_out` is in order and lists nothing else.
 - The list of adjustments, and which are `suspect`. An independent audit of random periods checks this
   and the four points above, and checks the proved rules again, apart from that on failed meters.
 - The mixture of a junction's meter with no analysis, and that behind such meters one vague field's

@@ -79,7 +79,8 @@ pub fn Composition.split(self, kg: Kg, components: [Component]) -> List<Kg> {
 }
 
 // The same, unless the components that weren't supplied come to a trace: from 1 kg to a thousandth
-// of the stream. Then they're all left out of the composition, and the rest is scaled to 100%.
+// of the stream, rounded up. Then they're all left out of the composition, and the rest, if there
+// is any, is scaled to 100%.
 pub fn Composition.split_without_trace(
   self,
   kg: Kg,
@@ -90,9 +91,10 @@ pub fn Composition.split_without_trace(
 
   stated = @split(kg, components)
   unsupplied = List.filled_by(stated.size, c => if is_supplied[c] { 0 } else { stated[c] }).sum()
-  if unsupplied == 0 or unsupplied > kg / 1000 { return stated }
+  if unsupplied == 0 or unsupplied > kg.ceil_div(1000) { return stated }
   weights =
     List.filled_by(stated.size, c => if is_supplied[c] { @weight(components[c]) } else { 0.0 })
   total = weights.sum()
+  if total == 0.0 { return stated }
   apportion(kg, weights.map(weight => weight_of(weight / total)))
 }
