@@ -1,6 +1,8 @@
 import ./allocation { allocate }
-import ./period { max_kg }
+import ./period { Product, max_kg }
 import ./samples { by_mass, holding, liquids, simple_field, simple_period, verdict, with_stock }
+import ./samples { well_tested }
+import ./statement { statement }
 
 fn east_and_west(sales_kg: Kg, east_kg: Kg, west_kg: Kg) -> Period {
   fields = [simple_field("East", "Shore", east_kg), simple_field("West", "Shore", west_kg)]
@@ -67,6 +69,40 @@ test "the closing stock is in the period's order, with no zeros" {
   ]
   expect allocate(with_stock(east_and_west(0, 0, 0), 0), opening).closing_stock
     == [opening[4], opening[3], opening[1], opening[0]]
+}
+
+test "stock that's a little short all lands, and is divided by what each product shows" {
+  var fields = [well_tested(simple_field("A", "Shore", 11_995_000)), simple_field("B", "Shore", 0)]
+  fields[1].meters = []
+  var period = with_stock(simple_period(10_000_000, fields), 0)
+  period.terminal.products[0].composition = by_mass([("gas", 99.95992), ("oil", 0.04008)])
+  composition = by_mass([("gas", 99.9499), ("oil", 0.0501)])
+  period.terminal.products.push(Product { name: "export", kg: 2_000_000, composition })
+  expect statement(period, allocate(period, [holding("B", 5000, "oil")])) == """
+    Owner         sales     export
+    A Co      9,996,000  1,999,000
+      A / A1  9,996,000  1,999,000
+    B Co          4,000      1,000
+      B / B1      4,000      1,000
+
+    Field    produced  fuel      sales     export  opening  closing
+    A      11,995,000     0  9,996,000  1,999,000        0        0
+      A1   11,995,000     0  9,996,000  1,999,000        0        0
+    B               0     0      4,000      1,000    5,000        0
+      B1            0     0      4,000      1,000    5,000        0
+
+    Junction          in  fuel         out  opening  closing
+    Shore     11,995,000     0  12,000,000    5,000        0
+
+    Measurement           measured  uncertainty   allocated  change
+    A (field meters)    11,995,000      119,950  11,995,000       0
+    A / A1 (well test)  11,995,000    1,199,500  11,995,000       0
+    Shore (line stock)           0            0           0       0
+
+    Left out of "sales": 8 kg of "oil"
+    Left out of "export": 2 kg of "oil"
+
+    """
 }
 
 // East supplies 10,000 kg of gas, and the sales show 5 kg of oil.
