@@ -89,6 +89,7 @@ pub fn allocate(period: Period, opening: [Holding]? = none) -> Allocation {
     lands_within_allowance(result.junctions, period, opening else [])
   }
 
+  claim if succeeds { lands_short_stock(result.junctions, period, opening else []) }
   claim if succeeds { reports_traces(result.left_out, period, opening else []) }
   claim if succeeds {
     (opening is none) == (period.terminal.stock is none)

@@ -3,6 +3,7 @@ import ./composition { Composition }
 import ./least_squares { expect_best_fit }
 import ./noisy_periods { mixed_period, noisy_period, one_vague_period, with_traces }
 import ./period { FieldMeter, Fuel, Junction, Meter, Rate, Reading, Uncertainty, Well, WellTest }
+import ./period { Product }
 import ./problem { Problem }
 import ./random_periods { add_wild_stock, random_period, shut_in, trim_products }
 import ./random_periods { well_metered_period, wild_period }
@@ -10,6 +11,7 @@ import ./readings { after_fuel, analyzed_readings, field_shortfall, junction_sho
 import ./readings { held_of, meter_reading, meter_shows, most_allowed, read_in_all }
 import ./readings { shown_in_products }
 import ./samples { day, liquids, pure, simple_field, simple_period, two_fields, with_stock }
+import ./samples { by_mass, holding }
 
 test "two fields, worked by hand" {
   allocation = allocate(two_fields())
@@ -300,6 +302,43 @@ test "traces that no field supplied change nobody's share" (seed: u64, trace_see
   traced = with_traces(period, trace_seed)
   audit(traced, allocate(traced))
   expect allocate(traced).fields == allocate(period).fields
+}
+
+// A shut-in field holds from none of the H2S that the products show to all of it, in two wells. The
+// products show either a trace or some percent, which then has to be nearly all in stock.
+test "however short a stock is, it lands, and only the shortfall has to be a trace" (
+  seed: u64,
+  trace_seed: u64,
+  is_sour: Bool,
+  shortness: u8,
+) {
+  var period = with_stock(with_traces(mixed_period(seed), trace_seed), 0)
+  if is_sour {
+    period.terminal.products.push(Product {
+      name: "acid gas",
+      kg: 500_000,
+      composition: by_mass([("methane", 90), ("H2S", 10)]),
+    })
+  }
+
+  shown = period.terminal.products.sum(product => {
+    product.composition.split(product.kg, period.components)[0]
+  })
+
+  held = shown - if is_sour { Int(shortness) } else { shown * Int(shortness) / 255 }
+  var old_field = simple_field("Old", "Shore", 0, 1, pure("H2S"))
+  old_field.wells.push(Well { name: "O2", hours_open: 0 })
+  period.fields.push(old_field)
+  opening = [
+    holding("Old", held / 3, "H2S"),
+    Holding { ..holding("Old", held - held / 3, "H2S"), well: "O2" },
+  ]
+  allocation = allocate(period, opening)
+  audit(period, allocation, opening)
+  expect allocation.left_out
+      .filter(line => line.product is not none and line.component == "H2S")
+      .sum(line => line.kg)
+    == shown - held
 }
 
 fn metered(name: Str, flows_to: Str, kg: Reading, uncertainty_percent: Uncertainty) -> Field {

@@ -6,7 +6,8 @@ import ./composition { Composition }
 import ./left_out { LeftOut }
 import ./period { Field, Period }
 import ./readings { Analyzed, analyzed_readings, expected_inflow, supplied_at, tested_flow }
-import ./readings { most_allowed, read_in_all, stated_fractions, unstated_fuel_fractions }
+import ./readings { most_allowed, read_in_all, shown_in_products, stated_fractions }
+import ./readings { unstated_fuel_fractions }
 import ./stock { Holding }
 
 pub fn audit(period: Period, allocation: Allocation, opening: [Holding] = []) {
@@ -230,8 +231,7 @@ fn audit_compositions(period: Period, allocation: Allocation) {
     parts = period.components.map(component => {
       product = reading.product
         else return kg(entry(allocation.junctions, reading.site).fuel, component.name)
-      allocation.fields.values()
-        .sum(field => kg_under(field.total.products, product, component.name))
+      in_product(allocation, product, component.name)
     })
 
     lines = period.components.map(component => {
@@ -266,30 +266,48 @@ fn audit_compositions(period: Period, allocation: Allocation) {
   }
 }
 
-// The opening stock counts unless the products show more of the component. That's checked here, as
-// `audit_analyzed` checks what they're said to show.
+// The opening stock counts unless the products show more of the component. Then it all lands, by
+// what each of them shows. `audit_analyzed` checks what they're said to show.
 fn supplied_ashore(period: Period, allocation: Allocation) -> List<Bool> {
   terminal = entry(allocation.junctions, period.terminal.name)
-  products = analyzed_readings(period).filter(reading => reading.product is not none)
   var is_supplied = supplied_at(period, period.terminal.name)
   for c, component in period.components {
     opening = held(terminal.opening, component.name)
     if is_supplied[c] or opening == 0 { continue }
-    left_out = allocation.left_out
-      .filter(line => line.product is not none and line.component == component.name)
-      .sum(line => line.kg)
-    is_supplied[c] = left_out == 0
-    least = products.sum(product => (F64(product.kg) * product.fractions[c] - 0.001).floor())
-    expect if is_supplied[c] { F64(opening) >= least } else { opening < left_out }
+    got = period.terminal.products.map(
+      product => in_product(allocation, product.name, component.name)
+    )
+    shortfalls = period.terminal.products.map(product => {
+      allocation.left_out
+        .filter(line => line.product == product.name and line.component == component.name)
+        .sum(line => line.kg)
+    })
+
+    is_supplied[c] = shortfalls.sum() == 0
+    if is_supplied[c] {
+      expect F64(opening) >= shown_in_products(period, c).sum(shown => (shown - 0.001).floor())
+      continue
+    }
+
+    expect got.sum() == opening
+    for j, part in got {
+      shown = part + shortfalls[j]
+      expect is_in_proportion(part, opening, shown, opening + shortfalls.sum(), within_kg: 1)
+    }
   }
 
   is_supplied
 }
 
-// A reading has its stated composition, or else a trace was reported and the rest scaled up. The
-// lists are by component.
+fn in_product(allocation: Allocation, product: Str, component: Str) -> Int {
+  allocation.fields.values().sum(field => kg_under(field.total.products, product, component))
+}
+
+// What a reading shows of a component that wasn't supplied came from stock, or was reported as a
+// trace. The rest of the reading has the rest of its composition. The lists are by component.
 fn audit_analyzed(reading: Analyzed, is_supplied: [Bool], parts: [Int], lines: [LeftOut?]) {
-  if lines.all(line => line is none) {
+  supplied_parts = List.filled_by(parts.size, c => if is_supplied[c] { parts[c] } else { 0 })
+  if lines.all(line => line is none) and supplied_parts == parts {
     expect_mixture(parts, reading.kg, reading.fractions)
     return
   }
@@ -298,12 +316,19 @@ fn audit_analyzed(reading: Analyzed, is_supplied: [Bool], parts: [Int], lines: [
   for c, line in lines {
     if line is some(reported) { expect reported.kg > 0 and not is_supplied[c] }
     if not is_supplied[c] {
-      expect (F64(line?.kg else 0) - F64(reading.kg) * reading.fractions[c]).abs() < 1.001
+      expect (F64(parts[c] + (line?.kg else 0)) - F64(reading.kg) * reading.fractions[c]).abs()
+        < 1.001
     }
   }
 
   kept = List.filled_by(parts.size, c => if is_supplied[c] { reading.fractions[c] } else { 0.0 })
-  expect_mixture(parts, reading.kg, kept.map(fraction => fraction / kept.sum()))
+  if supplied_parts.sum() > 0 {
+    expect_mixture(
+      supplied_parts,
+      supplied_parts.sum(),
+      kept.map(fraction => fraction / kept.sum()),
+    )
+  }
 }
 
 fn expect_mixture(parts: [Int], total: Int, fractions: [F64]) {

@@ -475,8 +475,26 @@ pub spec fn is_known(holding: Holding, period: Period) -> Bool {
 
 // Whether an opening stock of `held` is enough for component number `c` to count as supplied.
 pub spec fn is_in_stock(period: Period, c: Int, held: Int) -> Bool {
-  held > 0
-    and held >= period.terminal.products.sum(product => {
-      product.composition.split(product.kg, period.components).get(c) else 0
-    })
+  held > 0 and held >= shown_ashore(period, c)
+}
+
+pub spec fn shown_ashore(period: Period, c: Int) -> Int {
+  period.terminal.products.sum(product => {
+    product.composition.split(product.kg, period.components).get(c) else 0
+  })
+}
+
+// Rule 14. If the products show more than the only stock there is, none of it is held back.
+pub spec fn lands_short_stock(
+  junctions: Map<Text, Balance>,
+  period: Period,
+  opening: [Holding],
+) -> Bool {
+  junctions.get(period.terminal.name) is some(terminal)
+    and every c, component in period.components {
+      held = held_in_all(opening, component.name)
+      was_supplied(period, period.terminal.name, component)
+        or held >= shown_ashore(period, c)
+        or kg_of(terminal.outflow, component.name) >= held
+    }
 }
