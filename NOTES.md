@@ -33,6 +33,8 @@
     of measurements, or whether the period is refused.
 13. A period whose products exceed a component's allowance, as README.md defines it, is never
     allocated.
+14. If only the opening stock has a component, and the products show more, it all lands. The shortfall
+    loses no kilogram of any reading, lands no more stock than a well held, and is always reported.
 
 ## Other rules
 
@@ -40,10 +42,12 @@
 - The shore and fuel meters are taken as exact, since what was sold and what was burned are the
   amounts that have to be divided.
 - If more than a trace arrives ashore, or is burned, that no field upstream supplied, the refusal
-  gives the component, the place and the kilograms. Those don't count a trace in another reading.
+  gives the component, the place and the kilograms. Those don't count what another reading left out.
   Ashore, it also gives what the opening stock holds, if that's some but too little.
-- If leaving out a trace scales another component, which no field supplied, up past the opening
-  stock, the period is refused, with both figures.
+- If leaving out a trace or a shortfall scales another component, which no field supplied, up past the
+  opening stock, the period is refused, with both figures.
+- A short stock is divided by the whole kilograms that each product shows. A product that's all such
+  stock, such as pure oil, has nothing to make up a shortfall, so even 1 kg refuses the period.
 - For the allowance, what the fields read is added up and then rounded, with a half going up. Its
   refusal also gives the opening stock, if there's any of that component.
 - If a field has meters, they alone speak for it in the pipeline. Its tests only divide its share

@@ -186,7 +186,10 @@ whole reading is still allocated. With more than that, or if the analysis shows 
 make it up, the period is refused.
 
 Ashore, a component that no field supplied in this period still counts as supplied if the opening stock
-holds some, and at least what all the products show. Otherwise none of that stock lands.
+holds some, and at least what all the products show. If it holds less, it all lands, and is divided
+among the products by what each shows. Only a product's shortfall then counts toward its trace, and is
+left out. What remains of the reading after that stock is split among its supplied components, by its
+analysis.
 
 Each component that lost a kilogram or more is reported after the tables: products first, then fuel,
 each in the input's order, and then in the order of the components.
@@ -268,10 +271,12 @@ a field's or a well's share is the right size, or that a sound period is accepte
   no other period. It doesn't cover the meters for products, fuel or stock.
 - No component's products exceed its allowance by more than the limit under "Faint readings", and that
   check refuses no other period. Adding up what the fields read is only tested.
-- If a product or fuel is analyzed as having a kilogram or more of a component that no field upstream
-  supplied, `left_out` lists it with its kilograms, unless it's ashore and the opening stock covers it.
-  The rules above still hold, so the whole reading is allocated. Turning the analysis into kilograms is
-  only tested, and so is the rule that too small a stock doesn't land.
+- If only the opening stock has a component, and the products' analyses show more, at least that whole
+  stock lands. By the rules above, no well lands more than it held.
+- If a product is analyzed as having more of a component than was allocated in it, and no field supplied
+  any, `left_out` lists the difference, unless the opening stock covers all the products. It also lists
+  all that a fuel's analysis shows of one that no field upstream supplied. The rules above still hold,
+  so the whole reading is allocated. Turning an analysis into kilograms is only tested.
 
 It's also proved that each amount is listed under the junction, field, well, compressor, product and
 component that it was worked out for (src/books.stet), that whatever a field produced has an open well
@@ -296,6 +301,7 @@ failed, the call would panic, and give no answer.
   fields have to pay, and that an owner's part comes from all of a field's wells in proportion.
 - That each product and each compressor's fuel has the composition that was stated, less any trace,
   or for fuel with none, that of the gas which the readings put there.
+- That a short stock is divided among the products by what each shows.
 - That no more than a trace is left out, and that `left_out` is in order and lists nothing else.
 - The list of adjustments, and which are `suspect`. An independent audit of random periods checks this
   and the four points above, and checks the proved rules again, apart from that on failed meters.

@@ -4,11 +4,12 @@ part rules
 import json { Json }
 import ./adjustment { Adjustment, adjustments }
 import ./books { Books, exemptions_are_kept, shares_add_up, stock_is_carried }
+import ./books { shortfalls_land_and_are_reported }
 import ./composition { Component, Percent }
 import ./left_out { LeftOut }
 import ./mass { Kg }
 import ./owners { pay_owners }
-import ./period { Field, Junction, Period }
+import ./period { Field, Junction, Period, Product }
 import ./stock { Holding, list_closing }
 import ./supply { has_supplied, total_read }
 
@@ -90,7 +91,11 @@ pub fn allocate(period: Period, opening: [Holding]? = none) -> Allocation {
   }
 
   claim if succeeds { lands_short_stock(result.junctions, period, opening else []) }
-  claim if succeeds { reports_traces(result.left_out, period, opening else []) }
+  claim if succeeds {
+    reports_shortfalls(result.left_out, result.fields.values(), period, opening else [])
+      and reports_fuel_traces(result.left_out, period, opening else [])
+  }
+
   claim if succeeds {
     (opening is none) == (period.terminal.stock is none)
       and (result.closing_stock is none) == (opening is none)
@@ -117,6 +122,9 @@ pub fn allocate(period: Period, opening: [Holding]? = none) -> Allocation {
   closing = list_closing(fields)
   proof stock_is_carried(books, fields, closing)
 
+  left_out = books.left_out()
+  proof shortfalls_land_and_are_reported(books, junctions, fields.values(), left_out)
+
   owners = pay_owners(period, fields)
   Allocation {
     adjustments: adjustments(period, junctions, fields),
@@ -124,6 +132,6 @@ pub fn allocate(period: Period, opening: [Holding]? = none) -> Allocation {
     junctions,
     fields,
     owners,
-    left_out: books.left_out(),
+    left_out,
   }
 }

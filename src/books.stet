@@ -4,14 +4,17 @@ part proofs/books, proofs/exemption, proofs/stock, proofs/totals
 import ./account { Account }
 import ./allocation { Balance, FieldShare, Masses, Share, all_balance, has_only, is_shared_in_full }
 import ./allocation { has_no_failed_meter, is_stock_of, kg_held, kg_of, kg_under, names_are_known }
-import ./allocation { add_up_to, carries_stock, held_by, is_known, reports_traces }
-import ./allocation { exempt_pay_last, is_allowed, payers_are_used_up }
+import ./allocation { add_up_to, carries_stock, held_by, is_known, lands_short_stock }
+import ./allocation { reports_shortfalls }
+import ./allocation { exempt_pay_last, is_allowed, lands_if_short, payers_are_used_up }
 import ./allowance { check_allowances }
 import ./composition { Component }
 import ./failed_meter { check_meters }
 import ./fuel { Charge, charged_by, is_burned_by, shares_route }
 import ./ledger { Ledger, honors_exemptions, settle }
-import ./left_out { LeftOut, knows_suppliers, list_left_out }
+import ./left_out {
+  LeftOut, knows_suppliers, landed_in, list_left_out, reports_traces, suppliers_by_name,
+}
 import ./mass { Kg }
 import ./network { Network, route_by_name, upstream_by_name }
 import ./period { Field, Period }
@@ -41,6 +44,8 @@ pub type Books { period: read Period, opening: Opening, network: Network, ledger
   claim knows_suppliers(@ledgers, @network, @period)
   claim every c, ledger in @ledgers {
     is_allowed(@period, @opening.holdings, c, ledger.products.sum())
+      and (ledger.is_supplied[0]
+        or lands_if_short(@period, @opening.holdings, c, ledger.products.sum()))
   }
 
 pub fn Books.new(period: Period, holdings: [Holding]?) -> Books {
@@ -66,7 +71,7 @@ pub fn Books.new(period: Period, holdings: [Holding]?) -> Books {
 fn Books.name(self, at: Size) -> Str { @network.nodes[at].site.name() }
 
 pub fn Books.left_out(self) -> List<LeftOut> {
-  claim reports_traces(result, @period, @opening.holdings)
+  claim reports_traces(result, @period, @opening, @ledgers)
 
   list_left_out(@period, @opening, @network, @ledgers)
 }

@@ -78,23 +78,27 @@ pub fn Composition.split(self, kg: Kg, components: [Component]) -> List<Kg> {
   apportion(kg, @mass_fractions(components).map(weight_of))
 }
 
-// The same, unless the components that weren't supplied come to a trace: from 1 kg to a thousandth
-// of the stream, rounded up. Then they're all left out of the composition, and the rest, if there
-// is any, is scaled to 100%.
+// The same, unless it shows components that weren't supplied, and all that `from_stock` lacks of
+// them is a trace: up to a thousandth of the stream, rounded up. Then they get just that stock, and
+// the supplied ones, if there are any, divide the rest.
 pub fn Composition.split_without_trace(
   self,
   kg: Kg,
   components: [Component],
   is_supplied: [Bool],
+  from_stock: [Kg],
 ) -> List<Kg> {
+  proved require from_stock.size == components.size
   claim result.size == components.size and result.sum() == kg
+  claim every c, part in result { part >= min(from_stock[c], @split(kg, components)[c]) }
 
   stated = @split(kg, components)
   unsupplied = List.filled_by(stated.size, c => if is_supplied[c] { 0 } else { stated[c] }).sum()
-  if unsupplied == 0 or unsupplied > kg.ceil_div(1000) { return stated }
+  if unsupplied == 0 or unsupplied - from_stock.sum() > kg.ceil_div(1000) { return stated }
   weights =
     List.filled_by(stated.size, c => if is_supplied[c] { @weight(components[c]) } else { 0.0 })
   total = weights.sum()
   if total == 0.0 { return stated }
-  apportion(kg, weights.map(weight => weight_of(weight / total)))
+  rest = apportion(kg - from_stock.sum(), weights.map(weight => weight_of(weight / total)))
+  List.filled_by(stated.size, c => from_stock[c] + rest[c])
 }

@@ -1,7 +1,7 @@
 // Allocates each component from shore back to the wells. The spec's rules are claimed here by
 // node, and in rules.stet by name.
 import ./account { Account, Drawdown, deliver, draw_down, total_of }
-import ./allocation { held_by }
+import ./allocation { held_by, lands_if_short }
 import ./balance { Line, Unsupplied, find_arrived, is_balanced, work_backward }
 import ./composition { Component }
 import ./estimate { Estimate }
@@ -11,6 +11,7 @@ import ./network { Network, Site }
 import ./period { Period, check_total }
 import ./problem { Problem }
 import ./stock { Opening }
+import ./stream
 import ./supply { has_supplied, well_estimates }
 import ./survey { Outlook, describes, fuel_reading, stock_reading, survey }
 
@@ -130,6 +131,12 @@ pub fn settle(network: Network, period: Period, opening: Opening) -> List<Ledger
     }
   }
 
+  claim if succeeds {
+    every c, ledger in result {
+      ledger.is_supplied[0] or lands_if_short(period, opening.holdings, c, ledger.products.sum())
+    }
+  }
+
   // A line that opens empty and has no reading stays empty.
   claim if succeeds and opening.holdings.is_empty() and period.terminal.stock is none {
     every ledger in result { ledger.opening == 0 and ledger.closing == 0 }
@@ -147,13 +154,7 @@ pub fn settle(network: Network, period: Period, opening: Opening) -> List<Ledger
 
   components = period.components
   outlooks = survey(network, components)
-  is_in_stock = opening.covers_products(period)
-  can_land =
-    List.filled_by(components.size, c => outlooks[0].supplied[c] is not none or is_in_stock[c])
-  landed = period.terminal.products.map(product => {
-    product.composition.split_without_trace(product.kg, components, can_land)
-  })
-
+  landed = opening.split_products(period, stream.carried(outlooks[0].supplied))
   held = components.map(component => opening.total_kg(component.name))
   stock = stock_reading(period.terminal.stock, outlooks[0], held, components)
 
@@ -184,7 +185,6 @@ pub fn settle(network: Network, period: Period, opening: Opening) -> List<Ledger
       fuel: outlooks.map(outlook => outlook.fuel[c]),
       wells: tests.map(by_component => by_component[c]),
       opening: network.nodes.map(node => opening_at(node.site, component.name, opening)),
-      is_in_stock: is_in_stock[c],
       stock: stock[c],
     }
 
@@ -211,7 +211,7 @@ fn opening_at(site: Site, component: Str, opening: Opening) -> List<Kg> {
 }
 
 // What was measured of one component. It's laid out as a Ledger is, with `opening` like `wells`.
-// `is_in_stock` says whether that covers the products, and `stock` is the closing reading.
+// `stock` is the closing reading.
 type Evidence {
   products: List<Kg>,
   is_supplied: List<Bool>,
@@ -219,7 +219,6 @@ type Evidence {
   fuel: List<Kg>,
   wells: List<List<Estimate?>>,
   opening: List<List<Kg>>,
-  is_in_stock: Bool,
   stock: Estimate?,
 }
 
@@ -255,9 +254,7 @@ fn settle_component(network: Network, component: Component, evidence: Evidence) 
     reading: evidence.stock,
   }
 
-  // Too small a stock doesn't count at all, even for the products that it could have covered.
-  usable = if evidence.is_in_stock { line.opening } else { 0 }
-  if not evidence.is_supplied[0] and line.opening > 0 and line.landed > usable {
+  if not evidence.is_supplied[0] and 0 < line.opening < line.landed {
     fail Problem {
       place: network.nodes[0].site.place(),
       fault: :short_stock(component.name, line.landed, line.opening),

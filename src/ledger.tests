@@ -45,13 +45,14 @@ test "the opening stock lands first, so it's this period's gas that stays" {
   ]
 }
 
-test "a component that no field supplied lands only if the opening stock covers it" {
+test "a component that no field supplied lands only if the opening stock is at most a trace short" {
   var period = with_stock(shut_in(), 0)
   period.terminal.products[0].composition = by_mass([("gas", 99), ("oil", 1)])
   expect settled(period, [holding("West", 100, "oil")])[1].accounts[2].products == [100]
-  expect settled(period, [holding("West", 99, "oil")]) fails Problem {
+  expect settled(period, [holding("West", 90, "oil")])[1].accounts[2].products == [90]
+  expect settled(period, [holding("West", 89, "oil")]) fails Problem {
     place: `terminal "Shore"`,
-    fault: :short_stock("oil", 100, 99),
+    fault: :short_stock("oil", 100, 89),
   }
 }
 

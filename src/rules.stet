@@ -355,22 +355,22 @@ pub spec fn is_allowed(period: Period, opening: [Holding], c: Int, landed: Int) 
   1000 * (landed - allowance) <= period.terminal.products.sum(product => product.kg)
 }
 
-// The last part of rule 8. `stated` is a reading, split by its whole analysis. Each component of it
-// counts as supplied, or is listed with its kilograms.
+// The last part of rule 8. `missing` has what a reading's whole analysis shows of each component,
+// beyond what was allocated. Each one counts as supplied, or is listed with those kilograms.
 pub spec fn is_reported(
   left_out: [LeftOut],
   period: Period,
   opening: [Holding],
   site: Str,
   product: Str?,
-  stated: [Kg],
+  missing: [Int],
 ) -> Bool {
-  stated.size == period.components.size and every c, component in period.components {
-    stated[c] == 0 or counts_as_supplied(period, opening, site, c) or any line in left_out {
+  missing.size == period.components.size and every c, component in period.components {
+    missing[c] <= 0 or counts_as_supplied(period, opening, site, c) or any line in left_out {
       line.site == site
         and line.product == product
         and line.component == component.name
-        and line.kg == stated[c]
+        and line.kg == missing[c]
     }
   }
 }
@@ -387,23 +387,40 @@ pub spec fn was_supplied(period: Period, site: Str, component: Component) -> Boo
   }
 }
 
-pub spec fn reports_traces(left_out: [LeftOut], period: Period, opening: [Holding]) -> Bool {
+pub spec fn reports_shortfalls(
+  left_out: [LeftOut],
+  shares: [FieldShare],
+  period: Period,
+  opening: [Holding],
+) -> Bool {
   every product in period.terminal.products {
-    stated = product.composition.split(product.kg, period.components)
-    is_reported(left_out, period, opening, period.terminal.name, product.name, stated)
+    landed = period.components.map(component => {
+      shares.sum(share => kg_under(share.total.products, product.name, component.name))
+    })
+
+    reports_product(left_out, period, opening, product, landed)
   }
-    and every junction in period.junctions {
-      if junction.fuel is some(fuel) and fuel.composition is some(composition) {
-        is_reported(
-          left_out,
-          period,
-          opening,
-          junction.name,
-          none,
-          composition.split(fuel.kg, period.components),
-        )
-      }
+}
+
+pub spec fn reports_product(
+  left_out: [LeftOut],
+  period: Period,
+  opening: [Holding],
+  product: Product,
+  landed: [Int],
+) -> Bool {
+  stated = product.composition.split(product.kg, period.components)
+  missing = range_list(0, stated.size).map(c => stated[c] - (landed.get(c) else 0))
+  is_reported(left_out, period, opening, period.terminal.name, product.name, missing)
+}
+
+pub spec fn reports_fuel_traces(left_out: [LeftOut], period: Period, opening: [Holding]) -> Bool {
+  every junction in period.junctions {
+    if junction.fuel is some(fuel) and fuel.composition is some(composition) {
+      stated = composition.split(fuel.kg, period.components)
+      is_reported(left_out, period, opening, junction.name, none, stated)
     }
+  }
 }
 
 // Rule 9, from one period's list to the next one's.
@@ -492,9 +509,13 @@ pub spec fn lands_short_stock(
 ) -> Bool {
   junctions.get(period.terminal.name) is some(terminal)
     and every c, component in period.components {
-      held = held_in_all(opening, component.name)
       was_supplied(period, period.terminal.name, component)
-        or held >= shown_ashore(period, c)
-        or kg_of(terminal.outflow, component.name) >= held
+        or lands_if_short(period, opening, c, kg_of(terminal.outflow, component.name))
     }
+}
+
+pub spec fn lands_if_short(period: Period, opening: [Holding], c: Int, landed: Int) -> Bool {
+  component = period.components.get(c) else return false
+  held = held_in_all(opening, component.name)
+  held >= shown_ashore(period, c) or landed >= held
 }

@@ -142,7 +142,7 @@ test "a large stock with no analysis is partly like the opening stock" {
     """
 }
 
-test "a shut-in field's CO2 lands from its stock, and a trace that it can't cover is left out" {
+test "a shut-in field's CO2 lands from its stock, and what it lacks of a trace is left out" {
   var period = simple_period(10_000, [flowing("East", "Ann", 10_000), shut_in("West", "Bo")])
   period.components[1].name = "CO2"
   period.terminal.products[0].composition = by_mass([("gas", 99.48), ("CO2", 0.5), ("H2S", 0.02)])
@@ -155,26 +155,26 @@ test "a shut-in field's CO2 lands from its stock, and a trace that it can't cove
   ]
   expect statement(period, allocate(period, opening)) == """
     Owner        sales
-    Ann          9,000
-      East / E1  9,000
-    Bo           1,000
-      West / W1  1,000
+    Ann          8,999
+      East / E1  8,999
+    Bo           1,001
+      West / W1  1,001
 
     Field  produced  fuel  sales  opening  closing
-    East     10,000     0  9,000    1,000    2,000
-      E1     10,000     0  9,000    1,000    2,000
-    West          0     0  1,000    1,031       31
-      W1          0     0  1,000    1,031       31
+    East      9,999     0  8,999    1,000    2,000
+      E1      9,999     0  8,999    1,000    2,000
+    West          0     0  1,001    1,031       30
+      W1          0     0  1,001    1,031       30
 
-    Junction      in  fuel     out  opening  closing
-    Shore     10,000     0  10,000    2,031    2,031
+    Junction     in  fuel     out  opening  closing
+    Shore     9,999     0  10,000    2,031    2,030
 
     Measurement            measured  uncertainty  allocated  change
-    East (field meters)      10,000          100     10,000       0
-    East / E1 (well test)    10,000        1,000     10,000       0
-    Shore (line stock)        2,000           20      2,031      31  suspect
+    East (field meters)      10,000          100      9,999      -1
+    East / E1 (well test)    10,000        1,000      9,999      -1
+    Shore (line stock)        2,000           20      2,030      30  suspect
 
-    Left out of "sales": 2 kg of "H2S"
+    Left out of "sales": 1 kg of "H2S"
 
     """
 }

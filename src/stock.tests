@@ -112,21 +112,47 @@ fn wet_sales() -> Period {
   period
 }
 
-test "a trace lands from a stock that covers it, and is left out if there's any less" {
+test "a trace lands from a stock that covers it, and only what that lacks is left out" {
   covered = allocate(wet_sales(), [holding("West", 5, "oil")])
   expect covered.left_out.is_empty() and covered.closing_stock == []
   short = allocate(wet_sales(), [holding("West", 4, "oil")])
-  expect short.left_out.map(line => line.kg) == [5]
-  expect short.closing_stock == [holding("West", 4, "oil")]
+  expect short.left_out.map(line => line.kg) == [1] and short.closing_stock == []
+  expect short.owners.map((_, owner) => owner.products.values()) == [[9996], [4]]
 }
 
-test "the stock has to cover all the products together" {
+test "a product that's all stock has nothing to make up a shortfall" {
   var period = wet_sales()
   period.terminal.products.push(liquids(100))
   expect verdict(period, [holding("West", 105, "oil")]) == "accepted"
   expect verdict(period, [holding("West", 104, "oil")])
-    == `terminal "Shore": 100 kg of "oil" was measured here, but no field upstream supplied any, `
+    == `terminal "Shore": 105 kg of "oil" was measured here, but no field upstream supplied any, `
       + "and the 104 kg in the opening stock doesn't cover the products"
+
+  // With only 3 kg, it gets the odd kilogram, and the sales are short.
+  period.terminal.products[1].kg = 3
+  expect allocate(period, [holding("West", 7, "oil")]).left_out.map(line => line.product)
+    == ["sales"]
+}
+
+test "a tied kilogram of short stock goes to the first product" {
+  var period = wet_sales()
+  period.terminal.products.push(Product { ..period.terminal.products[0], name: "export" })
+  expect allocate(period, [holding("West", 7, "oil")]).left_out.map(line => line.kg) == [1, 2]
+}
+
+test "a shortfall counts together with the product's other traces" {
+  var period = wet_sales()
+  period.terminal.products[0].composition = by_mass([("gas", 98.94), ("oil", 1), ("H2S", 0.06)])
+  expect allocate(period, [holding("West", 96, "oil")]).left_out.map(line => line.kg) == [4, 6]
+  expect verdict(period, [holding("West", 95, "oil")]).contains("doesn't cover the products")
+}
+
+test "a shortfall can't scale another component past its stock" {
+  var period = wet_sales()
+  period.terminal.products[0].composition = by_mass([("gas", 49), ("oil", 49), ("H2S", 2)])
+  short = holding("West", 190, "H2S")
+  expect verdict(period, [holding("West", 4905, "oil"), short]) == "accepted"
+  expect verdict(period, [holding("West", 4904, "oil"), short]).contains(`4,905 kg of "oil"`)
 }
 
 test "leaving out a trace can't scale a component up past the stock that there is" {

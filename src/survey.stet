@@ -124,7 +124,8 @@ fn split_fuel(fuel: Fuel, inflow: Stream, supplied: Stream, components: [Compone
   claim if result is some(parts) { parts.size == components.size and parts.sum() == fuel.kg }
 
   if fuel.composition is some(composition) {
-    return composition.split_without_trace(fuel.kg, components, stream.carried(supplied))
+    no_stock = List.filled(components.size, Kg(0))
+    return composition.split_without_trace(fuel.kg, components, stream.carried(supplied), no_stock)
   }
 
   // Earlier fuel may have left nothing of the fields' readings but a rounding error.

@@ -7,7 +7,7 @@ pub spec fn knows_suppliers(ledgers: [Ledger], network: Network, period: Period)
   }
 }
 
-proof fn suppliers_by_name(ledgers: [Ledger], network: Network, period: Period, at: Size) {
+pub proof fn suppliers_by_name(ledgers: [Ledger], network: Network, period: Period, at: Size) {
   require network.follows(period) and knows_suppliers(ledgers, network, period)
   require at < network.nodes.size and network.nodes[at].site is not :field(_)
   claim every c, component in period.components {

@@ -70,3 +70,30 @@ proof fn well_opens_with_its_own(books: Books, share: FieldShare, f: Size, w: Si
   prove kg_held(own.opening, name) == account.opening
     and kg_held(own.closing, name) == account.closing
 }
+
+pub proof fn shortfalls_land_and_are_reported(
+  books: Books,
+  balances: Map<Text, Balance>,
+  shares: [FieldShare],
+  left_out: [LeftOut],
+) {
+  require books.shows_balances(balances, books.network.nodes.size) and books.are_shares(shares)
+  require reports_traces(left_out, books.period, books.opening, books.ledgers)
+  claim lands_short_stock(balances, books.period, books.opening.holdings)
+  claim reports_shortfalls(left_out, shares, books.period, books.opening.holdings)
+
+  period = books.period
+  suppliers_by_name(books.ledgers, books.network, period, 0)
+  prove every j, product in period.terminal.products {
+    period.components.map(component => {
+      shares.sum(share => kg_under(share.total.products, product.name, component.name))
+    }) == landed_in(books.ledgers, j)
+  } by {
+    prove every c, component in period.components {
+      shares.sum(share => kg_under(share.total.products, product.name, component.name))
+        == books.ledgers[c].products[j]
+    } by {
+      product_is_shared(books, shares, j, c)
+    }
+  }
+}
