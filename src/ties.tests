@@ -1,7 +1,10 @@
 // Periods in which two shares have the same remainder, so that the order decides who's rounded up.
-import ./allocation { allocate }
-import ./period { Well, WellTest }
-import ./samples { by_mass, simple_field, simple_period, well_tested }
+import random { Rng }
+import ./allocation { allocate, total_kg }
+import ./audit { entry, kg }
+import ./composition { Component, Composition, Millionths, Percent }
+import ./period { Fuel, Junction, Meter, Well, WellTest }
+import ./samples { by_mass, pure, simple_field, simple_period, well_tested }
 import ./statement { statement }
 
 test "shares of 995.5 and 999.5 kg come to 996 and 999" {
@@ -61,4 +64,138 @@ test "a tie between components doesn't make a trace too large" {
     Left out of "sales": 5 kg of "H2S"
 
     """
+}
+
+// NOTES.md's rule, for shares of exactly `numerators` over `denominator`, which add up to a whole.
+fn rounded(numerators: [i128], denominator: i128) -> List<Int> {
+  var shares = numerators.map(numerator => Int(numerator / denominator))
+  var remainders = numerators.map(numerator => numerator % denominator)
+  for _ in 0..Int(remainders.sum() / denominator) {
+    first = remainders.find(remainders.max() else 0) else panic("there's a share")
+    shares[first] += 1
+    remainders[first] = 0
+  }
+
+  shares
+}
+
+fn in_proportion(total: Int, weights: [Int]) -> List<Int> {
+  rounded(weights.map(weight => i128(total) * weight), weights.sum())
+}
+
+// Each estimate takes a part of the discrepancy by its variance.
+fn fitted(total: Int, estimates: [Int], variances: [Int]) -> List<Int> {
+  numerators = List.filled_by(estimates.size, i => {
+    i128(estimates[i]) * variances.sum() + i128(total - estimates.sum()) * variances[i]
+  })
+
+  rounded(numerators, variances.sum())
+}
+
+// Three percentages that add up to 100, in steps of `step` millionths.
+fn round_percents(edit rng: Rng, step: Int) -> List<Int> {
+  (second, third) = (step * rng.below(50_000_000 / step), step * rng.below(50_000_000 / step))
+  [100_000_000 - second - third, second, third]
+}
+
+const names: List<Text> = ["gas", "oil", "H2S"]
+
+fn by_name(units: [Int]) -> Map<Text, Percent> {
+  Map.of_pairs(
+    List.filled_by(names.size, c => (copy names[c], Percent(Millionths.units(units[c]))))
+  )
+}
+
+test "an analysis is split by the rule at any size, by mass or by moles" (seed: u64) {
+  var rng = random.new(seed)
+  for _ in 0..20 {
+    percents = round_percents(edit rng, Int(10).pow(4 + rng.below(4)))
+    molar_masses = List.filled_by(3, _ => 1 + rng.below(3))
+    components = List.filled_by(3, c => {
+      Component { name: names[c], molar_mass: Millionths.units(molar_masses[c] * 16_043_000) }
+    })
+
+    total = rng.below(1000) * 5 * Int(10).pow(rng.below(4)) + rng.below(2) * 990_000_000_000
+    expect Composition.mass_percent(by_name(percents)).split(total, components)
+      == in_proportion(total, percents)
+    expect Composition.mole_percent(by_name(percents)).split(total, components)
+      == in_proportion(total, List.filled_by(3, c => percents[c] * molar_masses[c]))
+  }
+}
+
+// Two to four readings in round numbers, at 1% to 3%. The variances are in proportion.
+type RoundReadings { kg: List<Int>, percents: List<Int>, variances: List<Int> }
+
+fn round_readings(edit rng: Rng) -> RoundReadings {
+  unit = Int(10).pow(3 + rng.below(5))
+  sizes = List.filled_by(2 + rng.below(3), _ => 1 + rng.below(2))
+  percents = sizes.map(_ => 1 + rng.below(3))
+  variances = List.filled_by(sizes.size, i => (sizes[i] * percents[i]).pow(2))
+  RoundReadings { kg: sizes.map(size => size * unit), percents, variances }
+}
+
+test "a discrepancy is rounded by the rule among fields, and among a field's wells" (seed: u64) {
+  var rng = random.new(seed)
+  readings = round_readings(edit rng)
+  total = readings.kg.sum() + rng.below(200) - 100
+  expected = fitted(total, readings.kg, readings.variances)
+  fields = List.filled_by(expected.size, f => {
+    simple_field("F{f}", "Shore", readings.kg[f], Millionths(readings.percents[f]))
+  })
+
+  shares = allocate(simple_period(total, fields)).fields
+  expect shares.map((_, field) => total_kg(field.total.produced)) == expected
+
+  var only = simple_field("East", "Shore", total)
+  only.wells = List.filled_by(expected.size, w => {
+    kg_per_hour = Millionths(readings.kg[w] / 10)
+    tested = WellTest { kg_per_hour, uncertainty_percent: Millionths(readings.percents[w]) }
+    Well { name: "W{w}", hours_open: 10, test: tested }
+  })
+
+  wells = entry(allocate(simple_period(total, [only])).fields, "East").wells
+  expect wells.map((_, well) => total_kg(well.produced)) == expected
+}
+
+// The first field flows through Hub, whose meter says just what the field's does, and so halves its
+// variance. That field is listed last, but a junction comes before any field.
+test "and behind a junction's meter" (seed: u64) {
+  var rng = random.new(seed)
+  readings = round_readings(edit rng)
+  total = readings.kg.sum() + rng.below(200) - 100
+  meter = Meter { kg: readings.kg[0], uncertainty_percent: Millionths(readings.percents[0]) }
+  fields = List.filled_by(readings.kg.size, f => {
+    flows_to = if f == 0 { "Hub" } else { "Shore" }
+    simple_field("F{f}", flows_to, readings.kg[f], Millionths(readings.percents[f]))
+  })
+
+  hub = Junction { name: "Hub", flows_to: "Shore", meter }
+  shares = allocate(simple_period(total, fields[1..] + fields[..1], [hub])).fields
+  variances = List.filled_by(fields.size, f => readings.variances[f] * if f == 0 { 1 } else { 2 })
+  expect fields.map(field => total_kg(entry(shares, field.name).total.produced))
+    == fitted(total, readings.kg, variances)
+}
+
+test "fuel with no analysis is split by the rule" (seed: u64) {
+  var rng = random.new(seed)
+  percents = round_percents(edit rng, Int(10).pow(6 + rng.below(2)))
+  fuel = Fuel { kg: 5 * rng.below(200) + rng.below(2) * 90_000_000 }
+  east = simple_field("East", "Hub", 100_000_000, 1, :mass_percent(by_name(percents)))
+  period = simple_period(0, [east], [Junction { name: "Hub", flows_to: "Shore", fuel }])
+  burned = entry(allocate(period).junctions, "Hub").fuel
+  expect names.map(name => kg(burned, name)) == in_proportion(fuel.kg, percents)
+}
+
+// Of 1 kg, the second field's share is just a millionth of a kilogram more than the first's.
+test "remainders that are a millionth of a kilogram apart aren't tied" {
+  fields = [simple_field("A", "Shore", 0), simple_field("B", "Shore", 0)]
+  var period = simple_period(1, fields)
+  for f, edit field in period.fields {
+    kg_per_hour = Millionths.units(499_999 + f)
+    tested = WellTest { kg_per_hour, uncertainty_percent: 1, composition: pure("gas") }
+    field.meters = []
+    field.wells = [Well { name: "W", hours_open: 1, test: tested }]
+  }
+
+  expect allocate(period).fields.map((_, field) => total_kg(field.total.produced)) == [0, 1]
 }
