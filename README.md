@@ -59,6 +59,16 @@ The tables and the JSON mark a measurement as `suspect` if its total was moved b
 uncertainty. One that has its own analysis is also marked if any one component, to the nearest
 kilogram, was moved by more than that whole uncertainty. A field's meters count together.
 
+## Ties
+
+An odd kilogram goes to the largest remainder, and NOTES.md gives the order in a tie. Analyses, the
+charging of fuel, stock that lands, products and owners' parts are divided exactly, at any size.
+
+A discrepancy's shares, among inlets or wells, and the mixture of fuel with no analysis are worked out
+in floating point. There, remainders that are less than half a millionth of a kilogram apart count as
+tied, and ones that are a millionth apart never do. Beyond about a million tonnes of a component, in one
+reading or one pipe, floats are too coarse to tell such a tie, and the kilogram may go to either side.
+
 ## Fields that are exempt from fuel
 
 Give a field `"fuel_exempt": true` if its contract gives it free compression. It's `false` if left out,
@@ -283,8 +293,8 @@ component that it was worked out for (src/books.stet), that whatever a field pro
 to be traced to, and that the streams always hold enough to cover the fuel and the products.
 
 **Checked on every call.** It isn't proved that `allocate` never panics. The proportions for inlets,
-wells and components are worked out in floating point, and the sums above rest on a check that they're
-in range and not all zero. Overflow, indexes and lookups by name are checked too. If one of these
+wells and fuel with no analysis are worked out in floating point, and the sums above rest on a check
+that they're in range and not all zero. Overflow, indexes and lookups by name are checked too. If one of these
 failed, the call would panic, and give no answer.
 
 **Only tested:**
@@ -301,6 +311,7 @@ failed, the call would panic, and give no answer.
   fields have to pay, and that an owner's part comes from all of a field's wells in proportion.
 - That each product and each compressor's fuel has the composition that was stated, less any trace,
   or for fuel with none, that of the gas which the readings put there.
+- Who gets an odd kilogram. Periods with round numbers are compared with the rule in exact arithmetic.
 - That a short stock is divided among the products by what each shows.
 - That no more than a trace is left out, and that `left_out` is in order and lists nothing else.
 - The list of adjustments, and which are `suspect`. An independent audit of random periods checks this

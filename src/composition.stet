@@ -1,6 +1,6 @@
 // What a stream is made of, as a laboratory reports it, and what that means in kilograms.
 import json { Json }
-import ./mass { Kg, apportion, weight_of }
+import ./mass { Kg, Weight, apportion }
 import ./problem { Fault }
 
 pub type Name = Text where not it.is_blank(), "can't be blank"
@@ -62,6 +62,13 @@ fn Composition.weight(self, component: Component) -> F64 {
   F64(percent) * F64(component.molar_mass else panic("`fault` requires the molar mass"))
 }
 
+// The same in whole numbers, for splitting a reading with no error at all.
+fn Composition.exact_weight(self, component: Component) -> Weight {
+  percent = @percents().get(component.name) else return 0
+  if self is :mass_percent(_) or percent == 0 { return percent.units }
+  i128(percent.units) * (component.molar_mass else panic("`fault` requires the molar mass")).units
+}
+
 // Each component's part of the mass, from 0 to 1.
 pub fn Composition.mass_fractions(self, components: [Component]) -> List<F64> {
   claim result.size == components.size
@@ -75,7 +82,7 @@ pub fn Composition.mass_fractions(self, components: [Component]) -> List<F64> {
 pub fn Composition.split(self, kg: Kg, components: [Component]) -> List<Kg> {
   claim result.size == components.size and result.sum() == kg
 
-  apportion(kg, @mass_fractions(components).map(weight_of))
+  apportion(kg, components.map(component => @exact_weight(component)))
 }
 
 // The same, unless it shows components that weren't supplied, and all that `from_stock` lacks of
@@ -95,10 +102,9 @@ pub fn Composition.split_without_trace(
   stated = @split(kg, components)
   unsupplied = List.filled_by(stated.size, c => if is_supplied[c] { 0 } else { stated[c] }).sum()
   if unsupplied == 0 or unsupplied - from_stock.sum() > kg.ceil_div(1000) { return stated }
-  weights =
-    List.filled_by(stated.size, c => if is_supplied[c] { @weight(components[c]) } else { 0.0 })
-  total = weights.sum()
-  if total == 0.0 { return stated }
-  rest = apportion(kg - from_stock.sum(), weights.map(weight => weight_of(weight / total)))
+  weights: List<Weight> =
+    List.filled_by(stated.size, c => if is_supplied[c] { @exact_weight(components[c]) } else { 0 })
+  if weights.all(weight => weight == 0) { return stated }
+  rest = apportion(kg - from_stock.sum(), weights)
   List.filled_by(stated.size, c => from_stock[c] + rest[c])
 }

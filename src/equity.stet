@@ -1,6 +1,6 @@
 // Divides a field's saleable product among its owners, well by well.
 import ./composition { Percent }
-import ./mass { Kg, apportion, distribute }
+import ./mass { Kg, Weight, apportion, distribute }
 
 // `wells` has what each well delivered of one product. The result has a row for each well, with a
 // column for each owner. An owner's part is rounded once for the whole field and then traced to the
@@ -15,7 +15,7 @@ pub fn divide_among_owners(wells: [Kg], equities: [Percent]) -> List<List<Kg>> {
     (result.sum(row => row[owner]) * whole - wells.sum() * equity.units).abs() < whole
   }
 
-  weights: List<Size> = equities.map(equity => equity.units)
+  weights: List<Weight> = equities.map(equity => equity.units)
   distribute(wells, apportion(wells.sum(), weights))
 }
 

@@ -2,11 +2,12 @@
 
 pub type Kg = Size
 
-type Whole = Decimal(0)
+pub type Weight = i128 where it >= 0
 
 // Divides `total` in proportion to `weights`. Each share is rounded down, and the kilograms that
-// are left go to the largest remainders, or to the earlier of two that are equal.
-pub fn apportion(total: Kg, weights: [Size]) -> List<Kg> {
+// are left go to the largest remainders, or to the earlier of two that are tied. If the weights
+// came from floats, a tie needn't be exact.
+pub fn apportion(total: Kg, weights: [Weight], from_floats: Bool = false) -> List<Kg> {
   require total == 0 or weights.any(weight => weight > 0)
   claim result.size == weights.size and result.sum() == total
   claim every i, weight in weights {
@@ -21,13 +22,51 @@ pub fn apportion(total: Kg, weights: [Size]) -> List<Kg> {
   }
 
   if total == 0 { return List.filled(weights.size, 0) }
-  shares = Whole.units(total).split_by_weights(weights) else panic("a weight is positive")
-  shares.map(share => share.units)
+  whole = weights.sum()
+  floors = weights.map(weight => Kg(total * weight / whole))
+  remainders = List.filled_by(weights.size, i => total * weights[i] - floors[i] * whole)
+
+  // This is half a millionth of a kilogram, so no two that are tied are a whole millionth apart.
+  margin = if from_floats { whole / 2_000_001 } else { 0 }
+  odd = odd_kilograms(total - floors.sum(), remainders, margin)
+  List.filled_by(weights.size, i => floors[i] + odd[i])
 }
 
-// Turns a fraction from 0 to 1 into a weight that keeps all of a float's precision.
-pub fn weight_of(fraction: F64) -> Size {
-  (fraction * F64(1 << 53)).to_int(0, 1 << 54) else panic("a fraction is from 0 to 1")
+// Gives a kilogram each to `count` of the remainders. Any that are within `margin` of the last one
+// to deserve it are tied with that one.
+fn odd_kilograms(count: Kg, remainders: [i128], margin: i128) -> List<Kg> {
+  claim result.size == remainders.size and result.sum() == count
+  claim every i, kg in result { kg == 0 or kg == 1 and remainders[i] > 0 }
+
+  var odd = List.filled(remainders.size, Kg(0))
+  if count == 0 { return odd }
+  last = remainders.sorted()[remainders.size - count]
+  var order = List.filled_by(remainders.size, i => i)
+  order.retain(i => remainders[i] > 0 and remainders[i] >= last - margin)
+  order.sort_by(i => remainders[i] <= last + margin)
+  prove order.all_distinct(i => i)
+  for done, i in order[..count] {
+    invariant odd.sum() == done and every later in order[done..] { odd[later] == 0 }
+
+    odd[i] = 1
+  }
+
+  odd
+}
+
+// Divides `total` by fractions from 0 to 1, which keep all of a float's precision.
+pub fn apportion_fractions(total: Kg, fractions: [F64]) -> List<Kg> {
+  claim result.size == fractions.size and result.sum() == total
+  claim every i, fraction in fractions {
+    if fraction == 0.0 { result[i] == 0 }
+  }
+
+  weights: List<Weight> = fractions.map(fraction => {
+    if fraction == 0.0 { return 0 }
+    (fraction * F64(1 << 53)).to_int(0, 1 << 54) else panic("a fraction is from 0 to 1")
+  })
+
+  apportion(total, weights, from_floats: true)
 }
 
 // Takes `amount` out of `holdings` in proportion to their sizes, and returns what each gave.
@@ -38,7 +77,12 @@ pub fn draw(edit holdings: List<Kg>, amount: Kg) -> List<Kg> {
   claim every i, held in old holdings { holdings[i] + result[i] == held }
 
   // Taking everything is common, and needs no division.
-  drawn = if amount == holdings.sum() { copy holdings } else { apportion(amount, holdings) }
+  drawn = if amount == holdings.sum() {
+    copy holdings
+  } else {
+    apportion(amount, holdings.map(kg => Weight(kg)))
+  }
+
   for i, kg in drawn { holdings[i] -= kg }
   drawn
 }

@@ -8,7 +8,7 @@
 // Floats only decide the proportions. Whole kilograms always come from `apportion`, so no rounding
 // error here can upset a balance.
 import ./estimate { Estimate }
-import ./mass { Kg, apportion, weight_of }
+import ./mass { Kg, apportion_fractions }
 import ./period { max_kg }
 
 // A pipe can carry the most that may land or be burned, and the most that may stay in the line.
@@ -87,12 +87,12 @@ pub fn share_out(total: Kg, streams: [Response]) -> List<Kg> {
 
   if total == 0 { return List.filled(streams.size, 0) }
   level = find_level(F64(total), merge(streams))
-  weights: List<Size> = streams.map(stream => {
-    if stream.is_empty() { return 0 }
-    weight_of(stream.sum(ramp => level.share(ramp)) / F64(total))
+  fractions = streams.map(stream => {
+    if stream.is_empty() { return 0.0 }
+    stream.sum(ramp => level.share(ramp)) / F64(total)
   })
 
-  apportion(total, weights)
+  apportion_fractions(total, fractions)
 }
 
 // The level is `base + rise`, where `base` is the highest threshold that it reaches. They're kept

@@ -1,7 +1,7 @@
 // Follows the readings toward shore, to estimate what flows out of each node.
 import ./composition { Component }
 import ./estimate { Estimate, float_error }
-import ./mass { Kg, apportion, weight_of }
+import ./mass { Kg, apportion_fractions }
 import ./network { Network, Site }
 import ./period { Fuel, Meter }
 import ./problem { Problem }
@@ -129,9 +129,9 @@ fn split_fuel(fuel: Fuel, inflow: Stream, supplied: Stream, components: [Compone
   }
 
   // Earlier fuel may have left nothing of the fields' readings but a rounding error.
-  weights = topped_up(fuel.kg, inflow, stream.masses_of(supplied)).map(weight_of)
-  if fuel.kg > 0 and weights.all(weight => weight == 0) { return none }
-  apportion(fuel.kg, weights)
+  fractions = topped_up(fuel.kg, inflow, stream.masses_of(supplied))
+  if fuel.kg > 0 and fractions.all(fraction => fraction == 0.0) { return none }
+  apportion_fractions(fuel.kg, fractions)
 }
 
 // Fuel is taken as exact, so it leaves the variances alone. If the readings don't cover it, the

@@ -3,7 +3,7 @@ import random { Rng }
 import ./allocation { allocate, total_kg }
 import ./audit { entry, kg }
 import ./composition { Component, Composition, Millionths, Percent }
-import ./period { Fuel, Junction, Meter, Well, WellTest }
+import ./period { Field, Fuel, Junction, Meter, Well, WellTest }
 import ./samples { by_mass, pure, simple_field, simple_period, well_tested }
 import ./statement { statement }
 
@@ -127,11 +127,18 @@ test "an analysis is split by the rule at any size, by mass or by moles" (seed: 
 type RoundReadings { kg: List<Int>, percents: List<Int>, variances: List<Int> }
 
 fn round_readings(edit rng: Rng) -> RoundReadings {
-  unit = Int(10).pow(3 + rng.below(5))
+  unit = Int(10).pow(3 + rng.below(6))
   sizes = List.filled_by(2 + rng.below(3), _ => 1 + rng.below(2))
   percents = sizes.map(_ => 1 + rng.below(3))
   variances = List.filled_by(sizes.size, i => (sizes[i] * percents[i]).pow(2))
   RoundReadings { kg: sizes.map(size => size * unit), percents, variances }
+}
+
+// Its meter may read more than one well can be tested at.
+fn metered(name: Str, flows_to: Str, reading_kg: Int, percent: Int) -> Field {
+  var field = simple_field(name, flows_to, 1000, Millionths(percent))
+  field.meters[0].kg = reading_kg
+  field
 }
 
 test "a discrepancy is rounded by the rule among fields, and among a field's wells" (seed: u64) {
@@ -140,17 +147,17 @@ test "a discrepancy is rounded by the rule among fields, and among a field's wel
   total = readings.kg.sum() + rng.below(200) - 100
   expected = fitted(total, readings.kg, readings.variances)
   fields = List.filled_by(expected.size, f => {
-    simple_field("F{f}", "Shore", readings.kg[f], Millionths(readings.percents[f]))
+    metered("F{f}", "Shore", readings.kg[f], readings.percents[f])
   })
 
   shares = allocate(simple_period(total, fields)).fields
   expect shares.map((_, field) => total_kg(field.total.produced)) == expected
 
-  var only = simple_field("East", "Shore", total)
+  var only = metered("East", "Shore", total, 1)
   only.wells = List.filled_by(expected.size, w => {
-    kg_per_hour = Millionths(readings.kg[w] / 10)
+    kg_per_hour = Millionths(readings.kg[w] / 100)
     tested = WellTest { kg_per_hour, uncertainty_percent: Millionths(readings.percents[w]) }
-    Well { name: "W{w}", hours_open: 10, test: tested }
+    Well { name: "W{w}", hours_open: 100, test: tested }
   })
 
   wells = entry(allocate(simple_period(total, [only])).fields, "East").wells
@@ -166,7 +173,7 @@ test "and behind a junction's meter" (seed: u64) {
   meter = Meter { kg: readings.kg[0], uncertainty_percent: Millionths(readings.percents[0]) }
   fields = List.filled_by(readings.kg.size, f => {
     flows_to = if f == 0 { "Hub" } else { "Shore" }
-    simple_field("F{f}", flows_to, readings.kg[f], Millionths(readings.percents[f]))
+    metered("F{f}", flows_to, readings.kg[f], readings.percents[f])
   })
 
   hub = Junction { name: "Hub", flows_to: "Shore", meter }
