@@ -66,6 +66,18 @@ test "a tie between components doesn't make a trace too large" {
     """
 }
 
+// Each field is two junctions from shore, and the second field's junction is listed first.
+test "of two fields that are as far from shore, the first listed pays a tied kilogram of fuel" {
+  fields = [simple_field("A", "Right", 1000), simple_field("B", "Left", 1000)]
+  junctions = [
+    Junction { name: "Hub", flows_to: "Shore", fuel: Fuel { kg: 101 } },
+    Junction { name: "Left", flows_to: "Hub" },
+    Junction { name: "Right", flows_to: "Hub" },
+  ]
+  shares = allocate(simple_period(1899, fields, junctions)).fields
+  expect shares.map((_, field) => field.total.fuel["Hub"]["gas"]) == [51, 50]
+}
+
 // NOTES.md's rule, for shares of exactly `numerators` over `denominator`, which add up to a whole.
 fn rounded(numerators: [i128], denominator: i128) -> List<Int> {
   var shares = numerators.map(numerator => Int(numerator / denominator))
