@@ -1,11 +1,13 @@
 // Periods in which two shares have the same remainder, so that the order decides who's rounded up.
 import random { Rng }
-import ./allocation { allocate, total_kg }
-import ./audit { entry, kg }
+import ./allocation { Share, allocate, total_kg }
+import ./audit { entry, kg, route }
 import ./composition { Component, Composition, Millionths, Percent }
-import ./period { Field, Fuel, Junction, Meter, Well, WellTest }
-import ./samples { by_mass, pure, simple_field, simple_period, well_tested }
+import ./period { Field, Fuel, Junction, Meter, Period, Product, Well, WellTest }
+import ./samples { by_mass, holding, liquids, pure, simple_field, simple_period, well_tested }
+import ./samples { with_stock }
 import ./statement { statement }
+import ./stock { Holding }
 
 test "shares of 995.5 and 999.5 kg come to 996 and 999" {
   fields = [
@@ -217,4 +219,69 @@ test "remainders that are a millionth of a kilogram apart aren't tied" {
   }
 
   expect allocate(period).fields.map((_, field) => total_kg(field.total.produced)) == [0, 1]
+}
+
+// Equal fields, anywhere in a tree of junctions that all flows through Hub. It all lands.
+fn equal_fields(edit rng: Rng) -> Period {
+  var junctions: List<Junction> = [Junction { name: "Hub", flows_to: "Shore" }]
+  for j in 0..rng.below(7) {
+    junctions.push(Junction { name: "J{j}", flows_to: junctions[rng.below(j + 1)].name })
+  }
+
+  rng.shuffle(edit junctions)
+  fields = List.filled_by(2 + rng.below(6), f => {
+    simple_field("F{f}", junctions[rng.below(junctions.size)].name, 1000)
+  })
+
+  simple_period(1000 * fields.size, fields, junctions)
+}
+
+// Expects the fields to divide `total` equally, with the odd kilograms in NOTES.md's order.
+fn expect_in_order(period: Period, opening: [Holding]?, total: Int, part: fn(Share) -> Int) {
+  shares = allocate(period, opening).fields
+  in_order = period.fields.sorted_by(field => route(period, field).size)
+  expect in_order.map(field => part(entry(shares, field.name).total))
+    == in_proportion(total, in_order.map(_ => 1))
+}
+
+test "fuel is rounded by distance from shore, and then as listed, exempt or not" (
+  seed: u64,
+  fuel_kg: u8,
+  fuel_exempt: Bool,
+) {
+  var rng = random.new(seed)
+  var period = equal_fields(edit rng)
+  period.terminal.products[0].kg -= fuel_kg
+  for edit field in period.fields { field.fuel_exempt = fuel_exempt }
+  for edit junction in period.junctions {
+    if junction.name == "Hub" { junction.fuel = Fuel { kg: fuel_kg } }
+  }
+
+  expect_in_order(period, none, fuel_kg, share => share.fuel.values().sum(total_kg))
+}
+
+test "so are a product, the gas that lands, and the stock that lands" (seed: u64, landed: u8) {
+  var rng = random.new(seed)
+  plain = equal_fields(edit rng)
+  all = plain.terminal.products[0].kg
+
+  var two_products = copy plain
+  two_products.terminal.products[0].kg = landed
+  two_products.terminal.products.push(Product {
+    name: "rest",
+    kg: all - landed,
+    composition: pure("gas"),
+  })
+
+  expect_in_order(two_products, none, landed, share => share.kg_of("sales"))
+
+  var filling = with_stock(plain, all - landed)
+  filling.terminal.products[0].kg = landed
+  expect_in_order(filling, [], landed, share => share.kg_of("sales"))
+
+  var drawing = with_stock(plain, 0)
+  drawing.terminal.products.push(liquids(landed))
+  var opening = plain.fields.map(field => holding(field.name, 1000, "oil"))
+  rng.shuffle(edit opening)
+  expect_in_order(drawing, opening, landed, share => share.kg_of("liquids"))
 }
