@@ -86,8 +86,8 @@
   among the fields, and then among each field's wells.
 - An odd kilogram goes to the largest remainder, and in a tie to whoever is listed first, with
   junctions before fields. For fuel, products and stock that lands, a tie goes to the field with
-  fewer junctions between it and shore. So reordering the period can move a few kilograms, though
-  reordering the opening stock can't.
+  fewer junctions between it and shore, and then to the field that's listed first. So reordering the
+  period can move a few kilograms, though reordering the opening stock can't.
 - Names are compared exactly. The terminal, junctions and fields all need different ones, while a
   well's only has to differ within its field. An unknown JSON member is refused, even in an entry
   of the opening stock. Only those beside `closing_stock` are ignored.

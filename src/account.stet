@@ -1,7 +1,7 @@
 // Where one component of a field's or a well's opening stock and production went.
 import ./estimate { Estimate, divide }
 import ./fuel { Charge, Parcel }
-import ./mass { Kg, distribute, draw, draw_from_rows }
+import ./mass { Kg, Ranks, distribute, draw, draw_from_rows }
 
 // `products` is in the order of the terminal's products.
 pub data Account { opening: Kg, produced: Kg, fuel: List<Charge>, products: List<Kg>, closing: Kg }
@@ -34,7 +34,7 @@ pub data Drawdown { opening: Kg, landed: Kg } where landed <= opening
 
 // The opening stock lands first, from all its wells in proportion. `opening` and the result have a
 // row for each field.
-pub fn draw_down(opening: [List<Kg>], products: Kg) -> List<List<Drawdown>> {
+pub fn draw_down(opening: [List<Kg>], products: Kg, ranks: Ranks) -> List<List<Drawdown>> {
   claim result.size == opening.size and every at, row in result {
     row.size == opening[at].size and every w, well in row { well.opening == opening[at][w] }
   }
@@ -42,7 +42,7 @@ pub fn draw_down(opening: [List<Kg>], products: Kg) -> List<List<Drawdown>> {
   claim result.sum(row => row.sum(well => well.landed))
     == min(products, opening.sum(row => row.sum()))
 
-  landed = draw_from_rows(opening, min(products, opening.sum(row => row.sum())))
+  landed = draw_from_rows(opening, min(products, opening.sum(row => row.sum())), ranks)
   List.filled_by(opening.size, at => List.filled_by(opening[at].size, w => {
     Drawdown { opening: opening[at][w], landed: landed[at][w] }
   }))
@@ -54,7 +54,12 @@ pub fn total_of(wells: [Drawdown]) -> Drawdown {
 
 // Makes up the products from the stock that landed, and then from what each parcel has left after
 // fuel, in proportion. The rest stays in the line. It serves for fields and for wells alike.
-pub fn deliver(parcels: [Parcel], stock: [Drawdown], products: [Kg]) -> List<Account> {
+pub fn deliver(
+  parcels: [Parcel],
+  stock: [Drawdown],
+  products: [Kg],
+  ranks: Ranks? = none,
+) -> List<Account> {
   proved require stock.size == parcels.size
   proved require 0
     <= products.sum() - stock.sum(held => held.landed)
@@ -73,8 +78,8 @@ pub fn deliver(parcels: [Parcel], stock: [Drawdown], products: [Kg]) -> List<Acc
     == stock.sum(held => held.opening) + parcels.sum(parcel => parcel.left)
 
   var left = parcels.map(parcel => parcel.left)
-  fresh = draw(edit left, products.sum() - stock.sum(held => held.landed))
-  rows = distribute(List.filled_by(stock.size, i => stock[i].landed + fresh[i]), products)
+  fresh = draw(edit left, products.sum() - stock.sum(held => held.landed), ranks)
+  rows = distribute(List.filled_by(stock.size, i => stock[i].landed + fresh[i]), products, ranks)
   List.filled_by(parcels.size, i => Account {
     opening: stock[i].opening,
     produced: parcels[i].charges.sum(charge => charge.kg) + parcels[i].left,

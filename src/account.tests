@@ -32,7 +32,7 @@ test "a closed well's stock lands and pays no fuel, and the open wells keep what
 }
 
 fn landed(opening: [List<Kg>], products: Kg) -> List<List<Kg>> {
-  draw_down(opening, products).map(row => row.map(well => well.landed))
+  draw_down(opening, products, opening.map(_ => 0)).map(row => row.map(well => well.landed))
 }
 
 test "the opening stock lands in proportion, as far as the products go" {

@@ -1,7 +1,7 @@
 // Charges one component of each compressor's fuel to the streams that passed through it.
 part proofs/fuel
 
-import ./mass { Kg, draw }
+import ./mass { Kg, Ranks, draw }
 import ./network { Network }
 
 // The compressor is a node's number.
@@ -70,6 +70,7 @@ pub fn charge_fuel(network: Network, produced: [Kg], fuel: [Kg]) -> List<Parcel>
   claim spares_exempt(network, produced, result.map(parcel => parcel.charges))
 
   is_exempt = network.nodes.map(node => node.site.is_fuel_exempt())
+  ranks = network.tie_ranks()
   var parcels = produced.map(kg => Parcel { charges: [], left: kg })
 
   // Higher numbers are further upstream, so each stream meets its compressors in order.
@@ -91,7 +92,7 @@ pub fn charge_fuel(network: Network, produced: [Kg], fuel: [Kg]) -> List<Parcel>
     spec before = held_by(parcels)
     prove kg <= upstream_sum(network, fuel[..at + 1], at) <= upstream_sum(network, before, at)
     if kg > 0 {
-      burn(edit parcels, network.upstream_of(at), is_exempt, at, kg)
+      burn(edit parcels, network.upstream_of(at), is_exempt, ranks, at, kg)
     }
 
     proof stays_covered(network, before, held_by(parcels), fuel[..at + 1], at)
@@ -104,6 +105,7 @@ fn burn(
   edit parcels: List<Parcel>,
   is_passing: [Bool],
   is_exempt: [Bool],
+  ranks: Ranks,
   compressor: Size,
   kg: Kg,
 ) {
@@ -133,7 +135,7 @@ fn burn(
 
   passing: List<Kg> =
     List.filled_by(parcels.size, i => if is_passing[i] { parcels[i].left } else { 0 })
-  shares = divide_fuel(kg, passing, is_exempt)
+  shares = divide_fuel(kg, passing, is_exempt, ranks)
   for i, share in shares {
     invariant every other: Int {
       parcels.sum(parcel => charged_by(parcel.charges, other))
@@ -149,7 +151,7 @@ fn burn(
 
 // What each stream pays of `kg`, out of what it holds. Fuel is always charged in full, so the
 // exempt streams pay whatever the others can't cover.
-fn divide_fuel(kg: Kg, held: [Kg], is_exempt: [Bool]) -> List<Kg> {
+fn divide_fuel(kg: Kg, held: [Kg], is_exempt: [Bool], ranks: Ranks) -> List<Kg> {
   proved require is_exempt.size == held.size and kg <= held.sum()
   claim result.size == held.size and result.sum() == kg
   claim every i, share in result { share <= held[i] }
@@ -157,9 +159,9 @@ fn divide_fuel(kg: Kg, held: [Kg], is_exempt: [Bool]) -> List<Kg> {
     or every i, share in result { is_exempt[i] or share == held[i] }
 
   var paying: List<Kg> = List.filled_by(held.size, i => if is_exempt[i] { 0 } else { held[i] })
-  if kg <= paying.sum() { return draw(edit paying, kg) }
+  if kg <= paying.sum() { return draw(edit paying, kg, ranks) }
 
   var exempt: List<Kg> = List.filled_by(held.size, i => held[i] - paying[i])
-  rest = draw(edit exempt, kg - paying.sum())
+  rest = draw(edit exempt, kg - paying.sum(), ranks)
   List.filled_by(held.size, i => paying[i] + rest[i])
 }

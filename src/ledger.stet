@@ -274,7 +274,7 @@ fn settle_component(network: Network, component: Component, evidence: Evidence) 
   })
 
   proof fuel_is_covered(network, outflows, produced, evidence.fuel)
-  stock = draw_down(evidence.opening, line.landed)
+  stock = draw_down(evidence.opening, line.landed, network.tie_ranks())
   accounts = follow_to_shore(network, produced, evidence.fuel, stock, evidence.products)
   prove every at, account in accounts { account.opening == evidence.opening[at].sum() }
   wells =
@@ -319,5 +319,10 @@ fn follow_to_shore(
   claim result.sum(account => account.closing) + products.sum()
     == result.sum(account => account.opening) + produced.sum() - fuel.sum()
 
-  deliver(charge_fuel(network, produced, fuel), stock.map(row => total_of(row)), products)
+  deliver(
+    charge_fuel(network, produced, fuel),
+    stock.map(row => total_of(row)),
+    products,
+    network.tie_ranks(),
+  )
 }

@@ -4,10 +4,18 @@ pub type Kg = Size
 
 pub type Weight = i128 where it >= 0
 
+// A rank for each share of a division. A tie goes to the lowest, and among equals to the earliest.
+pub type Ranks = [Size]
+
 // Divides `total` in proportion to `weights`. Each share is rounded down, and the kilograms that
-// are left go to the largest remainders, or to the earlier of two that are tied. If the weights
-// came from floats, a tie needn't be exact.
-pub fn apportion(total: Kg, weights: [Weight], from_floats: Bool = false) -> List<Kg> {
+// are left go to the largest remainders, or to the earlier of two that are tied, unless there are
+// `ranks`. If the weights came from floats, a tie needn't be exact.
+pub fn apportion(
+  total: Kg,
+  weights: [Weight],
+  ranks: Ranks? = none,
+  from_floats: Bool = false,
+) -> List<Kg> {
   require total == 0 or weights.any(weight => weight > 0)
   claim result.size == weights.size and result.sum() == total
   claim every i, weight in weights {
@@ -28,13 +36,13 @@ pub fn apportion(total: Kg, weights: [Weight], from_floats: Bool = false) -> Lis
 
   // This is half a millionth of a kilogram, so no two that are tied are a whole millionth apart.
   margin = if from_floats { whole / 2_000_001 } else { 0 }
-  odd = odd_kilograms(total - floors.sum(), remainders, margin)
+  odd = odd_kilograms(total - floors.sum(), remainders, margin, ranks)
   List.filled_by(weights.size, i => floors[i] + odd[i])
 }
 
 // Gives a kilogram each to `count` of the remainders. Any that are within `margin` of the last one
 // to deserve it are tied with that one.
-fn odd_kilograms(count: Kg, remainders: [i128], margin: i128) -> List<Kg> {
+fn odd_kilograms(count: Kg, remainders: [i128], margin: i128, ranks: Ranks?) -> List<Kg> {
   claim result.size == remainders.size and result.sum() == count
   claim every i, kg in result { kg == 0 or kg == 1 and remainders[i] > 0 }
 
@@ -43,7 +51,9 @@ fn odd_kilograms(count: Kg, remainders: [i128], margin: i128) -> List<Kg> {
   last = remainders.sorted()[remainders.size - count]
   var order = List.filled_by(remainders.size, i => i)
   order.retain(i => remainders[i] > 0 and remainders[i] >= last - margin)
-  order.sort_by(i => remainders[i] <= last + margin)
+  order.sort_by(
+    i => (remainders[i] <= last + margin, if ranks is some(given) { given[i] } else { 0 })
+  )
   prove order.all_distinct(i => i)
   for done, i in order[..count] {
     invariant odd.sum() == done and every later in order[done..] { odd[later] == 0 }
@@ -70,7 +80,7 @@ pub fn apportion_fractions(total: Kg, fractions: [F64]) -> List<Kg> {
 }
 
 // Takes `amount` out of `holdings` in proportion to their sizes, and returns what each gave.
-pub fn draw(edit holdings: List<Kg>, amount: Kg) -> List<Kg> {
+pub fn draw(edit holdings: List<Kg>, amount: Kg, ranks: Ranks? = none) -> List<Kg> {
   proved require amount <= holdings.sum()
   claim result.size == holdings.size == (old holdings).size and result.sum() == amount
   claim holdings.sum() == (old holdings).sum() - amount
@@ -80,22 +90,22 @@ pub fn draw(edit holdings: List<Kg>, amount: Kg) -> List<Kg> {
   drawn = if amount == holdings.sum() {
     copy holdings
   } else {
-    apportion(amount, holdings.map(kg => Weight(kg)))
+    apportion(amount, holdings.map(kg => Weight(kg)), ranks)
   }
 
   for i, kg in drawn { holdings[i] -= kg }
   drawn
 }
 
-// What each holding gives when `amount` is drawn from all the rows at once.
-pub fn draw_from_rows(rows: [List<Kg>], amount: Kg) -> List<List<Kg>> {
+// What each holding gives when `amount` is drawn from all the rows at once. The ranks are by row.
+pub fn draw_from_rows(rows: [List<Kg>], amount: Kg, ranks: Ranks) -> List<List<Kg>> {
   proved require amount <= rows.sum(row => row.sum())
   claim result.size == rows.size and result.sum(row => row.sum()) == amount
   claim every i, row in rows {
     result[i].size == row.size and every j, held in row { result[i][j] <= held }
   }
 
-  var holdings = List<Kg>()
+  var holdings = List<Kg>(), holding_ranks = List<Size>()
   for done, row in rows {
     invariant holdings.size == start_of(rows, done)
     invariant every i in 0..done {
@@ -104,9 +114,10 @@ pub fn draw_from_rows(rows: [List<Kg>], amount: Kg) -> List<List<Kg>> {
     }
 
     holdings.extend(row)
+    holding_ranks.grow_by(row.size, ranks[done])
   }
 
-  drawn = draw(edit holdings, amount)
+  drawn = draw(edit holdings, amount, holding_ranks)
 
   var given = List<List<Kg>>(), start = 0
   for done, row in rows {
@@ -126,7 +137,7 @@ spec fn start_of(rows: [List<Kg>], row: Int) -> Int {
 
 // Meets each demand in turn from all the holdings, in proportion to what's left of them. The result
 // has a row for each holding, which says what it gave to each demand.
-pub fn distribute(holdings: [Kg], demands: [Kg]) -> List<List<Kg>> {
+pub fn distribute(holdings: [Kg], demands: [Kg], ranks: Ranks? = none) -> List<List<Kg>> {
   proved require holdings.sum() == demands.sum()
   claim result.size == holdings.size and every row in result { row.size == demands.size }
   claim every i, held in holdings { result[i].sum() == held }
@@ -140,7 +151,7 @@ pub fn distribute(holdings: [Kg], demands: [Kg]) -> List<List<Kg>> {
     // The demands so far have been met exactly.
     invariant every j in 0..done { rows.sum(row => row[j]) == demands[j] }
 
-    drawn = draw(edit left, demand)
+    drawn = draw(edit left, demand, ranks)
     for i, edit row in rows { row.push(drawn[i]) }
   }
 

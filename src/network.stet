@@ -99,6 +99,15 @@ pub fn Network.upstream_of(self, at: Size) -> List<Bool> {
   flags
 }
 
+// By node, the order in which fields get a tied kilogram: nearest to shore first, and then as
+// listed. The nodes' own order won't do, since within a level it follows their junctions'.
+pub fn Network.tie_ranks(self) -> List<Size> {
+  var ranks: List<Size> = [0]
+  for node in @nodes[1..] { ranks.push(ranks[node.downstream] + @field_nodes.size) }
+  for f, at in @field_nodes { ranks[at] += f }
+  ranks
+}
+
 // Each amount starts at its node in `sources`. Returns, by node, the total that passes through it.
 pub fn Network.totals_upstream(self, sources: [Size], amounts: [i128]) -> List<i128> {
   require sources.size == amounts.size
