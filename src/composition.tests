@@ -22,6 +22,12 @@ test "a composition by moles gives more mass to heavier molecules" {
   expect half_and_half.split(600, components) == [160, 440, 0]
 }
 
+test "the largest reading can be split by the heaviest molecules" {
+  heavy = ["a", "b"].map(name => Component { name, molar_mass: 100_000 })
+  expect by_moles(`{"a":100,"b":2}`).split(1_000_000_000_000, heavy)
+    == [980_392_156_863, 19_607_843_137]
+}
+
 test "a total that's near 100 is scaled to 100" {
   expect by_mass(`{"methane":49,"propane":49}`).split(1000, components) == [500, 500, 0]
   expect by_mass(each(`{"methane":98}`, `{"methane":100,"propane":2}`)).fault(components) is none

@@ -137,6 +137,24 @@ def check_two_periods(period):
                     assert opening.get((field, well, c), 0) + gained == closing.get((field, well, c), 0)
 
 
+def check_short_stock(period):
+    """Every field's closed well holds some of the trace, and together they hold less than the products show."""
+    stock = [{"field": field["name"], "well": "W1", "component": "trace", "kg": 1000} for field in period["fields"]]
+    with open("last.json", "w") as file:
+        json.dump({"closing_stock": stock}, file)
+    shore = json.loads(check(period, "--opening", "last.json"))["junctions"]["Shore"]
+    assert shore["outflow"]["trace"] == 1000 * len(stock) and "trace" not in shore["closing"]
+
+
+def check_faint_field(period):
+    """One field shows a few kilograms of the trace, and then a whole product turns out to be made of it."""
+    period["fields"][0]["meters"][0]["composition"]["mass_percent"]["trace"] = 0.000001
+    period["terminal"]["products"][0]["composition"] = {"mass_percent": {"trace": 100}}
+    command = [os.environ["PROGRAM"], "--opening", "last.json"]
+    refusal = subprocess.run(command, input=json.dumps(period).encode(), capture_output=True)
+    assert refusal.returncode == 1 and refusal.stdout == b"" and b'"trace" landed, more than ten times' in refusal.stderr
+
+
 def by_name(stock):
     return {(entry["field"], entry["well"], entry["component"]): entry["kg"] for entry in stock}
 
@@ -149,3 +167,5 @@ if __name__ == "__main__":
         check_exemptions(period, check(period))
         check(with_meters_and_trace(period))
         check_two_periods(period)
+        check_short_stock(period)
+        check_faint_field(period)
