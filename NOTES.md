@@ -2,11 +2,9 @@
 
 ## Open questions about the spec
 
-- **Who pays when the paying fields can't cover a compressor's fuel?** Every field behind it may be
-  exempt, or the fuel may hold CO2 that only an exempt field supplied. The gas was still burned, and
-  rules 1, 4 and 9 leave nobody else to charge. So the paying fields give all they have left of that
-  component, and the exempt fields there pay just the rest, in proportion to what they have left. It
-  shows as their fuel. The other choice is to refuse the period, which would leave every owner unpaid.
+- **Which way does a closing stock of exactly half a kilogram round?** It goes to the nearest kilogram,
+  and the order for ties doesn't cover it, since nobody is listed. So it's left as floats put it, which
+  is usually up. Always rounding up would move a kilogram in some periods that are allocated today.
 
 ## Rules that must always hold
 
@@ -33,8 +31,9 @@
     of measurements, or whether the period is refused.
 13. A period whose products exceed a component's allowance, as README.md defines it, is never
     allocated.
-14. If only the opening stock has a component, and the products show more, it all lands. The shortfall
-    loses no kilogram of any reading, lands no more stock than a well held, and is always reported.
+14. If only the opening stock has a component, and the products show more, it all lands or the
+    period is refused. A shortfall loses no kilogram of any reading, lands no more stock than a well
+    held, and is always reported.
 
 ## Other rules
 

@@ -33,7 +33,8 @@ result's `closing_stock`.
 
 1. **Estimate.** Each field's meters and compositions say how much of each component it supplied.
    A field with no meter is measured by its well tests. These estimates are carried toward shore,
-   less any fuel, and a junction's meter is weighed against them by how certain each is.
+   less any fuel, and a junction's meter is weighed against them by how certain each is, unless it
+   shows less than a tenth of them.
 2. **Work backward.** For each component, what left a junction, plus its fuel, is divided among its
    inlets. Each gets its estimate, and a part of the discrepancy in proportion to the square of its
    uncertainty in kilograms. A meter or well test that would go below zero stops there, and the rest
@@ -166,9 +167,10 @@ replace the reading with an estimate and a wide uncertainty, or leave out all it
 each flowing well's test a composition. If the meter is right and the wells were closed, correct
 their `hours_open`.
 
-That limit is the only test for a failed meter. A meter that reads a tenth or more is believed, and so
-is one that reads too much, or a dead one whose field's other meters make up the tenth. Then it may be
-the measurements it overruled that are marked `suspect`, and not the meter itself.
+That limit is the only test for a failed meter. Apart from the faint readings below, a meter that reads
+a tenth or more is believed, and so is one that reads too much, or a dead one whose field's other meters
+make up the tenth. Then it may be the measurements it overruled that are marked `suspect`, and not the
+meter itself.
 
 ## Faint readings
 
@@ -294,8 +296,9 @@ to be traced to, and that the streams always hold enough to cover the fuel and t
 
 **Checked on every call.** It isn't proved that `allocate` never panics. The proportions for inlets,
 wells and fuel with no analysis are worked out in floating point, and the sums above rest on a check
-that they're in range and not all zero. Overflow, indexes and lookups by name are checked too. If one of these
-failed, the call would panic, and give no answer.
+that they're in range and not all zero. Overflow, indexes and lookups by name are checked too, and so
+is that there's a remainder for each odd kilogram. If one of these failed, the call would panic, and
+give no answer.
 
 **Only tested:**
 
@@ -311,18 +314,20 @@ failed, the call would panic, and give no answer.
   fields have to pay, and that an owner's part comes from all of a field's wells in proportion.
 - That each product and each compressor's fuel has the composition that was stated, less any trace,
   or for fuel with none, that of the gas which the readings put there.
-- Who gets an odd kilogram. Periods with round numbers are compared with the rule in exact arithmetic.
-- That a short stock is divided among the products by what each shows.
-- That no more than a trace is left out, and that `left_out` is in order and lists nothing else.
+- That a short stock is divided among the products by what each shows, that no more than a trace is
+  left out, and that `left_out` is in order and lists nothing else.
 - The list of adjustments, and which are `suspect`. An independent audit of random periods checks this
   and the four points above, and checks the proved rules again, apart from that on failed meters.
+- Who gets an odd kilogram. Periods with round numbers are compared with the rule in exact arithmetic.
+- Which parts of a junction's reading are too faint to count. The fit above ignores the same ones.
 - The mixture of a junction's meter with no analysis, and that behind such meters one vague field's
   error leaves the sure fields within their uncertainty.
 - That an exemption changes no production, junction, measurement or refusal. Random periods are
   allocated with and without exemptions, and compared.
+- That any other refusal comes before the one for an allowance, and which component that names.
 - That a repeated entry and a stock over the limit are refused.
 - That a sound period is accepted, and that one is refused only for a true reason.
 - Reading the input, and printing the tables and the JSON.
 
 A network of 1,000 fields, 10,000 wells, 200 compressors and 20 components takes about half a second,
-or one second with stock.
+or one second with stock. With those compressors all in a row, it takes up to four seconds and 3 GB.
