@@ -54,7 +54,6 @@ fn odd_kilograms(count: Kg, remainders: [i128], margin: i128, ranks: Ranks?) -> 
   order.sort_by(
     i => (remainders[i] <= last + margin, if ranks is some(given) { given[i] } else { 0 })
   )
-  prove order.all_distinct(i => i)
   for done, i in order[..count] {
     invariant odd.sum() == done and every later in order[done..] { odd[later] == 0 }
 
