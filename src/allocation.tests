@@ -321,11 +321,20 @@ test "however short a stock is, it lands, and only the shortfall has to be a tra
     })
   }
 
+  // A stock that just covers the products would be overdrawn by making up another trace.
+  if shortness == 0 {
+    for edit product in period.terminal.products {
+      match edit product.composition {
+        :mass_percent(parts) | :mole_percent(parts) => parts["helium"] = 0
+      }
+    }
+  }
+
   shown = period.terminal.products.sum(product => {
     product.composition.split(product.kg, period.components)[0]
   })
 
-  held = shown - if is_sour { Int(shortness) } else { shown * Int(shortness) / 255 }
+  held = shown - if is_sour { Int(shortness) } else { (shown * Int(shortness)).ceil_div(255) }
   var old_field = simple_field("Old", "Shore", 0, 1, pure("H2S"))
   old_field.wells.push(Well { name: "O2", hours_open: 0 })
   period.fields.push(old_field)
