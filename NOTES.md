@@ -1,11 +1,5 @@
 # Notes
 
-## Open questions about the spec
-
-- **Which way does a closing stock of exactly half a kilogram round?** It goes to the nearest kilogram,
-  and the order for ties doesn't cover it, since nobody is listed. So it's left as floats put it, which
-  is usually up. Always rounding up would move a kilogram in some periods that are allocated today.
-
 ## Rules that must always hold
 
 1. At every junction, what's allocated in equals what's allocated out plus the fuel burned there,
@@ -19,21 +13,17 @@
 6. Every saleable kilogram goes to exactly one owner, by their share of the field, and is traced to
    a well.
 7. A period with a failed meter, as README.md defines it, is never allocated.
-8. Leaving out a trace loses no kilogram of any reading, gives no field a component that it didn't
-   supply, and is always reported.
+8. Leaving out a trace, or what a short stock lacks, loses no kilogram of any reading and is always
+   reported. If only the opening stock has a component, and the products show more, that stock all
+   lands or the period is refused.
 9. For every well and component, opening stock plus production equals fuel plus products plus
-   closing stock, exactly, with nothing negative. So from period to period no kilogram is lost, paid
-   twice or moved to another well.
-10. A period without stock has nothing about stock in its output.
-11. An exempt field pays none of a component at a compressor, unless the paying fields have none of
-    it left there.
-12. An exemption never changes what any field or well produced, any junction's figures, the list
-    of measurements, or whether the period is refused.
-13. A period whose products exceed a component's allowance, as README.md defines it, is never
+   closing stock, exactly, with nothing negative. So no well lands more stock than it held, and from
+   period to period no kilogram is lost, paid twice or moved to another well.
+10. An exempt field pays none of a component at a compressor, unless the paying fields have none of
+    it left there. Who pays is all that an exemption decides: never what any field or well produced,
+    any junction's figures, the list of measurements, or whether the period is refused.
+11. A period whose products exceed a component's allowance, as README.md defines it, is never
     allocated.
-14. If only the opening stock has a component, and the products show more, it all lands or the
-    period is refused. A shortfall loses no kilogram of any reading, lands no more stock than a well
-    held, and is always reported.
 
 ## Other rules
 
@@ -45,24 +35,20 @@
   Ashore, it also gives what the opening stock holds, if that's some but too little.
 - If leaving out a trace or a shortfall scales another component, which no field supplied, up past the
   opening stock, the period is refused, with both figures.
-- A short stock is divided by the whole kilograms that each product shows. A product that's all such
-  stock, such as pure oil, has nothing to make up a shortfall, so even 1 kg refuses the period.
+- A short stock is divided by the whole kilograms that each product shows.
 - For the allowance, what the fields read is added up and then rounded, with a half going up. Its
   refusal also gives the opening stock, if there's any of that component.
 - If a field has meters, they alone speak for it in the pipeline. Its tests only divide its share
   among its wells, and show whether the meters have failed.
 - The test for a failed meter is exact, and its message rounds well tests up to a whole kilogram. If
   several have failed, it names the first field, or else the first junction.
-- A junction meter's zero is ignored, whether it's the whole reading or one component. That includes
-  a component that stopped at zero in the mixture of a meter with no analysis.
-- A meter with no analysis is given its mixture first, and then its faint components are ignored. The
-  rest aren't scaled again. A component that's within a part in a trillion of a tenth is believed.
+- A junction's meter with no analysis is given its mixture first, and then its faint components are
+  ignored, including any that stopped at zero. The rest aren't scaled again.
+- A component that's within a part in a trillion of a tenth isn't faint.
 - A well with no analysis has its field's mixture, and not what the analyzed wells leave over. If a
   field gave 1,000 kg each of gas and oil, and one of its two equal wells was analyzed as all gas,
   that well gets 600 kg and the other 1,400 kg. No field's or owner's total depends on this.
-- Once a vague meter or well test has nothing left to give, the rest of a loss falls on all the other
-  measurements, and not just those in its field or at its junction. So a tee with no meter and no
-  fuel changes nobody's share, apart from rounding.
+- A tee with no meter and no fuel changes nobody's share, apart from rounding.
 - A composition has to add up to between 98% and 102%, and is then scaled to 100%. A field's owners
   have to add up to exactly 100%.
 - A meter's uncertainty applies to each of its components alike. It has to be above 0% and at most
@@ -80,7 +66,6 @@
   it has the mixture that the fields supplied.
 - If the stock's analysis shows a component that no field supplied, just the opening stock that
   didn't land stays, though the difference can make the reading `suspect`.
-- Each component's closing stock is rounded to the nearest kilogram before what arrived is divided.
 - The opening stock that lands is rounded among all the wells at once. This period's gas is rounded
   among the fields, and then among each field's wells.
 - An odd kilogram goes to the largest remainder, and in a tie to whoever is listed first, with

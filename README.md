@@ -129,8 +129,9 @@ or component for as long as it has stock, with `hours_open` of 0 for a well that
 
 **How much stays.** For each component, opening stock plus what arrives equals the products plus
 closing stock. The reading is one more measurement in the fit, and takes its part of the discrepancy by
-the square of its uncertainty. Neither closing stock nor what arrives goes below zero. With no analysis,
-the reading has the mixture that the readings upstream put at the terminal, after fuel and junction
+the square of its uncertainty. Neither closing stock nor what arrives goes below zero. Closing stock is
+rounded to the nearest kilogram before what arrived is divided, and exactly half a kilogram may round
+either way. With no analysis, the reading has the mixture that the readings upstream put at the terminal, after fuel and junction
 meters. Any more than that amount has the opening stock's mixture, if there is any.
 
 **Whose it is.** For each component, opening stock lands first, from its wells in proportion to what

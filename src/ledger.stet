@@ -64,7 +64,7 @@ pub spec fn Ledger.charges_fuel_fairly(self, network: Network) -> Bool {
     and every at, kg in @fuel { @accounts.sum(account => charged_by(account.fuel, at)) == kg }
 }
 
-// Rule 11.
+// Rule 10.
 pub spec fn honors_exemptions(accounts: [Account], network: Network) -> Bool {
   opaque
 

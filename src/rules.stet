@@ -18,7 +18,7 @@ pub spec fn has_only(masses: Masses, components: [Component]) -> Bool {
   }
 }
 
-// Rule 10. A stock is shown just when the period has one.
+// A stock is shown just when the period has one.
 pub spec fn is_stock_of(stock: Masses?, period: Period) -> Bool {
   if stock is some(masses) {
     period.terminal.stock is not none and has_only(masses, period.components)
@@ -185,7 +185,7 @@ pub spec fn is_shared_in_full(
     }
 }
 
-// Rule 11. A field's wells add up to it, so this covers them too.
+// Rule 10. A field's wells add up to it, so this covers them too.
 pub spec fn exempt_pay_last(shares: [FieldShare], period: Period) -> Bool {
   opaque
 
@@ -337,7 +337,7 @@ pub spec fn tested(field: Field) -> Int {
   })
 }
 
-// Rule 13. The terminal's outflow is its products.
+// Rule 11. The terminal's outflow is its products.
 pub spec fn lands_within_allowance(
   junctions: Map<Text, Balance>,
   period: Period,
@@ -355,7 +355,7 @@ pub spec fn is_allowed(period: Period, opening: [Holding], c: Int, landed: Int) 
   1000 * (landed - allowance) <= period.terminal.products.sum(product => product.kg)
 }
 
-// The last part of rule 8. `missing` has what a reading's whole analysis shows of each component,
+// Rule 8, on reports. `missing` has what a reading's whole analysis shows of each component,
 // beyond what was allocated. Each one counts as supplied, or is listed with those kilograms.
 pub spec fn is_reported(
   left_out: [LeftOut],
@@ -501,7 +501,7 @@ pub spec fn shown_ashore(period: Period, c: Int) -> Int {
   })
 }
 
-// Rule 14. If the products show more than the only stock there is, none of it is held back.
+// Rule 8. If the products show more than the only stock there is, none of it is held back.
 pub spec fn lands_short_stock(
   junctions: Map<Text, Balance>,
   period: Period,
