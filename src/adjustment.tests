@@ -28,7 +28,8 @@ test "a field's meters are shown together" {
 }
 
 test "meters that got the total right and the mixture wrong are suspect" {
-  east = simple_field("East", "Shore", 2000, 1, by_mass([("gas", 50), ("oil", 50)]))
+  east =
+    simple_field("East", "Shore", 2000, 1, by_mass([("gas", 50), ("oil", 50)]), test_percent: 20)
   var period = simple_period(1500, [east])
   period.terminal.products.push(liquids(500))
   expect lines(period)

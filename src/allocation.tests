@@ -2,16 +2,14 @@ import ./audit { audit, entry, route, supplies }
 import ./composition { Composition }
 import ./least_squares { expect_best_fit }
 import ./noisy_periods { mixed_period, noisy_period, one_vague_period, with_traces }
-import ./period { FieldMeter, Fuel, Junction, Meter, Rate, Reading, Uncertainty, Well, WellTest }
-import ./period { Product }
+import ./period { FieldMeter, Fuel, Junction, Meter, Product, Reading, WellTest }
 import ./problem { Problem }
 import ./random_periods { add_wild_stock, random_period, shut_in, trim_products }
 import ./random_periods { well_metered_period, wild_period }
-import ./readings { after_fuel, analyzed_readings, field_shortfall, junction_shortfall }
-import ./readings { held_of, meter_reading, meter_shows, most_allowed, read_in_all }
-import ./readings { shown_in_products }
-import ./samples { day, liquids, pure, simple_field, simple_period, two_fields, with_stock }
-import ./samples { by_mass, holding }
+import ./readings { after_fuel, analyzed_readings, field_shortfall, held_of, junction_shortfall }
+import ./readings { meter_reading, meter_shows, most_allowed, read_in_all, shown_in_products }
+import ./samples { by_mass, closed_well, day, holding, liquids, open_well, pure, simple_field }
+import ./samples { simple_period, two_fields, with_stock }
 
 test "two fields, worked by hand" {
   allocation = allocate(two_fields())
@@ -336,7 +334,7 @@ test "however short a stock is, it lands, and only the shortfall has to be a tra
 
   held = shown - if is_sour { Int(shortness) } else { (shown * Int(shortness)).ceil_div(255) }
   var old_field = simple_field("Old", "Shore", 0, 1, pure("H2S"))
-  old_field.wells.push(Well { name: "O2", hours_open: 0 })
+  old_field.wells.push(closed_well("O2"))
   period.fields.push(old_field)
   opening = [
     holding("Old", held / 3, "H2S"),
@@ -348,16 +346,6 @@ test "however short a stock is, it lands, and only the shortfall has to be a tra
       .filter(line => line.product is not none and line.component == "H2S")
       .sum(line => line.kg)
     == shown - held
-}
-
-fn metered(name: Str, flows_to: Str, kg: Reading, uncertainty_percent: Uncertainty) -> Field {
-  meter = FieldMeter { kg, uncertainty_percent, composition: pure("gas") }
-  Field { ..two_fields().fields[0], name, flows_to, meters: [meter] }
-}
-
-fn tested_well(name: Str, kg_per_hour: Rate, uncertainty_percent: Uncertainty) -> Well {
-  tested = WellTest { kg_per_hour, uncertainty_percent, composition: pure("gas") }
-  Well { name, hours_open: 1, test: tested }
 }
 
 fn produced(period: Period) -> List<Kg> {
@@ -372,9 +360,9 @@ test "a sure field doesn't take the loss that its vague neighbor had no gas to c
   period.terminal.products[0].kg = 1500
   joins_at = each("Tee", "Shore")
   period.fields = [
-    metered("Sure", joins_at, 1000, 1),
-    metered("Vague", joins_at, 100, 100),
-    metered("Fair", "Shore", 1000, 2),
+    simple_field("Sure", joins_at, 1000, 1),
+    simple_field("Vague", joins_at, 100, 100),
+    simple_field("Fair", "Shore", 1000, 2),
   ]
   expect produced(period) == [900, 0, 600]
 }
@@ -383,8 +371,8 @@ test "a sure well doesn't take the loss that a vague one in its field had no gas
   var period = two_fields()
   period.junctions = []
   period.terminal.products[0].kg = 1500
-  wells = [tested_well("Sure", 1000, 1), tested_well("Vague", 100, 100)]
-  period.fields = [Field { ..period.fields[1], wells }, metered("Fair", "Shore", 1000, 2)]
+  wells = [open_well("Sure", 1000, 1, pure("gas")), open_well("Vague", 100, 100, pure("gas"))]
+  period.fields = [Field { ..period.fields[1], wells }, simple_field("Fair", "Shore", 1000, 2)]
   expect produced(period) == [900, 600]
 }
 
@@ -392,7 +380,7 @@ test "nor does a sure meter that's beside a vague one" {
   var period = two_fields()
   period.junctions = []
   period.terminal.products[0].kg = 1500
-  period.fields = [metered("Both", "Shore", 1000, 1), metered("Fair", "Shore", 1000, 2)]
+  period.fields = [simple_field("Both", "Shore", 1000, 1), simple_field("Fair", "Shore", 1000, 2)]
   vague = FieldMeter { kg: 100, uncertainty_percent: 100, composition: pure("gas") }
   period.fields[0].meters.push(vague)
   expect produced(period) == [900, 600]
@@ -403,7 +391,7 @@ test "a field that was raised to cover its fuel isn't raised again for a small s
   var period = two_fields()
   period.junctions[0].fuel = Fuel { kg: 200 }
   period.terminal.products[0].kg = 1050
-  period.fields = [metered("Sure", "Booster", 100, 10), metered("Fair", "Shore", 1000, 2)]
+  period.fields = [simple_field("Sure", "Booster", 100, 10), simple_field("Fair", "Shore", 1000, 2)]
   expect produced(period) == [200, 1050]
 }
 
@@ -413,7 +401,7 @@ fn understated(fuel_kg: Reading) -> Period {
   period.junctions[0].fuel = Fuel { kg: fuel_kg }
   period.junctions[0].meter = Meter { kg: 1000, uncertainty_percent: 0.01 }
   period.terminal.products[0].kg = 2000
-  period.fields = [metered("Low", "Booster", 100, 50), metered("High", "Shore", 1500, 20)]
+  period.fields = [simple_field("Low", "Booster", 100, 50), simple_field("High", "Shore", 1500, 20)]
   period
 }
 

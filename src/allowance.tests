@@ -1,16 +1,12 @@
 import ./allocation { allocate }
 import ./period { Period, Product, Rate, Reading, Well, WellTest }
-import ./samples { by_mass, holding, pure, simple_field, simple_period, verdict, well_tested }
+import ./samples { by_mass, holding, pure, shut_in_field, simple_field, simple_period, verdict }
 import ./samples { with_stock }
 
 // A reads 10,000,000 kg, of which 10 kg is oil, and B was entered as closed.
 fn faint_oil(sales_kg: Reading, oil_kg: Reading) -> Period {
   mixture = by_mass([("gas", 99.9999), ("oil", 0.0001)])
-  var fields = [
-    well_tested(simple_field("A", "Shore", 10_000_000, 1, mixture)),
-    simple_field("B", "Shore", 0),
-  ]
-  fields[1].meters = []
+  fields = [simple_field("A", "Shore", 10_000_000, 1, mixture), shut_in_field("B")]
   var period = simple_period(sales_kg, fields)
   period.terminal.products.push(Product { name: "oil", kg: oil_kg, composition: pure("oil") })
   period

@@ -2,30 +2,13 @@
 import json
 import ./allocation { Allocation, Masses, allocate }
 import ./audit { audit, entry }
-import ./composition { Millionths }
 import ./noisy_periods { mixed_period }
-import ./period { Field, Fuel, Junction, Period, Well, WellTest }
+import ./period { Field, Fuel, Junction, Period }
 import ./random_periods { add_wild_stock, random_period, trim_products, with_exemptions }
-import ./samples { by_mass, holding, liquids, simple_field, simple_period, verdict, with_stock }
+import ./samples { by_mass, holding, liquids, open_well, simple_field, simple_period, verdict }
+import ./samples { with_stock }
 import ./statement { statement }
 import ./stock { Holding }
-
-// A field with one owner, whose 10% well test agrees with its meter.
-fn paying(name: Str, owner: Str, flows_to: Str, kg: Size) -> Field {
-  var field = simple_field(name, flows_to, kg)
-  field.owners = Map.of_pairs([(Text(owner), 100)])
-  field.wells = [well("{name[..1]}1", kg)]
-  field
-}
-
-fn exempt(name: Str, owner: Str, flows_to: Str, kg: Size) -> Field {
-  Field { ..paying(name, owner, flows_to, kg), fuel_exempt: true }
-}
-
-fn well(name: Str, kg: Size) -> Well {
-  tested = WellTest { kg_per_hour: Millionths(kg / 10), uncertainty_percent: 10 }
-  Well { name, hours_open: 10, test: tested }
-}
 
 fn compressor(name: Str, flows_to: Str, kg: Size) -> Junction {
   Junction { name, flows_to, fuel: Fuel { kg } }
@@ -33,10 +16,10 @@ fn compressor(name: Str, flows_to: Str, kg: Size) -> Junction {
 
 test "the paying fields behind a compressor make up an exempt field's part" {
   fields = [
-    exempt("East", "Ann", "Hub", 1000),
-    paying("West", "Bo", "Hub", 1000),
-    paying("North", "Cy", "Hub", 2000),
-    paying("South", "Di", "Shore", 1000),
+    simple_field("East", "Hub", 1000, owner: "Ann", fuel_exempt: true),
+    simple_field("West", "Hub", 1000, owner: "Bo"),
+    simple_field("North", "Hub", 2000, owner: "Cy"),
+    simple_field("South", "Shore", 1000, owner: "Di"),
   ]
   period = simple_period(4910, fields, [compressor("Hub", "Shore", 90)])
   expect statement(period, allocate(period)) == """
@@ -79,15 +62,15 @@ test "the paying fields behind a compressor make up an exempt field's part" {
 
 test "each component is divided by itself, and then among the wells and owners" {
   var fields = [
-    exempt("East", "Ann", "Hub", 10_000),
-    paying("West", "Bo", "Hub", 10_000),
-    paying("North", "Cy", "Hub", 10_000),
+    simple_field("East", "Hub", 10_000, owner: "Ann", fuel_exempt: true),
+    simple_field("West", "Hub", 10_000, owner: "Bo"),
+    simple_field("North", "Hub", 10_000, owner: "Cy"),
   ]
   fields[0].meters[0].composition = by_mass([("gas", 50), ("oil", 50)])
   fields[1].meters[0].composition = by_mass([("gas", 90), ("oil", 10)])
   fields[2].meters[0].composition = by_mass([("gas", 70), ("oil", 30)])
   fields[1].owners = Map.of_pairs([("Ann", 40), ("Bo", 60)])
-  fields[1].wells = [well("W1", 6000), well("W2", 4000)]
+  fields[1].wells = [open_well("W1", 6000), open_well("W2", 4000)]
   fuel = Fuel { kg: 1000, composition: by_mass([("gas", 80), ("oil", 20)]) }
   var period = simple_period(20_200, fields, [Junction { name: "Hub", flows_to: "Shore", fuel }])
   period.terminal.products.push(liquids(8800))
@@ -185,9 +168,9 @@ const by_component_json = """
 
 test "an exempt field pays at no compressor on its way, and still takes its part of a loss" {
   var fields = [
-    exempt("East", "Ann", "Far", 1000),
-    paying("West", "Bo", "Far", 1000),
-    paying("North", "Cy", "Near", 2000),
+    simple_field("East", "Far", 1000, owner: "Ann", fuel_exempt: true),
+    simple_field("West", "Far", 1000, owner: "Bo"),
+    simple_field("North", "Near", 2000, owner: "Cy"),
   ]
   fields[1].meters[0].uncertainty_percent = 2
   period =
@@ -226,7 +209,10 @@ test "an exempt field pays at no compressor on its way, and still takes its part
 }
 
 test "fuel with no analysis has a mixture that counts the exempt field's gas" {
-  var fields = [exempt("East", "Ann", "Hub", 1000), paying("West", "Bo", "Hub", 1000)]
+  var fields = [
+    simple_field("East", "Hub", 1000, owner: "Ann", fuel_exempt: true),
+    simple_field("West", "Hub", 1000, owner: "Bo"),
+  ]
   fields[1].meters[0].composition = by_mass([("gas", 60), ("oil", 40)])
   var period = simple_period(1520, fields, [compressor("Hub", "Shore", 100)])
   period.terminal.products.push(liquids(380))
@@ -257,7 +243,10 @@ test "fuel with no analysis has a mixture that counts the exempt field's gas" {
 }
 
 test "what an exempt field keeps lands or stays in the line like the rest" {
-  fields = [exempt("East", "Ann", "Hub", 1000), paying("West", "Bo", "Hub", 1000)]
+  fields = [
+    simple_field("East", "Hub", 1000, owner: "Ann", fuel_exempt: true),
+    simple_field("West", "Hub", 1000, owner: "Bo"),
+  ]
   period = with_stock(simple_period(1100, fields, [compressor("Hub", "Shore", 200)]), 900)
   opening = [holding("East", 100), holding("West", 100)]
   expect statement(period, allocate(period, opening)) == """
@@ -289,10 +278,10 @@ test "what an exempt field keeps lands or stays in the line like the rest" {
 
 test "an odd kilogram goes to the first paying field" {
   fields = [
-    exempt("East", "Ann", "Hub", 1000),
-    paying("West", "Bo", "Hub", 1000),
-    paying("North", "Cy", "Hub", 1000),
-    exempt("South", "Di", "Shore", 1000),
+    simple_field("East", "Hub", 1000, owner: "Ann", fuel_exempt: true),
+    simple_field("West", "Hub", 1000, owner: "Bo"),
+    simple_field("North", "Hub", 1000, owner: "Cy"),
+    simple_field("South", "Shore", 1000, owner: "Di", fuel_exempt: true),
   ]
   period = simple_period(3899, fields, [compressor("Hub", "Shore", 101)])
   expect statement(period, allocate(period)) == """
@@ -335,7 +324,10 @@ test "an odd kilogram goes to the first paying field" {
 
 // The fuel is 95 kg of gas and 5 kg of oil, and West has no oil.
 test "an exempt field pays for a component of the fuel that no paying field has" {
-  var fields = [exempt("East", "Ann", "Hub", 1000), paying("West", "Bo", "Hub", 1000)]
+  var fields = [
+    simple_field("East", "Hub", 1000, owner: "Ann", fuel_exempt: true),
+    simple_field("West", "Hub", 1000, owner: "Bo"),
+  ]
   fields[0].meters[0].composition = by_mass([("gas", 90), ("oil", 10)])
   var period = simple_period(1805, fields, [compressor("Hub", "Shore", 100)])
   period.terminal.products.push(liquids(95))

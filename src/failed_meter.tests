@@ -1,11 +1,10 @@
 import ./allocation { allocate }
 import ./period { FieldMeter, Fuel, Junction, Meter, Reading, Well, WellTest }
-import ./samples { simple_field, simple_period, verdict }
+import ./samples { east_and_west, simple_field, simple_period, verdict }
 import ./statement { statement }
 
 test "a field's meter that reads nothing while its wells flow is refused" {
-  var period =
-    simple_period(2000, [simple_field("East", "Shore", 1000), simple_field("West", "Shore", 1000)])
+  var period = east_and_west(2000, 1000, 1000)
   period.fields[0].meters[0].kg = 0
   expect verdict(period)
     == `field "East": its meters read 0 kg, less than a tenth of the 1,000 kg that its well tests show, so a meter may have failed`
@@ -15,9 +14,9 @@ test "a field's meter that reads nothing while its wells flow is refused" {
 fn behind_hub(meter_kg: Reading, fuel_kg: Reading) -> Period {
   meter = Meter { kg: meter_kg, uncertainty_percent: 1 }
   hub = Junction { name: "Hub", flows_to: "Shore", meter, fuel: Fuel { kg: fuel_kg } }
-  var west = simple_field("West", "Shore", 1000)
+  var west = simple_field("West", "Shore", 1000, test_percent: 20)
   west.meters[0].kg = 100
-  simple_period(160, [simple_field("East", "Hub", 1000), west], [hub])
+  simple_period(160, [simple_field("East", "Hub", 1000, test_percent: 20), west], [hub])
 }
 
 test "a junction's meter that's stuck at 1 kg is refused" {

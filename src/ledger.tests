@@ -1,5 +1,6 @@
 import ./period { Fuel, max_kg }
-import ./samples { by_mass, day, holding, pure, simple_field, simple_period, with_stock }
+import ./samples { by_mass, day, east_and_west, holding, pure, simple_field, simple_period }
+import ./samples { with_stock }
 import ./stock { Holding }
 
 fn settled(period: Period, opening: [Holding]? = none) -> List<Ledger> {
@@ -31,13 +32,8 @@ test "fuel can't hold a component that only joins further down" {
   }
 }
 
-// East supplies 10,000 kg of gas, and West is shut in.
-fn shut_in() -> Period {
-  simple_period(10_000, [simple_field("East", "Shore", 10_000), simple_field("West", "Shore", 0)])
-}
-
 test "the opening stock lands first, so it's this period's gas that stays" {
-  gas = settled(with_stock(shut_in(), 200), [holding("West", 200)])[0]
+  gas = settled(with_stock(east_and_west(10_000, 10_000, 0), 200), [holding("West", 200)])[0]
   expect gas.opening == 200 and gas.closing == 200
   expect gas.accounts[1..] == [
     Account { opening: 0, produced: 10_000, fuel: [], products: [9800], closing: 200 },
@@ -46,7 +42,7 @@ test "the opening stock lands first, so it's this period's gas that stays" {
 }
 
 test "a component that no field supplied lands only if the opening stock is at most a trace short" {
-  var period = with_stock(shut_in(), 0)
+  var period = with_stock(east_and_west(10_000, 10_000, 0), 0)
   period.terminal.products[0].composition = by_mass([("gas", 99), ("oil", 1)])
   expect settled(period, [holding("West", 100, "oil")])[1].accounts[2].products == [100]
   expect settled(period, [holding("West", 90, "oil")])[1].accounts[2].products == [90]

@@ -2,14 +2,17 @@ import ./allocation { allocate }
 import ./audit { audit }
 import ./composition { Composition, Millionths, Percent }
 import ./period { Fuel, Junction, Period, Product, Reading }
-import ./samples { by_mass, pure, simple_field, simple_period, verdict, well_tested }
+import ./samples { by_mass, pure, simple_field, simple_period, verdict }
 import ./statement { statement }
 
 test "a trace in a product or in fuel is left out, and the statement ends by saying so" {
   fuel = Fuel { kg: 20_000, composition: by_mass([("gas", 99.995), ("H2S", 0.005)]) }
   var period = simple_period(
     1_980_000,
-    [simple_field("East", "Hub", 1_000_000), simple_field("West", "Shore", 1_000_000)],
+    [
+      simple_field("East", "Hub", 1_000_000, test_percent: 20),
+      simple_field("West", "Shore", 1_000_000, test_percent: 20),
+    ],
     [Junction { name: "Hub", flows_to: "Shore", fuel }],
   )
   period.terminal.products[0].composition = by_mass([("gas", 99.9999), ("H2S", 0.0001)])
@@ -58,7 +61,7 @@ test "a thousandth of the reading is left out, and a kilogram more is refused" {
 }
 
 test "a trace that's left out of the sales is left out of a small flare too" {
-  var period = simple_period(10_000_000, [well_tested(simple_field("A", "Shore", 10_000_000))])
+  var period = simple_period(10_000_000, [simple_field("A", "Shore", 10_000_000)])
   period.terminal.products[0].composition = sour(0.06)
   period.terminal.products.push(Product {
     name: "flare",

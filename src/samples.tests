@@ -4,8 +4,8 @@ import ./allocation { allocate }
 import ./composition { Component, Composition, Millionths, Percent }
 import ./estimate { Estimate }
 import ./mass { Kg }
-import ./period { Field, FieldMeter, Junction, Period, Product, Reading, Terminal, Uncertainty }
-import ./period { Meter, Well, WellTest }
+import ./period { Field, FieldMeter, Junction, Meter, Period, Product, Reading, Terminal }
+import ./period { Uncertainty, Well, WellTest }
 import ./stock { Holding }
 
 pub const day_json: [u8] = embed "../examples/day.json"
@@ -37,29 +37,46 @@ pub fn show(estimates: [Estimate?]) -> Text {
     .join(" ")
 }
 
-// A field with one owner and one meter, and a well whose 20% test agrees with the meter.
+// A field with one meter, one owner, and one well whose test agrees with the meter. For "East", the
+// well is "E1", and the owner is "East Co" unless another is given.
 pub fn simple_field(
   name: Str,
   flows_to: Str,
   kg: Reading,
   uncertainty_percent: Uncertainty = 1,
   composition: Composition = pure("gas"),
+  owner: Str? = none,
+  fuel_exempt: Bool = false,
+  test_percent: Uncertainty = 10,
 ) -> Field {
-  tested = WellTest { kg_per_hour: Millionths.units(kg * 100_000), uncertainty_percent: 20 }
   Field {
     name,
     flows_to,
+    fuel_exempt,
     meters: [FieldMeter { kg, uncertainty_percent, composition }],
-    owners: Map.of_pairs([("{name} Co", 100)]),
-    wells: [Well { name: "{name[..1]}1", hours_open: 10, test: tested }],
+    owners: Map.of_pairs([(Text(owner else "{name} Co"), 100)]),
+    wells: [open_well("{name[..1]}1", kg, test_percent)],
   }
 }
 
-// The same with a 10% test.
-pub fn well_tested(take field: Field) -> Field {
-  if edit field.wells[0].test is some(tested) { tested.uncertainty_percent = 10 }
-  field
+// It's named as a `simple_field` is, but has no meter, and its well is closed.
+pub fn shut_in_field(name: Str, owner: Str? = none) -> Field {
+  field = simple_field(name, "Shore", 0, owner: owner)
+  Field { ..field, meters: [], wells: [closed_well(field.wells[0].name)] }
 }
+
+// A well whose test comes to `kg`. It's open for long enough that even a huge one has a valid rate.
+pub fn open_well(
+  name: Str,
+  kg: Reading,
+  uncertainty_percent: Uncertainty = 10,
+  composition: Composition? = none,
+) -> Well {
+  tested = WellTest { kg_per_hour: Millionths.units(kg * 1000), uncertainty_percent, composition }
+  Well { name, hours_open: 1000, test: tested }
+}
+
+pub fn closed_well(name: Str) -> Well { Well { name, hours_open: 0 } }
 
 // What the well of a `simple_field` has in the line.
 pub fn holding(field: Str, kg: Kg, component: Str = "gas") -> Holding {
@@ -75,6 +92,12 @@ pub fn simple_period(sales_kg: Reading, fields: [Field], junctions: [Junction] =
     junctions,
     fields,
   }
+}
+
+// Two simple fields that flow straight to shore.
+pub fn east_and_west(sales_kg: Reading, east_kg: Reading, west_kg: Reading) -> Period {
+  fields = [simple_field("East", "Shore", east_kg), simple_field("West", "Shore", west_kg)]
+  simple_period(sales_kg, fields)
 }
 
 pub fn with_stock(

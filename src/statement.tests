@@ -1,27 +1,17 @@
 // The statements of periods with stock, as the owner worked them out.
 import ./allocation { allocate }
-import ./period { Field, Fuel, Junction, Meter, Product, Well, WellTest }
-import ./samples { by_mass, holding, liquids, pure, simple_field, simple_period, with_stock }
+import ./period { Field, Fuel, Junction, Meter, Product }
+import ./samples { by_mass, closed_well, holding, liquids, open_well, pure, shut_in_field }
+import ./samples { simple_field, simple_period, with_stock }
 import ./stock { Holding }
 
-// A field with one owner, whose 10% well test agrees with its meter.
-fn flowing(name: Str, owner: Str, kg: Size) -> Field {
-  var field = simple_field(name, "Shore", kg)
-  field.owners = Map.of_pairs([(Text(owner), 100)])
-  if edit field.wells[0].test is some(tested) { tested.uncertainty_percent = 10 }
-  field
-}
-
-fn shut_in(name: Str, owner: Str) -> Field {
-  Field { ..flowing(name, owner, 0), meters: [], wells: [closed("{name[..1]}1")] }
-}
-
-fn closed(name: Str) -> Well { Well { name, hours_open: 0 } }
-
 test "the line is drawn down with every field shut in" {
-  var period =
-    with_stock(simple_period(160, [shut_in("East", "Ann"), shut_in("West", "Bo")]), 650, 2)
-  period.fields[0].wells.push(closed("E2"))
+  var period = with_stock(
+    simple_period(160, [shut_in_field("East", "Ann"), shut_in_field("West", "Bo")]),
+    650,
+    2,
+  )
+  period.fields[0].wells.push(closed_well("E2"))
   period.fields[1].owners = Map.of_pairs([("Ann", 25), ("Bo", 75)])
   vent = Product { name: "vent", kg: 40, composition: pure("gas"), saleable: false }
   period.terminal.products += [vent, liquids(100)]
@@ -59,7 +49,10 @@ test "the line is drawn down with every field shut in" {
 test "the stock reading shares the discrepancy, and the opening stock pays no fuel" {
   var period = simple_period(
     1840,
-    [flowing("East", "Ann", 1000), flowing("West", "Bo", 1000)],
+    [
+      simple_field("East", "Shore", 1000, owner: "Ann"),
+      simple_field("West", "Shore", 1000, owner: "Bo"),
+    ],
     [Junction { name: "Booster", flows_to: "Shore", fuel: Fuel { kg: 30 } }],
   )
   period = with_stock(period, 1000, 2)
@@ -94,25 +87,17 @@ test "the stock reading shares the discrepancy, and the opening stock pays no fu
 
 test "a large stock with no analysis is partly like the opening stock" {
   var period = with_stock(
-    simple_period(360, [flowing("East", "Ann", 1000), flowing("West", "Bo", 0)]),
+    simple_period(360, [
+      simple_field("East", "Shore", 1000, owner: "Ann"),
+      simple_field("West", "Shore", 0, owner: "Bo"),
+    ]),
     1400,
     2,
   )
   period.terminal.products.push(liquids(240))
   period.fields[0].meters[0].composition = by_mass([("gas", 90), ("oil", 10)])
-  period.fields[0].wells = [
-    Well {
-      name: "E1",
-      hours_open: 10,
-      test: WellTest { kg_per_hour: 75, uncertainty_percent: 10 },
-    },
-    Well {
-      name: "E2",
-      hours_open: 10,
-      test: WellTest { kg_per_hour: 25, uncertainty_percent: 10 },
-    },
-  ]
-  period.fields[1].wells = [closed("W1")]
+  period.fields[0].wells = [open_well("E1", 750), open_well("E2", 250)]
+  period.fields[1].wells = [closed_well("W1")]
   opening = [holding("East", 200), holding("West", 400), holding("West", 400, "oil")]
   expect statement(period, allocate(period, opening)) == """
     Owner        sales  liquids
@@ -143,7 +128,10 @@ test "a large stock with no analysis is partly like the opening stock" {
 }
 
 test "a shut-in field's CO2 lands from its stock, and what it lacks of a trace is left out" {
-  var period = simple_period(10_000, [flowing("East", "Ann", 10_000), shut_in("West", "Bo")])
+  var period = simple_period(10_000, [
+    simple_field("East", "Shore", 10_000, owner: "Ann"),
+    shut_in_field("West", "Bo"),
+  ])
   period.components[1].name = "CO2"
   period.terminal.products[0].composition = by_mass([("gas", 99.48), ("CO2", 0.5), ("H2S", 0.02)])
   period.terminal.stock = Meter { kg: 2000, uncertainty_percent: 1, composition: pure("gas") }

@@ -1,13 +1,8 @@
 import ./allocation { allocate }
 import ./period { Product, max_kg }
-import ./samples { by_mass, holding, liquids, simple_field, simple_period, verdict, with_stock }
-import ./samples { well_tested }
+import ./samples { by_mass, east_and_west, holding, liquids, shut_in_field, simple_field }
+import ./samples { simple_period, verdict, with_stock }
 import ./statement { statement }
-
-fn east_and_west(sales_kg: Kg, east_kg: Kg, west_kg: Kg) -> Period {
-  fields = [simple_field("East", "Shore", east_kg), simple_field("West", "Shore", west_kg)]
-  simple_period(sales_kg, fields)
-}
 
 fn refusal(holdings: [Holding]) -> Text { verdict(with_stock(east_and_west(0, 0, 0), 0), holdings) }
 
@@ -72,8 +67,7 @@ test "the closing stock is in the period's order, with no zeros" {
 }
 
 test "stock that's a little short all lands, and is divided by what each product shows" {
-  var fields = [well_tested(simple_field("A", "Shore", 11_995_000)), simple_field("B", "Shore", 0)]
-  fields[1].meters = []
+  fields = [simple_field("A", "Shore", 11_995_000), shut_in_field("B")]
   var period = with_stock(simple_period(10_000_000, fields), 0)
   period.terminal.products[0].composition = by_mass([("gas", 99.95992), ("oil", 0.04008)])
   composition = by_mass([("gas", 99.9499), ("oil", 0.0501)])

@@ -1,4 +1,4 @@
-import ./samples { day, pure, show }
+import ./samples { day, open_well, pure, show, shut_in_field, simple_field, simple_period, verdict }
 
 test "a field's meters add up, component by component" {
   period = day()
@@ -47,4 +47,11 @@ test "a well's own analysis is used, unless no well would account for a componen
   estimates = well_estimates(cedar, day().components)
   expect show(estimates[0]) == "24000±240 none"
   expect show(estimates[4]) == "960±10 480±48"
+}
+
+test "a field with no meter supplies nothing if its open well was tested dry" {
+  field = Field { ..shut_in_field("East"), wells: [open_well("E1", 0)] }
+  period = simple_period(1000, [field, simple_field("West", "Shore", 1000)])
+  expect show(field_stream(field, period.components)) == "none none none"
+  expect verdict(period) == "accepted"
 }

@@ -1,7 +1,7 @@
 import ./allocation { allocate }
 import ./composition { Composition, Millionths }
 import ./period { Field, Junction, Period }
-import ./samples { by_mass, day, pure, show, simple_field, simple_period, well_tested }
+import ./samples { by_mass, day, pure, show, simple_field, simple_period }
 import ./statement { statement }
 
 // The outlook at North hub, after a change to the sample day with the hub's meter taken out.
@@ -50,8 +50,8 @@ test "a junction's meter neither adds a component nor removes one" {
 // A and B each read 100,000 kg, and only A's passes Hub.
 fn beside_hub(sales_kg: Kg, mixture: Composition, meter: Meter, fuel: Fuel? = none) -> Period {
   fields = [
-    well_tested(simple_field("A", "Hub", 100_000, 1, mixture)),
-    well_tested(simple_field("B", "Shore", 100_000, 1, mixture)),
+    simple_field("A", "Hub", 100_000, 1, mixture),
+    simple_field("B", "Shore", 100_000, 1, mixture),
   ]
   hub = Junction { name: "Hub", flows_to: "Shore", meter, fuel }
   var period = simple_period(sales_kg, fields, [hub])

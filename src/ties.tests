@@ -4,16 +4,13 @@ import ./allocation { Share, allocate, total_kg }
 import ./audit { entry, kg, route }
 import ./composition { Component, Composition, Millionths, Percent }
 import ./period { Field, Fuel, Junction, Meter, Period, Product, Well, WellTest }
-import ./samples { by_mass, holding, liquids, pure, simple_field, simple_period, well_tested }
+import ./samples { by_mass, holding, liquids, open_well, pure, simple_field, simple_period }
 import ./samples { with_stock }
 import ./statement { statement }
 import ./stock { Holding }
 
 test "shares of 995.5 and 999.5 kg come to 996 and 999" {
-  fields = [
-    well_tested(simple_field("A", "Shore", 1000, 3)),
-    well_tested(simple_field("B", "Shore", 1000, 1)),
-  ]
+  fields = [simple_field("A", "Shore", 1000, 3), simple_field("B", "Shore", 1000, 1)]
   period = simple_period(1995, fields)
   expect statement(period, allocate(period)) == """
     Owner     sales
@@ -148,30 +145,21 @@ fn round_readings(edit rng: Rng) -> RoundReadings {
   RoundReadings { kg: sizes.map(size => size * unit), percents, variances }
 }
 
-// Its meter may read more than one well can be tested at.
-fn metered(name: Str, flows_to: Str, reading_kg: Int, percent: Int) -> Field {
-  var field = simple_field(name, flows_to, 1000, Millionths(percent))
-  field.meters[0].kg = reading_kg
-  field
-}
-
 test "a discrepancy is rounded by the rule among fields, and among a field's wells" (seed: u64) {
   var rng = random.new(seed)
   readings = round_readings(edit rng)
   total = readings.kg.sum() + rng.below(200) - 100
   expected = fitted(total, readings.kg, readings.variances)
   fields = List.filled_by(expected.size, f => {
-    metered("F{f}", "Shore", readings.kg[f], readings.percents[f])
+    simple_field("F{f}", "Shore", readings.kg[f], Millionths(readings.percents[f]))
   })
 
   shares = allocate(simple_period(total, fields)).fields
   expect shares.map((_, field) => total_kg(field.total.produced)) == expected
 
-  var only = metered("East", "Shore", total, 1)
+  var only = simple_field("East", "Shore", total)
   only.wells = List.filled_by(expected.size, w => {
-    kg_per_hour = Millionths(readings.kg[w] / 100)
-    tested = WellTest { kg_per_hour, uncertainty_percent: Millionths(readings.percents[w]) }
-    Well { name: "W{w}", hours_open: 100, test: tested }
+    open_well("W{w}", readings.kg[w], Millionths(readings.percents[w]))
   })
 
   wells = entry(allocate(simple_period(total, [only])).fields, "East").wells
@@ -187,7 +175,7 @@ test "and behind a junction's meter" (seed: u64) {
   meter = Meter { kg: readings.kg[0], uncertainty_percent: Millionths(readings.percents[0]) }
   fields = List.filled_by(readings.kg.size, f => {
     flows_to = if f == 0 { "Hub" } else { "Shore" }
-    metered("F{f}", flows_to, readings.kg[f], readings.percents[f])
+    simple_field("F{f}", flows_to, readings.kg[f], Millionths(readings.percents[f]))
   })
 
   hub = Junction { name: "Hub", flows_to: "Shore", meter }
