@@ -1,12 +1,13 @@
-import ./audit { audit, entry, route, supplies }
+import ./audit { audit }
 import ./composition { Composition }
 import ./least_squares { expect_best_fit }
+import ./lookups { entry, held_of, route, supplies }
 import ./noisy_periods { mixed_period, noisy_period, one_vague_period, with_traces }
 import ./period { FieldMeter, Fuel, Junction, Meter, Product, Reading, WellTest }
 import ./problem { Problem }
 import ./random_periods { add_wild_stock, random_period, shut_in, trim_products }
 import ./random_periods { well_metered_period, wild_period }
-import ./readings { after_fuel, analyzed_readings, field_shortfall, held_of, junction_shortfall }
+import ./readings { after_fuel, analyzed_readings, field_shortfall, junction_shortfall }
 import ./readings { meter_reading, meter_shows, most_allowed, read_in_all, shown_in_products }
 import ./samples { by_mass, closed_well, day, holding, liquids, open_well, pure, simple_field }
 import ./samples { simple_period, two_fields, with_stock }

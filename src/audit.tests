@@ -1,12 +1,13 @@
 // Checks an allocation against the rules as an owner's auditor would: by name, from the period and
 // the result alone, with none of the library's own arithmetic.
 import ./adjustment { Kind }
-import ./allocation { Allocation, FieldShare, Masses, Share }
+import ./allocation { Allocation, FieldShare, Masses }
 import ./composition { Composition }
 import ./left_out { LeftOut }
+import ./lookups { delivered, entry, held, kg, kg_under, landed, left_after_fuel, route, supplies }
 import ./period { Field, Period }
-import ./readings { Analyzed, analyzed_readings, expected_inflow, supplied_at, tested_flow }
-import ./readings { most_allowed, read_in_all, shown_in_products, stated_fractions }
+import ./readings { Analyzed, analyzed_readings, expected_inflow, most_allowed, read_in_all }
+import ./readings { shown_in_products, stated_fractions, supplied_at, tested_flow }
 import ./readings { unstated_fuel_fractions }
 import ./stock { Holding }
 
@@ -70,7 +71,7 @@ fn audit_field(period: Period, allocation: Allocation, field: Field, component: 
       (each_share.fuel.values() + each_share.products.values()).sum(masses => kg(masses, component))
     expect used + held(each_share.closing, component)
       == kg(each_share.produced, component) + held(each_share.opening, component)
-    expect after_fuel(each_share, component) >= 0
+    expect left_after_fuel(each_share, component) >= 0
     for compressor, _ in each_share.fuel { expect route(period, field).has(compressor) }
   }
 
@@ -131,11 +132,11 @@ fn audit_landing(period: Period, allocation: Allocation, component: Str) {
     }
 
     fresh = landed(field.total, component) - held(field.total.opening, component)
-    left = after_fuel(field.total, component)
+    left = left_after_fuel(field.total, component)
     expect is_in_proportion(fresh, products - opening, left, arrived, within_kg: 1)
     for _, well in field.wells {
       own = landed(well, component) - held(well.opening, component)
-      expect is_in_proportion(own, fresh, after_fuel(well, component), left, within_kg: 1)
+      expect is_in_proportion(own, fresh, left_after_fuel(well, component), left, within_kg: 1)
     }
   }
 }
@@ -185,7 +186,7 @@ fn audit_product_proportions(period: Period, allocation: Allocation, component: 
   for j, product in period.terminal.products {
     total = shares.sum(share => kg_under(share.products, product.name, component))
     for share in shares {
-      own = after_fuel(share, component)
+      own = left_after_fuel(share, component)
         + held(share.opening, component)
         - held(share.closing, component)
       received = kg_under(share.products, product.name, component)
@@ -503,52 +504,3 @@ fn field_lines(period: Period, field: Field, share: FieldShare) -> List<Line> {
 
   lines
 }
-
-pub fn supplies(field: Field, component: Str) -> Bool {
-  analyses = if field.meters.is_empty() {
-    field.wells
-      .filter(well => well.hours_open > 0)
-      .filter_map(well => well.test)
-      .filter(tested => tested.kg_per_hour > 0)
-      .filter_map(tested => tested.composition)
-  } else {
-    field.meters.filter(meter => meter.kg > 0).map(meter => meter.composition)
-  }
-
-  analyses.any(analysis => match analysis {
-    :mass_percent(parts) | :mole_percent(parts) => parts.get(component) is some(part) and part > 0
-  })
-}
-
-// The names of the junctions that a field's stream passes, and then the terminal's.
-pub fn route(period: Period, field: Field) -> List<Text> {
-  var names: List<Text> = [field.flows_to]
-  while period.junctions.first_where(junction => junction.name == names[names.size - 1])
-      is some(last) {
-    names.push(last.flows_to)
-  }
-
-  names
-}
-
-pub fn entry<T>(map: Map<Text, T>, name: Str) -> read T {
-  map.get(name) else panic("{name} is missing")
-}
-
-pub fn kg(masses: Masses, name: Str) -> Int { masses.get(name) else 0 }
-
-pub fn held(stock: Masses?, component: Str) -> Int { kg(stock else return 0, component) }
-
-fn landed(share: Share, component: Str) -> Int {
-  share.products.values().sum(masses => kg(masses, component))
-}
-
-fn after_fuel(share: Share, component: Str) -> Int {
-  kg(share.produced, component) - share.fuel.values().sum(masses => kg(masses, component))
-}
-
-fn kg_under(table: Map<Text, Masses>, name: Str, component: Str) -> Int {
-  kg(table.get(name) else return 0, component)
-}
-
-fn delivered(share: Share, product: Str) -> Int { entry(share.products, product).values().sum() }

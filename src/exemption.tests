@@ -1,7 +1,8 @@
 // Periods with fields that are exempt from fuel.
 import json
 import ./allocation { Allocation, Masses, allocate }
-import ./audit { audit, entry }
+import ./audit { audit }
+import ./lookups { entry }
 import ./noisy_periods { mixed_period }
 import ./period { Field, Fuel, Junction, Period }
 import ./random_periods { add_wild_stock, random_period, trim_products, with_exemptions }

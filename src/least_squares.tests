@@ -1,7 +1,7 @@
 // A slow model of rule 5. It knows nothing of working backward: it writes down every measurement at
 // once, and moves gas from one source to another for as long as that makes them fit better.
 import ./allocation { Allocation }
-import ./audit { entry, held, kg, route }
+import ./lookups { entry, held, kg, route }
 import ./period { Field, Period }
 import ./readings { Measured, after_fuel, field_measurements, meter_reading, stock_reading }
 import ./readings { well_readings }

@@ -1,9 +1,9 @@
 // Makes periods whose readings are near the truth, as a working pipeline's are.
 import random { Rng }
-import ./audit { route }
 import ./composition { Component, Composition, Millionths, Percent }
-import ./period { Field, FieldMeter, Fuel, Junction, Meter, Period, Product, Terminal }
-import ./period { Uncertainty, Well, WellTest }
+import ./lookups { route }
+import ./period { Field, FieldMeter, Fuel, Junction, Meter, Period, Product, Terminal, Uncertainty }
+import ./period { Well, WellTest }
 import ./random_periods { components }
 import ./readings { fuel_read_up_to }
 import ./samples { pure, simple_field }

@@ -1,9 +1,10 @@
 // Makes periods whose readings have nothing to do with each other, from nothing to the very large.
 import random { Rng }
 import ./composition { Component, Composition, Millionths, Percent }
+import ./lookups { held_of }
 import ./period { Field, FieldMeter, Fuel, Junction, Meter, Period, Product, Reading, Terminal }
 import ./period { Uncertainty, Well, WellTest }
-import ./readings { field_shortfall, held_of, junction_shortfall, most_allowed, read_in_all }
+import ./readings { field_shortfall, junction_shortfall, most_allowed, read_in_all }
 import ./readings { shown_in_products, supplied_at }
 import ./stock { Holding }
 

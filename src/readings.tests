@@ -1,10 +1,9 @@
 // What a period's measurements say, worked out by name from README.md and NOTES.md. The audit and
 // the least-squares model use it, so it calls none of the library's own arithmetic.
 import ./allocation { Allocation }
-import ./audit { entry, held, kg, route, supplies }
 import ./composition { Composition }
+import ./lookups { entry, held, kg, route, supplies }
 import ./period { Field, Junction, Period, Uncertainty, Well, WellTest }
-import ./stock { Holding }
 
 pub data Measured { kg: F64, variance: F64 }
 
@@ -64,10 +63,6 @@ pub fn shown_in_products(period: Period, c: Int) -> List<F64> {
   period.terminal.products.map(product => {
     F64(product.kg) * stated_fractions(period, product.composition)[c]
   })
-}
-
-pub fn held_of(opening: [Holding], component: Str) -> Int {
-  opening.filter(holding => holding.component == component).sum(holding => holding.kg)
 }
 
 fn fractions_of(mixture: Mixture) -> List<F64> { scaled_to_one(mixture.map(part => part.kg)) }

@@ -1,8 +1,8 @@
 // Periods in which two shares have the same remainder, so that the order decides who's rounded up.
 import random { Rng }
 import ./allocation { Share, allocate, total_kg }
-import ./audit { entry, kg, route }
 import ./composition { Component, Composition, Millionths, Percent }
+import ./lookups { entry, kg, route }
 import ./period { Field, Fuel, Junction, Meter, Period, Product, Well, WellTest }
 import ./samples { by_mass, holding, liquids, open_well, pure, simple_field, simple_period }
 import ./samples { with_stock }
