@@ -1,9 +1,12 @@
 import ./allocation { allocate }
 import ./audit { audit }
 import ./composition { Composition, Millionths, Percent }
+import ./noisy_periods { mixed_period, with_traces }
 import ./period { Fuel, Junction, Period, Product, Reading }
-import ./samples { by_mass, pure, simple_field, simple_period, verdict }
+import ./samples { by_mass, closed_well, holding, pure, simple_field, simple_period, verdict }
+import ./samples { with_stock }
 import ./statement { statement }
+import ./stock { Holding }
 
 test "a trace in a product or in fuel is left out, and the statement ends by saying so" {
   fuel = Fuel { kg: 20_000, composition: by_mass([("gas", 99.995), ("H2S", 0.005)]) }
@@ -176,4 +179,57 @@ test "a name can't put control characters in those lines" {
   period.terminal.products[0].name = "a\n\u{9b}\u{202e}"
   expect statement(period, allocate(period))
     .ends_with("\n\nLeft out of \"a\\n\u{fffd}\u{fffd}\": 10 kg of \"H2S\"\n")
+}
+
+test "traces that no field supplied change nobody's share" (seed: u64, trace_seed: u64) {
+  period = mixed_period(seed)
+  traced = with_traces(period, trace_seed)
+  audit(traced, allocate(traced))
+  expect allocate(traced).fields == allocate(period).fields
+}
+
+// A shut-in field holds from none of the H2S that the products show to all of it, in two wells. The
+// products show either a trace or some percent, which then has to be nearly all in stock.
+test "however short a stock is, it lands, and only the shortfall has to be a trace" (
+  seed: u64,
+  trace_seed: u64,
+  is_sour: Bool,
+  shortness: u8,
+) {
+  var period = with_stock(with_traces(mixed_period(seed), trace_seed), 0)
+  if is_sour {
+    period.terminal.products.push(Product {
+      name: "acid gas",
+      kg: 500_000,
+      composition: by_mass([("methane", 90), ("H2S", 10)]),
+    })
+  }
+
+  // A stock that just covers the products would be overdrawn by making up another trace.
+  if shortness == 0 {
+    for edit product in period.terminal.products {
+      match edit product.composition {
+        :mass_percent(parts) | :mole_percent(parts) => parts["helium"] = 0
+      }
+    }
+  }
+
+  shown = period.terminal.products.sum(product => {
+    product.composition.split(product.kg, period.components)[0]
+  })
+
+  held = shown - if is_sour { Int(shortness) } else { (shown * Int(shortness)).ceil_div(255) }
+  var old_field = simple_field("Old", "Shore", 0, 1, pure("H2S"))
+  old_field.wells.push(closed_well("O2"))
+  period.fields.push(old_field)
+  opening = [
+    holding("Old", held / 3, "H2S"),
+    Holding { ..holding("Old", held - held / 3, "H2S"), well: "O2" },
+  ]
+  allocation = allocate(period, opening)
+  audit(period, allocation, opening)
+  expect allocation.left_out
+      .filter(line => line.product is not none and line.component == "H2S")
+      .sum(line => line.kg)
+    == shown - held
 }

@@ -1,6 +1,6 @@
 // Periods for the tests of every module.
 import json
-import ./allocation { allocate }
+import ./allocation { allocate, total_kg }
 import ./composition { Component, Composition, Millionths, Percent }
 import ./estimate { Estimate }
 import ./mass { Kg }
@@ -115,4 +115,9 @@ pub fn liquids(kg: Reading) -> Product { Product { name: "liquids", kg, composit
 pub fn verdict(period: Period, opening: [Holding]? = none) -> Text {
   _ = allocate(period, opening) catch problem { return problem.message() }
   "accepted"
+}
+
+// The kilograms that each field is taken to have produced.
+pub fn produced_by_field(period: Period) -> List<Kg> {
+  allocate(period).fields.map((_, field) => total_kg(field.total.produced))
 }

@@ -1,4 +1,5 @@
 import ./allocation { allocate }
+import ./noisy_periods { mixed_period }
 import ./period { Product, max_kg }
 import ./samples { by_mass, east_and_west, holding, liquids, shut_in_field, simple_field }
 import ./samples { simple_period, verdict, with_stock }
@@ -154,4 +155,9 @@ test "leaving out a trace can't scale a component up past the stock that there i
   period.terminal.products[0].composition = by_mass([("gas", 49.98), ("oil", 50), ("H2S", 0.02)])
   expect verdict(period, [holding("West", 5001, "oil")]) == "accepted"
   expect verdict(period, [holding("West", 5000, "oil")]).contains(`5,001 kg of "oil"`)
+}
+
+test "an empty line that stays empty changes nobody's share" (seed: u64) {
+  period = mixed_period(seed)
+  expect allocate(with_stock(period, 0), []).owners == allocate(period).owners
 }

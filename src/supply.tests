@@ -1,3 +1,7 @@
+import ./allocation { allocate }
+import ./audit { audit }
+import ./composition { Percent }
+import ./lookups { entry }
 import ./samples { day, open_well, pure, show, shut_in_field, simple_field, simple_period, verdict }
 
 test "a field's meters add up, component by component" {
@@ -54,4 +58,26 @@ test "a field with no meter supplies nothing if its open well was tested dry" {
   period = simple_period(1000, [field, simple_field("West", "Shore", 1000)])
   expect show(field_stream(field, period.components)) == "none none none"
   expect verdict(period) == "accepted"
+}
+
+test "the faintest trace in a field's meter is traced to a well whose analysis missed it" {
+  var period = day()
+  period.components[4].molar_mass = 1
+  period.components[0].molar_mass = 100_000
+  faint: Map<Text, Percent> = Map.of_pairs([("methane", 100), ("CO2", 0.000001)])
+  edit cedar = period.fields[2]
+  cedar.meters = [FieldMeter { kg: 1, uncertainty_percent: 1, composition: :mole_percent(faint) }]
+  cedar.wells[0].hours_open = 0
+  cedar.wells[1].hours_open = 0.000001
+  cedar.wells[1].test = WellTest {
+    kg_per_hour: 0.000001,
+    uncertainty_percent: 0.000001,
+    composition: pure("methane"),
+  }
+
+  // Any more would be over the allowance.
+  period.terminal.products[2].kg = 7000
+  allocation = allocate(period)
+  audit(period, allocation)
+  expect entry(entry(allocation.fields, "Cedar").wells, "C2").produced.get("CO2") == 7000
 }
