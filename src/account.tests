@@ -40,6 +40,6 @@ test "the opening stock lands in proportion, as far as the products go" {
   expect landed([[300, 100], [], [400]], 801) == [[300, 100], [], [400]]
 }
 
-test "its odd kilograms go to the wells with the largest remainders, whatever their fields" {
+test "odd kilograms of opening stock go to the wells with the largest remainders, in any field" {
   expect landed([[2, 2, 2], [4]], 1) == [[0, 0, 0], [1]]
 }

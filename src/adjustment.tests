@@ -37,7 +37,7 @@ test "meters that got the total right and the mixture wrong are suspect" {
 }
 
 // The meters read 1000.6 kg of gas and 999.4 kg of oil, and the row's uncertainty is 20 kg.
-test "a component is rounded, and has to move by more than the whole row's uncertainty" {
+test "a rounded component is suspect only if it moved by more than the whole row's uncertainty" {
   (gas_kg, is_suspect) = each((1021, false), (1022, true), (981, false), (980, true))
   east = simple_field("East", "Shore", 2000, 1, by_mass([("gas", 50.03), ("oil", 49.97)]))
   var period = simple_period(gas_kg, [east])

@@ -33,7 +33,7 @@ test "the opening stock adds to the allowance just once" {
 }
 
 // In floats, 0.145 times 100 is a little less than 14.5.
-test "meters and tests are added up, and then rounded to the nearest kilogram" {
+test "an allowance adds up meters and tests, and then rounds to the nearest kilogram" {
   (rate, read_kg) = each((Rate(0.144999), 24), (Rate(0.145), 25))
   var period = faint_oil(10_000_000, 50_000)
   tested = WellTest { kg_per_hour: rate, uncertainty_percent: 10, composition: pure("oil") }
@@ -49,7 +49,7 @@ test "what landed counts the kilograms that made up a trace" {
   expect verdict(period).contains(`10,101 kg of "oil" landed`)
 }
 
-test "the first component that's over is named, unless there's any other reason to refuse" {
+test "the first component over its allowance is named, unless there's another reason to refuse" {
   var period = faint_oil(200_000_000, 500_000)
   expect verdict(period).contains(`200,000,000 kg of "gas" landed`)
   period.terminal.products.push(Product { name: "acid", kg: 10, composition: pure("H2S") })

@@ -70,15 +70,15 @@ test "any readings at all either pass an audit or are refused for a true reason"
   _ = audit_or_explain(wild_period(seed))
 }
 
-test "so do those with no failed meter" (seed: u64) {
+test "periods with no failed meter pass an audit or are refused for a true reason" (seed: u64) {
   _ = audit_or_explain(well_metered_period(seed))
 }
 
-test "and those whose products are also within the allowance" (seed: u64) {
+test "periods within the allowance pass an audit or are refused for a true reason" (seed: u64) {
   _ = audit_or_explain(random_period(seed))
 }
 
-test "most of those periods are allocated" {
+test "most random periods within the allowance are allocated" {
   var allocated = 0
   for seed in 0..1000 {
     if audit_or_explain(random_period(u64(seed))) { allocated += 1 }
@@ -97,7 +97,7 @@ test "any stock at all either passes an audit or is refused for a true reason" (
   _ = audit_or_explain(trim_products(period, opening), opening)
 }
 
-test "about half of those periods with stock are allocated" {
+test "about half of the random periods with stock are allocated" {
   var allocated = 0
   for seed in 0..600 {
     var period = well_metered_period(u64(seed))
@@ -144,7 +144,7 @@ test "over a run of periods, each well's production is all burned, sold or still
 }
 
 // Without these, the comparison with the best fit would never meet a share that stops at zero.
-test "many of those periods have a field that supplied a component and got none of it" {
+test "many random periods have a field that supplied a component and got none of it" {
   var stopped = 0
   for seed in 0..200 {
     period = random_period(u64(seed))
@@ -161,8 +161,8 @@ test "many of those periods have a field that supplied a component and got none 
   expect stopped > 50
 }
 
-// Without these, it would never meet a meter that's believed in one component and not in another.
-test "many have a junction's meter that shows too little of just some components" {
+// Without these, the best fit would never meet a meter that's only believed in some components.
+test "many random periods have a junction's meter that shows too little of just some components" {
   var partly = 0
   for seed in 0..400 {
     period = random_period(u64(seed))
@@ -184,7 +184,9 @@ test "working backward finds the best fit to all the meters at once" (seed: u64)
   expect_best_fit(period, allocate(period))
 }
 
-test "it finds it for different mixtures, fields with no meter, and several wells" (seed: u64) {
+test "the best fit is found for different mixtures, fields with no meter, and several wells" (
+  seed: u64,
+) {
   period = mixed_period(seed)
   allocation = allocate(period)
   audit(period, allocation)

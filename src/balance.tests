@@ -45,7 +45,7 @@ test "once a vague field has reached zero, the stock and the surer fields share 
   expect arrived(1000, 0, Estimate { kg: 970, variance: 100 }) == 470
 }
 
-test "with a reading of zero, only opening stock that didn't land stays" {
+test "with a stock reading of zero, only opening stock that didn't land stays" {
   expect arrived(500, 300, none) == 0
   expect arrived(500, 800, none) == 300
 }

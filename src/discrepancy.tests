@@ -27,7 +27,7 @@ test "a sure well doesn't take the loss that a vague one in its field had no gas
   expect produced_by_field(period) == [900, 600]
 }
 
-test "nor does a sure meter that's beside a vague one" {
+test "a sure meter doesn't take the loss that a vague one beside it had no gas to cover" {
   var period = two_fields()
   period.junctions = []
   period.terminal.products[0].kg = 1500

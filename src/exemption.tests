@@ -61,7 +61,7 @@ test "the paying fields behind a compressor make up an exempt field's part" {
     """
 }
 
-test "each component is divided by itself, and then among the wells and owners" {
+test "paying fields divide each component of the fuel by itself, and then among wells and owners" {
   var fields = [
     simple_field("East", "Hub", 10_000, owner: "Ann", fuel_exempt: true),
     simple_field("West", "Hub", 10_000, owner: "Bo"),
@@ -363,7 +363,11 @@ test "exemptions change only who pays, whatever the readings" (seed: u64, exempt
   expect_only_payers_change(random_period(seed), exempt_seed)
 }
 
-test "and whatever the stock" (seed: u64, stock_seed: u64, exempt_seed: u64) {
+test "exemptions change only who pays, whatever the stock" (
+  seed: u64,
+  stock_seed: u64,
+  exempt_seed: u64,
+) {
   var period = random_period(seed)
   opening = add_wild_stock(edit period, stock_seed)
   expect_only_payers_change(trim_products(period, opening), exempt_seed, opening)
@@ -371,7 +375,7 @@ test "and whatever the stock" (seed: u64, stock_seed: u64, exempt_seed: u64) {
 
 // Without these, the audit would meet only one side of the rule. A wild period's fuel has nothing
 // to do with its readings, so its paying fields seldom cover every component.
-test "many of those periods have an exempt field that's let off, and many have one that pays" {
+test "many random periods have an exempt field that's let off, and many have one that pays" {
   var let_off = 0, charged = 0
   for seed in 0..300 {
     for plain in [mixed_period(u64(seed)), random_period(u64(seed))] {

@@ -67,7 +67,7 @@ test "a junction's meter is set against all the fuel and fields upstream, and no
   expect (verdict(period) == "accepted") == (period.junctions[0].meter?.kg == 60)
 }
 
-test "a field's meters count together" {
+test "a field's meters count together in the test for a failed meter" {
   var period = behind_hub(60, 40)
   edit meters = period.fields[1].meters
   meters.push(FieldMeter { ..meters[0], kg: 0 })

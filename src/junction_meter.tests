@@ -23,7 +23,7 @@ test "a junction's meter counts even if the fuel used up all that the fields beh
 }
 
 // The fuel is 90 kg and 10 kg of the two, which leaves 0.4 kg of just the first.
-test "that meter doesn't take its mixture from what's left by rounding the fuel" {
+test "a junction's meter doesn't take its mixture from what's left by rounding the fuel" {
   var period = understated(100)
   period.components.push(Component { name: "oil" })
   wet: Composition = :mass_percent(Map.of_pairs([("gas", 90.4), ("oil", 9.6)]))

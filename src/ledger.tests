@@ -64,7 +64,7 @@ test "the closing stock is limited, in one component or in all of them together"
   }
 }
 
-test "so is one that's far more than any pipe can carry" {
+test "a closing stock that's far more than any pipe can carry is refused" {
   fields = ["A", "B", "C"].map(name => simple_field(name, "Shore", 1000))
   var period = with_stock(simple_period(0, fields), max_kg, 100)
   for edit field in period.fields { field.meters[0].kg = max_kg }

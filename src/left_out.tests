@@ -119,7 +119,7 @@ test "a component of up to 0.1% is a trace, whatever the size of the reading" (
   audit(period, allocate(period))
 }
 
-test "the limit is rounded up to a whole kilogram, and no further" {
+test "the limit for a trace is rounded up to a whole kilogram, and no further" {
   (kg, h2s, left_out) = each(
     (2, Percent(50), 1),
     (1000, Percent(0.2), 0),
@@ -145,7 +145,7 @@ test "the JSON ends with what was left out, even if that's nothing" {
   expect json.encode(allocate(sour_sales(0))).ends_with(`,"left_out":[]}`)
 }
 
-test "the components that no field supplied count together" {
+test "the components that no field supplied count together as one trace" {
   var period = simple_period(10_000, [simple_field("East", "Shore", 10_000)])
   period.terminal.products[0].composition = by_mass([("gas", 99.9), ("H2S", 0.06), ("oil", 0.04)])
   expect allocate(period).left_out.map(line => "{line.component} {line.kg}") == ["oil 4", "H2S 6"]
@@ -174,7 +174,7 @@ test "fuel loses a trace that only joins further down, and is listed in the inpu
   expect allocation.fields.values()[1].total.produced.get("H2S") == 3
 }
 
-test "a name can't put control characters in those lines" {
+test "a name can't put control characters in the lines about what was left out" {
   var period = sour_sales(0.1)
   period.terminal.products[0].name = "a\n\u{9b}\u{202e}"
   expect statement(period, allocate(period))

@@ -103,7 +103,7 @@ test "fuel_exempt is true or false, and changes nothing for a field that passes 
   })
 }
 
-test "any other fuel_exempt is refused by name" with scenarios {
+test "a fuel_exempt that isn't true or false is refused by name" with scenarios {
   value = each(`"yes"`, `"true"`, "1", "0", "null", "[]", `{}`)
   with_tool(() => {
     run = run_command("", input: with_exemption(value))
@@ -111,7 +111,7 @@ test "any other fuel_exempt is refused by name" with scenarios {
   })
 }
 
-test "a file that can't be read" with scenarios {
+test "a file that can't be read ends the tool with 2" with scenarios {
   with_tool(() => {
     expect run_command(each("x", "--opening x monday.json"))
       == CommandResult { exit_code: 2, stderr: "pipeshare: \"x\": no such file or folder\n" }

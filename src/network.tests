@@ -32,7 +32,7 @@ test "a loop is refused" {
     == `junction "Tee": its flow goes round a loop, and never reaches the terminal`
 }
 
-test "a branch that feeds a loop is refused too, though the rest reaches shore" {
+test "a branch that feeds a loop is refused, though the rest reaches shore" {
   expect refusal(p => {
     p.junctions.push(Junction { name: "Spur", flows_to: "Ring" })
     p.junctions.push(Junction { name: "Ring", flows_to: "Ring" })

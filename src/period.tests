@@ -75,7 +75,7 @@ test "a metered flow has to come from some well" {
   }) == "accepted"
 }
 
-test "totals are limited too" {
+test "the products and fuel together, and a field's meters together, are limited" {
   expect refusal(p => p.junctions[0].fuel = Fuel { kg: max_kg })
     == `terminal "Shore": the masses add up to more than a billion tonnes`
   expect refusal(p => p.fields[0].meters[0].kg = max_kg)

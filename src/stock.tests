@@ -16,7 +16,7 @@ test "the opening stock is looked up by name, in whatever order it came" {
   expect opening.total_kg("gas") == 700 and opening.total_kg("H2S") == 0
 }
 
-test "an entry's names have to be the period's, even if it holds nothing" {
+test "an opening entry's names have to be the period's, even if it holds nothing" {
   kg = each(0, 100)
   expect refusal([holding("North", kg)])
     == `opening stock, field "North", well "N1", component "gas": the period has no such field`
@@ -26,7 +26,7 @@ test "an entry's names have to be the period's, even if it holds nothing" {
     == `opening stock, field "East", well "E1", component "tar": the period has no such component`
 }
 
-test "an entry can't be repeated" {
+test "an opening entry can't be repeated" {
   expect refusal([holding("East", each(0, 5)), holding("West", 5), holding("East", 5)])
     == `opening stock, field "East", well "E1", component "gas": the entry is repeated`
 }

@@ -159,7 +159,7 @@ fn read_at_hub(kg: Kg, fields: [Field], others: [Junction] = []) -> Text {
 }
 
 // The oil's weight is 10,000 to the gas's 100. Passing a meter of 1000 ± 10 kg takes it down to 99.
-test "an earlier meter lowers the weights behind it, unless it reads zero" {
+test "an earlier meter lowers the weights in a later one's mixture, unless it reads zero" {
   (kg, expected) = each((1000, "1100±11 1099±11 none"), (0, "1002±10 1197±12 none"))
   inner = Junction { name: "Inner", flows_to: "Hub", meter: Meter { kg, uncertainty_percent: 1 } }
   fields = [
@@ -170,7 +170,7 @@ test "an earlier meter lowers the weights behind it, unless it reads zero" {
 }
 
 // Inner's 99 kg leaves North's estimate alone, but takes the oil's weight down to 0.98.
-test "one that's too faint to be believed still lowers them" {
+test "a meter that's too faint to be believed still lowers the weights in a later one's mixture" {
   inner = Junction {
     name: "Inner",
     flows_to: "Hub",
@@ -184,13 +184,13 @@ test "one that's too faint to be believed still lowers them" {
   expect read_at_hub(2101, fields, [inner]) == "1100±11 1001±10 none"
 }
 
-test "each of a field's meters has its own weight in that mixture" {
+test "each of a field's meters has its own weight in a junction meter's mixture" {
   var field = simple_field("East", "Hub", 1000)
   field.meters += simple_field("East", "Hub", 1000, 3, pure("oil")).meters
   expect read_at_hub(2100, [field]) == "1010±10 1090±11 none"
 }
 
-test "a component of that mixture stops at zero, and the rest are scaled to the reading" {
+test "a component of a junction meter's mixture stops at zero, and the rest are scaled" {
   fields = [
     simple_field("East", "Hub", 1000),
     simple_field("North", "Hub", 100, 100, pure("oil")),
@@ -214,7 +214,7 @@ test "stock with no analysis is what arrives after fuel, and then like the openi
   expect read_in_line(0, fuel, [30, 0, 10]) == "none none none"
 }
 
-test "with no opening stock, it's all like what arrives, or else like what was supplied" {
+test "stock with no analysis and no opening is like what arrives, or else what was supplied" {
   expect read_in_line(3000, Fuel { kg: 500, composition: pure("gas") }, [0; 3])
     == "1000±10 2000±20 none"
   expect read_in_line(3000, Fuel { kg: 2000 }, [0; 3]) == "1500±15 1500±15 none"

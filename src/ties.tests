@@ -117,7 +117,7 @@ fn by_name(units: [Int]) -> Map<Text, Percent> {
   )
 }
 
-test "an analysis is split by the rule at any size, by mass or by moles" (seed: u64) {
+test "an analysis is split by largest remainders at any size, by mass or by moles" (seed: u64) {
   var rng = random.new(seed)
   for _ in 0..20 {
     percents = round_percents(edit rng, Int(10).pow(4 + rng.below(4)))
@@ -145,7 +145,9 @@ fn round_readings(edit rng: Rng) -> RoundReadings {
   RoundReadings { kg: sizes.map(size => size * unit), percents, variances }
 }
 
-test "a discrepancy is rounded by the rule among fields, and among a field's wells" (seed: u64) {
+test "a discrepancy is rounded by largest remainders among fields, and among a field's wells" (
+  seed: u64,
+) {
   var rng = random.new(seed)
   readings = round_readings(edit rng)
   total = readings.kg.sum() + rng.below(200) - 100
@@ -168,7 +170,7 @@ test "a discrepancy is rounded by the rule among fields, and among a field's wel
 
 // The first field flows through Hub, whose meter says just what the field's does, and so halves its
 // variance. That field is listed last, but a junction comes before any field.
-test "and behind a junction's meter" (seed: u64) {
+test "a discrepancy is rounded by largest remainders behind a junction's meter" (seed: u64) {
   var rng = random.new(seed)
   readings = round_readings(edit rng)
   total = readings.kg.sum() + rng.below(200) - 100
@@ -185,7 +187,7 @@ test "and behind a junction's meter" (seed: u64) {
     == fitted(total, readings.kg, variances)
 }
 
-test "fuel with no analysis is split by the rule" (seed: u64) {
+test "fuel with no analysis is split by largest remainders" (seed: u64) {
   var rng = random.new(seed)
   percents = round_percents(edit rng, Int(10).pow(6 + rng.below(2)))
   fuel = Fuel { kg: 5 * rng.below(200) + rng.below(2) * 90_000_000 }
@@ -248,7 +250,10 @@ test "fuel is rounded by distance from shore, and then as listed, exempt or not"
   expect_in_order(period, none, fuel_kg, share => share.fuel.values().sum(total_kg))
 }
 
-test "so are a product, the gas that lands, and the stock that lands" (seed: u64, landed: u8) {
+test "products and the gas and stock that land are rounded by distance from shore, then as listed" (
+  seed: u64,
+  landed: u8,
+) {
   var rng = random.new(seed)
   plain = equal_fields(edit rng)
   all = plain.terminal.products[0].kg
