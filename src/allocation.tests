@@ -1,7 +1,8 @@
 import ./audit { audit }
 import ./least_squares { expect_best_fit }
+import ./period { Product }
 import ./problem { Problem }
-import ./samples { day, two_fields }
+import ./samples { day, pure, simple_field, simple_period, two_fields }
 
 test "two fields, worked by hand" {
   allocation = allocate(two_fields())
@@ -31,4 +32,26 @@ test "the samples pass an audit, and are the best fit" {
 
 test "fields come in the period's order" {
   expect allocate(day()).fields.keys() == ["Alder", "Birch", "Cedar"]
+}
+
+test "analyses by moles are scaled to 100%, and turned into kilograms" {
+  fields = [("A", Percent(49)), ("B", Percent(50))].map(((name, percent)) => {
+    moles = Map.of_pairs([(Text("methane"), percent), (Text("propane"), percent)])
+    simple_field(name, "Shore", 3000, 1, :mole_percent(moles))
+  })
+
+  var period = simple_period(0, fields)
+  period.components = [
+    Component { name: "methane", molar_mass: 16 },
+    Component { name: "propane", molar_mass: 44 },
+  ]
+  period.terminal.products = [
+    Product { name: "sales", kg: 1600, composition: pure("methane") },
+    Product { name: "liquids", kg: 4400, composition: pure("propane") },
+  ]
+  allocation = allocate(period)
+  audit(period, allocation)
+  expect allocation.fields.map((_, field) => field.total.produced.values())
+    == [[800, 2200], [800, 2200]]
+  expect allocation.owners.map((_, owner) => owner.products.values()) == [[800, 2200], [800, 2200]]
 }

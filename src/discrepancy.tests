@@ -1,7 +1,9 @@
 // Who takes a discrepancy, in periods that can be worked by hand.
 import ./allocation { allocate }
-import ./period { Field, FieldMeter, Fuel, Junction }
-import ./samples { day, open_well, produced_by_field, pure, simple_field, two_fields }
+import ./period { Field, FieldMeter, Fuel, Junction, Well }
+import ./samples { day, open_well, produced_by_field, pure, simple_field, simple_period }
+import ./samples { two_fields }
+import ./statement { statement }
 
 // Once Vague has nothing, the other 500 kg fall on Sure and Fair as 1 to 4, wherever the pipes
 // meet.
@@ -51,4 +53,45 @@ test "a metered field's well tests don't move any field's share" {
   period.fields[0].wells[0].hours_open = 1
   totals = allocate(period).fields.map((_, field) => field.total)
   expect totals == allocate(day()).fields.map((_, field) => field.total)
+}
+
+test "a vague well stops at zero, and a closed one gets nothing whatever its test says" {
+  wells = [
+    open_well("A1", 1000, 1, pure("gas")),
+    open_well("A2", 100, 100, pure("gas")),
+    Well { ..open_well("A3", 500_000, 10, pure("gas")), hours_open: 0 },
+  ]
+  fields = [
+    Field { ..simple_field("A", "Tee", 0), meters: [], wells },
+    simple_field("B", "Shore", 1000, 2),
+  ]
+  period = simple_period(1500, fields, [Junction { name: "Tee", flows_to: "Shore" }])
+  expect statement(period, allocate(period)) == """
+    Owner     sales
+    A Co        900
+      A / A1    900
+      A / A2      0
+      A / A3      0
+    B Co        600
+      B / B1    600
+
+    Field  produced  fuel  sales
+    A           900     0    900
+      A1        900     0    900
+      A2          0     0      0
+      A3          0     0      0
+    B           600     0    600
+      B1        600     0    600
+
+    Junction     in  fuel    out
+    Shore     1,500     0  1,500
+    Tee         900     0    900
+
+    Measurement         measured  uncertainty  allocated  change
+    A / A1 (well test)     1,000           10        900    -100  suspect
+    A / A2 (well test)       100          100          0    -100
+    B (field meters)       1,000           20        600    -400  suspect
+    B / B1 (well test)     1,000          100        600    -400  suspect
+
+    """
 }

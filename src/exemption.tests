@@ -6,14 +6,10 @@ import ./lookups { entry }
 import ./noisy_periods { mixed_period }
 import ./period { Field, Fuel, Junction, Period }
 import ./random_periods { add_wild_stock, random_period, trim_products, with_exemptions }
-import ./samples { by_mass, holding, liquids, open_well, simple_field, simple_period, verdict }
-import ./samples { with_stock }
+import ./samples { by_mass, compressor, holding, liquids, open_well, simple_field, simple_period }
+import ./samples { verdict, with_stock }
 import ./statement { statement }
 import ./stock { Holding }
-
-fn compressor(name: Str, flows_to: Str, kg: Size) -> Junction {
-  Junction { name, flows_to, fuel: Fuel { kg } }
-}
 
 test "the paying fields behind a compressor make up an exempt field's part" {
   fields = [

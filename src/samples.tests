@@ -4,7 +4,7 @@ import ./allocation { allocate, total_kg }
 import ./composition { Component, Composition, Millionths, Percent }
 import ./estimate { Estimate }
 import ./mass { Kg }
-import ./period { Field, FieldMeter, Junction, Meter, Period, Product, Reading, Terminal }
+import ./period { Field, FieldMeter, Fuel, Junction, Meter, Period, Product, Reading, Terminal }
 import ./period { Uncertainty, Well, WellTest }
 import ./stock { Holding }
 
@@ -77,6 +77,15 @@ pub fn open_well(
 }
 
 pub fn closed_well(name: Str) -> Well { Well { name, hours_open: 0 } }
+
+pub fn compressor(
+  name: Str,
+  flows_to: Str,
+  kg: Reading,
+  composition: Composition? = none,
+) -> Junction {
+  Junction { name, flows_to, fuel: Fuel { kg, composition } }
+}
 
 // What the well of a `simple_field` has in the line.
 pub fn holding(field: Str, kg: Kg, component: Str = "gas") -> Holding {

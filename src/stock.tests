@@ -1,8 +1,8 @@
 import ./allocation { allocate }
 import ./noisy_periods { mixed_period }
-import ./period { Product, max_kg }
-import ./samples { by_mass, east_and_west, holding, liquids, shut_in_field, simple_field }
-import ./samples { simple_period, verdict, with_stock }
+import ./period { Fuel, Junction, Product, max_kg }
+import ./samples { by_mass, east_and_west, holding, liquids, open_well, shut_in_field }
+import ./samples { simple_field, simple_period, verdict, with_stock }
 import ./statement { statement }
 
 fn refusal(holdings: [Holding]) -> Text { verdict(with_stock(east_and_west(0, 0, 0), 0), holdings) }
@@ -140,6 +140,51 @@ test "a shortfall counts together with the product's other traces" {
   period.terminal.products[0].composition = by_mass([("gas", 98.94), ("oil", 1), ("H2S", 0.06)])
   expect allocate(period, [holding("West", 96, "oil")]).left_out.map(line => line.kg) == [4, 6]
   expect verdict(period, [holding("West", 95, "oil")]).contains("doesn't cover the products")
+}
+
+// The sales show 100 kg of oil and 6 kg of H2S, and the fuel shows 1 kg of oil. A supplies only
+// gas.
+fn wet_sales_and_fuel() -> Period {
+  fuel = Fuel { kg: 500, composition: by_mass([("gas", 99.8), ("oil", 0.2)]) }
+  var fields = [simple_field("A", "Hub", 10_404), shut_in_field("B")]
+  fields[0].wells = [open_well("A1", 10_400)]
+  var period = simple_period(10_000, fields, [Junction { name: "Hub", flows_to: "Shore", fuel }])
+  period.terminal.products[0].composition = by_mass([("gas", 98.94), ("oil", 1), ("H2S", 0.06)])
+  with_stock(period, 0)
+}
+
+test "stock makes up none of a trace in fuel, which is reported after the products' shortfalls" {
+  period = wet_sales_and_fuel()
+  expect statement(period, allocate(period, [holding("B", 96, "oil")])) == """
+    Owner     sales
+    A Co      9,904
+      A / A1  9,904
+    B Co         96
+      B / B1     96
+
+    Field  produced  fuel  sales  opening  closing
+    A        10,404   500  9,904        0        0
+      A1     10,404   500  9,904        0        0
+    B             0     0     96       96        0
+      B1          0     0     96       96        0
+
+    Junction      in  fuel     out  opening  closing
+    Shore      9,904     0  10,000       96        0
+    Hub       10,404   500   9,904        0        0
+
+    Measurement         measured  uncertainty  allocated  change
+    A (field meters)      10,404          104     10,404       0
+    A / A1 (well test)    10,400        1,040     10,404       4
+    Shore (line stock)         0            0          0       0
+
+    Left out of "sales": 4 kg of "oil"
+    Left out of "sales": 6 kg of "H2S"
+    Left out of the fuel at "Hub": 1 kg of "oil"
+
+    """
+  expect verdict(period, [holding("B", 95, "oil")])
+    == `terminal "Shore": 100 kg of "oil" was measured here, but no field upstream supplied any, `
+      + "and the 95 kg in the opening stock doesn't cover the products"
 }
 
 test "a shortfall can't scale another component past its stock" {

@@ -65,16 +65,60 @@ test "a tie between components doesn't make a trace too large" {
     """
 }
 
-// Each field is two junctions from shore, and the second field's junction is listed first.
-test "of two fields that are as far from shore, the first listed pays a tied kilogram of fuel" {
-  fields = [simple_field("A", "Right", 1000), simple_field("B", "Left", 1000)]
-  junctions = [
+fn forked_hub() -> List<Junction> {
+  [
     Junction { name: "Hub", flows_to: "Shore", fuel: Fuel { kg: 101 } },
     Junction { name: "Left", flows_to: "Hub" },
     Junction { name: "Right", flows_to: "Hub" },
   ]
-  shares = allocate(simple_period(1899, fields, junctions)).fields
+}
+
+// Each field is two junctions from shore, and the second field's junction is listed first.
+test "of two fields that are as far from shore, the first listed pays a tied kilogram of fuel" {
+  fields = [simple_field("A", "Right", 1000), simple_field("B", "Left", 1000)]
+  shares = allocate(simple_period(1899, fields, forked_hub())).fields
   expect shares.map((_, field) => field.total.fuel["Hub"]["gas"]) == [51, 50]
+}
+
+test "a field that's nearer to shore pays a tied kilogram of fuel before those listed earlier" {
+  fields = [
+    simple_field("A", "Right", 1000),
+    simple_field("B", "Left", 1000),
+    simple_field("C", "Hub", 1000),
+  ]
+  period = simple_period(2899, fields, forked_hub())
+  expect statement(period, allocate(period)) == """
+    Owner     sales
+    A Co        966
+      A / A1    966
+    B Co        967
+      B / B1    967
+    C Co        966
+      C / C1    966
+
+    Field  produced  fuel  sales
+    A         1,000    34    966
+      A1      1,000    34    966
+    B         1,000    33    967
+      B1      1,000    33    967
+    C         1,000    34    966
+      C1      1,000    34    966
+
+    Junction     in  fuel    out
+    Shore     2,899     0  2,899
+    Hub       3,000   101  2,899
+    Left      1,000     0  1,000
+    Right     1,000     0  1,000
+
+    Measurement         measured  uncertainty  allocated  change
+    A (field meters)       1,000           10      1,000       0
+    A / A1 (well test)     1,000          100      1,000       0
+    B (field meters)       1,000           10      1,000       0
+    B / B1 (well test)     1,000          100      1,000       0
+    C (field meters)       1,000           10      1,000       0
+    C / C1 (well test)     1,000          100      1,000       0
+
+    """
 }
 
 // NOTES.md's rule, for shares of exactly `numerators` over `denominator`, which add up to a whole.
