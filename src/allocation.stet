@@ -3,13 +3,14 @@ part rules
 
 import json { Json }
 import ./adjustment { Adjustment, adjustments }
-import ./books { Books, exemptions_are_kept, shares_add_up, stock_is_carried }
-import ./books { shortfalls_land_and_are_reported }
+import ./books { exemptions_are_kept, shares_add_up, shortfalls_land_and_are_reported }
+import ./books { stock_is_carried }
 import ./composition { Component, Percent }
 import ./left_out { LeftOut }
 import ./mass { Kg }
 import ./owners { pay_owners }
 import ./period { Field, Junction, Period, Product }
+import ./settle { settle }
 import ./stock { Holding, list_closing }
 import ./supply { has_supplied, total_read }
 
@@ -113,7 +114,7 @@ pub fn allocate(period: Period, opening: [Holding]? = none) -> Allocation {
     }
   }
 
-  books = Books(period, opening)
+  books = settle(period, opening)
   junctions = books.balances()
   fields = books.field_shares()
   proof shares_add_up(books, junctions, fields.values())

@@ -2,69 +2,39 @@
 part proofs/books, proofs/exemption, proofs/stock, proofs/totals
 
 import ./account { Account }
-import ./allocation { Balance, FieldShare, Masses, Share, all_balance, has_only, is_shared_in_full }
-import ./allocation { has_no_failed_meter, is_stock_of, kg_held, kg_of, kg_under, names_are_known }
-import ./allocation { add_up_to, carries_stock, held_by, is_known, lands_short_stock }
-import ./allocation { reports_shortfalls }
-import ./allocation { exempt_pay_last, is_allowed, lands_if_short, payers_are_used_up }
-import ./allowance { check_allowances }
+import ./allocation { Balance, FieldShare, Masses, Share, add_up_to, all_balance, carries_stock }
+import ./allocation { exempt_pay_last, has_only, held_by, is_known, is_shared_in_full, is_stock_of }
+import ./allocation { kg_held, kg_of, kg_under, lands_short_stock, names_are_known }
+import ./allocation { payers_are_used_up, reports_shortfalls }
 import ./composition { Component }
-import ./failed_meter { check_meters }
 import ./fuel { Charge, charged_by, is_burned_by, shares_route }
-import ./ledger { Ledger, honors_exemptions, settle }
-import ./left_out {
-  LeftOut, knows_suppliers, landed_in, list_left_out, reports_traces, suppliers_by_name,
-}
+import ./ledger { Ledger, honors_exemptions }
+import ./left_out { LeftOut, landed_in, list_left_out, reports_traces, suppliers_by_name }
 import ./mass { Kg }
 import ./network { Network, route_by_name, upstream_by_name }
 import ./period { Field, Period }
+import ./settle { are_settled }
 import ./stock { Holding, Opening, is_from, is_list_of }
 import ./survey { fuel_reading }
 
 // A sound period, its opening stock, its network, and a ledger for each of its components.
-pub type Books { period: read Period, opening: Opening, network: Network, ledgers: List<Ledger> }
-  claim @period.is_sound() and @network.follows(@period)
-  claim @ledgers.size == @period.components.size and every c, ledger in @ledgers {
-    ledger.products.size == @period.terminal.products.size
-      and ledger.keeps_rules(@network, @period.components[c])
-      and ledger.opens_with(@network, @period.components[c].name, @opening)
-  }
+pub type Books {
+  pub readonly period: read Period,
+  pub readonly opening: Opening,
+  network: Network,
+  pub readonly ledgers: List<Ledger>,
+}
+  claim are_settled(@ledgers, @period, @opening, @network)
 
-  claim @period.terminal.stock is not none
-    or every ledger in @ledgers { ledger.opening == 0 and ledger.closing == 0 }
+pub fn Books.new(
+  period: Period,
+  take opening: Opening,
+  take network: Network,
+  take ledgers: List<Ledger>,
+) -> Books {
+  proved require are_settled(ledgers, period, opening, network)
+  claim identical(result.period, period) and result.opening.holdings == opening.holdings
 
-  claim every j, product in @period.terminal.products {
-    @ledgers.sum(ledger => ledger.products[j]) == product.kg
-  }
-
-  claim every at, node in @network.nodes {
-    @ledgers.sum(ledger => ledger.fuel[at]) == fuel_reading(node.site)
-  }
-
-  claim knows_suppliers(@ledgers, @network, @period)
-  claim every c, ledger in @ledgers {
-    is_allowed(@period, @opening.holdings, c, ledger.products.sum())
-      and (ledger.is_supplied[0]
-        or lands_if_short(@period, @opening.holdings, c, ledger.products.sum()))
-  }
-
-pub fn Books.new(period: Period, holdings: [Holding]?) -> Books {
-  claim if succeeds {
-    identical(result.period, period) and has_no_failed_meter(period)
-  }
-
-  claim if succeeds {
-    (holdings is none) == (period.terminal.stock is none)
-      and result.opening.holdings == (holdings else [])
-      and names_are_known(result.opening.holdings, period)
-  }
-
-  period.check()
-  network = Network(period)
-  check_meters(period, network)
-  opening = Opening(period, holdings)
-  ledgers = settle(network, period, opening)
-  check_allowances(period, opening, ledgers.map(ledger => ledger.products.sum()))
   Books { period, opening, network, ledgers }
 }
 

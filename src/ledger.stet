@@ -1,19 +1,14 @@
-// Allocates each component from shore back to the wells. The spec's rules are claimed here by
-// node, and in rules.stet by name.
+// Where one component came from and went, from shore back to the wells. The rules in NOTES.md are
+// claimed here by node, and in rules.stet by name.
 import ./account { Account, Drawdown, deliver, draw_down, total_of }
-import ./allocation { held_by, lands_if_short }
-import ./balance { Line, Unsupplied, find_arrived, is_balanced, work_backward }
+import ./balance { is_balanced }
 import ./composition { Component }
-import ./estimate { Estimate }
+import ./evidence { Evidence, is_opening_at }
 import ./fuel { charge_fuel, charged_by, covers, fuel_is_covered, is_on_route, spares_exempt }
 import ./mass { Kg }
-import ./network { Network, Site }
-import ./period { Period, check_total }
-import ./problem { Problem }
+import ./network { Network }
 import ./stock { Opening }
-import ./stream
-import ./supply { has_supplied, well_estimates }
-import ./survey { Outlook, describes, fuel_reading, stock_reading, survey }
+import ./supply { has_supplied }
 
 // One component's allocation. The lists after `products` are by node. Only a field's account isn't
 // zero. `is_supplied` says whether a field at the node or upstream of it supplied the component.
@@ -82,13 +77,6 @@ pub spec fn Ledger.opens_with(self, network: Network, component: Str, opening: O
   }
 }
 
-pub spec fn is_opening_at(site: Site, component: Str, opening: Opening, wells: [Kg]) -> Bool {
-  :field(field) = site else return wells.size == 0
-  wells.size == field.wells.size and every w, well in field.wells {
-    wells[w] == held_by(opening.holdings, field.name, well.name, component)
-  }
-}
-
 // Each product and each stock is divided exactly among the fields, and each field's account among
 // its wells.
 pub spec fn Ledger.is_traced(self) -> Bool {
@@ -111,177 +99,38 @@ pub spec fn Ledger.keeps_rules(self, network: Network, component: Component) -> 
     and @is_traced()
 }
 
-// Returns a ledger for each component.
-pub fn settle(network: Network, period: Period, opening: Opening) -> List<Ledger> {
-  proved require every node in network.nodes {
-    if node.site is :field(field) { field.has_source() }
-  }
-
-  claim if succeeds {
-    result.size == period.components.size and every c, ledger in result {
-      ledger.products.size == period.terminal.products.size
-        and ledger.keeps_rules(network, period.components[c])
-        and ledger.opens_with(network, period.components[c].name, opening)
-    }
-  }
-
-  claim if succeeds {
-    every c, ledger in result {
-      has_suppliers(ledger.is_supplied, network, period.components[c])
-    }
-  }
-
-  claim if succeeds {
-    every c, ledger in result {
-      ledger.is_supplied[0] or lands_if_short(period, opening.holdings, c, ledger.products.sum())
-    }
-  }
-
-  // A line that opens empty and has no reading stays empty.
-  claim if succeeds and opening.holdings.is_empty() and period.terminal.stock is none {
-    every ledger in result { ledger.opening == 0 and ledger.closing == 0 }
-  }
-
-  // The components add up to what the shore meters and the fuel meters read.
-  claim if succeeds {
-    every j, product in period.terminal.products {
-      result.sum(ledger => ledger.products[j]) == product.kg
-    }
-      and every at, node in network.nodes {
-        result.sum(ledger => ledger.fuel[at]) == fuel_reading(node.site)
-      }
-  }
-
-  components = period.components
-  outlooks = survey(network, components)
-  landed = opening.split_products(period, stream.carried(outlooks[0].supplied))
-  held = components.map(component => opening.total_kg(component.name))
-  stock = stock_reading(period.terminal.stock, outlooks[0], held, components)
-
-  tests = network.nodes.map(node => {
-    :field(field) = node.site else return List.filled(components.size, List<Estimate?>())
-    well_estimates(field, components)
-  })
-
-  var ledgers = List<Ledger>()
-  for c, component in components {
-    invariant ledgers.size == c
-    invariant if opening.holdings.is_empty() and period.terminal.stock is none {
-      every ledger in ledgers { ledger.opening == 0 and ledger.closing == 0 }
-    }
-
-    invariant every j, parts in landed {
-      ledgers.sum(ledger => ledger.products[j]) == parts[..c].sum()
-    }
-
-    invariant every at, outlook in outlooks {
-      ledgers.sum(ledger => ledger.fuel[at]) == outlook.fuel[..c].sum()
-    }
-
-    evidence = Evidence {
-      products: landed.map(parts => parts[c]),
-      is_supplied: outlooks.map(outlook => outlook.supplied[c] is not none),
-      readings: outlooks.map(outlook => outlook.readings[c]),
-      fuel: outlooks.map(outlook => outlook.fuel[c]),
-      wells: tests.map(by_component => by_component[c]),
-      opening: network.nodes.map(node => opening_at(node.site, component.name, opening)),
-      stock: stock[c],
-    }
-
-    prove has_suppliers(evidence.is_supplied, network, component)
-    prove if opening.holdings.is_empty() {
-      every wells in evidence.opening { wells.sum() == 0 }
-    }
-
-    ledgers.push(settle_component(network, component, evidence))
-  }
-
-  // The next period has to be able to open with it.
-  check_total(closing_place, ledgers.sum(ledger => i128(ledger.closing)))
-  ledgers
+// The ledger has what was measured exactly, as it was measured.
+pub spec fn Ledger.records(self, evidence: Evidence) -> Bool {
+  @products == evidence.products
+    and @fuel == evidence.fuel
+    and @is_supplied == evidence.is_supplied
+    and @wells.size == evidence.opening.size
+    and every at, held in evidence.opening { @wells[at].map(well => well.opening) == held }
+    and @opening == evidence.opening.sum(held => held.sum())
 }
 
-const closing_place = "closing stock"
-
-fn opening_at(site: Site, component: Str, opening: Opening) -> List<Kg> {
-  claim is_opening_at(site, component, opening, result)
-
-  :field(field) = site else return []
-  field.wells.map(well => opening.kg(field.name, well.name, component))
-}
-
-// What was measured of one component. It's laid out as a Ledger is, with `opening` like `wells`.
-// `stock` is the closing reading.
-type Evidence {
-  products: List<Kg>,
-  is_supplied: List<Bool>,
-  readings: List<List<Estimate>>,
-  fuel: List<Kg>,
-  wells: List<List<Estimate?>>,
-  opening: List<List<Kg>>,
-  stock: Estimate?,
-}
-
-spec fn Evidence.is_about(self, network: Network, component: Component) -> Bool {
-  @readings.size == @fuel.size == @wells.size == @opening.size == network.nodes.size
-    and every at, held in @opening { held.size == @wells[at].size }
-    and every at, node in network.nodes {
-      if node.site is :field(field) {
-        (has_supplied(field, component) or @readings[at].is_empty())
-          and @fuel[at] == 0
-          and (@readings[at].is_empty() or @wells[at].any(well => well is not none))
-          and @wells[at].size == field.wells.size
-          and every w, well in field.wells { well.hours_open > 0 or @wells[at][w] is none }
-      }
-    }
-}
-
-fn settle_component(network: Network, component: Component, evidence: Evidence) -> Ledger {
-  proved require evidence.is_about(network, component)
-  claim if succeeds { result.keeps_rules(network, component) }
-  claim if succeeds {
-    result.products == evidence.products
-      and result.fuel == evidence.fuel
-      and result.is_supplied == evidence.is_supplied
-      and every at, held in evidence.opening { result.wells[at].map(well => well.opening) == held }
-      and result.opening == evidence.opening.sum(held => held.sum())
-      and (evidence.stock is not none or result.closing <= result.opening)
-  }
-
-  line = Line {
-    opening: evidence.opening.sum(held => held.sum()),
-    landed: evidence.products.sum(),
-    reading: evidence.stock,
-  }
-
-  if not evidence.is_supplied[0] and 0 < line.opening < line.landed {
-    fail Problem {
-      place: network.nodes[0].site.place(),
-      fault: :short_stock(component.name, line.landed, line.opening),
-    }
-  }
-
-  arrived = find_arrived(network, evidence.readings, evidence.fuel, line)
-    else fail Problem { place: closing_place, fault: :too_much }
-  outflows = work_backward(
-    network, evidence.readings, evidence.fuel, arrived,
-  ) catch Unsupplied { at, kg } {
-    fail Problem { place: network.nodes[at].site.place(), fault: :unsupplied(component.name, kg) }
-  }
+// Follows the gas from each field to shore, and traces it to the wells. `outflows` is by node.
+pub fn Ledger.new(network: Network, evidence: Evidence, outflows: [Kg]) -> Ledger {
+  proved require evidence.is_about(network) and evidence.is_met_by(network, outflows)
+  claim result.keeps_rules(network, evidence.component) and result.records(evidence)
+  claim result.outflows == outflows
 
   produced: List<Kg> = List.filled_by(outflows.size, at => {
     if network.nodes[at].site is :field(_) { outflows[at] } else { 0 }
   })
 
   proof fuel_is_covered(network, outflows, produced, evidence.fuel)
-  stock = draw_down(evidence.opening, line.landed, network.tie_ranks())
-  accounts = follow_to_shore(network, produced, evidence.fuel, stock, evidence.products)
+  line = evidence.line()
+  drawdowns = draw_down(evidence.opening, line.landed, network.tie_ranks())
+  accounts = follow_to_shore(network, produced, evidence.fuel, drawdowns, evidence.products)
   prove every at, account in accounts { account.opening == evidence.opening[at].sum() }
-  wells =
-    List.filled_by(accounts.size, at => accounts[at].trace_to_wells(evidence.wells[at], stock[at]))
+  wells = List.filled_by(accounts.size, at => {
+    accounts[at].trace_to_wells(evidence.well_tests[at], drawdowns[at])
+  })
+
   Ledger {
     opening: line.opening,
-    closing: line.opening + arrived - line.landed,
+    closing: line.opening + outflows[0] - line.landed,
     products: evidence.products,
     is_supplied: evidence.is_supplied,
     outflows,
@@ -297,18 +146,18 @@ fn follow_to_shore(
   network: Network,
   produced: [Kg],
   fuel: [Kg],
-  stock: [List<Drawdown>],
+  drawdowns: [List<Drawdown>],
   products: [Kg],
 ) -> List<Account> {
-  proved require covers(network, produced, fuel) and stock.size == produced.size
+  proved require covers(network, produced, fuel) and drawdowns.size == produced.size
   proved require 0
-    <= products.sum() - stock.sum(row => row.sum(well => well.landed))
+    <= products.sum() - drawdowns.sum(row => row.sum(well => well.landed))
     <= produced.sum() - fuel.sum()
   claim result.size == produced.size
   claim every at, account in result {
     account.produced == produced[at]
       and account.is_whole()
-      and account.draws_on(stock[at])
+      and account.draws_on(drawdowns[at])
       and account.products.size == products.size
       and is_on_route(account.fuel, network, at)
   }
@@ -321,7 +170,7 @@ fn follow_to_shore(
 
   deliver(
     charge_fuel(network, produced, fuel),
-    stock.map(row => total_of(row)),
+    drawdowns.map(row => total_of(row)),
     products,
     network.tie_ranks(),
   )

@@ -49,18 +49,17 @@ pub spec fn has_sources(
   }
 }
 
+pub spec fn is_survey_of(outlooks: [Outlook], network: Network, components: [Component]) -> Bool {
+  outlooks.size == network.nodes.size
+    and every at, node in network.nodes { describes(outlooks[at], node.site, components) }
+    and every at, node in network.nodes {
+      has_sources(outlooks[at], node.site, outlooks[node.first_inlet..node.end_inlet], components)
+    }
+}
+
 // Returns an outlook for each node.
 pub fn survey(network: Network, components: [Component]) -> List<Outlook> {
-  claim if succeeds {
-    result.size == network.nodes.size
-      and every at, node in network.nodes { describes(result[at], node.site, components) }
-  }
-
-  claim if succeeds {
-    every at, node in network.nodes {
-      has_sources(result[at], node.site, result[node.first_inlet..node.end_inlet], components)
-    }
-  }
+  claim if succeeds { is_survey_of(result, network, components) }
 
   blank = Outlook { readings: [], outflow: [], supplied: [], doubt: [], fuel: [] }
   var outlooks = List.filled(network.nodes.size, blank)

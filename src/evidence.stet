@@ -1,0 +1,131 @@
+// Sorts all that was measured by component, since each is settled by itself.
+import ./allocation { held_by }
+import ./balance { Line, is_balanced }
+import ./composition { Component }
+import ./estimate { Estimate }
+import ./ledger { has_suppliers }
+import ./mass { Kg }
+import ./network { Network, Site }
+import ./period { Period }
+import ./stock { Opening }
+import ./supply { has_supplied, well_estimates }
+import ./survey { Outlook, is_survey_of, stock_reading }
+
+// What was measured of one component. The lists after `products` are by node, and `well_tests` and
+// `opening` then by well. `is_supplied` says whether a field at the node or upstream supplied any.
+pub data Evidence {
+  component: Component,
+  closing_reading: Estimate?,
+  products: List<Kg>,
+  is_supplied: List<Bool>,
+  readings: List<List<Estimate>>,
+  fuel: List<Kg>,
+  well_tests: List<List<Estimate?>>,
+  opening: List<List<Kg>>,
+}
+
+pub fn Evidence.line(self) -> Line {
+  Line {
+    opening: @opening.sum(held => held.sum()),
+    landed: @products.sum(),
+    reading: @closing_reading,
+  }
+}
+
+pub spec fn Evidence.is_about(self, network: Network) -> Bool {
+  @readings.size == @fuel.size == @well_tests.size == @opening.size == network.nodes.size
+    and has_suppliers(@is_supplied, network, @component)
+    and every at, held in @opening { held.size == @well_tests[at].size }
+    and every at, node in network.nodes {
+      if node.site is :field(field) {
+        has_supplied(field, @component) != @readings[at].is_empty()
+          and @fuel[at] == 0
+          and (@readings[at].is_empty() or @well_tests[at].any(well => well is not none))
+          and @well_tests[at].size == field.wells.size
+          and every w, well in field.wells { well.hours_open > 0 or @well_tests[at][w] is none }
+      }
+    }
+}
+
+// The outflows, which are by node, cover the fuel and the products, and come from fields with a
+// reading.
+pub spec fn Evidence.is_met_by(self, network: Network, outflows: [Kg]) -> Bool {
+  outflows.size == @fuel.size == @readings.size == network.nodes.size
+    and @opening.sum(held => held.sum()) + outflows[0] >= @products.sum()
+    and every at, node in network.nodes { is_balanced(node, outflows, outflows[at], @fuel[at]) }
+    and every at, node in network.nodes {
+      if node.site is :field(_) and @readings[at].is_empty() { outflows[at] == 0 }
+    }
+}
+
+// Each well has its own part of the opening stock. With no stock, there's none to open or close
+// with.
+pub spec fn Evidence.has_stock_of(
+  self,
+  period: Period,
+  network: Network,
+  opening: Opening,
+) -> Bool {
+  @opening.size == network.nodes.size
+    and every at, node in network.nodes {
+      is_opening_at(node.site, @component.name, opening, @opening[at])
+    }
+    and (period.terminal.stock is not none or @closing_reading is none)
+}
+
+pub spec fn is_opening_at(site: Site, component: Str, opening: Opening, wells: [Kg]) -> Bool {
+  :field(field) = site else return wells.size == 0
+  wells.size == field.wells.size and every w, well in field.wells {
+    wells[w] == held_by(opening.holdings, field.name, well.name, component)
+  }
+}
+
+// Returns the evidence for each component. `products` has each product's kilograms of each.
+pub fn gather_evidence(
+  period: Period,
+  network: Network,
+  opening: Opening,
+  outlooks: [Outlook],
+  products: [List<Kg>],
+) -> List<Evidence> {
+  proved require is_survey_of(outlooks, network, period.components)
+  proved require every parts in products { parts.size == period.components.size }
+  proved require every node in network.nodes {
+    if node.site is :field(field) { field.has_source() }
+  }
+
+  claim result.size == period.components.size and every c, evidence in result {
+    evidence.component == period.components[c]
+      and evidence.is_about(network)
+      and evidence.has_stock_of(period, network, opening)
+      and evidence.products == products.map(parts => parts[c])
+      and evidence.fuel == outlooks.map(outlook => outlook.fuel[c])
+      and evidence.is_supplied == outlooks.map(outlook => outlook.supplied[c] is not none)
+  }
+
+  components = period.components
+  held = components.map(component => opening.total_kg(component.name))
+  closing = stock_reading(period.terminal.stock, outlooks[0], held, components)
+  tests = network.nodes.map(node => {
+    :field(field) = node.site else return List.filled(components.size, List<Estimate?>())
+    well_estimates(field, components)
+  })
+
+  List.filled_by(components.size, c => Evidence {
+    component: components[c],
+    closing_reading: closing[c],
+    products: products.map(parts => parts[c]),
+    is_supplied: outlooks.map(outlook => outlook.supplied[c] is not none),
+    readings: outlooks.map(outlook => outlook.readings[c]),
+    fuel: outlooks.map(outlook => outlook.fuel[c]),
+    well_tests: tests.map(by_component => by_component[c]),
+    opening: network.nodes.map(node => opening_at(node.site, components[c].name, opening)),
+  })
+}
+
+fn opening_at(site: Site, component: Str, opening: Opening) -> List<Kg> {
+  claim is_opening_at(site, component, opening, result)
+
+  :field(field) = site else return []
+  field.wells.map(well => opening.kg(field.name, well.name, component))
+}

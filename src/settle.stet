@@ -1,0 +1,105 @@
+// Checks a period and allocates it, a step at a time. If there are several reasons to refuse it,
+// the order of these steps decides which one is given.
+import ./allocation { has_no_failed_meter, is_allowed, lands_if_short, names_are_known }
+import ./allowance { check_allowances }
+import ./balance { Unsupplied, find_arrived, work_backward }
+import ./books { Books }
+import ./evidence { Evidence, gather_evidence }
+import ./failed_meter { check_meters }
+import ./ledger { Ledger }
+import ./left_out { knows_suppliers }
+import ./network { Network }
+import ./period { Period, check_total }
+import ./problem { Problem }
+import ./stock { Holding, Opening }
+import ./stream
+import ./survey { fuel_reading, survey }
+
+pub fn settle(period: Period, holdings: [Holding]?) -> Books {
+  claim if succeeds {
+    identical(result.period, period) and has_no_failed_meter(period)
+  }
+
+  claim if succeeds {
+    (holdings is none) == (period.terminal.stock is none)
+      and result.opening.holdings == (holdings else [])
+      and names_are_known(result.opening.holdings, period)
+  }
+
+  period.check()
+  network = Network(period)
+  check_meters(period, network)
+  opening = Opening(period, holdings)
+
+  outlooks = survey(network, period.components)
+  products = opening.split_products(period, stream.carried(outlooks[0].supplied))
+  evidence = gather_evidence(period, network, opening, outlooks, products)
+  ledgers = evidence.map(of_one => settle_component(network, of_one))
+
+  // The next period has to be able to open with the closing stock.
+  check_total(closing_place, ledgers.sum(ledger => i128(ledger.closing)))
+  check_allowances(period, opening, ledgers.map(ledger => ledger.products.sum()))
+  Books(period, opening, network, ledgers)
+}
+
+const closing_place = "closing stock"
+
+fn settle_component(network: Network, evidence: Evidence) -> Ledger {
+  proved require evidence.is_about(network)
+  claim if succeeds {
+    result.keeps_rules(network, evidence.component) and result.records(evidence)
+  }
+
+  claim if succeeds {
+    evidence.closing_reading is not none or result.closing <= result.opening
+  }
+
+  (name, line) = (evidence.component.name, evidence.line())
+  if not evidence.is_supplied[0] and 0 < line.opening < line.landed {
+    fail Problem {
+      place: network.nodes[0].site.place(),
+      fault: :short_stock(name, line.landed, line.opening),
+    }
+  }
+
+  arrived = find_arrived(network, evidence.readings, evidence.fuel, line)
+    else fail Problem { place: closing_place, fault: :too_much }
+  outflows = work_backward(
+    network, evidence.readings, evidence.fuel, arrived,
+  ) catch Unsupplied { at, kg } {
+    fail Problem { place: network.nodes[at].site.place(), fault: :unsupplied(name, kg) }
+  }
+
+  Ledger(network, evidence, outflows)
+}
+
+// There's a ledger for each component of a sound period, and they keep the rules between them.
+pub spec fn are_settled(
+  ledgers: [Ledger],
+  period: Period,
+  opening: Opening,
+  network: Network,
+) -> Bool {
+  period.is_sound()
+    and network.follows(period)
+    and ledgers.size == period.components.size
+    and every c, ledger in ledgers {
+      ledger.products.size == period.terminal.products.size
+        and ledger.keeps_rules(network, period.components[c])
+        and ledger.opens_with(network, period.components[c].name, opening)
+    }
+    and (period.terminal.stock is not none
+      or every ledger in ledgers { ledger.opening == 0 and ledger.closing == 0 })
+    and every j, product in period.terminal.products {
+      ledgers.sum(ledger => ledger.products[j]) == product.kg
+    }
+    and every at, node in network.nodes {
+      ledgers.sum(ledger => ledger.fuel[at]) == fuel_reading(node.site)
+    }
+    and knows_suppliers(ledgers, network, period)
+    and every c, ledger in ledgers {
+      is_allowed(period, opening.holdings, c, ledger.products.sum())
+        and (ledger.is_supplied[0]
+          or lands_if_short(period, opening.holdings, c, ledger.products.sum()))
+    }
+}
