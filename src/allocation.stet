@@ -6,13 +6,13 @@ import ./adjustment { Adjustment, adjustments }
 import ./books { exemptions_are_kept, shares_add_up, shortfalls_land_and_are_reported }
 import ./books { stock_is_carried }
 import ./composition { Component, Percent }
-import ./left_out { LeftOut }
 import ./mass { Kg }
 import ./owners { pay_owners }
 import ./period { Field, Junction, Period, Product }
 import ./settle { settle }
 import ./stock { Holding, list_closing }
 import ./supply { has_supplied, total_read }
+import ./traces { LeftOut }
 
 // Kilograms by component name. A component with none is left out.
 pub type Masses = Map<Text, Kg>
@@ -122,9 +122,7 @@ pub fn allocate(period: Period, opening: [Holding]? = none) -> Allocation {
 
   closing = list_closing(fields)
   proof stock_is_carried(books, fields, closing)
-
-  left_out = books.left_out()
-  proof shortfalls_land_and_are_reported(books, junctions, fields.values(), left_out)
+  proof shortfalls_land_and_are_reported(books, junctions, fields.values())
 
   owners = pay_owners(period, fields)
   Allocation {
@@ -133,6 +131,6 @@ pub fn allocate(period: Period, opening: [Holding]? = none) -> Allocation {
     junctions,
     fields,
     owners,
-    left_out,
+    left_out: books.left_out,
   }
 }

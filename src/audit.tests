@@ -3,13 +3,13 @@
 import ./adjustment { Kind }
 import ./allocation { Allocation, FieldShare, Masses }
 import ./composition { Composition }
-import ./left_out { LeftOut }
 import ./lookups { delivered, entry, held, kg, kg_under, landed, left_after_fuel, route, supplies }
 import ./period { Field, Period }
 import ./readings { Analyzed, analyzed_readings, expected_inflow, most_allowed, read_in_all }
 import ./readings { shown_in_products, stated_fractions, supplied_at, tested_flow }
 import ./readings { unstated_fuel_fractions }
 import ./stock { Holding }
+import ./traces { LeftOut }
 
 pub fn audit(period: Period, allocation: Allocation, opening: [Holding] = []) {
   expect allocation.junctions.size == period.junctions.size + 1

@@ -9,42 +9,40 @@ import ./allocation { payers_are_used_up, reports_shortfalls }
 import ./composition { Component }
 import ./fuel { Charge, charged_by, is_burned_by, shares_route }
 import ./ledger { Ledger, honors_exemptions }
-import ./left_out { LeftOut, landed_in, list_left_out, reports_traces, suppliers_by_name }
 import ./mass { Kg }
 import ./network { Network, route_by_name, upstream_by_name }
 import ./period { Field, Period }
 import ./settle { are_settled }
 import ./stock { Holding, Opening, is_from, is_list_of }
 import ./survey { fuel_reading }
+import ./traces { LeftOut, landed_in, reports_left_out, suppliers_by_name }
 
-// A sound period, its opening stock, its network, and a ledger for each of its components.
+// A period that has been settled, with a ledger for each of its components.
 pub type Books {
   pub readonly period: read Period,
   pub readonly opening: Opening,
   network: Network,
   pub readonly ledgers: List<Ledger>,
+  pub readonly left_out: List<LeftOut>,
 }
   claim are_settled(@ledgers, @period, @opening, @network)
+  claim reports_left_out(@left_out, @period, @opening.holdings, @ledgers)
 
 pub fn Books.new(
   period: Period,
   take opening: Opening,
   take network: Network,
   take ledgers: List<Ledger>,
+  take left_out: List<LeftOut>,
 ) -> Books {
   proved require are_settled(ledgers, period, opening, network)
+  proved require reports_left_out(left_out, period, opening.holdings, ledgers)
   claim identical(result.period, period) and result.opening.holdings == opening.holdings
 
-  Books { period, opening, network, ledgers }
+  Books { period, opening, network, ledgers, left_out }
 }
 
 fn Books.name(self, at: Size) -> Str { @network.nodes[at].site.name() }
-
-pub fn Books.left_out(self) -> List<LeftOut> {
-  claim reports_traces(result, @period, @opening, @ledgers)
-
-  list_left_out(@period, @opening, @network, @ledgers)
-}
 
 pub fn Books.balances(self) -> Map<Text, Balance> {
   claim @shows_balances(result, @network.nodes.size)

@@ -63,7 +63,7 @@ fn Composition.weight(self, component: Component) -> F64 {
 }
 
 // The same in whole numbers, for splitting a reading with no error at all.
-fn Composition.exact_weight(self, component: Component) -> Weight {
+pub fn Composition.exact_weight(self, component: Component) -> Weight {
   percent = @percents().get(component.name) else return 0
   if self is :mass_percent(_) or percent == 0 { return percent.units }
   i128(percent.units) * (component.molar_mass else panic("`fault` requires the molar mass")).units
@@ -83,28 +83,4 @@ pub fn Composition.split(self, kg: Kg, components: [Component]) -> List<Kg> {
   claim result.size == components.size and result.sum() == kg
 
   apportion(kg, components.map(component => @exact_weight(component)))
-}
-
-// The same, unless it shows components that weren't supplied, and all that `from_stock` lacks of
-// them is a trace: up to a thousandth of the stream, rounded up. Then they get just that stock, and
-// the supplied ones, if there are any, divide the rest.
-pub fn Composition.split_without_trace(
-  self,
-  kg: Kg,
-  components: [Component],
-  is_supplied: [Bool],
-  from_stock: [Kg],
-) -> List<Kg> {
-  proved require from_stock.size == components.size
-  claim result.size == components.size and result.sum() == kg
-  claim every c, part in result { part >= min(from_stock[c], @split(kg, components)[c]) }
-
-  stated = @split(kg, components)
-  unsupplied = List.filled_by(stated.size, c => if is_supplied[c] { 0 } else { stated[c] }).sum()
-  if unsupplied == 0 or unsupplied - from_stock.sum() > kg.ceil_div(1000) { return stated }
-  weights: List<Weight> =
-    List.filled_by(stated.size, c => if is_supplied[c] { @exact_weight(components[c]) } else { 0 })
-  if weights.all(weight => weight == 0) { return stated }
-  rest = apportion(kg - from_stock.sum(), weights)
-  List.filled_by(stated.size, c => from_stock[c] + rest[c])
 }

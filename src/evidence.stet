@@ -10,6 +10,7 @@ import ./period { Period }
 import ./stock { Opening }
 import ./supply { has_supplied, well_estimates }
 import ./survey { Outlook, is_survey_of, stock_reading }
+import ./traces { Split }
 
 // What was measured of one component. The lists after `products` are by node, and `well_tests` and
 // `opening` then by well. `is_supplied` says whether a field at the node or upstream supplied any.
@@ -80,16 +81,16 @@ pub spec fn is_opening_at(site: Site, component: Str, opening: Opening, wells: [
   }
 }
 
-// Returns the evidence for each component. `products` has each product's kilograms of each.
+// Returns the evidence for each component.
 pub fn gather_evidence(
   period: Period,
   network: Network,
   opening: Opening,
   outlooks: [Outlook],
-  products: [List<Kg>],
+  products: [Split],
 ) -> List<Evidence> {
   proved require is_survey_of(outlooks, network, period.components)
-  proved require every parts in products { parts.size == period.components.size }
+  proved require every split in products { split.kept.size == period.components.size }
   proved require every node in network.nodes {
     if node.site is :field(field) { field.has_source() }
   }
@@ -98,8 +99,8 @@ pub fn gather_evidence(
     evidence.component == period.components[c]
       and evidence.is_about(network)
       and evidence.has_stock_of(period, network, opening)
-      and evidence.products == products.map(parts => parts[c])
-      and evidence.fuel == outlooks.map(outlook => outlook.fuel[c])
+      and evidence.products == products.map(split => split.kept[c])
+      and evidence.fuel == outlooks.map(outlook => outlook.fuel.kept[c])
       and evidence.is_supplied == outlooks.map(outlook => outlook.supplied[c] is not none)
   }
 
@@ -114,10 +115,10 @@ pub fn gather_evidence(
   List.filled_by(components.size, c => Evidence {
     component: components[c],
     closing_reading: closing[c],
-    products: products.map(parts => parts[c]),
+    products: products.map(split => split.kept[c]),
     is_supplied: outlooks.map(outlook => outlook.supplied[c] is not none),
     readings: outlooks.map(outlook => outlook.readings[c]),
-    fuel: outlooks.map(outlook => outlook.fuel[c]),
+    fuel: outlooks.map(outlook => outlook.fuel.kept[c]),
     well_tests: tests.map(by_component => by_component[c]),
     opening: network.nodes.map(node => opening_at(node.site, components[c].name, opening)),
   })

@@ -7,13 +7,12 @@ import ./books { Books }
 import ./evidence { Evidence, gather_evidence }
 import ./failed_meter { check_meters }
 import ./ledger { Ledger }
-import ./left_out { knows_suppliers }
 import ./network { Network }
 import ./period { Period, check_total }
 import ./problem { Problem }
 import ./stock { Holding, Opening }
-import ./stream
 import ./survey { fuel_reading, survey }
+import ./traces { knows_suppliers, list_left_out, split_products }
 
 pub fn settle(period: Period, holdings: [Holding]?) -> Books {
   claim if succeeds {
@@ -32,14 +31,16 @@ pub fn settle(period: Period, holdings: [Holding]?) -> Books {
   opening = Opening(period, holdings)
 
   outlooks = survey(network, period.components)
-  products = opening.split_products(period, stream.carried(outlooks[0].supplied))
+  products = split_products(period, opening, outlooks[0].is_supplied())
   evidence = gather_evidence(period, network, opening, outlooks, products)
   ledgers = evidence.map(of_one => settle_component(network, of_one))
 
   // The next period has to be able to open with the closing stock.
   check_total(closing_place, ledgers.sum(ledger => i128(ledger.closing)))
   check_allowances(period, opening, ledgers.map(ledger => ledger.products.sum()))
-  Books(period, opening, network, ledgers)
+
+  left_out = list_left_out(period, network, products, outlooks.map(outlook => outlook.fuel))
+  Books(period, opening, network, ledgers, left_out)
 }
 
 const closing_place = "closing stock"

@@ -1,8 +1,8 @@
 // The stock in the line, which one period hands on to the next as a list of names.
 import json { Json }
-import ./allocation { FieldShare, Masses, held_by, held_in_all, is_in_stock, kg_of, kg_under }
-import ./allocation { Share, kg_held, lands_if_short, names_are_known }
-import ./mass { Kg, draw }
+import ./allocation { FieldShare, Masses, Share, held_by, held_in_all, kg_held, kg_of, kg_under }
+import ./allocation { names_are_known }
+import ./mass { Kg }
 import ./period { Field, Period, check_total }
 import ./problem { Fault, Problem, place }
 
@@ -99,51 +99,6 @@ spec fn are_wells_of(names: Set<Text>, field: Field) -> Bool {
   every name in names {
     any well in field.wells { well.name == name }
   }
-}
-
-// For each component, whether there's some, and at least what the products' analyses show. Then it
-// counts as supplied ashore, even if no field supplied it in this period.
-pub fn Opening.covers_products(self, period: Period) -> List<Bool> {
-  claim result.size == period.components.size
-  claim every c, component in period.components {
-    result[c] == is_in_stock(period, c, held_in_all(@holdings, component.name))
-  }
-
-  stated = period.terminal.products.map(product => {
-    product.composition.split(product.kg, period.components)
-  })
-
-  List.filled_by(period.components.size, c => {
-    held = @total_kg(period.components[c].name)
-    held > 0 and held >= stated.sum(parts => parts[c])
-  })
-}
-
-// Each product's kilograms of each component. `is_supplied` says which ones a field supplied. If
-// there's only stock of one, and too little, the products divide it all by what each shows.
-pub fn Opening.split_products(self, period: Period, is_supplied: [Bool]) -> List<List<Kg>> {
-  require is_supplied.size == period.components.size
-  claim result.size == period.terminal.products.size and every j, parts in result {
-    parts.size == period.components.size and parts.sum() == period.terminal.products[j].kg
-  }
-
-  claim every c in 0..period.components.size {
-    is_supplied[c] or lands_if_short(period, @holdings, c, result.sum(parts => parts[c]))
-  }
-
-  (components, products) = (period.components[..], period.terminal.products[..])
-  is_in_stock = @covers_products(period)
-  can_land = List.filled_by(components.size, c => is_supplied[c] or is_in_stock[c])
-  stated = products.map(product => product.composition.split(product.kg, components))
-  from_stock = List.filled_by(components.size, c => {
-    var shown = stated.map(parts => parts[c])
-    draw(edit shown, if can_land[c] { 0 } else { @total_kg(components[c].name) })
-  })
-
-  List.filled_by(products.size, j => {
-    own = from_stock.map(by_product => by_product[j])
-    products[j].composition.split_without_trace(products[j].kg, components, can_land, own)
-  })
 }
 
 // The wells' closing stock, in the shares' order.

@@ -7,6 +7,7 @@ import ./period { Fuel, Meter }
 import ./problem { Problem }
 import ./stream { Stream }
 import ./supply { field_doubt, field_readings, field_stream, has_supplied }
+import ./traces { Split, split_analyzed_fuel }
 
 // Each list is by component. `readings` are the node's own measurements of its outflow. `outflow`
 // also weighs those upstream, and `supplied` is what the fields there read, before any fuel.
@@ -18,16 +19,19 @@ pub data Outlook {
   outflow: Stream,
   supplied: Stream,
   doubt: List<F64>,
-  fuel: List<Kg>,
+  fuel: Split,
 }
+
+// For each component, whether a field at the node or upstream of it supplied any.
+pub fn Outlook.is_supplied(self) -> List<Bool> { stream.carried(@supplied) }
 
 pub spec fn fuel_reading(site: Site) -> Int {
   if site is :junction(junction) and junction.fuel is some(fuel) { fuel.kg } else { 0 }
 }
 
 pub spec fn describes(outlook: Outlook, site: Site, components: [Component]) -> Bool {
-  outlook.readings.size == outlook.outflow.size == outlook.fuel.size == components.size
-    and outlook.fuel.sum() == fuel_reading(site)
+  outlook.readings.size == outlook.outflow.size == components.size
+    and outlook.fuel.adds_up_to(fuel_reading(site), components)
     and if site is :field(field) {
       every c, component in components {
         outlook.readings[c].is_empty() != has_supplied(field, component)
@@ -61,7 +65,7 @@ pub spec fn is_survey_of(outlooks: [Outlook], network: Network, components: [Com
 pub fn survey(network: Network, components: [Component]) -> List<Outlook> {
   claim if succeeds { is_survey_of(result, network, components) }
 
-  blank = Outlook { readings: [], outflow: [], supplied: [], doubt: [], fuel: [] }
+  blank = Outlook { readings: [], outflow: [], supplied: [], doubt: [], fuel: Split.whole([]) }
   var outlooks = List.filled(network.nodes.size, blank)
   for at, node in reverse network.nodes {
     outlooks[at] = outlook_at(node.site, outlooks[node.first_inlet..node.end_inlet], components)
@@ -77,7 +81,7 @@ fn outlook_at(site: Site, inlets: [Outlook], components: [Component]) -> Outlook
   var outflow = stream.merge(inlets.map(inlet => inlet.outflow), components.size)
   var supplied = stream.merge(inlets.map(inlet => inlet.supplied), components.size)
   var doubt = stream.add_up(inlets.map(inlet => inlet.doubt), components.size)
-  var fuel = List.filled(components.size, Kg(0))
+  var fuel = Split.whole(List.filled(components.size, 0))
   var readings = List.filled(components.size, List<Estimate>())
   match site {
     :terminal(_) => {}
@@ -91,7 +95,7 @@ fn outlook_at(site: Site, inlets: [Outlook], components: [Component]) -> Outlook
       if junction.fuel is some(burned) {
         fuel = split_fuel(burned, outflow, supplied, components)
           else fail Problem { place: site.place(), fault: :no_gas_to_burn }
-        subtract(edit outflow, fuel)
+        subtract(edit outflow, fuel.kept)
       }
 
       if junction.meter is some(meter) {
@@ -118,19 +122,18 @@ fn topped_up(kg: Kg, expected: Stream, extra: [F64]) -> List<F64> {
 }
 
 // Returns none if the fuel has no composition, and no field supplied any gas to take one from.
-fn split_fuel(fuel: Fuel, inflow: Stream, supplied: Stream, components: [Component]) -> List<Kg>? {
+fn split_fuel(fuel: Fuel, inflow: Stream, supplied: Stream, components: [Component]) -> Split? {
   require inflow.size == components.size
-  claim if result is some(parts) { parts.size == components.size and parts.sum() == fuel.kg }
+  claim if result is some(split) { split.adds_up_to(fuel.kg, components) }
 
   if fuel.composition is some(composition) {
-    no_stock = List.filled(components.size, Kg(0))
-    return composition.split_without_trace(fuel.kg, components, stream.carried(supplied), no_stock)
+    return split_analyzed_fuel(fuel.kg, composition, components, stream.carried(supplied))
   }
 
   // Earlier fuel may have left nothing of the fields' readings but a rounding error.
   fractions = topped_up(fuel.kg, inflow, stream.masses_of(supplied))
   if fuel.kg > 0 and fractions.all(fraction => fraction == 0.0) { return none }
-  apportion_fractions(fuel.kg, fractions)
+  Split.whole(apportion_fractions(fuel.kg, fractions))
 }
 
 // Fuel is taken as exact, so it leaves the variances alone. If the readings don't cover it, the

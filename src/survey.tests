@@ -16,13 +16,13 @@ const unmetered = "3475000±66647 449000±9322 336400±7227 629600±10616 none"
 
 test "a compressor passes on what flows in, less its fuel" {
   outlook = at_hub(_ => {})
-  expect outlook.fuel == [81_000, 9000, 0, 0, 0]
+  expect outlook.fuel.kept == [81_000, 9000, 0, 0, 0]
   expect show(outlook.outflow) == unmetered
 }
 
 test "fuel with no composition is the gas that flows in" {
   outlook = at_hub(p => p.junctions[1].fuel = Fuel { kg: 49_800 })
-  expect outlook.fuel == [35_560, 4580, 3364, 6296, 0]
+  expect outlook.fuel.kept == [35_560, 4580, 3364, 6296, 0]
 }
 
 test "fuel can't come from an empty pipe" {
@@ -144,11 +144,11 @@ test "fuel that the readings don't cover doesn't cancel another field's gas" {
   var period = day()
   period.junctions[1].fuel = Fuel { kg: 100_000_000 }
   period.junctions[0].fuel = Fuel { kg: 100 }
-  expect survey(Network(period), period.components)[1].fuel == [76, 9, 6, 7, 2]
+  expect survey(Network(period), period.components)[1].fuel.kept == [76, 9, 6, 7, 2]
 
   // Without the hub's meter, only Cedar's gas is expected at Tee.
   period.junctions[1].meter = none
-  expect survey(Network(period), period.components)[1].fuel == [82, 7, 4, 3, 4]
+  expect survey(Network(period), period.components)[1].fuel.kept == [82, 7, 4, 3, 4]
 }
 
 // What a meter with no analysis at Hub is taken to have read of gas, oil and H2S.

@@ -75,12 +75,10 @@ pub proof fn shortfalls_land_and_are_reported(
   books: Books,
   balances: Map<Text, Balance>,
   shares: [FieldShare],
-  left_out: [LeftOut],
 ) {
   require books.shows_balances(balances, books.network.nodes.size) and books.are_shares(shares)
-  require reports_traces(left_out, books.period, books.opening, books.ledgers)
   claim lands_short_stock(balances, books.period, books.opening.holdings)
-  claim reports_shortfalls(left_out, shares, books.period, books.opening.holdings)
+  claim reports_shortfalls(books.left_out, shares, books.period, books.opening.holdings)
 
   period = books.period
   suppliers_by_name(books.ledgers, books.network, period, 0)

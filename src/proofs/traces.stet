@@ -1,0 +1,129 @@
+// What a split says, and why listing what the splits left out reports all that the rule asks for.
+part of traces
+
+pub spec fn Split.adds_up_to(self, kg: Int, components: [Component]) -> Bool {
+  @kept.size == @left_out.size == components.size and @kept.sum() == kg
+}
+
+// All that the analysis showed of component number `c` was either kept or left out.
+pub spec fn Split.accounts_for(self, stated: [Kg], c: Int) -> Bool {
+  (@kept.get(c) else 0) + (@left_out.get(c) else 0) == (stated.get(c) else 0)
+}
+
+pub spec fn are_product_splits(
+  splits: [Split],
+  period: Period,
+  opening: [Holding],
+  is_supplied: [Bool],
+) -> Bool {
+  splits.size == period.terminal.products.size
+    and is_supplied.size == period.components.size
+    and every j, product in period.terminal.products {
+      splits[j].adds_up_to(product.kg, period.components)
+    }
+    and every c in 0..period.components.size {
+      is_supplied[c] or lands_if_short(period, opening, c, splits.sum(split => split.kept[c]))
+    }
+    and every j, product in period.terminal.products {
+      every c, component in period.components {
+        is_supplied[c]
+          or is_in_stock(period, c, held_in_all(opening, component.name))
+          or splits[j].accounts_for(product.composition.split(product.kg, period.components), c)
+      }
+    }
+}
+
+spec fn Split.is_listed(
+  self,
+  lines: [LeftOut],
+  site: Str,
+  product: Str?,
+  components: [Component],
+) -> Bool {
+  every c, kg in @left_out {
+    kg == 0
+      or c < components.size and any line in lines {
+        line.site == site
+          and line.product == product
+          and line.component == components[c].name
+          and line.kg == kg
+      }
+  }
+}
+
+pub spec fn lists_all(
+  lines: [LeftOut],
+  period: Period,
+  network: Network,
+  products: [Split],
+  fuel: [Split],
+) -> Bool {
+  products.size == period.terminal.products.size
+    and network.junction_nodes.size == period.junctions.size
+    and every j, product in period.terminal.products {
+      products[j].is_listed(lines, period.terminal.name, product.name, period.components)
+    }
+    and every j, junction in period.junctions {
+      fuel.get(network.junction_nodes[j]) is some(split)
+        and split.is_listed(lines, junction.name, none, period.components)
+    }
+}
+
+// The list has all that's missing from the ledgers of any product or fuel with an analysis.
+pub spec fn reports_left_out(
+  lines: [LeftOut],
+  period: Period,
+  opening: [Holding],
+  ledgers: [Ledger],
+) -> Bool {
+  reports_fuel_traces(lines, period, opening) and every j, product in period.terminal.products {
+    reports_product(lines, period, opening, product, landed_in(ledgers, j))
+  }
+}
+
+pub spec fn landed_in(ledgers: [Ledger], product: Int) -> [Int] {
+  ledgers.map(ledger => ledger.products.get(product) else 0)
+}
+
+pub spec fn knows_suppliers(ledgers: [Ledger], network: Network, period: Period) -> Bool {
+  ledgers.size == period.components.size and every c, ledger in ledgers {
+    has_suppliers(ledger.is_supplied, network, period.components[c])
+  }
+}
+
+pub proof fn suppliers_by_name(ledgers: [Ledger], network: Network, period: Period, at: Size) {
+  require network.follows(period) and knows_suppliers(ledgers, network, period)
+  require at < network.nodes.size and network.nodes[at].site is not :field(_)
+  claim every c, component in period.components {
+    not ledgers[c].is_supplied[at] or was_supplied(period, network.name(at), component)
+  } by {
+    upstream_by_name(network, period, at)
+    if ledgers[c].is_supplied[at] {
+      finds_supplier(ledgers[c].is_supplied, network, period, component, at, at)
+    }
+  }
+}
+
+// Follows the supplied inlets outward from `from`, which passes through `at`, until it finds a
+// field.
+proof fn finds_supplier(
+  is_supplied: [Bool],
+  network: Network,
+  period: Period,
+  component: Component,
+  from: Size,
+  at: Size,
+) {
+  require network.follows(period) and has_suppliers(is_supplied, network, component)
+  require from < network.nodes.size and is_supplied[from] and network.passes_through(from, at)
+  claim any f, field in period.fields {
+    network.passes_through(network.field_nodes[f], at) and has_supplied(field, component)
+  }
+
+  decreases network.nodes.size - from
+
+  node = network.nodes[from]
+  if is_supplied[node.first_inlet..node.end_inlet].find(true) is some(offset) {
+    finds_supplier(is_supplied, network, period, component, node.first_inlet + offset, at)
+  }
+}
