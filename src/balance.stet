@@ -4,8 +4,14 @@ import ./mass { Kg }
 import ./network { Network, Node }
 import ./response { Response, max_flow_kg, share_out }
 
-// This much had to flow into a node, and nothing upstream supplied any.
-pub data Unsupplied { at: Size, kg: Kg }
+// The node is a field that has a reading, or such a field is upstream of it.
+pub spec fn is_fed(network: Network, readings: [List<Estimate>], at: Int) -> Bool {
+  decreases max(network.nodes.size - at, 0)
+
+  node = network.nodes.get(at) else return false
+  if node.site is :field(_) { return readings.get(at) is some(own) and own.size > 0 }
+  any inlet in node.first_inlet..node.end_inlet { is_fed(network, readings, inlet) }
+}
 
 pub spec fn is_balanced(node: Node, flows: [Kg], outflow: Int, fuel: Int) -> Bool {
   node.site is :field(_)
@@ -22,13 +28,12 @@ pub fn work_backward(
   arrived: Kg,
 ) -> List<Kg> {
   require readings.size == fuel.size == network.nodes.size
-  claim if succeeds {
-    result.size == network.nodes.size
-      and result[0] == arrived
-      and every at, node in network.nodes { is_balanced(node, result, result[at], fuel[at]) }
-      and every at, node in network.nodes {
-        if node.site is :field(_) and readings[at].is_empty() { result[at] == 0 }
-      }
+  proved require arrived == 0 or is_fed(network, readings, 0)
+  proved require every at, kg in fuel { kg == 0 or is_fed(network, readings, at) }
+  claim result.size == network.nodes.size and result[0] == arrived
+  claim every at, node in network.nodes { is_balanced(node, result, result[at], fuel[at]) }
+  claim every at, node in network.nodes {
+    if node.site is :field(_) and readings[at].is_empty() { result[at] == 0 }
   }
 
   responses = respond(network, readings, fuel)
@@ -42,10 +47,7 @@ pub fn work_backward(
     }
 
     if node.site is :field(_) { continue }
-    inflow = flows[at] + fuel[at]
-    inlets = responses[node.first_inlet..node.end_inlet]
-    if inflow > 0 and inlets.all(inlet => inlet.is_empty()) { fail Unsupplied { at, kg: inflow } }
-    flows.append(share_out(inflow, inlets))
+    flows.append(share_out(flows[at] + fuel[at], responses[node.first_inlet..node.end_inlet]))
   }
 
   flows
@@ -76,9 +78,7 @@ pub fn find_arrived(network: Network, readings: [List<Estimate>], fuel: [Kg], li
 fn respond(network: Network, readings: [List<Estimate>], fuel: [Kg]) -> List<Response> {
   require readings.size == fuel.size == network.nodes.size
   claim result.size == network.nodes.size
-  claim every at, node in network.nodes {
-    if node.site is :field(_) { result[at].is_empty() == readings[at].is_empty() }
-  }
+  claim every at, stream in result { stream.is_empty() != is_fed(network, readings, at) }
 
   var responses = List.filled(network.nodes.size, Response())
   for at, node in reverse network.nodes {

@@ -12,16 +12,11 @@ test "a discrepancy is passed back through each junction, with the fuel added on
 test "a component goes only to the branch that supplied it" {
   readings = [near(10, 1), near(10, 1), [], near(10, 1), [], []]
   expect work_backward(Network(day()), readings, [0; 6], 25) == [25, 25, 0, 25, 0, 0]
-  expect work_backward(Network(day()), readings, [0, 0, 7, 0, 0, 0], 25) fails Unsupplied {
-    at: 2,
-    kg: 7,
-  }
 }
 
-test "a component that nobody supplied can't have landed" {
+test "nothing flows of a component that nobody supplied" {
   readings = List.filled(6, List<Estimate>())
   expect work_backward(Network(day()), readings, [0; 6], 0) == [0; 6]
-  expect work_backward(Network(day()), readings, [0; 6], 1) fails Unsupplied { at: 0, kg: 1 }
 }
 
 // Cedar reads 1000 ± 20 kg, and Alder reads 1000 ± 10 kg and burns 30 kg.

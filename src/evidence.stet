@@ -25,11 +25,12 @@ pub data Evidence {
   opening: List<List<Kg>>,
 }
 
+// If no field supplied the component, none can have joined the stock, whatever its reading shows.
 pub fn Evidence.line(self) -> Line {
   Line {
     opening: @opening.sum(held => held.sum()),
     landed: @products.sum(),
-    reading: @closing_reading,
+    reading: if @is_supplied[0] { @closing_reading } else { none },
   }
 }
 

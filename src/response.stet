@@ -40,6 +40,8 @@ pub fn merge(streams: [Response]) -> Response {
 
 // Nothing flows on until the level is high enough to cover the fuel.
 pub fn less_fuel(take inflow: Response, fuel: Kg) -> Response {
+  claim result.size == (old inflow).size
+
   if fuel == 0 or inflow.is_empty() { return inflow }
   level = find_level(F64(fuel), inflow)
   for edit ramp in inflow {
@@ -52,6 +54,8 @@ pub fn less_fuel(take inflow: Response, fuel: Kg) -> Response {
 // To move a metered stream, the level has to move the meter as well as the readings behind it. This
 // is `Estimate.combine`, for each stretch between two thresholds.
 pub fn metered(upstream: Response, meter: Estimate) -> Response {
+  claim result.is_empty() == upstream.is_empty()
+
   var ramps = Response(), kg = 0.0, variance = 0.0
   for i, ramp in upstream {
     if i > 0 {

@@ -2,7 +2,7 @@
 // the order of these steps decides which one is given.
 import ./allocation { has_no_failed_meter, is_allowed, lands_if_short, names_are_known }
 import ./allowance { check_allowances }
-import ./balance { Unsupplied, find_arrived, work_backward }
+import ./balance { find_arrived, work_backward }
 import ./books { Books }
 import ./evidence { Evidence, gather_evidence }
 import ./failed_meter { check_meters }
@@ -12,7 +12,7 @@ import ./period { Period, check_total }
 import ./problem { Problem }
 import ./stock { Holding, Opening }
 import ./survey { fuel_reading, survey }
-import ./traces { knows_suppliers, list_left_out, split_products }
+import ./traces { check_origins, has_origins, knows_suppliers, list_left_out, split_products }
 
 pub fn settle(period: Period, holdings: [Holding]?) -> Books {
   claim if succeeds {
@@ -51,26 +51,16 @@ fn settle_component(network: Network, evidence: Evidence) -> Ledger {
     result.keeps_rules(network, evidence.component) and result.records(evidence)
   }
 
+  claim if succeeds { has_origins(evidence) }
   claim if succeeds {
     evidence.closing_reading is not none or result.closing <= result.opening
   }
 
-  (name, line) = (evidence.component.name, evidence.line())
-  if not evidence.is_supplied[0] and 0 < line.opening < line.landed {
-    fail Problem {
-      place: network.nodes[0].site.place(),
-      fault: :short_stock(name, line.landed, line.opening),
-    }
-  }
-
-  arrived = find_arrived(network, evidence.readings, evidence.fuel, line)
+  arrived = find_arrived(network, evidence.readings, evidence.fuel, evidence.line())
     else fail Problem { place: closing_place, fault: :too_much }
-  outflows = work_backward(
-    network, evidence.readings, evidence.fuel, arrived,
-  ) catch Unsupplied { at, kg } {
-    fail Problem { place: network.nodes[at].site.place(), fault: :unsupplied(name, kg) }
-  }
+  check_origins(network, evidence)
 
+  outflows = work_backward(network, evidence.readings, evidence.fuel, arrived)
   Ledger(network, evidence, outflows)
 }
 

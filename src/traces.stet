@@ -1,16 +1,21 @@
 // The rule for a component that an analysis shows, but that no field upstream supplied. Ashore, the
 // opening stock makes up what it can. If the rest is a trace, it's left out of the reading and
-// reported.
+// reported. Otherwise the period is refused.
+//
+// Each reading is split first, and `check_origins` refuses afterward, since a refusal is about one
+// component in all the products together.
 part proofs/traces
 
 import json { Json }
 import ./allocation { held_in_all, is_in_stock, lands_if_short, reports_fuel_traces }
 import ./allocation { reports_product, was_supplied }
 import ./composition { Component, Composition }
+import ./evidence { Evidence }
 import ./ledger { Ledger, has_suppliers }
 import ./mass { Kg, Weight, apportion, draw }
 import ./network { Network, upstream_by_name }
 import ./period { Period }
+import ./problem { Fault, Problem }
 import ./stock { Holding, Opening }
 import ./supply { has_supplied }
 
@@ -110,7 +115,7 @@ fn split_reading(
     if origins[c].is_ample() { composition.exact_weight(components[c]) } else { 0 }
   })
 
-  // Otherwise nothing is left out, and the period is refused for what's missing.
+  // A reading that can't lose what's missing keeps it, and `check_origins` then refuses the period.
   can_leave_out = is_trace(missing.sum(), kg) and weights.any(weight => weight > 0)
   if not can_leave_out { return Split.whole(stated) }
 
@@ -119,6 +124,30 @@ fn split_reading(
 }
 
 fn is_trace(missing_kg: Kg, reading_kg: Kg) -> Bool { missing_kg <= reading_kg.ceil_div(1000) }
+
+// Refuses a period whose products or fuel kept more of one component than there is. That happens if
+// it was more than a trace, or if making up another's trace scaled it past its stock.
+pub fn check_origins(network: Network, evidence: Evidence) {
+  proved require evidence.is_about(network)
+  claim succeeds == has_origins(evidence)
+
+  (name, line) = (evidence.component.name, evidence.line())
+  if not evidence.is_supplied[0] and line.landed > line.opening {
+    fault: Fault = if line.opening == 0 {
+      :unsupplied(name, line.landed)
+    } else {
+      :short_stock(name, line.landed, line.opening)
+    }
+
+    fail Problem { place: network.nodes[0].site.place(), fault }
+  }
+
+  for at, kg in evidence.fuel {
+    if kg > 0 and not evidence.is_supplied[at] {
+      fail Problem { place: network.nodes[at].site.place(), fault: :unsupplied(name, kg) }
+    }
+  }
+}
 
 // `site` names the terminal, or for fuel, which has no `product`, the junction that burned it.
 pub data LeftOut is Json { site: Text, product: Text?, component: Text, kg: Kg }

@@ -3,8 +3,9 @@ import ./audit { audit }
 import ./composition { Composition, Millionths, Percent }
 import ./noisy_periods { mixed_period, with_traces }
 import ./period { Fuel, Junction, Period, Product, Reading }
-import ./samples { by_mass, closed_well, east_and_west, holding, liquids, open_well, pure }
-import ./samples { shut_in_field, simple_field, simple_period, verdict, with_stock }
+import ./samples { by_mass, closed_well, compressor, day, east_and_west, holding, liquids }
+import ./samples { open_well, pure, shut_in_field, simple_field, simple_period, verdict }
+import ./samples { with_stock }
 import ./statement { statement }
 
 test "a trace in a product or in fuel is left out, and the statement ends by saying so" {
@@ -366,4 +367,33 @@ test "leaving out a trace can't scale a component up past the stock that there i
   period.terminal.products[0].composition = by_mass([("gas", 49.98), ("oil", 50), ("H2S", 0.02)])
   expect verdict(period, [holding("West", 5001, "oil")]) == "accepted"
   expect verdict(period, [holding("West", 5000, "oil")]).contains(`5,001 kg of "oil"`)
+}
+
+// Only the second field supplies any oil, and it joins below Hub.
+test "even a kilogram with no origin is refused, where it landed or was burned" {
+  fields = [simple_field("East", "Hub", 1000), simple_field("Oily", "Shore", 10, 1, pure("oil"))]
+  burning = simple_period(1000, fields, [compressor("Hub", "Shore", 7, pure("oil"))])
+  expect allocate(burning) fails Problem { place: `junction "Hub"`, fault: :unsupplied("oil", 7) }
+  expect allocate(east_and_west(1, 0, 0)) fails Problem {
+    place: `terminal "Shore"`,
+    fault: :unsupplied("gas", 1),
+  }
+}
+
+test "a component that landed but wasn't supplied is refused" {
+  var period = day()
+  period.fields[2].meters[0].composition = pure("methane")
+  expect allocate(period) fails Problem {
+    place: `terminal "Shore"`,
+    fault: :unsupplied("CO2", 118_000),
+  }
+}
+
+test "fuel can't hold a component that only joins further down" {
+  var period = day()
+  period.junctions[1].fuel = Fuel { kg: 5, composition: pure("CO2") }
+  expect allocate(period) fails Problem {
+    place: `junction "North hub"`,
+    fault: :unsupplied("CO2", 5),
+  }
 }

@@ -33,6 +33,14 @@ pub spec fn are_product_splits(
     }
 }
 
+// All that landed was supplied or in stock, and all that was burned was supplied.
+pub spec fn has_origins(evidence: Evidence) -> Bool {
+  evidence.is_supplied.size == evidence.fuel.size > 0
+    and (evidence.is_supplied[0]
+      or evidence.products.sum() <= evidence.opening.sum(held => held.sum()))
+    and every at, kg in evidence.fuel { kg == 0 or evidence.is_supplied[at] }
+}
+
 spec fn Split.is_listed(
   self,
   lines: [LeftOut],
