@@ -52,7 +52,11 @@ pub fn Books.balances(self) -> Map<Text, Balance> {
   for at, node in @network.nodes {
     invariant @shows_balances(balances, at)
 
-    if node.site is not :field(_) { balances[@name(at)] = @balance(at) }
+    match node.site {
+      :terminal(_) => balances[@name(at)] = @terminal_balance()
+      :junction(_) => balances[@name(at)] = @junction_balance(at)
+      :field(_) => {}
+    }
   }
 
   balances
@@ -80,52 +84,80 @@ pub spec fn Books.is_balance_at(self, balance: Balance, at: Size) -> Bool {
     and every name, _ in balance.inflows { @period.has_pipe(name, @name(at)) }
     and every c, component in @period.components {
       kg_of(balance.fuel, component.name) == @ledgers[c].fuel[at]
-        and kg_of(balance.outflow, component.name)
-          == (if at == 0 { @ledgers[c].products.sum() } else { @ledgers[c].outflows[at] })
-        and kg_held(balance.opening, component.name)
-          == (if at == 0 { @ledgers[c].opening } else { 0 })
-        and kg_held(balance.closing, component.name)
-          == (if at == 0 { @ledgers[c].closing } else { 0 })
+        and if at == 0 {
+          kg_of(balance.outflow, component.name) == @ledgers[c].products.sum()
+            and kg_held(balance.opening, component.name) == @ledgers[c].opening
+            and kg_held(balance.closing, component.name) == @ledgers[c].closing
+        } else {
+          kg_of(balance.outflow, component.name) == @ledgers[c].outflows[at]
+            and kg_held(balance.opening, component.name) == 0
+            and kg_held(balance.closing, component.name) == 0
+        }
         and every inlet in @network.nodes[at].first_inlet..@network.nodes[at].end_inlet {
           kg_under(balance.inflows, @name(inlet), component.name) == @ledgers[c].outflows[inlet]
         }
     }
 }
 
-fn Books.balance(self, at: Size) -> Balance {
-  proved require at < @network.nodes.size and @network.nodes[at].site is not :field(_)
+// The terminal holds the stock, and what leaves it is the products, and not what arrived there.
+fn Books.terminal_balance(self) -> Balance {
+  claim @is_balance_at(result, 0)
+
+  Balance {
+    inflows: @inflows(0),
+    fuel: by_component(@period.components, @ledgers.map(ledger => ledger.fuel[0])),
+    outflow: by_component(@period.components, @ledgers.map(ledger => ledger.products.sum())),
+    opening: @stock(@ledgers.map(ledger => ledger.opening)),
+    closing: @stock(@ledgers.map(ledger => ledger.closing)),
+  }
+}
+
+fn Books.junction_balance(self, at: Size) -> Balance {
+  proved require 0 < at < @network.nodes.size and @network.nodes[at].site is not :field(_)
   claim @is_balance_at(result, at)
+
+  no_stock = @stock(List.filled(@ledgers.size, 0))
+  Balance {
+    inflows: @inflows(at),
+    fuel: by_component(@period.components, @ledgers.map(ledger => ledger.fuel[at])),
+    outflow: by_component(@period.components, @ledgers.map(ledger => ledger.outflows[at])),
+    opening: no_stock,
+    closing: no_stock,
+  }
+}
+
+// What flows into node `at`, by the name of each inlet.
+fn Books.inflows(self, at: Size) -> Map<Text, Masses> {
+  proved require at < @network.nodes.size
+  claim @shows_inflows(result, at, @network.nodes[at].end_inlet)
 
   node = @network.nodes[at]
   components = @period.components
   var inflows = Map<Text, Masses>()
   for next in node.first_inlet..node.end_inlet {
-    invariant every name, masses in inflows {
-      has_only(masses, components) and @period.has_pipe(name, @name(at))
-    }
-
+    invariant @shows_inflows(inflows, at, next)
     invariant every later in next..node.end_inlet { not inflows.has(@name(later)) }
-    invariant every c, component in components {
-      inflows.values().sum(masses => kg_of(masses, component.name))
-          == @ledgers[c].outflows[node.first_inlet..next].sum()
-        and every inlet in node.first_inlet..next {
-          kg_under(inflows, @name(inlet), component.name) == @ledgers[c].outflows[inlet]
-        }
-    }
 
     inflows[@name(next)] = by_component(components, @ledgers.map(ledger => ledger.outflows[next]))
   }
 
-  // What leaves the terminal is the products, and not what arrived there.
-  outflow: List<Kg> =
-    @ledgers.map(ledger => if at == 0 { ledger.products.sum() } else { ledger.outflows[at] })
-  Balance {
-    inflows,
-    fuel: by_component(components, @ledgers.map(ledger => ledger.fuel[at])),
-    outflow: by_component(components, outflow),
-    opening: @stock(@ledgers.map(ledger => if at == 0 { ledger.opening } else { 0 })),
-    closing: @stock(@ledgers.map(ledger => if at == 0 { ledger.closing } else { 0 })),
-  }
+  inflows
+}
+
+// It covers the inlets of node `at` that come before node `end`.
+spec fn Books.shows_inflows(self, inflows: Map<Text, Masses>, at: Size, end: Size) -> Bool {
+  node = @network.nodes.get(at) else return false
+  node.first_inlet <= end <= node.end_inlet
+    and every name, masses in inflows {
+      has_only(masses, @period.components) and @period.has_pipe(name, @name(at))
+    }
+    and every c, component in @period.components {
+      inflows.values().sum(masses => kg_of(masses, component.name))
+          == @ledgers[c].outflows[node.first_inlet..end].sum()
+        and every inlet in node.first_inlet..end {
+          kg_under(inflows, @name(inlet), component.name) == @ledgers[c].outflows[inlet]
+        }
+    }
 }
 
 fn Books.stock(self, amounts: [Kg]) -> Masses? {
