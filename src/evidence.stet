@@ -7,9 +7,9 @@ import ./ledger { has_suppliers }
 import ./mass { Kg }
 import ./network { Network, Site }
 import ./period { Period }
-import ./stock { Opening }
+import ./stock { Opening, closing_reading }
 import ./supply { has_supplied, well_estimates }
-import ./survey { Outlook, is_survey_of, stock_reading }
+import ./survey { Outlook, is_survey_of }
 import ./traces { Split }
 
 // What was measured of one component. The lists after `products` are by node, and `well_tests` and
@@ -102,12 +102,12 @@ pub fn gather_evidence(
       and evidence.has_stock_of(period, network, opening)
       and evidence.products == products.map(split => split.kept[c])
       and evidence.fuel == outlooks.map(outlook => outlook.fuel.kept[c])
-      and evidence.is_supplied == outlooks.map(outlook => outlook.supplied[c] is not none)
+      and evidence.is_supplied == outlooks.map(outlook => outlook.outflow.supplied[c] is not none)
   }
 
   components = period.components
   held = components.map(component => opening.total_kg(component.name))
-  closing = stock_reading(period.terminal.stock, outlooks[0], held, components)
+  closing = closing_reading(period.terminal.stock, outlooks[0].outflow, held, components)
   tests = network.nodes.map(node => {
     :field(field) = node.site else return List.filled(components.size, List<Estimate?>())
     well_estimates(field, components)
@@ -117,7 +117,7 @@ pub fn gather_evidence(
     component: components[c],
     closing_reading: closing[c],
     products: products.map(split => split.kept[c]),
-    is_supplied: outlooks.map(outlook => outlook.supplied[c] is not none),
+    is_supplied: outlooks.map(outlook => outlook.outflow.supplied[c] is not none),
     readings: outlooks.map(outlook => outlook.readings[c]),
     fuel: outlooks.map(outlook => outlook.fuel.kept[c]),
     well_tests: tests.map(by_component => by_component[c]),

@@ -1,11 +1,16 @@
 import ./allocation { Allocation, allocate }
 import ./audit { audit }
-import ./composition { Component, Composition }
+import ./composition { Component, Composition, Millionths }
 import ./lookups { entry }
+import ./mass { Kg }
+import ./network { Network }
 import ./noisy_periods { one_vague_period }
-import ./period { FieldMeter, Fuel, Junction, Meter, Period, Reading }
+import ./period { Field, FieldMeter, Fuel, Junction, Meter, Period, Reading }
 import ./random_periods { random_period }
-import ./samples { day, liquids, produced_by_field, pure, simple_field, simple_period, two_fields }
+import ./samples { by_mass, day, liquids, produced_by_field, pure, simple_field, simple_period }
+import ./samples { two_fields }
+import ./statement { statement }
+import ./survey { survey }
 
 // Low reads far too little, and the meter after its compressor says that 1000 kg came through.
 fn understated(fuel_kg: Reading) -> Period {
@@ -111,4 +116,97 @@ test "where there's only one gas, leaving out its analysis changes nothing" (see
   period = random_period(seed)
   expect allocated_or_none(all_methane(period, none))
     == allocated_or_none(all_methane(period, pure("methane")))
+}
+
+// A and B each read 100,000 kg, and only A's passes Hub.
+fn beside_hub(sales_kg: Kg, mixture: Composition, meter: Meter, fuel: Fuel? = none) -> Period {
+  fields = [
+    simple_field("A", "Hub", 100_000, 1, mixture),
+    simple_field("B", "Shore", 100_000, 1, mixture),
+  ]
+  hub = Junction { name: "Hub", flows_to: "Shore", meter, fuel }
+  var period = simple_period(sales_kg, fields, [hub])
+  period.terminal.products[0].composition = mixture
+  period
+}
+
+test "a faint component in a junction's analysis doesn't give a field's oil away" {
+  faint = by_mass([("gas", 99.99), ("oil", 0.01)])
+  meter = Meter { kg: 100_000, uncertainty_percent: 1, composition: faint }
+  period = beside_hub(200_000, by_mass([("gas", 99.5), ("oil", 0.5)]), meter)
+  expect allocate(period).fields.map((_, field) => field.total.produced["oil"]) == [500, 500]
+  expect statement(period, allocate(period)) == """
+    Owner       sales
+    A Co      100,162
+      A / A1  100,162
+    B Co       99,838
+      B / B1   99,838
+
+    Field  produced  fuel    sales
+    A       100,162     0  100,162
+      A1    100,162     0  100,162
+    B        99,838     0   99,838
+      B1     99,838     0   99,838
+
+    Junction       in  fuel      out
+    Shore     200,000     0  200,000
+    Hub       100,162     0  100,162
+
+    Measurement           measured  uncertainty  allocated  change
+    Hub (junction meter)   100,000        1,000    100,162     162
+    A (field meters)       100,000        1,000    100,162     162
+    A / A1 (well test)     100,000       10,000    100,162     162
+    B (field meters)       100,000        1,000     99,838    -162
+    B / B1 (well test)     100,000       10,000     99,838    -162
+
+    """
+}
+
+test "a meter that's stuck at 1 kg behind enough fuel is ignored, and marked" {
+  meter = Meter { kg: 1, uncertainty_percent: 1 }
+  period = beside_hub(190_000, pure("gas"), meter, Fuel { kg: 10_000 })
+  expect statement(period, allocate(period)) == """
+    Owner       sales
+    A Co       90,000
+      A / A1   90,000
+    B Co      100,000
+      B / B1  100,000
+
+    Field  produced    fuel    sales
+    A       100,000  10,000   90,000
+      A1    100,000  10,000   90,000
+    B       100,000       0  100,000
+      B1    100,000       0  100,000
+
+    Junction       in    fuel      out
+    Shore     190,000       0  190,000
+    Hub       100,000  10,000   90,000
+
+    Measurement           measured  uncertainty  allocated  change
+    Hub (junction meter)         1            0     90,000  89,999  suspect
+    A (field meters)       100,000        1,000    100,000       0
+    A / A1 (well test)     100,000       10,000    100,000       0
+    B (field meters)       100,000        1,000    100,000       0
+    B / B1 (well test)     100,000       10,000    100,000       0
+
+    """
+}
+
+type Tenth = Int where 2 <= it <= 10_000_000_000
+type OilPercent = Int where 1 <= it <= 99
+
+test "a meter is believed down to exactly a tenth of each component, and no further" (
+  tenth: Tenth,
+  oil_percent: OilPercent,
+  is_analyzed: Bool,
+) {
+  mixture = by_mass([("gas", Millionths(100 - oil_percent)), ("oil", Millionths(oil_percent))])
+  for (kg, believed) in [(tenth, [1, 1, 0]), (tenth - 1, [0, 0, 0])] {
+    composition = if is_analyzed { mixture } else { none }
+    meter = Meter { kg, uncertainty_percent: 1, composition }
+    hub = Junction { name: "Hub", flows_to: "Shore", meter }
+    var period = simple_period(0, [simple_field("East", "Hub", 1000, 1, mixture)], [hub])
+    period.fields[0].meters[0].kg = 10 * tenth
+    expect survey(Network(period), period.components)[1].readings.map(all => all.size) == believed
+  }
 }

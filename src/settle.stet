@@ -31,7 +31,7 @@ pub fn settle(period: Period, holdings: [Holding]?) -> Books {
   opening = Opening(period, holdings)
 
   outlooks = survey(network, period.components)
-  products = split_products(period, opening, outlooks[0].is_supplied())
+  products = split_products(period, opening, outlooks[0].outflow.is_supplied())
   evidence = gather_evidence(period, network, opening, outlooks, products)
   ledgers = evidence.map(of_one => settle_component(network, of_one))
 

@@ -2,9 +2,13 @@
 import json { Json }
 import ./allocation { FieldShare, Masses, Share, held_by, held_in_all, kg_held, kg_of, kg_under }
 import ./allocation { names_are_known }
+import ./composition { Component }
+import ./flow { Flow }
 import ./mass { Kg }
-import ./period { Field, Period, check_total }
+import ./mixture
+import ./period { Field, Meter, Period, check_total }
 import ./problem { Fault, Problem, place }
+import ./stream { Stream }
 
 // What one well has in the line of one component.
 pub data Holding is Json { field: Text, well: Text, component: Text, kg: Kg }
@@ -99,6 +103,19 @@ spec fn are_wells_of(names: Set<Text>, field: Field) -> Bool {
   every name in names {
     any well in field.wells { well.name == name }
   }
+}
+
+// What the line's reading says that it closed with. `opening` is by component. Unlike a junction
+// meter's, a zero is believed outright, so a component that has no estimate has no new stock at
+// all.
+pub fn closing_reading(
+  stock: Meter?,
+  ashore: Flow,
+  opening: [Kg],
+  components: [Component],
+) -> Stream {
+  meter = stock else return stream.nothing(components.size)
+  stream.of_meter(meter, components, () => mixture.of_stock(meter.kg, ashore, opening))
 }
 
 // The wells' closing stock, in the shares' order.

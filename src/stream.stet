@@ -1,7 +1,7 @@
 // A stream, as an estimate for each component.
 import ./composition { Component, Composition }
 import ./estimate { Estimate, sum_of }
-import ./period { Uncertainty }
+import ./period { Meter, Uncertainty }
 
 // In the order of the period's components. One that the stream doesn't carry at all is none.
 pub type Stream = List<Estimate?>
@@ -23,8 +23,17 @@ pub fn analyzed(
   })
 }
 
+// What a junction's meter or the stock's shows. With no analysis, it has the mass fractions that
+// `guess` gives. The caller decides whether a component that it doesn't show is absent or unknown.
+pub fn of_meter(meter: Meter, components: [Component], guess: fn() -> List<F64>) -> Stream {
+  if meter.kg == 0 { return nothing(components.size) }
+  composition =
+    meter.composition else return assumed(F64(meter.kg), meter.uncertainty_percent, guess())
+  analyzed(F64(meter.kg), meter.uncertainty_percent, composition, components)
+}
+
 // A measurement with no analysis, which is taken to have the given mass fractions.
-pub fn assumed(kg: F64, uncertainty: Uncertainty, fractions: [F64]) -> Stream {
+fn assumed(kg: F64, uncertainty: Uncertainty, fractions: [F64]) -> Stream {
   claim result.size == fractions.size
 
   fractions.map(fraction => {

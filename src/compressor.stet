@@ -1,0 +1,34 @@
+// Splits a compressor's fuel into components, and takes it out of the flow.
+import ./composition { Component }
+import ./flow { Flow }
+import ./mass { apportion_fractions }
+import ./mixture
+import ./period { Fuel }
+import ./traces { Split, split_analyzed_fuel }
+
+// Returns none if the fuel has no analysis, and no field supplied any gas to take a mixture from.
+pub fn take_fuel(edit flow: Flow, fuel: Fuel, components: [Component]) -> Split? {
+  split = try split_fuel(fuel, flow, components)
+
+  // Fuel is taken as exact, so it leaves the variances alone. If the readings don't cover it, the
+  // estimate is that nothing flows on, since a negative one would cancel other fields' gas
+  // downstream.
+  for c, edit part in flow.expected {
+    if edit part is some(estimate) { estimate.kg = max(estimate.kg - F64(split.kept[c]), 0.0) }
+  }
+
+  split
+}
+
+fn split_fuel(fuel: Fuel, flow: Flow, components: [Component]) -> Split? {
+  require flow.expected.size == flow.supplied.size == components.size
+  claim if result is some(split) { split.adds_up_to(fuel.kg, components) }
+
+  if fuel.composition is some(composition) {
+    return split_analyzed_fuel(fuel.kg, composition, components, flow.is_supplied())
+  }
+
+  fractions = mixture.of_fuel(fuel.kg, flow)
+  if fuel.kg > 0 and fractions.all(fraction => fraction == 0.0) { return none }
+  Split.whole(apportion_fractions(fuel.kg, fractions))
+}
