@@ -1,7 +1,7 @@
 // Where one component of a field's or a well's opening stock and production went.
 import ./estimate { Estimate, divide }
 import ./fuel { Charge, Parcel }
-import ./mass { Kg, Ranks, distribute, draw, draw_from_rows }
+import ./mass { Kg, Ranks, Ties, distribute, draw, draw_from_rows }
 
 // `products` is in the order of the terminal's products.
 pub data Account { opening: Kg, produced: Kg, fuel: List<Charge>, products: List<Kg>, closing: Kg }
@@ -54,12 +54,7 @@ pub fn total_of(wells: [Drawdown]) -> Drawdown {
 
 // Makes up the products from the stock that landed, and then from what each parcel has left after
 // fuel, in proportion. The rest stays in the line. It serves for fields and for wells alike.
-pub fn deliver(
-  parcels: [Parcel],
-  stock: [Drawdown],
-  products: [Kg],
-  ranks: Ranks? = none,
-) -> List<Account> {
+pub fn deliver(parcels: [Parcel], stock: [Drawdown], products: [Kg], ties: Ties) -> List<Account> {
   proved require stock.size == parcels.size
   proved require 0
     <= products.sum() - stock.sum(held => held.landed)
@@ -78,8 +73,8 @@ pub fn deliver(
     == stock.sum(held => held.opening) + parcels.sum(parcel => parcel.left)
 
   var left = parcels.map(parcel => parcel.left)
-  fresh = draw(edit left, products.sum() - stock.sum(held => held.landed), ranks)
-  rows = distribute(List.filled_by(stock.size, i => stock[i].landed + fresh[i]), products, ranks)
+  fresh = draw(edit left, products.sum() - stock.sum(held => held.landed), ties)
+  rows = distribute(List.filled_by(stock.size, i => stock[i].landed + fresh[i]), products, ties)
   List.filled_by(parcels.size, i => Account {
     opening: stock[i].opening,
     produced: parcels[i].charges.sum(charge => charge.kg) + parcels[i].left,
@@ -106,13 +101,13 @@ pub fn Account.trace_to_wells(self, wells: [Estimate?], stock: [Drawdown]) -> Li
 
   burned: List<Kg> = @fuel.map(charge => charge.kg)
   produced = divide(@produced, wells)
-  rows = distribute(produced, burned + [@produced - burned.sum()])
+  rows = distribute(produced, burned + [@produced - burned.sum()], :first_listed)
   parcels = rows.map(row => Parcel {
     charges: List.filled_by(@fuel.size, j => Charge { ..@fuel[j], kg: row[j] }),
     left: row[@fuel.size],
   })
 
-  parts = deliver(parcels, stock, @products)
+  parts = deliver(parcels, stock, @products, :first_listed)
   prove every w, part in parts { part.produced == produced[w] } by {
     prove part.burned() == rows[w][..@fuel.size].sum()
   }

@@ -82,5 +82,5 @@ pub fn Composition.mass_fractions(self, components: [Component]) -> List<F64> {
 pub fn Composition.split(self, kg: Kg, components: [Component]) -> List<Kg> {
   claim result.size == components.size and result.sum() == kg
 
-  apportion(kg, components.map(component => @exact_weight(component)))
+  apportion(kg, components.map(component => @exact_weight(component)), :first_listed)
 }

@@ -16,7 +16,7 @@ pub fn divide_among_owners(wells: [Kg], equities: [Percent]) -> List<List<Kg>> {
   }
 
   weights: List<Weight> = equities.map(equity => equity.units)
-  distribute(wells, apportion(wells.sum(), weights))
+  distribute(wells, apportion(wells.sum(), weights, :first_listed), :first_listed)
 }
 
 // 100%, in a Percent's units.

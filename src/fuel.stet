@@ -1,7 +1,7 @@
 // Charges one component of each compressor's fuel to the streams that passed through it.
 part proofs/fuel
 
-import ./mass { Kg, Ranks, draw }
+import ./mass { Kg, Ties, draw }
 import ./network { Network }
 
 // The compressor is a node's number.
@@ -70,7 +70,6 @@ pub fn charge_fuel(network: Network, produced: [Kg], fuel: [Kg]) -> List<Parcel>
   claim spares_exempt(network, produced, result.map(parcel => parcel.charges))
 
   is_exempt = network.nodes.map(node => node.site.is_fuel_exempt())
-  ranks = network.tie_ranks()
   var parcels = produced.map(kg => Parcel { charges: [], left: kg })
 
   // Higher numbers are further upstream, so each stream meets its compressors in order.
@@ -92,7 +91,14 @@ pub fn charge_fuel(network: Network, produced: [Kg], fuel: [Kg]) -> List<Parcel>
     spec before = held_by(parcels)
     prove kg <= upstream_sum(network, fuel[..at + 1], at) <= upstream_sum(network, before, at)
     if kg > 0 {
-      burn(edit parcels, network.upstream_of(at), is_exempt, ranks, at, kg)
+      burn(
+        edit parcels,
+        network.upstream_of(at),
+        is_exempt,
+        :lowest_rank(network.tie_ranks),
+        at,
+        kg,
+      )
     }
 
     proof stays_covered(network, before, held_by(parcels), fuel[..at + 1], at)
@@ -105,7 +111,7 @@ fn burn(
   edit parcels: List<Parcel>,
   is_passing: [Bool],
   is_exempt: [Bool],
-  ranks: Ranks,
+  ties: Ties,
   compressor: Size,
   kg: Kg,
 ) {
@@ -135,7 +141,7 @@ fn burn(
 
   passing: List<Kg> =
     List.filled_by(parcels.size, i => if is_passing[i] { parcels[i].left } else { 0 })
-  shares = divide_fuel(kg, passing, is_exempt, ranks)
+  shares = divide_fuel(kg, passing, is_exempt, ties)
   for i, share in shares {
     invariant every other: Int {
       parcels.sum(parcel => charged_by(parcel.charges, other))
@@ -151,7 +157,7 @@ fn burn(
 
 // What each stream pays of `kg`, out of what it holds. Fuel is always charged in full, so the
 // exempt streams pay whatever the others can't cover.
-fn divide_fuel(kg: Kg, held: [Kg], is_exempt: [Bool], ranks: Ranks) -> List<Kg> {
+fn divide_fuel(kg: Kg, held: [Kg], is_exempt: [Bool], ties: Ties) -> List<Kg> {
   proved require is_exempt.size == held.size and kg <= held.sum()
   claim result.size == held.size and result.sum() == kg
   claim every i, share in result { share <= held[i] }
@@ -159,9 +165,9 @@ fn divide_fuel(kg: Kg, held: [Kg], is_exempt: [Bool], ranks: Ranks) -> List<Kg> 
     or every i, share in result { is_exempt[i] or share == held[i] }
 
   var paying: List<Kg> = List.filled_by(held.size, i => if is_exempt[i] { 0 } else { held[i] })
-  if kg <= paying.sum() { return draw(edit paying, kg, ranks) }
+  if kg <= paying.sum() { return draw(edit paying, kg, ties) }
 
   var exempt: List<Kg> = List.filled_by(held.size, i => held[i] - paying[i])
-  rest = draw(edit exempt, kg - paying.sum(), ranks)
+  rest = draw(edit exempt, kg - paying.sum(), ties)
   List.filled_by(held.size, i => paying[i] + rest[i])
 }

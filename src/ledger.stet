@@ -121,7 +121,7 @@ pub fn Ledger.new(network: Network, evidence: Evidence, outflows: [Kg]) -> Ledge
 
   proof fuel_is_covered(network, outflows, produced, evidence.fuel)
   line = evidence.line()
-  drawdowns = draw_down(evidence.opening, line.landed, network.tie_ranks())
+  drawdowns = draw_down(evidence.opening, line.landed, network.tie_ranks)
   accounts = follow_to_shore(network, produced, evidence.fuel, drawdowns, evidence.products)
   prove every at, account in accounts { account.opening == evidence.opening[at].sum() }
   wells = List.filled_by(accounts.size, at => {
@@ -172,6 +172,6 @@ fn follow_to_shore(
     charge_fuel(network, produced, fuel),
     drawdowns.map(row => total_of(row)),
     products,
-    network.tie_ranks(),
+    :lowest_rank(network.tie_ranks),
   )
 }

@@ -4,18 +4,23 @@ pub type Kg = Size
 
 pub type Weight = i128 where it >= 0
 
-// A rank for each share of a division. A tie goes to the lowest, and among equals to the earliest.
+// A rank for each share of a division.
 pub type Ranks = [Size]
 
+// Which of two shares with the same remainder gets an odd kilogram. Among equal ranks, it's the
+// first.
+pub type Ties = first_listed | lowest_rank(Ranks)
+
+fn Ties.rank(self, share: Size) -> Size {
+  match self {
+    :first_listed => 0
+    :lowest_rank(ranks) => ranks[share]
+  }
+}
+
 // Divides `total` in proportion to `weights`. Each share is rounded down, and the kilograms that
-// are left go to the largest remainders, or to the earlier of two that are tied, unless there are
-// `ranks`. If the weights came from floats, a tie needn't be exact.
-pub fn apportion(
-  total: Kg,
-  weights: [Weight],
-  ranks: Ranks? = none,
-  from_floats: Bool = false,
-) -> List<Kg> {
+// are left go to the largest remainders.
+pub fn apportion(total: Kg, weights: [Weight], ties: Ties) -> List<Kg> {
   require total == 0 or weights.any(weight => weight > 0)
   claim result.size == weights.size and result.sum() == total
   claim every i, weight in weights {
@@ -29,20 +34,25 @@ pub fn apportion(
     }
   }
 
+  round_shares(total, weights, 0, ties)
+}
+
+// The remainders are in parts of the weights' sum, and those within `margin` of each other are
+// tied.
+fn round_shares(total: Kg, weights: [Weight], margin: i128, ties: Ties) -> List<Kg> {
+  require total == 0 or weights.any(weight => weight > 0)
+
   if total == 0 { return List.filled(weights.size, 0) }
   whole = weights.sum()
   floors = weights.map(weight => Kg(total * weight / whole))
   remainders = List.filled_by(weights.size, i => total * weights[i] - floors[i] * whole)
-
-  // This is half a millionth of a kilogram, so no two that are tied are a whole millionth apart.
-  margin = if from_floats { whole / 2_000_001 } else { 0 }
-  odd = odd_kilograms(total - floors.sum(), remainders, margin, ranks)
+  odd = odd_kilograms(total - floors.sum(), remainders, margin, ties)
   List.filled_by(weights.size, i => floors[i] + odd[i])
 }
 
 // Gives a kilogram each to `count` of the remainders. Any that are within `margin` of the last one
 // to deserve it are tied with that one.
-fn odd_kilograms(count: Kg, remainders: [i128], margin: i128, ranks: Ranks?) -> List<Kg> {
+fn odd_kilograms(count: Kg, remainders: [i128], margin: i128, ties: Ties) -> List<Kg> {
   claim result.size == remainders.size and result.sum() == count
   claim every i, kg in result { kg == 0 or kg == 1 and remainders[i] > 0 }
 
@@ -51,9 +61,7 @@ fn odd_kilograms(count: Kg, remainders: [i128], margin: i128, ranks: Ranks?) -> 
   last = remainders.sorted()[remainders.size - count]
   var order = List.filled_by(remainders.size, i => i)
   order.retain(i => remainders[i] > 0 and remainders[i] >= last - margin)
-  order.sort_by(
-    i => (remainders[i] <= last + margin, if ranks is some(given) { given[i] } else { 0 })
-  )
+  order.sort_by(i => (remainders[i] <= last + margin, ties.rank(i)))
   for done, i in order[..count] {
     invariant odd.sum() == done and every later in order[done..] { odd[later] == 0 }
 
@@ -63,7 +71,8 @@ fn odd_kilograms(count: Kg, remainders: [i128], margin: i128, ranks: Ranks?) -> 
   odd
 }
 
-// Divides `total` by fractions from 0 to 1, which keep all of a float's precision.
+// Divides `total` by fractions from 0 to 1, which keep all of a float's precision. A tie goes to
+// the first listed, and needn't be exact.
 pub fn apportion_fractions(total: Kg, fractions: [F64]) -> List<Kg> {
   claim result.size == fractions.size and result.sum() == total
   claim every i, fraction in fractions {
@@ -75,11 +84,12 @@ pub fn apportion_fractions(total: Kg, fractions: [F64]) -> List<Kg> {
     (fraction * F64(1 << 53)).to_int(0, 1 << 54) else panic("a fraction is from 0 to 1")
   })
 
-  apportion(total, weights, from_floats: true)
+  // The margin is half a millionth of a kilogram, so no two that are tied are a millionth apart.
+  round_shares(total, weights, weights.sum() / 2_000_001, :first_listed)
 }
 
 // Takes `amount` out of `holdings` in proportion to their sizes, and returns what each gave.
-pub fn draw(edit holdings: List<Kg>, amount: Kg, ranks: Ranks? = none) -> List<Kg> {
+pub fn draw(edit holdings: List<Kg>, amount: Kg, ties: Ties) -> List<Kg> {
   proved require amount <= holdings.sum()
   claim result.size == holdings.size == (old holdings).size and result.sum() == amount
   claim holdings.sum() == (old holdings).sum() - amount
@@ -89,7 +99,7 @@ pub fn draw(edit holdings: List<Kg>, amount: Kg, ranks: Ranks? = none) -> List<K
   drawn = if amount == holdings.sum() {
     copy holdings
   } else {
-    apportion(amount, holdings.map(kg => Weight(kg)), ranks)
+    apportion(amount, holdings.map(kg => Weight(kg)), ties)
   }
 
   for i, kg in drawn { holdings[i] -= kg }
@@ -116,7 +126,7 @@ pub fn draw_from_rows(rows: [List<Kg>], amount: Kg, ranks: Ranks) -> List<List<K
     holding_ranks.grow_by(row.size, ranks[done])
   }
 
-  drawn = draw(edit holdings, amount, holding_ranks)
+  drawn = draw(edit holdings, amount, :lowest_rank(holding_ranks))
 
   var given = List<List<Kg>>(), start = 0
   for done, row in rows {
@@ -136,7 +146,7 @@ spec fn start_of(rows: [List<Kg>], row: Int) -> Int {
 
 // Meets each demand in turn from all the holdings, in proportion to what's left of them. The result
 // has a row for each holding, which says what it gave to each demand.
-pub fn distribute(holdings: [Kg], demands: [Kg], ranks: Ranks? = none) -> List<List<Kg>> {
+pub fn distribute(holdings: [Kg], demands: [Kg], ties: Ties) -> List<List<Kg>> {
   proved require holdings.sum() == demands.sum()
   claim result.size == holdings.size and every row in result { row.size == demands.size }
   claim every i, held in holdings { result[i].sum() == held }
@@ -150,7 +160,7 @@ pub fn distribute(holdings: [Kg], demands: [Kg], ranks: Ranks? = none) -> List<L
     // The demands so far have been met exactly.
     invariant every j in 0..done { rows.sum(row => row[j]) == demands[j] }
 
-    drawn = draw(edit left, demand, ranks)
+    drawn = draw(edit left, demand, ties)
     for i, edit row in rows { row.push(drawn[i]) }
   }
 

@@ -39,11 +39,13 @@ pub data Node { site: Site, downstream: Size, first_inlet: Size, end_inlet: Size
 
 // The terminal is node 0, and the others are numbered outward from it, a level at a time. So a node
 // comes before its inlets, and each node's inlets directly follow those of the node before it.
-// The other two lists have the node of each of the period's junctions and fields.
+// `junction_nodes` and `field_nodes` have the node of each of the period's junctions and fields.
+// `tie_ranks` is by node, and has the order in which fields get a tied kilogram.
 pub type Network {
   pub readonly nodes: List<Node>,
   pub readonly junction_nodes: List<Size>,
   pub readonly field_nodes: List<Size>,
+  pub readonly tie_ranks: List<Size>,
 }
   claim @nodes.size > 0 and @nodes[0].site is :terminal(_) and every at, node in @nodes {
     at < node.first_inlet <= node.end_inlet <= @nodes.size
@@ -97,15 +99,6 @@ pub fn Network.upstream_of(self, at: Size) -> List<Bool> {
   }
 
   flags
-}
-
-// By node, the order in which fields get a tied kilogram: nearest to shore first, and then as
-// listed. The nodes' own order won't do, since within a level it follows their junctions'.
-pub fn Network.tie_ranks(self) -> List<Size> {
-  var ranks: List<Size> = [0]
-  for node in @nodes[1..] { ranks.push(ranks[node.downstream] + @field_nodes.size) }
-  for f, at in @field_nodes { ranks[at] += f }
-  ranks
 }
 
 // Each amount starts at its node in `sources`. Returns, by node, the total that passes through it.
@@ -163,11 +156,24 @@ pub fn Network.new(period: Period) -> Network {
   }
 
   first_field = 1 + period.junctions.size
+  field_nodes = copy walked.positions[first_field..]
   Network {
+    tie_ranks: rank_fields(nodes, field_nodes),
     nodes,
     junction_nodes: copy walked.positions[1..first_field],
-    field_nodes: copy walked.positions[first_field..],
+    field_nodes,
   }
+}
+
+// Numbers the fields, by node, nearest to shore first and then as listed. The nodes' own order
+// won't do, since within a level it follows their junctions'. Other nodes never have a share.
+fn rank_fields(nodes: [Node], field_nodes: [Size]) -> List<Size> {
+  var pipes_to_shore: List<Size> = [0]
+  for node in nodes[1..] { pipes_to_shore.push(pipes_to_shore[node.downstream] + 1) }
+
+  var ranks = List.filled(nodes.size, Size(0))
+  for rank, at in field_nodes.sorted_by(node => pipes_to_shore[node]) { ranks[at] = rank }
+  ranks
 }
 
 fn sites_of(period: Period) -> List<Site> {

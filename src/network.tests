@@ -46,3 +46,8 @@ test "a node's upstream is itself and all that flows into it" {
   expect network.upstream_of(2) == [false, false, true, false, true, true]
   expect network.upstream_of(3) == [false, false, false, true, false, false]
 }
+
+// The nodes are Shore, Tee, North hub, Cedar, Alder and Birch, and Cedar is listed last.
+test "fields are ranked for ties by their distance from shore, and then as they're listed" {
+  expect Network(day()).tie_ranks[3..] == [0, 1, 2]
+}

@@ -85,7 +85,7 @@ fn origins_ashore(take shown: List<Kg>, is_supplied: Bool, opening_kg: Kg) -> Li
   if is_supplied { return List.filled(shown.size, :field) }
   if opening_kg == 0 { return List.filled(shown.size, :nowhere) }
   if opening_kg >= shown.sum() { return List.filled(shown.size, :ample_stock) }
-  draw(edit shown, opening_kg).map(kg => Origin.short_stock(kg))
+  draw(edit shown, opening_kg, :first_listed).map(kg => Origin.short_stock(kg))
 }
 
 // A scarce component gets just what there is of it, and the ample ones divide the rest of the
@@ -119,7 +119,7 @@ fn split_reading(
   can_leave_out = is_trace(missing.sum(), kg) and weights.any(weight => weight > 0)
   if not can_leave_out { return Split.whole(stated) }
 
-  rest = apportion(kg - from_stock.sum(), weights)
+  rest = apportion(kg - from_stock.sum(), weights, :first_listed)
   Split { kept: List.filled_by(stated.size, c => from_stock[c] + rest[c]), left_out: missing }
 }
 
