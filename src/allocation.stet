@@ -64,7 +64,7 @@ pub fn Share.kg_of(self, product: Str) -> Kg {
 // Fails with a Problem if the period makes no sense, or can't be allocated within the rules.
 // `opening` is what the line held at the start, and is given just when the terminal has a `stock`.
 pub fn allocate(period: Period, opening: [Holding]? = none) -> Allocation {
-  // rules.stet spells these out.
+  // rules.stet spells these out, in the same order.
   claim if succeeds { all_balance(result.junctions, period) }
   claim if succeeds {
     result.fields.size == period.fields.size and every f, field in period.fields {
@@ -85,24 +85,24 @@ pub fn allocate(period: Period, opening: [Holding]? = none) -> Allocation {
     are_paid(result.owners, result.fields, period, period.saleable_products())
   }
 
-  claim if succeeds { exempt_pay_last(result.fields.values(), period) }
   claim if succeeds { has_no_failed_meter(period) }
-  claim if succeeds {
-    lands_within_allowance(result.junctions, period, opening else [])
-  }
-
-  claim if succeeds { lands_short_stock(result.junctions, period, opening else []) }
   claim if succeeds {
     reports_shortfalls(result.left_out, result.fields.values(), period, opening else [])
       and reports_fuel_traces(result.left_out, period, opening else [])
   }
 
+  claim if succeeds { lands_short_stock(result.junctions, period, opening else []) }
   claim if succeeds {
     (opening is none) == (period.terminal.stock is none)
       and (result.closing_stock is none) == (opening is none)
       and if opening is some(before) and result.closing_stock is some(after) {
         carries_stock(before, after, result.fields, period)
       }
+  }
+
+  claim if succeeds { exempt_pay_last(result.fields.values(), period) }
+  claim if succeeds {
+    lands_within_allowance(result.junctions, period, opening else [])
   }
 
   // A field with a flowing well is never taken to have supplied nothing.

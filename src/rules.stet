@@ -1,6 +1,9 @@
 // The rules in NOTES.md, as `allocate` claims them: by name, from the period and the result alone.
+// They come in the order of their numbers, after the lookups that they share. Rule 5 is only
+// tested.
 part of allocation
 
+// The kilograms under a name, which is a component's, or in an owner's share a product's.
 pub spec fn kg_of(masses: Masses, name: Str) -> Int { masses.get(name) else 0 }
 
 pub spec fn kg_under(table: Map<Text, Masses>, name: Str, component: Str) -> Int {
@@ -25,6 +28,40 @@ pub spec fn is_stock_of(stock: Masses?, period: Period) -> Bool {
   } else {
     period.terminal.stock is none
   }
+}
+
+// All of one component in a share's fuel, and in its products.
+pub spec fn Share.burned(self, component: Str) -> Int {
+  @fuel.values().sum(masses => kg_of(masses, component))
+}
+
+pub spec fn Share.landed(self, component: Str) -> Int {
+  @products.values().sum(masses => kg_of(masses, component))
+}
+
+// All of one product in a share, whatever its components.
+pub spec fn Share.delivered(self, product: Str) -> Int {
+  if @products.get(product) is some(masses) { masses.values().sum() } else { 0 }
+}
+
+pub spec fn add_up_to(shares: [Share], opening: Masses?, closing: Masses?, component: Str) -> Bool {
+  shares.sum(share => kg_held(share.opening, component)) == kg_held(opening, component)
+    and shares.sum(share => kg_held(share.closing, component)) == kg_held(closing, component)
+}
+
+// What a list of stock gives one well of one component.
+pub spec fn held_by(holdings: [Holding], field: Str, well: Str, component: Str) -> Int {
+  holdings.sum(holding => {
+    if holding.field == field and holding.well == well and holding.component == component {
+      holding.kg
+    } else {
+      0
+    }
+  })
+}
+
+pub spec fn held_in_all(holdings: [Holding], component: Str) -> Int {
+  holdings.sum(holding => if holding.component == component { holding.kg } else { 0 })
 }
 
 // Rule 1, at the terminal and at each junction.
@@ -112,49 +149,6 @@ pub spec fn Share.is_whole(self, period: Period, field: Field) -> Bool {
     }
 }
 
-// All of one component in a share's fuel, and in its products.
-pub spec fn Share.burned(self, component: Str) -> Int {
-  @fuel.values().sum(masses => kg_of(masses, component))
-}
-
-pub spec fn Share.landed(self, component: Str) -> Int {
-  @products.values().sum(masses => kg_of(masses, component))
-}
-
-// All of one product in a share, whatever its components.
-pub spec fn Share.delivered(self, product: Str) -> Int {
-  if @products.get(product) is some(masses) { masses.values().sum() } else { 0 }
-}
-
-// A field's wells add up to it: in what they produced, in each stock, at each compressor and in
-// each product.
-pub spec fn FieldShare.is_traced(self, period: Period) -> Bool {
-  opaque
-
-  wells = @wells.values()
-  every component in period.components {
-    wells.sum(well => kg_of(well.produced, component.name))
-        == kg_of(@total.produced, component.name)
-      and add_up_to(wells, @total.opening, @total.closing, component.name)
-      and every junction in period.junctions {
-        wells.sum(well => kg_under(well.fuel, junction.name, component.name))
-          == kg_under(@total.fuel, junction.name, component.name)
-      }
-      and every product in period.terminal.products {
-        wells.sum(well => kg_under(well.products, product.name, component.name))
-          == kg_under(@total.products, product.name, component.name)
-      }
-  }
-    and every product in period.terminal.products {
-      wells.sum(well => well.delivered(product.name)) == @total.delivered(product.name)
-    }
-}
-
-pub spec fn add_up_to(shares: [Share], opening: Masses?, closing: Masses?, component: Str) -> Bool {
-  shares.sum(share => kg_held(share.opening, component)) == kg_held(opening, component)
-    and shares.sum(share => kg_held(share.closing, component)) == kg_held(closing, component)
-}
-
 // The rest of rule 4, and the same for the products and the stock: the fields' shares add up to
 // what was burned, what landed and what the line held.
 pub spec fn is_shared_in_full(
@@ -183,40 +177,6 @@ pub spec fn is_shared_in_full(
     and every product in period.terminal.products {
       shares.sum(share => share.total.delivered(product.name)) == product.kg
     }
-}
-
-// Rule 10. A field's wells add up to it, so this covers them too.
-pub spec fn exempt_pay_last(shares: [FieldShare], period: Period) -> Bool {
-  opaque
-
-  shares.size == period.fields.size and every f, field in period.fields {
-    not field.fuel_exempt or every junction in period.junctions {
-      every component in period.components {
-        kg_under(shares[f].total.fuel, junction.name, component.name) == 0
-          or payers_are_used_up(shares, period, junction.name, component.name)
-      }
-    }
-  }
-}
-
-pub spec fn payers_are_used_up(
-  shares: [FieldShare],
-  period: Period,
-  compressor: Str,
-  component: Str,
-) -> Bool {
-  shares.size == period.fields.size and every f, field in period.fields {
-    field.fuel_exempt
-      or not period.is_on_route(field, compressor)
-      or shares[f].total.is_used_up(period, compressor, component)
-  }
-}
-
-// All that was produced of the component was burned, at this compressor or upstream of it.
-pub spec fn Share.is_used_up(self, period: Period, compressor: Str, component: Str) -> Bool {
-  @burned(component) == kg_of(@produced, component) and every junction in period.junctions {
-    kg_under(@fuel, junction.name, component) == 0 or period.reaches(junction.name, compressor)
-  }
 }
 
 // Rule 6.
@@ -297,6 +257,30 @@ pub spec fn is_near_equity(kg: Int, total: Int, percent: Percent) -> Bool {
   (kg * 100_000_000 - total * percent.units).abs() < 100_000_000
 }
 
+// The rest of rule 6. A field's wells add up to it: in what they produced, in each stock, at each
+// compressor and in each product.
+pub spec fn FieldShare.is_traced(self, period: Period) -> Bool {
+  opaque
+
+  wells = @wells.values()
+  every component in period.components {
+    wells.sum(well => kg_of(well.produced, component.name))
+        == kg_of(@total.produced, component.name)
+      and add_up_to(wells, @total.opening, @total.closing, component.name)
+      and every junction in period.junctions {
+        wells.sum(well => kg_under(well.fuel, junction.name, component.name))
+          == kg_under(@total.fuel, junction.name, component.name)
+      }
+      and every product in period.terminal.products {
+        wells.sum(well => kg_under(well.products, product.name, component.name))
+          == kg_under(@total.products, product.name, component.name)
+      }
+  }
+    and every product in period.terminal.products {
+      wells.sum(well => well.delivered(product.name)) == @total.delivered(product.name)
+    }
+}
+
 // Rule 7.
 pub spec fn has_no_failed_meter(period: Period) -> Bool {
   every field in period.fields {
@@ -337,56 +321,7 @@ pub spec fn tested(field: Field) -> Int {
   })
 }
 
-// Rule 11. The terminal's outflow is its products.
-pub spec fn lands_within_allowance(
-  junctions: Map<Text, Balance>,
-  period: Period,
-  opening: [Holding],
-) -> Bool {
-  junctions.get(period.terminal.name) is some(terminal)
-    and every c, component in period.components {
-      is_allowed(period, opening, c, kg_of(terminal.outflow, component.name))
-    }
-}
-
-pub spec fn is_allowed(period: Period, opening: [Holding], c: Int, landed: Int) -> Bool {
-  component = period.components.get(c) else return false
-  allowance = held_in_all(opening, component.name) + 10 * (total_read(period).get(c) else 0)
-  1000 * (landed - allowance) <= period.terminal.products.sum(product => product.kg)
-}
-
-// Rule 8, on reports. `missing` has what a reading's whole analysis shows of each component,
-// beyond what was allocated. Each one counts as supplied, or is listed with those kilograms.
-pub spec fn is_reported(
-  left_out: [LeftOut],
-  period: Period,
-  opening: [Holding],
-  site: Str,
-  product: Str?,
-  missing: [Int],
-) -> Bool {
-  missing.size == period.components.size and every c, component in period.components {
-    missing[c] <= 0 or counts_as_supplied(period, opening, site, c) or any line in left_out {
-      line.site == site
-        and line.product == product
-        and line.component == component.name
-        and line.kg == missing[c]
-    }
-  }
-}
-
-pub spec fn counts_as_supplied(period: Period, opening: [Holding], site: Str, c: Int) -> Bool {
-  component = period.components.get(c) else return false
-  was_supplied(period, site, component)
-    or site == period.terminal.name and is_in_stock(period, c, held_in_all(opening, component.name))
-}
-
-pub spec fn was_supplied(period: Period, site: Str, component: Component) -> Bool {
-  any field in period.fields {
-    period.is_on_route(field, site) and has_supplied(field, component)
-  }
-}
-
+// Rule 8: whatever is left out of a product, or of fuel, is reported.
 pub spec fn reports_shortfalls(
   left_out: [LeftOut],
   shares: [FieldShare],
@@ -421,6 +356,69 @@ pub spec fn reports_fuel_traces(left_out: [LeftOut], period: Period, opening: [H
       is_reported(left_out, period, opening, junction.name, none, stated)
     }
   }
+}
+
+// `missing` has what a reading's whole analysis shows of each component, beyond what was allocated.
+// Each one counts as supplied, or is listed with those kilograms.
+pub spec fn is_reported(
+  left_out: [LeftOut],
+  period: Period,
+  opening: [Holding],
+  site: Str,
+  product: Str?,
+  missing: [Int],
+) -> Bool {
+  missing.size == period.components.size and every c, component in period.components {
+    missing[c] <= 0 or counts_as_supplied(period, opening, site, c) or any line in left_out {
+      line.site == site
+        and line.product == product
+        and line.component == component.name
+        and line.kg == missing[c]
+    }
+  }
+}
+
+pub spec fn counts_as_supplied(period: Period, opening: [Holding], site: Str, c: Int) -> Bool {
+  component = period.components.get(c) else return false
+  was_supplied(period, site, component)
+    or site == period.terminal.name and is_in_stock(period, c, held_in_all(opening, component.name))
+}
+
+pub spec fn was_supplied(period: Period, site: Str, component: Component) -> Bool {
+  any field in period.fields {
+    period.is_on_route(field, site) and has_supplied(field, component)
+  }
+}
+
+// Whether an opening stock of `held` is enough for component number `c` to count as supplied.
+pub spec fn is_in_stock(period: Period, c: Int, held: Int) -> Bool {
+  held > 0 and held >= shown_ashore(period, c)
+}
+
+pub spec fn shown_ashore(period: Period, c: Int) -> Int {
+  period.terminal.products.sum(product => {
+    product.composition.split(product.kg, period.components).get(c) else 0
+  })
+}
+
+// The rest of rule 8. If the products show more than the only stock there is, none of it is held
+// back.
+pub spec fn lands_short_stock(
+  junctions: Map<Text, Balance>,
+  period: Period,
+  opening: [Holding],
+) -> Bool {
+  junctions.get(period.terminal.name) is some(terminal)
+    and every c, component in period.components {
+      was_supplied(period, period.terminal.name, component)
+        or lands_if_short(period, opening, c, kg_of(terminal.outflow, component.name))
+    }
+}
+
+pub spec fn lands_if_short(period: Period, opening: [Holding], c: Int, landed: Int) -> Bool {
+  component = period.components.get(c) else return false
+  held = held_in_all(opening, component.name)
+  held >= shown_ashore(period, c) or landed >= held
 }
 
 // Rule 9, from one period's list to the next one's.
@@ -463,21 +461,6 @@ pub spec fn Share.carries(self, component: Str, before: Int, after: Int) -> Bool
     and before + kg_of(@produced, component) == @burned(component) + @landed(component) + after
 }
 
-// What a list of stock gives one well of one component.
-pub spec fn held_by(holdings: [Holding], field: Str, well: Str, component: Str) -> Int {
-  holdings.sum(holding => {
-    if holding.field == field and holding.well == well and holding.component == component {
-      holding.kg
-    } else {
-      0
-    }
-  })
-}
-
-pub spec fn held_in_all(holdings: [Holding], component: Str) -> Int {
-  holdings.sum(holding => if holding.component == component { holding.kg } else { 0 })
-}
-
 // Rule 9 is stated for the period's wells and components, so no stock may be under another name.
 pub spec fn names_are_known(holdings: [Holding], period: Period) -> Bool {
   every holding in holdings { is_known(holding, period) }
@@ -490,32 +473,54 @@ pub spec fn is_known(holding: Holding, period: Period) -> Bool {
     }
 }
 
-// Whether an opening stock of `held` is enough for component number `c` to count as supplied.
-pub spec fn is_in_stock(period: Period, c: Int, held: Int) -> Bool {
-  held > 0 and held >= shown_ashore(period, c)
+// Rule 10. A field's wells add up to it, so this covers them too.
+pub spec fn exempt_pay_last(shares: [FieldShare], period: Period) -> Bool {
+  opaque
+
+  shares.size == period.fields.size and every f, field in period.fields {
+    not field.fuel_exempt or every junction in period.junctions {
+      every component in period.components {
+        kg_under(shares[f].total.fuel, junction.name, component.name) == 0
+          or payers_are_used_up(shares, period, junction.name, component.name)
+      }
+    }
+  }
 }
 
-pub spec fn shown_ashore(period: Period, c: Int) -> Int {
-  period.terminal.products.sum(product => {
-    product.composition.split(product.kg, period.components).get(c) else 0
-  })
+pub spec fn payers_are_used_up(
+  shares: [FieldShare],
+  period: Period,
+  compressor: Str,
+  component: Str,
+) -> Bool {
+  shares.size == period.fields.size and every f, field in period.fields {
+    field.fuel_exempt
+      or not period.is_on_route(field, compressor)
+      or shares[f].total.is_used_up(period, compressor, component)
+  }
 }
 
-// Rule 8. If the products show more than the only stock there is, none of it is held back.
-pub spec fn lands_short_stock(
+// All that was produced of the component was burned, at this compressor or upstream of it.
+pub spec fn Share.is_used_up(self, period: Period, compressor: Str, component: Str) -> Bool {
+  @burned(component) == kg_of(@produced, component) and every junction in period.junctions {
+    kg_under(@fuel, junction.name, component) == 0 or period.reaches(junction.name, compressor)
+  }
+}
+
+// Rule 11. The terminal's outflow is its products.
+pub spec fn lands_within_allowance(
   junctions: Map<Text, Balance>,
   period: Period,
   opening: [Holding],
 ) -> Bool {
   junctions.get(period.terminal.name) is some(terminal)
     and every c, component in period.components {
-      was_supplied(period, period.terminal.name, component)
-        or lands_if_short(period, opening, c, kg_of(terminal.outflow, component.name))
+      is_allowed(period, opening, c, kg_of(terminal.outflow, component.name))
     }
 }
 
-pub spec fn lands_if_short(period: Period, opening: [Holding], c: Int, landed: Int) -> Bool {
+pub spec fn is_allowed(period: Period, opening: [Holding], c: Int, landed: Int) -> Bool {
   component = period.components.get(c) else return false
-  held = held_in_all(opening, component.name)
-  held >= shown_ashore(period, c) or landed >= held
+  allowance = held_in_all(opening, component.name) + 10 * (total_read(period).get(c) else 0)
+  1000 * (landed - allowance) <= period.terminal.products.sum(product => product.kg)
 }
