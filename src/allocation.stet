@@ -55,7 +55,7 @@ pub data Source { field: Text, well: Text, products: Map<Text, Kg> }
 
 pub fn total_kg(masses: Masses) -> Kg { masses.values().sum() }
 
-pub fn Share.kg_of(self, product: Str) -> Kg {
+pub fn Share.product_kg(self, product: Str) -> Kg {
   claim result == @delivered(product)
 
   total_kg(@products.get(product) else panic("a share lists each of the terminal's products"))
@@ -87,8 +87,8 @@ pub fn allocate(period: Period, opening: [Holding]? = none) -> Allocation {
 
   claim if succeeds { has_no_failed_meter(period) }
   claim if succeeds {
-    reports_shortfalls(result.left_out, result.fields.values(), period, opening else [])
-      and reports_fuel_traces(result.left_out, period, opening else [])
+    reports_every_product(result.left_out, result.fields.values(), period, opening else [])
+      and reports_fuel(result.left_out, period, opening else [])
   }
 
   claim if succeeds { lands_short_stock(result.junctions, period, opening else []) }

@@ -5,7 +5,7 @@ import ./account { Account }
 import ./allocation { Balance, FieldShare, Masses, Share, add_up_to, all_balance, carries_stock }
 import ./allocation { exempt_pay_last, has_only, held_by, is_known, is_shared_in_full, is_stock_of }
 import ./allocation { kg_held, kg_of, kg_under, lands_short_stock, names_are_known }
-import ./allocation { payers_are_used_up, reports_shortfalls }
+import ./allocation { payers_are_used_up, reports_every_product }
 import ./composition { Component }
 import ./fuel { Charge, charged_by, is_burned_by, shares_route }
 import ./ledger { Ledger, honors_exemptions }

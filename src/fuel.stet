@@ -52,7 +52,7 @@ pub spec fn covers(network: Network, held: [Kg], fuel: [Kg]) -> Bool {
   }
 }
 
-spec fn held_by(parcels: [Parcel]) -> [Kg] { parcels.map(parcel => parcel.left) }
+spec fn left_in(parcels: [Parcel]) -> [Kg] { parcels.map(parcel => parcel.left) }
 
 // `produced`, `fuel` and the result are by node. A stream that isn't exempt pays in proportion to
 // what it has left when it reaches the compressor.
@@ -79,8 +79,8 @@ pub fn charge_fuel(network: Network, produced: [Kg], fuel: [Kg]) -> List<Parcel>
         == if other >= at { fuel[other] } else { 0 }
     }
 
-    invariant parcels.size == produced.size and covers(network, held_by(parcels), fuel[..at])
-    invariant held_by(parcels).sum() == produced.sum() - fuel[at..].sum()
+    invariant parcels.size == produced.size and covers(network, left_in(parcels), fuel[..at])
+    invariant left_in(parcels).sum() == produced.sum() - fuel[at..].sum()
     invariant every source, parcel in parcels {
       parcel.left + parcel.charges.sum(charge => charge.kg) == produced[source]
         and every charge in parcel.charges { charge.compressor >= at }
@@ -88,7 +88,7 @@ pub fn charge_fuel(network: Network, produced: [Kg], fuel: [Kg]) -> List<Parcel>
 
     invariant spares_exempt(network, produced, parcels.map(parcel => parcel.charges))
 
-    spec before = held_by(parcels)
+    spec before = left_in(parcels)
     prove kg <= upstream_sum(network, fuel[..at + 1], at) <= upstream_sum(network, before, at)
     if kg > 0 {
       burn(
@@ -101,7 +101,7 @@ pub fn charge_fuel(network: Network, produced: [Kg], fuel: [Kg]) -> List<Parcel>
       )
     }
 
-    proof stays_covered(network, before, held_by(parcels), fuel[..at + 1], at)
+    proof stays_covered(network, before, left_in(parcels), fuel[..at + 1], at)
   }
 
   parcels
@@ -119,7 +119,7 @@ fn burn(
   proved require kg
     <= range_list(0, parcels.size).sum(i => if is_passing[i] { parcels[i].left } else { 0 })
   claim parcels.size == (old parcels).size
-  claim held_by(parcels).sum() == held_by(old parcels).sum() - kg
+  claim left_in(parcels).sum() == left_in(old parcels).sum() - kg
   claim every i, before in old parcels { is_passing[i] or parcels[i].left == before.left }
   claim every i, before in old parcels {
     parcels[i].left + parcels[i].charges.sum(charge => charge.kg)

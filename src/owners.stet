@@ -1,8 +1,8 @@
 // Credits each field's saleable products to its owners, well by well.
 part proofs/owners
 
-import ./allocation { FieldShare, OwnerShare, Source, are_paid, is_near_equity, is_paid_out }
-import ./allocation { kg_at, kg_of, owns_source, sources_from }
+import ./allocation { FieldShare, OwnerShare, Source, are_paid, is_near_equity, is_paid_out, kg_at }
+import ./allocation { kg_of, owns_source, sources_from }
 import ./equity { divide_among_owners }
 import ./mass { Kg }
 import ./period { Field, Period }
@@ -131,7 +131,7 @@ fn divide_product(field: Field, share: FieldShare, product: Str) -> List<List<Kg
     == share.total.delivered(product)
   claim is_table_of(result, field, share, product)
 
-  wells: List<Kg> = share.wells.map((_, well) => well.kg_of(product))
+  wells: List<Kg> = share.wells.map((_, well) => well.product_kg(product))
   prove wells.sum() == share.total.delivered(product)
   divide_among_owners(wells, field.owners.values())
 }

@@ -322,7 +322,7 @@ pub spec fn tested(field: Field) -> Int {
 }
 
 // Rule 8: whatever is left out of a product, or of fuel, is reported.
-pub spec fn reports_shortfalls(
+pub spec fn reports_every_product(
   left_out: [LeftOut],
   shares: [FieldShare],
   period: Period,
@@ -349,7 +349,7 @@ pub spec fn reports_product(
   is_reported(left_out, period, opening, period.terminal.name, product.name, missing)
 }
 
-pub spec fn reports_fuel_traces(left_out: [LeftOut], period: Period, opening: [Holding]) -> Bool {
+pub spec fn reports_fuel(left_out: [LeftOut], period: Period, opening: [Holding]) -> Bool {
   every junction in period.junctions {
     if junction.fuel is some(fuel) and fuel.composition is some(composition) {
       stated = composition.split(fuel.kg, period.components)

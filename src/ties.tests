@@ -310,15 +310,15 @@ test "products and the gas and stock that land are rounded by distance from shor
     composition: pure("gas"),
   })
 
-  expect_in_order(two_products, none, landed, share => share.kg_of("sales"))
+  expect_in_order(two_products, none, landed, share => share.product_kg("sales"))
 
   var filling = with_stock(plain, all - landed)
   filling.terminal.products[0].kg = landed
-  expect_in_order(filling, [], landed, share => share.kg_of("sales"))
+  expect_in_order(filling, [], landed, share => share.product_kg("sales"))
 
   var drawing = with_stock(plain, 0)
   drawing.terminal.products.push(liquids(landed))
   var opening = plain.fields.map(field => holding(field.name, 1000, "oil"))
   rng.shuffle(edit opening)
-  expect_in_order(drawing, opening, landed, share => share.kg_of("liquids"))
+  expect_in_order(drawing, opening, landed, share => share.product_kg("liquids"))
 }

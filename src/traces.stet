@@ -7,8 +7,8 @@
 part proofs/traces
 
 import json { Json }
-import ./allocation { held_in_all, is_in_stock, lands_if_short, reports_fuel_traces }
-import ./allocation { reports_product, was_supplied }
+import ./allocation { held_in_all, is_in_stock, lands_if_short, reports_fuel, reports_product }
+import ./allocation { was_supplied }
 import ./composition { Component, Composition }
 import ./evidence { Evidence }
 import ./ledger { Ledger, has_suppliers }

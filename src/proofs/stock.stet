@@ -78,7 +78,7 @@ pub proof fn shortfalls_land_and_are_reported(
 ) {
   require books.shows_balances(balances, books.network.nodes.size) and books.are_shares(shares)
   claim lands_short_stock(balances, books.period, books.opening.holdings)
-  claim reports_shortfalls(books.left_out, shares, books.period, books.opening.holdings)
+  claim reports_every_product(books.left_out, shares, books.period, books.opening.holdings)
 
   period = books.period
   suppliers_by_name(books.ledgers, books.network, period, 0)

@@ -84,7 +84,7 @@ pub spec fn reports_left_out(
   opening: [Holding],
   ledgers: [Ledger],
 ) -> Bool {
-  reports_fuel_traces(lines, period, opening) and every j, product in period.terminal.products {
+  reports_fuel(lines, period, opening) and every j, product in period.terminal.products {
     reports_product(lines, period, opening, product, landed_in(ledgers, j))
   }
 }
