@@ -46,7 +46,12 @@ pub fn work_backward(
       is_balanced(network.nodes[done], flows, flows[done], fuel[done])
     }
 
+    // Nothing has been given to a node that has no field to get it from.
+    invariant every given, kg in flows { kg == 0 or not responses[given].is_empty() }
+
     if node.site is :field(_) { continue }
+    prove is_fed(network, readings, at)
+      == any inlet in node.first_inlet..node.end_inlet { not responses[inlet].is_empty() }
     flows.append(share_out(flows[at] + fuel[at], responses[node.first_inlet..node.end_inlet]))
   }
 

@@ -15,7 +15,7 @@ import ./period { Field, Period }
 import ./settle { are_settled }
 import ./stock { Holding, Opening, is_from, is_list_of }
 import ./survey { fuel_reading }
-import ./traces { LeftOut, landed_in, reports_left_out, suppliers_by_name }
+import ./traces { LeftOut, landed_in, reports_left_out }
 
 // A period that has been settled, with a ledger for each of its components.
 pub type Books {
@@ -388,6 +388,15 @@ fn Books.add_charges(
     invariant @is_on_route(fuel, field) and @has_added(old fuel, fuel, of, charges[..done])
 
     if charge.kg == 0 { continue }
+    prove @period.is_on_route(field, @name(charge.compressor))
+    prove every at in 0..@network.nodes.size {
+      (@name(at) == @name(charge.compressor)) == (at == charge.compressor)
+    }
+
+    prove every c, component in @period.components {
+      (component.name == @period.components[of].name) == (c == of)
+    }
+
     add_under(edit fuel, @name(charge.compressor), @period.components[of].name, charge.kg)
   }
 }
@@ -412,6 +421,12 @@ spec fn Books.has_added(
 }
 
 fn add_under(edit table: Map<Text, Masses>, name: Str, component: Str, kg: Kg) {
+  claim every under: Text, other: Text {
+    kg_under(table, under, other)
+      == kg_under(old table, under, other)
+        + if under == name and other == component { kg } else { 0 }
+  }
+
   claim every other: Text {
     table.values().sum(masses => kg_of(masses, other))
       == (old table).values().sum(masses => kg_of(masses, other))

@@ -4,10 +4,31 @@ import ./flow { Flow }
 import ./mass { apportion_fractions }
 import ./mixture
 import ./period { Fuel }
+import ./stream { Stream }
 import ./traces { Split, split_analyzed_fuel }
+
+// If the fuel has an analysis, all that it shows of a component that wasn't supplied is in the
+// split.
+pub spec fn is_split_of(
+  split: Split,
+  fuel: Fuel,
+  supplied: Stream,
+  components: [Component],
+) -> Bool {
+  split.adds_up_to(fuel.kg, components)
+    and if fuel.composition is some(composition) {
+      composition.split(fuel.kg, components) returns _ and every c, part in supplied {
+        part is not none or split.accounts_for(composition.split(fuel.kg, components), c)
+      }
+    }
+}
 
 // Returns none if the fuel has no analysis, and no field supplied any gas to take a mixture from.
 pub fn take_fuel(edit flow: Flow, fuel: Fuel, components: [Component]) -> Split? {
+  proved require flow.expected.size == flow.supplied.size == components.size
+  claim flow.expected.size == components.size and identical(flow.supplied, old flow.supplied)
+  claim if result is some(split) { is_split_of(split, fuel, flow.supplied, components) }
+
   split = try split_fuel(fuel, flow, components)
 
   // Fuel is taken as exact, so it leaves the variances alone. If the readings don't cover it, the
@@ -21,8 +42,8 @@ pub fn take_fuel(edit flow: Flow, fuel: Fuel, components: [Component]) -> Split?
 }
 
 fn split_fuel(fuel: Fuel, flow: Flow, components: [Component]) -> Split? {
-  require flow.expected.size == flow.supplied.size == components.size
-  claim if result is some(split) { split.adds_up_to(fuel.kg, components) }
+  proved require flow.expected.size == flow.supplied.size == components.size
+  claim if result is some(split) { is_split_of(split, fuel, flow.supplied, components) }
 
   if fuel.composition is some(composition) {
     return split_analyzed_fuel(fuel.kg, composition, components, flow.is_supplied())

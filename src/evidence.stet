@@ -3,7 +3,6 @@ import ./allocation { held_by }
 import ./balance { Line, is_balanced }
 import ./composition { Component }
 import ./estimate { Estimate }
-import ./ledger { has_suppliers }
 import ./mass { Kg }
 import ./network { Network, Site }
 import ./period { Period }
@@ -49,6 +48,15 @@ pub spec fn Evidence.is_about(self, network: Network) -> Bool {
     }
 }
 
+// A node only counts as supplied if the field that's there supplied the component, or an inlet is.
+pub spec fn has_suppliers(is_supplied: [Bool], network: Network, component: Component) -> Bool {
+  is_supplied.size == network.nodes.size and every at, node in network.nodes {
+    not is_supplied[at]
+      or node.site is :field(field) and has_supplied(field, component)
+      or any inlet in node.first_inlet..node.end_inlet { is_supplied[inlet] }
+  }
+}
+
 // The outflows, which are by node, cover the fuel and the products, and come from fields with a
 // reading.
 pub spec fn Evidence.is_met_by(self, network: Network, outflows: [Kg]) -> Bool {
@@ -82,6 +90,33 @@ pub spec fn is_opening_at(site: Site, component: Str, opening: Opening, wells: [
   }
 }
 
+pub spec fn is_gathered(
+  all: [Evidence],
+  period: Period,
+  network: Network,
+  opening: Opening,
+  outlooks: [Outlook],
+  products: [Split],
+) -> Bool {
+  all.size == period.components.size and every c, evidence in all {
+    evidence.component == period.components[c]
+      and evidence.is_about(network)
+      and evidence.has_stock_of(period, network, opening)
+      and evidence.is_taken_from(outlooks, products, c)
+  }
+}
+
+pub spec fn Evidence.is_taken_from(self, outlooks: [Outlook], products: [Split], c: Int) -> Bool {
+  @products.size == products.size
+    and @fuel.size == @is_supplied.size == outlooks.size
+    and every j, split in products { split.kept.get(c) == @products[j] }
+    and every at, outlook in outlooks {
+      outlook.fuel.kept.get(c) == @fuel[at]
+        and outlook.outflow.supplied.get(c) is some(part)
+        and @is_supplied[at] == (part is not none)
+    }
+}
+
 // Returns the evidence for each component.
 pub fn gather_evidence(
   period: Period,
@@ -96,14 +131,7 @@ pub fn gather_evidence(
     if node.site is :field(field) { field.has_source() }
   }
 
-  claim result.size == period.components.size and every c, evidence in result {
-    evidence.component == period.components[c]
-      and evidence.is_about(network)
-      and evidence.has_stock_of(period, network, opening)
-      and evidence.products == products.map(split => split.kept[c])
-      and evidence.fuel == outlooks.map(outlook => outlook.fuel.kept[c])
-      and evidence.is_supplied == outlooks.map(outlook => outlook.outflow.supplied[c] is not none)
-  }
+  claim is_gathered(result, period, network, opening, outlooks, products)
 
   components = period.components
   held = components.map(component => opening.total_kg(component.name))

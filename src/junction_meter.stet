@@ -10,6 +10,9 @@ import ./stream { Stream }
 // reading. It would have no uncertainty, so a dead meter or a short analysis would outweigh every
 // field behind it.
 pub fn weigh_meter(edit flow: Flow, meter: Meter, components: [Component]) -> List<List<Estimate>> {
+  claim result.size == components.size and flow.expected.size == (old flow.expected).size
+  claim identical(flow.supplied, old flow.supplied)
+
   shown = stream.of_meter(meter, components, () => mixture.of_junction_meter(meter.kg, flow))
   believed = without_faint(shown, flow.expected)
   correct(edit flow.expected, believed)

@@ -11,12 +11,11 @@ import ./stock { Opening }
 import ./supply { has_supplied }
 
 // One component's allocation. The lists after `products` are by node. Only a field's account isn't
-// zero. `is_supplied` says whether a field at the node or upstream of it supplied the component.
+// zero.
 pub data Ledger {
   opening: Kg,
   closing: Kg,
   products: List<Kg>,
-  is_supplied: List<Bool>,
   outflows: List<Kg>,
   fuel: List<Kg>,
   accounts: List<Account>,
@@ -41,15 +40,6 @@ pub spec fn Ledger.credits_only_suppliers(self, network: Network, component: Com
         and @wells[at].size == field.wells.size
         and every w, well in field.wells { well.hours_open > 0 or @wells[at][w].produced == 0 }
     }
-  }
-}
-
-// A node only counts as supplied if the field that's there supplied the component, or an inlet is.
-pub spec fn has_suppliers(is_supplied: [Bool], network: Network, component: Component) -> Bool {
-  is_supplied.size == network.nodes.size and every at, node in network.nodes {
-    not is_supplied[at]
-      or node.site is :field(field) and has_supplied(field, component)
-      or any inlet in node.first_inlet..node.end_inlet { is_supplied[inlet] }
   }
 }
 
@@ -103,7 +93,6 @@ pub spec fn Ledger.keeps_rules(self, network: Network, component: Component) -> 
 pub spec fn Ledger.records(self, evidence: Evidence) -> Bool {
   @products == evidence.products
     and @fuel == evidence.fuel
-    and @is_supplied == evidence.is_supplied
     and @wells.size == evidence.opening.size
     and every at, held in evidence.opening { @wells[at].map(well => well.opening) == held }
     and @opening == evidence.opening.sum(held => held.sum())
@@ -124,6 +113,7 @@ pub fn Ledger.new(network: Network, evidence: Evidence, outflows: [Kg]) -> Ledge
   drawdowns = draw_down(evidence.opening, line.landed, network.tie_ranks)
   accounts = follow_to_shore(network, produced, evidence.fuel, drawdowns, evidence.products)
   prove every at, account in accounts { account.opening == evidence.opening[at].sum() }
+  prove accounts.sum(account => account.opening) == line.opening
   wells = List.filled_by(accounts.size, at => {
     accounts[at].trace_to_wells(evidence.well_tests[at], drawdowns[at])
   })
@@ -132,7 +122,6 @@ pub fn Ledger.new(network: Network, evidence: Evidence, outflows: [Kg]) -> Ledge
     opening: line.opening,
     closing: line.opening + outflows[0] - line.landed,
     products: evidence.products,
-    is_supplied: evidence.is_supplied,
     outflows,
     fuel: evidence.fuel,
     accounts,

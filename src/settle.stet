@@ -1,18 +1,23 @@
 // Checks a period and allocates it, a step at a time. If there are several reasons to refuse it,
 // the order of these steps decides which one is given.
-import ./allocation { has_no_failed_meter, is_allowed, lands_if_short, names_are_known }
+part proofs/settle
+
+import ./allocation { has_no_failed_meter, is_allowed, is_reported, lands_if_short }
+import ./allocation { names_are_known, reports_product, was_supplied }
 import ./allowance { check_allowances }
-import ./balance { find_arrived, work_backward }
+import ./balance { find_arrived, is_fed, work_backward }
 import ./books { Books }
-import ./evidence { Evidence, gather_evidence }
+import ./compressor { is_split_of }
+import ./evidence { Evidence, gather_evidence, is_gathered }
 import ./failed_meter { check_meters }
 import ./ledger { Ledger }
 import ./network { Network }
 import ./period { Period, check_total }
 import ./problem { Problem }
 import ./stock { Holding, Opening }
-import ./survey { fuel_reading, survey }
-import ./traces { check_origins, has_origins, knows_suppliers, list_left_out, split_products }
+import ./survey { Outlook, fuel_reading, is_survey_of, survey }
+import ./traces { LeftOut, Split, are_product_splits, check_origins, has_origins, landed_in }
+import ./traces { list_left_out, lists_all, reports_left_out, split_products, supplied_by_name }
 
 pub fn settle(period: Period, holdings: [Holding]?) -> Books {
   claim if succeeds {
@@ -40,6 +45,10 @@ pub fn settle(period: Period, holdings: [Holding]?) -> Books {
   check_allowances(period, opening, ledgers.map(ledger => ledger.products.sum()))
 
   left_out = list_left_out(period, network, products, outlooks.map(outlook => outlook.fuel))
+  proof ledgers_are_settled(ledgers, evidence, period, network, opening, outlooks, products)
+  proof splits_are_reported(
+    left_out, ledgers, evidence, period, network, opening, outlooks, products,
+  )
   Books(period, opening, network, ledgers, left_out)
 }
 
@@ -47,50 +56,13 @@ const closing_place = "closing stock"
 
 fn settle_component(network: Network, evidence: Evidence) -> Ledger {
   proved require evidence.is_about(network)
-  claim if succeeds {
-    result.keeps_rules(network, evidence.component) and result.records(evidence)
-  }
-
-  claim if succeeds { has_origins(evidence) }
-  claim if succeeds {
-    evidence.closing_reading is not none or result.closing <= result.opening
-  }
+  claim if succeeds { settles(result, evidence, network) }
 
   arrived = find_arrived(network, evidence.readings, evidence.fuel, evidence.line())
     else fail Problem { place: closing_place, fault: :too_much }
   check_origins(network, evidence)
 
+  proof supplied_nodes_are_fed(evidence, network)
   outflows = work_backward(network, evidence.readings, evidence.fuel, arrived)
   Ledger(network, evidence, outflows)
-}
-
-// There's a ledger for each component of a sound period, and they keep the rules between them.
-pub spec fn are_settled(
-  ledgers: [Ledger],
-  period: Period,
-  opening: Opening,
-  network: Network,
-) -> Bool {
-  period.is_sound()
-    and network.follows(period)
-    and ledgers.size == period.components.size
-    and every c, ledger in ledgers {
-      ledger.products.size == period.terminal.products.size
-        and ledger.keeps_rules(network, period.components[c])
-        and ledger.opens_with(network, period.components[c].name, opening)
-    }
-    and (period.terminal.stock is not none
-      or every ledger in ledgers { ledger.opening == 0 and ledger.closing == 0 })
-    and every j, product in period.terminal.products {
-      ledgers.sum(ledger => ledger.products[j]) == product.kg
-    }
-    and every at, node in network.nodes {
-      ledgers.sum(ledger => ledger.fuel[at]) == fuel_reading(node.site)
-    }
-    and knows_suppliers(ledgers, network, period)
-    and every c, ledger in ledgers {
-      is_allowed(period, opening.holdings, c, ledger.products.sum())
-        and (ledger.is_supplied[0]
-          or lands_if_short(period, opening.holdings, c, ledger.products.sum()))
-    }
 }

@@ -1,6 +1,6 @@
 // Follows the readings toward shore, to estimate what flows out of each node.
 import ./composition { Component }
-import ./compressor { take_fuel }
+import ./compressor { is_split_of, take_fuel }
 import ./estimate { Estimate }
 import ./flow { Flow }
 import ./junction_meter { weigh_meter }
@@ -22,6 +22,9 @@ pub spec fn fuel_reading(site: Site) -> Int {
 pub spec fn describes(outlook: Outlook, site: Site, components: [Component]) -> Bool {
   outlook.readings.size == outlook.outflow.expected.size == components.size
     and outlook.fuel.adds_up_to(fuel_reading(site), components)
+    and if site is :junction(junction) and junction.fuel is some(fuel) {
+      is_split_of(outlook.fuel, fuel, outlook.outflow.supplied, components)
+    }
     and if site is :field(field) {
       every c, component in components {
         outlook.readings[c].is_empty() != has_supplied(field, component)
@@ -66,15 +69,21 @@ pub fn survey(network: Network, components: [Component]) -> List<Outlook> {
   blank = Outlook { outflow: no_flow, readings: [], fuel: Split.whole([]) }
   var outlooks = List.filled(network.nodes.size, blank)
   for at, node in reverse network.nodes {
-    inlets = outlooks[node.first_inlet..node.end_inlet]
-    outlooks[at] = match node.site {
-      :field(field) => at_field(field, components)
-      :junction(junction) => at_junction(junction, joined(inlets, components.size), components)
-      :terminal(_) => at_terminal(joined(inlets, components.size), components)
-    }
+    outlooks[at] = outlook_at(node.site, outlooks[node.first_inlet..node.end_inlet], components)
   }
 
   outlooks
+}
+
+fn outlook_at(site: Site, inlets: [Outlook], components: [Component]) -> Outlook {
+  claim if succeeds { describes(result, site, components) }
+  claim if succeeds { has_sources(result.outflow, site, inlets, components) }
+
+  match site {
+    :field(field) => at_field(field, components)
+    :junction(junction) => at_junction(junction, joined(inlets, components.size), components)
+    :terminal(_) => at_terminal(joined(inlets, components.size), components)
+  }
 }
 
 fn joined(inlets: [Outlook], component_count: Size) -> Flow {
@@ -95,6 +104,10 @@ fn at_field(field: Field, components: [Component]) -> Outlook {
 
 // The meter is at the outlet, after the fuel has been taken.
 fn at_junction(junction: Junction, take flow: Flow, components: [Component]) -> Outlook {
+  proved require flow.expected.size == flow.supplied.size == components.size
+  claim if succeeds { describes(result, :junction(junction), components) }
+  claim if succeeds { identical(result.outflow.supplied, old flow.supplied) }
+
   fuel = if junction.fuel is some(burned) {
     take_fuel(edit flow, burned, components)
       else fail Problem { place: place("junction", junction.name), fault: :no_gas_to_burn }

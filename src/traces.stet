@@ -8,10 +8,10 @@ part proofs/traces
 
 import json { Json }
 import ./allocation { held_in_all, is_in_stock, lands_if_short, reports_fuel, reports_product }
-import ./allocation { was_supplied }
+import ./allocation { shown_ashore, was_supplied }
 import ./composition { Component, Composition }
-import ./evidence { Evidence }
-import ./ledger { Ledger, has_suppliers }
+import ./evidence { Evidence, has_suppliers }
+import ./ledger { Ledger }
 import ./mass { Kg, Weight, apportion, draw }
 import ./network { Network, upstream_by_name }
 import ./period { Period }
@@ -62,6 +62,9 @@ pub fn split_analyzed_fuel(
 pub fn split_products(period: Period, opening: Opening, is_supplied: [Bool]) -> List<Split> {
   proved require is_supplied.size == period.components.size
   claim are_product_splits(result, period, opening.holdings, is_supplied)
+  claim every product in period.terminal.products {
+    product.composition.split(product.kg, period.components) returns _
+  }
 
   (components, products) = (period.components[..], period.terminal.products[..])
   stated = products.map(product => product.composition.split(product.kg, components))
@@ -73,15 +76,49 @@ pub fn split_products(period: Period, opening: Opening, is_supplied: [Bool]) -> 
     )
   })
 
-  List.filled_by(products.size, j => {
+  splits = List.filled_by(products.size, j => {
     own = origins.map(by_product => by_product[j])
     split_reading(products[j].kg, products[j].composition, components, own)
   })
+
+  prove every c in 0..components.size { stated.sum(parts => parts[c]) == shown_ashore(period, c) }
+  prove every c in 0..components.size {
+    every j, split in splits {
+      origins[c][j].is_ample()
+        or split.accounts_for(stated[j], c)
+          and split.kept[c] >= origins[c][j].provides(stated[j][c])
+    }
+  }
+
+  prove every c in 0..components.size {
+    is_supplied[c]
+      or lands_if_short(period, opening.holdings, c, splits.sum(split => split.kept[c]))
+  } by {
+    spec held = held_in_all(opening.holdings, components[c].name)
+    prove is_supplied[c]
+      or shown_ashore(period, c) <= held
+      or range_list(0, splits.size).sum(j => origins[c][j].provides(stated[j][c])) == held
+    prove is_supplied[c]
+      or shown_ashore(period, c) <= held
+      or range_list(0, splits.size).sum(j => origins[c][j].provides(stated[j][c]))
+        <= splits.sum(split => split.kept[c])
+  }
+
+  splits
 }
 
 // Where each product gets one component. A stock that's too short for them all is divided by what
 // each shows.
 fn origins_ashore(take shown: List<Kg>, is_supplied: Bool, opening_kg: Kg) -> List<Origin> {
+  claim result.size == (old shown).size
+  claim every origin in result {
+    origin.is_ample() == (is_supplied or 0 < opening_kg and (old shown).sum() <= opening_kg)
+  }
+
+  claim is_supplied
+    or (old shown).sum() <= opening_kg
+    or range_list(0, result.size).sum(j => result[j].provides((old shown)[j])) == opening_kg
+
   if is_supplied { return List.filled(shown.size, :field) }
   if opening_kg == 0 { return List.filled(shown.size, :nowhere) }
   if opening_kg >= shown.sum() { return List.filled(shown.size, :ample_stock) }

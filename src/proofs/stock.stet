@@ -81,7 +81,6 @@ pub proof fn shortfalls_land_and_are_reported(
   claim reports_every_product(books.left_out, shares, books.period, books.opening.holdings)
 
   period = books.period
-  suppliers_by_name(books.ledgers, books.network, period, 0)
   prove every j, product in period.terminal.products {
     period.components.map(component => {
       shares.sum(share => kg_under(share.total.products, product.name, component.name))

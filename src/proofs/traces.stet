@@ -41,7 +41,7 @@ pub spec fn has_origins(evidence: Evidence) -> Bool {
     and every at, kg in evidence.fuel { kg == 0 or evidence.is_supplied[at] }
 }
 
-spec fn Split.is_listed(
+pub spec fn Split.is_listed(
   self,
   lines: [LeftOut],
   site: Str,
@@ -84,6 +84,8 @@ pub spec fn reports_left_out(
   opening: [Holding],
   ledgers: [Ledger],
 ) -> Bool {
+  opaque
+
   reports_fuel(lines, period, opening) and every j, product in period.terminal.products {
     reports_product(lines, period, opening, product, landed_in(ledgers, j))
   }
@@ -93,22 +95,16 @@ pub spec fn landed_in(ledgers: [Ledger], product: Int) -> [Int] {
   ledgers.map(ledger => ledger.products.get(product) else 0)
 }
 
-pub spec fn knows_suppliers(ledgers: [Ledger], network: Network, period: Period) -> Bool {
-  ledgers.size == period.components.size and every c, ledger in ledgers {
-    has_suppliers(ledger.is_supplied, network, period.components[c])
-  }
-}
-
-pub proof fn suppliers_by_name(ledgers: [Ledger], network: Network, period: Period, at: Size) {
-  require network.follows(period) and knows_suppliers(ledgers, network, period)
+// Where a component counts as supplied, a field on that route supplied it.
+pub proof fn supplied_by_name(evidence: Evidence, network: Network, period: Period, at: Size) {
+  require network.follows(period)
+    and has_suppliers(evidence.is_supplied, network, evidence.component)
   require at < network.nodes.size and network.nodes[at].site is not :field(_)
-  claim every c, component in period.components {
-    not ledgers[c].is_supplied[at] or was_supplied(period, network.name(at), component)
-  } by {
-    upstream_by_name(network, period, at)
-    if ledgers[c].is_supplied[at] {
-      finds_supplier(ledgers[c].is_supplied, network, period, component, at, at)
-    }
+  claim not evidence.is_supplied[at] or was_supplied(period, network.name(at), evidence.component)
+
+  upstream_by_name(network, period, at)
+  if evidence.is_supplied[at] {
+    finds_supplier(evidence.is_supplied, network, period, evidence.component, at, at)
   }
 }
 
