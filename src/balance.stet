@@ -50,8 +50,6 @@ pub fn work_backward(
     invariant every given, kg in flows { kg == 0 or not responses[given].is_empty() }
 
     if node.site is :field(_) { continue }
-    prove is_fed(network, readings, at)
-      == any inlet in node.first_inlet..node.end_inlet { not responses[inlet].is_empty() }
     flows.append(share_out(flows[at] + fuel[at], responses[node.first_inlet..node.end_inlet]))
   }
 

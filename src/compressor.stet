@@ -7,8 +7,7 @@ import ./period { Fuel }
 import ./stream { Stream }
 import ./traces { Split, split_analyzed_fuel }
 
-// If the fuel has an analysis, all that it shows of a component that wasn't supplied is in the
-// split.
+// All that the fuel's analysis shows of a component that wasn't supplied is kept or left out.
 pub spec fn is_split_of(
   split: Split,
   fuel: Fuel,

@@ -68,8 +68,7 @@ pub spec fn Evidence.is_met_by(self, network: Network, outflows: [Kg]) -> Bool {
     }
 }
 
-// Each well has its own part of the opening stock. With no stock, there's none to open or close
-// with.
+// Each well has its own part of the opening stock. A period with no stock has no closing reading.
 pub spec fn Evidence.has_stock_of(
   self,
   period: Period,

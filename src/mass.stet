@@ -7,8 +7,7 @@ pub type Weight = i128 where it >= 0
 // A rank for each share of a division.
 pub type Ranks = [Size]
 
-// Which of two shares with the same remainder gets an odd kilogram. Among equal ranks, it's the
-// first.
+// Which of two shares with the same remainder gets an odd kilogram. Equal ranks go as listed.
 pub type Ties = first_listed | lowest_rank(Ranks)
 
 fn Ties.rank(self, share: Size) -> Size {
@@ -37,8 +36,7 @@ pub fn apportion(total: Kg, weights: [Weight], ties: Ties) -> List<Kg> {
   round_shares(total, weights, 0, ties)
 }
 
-// The remainders are in parts of the weights' sum, and those within `margin` of each other are
-// tied.
+// Remainders within `margin` of each other are tied. A whole kilogram is the sum of the weights.
 fn round_shares(total: Kg, weights: [Weight], margin: i128, ties: Ties) -> List<Kg> {
   require total == 0 or weights.any(weight => weight > 0)
 
@@ -154,6 +152,7 @@ pub fn distribute(holdings: [Kg], demands: [Kg], ties: Ties) -> List<List<Kg>> {
 
   var left = copy holdings, rows = List.filled(holdings.size, List<Kg>())
   for done, demand in demands {
+    // What's left is just enough for the demands to come.
     invariant left.size == rows.size == holdings.size and left.sum() == demands[done..].sum()
     invariant every i, row in rows { row.size == done and row.sum() + left[i] == holdings[i] }
 

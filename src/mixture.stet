@@ -24,8 +24,7 @@ pub fn of_junction_meter(kg: Kg, flow: Flow) -> List<F64> {
 }
 
 // The line's stock is the gas that's expected ashore, topped up with the opening stock, which is by
-// component. If the line opened empty, it's more of the same, or else like what the fields
-// supplied.
+// component. If the line opened empty, it's more of the same, or else what the fields supplied.
 pub fn of_stock(kg: Kg, ashore: Flow, opening: [Kg]) -> List<F64> {
   expected = masses_of(ashore.expected)
   if opening.sum() > 0 {

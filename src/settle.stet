@@ -16,8 +16,9 @@ import ./period { Period, check_total }
 import ./problem { Problem }
 import ./stock { Holding, Opening }
 import ./survey { Outlook, fuel_reading, is_survey_of, survey }
-import ./traces { LeftOut, Split, are_product_splits, check_origins, has_origins, landed_in }
-import ./traces { list_left_out, lists_all, reports_left_out, split_products, supplied_by_name }
+import ./traces { LeftOut, Split, are_product_splits, can_split_products, check_origins }
+import ./traces { has_origins, landed_in, list_left_out, lists_all, reports_left_out }
+import ./traces { split_products, supplied_by_name }
 
 pub fn settle(period: Period, holdings: [Holding]?) -> Books {
   claim if succeeds {

@@ -106,8 +106,7 @@ spec fn are_wells_of(names: Set<Text>, field: Field) -> Bool {
 }
 
 // What the line's reading says that it closed with. `opening` is by component. Unlike a junction
-// meter's, a zero is believed outright, so a component that has no estimate has no new stock at
-// all.
+// meter's, a zero is believed outright, so no new stock stays of a component with no estimate.
 pub fn closing_reading(
   stock: Meter?,
   ashore: Flow,

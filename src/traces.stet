@@ -62,9 +62,7 @@ pub fn split_analyzed_fuel(
 pub fn split_products(period: Period, opening: Opening, is_supplied: [Bool]) -> List<Split> {
   proved require is_supplied.size == period.components.size
   claim are_product_splits(result, period, opening.holdings, is_supplied)
-  claim every product in period.terminal.products {
-    product.composition.split(product.kg, period.components) returns _
-  }
+  claim can_split_products(period)
 
   (components, products) = (period.components[..], period.terminal.products[..])
   stated = products.map(product => product.composition.split(product.kg, components))
@@ -81,43 +79,14 @@ pub fn split_products(period: Period, opening: Opening, is_supplied: [Bool]) -> 
     split_reading(products[j].kg, products[j].composition, components, own)
   })
 
-  prove every c in 0..components.size { stated.sum(parts => parts[c]) == shown_ashore(period, c) }
-  prove every c in 0..components.size {
-    every j, split in splits {
-      origins[c][j].is_ample()
-        or split.accounts_for(stated[j], c)
-          and split.kept[c] >= origins[c][j].provides(stated[j][c])
-    }
-  }
-
-  prove every c in 0..components.size {
-    is_supplied[c]
-      or lands_if_short(period, opening.holdings, c, splits.sum(split => split.kept[c]))
-  } by {
-    spec held = held_in_all(opening.holdings, components[c].name)
-    prove is_supplied[c]
-      or shown_ashore(period, c) <= held
-      or range_list(0, splits.size).sum(j => origins[c][j].provides(stated[j][c])) == held
-    prove is_supplied[c]
-      or shown_ashore(period, c) <= held
-      or range_list(0, splits.size).sum(j => origins[c][j].provides(stated[j][c]))
-        <= splits.sum(split => split.kept[c])
-  }
-
+  proof splits_use_origins(splits, stated, origins, period, opening.holdings, is_supplied)
   splits
 }
 
 // Where each product gets one component. A stock that's too short for them all is divided by what
 // each shows.
 fn origins_ashore(take shown: List<Kg>, is_supplied: Bool, opening_kg: Kg) -> List<Origin> {
-  claim result.size == (old shown).size
-  claim every origin in result {
-    origin.is_ample() == (is_supplied or 0 < opening_kg and (old shown).sum() <= opening_kg)
-  }
-
-  claim is_supplied
-    or (old shown).sum() <= opening_kg
-    or range_list(0, result.size).sum(j => result[j].provides((old shown)[j])) == opening_kg
+  claim are_origins_of(result, old shown, is_supplied, opening_kg)
 
   if is_supplied { return List.filled(shown.size, :field) }
   if opening_kg == 0 { return List.filled(shown.size, :nowhere) }
@@ -136,9 +105,7 @@ fn split_reading(
   proved require origins.size == components.size
   claim result.adds_up_to(kg, components)
   claim every c, origin in origins {
-    stated = composition.split(kg, components)
-    origin.is_ample()
-      or result.accounts_for(stated, c) and result.kept[c] >= origin.provides(stated[c])
+    result.draws_on(origin, composition.split(kg, components), c)
   }
 
   stated = composition.split(kg, components)

@@ -42,19 +42,6 @@ proof fn supplied_nodes_are_fed(evidence: Evidence, network: Network) {
   require evidence.is_about(network)
   claim every at, is_supplied in evidence.is_supplied {
     not is_supplied or is_fed(network, evidence.readings, at)
-  } by {
-    if is_supplied { supplied_node_is_fed(evidence, network, at) }
-  }
-}
-
-proof fn supplied_node_is_fed(evidence: Evidence, network: Network, at: Size) {
-  require evidence.is_about(network) and at < network.nodes.size and evidence.is_supplied[at]
-  claim is_fed(network, evidence.readings, at)
-  decreases network.nodes.size - at
-
-  node = network.nodes[at]
-  if evidence.is_supplied[node.first_inlet..node.end_inlet].find(true) is some(offset) {
-    supplied_node_is_fed(evidence, network, node.first_inlet + offset)
   }
 }
 
@@ -85,18 +72,12 @@ proof fn ledgers_are_settled(
 
   claim are_settled(ledgers, period, opening, network)
 
-  prove every c, ledger in ledgers {
-    ledger.opens_with(network, period.components[c].name, opening)
-  }
-
   prove every c, ledger in ledgers { not opening.holdings.is_empty() or ledger.opening == 0 } by {
     prove not opening.holdings.is_empty() or every wells in evidence[c].opening { wells.sum() == 0 }
   }
 
   prove every j, product in period.terminal.products {
     ledgers.sum(ledger => ledger.products[j]) == product.kg
-  } by {
-    prove every c, ledger in ledgers { ledger.products[j] == products[j].kept[c] }
   }
 
   prove every at, node in network.nodes {
@@ -135,10 +116,7 @@ proof fn splits_are_reported(
   require is_gathered(evidence, period, network, opening, outlooks, products)
   require ledgers.size == evidence.size
     and every c, ledger in ledgers { settles(ledger, evidence[c], network) }
-  require every product in period.terminal.products {
-    product.composition.split(product.kg, period.components) returns _
-  }
-
+  require can_split_products(period)
   require lists_all(lines, period, network, products, outlooks.map(outlook => outlook.fuel))
   claim reports_left_out(lines, period, opening.holdings, ledgers)
 
@@ -150,8 +128,6 @@ proof fn splits_are_reported(
     } by {
       supplied_by_name(evidence[c], network, period, 0)
     }
-
-    prove landed_in(ledgers, j) == products[j].kept.map(kg => Int(kg))
   }
 
   prove every j, junction in period.junctions {

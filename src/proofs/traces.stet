@@ -10,6 +10,31 @@ pub spec fn Split.accounts_for(self, stated: [Kg], c: Int) -> Bool {
   (@kept.get(c) else 0) + (@left_out.get(c) else 0) == (stated.get(c) else 0)
 }
 
+// If component number `c` is scarce, the split keeps at least what there is of it.
+spec fn Split.draws_on(self, origin: Origin, stated: [Kg], c: Int) -> Bool {
+  origin.is_ample()
+    or @accounts_for(stated, c) and (@kept.get(c) else 0) >= origin.provides(stated.get(c) else 0)
+}
+
+// The origins are ample if a field or the stock covers the products, and otherwise provide the
+// whole stock.
+spec fn are_origins_of(origins: [Origin], shown: [Kg], is_supplied: Bool, opening_kg: Int) -> Bool {
+  origins.size == shown.size
+    and every origin in origins {
+      origin.is_ample() == (is_supplied or 0 < opening_kg and shown.sum() <= opening_kg)
+    }
+    and (is_supplied
+      or shown.sum() <= opening_kg
+      or range_list(0, shown.size).sum(j => origins[j].provides(shown[j])) == opening_kg)
+}
+
+// A proof only knows what the products show once their analyses have been split without a panic.
+pub spec fn can_split_products(period: Period) -> Bool {
+  every product in period.terminal.products {
+    product.composition.split(product.kg, period.components) returns _
+  }
+}
+
 pub spec fn are_product_splits(
   splits: [Split],
   period: Period,
@@ -31,6 +56,45 @@ pub spec fn are_product_splits(
           or splits[j].accounts_for(product.composition.split(product.kg, period.components), c)
       }
     }
+}
+
+// `splits` and `stated` are by product, and `origins` by component.
+proof fn splits_use_origins(
+  splits: [Split],
+  stated: [List<Kg>],
+  origins: [List<Origin>],
+  period: Period,
+  opening: [Holding],
+  is_supplied: [Bool],
+) {
+  require can_split_products(period)
+  require splits.size == stated.size == period.terminal.products.size
+  require origins.size == is_supplied.size == period.components.size
+  require every j, product in period.terminal.products {
+    stated[j] == product.composition.split(product.kg, period.components)
+      and splits[j].adds_up_to(product.kg, period.components)
+  }
+
+  require every c, component in period.components {
+    are_origins_of(
+      origins[c],
+      stated.map(parts => parts[c]),
+      is_supplied[c],
+      held_in_all(opening, component.name),
+    ) and every j, split in splits { split.draws_on(origins[c][j], stated[j], c) }
+  }
+
+  claim are_product_splits(splits, period, opening, is_supplied)
+
+  prove every c in 0..origins.size { stated.sum(parts => parts[c]) == shown_ashore(period, c) }
+  prove every c, component in period.components {
+    is_supplied[c] or lands_if_short(period, opening, c, splits.sum(split => split.kept[c]))
+  } by {
+    prove is_supplied[c]
+      or shown_ashore(period, c) <= held_in_all(opening, component.name)
+      or range_list(0, splits.size).sum(j => origins[c][j].provides(stated[j][c]))
+        <= splits.sum(split => split.kept[c])
+  }
 }
 
 // All that landed was supplied or in stock, and all that was burned was supplied.
