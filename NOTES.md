@@ -27,9 +27,10 @@
 
 ## Other rules
 
-- Every field and junction flows to one place, and there's one terminal. No stream splits.
-- The shore and fuel meters are taken as exact, since what was sold and what was burned are the
-  amounts that have to be divided.
+- If a period has several faults, the reason given is the first of these: the input itself, the pipes,
+  a failed meter, the opening stock, fuel with no gas to burn, each component in turn, the total closing
+  stock, and an allowance. In its turn, a component is refused for a closing stock that's more than any
+  pipe can carry, or else at the place nearest to shore where it has no source.
 - If more than a trace arrives ashore, or is burned, that no field upstream supplied, the refusal
   gives the component, the place and the kilograms. Those don't count what another reading left out.
   Ashore, it also gives what the opening stock holds, if that's some but too little.
@@ -49,8 +50,6 @@
   field gave 1,000 kg each of gas and oil, and one of its two equal wells was analyzed as all gas,
   that well gets 600 kg and the other 1,400 kg. No field's or owner's total depends on this.
 - A tee with no meter and no fuel changes nobody's share, apart from rounding.
-- A composition has to add up to between 98% and 102%, and is then scaled to 100%. A field's owners
-  have to add up to exactly 100%.
 - A meter's uncertainty applies to each of its components alike. It has to be above 0% and at most
   100%. An analysis has no uncertainty of its own.
 - If a junction meter's analysis shows a component that no field behind it supplied, that part of
@@ -68,10 +67,6 @@
   didn't land stays, though the difference can make the reading `suspect`.
 - The opening stock that lands is rounded among all the wells at once. This period's gas is rounded
   among the fields, and then among each field's wells.
-- An odd kilogram goes to the largest remainder, and in a tie to whoever is listed first, with
-  junctions before fields. For fuel, products and stock that lands, a tie goes to the field with
-  fewer junctions between it and shore, and then to the field that's listed first. So reordering the
-  period can move a few kilograms, though reordering the opening stock can't.
 - Names are compared exactly. The terminal, junctions and fields all need different ones, while a
   well's only has to differ within its field. An unknown JSON member is refused, even in an entry
   of the opening stock. Only those beside `closing_stock` are ignored.
@@ -83,4 +78,3 @@
   A well test is limited to 10,000 tonnes an hour, and a well's time open to 100,000 hours.
 - In the JSON output, a component with no kilograms is left out, and so is a compressor that charged
   nothing.
-- Only modules in this project can call the library. It isn't a package that others can add.

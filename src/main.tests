@@ -58,6 +58,13 @@ test "prints a statement from a file or from standard input" with scenarios {
   })
 }
 
+const readme: [u8] = embed "../README.md"
+
+test "README.md shows the period that it runs, and just what that prints" {
+  expect readme.contains("```json\n{two_fields_json.utf8_lossy()}```")
+  expect readme.contains("```text\n{two_fields_statement}```")
+}
+
 test "each product has its own column, and owners have only the saleable ones" with scenarios {
   with_tool(() => {
     lines = run_command("day.json").stdout.lines().map(line => line.words().list().join(" "))

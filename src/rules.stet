@@ -1,6 +1,5 @@
 // The rules in NOTES.md, as `allocate` claims them: by name, from the period and the result alone.
-// They come in the order of their numbers, after the lookups that they share. Rule 5 is only
-// tested.
+// They come in order, after the lookups that they share. Rule 5 is only tested.
 part of allocation
 
 // The kilograms under a name, which is a component's, or in an owner's share a product's.
@@ -401,8 +400,7 @@ pub spec fn shown_ashore(period: Period, c: Int) -> Int {
   })
 }
 
-// The rest of rule 8. If the products show more than the only stock there is, none of it is held
-// back.
+// The rest of rule 8. If the products show more than the only stock there is, it all lands.
 pub spec fn lands_short_stock(
   junctions: Map<Text, Balance>,
   period: Period,

@@ -121,7 +121,7 @@ test "a field that's nearer to shore pays a tied kilogram of fuel before those l
     """
 }
 
-// NOTES.md's rule, for shares of exactly `numerators` over `denominator`, which add up to a whole.
+// README.md's rule, for shares of exactly `numerators` over `denominator`, which add up to a whole.
 fn rounded(numerators: [i128], denominator: i128) -> List<Int> {
   var shares = numerators.map(numerator => Int(numerator / denominator))
   var remainders = numerators.map(numerator => numerator % denominator)
@@ -270,7 +270,7 @@ fn equal_fields(edit rng: Rng) -> Period {
   simple_period(1000 * fields.size, fields, junctions)
 }
 
-// Expects the fields to divide `total` equally, with the odd kilograms in NOTES.md's order.
+// Expects the fields to divide `total` equally, with the odd kilograms in README.md's order.
 fn expect_in_order(period: Period, opening: [Holding]?, total: Int, part: fn(Share) -> Int) {
   shares = allocate(period, opening).fields
   in_order = period.fields.sorted_by(field => route(period, field).size)
