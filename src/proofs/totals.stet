@@ -89,6 +89,13 @@ proof fn fuel_is_shared(books: Books, shares: [FieldShare], at: Size, c: Size) {
     charge_is_shown(books, share.total, books.field_accounts(f), at, c)
   }
 
+  // An empty account has no charge. Saying so keeps this proof quick.
+  prove every account in books.ledgers[c].accounts {
+    0 <= charged_by(account.fuel, at) <= account.produced
+  } by {
+    prove account.is_whole() and 0 <= charged_by(account.fuel, at) <= account.burned()
+  }
+
   fields_have_all(
     books,
     c,
