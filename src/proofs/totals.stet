@@ -85,8 +85,6 @@ proof fn fuel_is_shared(books: Books, shares: [FieldShare], at: Size, c: Size) {
   prove every f, share in shares {
     kg_under(share.total.fuel, books.name(at), name)
       == charged_by(books.ledgers[c].accounts[books.network.field_nodes[f]].fuel, at)
-  } by {
-    charge_is_shown(books, share.total, books.field_accounts(f), at, c)
   }
 
   // An empty account has no charge. Saying so keeps this proof quick.
